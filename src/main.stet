@@ -1,0 +1,61 @@
+// relay --consoles HOST:PORT --engineers HOST:PORT
+//
+// Types an engineer's pastes into a router's console. Both dial in, each at a port of its own,
+// because an engineer is sent messages and a console must only ever be sent keys.
+
+import cli
+import net
+import settings
+import tasks
+import server/config
+import server/listener
+import ./console
+import ./engineer
+import ./relay { Shared }
+
+// Types long pastes into routers' consoles, and checks each line's echo before pressing Enter.
+data Options is cli.Cli {
+  consoles: net.Address,   // where consoles dial in
+  engineers: net.Address,  // where engineers dial in
+}
+
+// The exit code is 2 for a bad option or setting, and 1 for any other failure.
+fn main() {
+  Options { consoles, engineers } = cli.read<Options>("relay")
+  console_tokens = config.tokens_from_env("CONSOLE_TOKENS")
+  engineer_tokens = config.tokens_from_env("ENGINEER_TOKENS")
+  if console_tokens.overlaps(engineer_tokens) {
+    fail settings.invalid("ENGINEER_TOKENS", "has a token that is also a console's")
+  }
+
+  with Shared = relay.new(console_tokens.names()) {
+    _ = tasks.all(
+      () => serve_consoles(consoles, console_tokens),
+      () => serve_engineers(engineers, engineer_tokens),
+    )
+  }
+}
+
+fn serve_consoles(address: net.Address, tokens: config.Tokens) {
+  has_listened = listener.serve(
+    address.host,
+    address.port,
+    console.options,
+    port => Console.line("listening for consoles on {address.line_with_port(port)}"),
+    connection => console.handle_connection(edit connection, tokens),
+    (_, _) => {},  // A goodbye would be typed into the router.
+  )
+  if not has_listened { tasks.quit(1) }
+}
+
+fn serve_engineers(address: net.Address, tokens: config.Tokens) {
+  has_listened = listener.serve(
+    address.host,
+    address.port,
+    engineer.options,
+    port => Console.line("listening for engineers on {address.line_with_port(port)}"),
+    connection => engineer.handle_connection(edit connection, tokens),
+    engineer.send_goodbye,
+  )
+  if not has_listened { tasks.quit(1) }
+}

@@ -1,0 +1,104 @@
+// These tests run the real main on a simulated network and clock.
+import tasks
+import server/scenarios { checkpoint, close, connect_to, send_sigterm, wait, write_bytes }
+
+with scenarios
+
+const console_port = 7001
+
+fn with_relay(scene: fn()) {
+  scenarios.run(
+    main,
+    settings: [
+      "--engineers",
+      "127.0.0.1:8090",
+      "--consoles",
+      "127.0.0.1:{console_port}",
+      "CONSOLE_TOKENS=edge:token-of-the-console-edge,core:token-of-the-console-core",
+      "ENGINEER_TOKENS=ann:token-of-the-engineer-ann,bo:token-of-the-engineer-bo",
+    ],
+    scene,
+  )
+}
+
+// Sends text on the named connection, which stays open, and returns what arrives within a second.
+fn send(connection: Str, text: Str) -> Text {
+  write_bytes(connection, text, 1s).bytes().utf8_lossy()
+}
+
+fn receive(connection: Str) -> Text { send(connection, "") }
+
+fn attach(engineer: Str, console: Str) -> Text {
+  send(engineer, "/attach {console} token-of-the-engineer-{engineer}\n")
+}
+
+fn dial_in(console: Str) {
+  connect_to(console, console_port)
+  expect send(console, "console token-of-the-console-{console}\n") == ""
+}
+
+test "an engineer is told when her console comes and goes" {
+  with_relay(() => {
+    expect attach("ann", "edge").starts_with("status console disconnected")
+    dial_in("core")
+    dial_in("edge")
+    expect receive("ann") == "console connected\n"
+    wait(5m)
+    expect send("ann", "/status\n").starts_with("status console connected")
+    close("edge")
+    expect receive("ann") == "console disconnected\n"
+  })
+}
+
+test "a wrong token or console is refused" {
+  with_relay(() => {
+    expect send("a", "/attach edge token-of-the-console-edge\n/status\n") == "bye wrong token\n"
+    expect attach("ann", "nowhere") == "bye no such console\n"
+  })
+}
+
+test "a console that is refused, or dials the wrong port, is sent nothing" {
+  with_relay(() => {
+    if each(true, false) { connect_to("edge", console_port) }
+    reply = write_bytes("edge", each("console token-of-the-engineer-ann\n", "Router>\r\n"), 1s)
+    expect reply.bytes().is_empty() and reply.is_closed()
+  })
+}
+
+test "of two engineers who attach at once, only one gets the console" {
+  with_relay(() => {
+    replies = simulate(only: [], () => tasks.map(["ann", "bo"], name => attach(name, "edge")))
+    expect replies.count(reply => reply.starts_with("status")) == 1
+    expect replies.count(reply => reply.ends_with("is attached to that console\n")) == 1
+  })
+}
+
+test "a newer connection takes over from an older one" {
+  with_relay(() => {
+    dial_in("edge")
+    _ = attach("ann", "edge")
+    expect send("laptop", "/attach edge token-of-the-engineer-ann\n").starts_with("status")
+    expect receive("ann").starts_with("bye you attached again")
+
+    connect_to("redialed", console_port)
+    _ = send("redialed", "console token-of-the-console-edge\n")
+    expect write_bytes("edge", "", 1s).is_closed()
+    expect receive("laptop") == "console disconnected\nconsole connected\n"
+
+    expect send("laptop", "/quit\n") == "bye\n"
+    expect attach("bo", "edge").starts_with("status console connected")
+  })
+}
+
+test "a shutdown says goodbye to the engineer, and nothing to the console" {
+  with_relay(() => {
+    dial_in("edge")
+    _ = attach("ann", "edge")
+    since = checkpoint()
+    send_sigterm()
+    expect since.exit_codes() == [0]
+    expect checkpoint().at - since.at < 1000
+    expect receive("ann").ends_with("bye the relay is shutting down\n")
+    expect receive("edge") == ""
+  })
+}
