@@ -1,0 +1,113 @@
+// A format describes a line that a router prints, such as `%{word}-{digits}-{word}: {any}`. It has
+// to fit the whole line. A shell pattern wouldn't do, since log messages are full of `*` and `[`,
+// and the relay has to know every place where one could begin.
+
+pub type Class = exactly(u8) | digit | non_space | space | anything
+
+// A step takes one byte of its class, or if it repeats, any number of them.
+pub data Step { class: Class, repeats: Bool = false }
+
+pub type Format { source: Text, pub readonly steps: List<Step> }
+
+pub Format is Shown {
+  fn text(self) -> Text { @source }
+}
+
+pub Format is FromText {
+  misfit = `must be text with {any}, {word}, {digits} or {spaces}, that doesn't fit an empty line`
+
+  fn read(text: Str) -> Format? { parse(text) }
+}
+
+// A format that fits an empty line is refused, since it would find a message at the end of any
+// line.
+pub fn parse(source: Str) -> Format? {
+  var steps = List<Step>(), rest = source
+  while not rest.is_empty() {
+    if rest.strip_prefix("\{\{") is some(after) {
+      steps.push(Step { class: :exactly('{') })
+      rest = after
+    } else if rest.strip_prefix("\{") is some(inside) {
+      (name, after) = inside.cut('}')
+      steps.append(try placeholder(name))
+      rest = try after
+    } else {
+      end = rest.find_or_end('{')
+      for byte in rest.bytes[..end] { steps.push(Step { class: :exactly(byte) }) }
+      rest = rest[end..]
+    }
+  }
+
+  if steps.all(step => step.repeats) { return none }
+  Format { source, steps }
+}
+
+fn placeholder(name: Str) -> List<Step>? {
+  class: Class = match name {
+    "any" => return [Step { class: :anything, repeats: true }]
+    "word" => :non_space
+    "digits" => :digit
+    "spaces" => :space
+    else => return none
+  }
+
+  [Step { class }, Step { class, repeats: true }]
+}
+
+pub fn Class.has(self, byte: u8) -> Bool {
+  match self {
+    :exactly(wanted) => byte == wanted
+    :digit => byte is '0'..='9'
+    :non_space => byte != ' '
+    :space => byte == ' '
+    :anything => true
+  }
+}
+
+// Says for each position, up to and including the end, whether the steps fit the text from there
+// on. This takes one pass for each step, however many ways there are to match.
+fn fitting_tails(steps: [Step], text: [u8]) -> List<Bool> {
+  var fits = List.filled_by(text.size + 1, at => at == text.size)
+  for step in reverse steps { fits = with_step_before(step, fits, text) }
+  fits
+}
+
+fn with_step_before(step: Step, rest_fits: [Bool], text: [u8]) -> List<Bool> {
+  var fits = List.filled(text.size + 1, false)
+  fits[text.size] = step.repeats and rest_fits[text.size]
+  for at in reverse 0..text.size {
+    fits[at] = if step.repeats {
+      rest_fits[at] or (step.class.has(text[at]) and fits[at + 1])
+    } else {
+      step.class.has(text[at]) and rest_fits[at + 1]
+    }
+  }
+
+  fits
+}
+
+pub fn any_fits(formats: [Format], line: [u8]) -> Bool {
+  formats.any(format => fitting_tails(format.steps, line)[0])
+}
+
+// Returns each position from which the rest of the line fits one of the formats, in order.
+pub fn starts(formats: [Format], line: [u8]) -> List<Size> {
+  tails = formats.map(format => fitting_tails(format.steps, line))
+  var found = List<Size>()
+  for at in 0..line.size {
+    if tails.any(fits => fits[at]) { found.push(at) }
+  }
+
+  found
+}
+
+// Returns the size of the shortest beginning of the line that fits one of the formats.
+pub fn shortest_head(formats: [Format], line: [u8]) -> Size? {
+  backward = line.reversed()
+  formats
+    .filter_map(format => {
+      tail = try fitting_tails(format.steps.reversed(), backward).find_last_where(fits => fits)
+      Size(line.size - tail)
+    })
+    .min()
+}
