@@ -1,6 +1,4 @@
-fn formats(sources: [Str]) -> List<Format> {
-  sources.map(source => parse(source) else panic("not a format"))
-}
+import ./samples { formats }
 
 test "a format has to fit the whole line" {
   log = formats([`%{word}-{digits}-{word}: {any}`])

@@ -1,4 +1,4 @@
-// relay --consoles HOST:PORT --engineers HOST:PORT
+// relay --consoles HOST:PORT --engineers HOST:PORT --profiles FILE
 //
 // Types an engineer's pastes into a router's console. Both dial in, each at a port of its own,
 // because an engineer is sent messages and a console must only ever be sent keys.
@@ -11,24 +11,27 @@ import server/config
 import server/listener
 import ./console
 import ./engineer
+import ./profile { Profile }
 import ./relay { Shared }
 
 // Types long pastes into routers' consoles, and checks each line's echo before pressing Enter.
 data Options is cli.Cli {
   consoles: net.Address,   // where consoles dial in
   engineers: net.Address,  // where engineers dial in
+  profiles: cli.File,      // a JSON file that describes each kind of router
 }
 
 // The exit code is 2 for a bad option or setting, and 1 for any other failure.
 fn main() {
-  Options { consoles, engineers } = cli.read<Options>("relay")
+  Options { consoles, engineers, profiles: file } = cli.read<Options>("relay")
   console_tokens = config.tokens_from_env("CONSOLE_TOKENS")
   engineer_tokens = config.tokens_from_env("ENGINEER_TOKENS")
   if console_tokens.overlaps(engineer_tokens) {
     fail settings.invalid("ENGINEER_TOKENS", "has a token that is also a console's")
   }
 
-  with Shared = relay.new(console_tokens.names()) {
+  profiles = settings.json_file<List<Profile>>(file.path())
+  with Shared = relay.new(profile.assign(profiles, console_tokens.names())) {
     _ = tasks.all(
       () => serve_consoles(consoles, console_tokens),
       () => serve_engineers(engineers, engineer_tokens),

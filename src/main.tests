@@ -1,6 +1,7 @@
 // These tests run the real main on a simulated network and clock.
 import tasks
 import server/scenarios { checkpoint, close, connect_to, send_sigterm, wait, write_bytes }
+import ./samples
 
 with scenarios
 
@@ -14,9 +15,12 @@ fn with_relay(scene: fn()) {
       "127.0.0.1:8090",
       "--consoles",
       "127.0.0.1:{console_port}",
+      "--profiles",
+      "profiles.json",
       "CONSOLE_TOKENS=edge:token-of-the-console-edge,core:token-of-the-console-core",
       "ENGINEER_TOKENS=ann:token-of-the-engineer-ann,bo:token-of-the-engineer-bo",
     ],
+    files: [("profiles.json", samples.profiles_json)],
     scene,
   )
 }

@@ -2,6 +2,7 @@
 // it fails or panics, the state stays as it was and the other connections carry on.
 import shared_state { SharedState, Table, Visitor }
 import tasks
+import ./profile { Profile }
 import ./station { Station }
 
 const station_changed = tasks.Notify.new()
@@ -14,9 +15,9 @@ fn Relay.visit_tables(edit self, edit visitor: Visitor) {
   @stations.visit_with_rows(edit visitor, Station.visit_tables)
 }
 
-pub fn new(consoles: [Text]) -> SharedState<Relay> {
+pub fn new(profiles: Map<Text, Profile>) -> SharedState<Relay> {
   var relay = Relay {}
-  for console in consoles { relay.stations.put(console, Station.new()) }
+  for console, profile in profiles { relay.stations.put(console, Station.new(profile)) }
   shared_state.new(relay, Relay.visit_tables)
 }
 

@@ -1,5 +1,6 @@
 // One console's place in the relay, which outlasts the connections of the console and its engineer.
 import shared_state { Queue, Visitor }
+import ./profile { Profile }
 
 // An engineer who falls further behind than this is detached, so that she can't hold up the router.
 const max_unsent_bytes = 4 << 20
@@ -11,6 +12,7 @@ pub type Ticket = distinct Int
 data Engineer { name: Text, ticket: Ticket }
 
 pub type Station {
+  profile: Frozen<Profile>,
   tickets_issued: Int = 0,
   console: Ticket? = none,
   engineer: Engineer? = none,
@@ -20,7 +22,7 @@ pub type Station {
 
 pub data InUse { engineer: Text }
 
-pub fn Station.new() -> Station { Station {} }
+pub fn Station.new(profile: Profile) -> Station { Station { profile: Frozen.of(profile) } }
 
 pub fn Station.visit_tables(edit self, edit visitor: Visitor) { @unsent.visit(edit visitor) }
 

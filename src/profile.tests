@@ -1,0 +1,31 @@
+import ./samples { invalid_input, ios, link_log }
+
+fn decode(more_fields: Str) -> Profile {
+  fields = `"consoles": ["edge"], "prompts": ["{word}#"], "logs": [], "errors": []`
+  json.decode_strict<Profile>("\{{fields}{more_fields}}")
+}
+
+test "the sample profile tells a log message from an error" {
+  expect format.any_fits(ios().logs, link_log) and not format.any_fits(ios().errors, link_log)
+  expect format.any_fits(ios().errors, invalid_input)
+  expect not format.any_fits(ios().logs, invalid_input)
+}
+
+test "a profile with a mistake in it is refused" {
+  expect decode("").erase == :backspace
+  mistake = each(
+    `, "pagers": ["{more}"]`,
+    `, "pager": []`,
+    `, "erase": "enter"`,
+    `, "min_gap_ms": 21`,
+    `, "settle_ms": -1`,
+    `, "settle_ms": 1000`,
+  )
+  expect decode(mistake) fails json.Error { .. }
+}
+
+test "each console needs exactly one profile" {
+  expect assign([ios()], ["core"]).keys() == ["core"]
+  expect assign([ios()], ["lab"]) fails settings.Invalid { .. }
+  expect assign([ios(), decode("")], ["edge"]) fails settings.Invalid { .. }
+}
