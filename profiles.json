@@ -3,7 +3,7 @@
     "consoles": ["edge", "core"],
     "prompts": ["{word}#", "{word}>"],
     "logs": [
-      "*{word}{spaces}{digits} {digits}:{digits}:{word} %{word}-{digits}-{word}: {any}",
+      "*{letters}{spaces}{digits} {digits}:{digits}:{word} %{word}-{digits}-{word}: {any}",
       "%{word}-{digits}-{word}: {any}"
     ],
     "errors": [

@@ -2,7 +2,7 @@
 // to fit the whole line. A shell pattern wouldn't do, since log messages are full of `*` and `[`,
 // and the relay has to know every place where one could begin.
 
-pub type Class = exactly(u8) | digit | non_space | space | anything
+pub type Class = exactly(u8) | digit | letter | non_space | space | anything
 
 // A step takes one byte of its class, or if it repeats, any number of them.
 pub data Step { class: Class, repeats: Bool = false }
@@ -14,7 +14,7 @@ pub Format is Shown {
 }
 
 pub Format is FromText {
-  misfit = `must be text with {any}, {word}, {digits} or {spaces}, that doesn't fit an empty line`
+  misfit = `must be text with {any}, {word}, {letters}, {digits} or {spaces}, and more than {any}`
 
   fn read(text: Str) -> Format? { parse(text) }
 }
@@ -46,6 +46,7 @@ fn placeholder(name: Str) -> List<Step>? {
   class: Class = match name {
     "any" => return [Step { class: :anything, repeats: true }]
     "word" => :non_space
+    "letters" => :letter
     "digits" => :digit
     "spaces" => :space
     else => return none
@@ -58,6 +59,7 @@ pub fn Class.has(self, byte: u8) -> Bool {
   match self {
     :exactly(wanted) => byte == wanted
     :digit => byte is '0'..='9'
+    :letter => byte is 'a'..='z' | 'A'..='Z'
     :non_space => byte != ' '
     :space => byte == ' '
     :anything => true

@@ -36,7 +36,7 @@ table Letter | text: Str {
   space      | " "
 }
 
-type Piece = letter(Letter) | anything | word | digits | spaces
+type Piece = letter(Letter) | anything | word | letters | digits | spaces
 
 // Tries every way to share the line out among the pieces.
 fn plainly_fits(pieces: [Piece], line: [u8]) -> Bool {
@@ -47,6 +47,7 @@ fn plainly_fits(pieces: [Piece], line: [u8]) -> Bool {
       :letter(letter) => head == letter.text
       :anything => true
       :word => size > 0 and not head.has(' ')
+      :letters => size > 0 and head.all(byte => byte.is_letter())
       :digits => size > 0 and head.all(byte => byte.is_digit())
       :spaces => size > 0 and head.all(byte => byte == ' ')
     }
@@ -62,6 +63,7 @@ fn Piece.source(self) -> Text {
     :letter(letter) => letter.text
     :anything => `{any}`
     :word => `{word}`
+    :letters => `{letters}`
     :digits => `{digits}`
     :spaces => `{spaces}`
   }

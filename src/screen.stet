@@ -1,0 +1,139 @@
+// Follows the row that the router's cursor is on, as it would be if no log message had been
+// printed.
+//
+// A message may come on a line of its own, or directly after the echo. When it ends, the echo may
+// go on where it left off, or the router may print the prompt and the typed text again.
+import ./format
+import ./profile { Profile }
+import ./row { Row }
+
+// A longer line is broken here. This has room for every try at the longest pasted line.
+const max_raw_size = 32 << 10
+
+// What a finished line held, apart from the echo.
+pub type Heard = log(List<u8>) | output(List<u8>)
+
+// How the row compares with what has been typed.
+pub type Echo =
+  | exact
+  | behind(keys: Size)  // It's right so far.
+  | gapped              // Some keys are missing, but later ones are there.
+  | doubtful            // It could be right, but a log message could have been read another way.
+  | strange             // It has something that wasn't typed, such as the start of a log message.
+
+data Reading { row: Row = Row.new(), is_doubtful: Bool = false }
+
+pub type Screen {
+  raw: List<u8> = [],             // the output since the last line feed
+  carried: Reading = Reading {},  // the row that a log message interrupted, which `raw` continues
+  above: Reading = Reading {},    // the last row that ended, in case a log message is what ended it
+  prompt: List<u8> = [],
+  pub readonly expected: List<u8> = [],  // the prompt, and the keys that were typed at it
+}
+
+pub fn Screen.new() -> Screen { Screen {} }
+
+// Begins a try at a line, when the row has nothing but this prompt.
+pub fn Screen.begin_typing(edit self, prompt: [u8]) {
+  @prompt = prompt
+  @expected = prompt
+  @carried.is_doubtful = false
+}
+
+pub fn Screen.expect_key(edit self, key: u8) { @expected.push(key) }
+
+pub fn Screen.row(self) -> Row { @read(@raw).row }
+
+pub fn Screen.echo(self) -> Echo {
+  Reading { row, is_doubtful } = @read(@raw)
+  if not @could_be_echo(row) or not row.has_cursor_at_end() { return :strange }
+  if is_doubtful { return :doubtful }
+  if row.text == @expected { return :exact }
+  if @is_right_so_far(row) { :behind(@expected.size - row.text.size) } else { :gapped }
+}
+
+// Takes in the router's output, and returns what was in the lines that it finished.
+pub fn Screen.hear(edit self, profile: Profile, output: [u8]) -> List<Heard> {
+  var heard = List<Heard>()
+  for byte in output {
+    if byte == '\n' or @raw.size >= max_raw_size { heard.append(@end_line(profile)) }
+
+    // Some routers put the carriage return after the line feed.
+    if byte != '\n' and not (byte == '\r' and @raw.is_empty()) { @raw.push(byte) }
+  }
+
+  heard
+}
+
+fn Screen.end_line(edit self, profile: Profile) -> List<Heard> {
+  line = copy without_returns(@raw)
+  whole = @read(line)
+  @raw = []
+
+  // A pasted line may itself look like a log message.
+  is_echo = @could_be_echo(whole.row)
+  if not is_echo and @find_log(profile, line) is some((start, interrupted)) {
+    @carried = interrupted
+    @above = Reading {}
+    return [:log(drawn(line[start..]))]
+  }
+
+  if not whole.row.text.is_empty() { @above = whole }
+  @carried = Reading {}
+  if is_echo or line.is_empty() { [] } else { [:output(drawn(line))] }
+}
+
+// Returns where a log message begins in the line, and the row that it interrupted.
+fn Screen.find_log(self, profile: Profile, line: [u8]) -> (Size, Reading)? {
+  starts = format.starts(profile.logs, line)
+  first = try starts.first()
+  fitting = starts.filter(start => @is_right_so_far(@read_before_log(line[..start]).row))
+  start = fitting.last()
+    else starts.last_where(start => @could_be_echo(@read_before_log(line[..start]).row))
+    else first
+
+  // If the typed keys could be on either side of the message's start, some may have been lost.
+  var interrupted = @read_before_log(line[..start])
+  if fitting.any(other => @read_before_log(line[..other]).row != interrupted.row) {
+    interrupted.is_doubtful = true
+  }
+
+  (start, interrupted)
+}
+
+fn Screen.read_before_log(self, output: [u8]) -> Reading {
+  reading = @read(without_returns(output))
+  if reading.row.text.is_empty() { @above } else { reading }
+}
+
+// Works out the row from the output since the last line feed.
+fn Screen.read(self, output: [u8]) -> Reading {
+  continued = Reading { ..@carried, row: @carried.row.after(output) }
+  if @carried.row.text.is_empty() or @is_right_so_far(continued.row) { return continued }
+  afresh = Row.new().after(output)
+  if afresh.text.starts_with(@prompt) { Reading { row: afresh } } else { continued }
+}
+
+fn Screen.is_right_so_far(self, row: Row) -> Bool {
+  row.text.starts_with(@prompt) and @expected.starts_with(row.text)
+}
+
+// Returns whether the row is the prompt and what was typed, though perhaps with keys missing.
+fn Screen.could_be_echo(self, row: Row) -> Bool {
+  row.text.starts_with(@prompt) and is_subsequence(row.text, @expected)
+}
+
+fn is_subsequence(part: [u8], whole: [u8]) -> Bool {
+  var found = 0
+  for byte in whole {
+    if part.get(found) == byte { found += 1 }
+  }
+
+  found == part.size
+}
+
+fn without_returns(line: [u8]) -> [u8] {
+  line[..(line.find_last_where(byte => byte != '\r') else return []) + 1]
+}
+
+fn drawn(output: [u8]) -> List<u8> { Row.new().after(output).text }

@@ -1,0 +1,77 @@
+import ./samples { formats, ios, link_log }
+
+// A screen on which `keys` have been typed at the prompt, and nothing has been echoed yet.
+fn after_typing(keys: Str) -> Screen {
+  var screen = Screen.new()
+  _ = screen.hear(ios(), "\r\nR1#")
+  screen.begin_typing("R1#")
+  for key in keys.bytes { screen.expect_key(key) }
+  screen
+}
+
+fn echo_of(keys: Str, output: Str) -> Echo {
+  var screen = after_typing(keys)
+  _ = screen.hear(ios(), output)
+  screen.echo()
+}
+
+test "an echo is compared with what was typed" {
+  expect echo_of("vlan 10", "vlan 10") == :exact
+  expect echo_of("vlan 10", "vlan ") == :behind(2)
+  expect echo_of("vlan 10", "vlan 0") == :gapped
+  expect echo_of("vlan 10", each("vlan 100", "vlan 1O", "vlan 10\x08", "vlan 10\r\n")) == :strange
+}
+
+test "a log message is picked out of the echo, wherever it falls and however it's framed" {
+  keys = each("interface Serial0", "description *100% down: %LINK", "R1#show R1#")
+  at = each(0..=keys.size)
+  (before, after) = each(
+    ("", "\r\n"),
+    ("\r\n", "\r\n"),
+    ("\n\r", "\n\r"),
+    ("\r\n\r\n", "\r\n{link_log}\r\n"),
+    ("\r\n", "\r\nR1#{keys[..at]}"),
+    ("\r", "\r\n\rR1#{keys[..at]}"),
+  )
+
+  var screen = after_typing(keys), heard = List<Heard>()
+  output = "{keys[..at]}{before}{link_log}{after}{keys[at..]}"
+  for piece in output.bytes.chunks(each(1, 4096)) { heard.append(screen.hear(ios(), piece)) }
+  expect screen.echo() == :exact
+  expect not heard.is_empty() and heard.all(line => line == :log(link_log.bytes))
+}
+
+test "a log message doesn't hide a dropped key" {
+  before = each("", "\r\n")
+  expect echo_of("vlan 10", "vlan {before}{link_log}\r\n0") == :gapped
+  expect echo_of("a*", "a{before}{link_log}\r\n") == :behind(1)
+  expect echo_of("vlan 10", "vlan 1{before}{link_log}\r\nR1#vlan 1") == :behind(1)
+}
+
+test "a pasted line may look like a log message" {
+  keys = "description {link_log}"
+  expect echo_of(keys, "{keys}\r\n{link_log}\r\n") == :exact
+}
+
+test "a log message that could be lending the echo a key leaves it in doubt until it's shown again" {
+  profile = Profile { ..ios(), logs: formats([`{digits}: %{any}`]) }
+  var screen = after_typing("vlan 10")
+  _ = screen.hear(profile, "vlan 1000123: %SYS-5-CONFIG_I\r\n")
+  expect screen.echo() == :doubtful
+  _ = screen.hear(profile, "\r\n000124: %SYS-5-CONFIG_I\r\n")
+  expect screen.echo() == :doubtful
+  _ = screen.hear(profile, "\r\nR1#vlan 1")
+  expect screen.echo() == :behind(1)
+}
+
+test "a line that fits no log format isn't picked out" {
+  var screen = after_typing("vlan 10")
+  expect screen.hear(ios(), "vlan\r\nhello\r\n 10") == [:output("hello".bytes)]
+  expect screen.echo() == :strange
+}
+
+test "a line that never ends is broken" {
+  var screen = Screen.new()
+  expect screen.hear(ios(), "x".repeat(2 * max_raw_size + 1)).size == 2
+  expect screen.row().text == "x"
+}
