@@ -24,25 +24,38 @@ pub type Echo =
 data Reading { row: Row = Row.new(), is_doubtful: Bool = false }
 
 pub type Screen {
+  profile: Frozen<Profile>,
   raw: List<u8> = [],             // the output since the last line feed
   carried: Reading = Reading {},  // the row that a log message interrupted, which `raw` continues
   above: Reading = Reading {},    // the last row that ended, in case a log message is what ended it
-  prompt: List<u8> = [],
+  pub readonly prompt: List<u8> = [],
   pub readonly expected: List<u8> = [],  // the prompt, and the keys that were typed at it
-}
+  is_typing: Bool = false,
+} where expected.starts_with(prompt)
 
-pub fn Screen.new() -> Screen { Screen {} }
+pub fn Screen.new(profile: Frozen<Profile>) -> Screen { Screen { profile } }
 
 // Begins a try at a line, when the row has nothing but this prompt.
 pub fn Screen.begin_typing(edit self, prompt: [u8]) {
-  @prompt = prompt
-  @expected = prompt
-  @carried.is_doubtful = false
+  carried = Reading { row: @carried.row }
+  self = Screen { ..self, carried, prompt, expected: prompt, is_typing: true }
 }
+
+// After Enter, the next prompt may be a different one.
+pub fn Screen.end_typing(edit self) { @is_typing = false }
+
+pub fn Screen.typed(self) -> [u8] { @expected[@prompt.size..] }
 
 pub fn Screen.expect_key(edit self, key: u8) { @expected.push(key) }
 
 pub fn Screen.row(self) -> Row { @read(@raw).row }
+
+// Returns the row if it's a prompt with nothing after it.
+pub fn Screen.empty_prompt(self) -> List<u8>? {
+  row = @row()
+  size = format.shortest_head(@profile.prompts, row.text)
+  if size == row.text.size and row.has_cursor_at_end() { row.text } else { none }
+}
 
 pub fn Screen.echo(self) -> Echo {
   Reading { row, is_doubtful } = @read(@raw)
@@ -53,10 +66,10 @@ pub fn Screen.echo(self) -> Echo {
 }
 
 // Takes in the router's output, and returns what was in the lines that it finished.
-pub fn Screen.hear(edit self, profile: Profile, output: [u8]) -> List<Heard> {
+pub fn Screen.hear(edit self, output: [u8]) -> List<Heard> {
   var heard = List<Heard>()
   for byte in output {
-    if byte == '\n' or @raw.size >= max_raw_size { heard.append(@end_line(profile)) }
+    if byte == '\n' or @raw.size >= max_raw_size { heard.append(@end_line()) }
 
     // Some routers put the carriage return after the line feed.
     if byte != '\n' and not (byte == '\r' and @raw.is_empty()) { @raw.push(byte) }
@@ -65,14 +78,14 @@ pub fn Screen.hear(edit self, profile: Profile, output: [u8]) -> List<Heard> {
   heard
 }
 
-fn Screen.end_line(edit self, profile: Profile) -> List<Heard> {
+fn Screen.end_line(edit self) -> List<Heard> {
   line = copy without_returns(@raw)
   whole = @read(line)
   @raw = []
 
   // A pasted line may itself look like a log message.
   is_echo = @could_be_echo(whole.row)
-  if not is_echo and @find_log(profile, line) is some((start, interrupted)) {
+  if not is_echo and @find_log(line) is some((start, interrupted)) {
     @carried = interrupted
     @above = Reading {}
     return [:log(drawn(line[start..]))]
@@ -84,8 +97,8 @@ fn Screen.end_line(edit self, profile: Profile) -> List<Heard> {
 }
 
 // Returns where a log message begins in the line, and the row that it interrupted.
-fn Screen.find_log(self, profile: Profile, line: [u8]) -> (Size, Reading)? {
-  starts = format.starts(profile.logs, line)
+fn Screen.find_log(self, line: [u8]) -> (Size, Reading)? {
+  starts = format.starts(@profile.logs, line)
   first = try starts.first()
   fitting = starts.filter(start => @is_right_so_far(@read_before_log(line[..start]).row))
   start = fitting.last()
@@ -111,7 +124,15 @@ fn Screen.read(self, output: [u8]) -> Reading {
   continued = Reading { ..@carried, row: @carried.row.after(output) }
   if @carried.row.text.is_empty() or @is_right_so_far(continued.row) { return continued }
   afresh = Row.new().after(output)
-  if afresh.text.starts_with(@prompt) { Reading { row: afresh } } else { continued }
+  if @starts_over(afresh) { Reading { row: afresh } } else { continued }
+}
+
+// Returns whether what follows a log message is a new row, and not the rest of the interrupted one.
+fn Screen.starts_over(self, row: Row) -> Bool {
+  if @is_typing { return row.text.starts_with(@prompt) }
+  was_entered = @carried.row.text == @expected
+  (was_entered and not row.is_blank())
+    or format.shortest_head(@profile.prompts, row.text) is not none
 }
 
 fn Screen.is_right_so_far(self, row: Row) -> Bool {

@@ -1,9 +1,9 @@
 import ./samples { formats, ios, link_log }
 
 // A screen on which `keys` have been typed at the prompt, and nothing has been echoed yet.
-fn after_typing(keys: Str) -> Screen {
-  var screen = Screen.new()
-  _ = screen.hear(ios(), "\r\nR1#")
+fn after_typing(keys: Str, profile: Profile = ios()) -> Screen {
+  var screen = Screen.new(Frozen.of(profile))
+  _ = screen.hear("\r\nR1#")
   screen.begin_typing("R1#")
   for key in keys.bytes { screen.expect_key(key) }
   screen
@@ -11,7 +11,7 @@ fn after_typing(keys: Str) -> Screen {
 
 fn echo_of(keys: Str, output: Str) -> Echo {
   var screen = after_typing(keys)
-  _ = screen.hear(ios(), output)
+  _ = screen.hear(output)
   screen.echo()
 }
 
@@ -36,7 +36,7 @@ test "a log message is picked out of the echo, wherever it falls and however it'
 
   var screen = after_typing(keys), heard = List<Heard>()
   output = "{keys[..at]}{before}{link_log}{after}{keys[at..]}"
-  for piece in output.bytes.chunks(each(1, 4096)) { heard.append(screen.hear(ios(), piece)) }
+  for piece in output.bytes.chunks(each(1, 4096)) { heard.append(screen.hear(piece)) }
   expect screen.echo() == :exact
   expect not heard.is_empty() and heard.all(line => line == :log(link_log.bytes))
 }
@@ -55,23 +55,23 @@ test "a pasted line may look like a log message" {
 
 test "a log message that could be lending the echo a key leaves it in doubt until it's shown again" {
   profile = Profile { ..ios(), logs: formats([`{digits}: %{any}`]) }
-  var screen = after_typing("vlan 10")
-  _ = screen.hear(profile, "vlan 1000123: %SYS-5-CONFIG_I\r\n")
+  var screen = after_typing("vlan 10", profile)
+  _ = screen.hear("vlan 1000123: %SYS-5-CONFIG_I\r\n")
   expect screen.echo() == :doubtful
-  _ = screen.hear(profile, "\r\n000124: %SYS-5-CONFIG_I\r\n")
+  _ = screen.hear("\r\n000124: %SYS-5-CONFIG_I\r\n")
   expect screen.echo() == :doubtful
-  _ = screen.hear(profile, "\r\nR1#vlan 1")
+  _ = screen.hear("\r\nR1#vlan 1")
   expect screen.echo() == :behind(1)
 }
 
 test "a line that fits no log format isn't picked out" {
   var screen = after_typing("vlan 10")
-  expect screen.hear(ios(), "vlan\r\nhello\r\n 10") == [:output("hello".bytes)]
+  expect screen.hear("vlan\r\nhello\r\n 10") == [:output("hello".bytes)]
   expect screen.echo() == :strange
 }
 
 test "a line that never ends is broken" {
-  var screen = Screen.new()
-  expect screen.hear(ios(), "x".repeat(2 * max_raw_size + 1)).size == 2
+  var screen = Screen.new(Frozen.of(ios()))
+  expect screen.hear("x".repeat(2 * max_raw_size + 1)).size == 2
   expect screen.row().text == "x"
 }

@@ -1,0 +1,67 @@
+// A router's console, for the tests and the demo. It shares no code with the relay.
+
+pub const prompt = "R1#"
+pub const log = "*Mar  1 00:04:12.345: %LINK-3-UPDOWN: Interface Serial0, changed state to up"
+
+// Where a log message is printed, and whether the typed text is shown again after it.
+pub type Framing = after_echo | own_line | with_redraw
+
+// Something that happens to one key.
+pub type Mishap = dropped | garbled | doubled | echo_lost | log_before(Framing) | log_after(Framing)
+
+pub data Router {
+  min_gap: Duration = 0s,             // A key that comes sooner after the last one is dropped.
+  mishaps: Map<Int, Mishap> = Map(),  // by the number of the key, from 0
+  keys: List<u8> = [],                // every key that was sent
+  entered: List<Text> = [],           // every line that was run
+  buffer: Text = "",
+  busy_until: MonotonicTime = MonotonicTime.distant_past(),
+}
+
+// Returns what the router prints.
+pub fn Router.press(edit self, key: u8, now: MonotonicTime) -> Text {
+  mishap = @mishaps.get(@keys.size)
+  @keys.push(key)
+  if now < @busy_until { return "" }
+  @busy_until = now + @min_gap
+
+  is_letter = key is ' '..='~'
+  match mishap {
+    some(:dropped) => ""
+    some(:garbled) if is_letter => @take_key(if key == '~' { '^' } else { '~' })
+    some(:doubled) if is_letter => @take_key(key) + @take_key(key)
+    some(:echo_lost) if is_letter => {
+      _ = @take_key(key)
+      ""
+    }
+    some(:log_before(framing)) => @print_log(framing) + @take_key(key)
+    some(:log_after(framing)) => @take_key(key) + @print_log(framing)
+    else => @take_key(key)
+  }
+}
+
+pub fn Router.print_log(self, framing: Framing) -> Text {
+  match framing {
+    :after_echo => "{log}\r\n"
+    :own_line => "\r\n{log}\r\n"
+    :with_redraw => "\r\n{log}\r\n{@row()}"
+  }
+}
+
+fn Router.row(self) -> Text { "{prompt}{@buffer}" }
+
+fn Router.take_key(edit self, key: u8) -> Text {
+  match key {
+    '\r' => "\r\n{@run(replace(edit @buffer, ""))}{@row()}"
+    ' '..='~' => {
+      @buffer.push(key)
+      "{Char(key)}"
+    }
+    else => "\x07"
+  }
+}
+
+fn Router.run(edit self, line: Str) -> Text {
+  @entered.push(line)
+  if line == "show version" { "IOS 12.1\r\n" } else { "" }
+}

@@ -1,0 +1,68 @@
+// Joins a typist to a fake router, with a clock of their own.
+import /demo/fake_router { Mishap, Router }
+import ./paste { Event, Line }
+import ./profile { Profile }
+import ./samples { ios }
+import ./typist { Typist }
+
+pub data Bench {
+  typist: Typist,
+  router: Router,
+  now: MonotonicTime,
+  latency: Duration = 3ms,
+  on_its_way: Deque<(MonotonicTime, Text)> = Deque(),
+  events: List<Event> = [],
+}
+
+// The router has just shown its prompt.
+pub fn Bench.new(mishaps: [(Int, Mishap)] = [], profile: Profile = ios()) -> Bench {
+  router = Router { mishaps: Map.of_pairs(mishaps) }
+  var bench = Bench { typist: Typist.new(profile), router, now: Clock.monotonic() }
+  bench.typist.hear(fake_router.prompt, bench.now)
+  bench
+}
+
+pub fn Bench.start(edit self, lines: [Str]) {
+  @typist.start(Frozen.of(lines.map(line => Line(line.bytes))), @now)
+}
+
+pub fn Bench.paste(edit self, lines: [Str]) {
+  @start(lines)
+  @run()
+}
+
+// Has the router print something, after whatever it has printed already.
+pub fn Bench.print(edit self, output: Str, delay: Duration = 0s) {
+  if output.is_empty() { return }
+  after = @on_its_way.last()?.0 else @now
+  @on_its_way.push_back((max(after, @now + @latency) + delay, output))
+}
+
+// Runs until the typist rests and the router is silent, or until that many keys have been sent in
+// all.
+pub fn Bench.run(edit self, until_keys: Int = Int.max_value()) {
+  while @router.keys.size < until_keys {
+    move = @typist.step(@now)
+    @events.append(@typist.take_events())
+    match move {
+      :press(key) => @print(@router.press(key, @now))
+      :wait(time) => @pass(time)
+      :rest => if @on_its_way.is_empty() { return } else { @pass(forever) }
+    }
+  }
+}
+
+// Lets that much time pass, or less if some output arrives.
+fn Bench.pass(edit self, time: Duration) {
+  if @on_its_way.first() is some((at, output)) and at - @now <= time {
+    @now = at
+    @typist.hear(output, at)
+    _ = @on_its_way.pop_front()
+  } else {
+    @now += time
+  }
+}
+
+pub fn Bench.keys(self) -> Text { @router.keys.utf8_lossy() }
+
+pub fn Bench.has_finished(self) -> Bool { @events.has(:finished) }
