@@ -8,7 +8,7 @@ import ./relay
 import ./station { Ticket }
 
 const max_sign_in_size = 1024
-const read_size = 4096
+const read_size = 64 << 10
 
 pub const options: listener.Options = listener.Options {
   shutdown_timeout: 4s,
@@ -38,13 +38,37 @@ pub fn handle_connection(edit connection: listener.Connection, tokens: config.To
 
 fn relay_bytes(edit connection: listener.Connection, console: Str, ticket: Ticket) {
   loop {
+    now = Clock.monotonic()
+    move = relay.change(console, station => station.step(ticket, now)) else return
+    timeout = match move {
+      :press(key) => {
+        connection.send([key])
+        connection.flush()
+        0s
+      }
+      :wait(time) => time
+      :rest => forever
+    }
+
     connection.mark_idle()
-    event = connection.wait_for_input_or(
+    if listener.is_draining() { return }
+    _ = connection.wait_for_input_or(
       relay.changes_to(console),
-      forever,
-      () => relay.look(console, station => not station.has_console(ticket)),
+      timeout,
+      () => relay.look(console, station => station.needs_step(ticket)),
     )
-    if event is not :input { return }
-    _ = connection.read_some(read_size)
+    hear_output(edit connection, console, ticket)
   }
+}
+
+// Takes in what has arrived, even if the wait ended for another reason, since the next step would
+// mistake unread output for silence.
+fn hear_output(edit connection: listener.Connection, console: Str, ticket: Ticket) {
+  if connection.wait_for_input_or(relay.changes_to(console), 0s, () => false) is not :input {
+    return
+  }
+
+  output = connection.read_some(read_size)
+  now = Clock.monotonic()
+  relay.change(console, station => station.hear(ticket, output, now))
 }

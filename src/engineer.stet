@@ -4,6 +4,8 @@ import tasks
 import server/auth_throttle
 import server/config
 import server/listener
+import ./command
+import ./draft { Draft }
 import ./relay
 import ./station { Station, Ticket }
 
@@ -42,30 +44,74 @@ pub fn handle_connection(edit connection: listener.Connection, tokens: config.To
 
 fn serve(edit connection: listener.Connection, attached: Attached) {
   loop {
-    news = relay.change(attached.console, station => station.take_news(attached.ticket))
-      else return connection.send("bye you attached again elsewhere, or fell too far behind\n")
+    line = next_line(edit connection, attached) else []
+    match command.parse(line) {
+      some(:paste) => receive_paste(edit connection, attached)
+      some(:quit) => return connection.send("bye\n")
+      some(:order(order)) => attached.act(station => station.obey(order))
+      none => attached.act(station => station.tell("refused that isn't a command"))
+    }
+  }
+}
 
-    connection.send(news)
+// Reads to /end even if the paste will be refused, so that none of its lines is taken for a
+// command.
+fn receive_paste(edit connection: listener.Connection, attached: Attached) {
+  var draft = Draft.new()
+  loop {
+    match next_line(edit connection, attached) {
+      some(line) if line.trim() == "/end" => break
+      some(line) if line.trim() == "/abort" => {
+        return attached.act(station => station.tell("refused the paste was aborted"))
+      }
+      some(line) => draft.add(line)
+      none => draft.add_overlong_line()
+    }
+  }
+
+  lines = Frozen.of(draft.finish() catch problem {
+    return attached.act(station => station.tell("refused {problem}"))
+  })
+
+  now = Clock.monotonic()
+  attached.act(station => station.paste(lines, now))
+}
+
+// Sends her the news until a line arrives. Returns none for a line that is too long to read.
+fn next_line(edit connection: listener.Connection, attached: Attached) -> List<u8>? {
+  loop {
+    send_news(edit connection, attached)
     connection.mark_idle()
     line = connection.read_line_or(
       max_command_size,
       relay.changes_to(attached.console),
-      () => relay.look(attached.console, station => station.has_news(attached.ticket)),
-    ) else continue
+      () => attached.has_news(),
+    ) catch :too_long {
+      connection.skip_line()
+      return none
+    }
 
-    if line == "/quit" { return connection.send("bye\n") }
-    relay.change(attached.console, station => {
-      if station.has_engineer(attached.ticket) { obey(edit station, line) }
-    })
+    if line is not none { return line }
   }
 }
 
-fn obey(edit station: Station, line: [u8]) {
-  if line == "/status" {
-    station.tell_status()
-  } else {
-    station.tell("refused that isn't a command")
+fn send_news(edit connection: listener.Connection, attached: Attached) {
+  if not attached.has_news() { return }
+  news = relay.change(attached.console, station => station.take_news(attached.ticket)) else {
+    connection.send("bye you attached again elsewhere, or fell too far behind\n")
+    connection.mark_idle()
+    connection.flush()
+    fail listener.EndReason.closed
   }
+
+  connection.send(news)
+}
+
+fn Attached.has_news(self) -> Bool { relay.look(@console, station => station.has_news(@ticket)) }
+
+// Her connection changes the station only through this, which does nothing once she's detached.
+fn Attached.act(self, f: pure fn(edit Station) uses nothing) {
+  relay.change(@console, station => if station.has_engineer(@ticket) { f(edit station) })
 }
 
 pub fn send_goodbye(socket: net.Conn, reason: listener.EndReason) {

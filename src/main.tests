@@ -1,6 +1,7 @@
 // These tests run the real main on a simulated network and clock.
 import tasks
 import server/scenarios { checkpoint, close, connect_to, send_sigterm, wait, write_bytes }
+import /demo/fake_router { Router }
 import ./samples
 
 with scenarios
@@ -39,6 +40,29 @@ fn attach(engineer: Str, console: Str) -> Text {
 fn dial_in(console: Str) {
   connect_to(console, console_port)
   expect send(console, "console token-of-the-console-{console}\n") == ""
+}
+
+// Has the console "edge" show a prompt, and attaches Ann to it.
+fn sit_down() {
+  dial_in("edge")
+  expect send("edge", fake_router.prompt) == ""
+  _ = attach("ann", "edge")
+}
+
+// Plays the console until it has been sent nothing for two seconds.
+fn play(edit router: Router, console: Str = "edge") {
+  var output = ""
+  loop {
+    keys = write_bytes(console, output, 2s).bytes()
+    if keys.is_empty() { return }
+    output = keys.map(key => router.press(key, Clock.monotonic())).join("")
+  }
+}
+
+// Sends Ann's commands while playing the console, and returns all the news that follows.
+fn ann_says(commands: Str, edit router: Router) -> Text {
+  (_, news) = tasks.all(() => play(edit router), () => send("ann", commands))
+  news + receive("ann")
 }
 
 test "an engineer is told when her console comes and goes" {
@@ -104,5 +128,62 @@ test "a shutdown says goodbye to the engineer, and nothing to the console" {
     expect checkpoint().at - since.at < 1000
     expect receive("ann").ends_with("bye the relay is shutting down\n")
     expect receive("edge") == ""
+  })
+}
+
+test "a paste reaches the router, and the engineer hears of each line and log message" {
+  with_relay(() => {
+    sit_down()
+    var router = Router { mishaps: Map.of_pairs([(3, :log_before(:own_line))]) }
+    expect ann_says("/paste\r\nshow version\r\n/status\r\n/end\r\n", edit router).lines() == [
+      "pasting 2 lines",
+      "log {fake_router.log}",
+      "out IOS 12.1",
+      "line 1 ok: show version",
+      "line 2 ok: /status",
+      "done",
+    ]
+    expect router.entered == ["show version", "/status"]
+  })
+}
+
+test "nothing is typed of a paste that is refused, unfinished or not announced" {
+  with_relay(() => {
+    sit_down()
+    expect send("ann", "/paste\na\n\tb\n/quit\n/end\n").starts_with("refused line 2 has a tab")
+    expect send("ann", "/paste\n{"x".repeat(5000)}\n/end\n").starts_with("refused line 1 has more")
+    expect send("ann", "/paste\na\n/abort\n") == "refused the paste was aborted\n"
+    expect send("ann", "vlan 10\n") == "refused that isn't a command\n"
+    expect send("ann", "/paste\nvlan 10\n") == ""
+    close("ann")
+    expect receive("edge") == ""
+
+    _ = attach("bo", "core")
+    expect send("bo", "/paste\na\n/end\n") == "refused the console isn't connected\n"
+  })
+}
+
+test "a paste goes on without the engineer, and a second one can't cut in" {
+  with_relay(() => {
+    sit_down()
+    var router = Router {}
+    (_, news) = tasks.all(
+      () => play(edit router),
+      () => send("ann", "/paste\nvlan 10\n/end\n/paste\nvlan 20\n/end\n/quit\n"),
+    )
+    expect news == "pasting 1 line\nrefused the relay is still typing\nbye\n"
+    expect router.entered == ["vlan 10"]
+  })
+}
+
+test "a paste stops when its console is lost, and stays stopped when it's back" {
+  with_relay(() => {
+    sit_down()
+    _ = send("ann", "/paste\nvlan 10\n/end\n")
+    close("edge")
+    expect receive("ann")
+      == "console disconnected\nstopped before line 1: the console disconnected\n"
+    dial_in("edge")
+    expect send("edge", fake_router.prompt) == ""
   })
 }

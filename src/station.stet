@@ -1,6 +1,10 @@
 // One console's place in the relay, which outlasts the connections of the console and its engineer.
 import shared_state { Queue, Visitor }
+import ./command { Order }
+import ./paste { Event, Line }
 import ./profile { Profile }
+import ./typist { Move, Typist }
+import ./wording
 
 // An engineer who falls further behind than this is detached, so that she can't hold up the router.
 const max_unsent_bytes = 4 << 20
@@ -12,7 +16,8 @@ pub type Ticket = distinct Int
 data Engineer { name: Text, ticket: Ticket }
 
 pub type Station {
-  profile: Frozen<Profile>,
+  typist: Typist,
+  has_new_orders: Bool = false,
   tickets_issued: Int = 0,
   console: Ticket? = none,
   engineer: Engineer? = none,
@@ -22,7 +27,7 @@ pub type Station {
 
 pub data InUse { engineer: Text }
 
-pub fn Station.new(profile: Profile) -> Station { Station { profile: Frozen.of(profile) } }
+pub fn Station.new(profile: Profile) -> Station { Station { typist: Typist.new(profile) } }
 
 pub fn Station.visit_tables(edit self, edit visitor: Visitor) { @unsent.visit(edit visitor) }
 
@@ -31,7 +36,7 @@ fn Station.issue_ticket(edit self) -> Ticket {
   Ticket(@tickets_issued)
 }
 
-pub fn Station.has_console(self, ticket: Ticket) -> Bool { @console == ticket }
+fn Station.has_console(self, ticket: Ticket) -> Bool { @console == ticket }
 
 pub fn Station.connect_console(edit self) -> Ticket {
   if @console is some(older) { @disconnect_console(older) }
@@ -45,6 +50,27 @@ pub fn Station.disconnect_console(edit self, ticket: Ticket) {
   if not @has_console(ticket) { return }
   @console = none
   @tell("console disconnected")
+  @typist.lose_console()
+  @publish()
+}
+
+pub fn Station.hear(edit self, ticket: Ticket, output: [u8], now: MonotonicTime) {
+  if not @has_console(ticket) { return }
+  @typist.hear(output, now)
+  @publish()
+}
+
+// Returns none if another connection has taken over.
+pub fn Station.step(edit self, ticket: Ticket, now: MonotonicTime) -> Move? {
+  if not @has_console(ticket) { return none }
+  @has_new_orders = false
+  move = @typist.step(now)
+  @publish()
+  move
+}
+
+pub fn Station.needs_step(self, ticket: Ticket) -> Bool {
+  @has_new_orders or not @has_console(ticket)
 }
 
 pub fn Station.has_engineer(self, ticket: Ticket) -> Bool { @engineer?.ticket == ticket }
@@ -72,8 +98,44 @@ fn Station.drop_engineer(edit self) {
   @unsent_bytes = 0
 }
 
-pub fn Station.tell_status(edit self) {
-  @tell("status console {if @console is none { "disconnected" } else { "connected" }}")
+pub fn Station.paste(edit self, lines: Frozen<List<Line>>, now: MonotonicTime) {
+  if @console is none { return @tell("refused the console isn't connected") }
+  @typist.start(lines, now) catch refusal { return @tell("refused {refusal}") }
+  @has_new_orders = true
+  @tell("pasting {lines.value.size.with_noun("line", "lines")}")
+}
+
+pub fn Station.obey(edit self, order: Order) {
+  match order {
+    :status => @tell_status()
+  }
+}
+
+fn Station.tell_status(edit self) {
+  console = if @console is none { "disconnected" } else { "connected" }
+  progress = if @typist.stop is some(stop) {
+    wording.stop(stop)
+  } else if @typist.is_pasting() {
+    "{@typist.next} of {@typist.lines.value.size} lines entered"
+  } else {
+    "no paste under way"
+  }
+
+  @tell("status console {console}, {@typist.pace.gap} between keys, {progress}")
+}
+
+fn Station.publish(edit self) {
+  for event in @typist.take_events() { @publish_event(event) }
+}
+
+fn Station.publish_event(edit self, event: Event) {
+  match event {
+    :heard(line) => @tell(wording.heard(line))
+    :entered(_) => {}
+    :accepted(line) => @tell("line {line + 1} ok: {wording.shown(@typist.lines.value[line])}")
+    :stopped(stop) => @tell(wording.stop(stop))
+    :finished => @tell("done")
+  }
 }
 
 // Queues a line for the engineer, if there is one.

@@ -35,6 +35,15 @@ pub type Typist {
 
 pub type Refusal = busy | paste_is_stopped
 
+pub Refusal is Shown {
+  fn text(self) -> Text {
+    match self {
+      :busy => "the relay is still typing"
+      :paste_is_stopped => "a paste is stopped, so /resume or /abort it first"
+    }
+  }
+}
+
 pub fn Typist.new(profile: Profile) -> Typist {
   frozen = Frozen.of(profile)
   Typist { profile: frozen, screen: Screen.new(frozen), pace: Pace.new(profile) }

@@ -1,0 +1,42 @@
+// What the engineer is told. Lines of a paste are counted from 1 here.
+import ./paste { Reason, Stop }
+import ./screen { Heard }
+
+// Escapes all but printable ASCII, so that a router can't forge a line of news or drive her
+// terminal.
+pub fn shown(bytes: [u8]) -> Text {
+  var text = ""
+  for byte in bytes {
+    if byte is ' '..='~' { text.push(byte) } else { text.add("\\x{Int(byte).hex(2)}") }
+  }
+
+  text
+}
+
+pub fn heard(line: Heard) -> Text {
+  match line {
+    :log(text) => "log {shown(text)}"
+    :output(text) => "out {shown(text)}"
+  }
+}
+
+pub fn stop(stopped: Stop) -> Text {
+  place = if stopped.is_unanswered {
+    "at line {stopped.next}"
+  } else {
+    "before line {stopped.next + 1}"
+  }
+
+  "stopped {place}: {reason(stopped.reason)}"
+}
+
+fn reason(why: Reason) -> Text {
+  match why {
+    :damaged(row) => "the echo was \"{shown(row)}\""
+    :no_prompt(row) => "there's no prompt, and the router shows \"{shown(row)}\""
+    :unsettled => "the router never paused for long enough to check the echo"
+    :console_lost => "the console disconnected"
+  }
+}
+
+expect shown("a\x1b[2J\r\n") == `a\x1b[2J\x0d\x0a`
