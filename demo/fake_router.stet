@@ -57,8 +57,16 @@ fn Router.take_key(edit self, key: u8) -> Text {
       @buffer.push(key)
       "{Char(key)}"
     }
+    0x08 | 0x7f => @erase(min(@buffer.size, 1))
+    0x15 => @erase(@buffer.size)
     else => "\x07"
   }
+}
+
+fn Router.erase(edit self, count: Size) -> Text {
+  if count == 0 { return "\x07" }
+  @buffer.truncate(@buffer.size - count)
+  "\x08".repeat(count) + " ".repeat(count) + "\x08".repeat(count)
 }
 
 fn Router.run(edit self, line: Str) -> Text {

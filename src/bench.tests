@@ -1,6 +1,6 @@
 // Joins a typist to a fake router, with a clock of their own.
 import /demo/fake_router { Mishap, Router }
-import ./paste { Event, Line }
+import ./paste { Damage, Event, Line }
 import ./profile { Profile }
 import ./samples { ios }
 import ./typist { Typist }
@@ -66,3 +66,7 @@ fn Bench.pass(edit self, time: Duration) {
 pub fn Bench.keys(self) -> Text { @router.keys.utf8_lossy() }
 
 pub fn Bench.has_finished(self) -> Bool { @events.has(:finished) }
+
+pub fn Bench.damage(self) -> List<Damage> {
+  @events.filter_map(event => if event is :retyping(_, damage, _) { damage } else { none })
+}

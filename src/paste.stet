@@ -2,13 +2,26 @@
 import ./screen { Heard }
 
 pub const max_line_size = 1024
+pub const max_tries = 6
 
 // Any other byte would be a command to the router's line editor, and couldn't be checked by its
 // echo.
 pub type Line = List<u8> where it.size <= max_line_size and it.all(byte => byte is ' '..='~')
 
+pub table Damage | slows_pace: Bool | description: Str {
+  dropped        | true             | "a character was dropped"
+  garbled        | true             | "the echo was garbled"
+  doubtful       | false            | "a log message ran into the echo"
+}
+
 // A row is what the router was showing.
-pub type Reason = damaged(row: List<u8>) | no_prompt(row: List<u8>) | unsettled | console_lost
+pub type Reason =
+  | damaged(row: List<u8>)
+  | not_erased(row: List<u8>)
+  | prompt_changed(row: List<u8>)
+  | no_prompt(row: List<u8>)
+  | unsettled
+  | console_lost
 
 // Lines are counted from 0 here. `next` is the first one that hasn't been entered, and if the one
 // before it is still unanswered, that's where the paste stopped.
@@ -16,6 +29,7 @@ pub data Stop { next: Size, is_unanswered: Bool, reason: Reason }
 
 pub type Event =
   | heard(Heard)
+  | retyping(line: Size, damage: Damage, row: List<u8>)
   | entered(line: Size)
   | accepted(line: Size)
   | stopped(Stop)

@@ -21,6 +21,9 @@ pub type Echo =
   | doubtful            // It could be right, but a log message could have been read another way.
   | strange             // It has something that wasn't typed, such as the start of a log message.
 
+// What the row is, between lines. `:input` is the text after a prompt.
+pub type Sight = prompt(List<u8>) | input(List<u8>) | other
+
 data Reading { row: Row = Row.new(), is_doubtful: Bool = false }
 
 pub type Screen {
@@ -50,11 +53,11 @@ pub fn Screen.expect_key(edit self, key: u8) { @expected.push(key) }
 
 pub fn Screen.row(self) -> Row { @read(@raw).row }
 
-// Returns the row if it's a prompt with nothing after it.
-pub fn Screen.empty_prompt(self) -> List<u8>? {
+pub fn Screen.sight(self) -> Sight {
   row = @row()
-  size = format.shortest_head(@profile.prompts, row.text)
-  if size == row.text.size and row.has_cursor_at_end() { row.text } else { none }
+  size = format.shortest_head(@profile.prompts, row.text) else return :other
+  if size == row.text.size and row.has_cursor_at_end() { return :prompt(row.text) }
+  :input(row.text[size..])
 }
 
 pub fn Screen.echo(self) -> Echo {

@@ -131,6 +131,8 @@ fn Station.publish(edit self) {
 fn Station.publish_event(edit self, event: Event) {
   match event {
     :heard(line) => @tell(wording.heard(line))
+    :retyping(line, damage, row) =>
+      @tell("retyping line {line + 1}: {damage.description}, in \"{wording.shown(row)}\"")
     :entered(_) => {}
     :accepted(line) => @tell("line {line + 1} ok: {wording.shown(@typist.lines.value[line])}")
     :stopped(stop) => @tell(wording.stop(stop))

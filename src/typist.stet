@@ -1,19 +1,25 @@
 // Decides every key that a console is sent. It uses no port: it's told what the router printed and
 // what time it is, and it keeps a list of events for the engineer.
 import ./pace { Pace }
-import ./paste { Event, Line, Reason, Stop }
+import ./paste { Damage, Event, Line, Reason, Stop, max_tries }
 import ./profile { Profile }
-import ./screen { Screen }
+import ./screen { Echo, Screen }
 
 const enter: u8 = '\r'
 
 // The most keys that may be ahead of their echo, so that a router that stalls isn't flooded.
 const max_unechoed_keys = 8
 
+// An erasure is overdone by this many keys, since the echo may be missing a key that did arrive.
+const spare_erase_keys = 2
+
+// How often the relay repeats itself, when the router doesn't seem to have noticed.
+const max_nudges = 4
+
 // What the console's connection does next. It asks again sooner if anything happens.
 pub type Move = press(u8) | wait(Duration) | rest
 
-type Activity = resting | seeking_prompt | typing
+type Activity = resting | seeking_prompt | typing | erasing(keys_left: Size)
 
 pub type Typist {
   profile: Frozen<Profile>,
@@ -26,6 +32,9 @@ pub type Typist {
   pub readonly next: Size = 0,      // the first line that hasn't been entered
   is_unanswered: Bool = false,      // No prompt has followed the line before `next`.
   pub readonly stop: Stop? = none,  // why the paste is waiting for the engineer
+  retypes: Size = 0,                // of the line `next`
+  nudges: Size = 0,                 // since the last progress
+  unerased_keys: Size = 0,          // how many typed keys the router may be holding
 
   last_key_at: MonotonicTime = MonotonicTime.distant_past(),
   last_output_at: MonotonicTime = MonotonicTime.distant_past(),
@@ -55,7 +64,7 @@ pub fn Typist.is_resting(self) -> Bool { @activity is :resting }
 
 pub fn Typist.is_pasting(self) -> Bool {
   match @activity {
-    :seeking_prompt | :typing => true
+    :seeking_prompt | :typing | :erasing(_) => true
     :resting => false
   }
 }
@@ -66,13 +75,15 @@ pub fn Typist.start(edit self, lines: Frozen<List<Line>>, now: MonotonicTime) fa
   @lines = lines
   @next = 0
   @is_unanswered = false
+  @retypes = 0
+  @nudges = 0
   @last_progress_at = now
   @activity = :seeking_prompt
 }
 
 // Forgets the screen, since the router may print anything before the console is back.
 pub fn Typist.lose_console(edit self) {
-  if @is_pasting() { @halt(:console_lost) }
+  if @is_pasting() { _ = @halt(:console_lost) }
   @screen = Screen.new(@profile)
   @is_unanswered = false
 }
@@ -94,8 +105,7 @@ pub fn Typist.step(edit self, now: MonotonicTime) -> Move {
 
   time_left = @last_progress_at + @profile.prompt_timeout() - now
   if time_left <= 0s {
-    @halt(if @activity is :typing { :unsettled } else { :no_prompt(@screen.row().text) })
-    return :rest
+    return @halt(if @activity is :typing { :unsettled } else { :no_prompt(@screen.row().text) })
   }
 
   // Any output restarts this, so the time that a log message takes is never held against the echo.
@@ -104,6 +114,7 @@ pub fn Typist.step(edit self, now: MonotonicTime) -> Move {
     :resting => Move.rest
     :seeking_prompt => @seek_prompt(silence)
     :typing => @type_line(silence)
+    :erasing(keys_left) => @erase(keys_left)
   }
 
   if move is :press(_) {
@@ -117,42 +128,66 @@ pub fn Typist.step(edit self, now: MonotonicTime) -> Move {
 
 fn Typist.seek_prompt(edit self, silence: Duration) -> Move {
   if silence < @profile.settle_time() { return :wait(@profile.settle_time() - silence) }
-  prompt = @screen.empty_prompt() else return :wait(forever)
-  if @is_unanswered {
-    if not @has_reply { return :wait(forever) }
-    @is_unanswered = false
-    @events.push(:accepted(@next - 1))
+  match @screen.sight() {
+    :prompt(_) if @is_unanswered => if @has_reply { @accept_line() } else { :wait(forever) }
+    :prompt(_) if @unerased_keys > 0 => @begin_erasing(0)
+    :prompt(prompt) => @begin_line(prompt)
+    :input(text) if not @is_unanswered => @erase_again(text.size, silence)
+    :input(_) | :other => :wait(forever)
   }
+}
 
+fn Typist.accept_line(edit self) -> Move {
+  @events.push(:accepted(@next - 1))
+  @is_unanswered = false
+  :wait(0s)
+}
+
+fn Typist.begin_line(edit self, prompt: [u8]) -> Move {
   if @next == @lines.value.size {
     @events.push(:finished)
     @activity = :resting
     return :rest
   }
 
+  // The line may mean something else in another mode, as after a session has timed out.
+  if @retypes > 0 and prompt != @screen.prompt { return @halt(:prompt_changed(prompt)) }
   @screen.begin_typing(prompt)
+  @nudges = 0
   @activity = :typing
   :wait(0s)
 }
 
 fn Typist.type_line(edit self, silence: Duration) -> Move {
   echo = @screen.echo()
-  if @lines.value[@next].get(@screen.typed().size) is some(key)
-      and may_type_on(echo, @screen.typed().size) {
+  typed = @screen.typed().size
+  if @lines.value[@next].get(typed) is some(key) and may_type_on(echo, typed) {
     @screen.expect_key(key)
+    @unerased_keys += 1
     return :press(key)
   }
 
-  // An exact echo has to stay exact for a moment, in case a stray character is on its way.
-  patience = if echo is :exact { @profile.settle_time() } else { @profile.echo_timeout() }
+  patience = @patience_with(echo)
   if silence < patience { return :wait(patience - silence) }
-  if echo is :exact { return @press_enter() }
-  @halt(:damaged(@screen.row().text))
-  :rest
+  match echo {
+    :exact => @press_enter()
+    :behind(_) | :gapped => @retype(:dropped)
+    :doubtful => @retype(:doubtful)
+    :strange => @retype(:garbled)
+  }
+}
+
+// How long the router has to be silent before its echo is judged.
+fn Typist.patience_with(self, echo: Echo) -> Duration {
+  match echo {
+    :exact => @profile.settle_time()  // A stray character may be on its way.
+    :behind(_) | :gapped | :doubtful => @profile.echo_timeout()
+    :strange => @profile.echo_timeout() * 5  // It may be a log message that has stalled.
+  }
 }
 
 // Until the first key has been echoed, nothing shows that the router is listening.
-fn may_type_on(echo: screen.Echo, typed: Size) -> Bool {
+fn may_type_on(echo: Echo, typed: Size) -> Bool {
   echo is :exact or (echo is :behind(keys) and keys < min(typed, max_unechoed_keys))
 }
 
@@ -161,14 +196,53 @@ fn Typist.press_enter(edit self) -> Move {
   @next += 1
   @is_unanswered = true
   @screen.end_typing()
-  @pace.speed_up()
+  if @retypes == 0 { @pace.speed_up() }
+  @retypes = 0
+  @nudges = 0
+  @unerased_keys = 0
   @activity = :seeking_prompt
   :press(enter)
 }
 
-fn Typist.halt(edit self, take reason: Reason) {
+// The whole line is erased, and not just the part that's wrong. A key that is missing from the echo
+// may still have arrived, and typing it again would make a wrong line with a right echo.
+fn Typist.retype(edit self, damage: Damage) -> Move {
+  row = @screen.row().text
+  if damage.slows_pace { @pace.slow_down() }
+  if @retypes + 1 >= max_tries { return @halt(:damaged(row)) }
+  @retypes += 1
+  @events.push(:retyping(@next, damage, row))
+  @begin_erasing(if @screen.sight() is :input(text) { text.size } else { 0 })
+}
+
+fn Typist.erase_again(edit self, shown_keys: Size, silence: Duration) -> Move {
+  if silence < @profile.echo_timeout() { return :wait(@profile.echo_timeout() - silence) }
+  if @nudges >= max_nudges { return @halt(:not_erased(@screen.row().text)) }
+  @nudges += 1
+  @begin_erasing(shown_keys)
+}
+
+fn Typist.begin_erasing(edit self, shown_keys: Size) -> Move {
+  needed = if @profile.erase.clears_line { 1 } else { max(shown_keys, @unerased_keys) }
+  @activity = :erasing(needed + spare_erase_keys)
+  :wait(0s)
+}
+
+fn Typist.erase(edit self, keys_left: Size) -> Move {
+  if keys_left > 0 {
+    @activity = :erasing(keys_left - 1)
+    return :press(@profile.erase.byte)
+  }
+
+  @unerased_keys = 0
+  @activity = :seeking_prompt
+  :wait(0s)
+}
+
+fn Typist.halt(edit self, take reason: Reason) -> Move {
   stop = Stop { next: @next, is_unanswered: @is_unanswered, reason }
   @events.push(:stopped(stop))
   @stop = stop
   @activity = :resting
+  :rest
 }

@@ -1,5 +1,7 @@
 import /demo/fake_router { Framing, Mishap }
 import ./bench { Bench }
+import ./profile { EraseKey }
+import ./samples { ios }
 
 test "a paste is typed a line at a time" {
   var bench = Bench.new()
@@ -17,12 +19,75 @@ test "a paste is typed a line at a time" {
   ]
 }
 
-test "a damaged line isn't entered" {
-  mishap: Mishap = each(:dropped, :garbled, :doubled, :echo_lost)
-  var bench = Bench.new([(each(0..7), mishap)])
-  bench.paste(["vlan 10", "exit"])
-  expect bench.router.entered.is_empty()
-  expect bench.typist.stop?.reason is some(:damaged(_))
+fn plain_router(erase: EraseKey = :ctrl_u) -> Profile {
+  Profile { ..ios(), erase, can_redraw: false }
+}
+
+test "a damaged line is erased and retyped more slowly" {
+  (mishap, damage) =
+    each((Mishap.dropped, Damage.dropped), (:garbled, :garbled), (:doubled, :garbled))
+  var bench = Bench.new([(each(0..7), mishap)], plain_router(each(EraseKey.all)))
+  bench.paste(["vlan 10"])
+  expect bench.router.entered == ["vlan 10"] and bench.has_finished()
+  expect bench.damage() == [damage] and bench.typist.pace.gap == 40ms
+}
+
+test "a key whose echo was lost isn't left in the line" {
+  at = each(0..7)
+  var bench = Bench.new([(at, :echo_lost)], plain_router(each(EraseKey.all)))
+  bench.paste(["vlan 10"])
+
+  // The erasure's echo is one longer than the line's was, so it runs into the prompt.
+  expect bench.typist.stop?.reason == :no_prompt("R1".bytes)
+  expect bench.router.entered.is_empty() and bench.router.buffer == ""
+}
+
+test "an erasure that is dropped is repeated" {
+  dropped = [6, 7, 8, 9, 10].map(key => (key, Mishap.dropped))
+  var bench = Bench.new(dropped, plain_router(each(EraseKey.all)))
+  bench.paste(["vlan 10"])
+  expect bench.router.entered == ["vlan 10"]
+}
+
+test "a router that ignores the erase key stops the paste" {
+  var bench = Bench.new(List.filled_by(99, key => (key + 6, Mishap.dropped)), plain_router())
+  bench.paste(["vlan 10"])
+  expect bench.typist.stop?.reason == :not_erased("R1#vlan 1".bytes)
+  expect not bench.router.keys.has('\r')
+}
+
+test "text that was left at the prompt is erased first" {
+  var bench = Bench.new(profile: plain_router(each(EraseKey.all)))
+  for key in "no#".bytes { bench.print(bench.router.press(key, bench.now)) }
+  bench.run()
+  bench.paste(["shutdown"])
+  expect bench.router.entered == ["shutdown"]
+}
+
+test "a line that is never echoed is given up on" {
+  var bench = Bench.new(List.filled_by(99, key => (key, Mishap.dropped)), plain_router())
+  bench.paste(["secret"])
+  expect bench.keys().replace("\x15", "") == "ssssss"
+  expect bench.typist.stop == Stop { next: 0, is_unanswered: false, reason: :damaged("R1#".bytes) }
+}
+
+test "a line isn't retyped at another prompt" {
+  var bench = Bench.new(profile: plain_router())
+  bench.start(["vlan 10"])
+  bench.run(until_keys: 7)
+  bench.router.buffer = ""
+  bench.print("\r\nR1>")
+  bench.run()
+  expect bench.typist.stop?.reason == :prompt_changed("R1>".bytes)
+}
+
+test "a long paste gets through a router that drops fast keys, and few lines are retyped" {
+  var bench = Bench.new(profile: plain_router(each(EraseKey.all)))
+  bench.router.min_gap = each(5ms, 60ms)
+  lines = List.filled_by(200, number => "vlan {number}")
+  bench.paste(lines.map(line => line[..]))
+  expect bench.router.entered == lines
+  expect 1 <= bench.damage().size <= 8
 }
 
 test "a stray character just after an exact echo holds back Enter" {
@@ -32,7 +97,7 @@ test "a stray character just after an exact echo holds back Enter" {
   bench.router.buffer.add("0")
   bench.print("0", delay: 40ms)
   bench.run()
-  expect not bench.router.entered.has("vlan 100")
+  expect bench.router.entered == ["vlan 10"]
 }
 
 test "a log message at any key changes nothing that is sent" {

@@ -32,7 +32,9 @@ pub fn stop(stopped: Stop) -> Text {
 
 fn reason(why: Reason) -> Text {
   match why {
-    :damaged(row) => "the echo was \"{shown(row)}\""
+    :damaged(row) => "it was damaged {paste.max_tries} times, the last as \"{shown(row)}\""
+    :not_erased(row) => "what was typed couldn't be erased, and the router shows \"{shown(row)}\""
+    :prompt_changed(row) => "the prompt changed to \"{shown(row)}\" while it was being typed"
     :no_prompt(row) => "there's no prompt, and the router shows \"{shown(row)}\""
     :unsettled => "the router never paused for long enough to check the echo"
     :console_lost => "the console disconnected"
