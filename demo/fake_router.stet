@@ -1,6 +1,7 @@
 // A router's console, for the tests and the demo. It shares no code with the relay.
 
 pub const prompt = "R1#"
+pub const error = "% Invalid input detected at '^' marker."
 pub const log = "*Mar  1 00:04:12.345: %LINK-3-UPDOWN: Interface Serial0, changed state to up"
 
 // Where a log message is printed, and whether the typed text is shown again after it.
@@ -71,5 +72,9 @@ fn Router.erase(edit self, count: Size) -> Text {
 
 fn Router.run(edit self, line: Str) -> Text {
   @entered.push(line)
-  if line == "show version" { "IOS 12.1\r\n" } else { "" }
+  match line.words().list() {
+    ["bad", ..] => "   ^\r\n{error}\r\n\r\n"
+    ["show", "version"] => "IOS 12.1\r\n"
+    else => ""
+  }
 }

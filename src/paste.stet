@@ -16,6 +16,7 @@ pub table Damage | slows_pace: Bool | description: Str {
 
 // A row is what the router was showing.
 pub type Reason =
+  | error(List<u8>)
   | damaged(row: List<u8>)
   | not_erased(row: List<u8>)
   | prompt_changed(row: List<u8>)
@@ -32,5 +33,6 @@ pub type Event =
   | retyping(line: Size, damage: Damage, row: List<u8>)
   | entered(line: Size)
   | accepted(line: Size)
+  | rejected(line: Size, error: List<u8>)
   | stopped(Stop)
   | finished

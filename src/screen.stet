@@ -11,7 +11,7 @@ import ./row { Row }
 const max_raw_size = 32 << 10
 
 // What a finished line held, apart from the echo.
-pub type Heard = log(List<u8>) | output(List<u8>)
+pub type Heard = log(List<u8>) | output(List<u8>) | error(List<u8>)
 
 // How the row compares with what has been typed.
 pub type Echo =
@@ -68,6 +68,9 @@ pub fn Screen.echo(self) -> Echo {
   if @is_right_so_far(row) { :behind(@expected.size - row.text.size) } else { :gapped }
 }
 
+// Returns whether an error is on the row, though its line hasn't ended.
+pub fn Screen.shows_error(self) -> Bool { @find_error(@row(), @raw) is not none }
+
 // Takes in the router's output, and returns what was in the lines that it finished.
 pub fn Screen.hear(edit self, output: [u8]) -> List<Heard> {
   var heard = List<Heard>()
@@ -89,14 +92,52 @@ fn Screen.end_line(edit self) -> List<Heard> {
   // A pasted line may itself look like a log message.
   is_echo = @could_be_echo(whole.row)
   if not is_echo and @find_log(line) is some((start, interrupted)) {
-    @carried = interrupted
-    @above = Reading {}
-    return [:log(drawn(line[start..]))]
+    return @pick_out_log(line, start, interrupted)
+  }
+
+  error = @find_error(whole.row, line)
+  @carried = Reading {}
+  if error is some(text) {
+    @above = Reading {}  // A log message mustn't bring it back, to be reported twice.
+    return [:error(text)]
   }
 
   if not whole.row.text.is_empty() { @above = whole }
-  @carried = Reading {}
   if is_echo or line.is_empty() { [] } else { [:output(drawn(line))] }
+}
+
+fn Screen.pick_out_log(
+  edit self,
+  line: [u8],
+  start: Size,
+  take interrupted: Reading,
+) -> List<Heard> {
+  message = drawn(line[start..])
+  error = @find_error(interrupted.row, line[..start])
+  @carried = if error is none { interrupted } else { Reading {} }
+  @above = Reading {}
+
+  // A line that fits both kinds of format is an error too.
+  var heard: List<Heard> = [:log(message)]
+  if error is some(text) { heard.push(:error(text)) }
+  if format.any_fits(@profile.errors, message) {
+    heard.push(:error(message))
+  } else if error is none and format.any_fits(@profile.errors, drawn(line)) {
+    heard.push(:error(drawn(line)))
+  }
+
+  heard
+}
+
+// An error may be the output by itself, or the whole row if a log message split it. One that comes
+// late may follow a prompt or an echo.
+fn Screen.find_error(self, row: Row, output: [u8]) -> List<u8>? {
+  if @could_be_echo(row) { return none }
+  alone = drawn(output)
+  if format.any_fits(@profile.errors, alone) { return alone }
+  start = try format.starts(@profile.errors, row.text).first()
+  follows_prompt = format.shortest_head(@profile.prompts, row.text[..start]) is not none
+  if start == 0 or follows_prompt { row.text[start..] } else { none }
 }
 
 // Returns where a log message begins in the line, and the row that it interrupted.

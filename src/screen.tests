@@ -75,3 +75,34 @@ test "a line that never ends is broken" {
   expect screen.hear("x".repeat(2 * max_raw_size + 1)).size == 2
   expect screen.row().text == "x"
 }
+
+test "an error is recognized once, however it meets the echo and log messages" {
+  output = each(
+    "vlan\r\n% Invalid input\r\n",
+    "vlan% Invalid input\r\n",
+    "vlan\r\n{link_log}\r\n% Invalid input\r\n",
+    "vlan\r\n% Inv\r\n{link_log}\r\nalid input\r\n",
+    "vlan\r\n% Invalid input{link_log}\r\n",
+    "vlan\r\n\x1b[31m% Invalid input\x1b[0m\r\n",
+  )
+  var screen = after_typing("vlan")
+  if each(true, false) { screen.end_typing() }
+  heard = screen.hear("{output}\r\n{link_log}\r\n")
+  expect heard.filter(line => line is :error(_)) == [:error("% Invalid input".bytes)]
+  expect not screen.shows_error()
+}
+
+test "a line that fits a log format and an error format is both" {
+  var screen = after_typing("vlan", Profile { ..ios(), errors: formats([`{any}-3-{any}`]) })
+  expect screen.hear("vl\r\n{link_log}\r\nan") == [:log(link_log.bytes), :error(link_log.bytes)]
+  expect screen.echo() == :exact
+}
+
+test "an error's words in a pasted line or inside other output aren't an error" {
+  keys = "description % Invalid input"
+  var screen = after_typing(keys)
+  expect screen.hear(keys).is_empty() and not screen.shows_error()
+  screen.end_typing()
+  heard = screen.hear("\r\n{link_log}\r\n {keys}\r\n")
+  expect heard == [:log(link_log.bytes), :output(" {keys}".bytes)]
+}

@@ -135,6 +135,8 @@ fn Station.publish_event(edit self, event: Event) {
       @tell("retyping line {line + 1}: {damage.description}, in \"{wording.shown(row)}\"")
     :entered(_) => {}
     :accepted(line) => @tell("line {line + 1} ok: {wording.shown(@typist.lines.value[line])}")
+    :rejected(line, _) =>
+      @tell("line {line + 1} failed: {wording.shown(@typist.lines.value[line])}")
     :stopped(stop) => @tell(wording.stop(stop))
     :finished => @tell("done")
   }

@@ -93,10 +93,25 @@ pub fn Typist.hear(edit self, output: [u8], now: MonotonicTime) {
   @has_reply = true
   for heard in @screen.hear(output) {
     @events.push(:heard(heard))
-
-    // A command may run for as long as it keeps printing.
-    if heard is :output(_) and @is_unanswered { @last_progress_at = now }
+    match heard {
+      :error(text) => @heed_error(text)
+      :output(_) => if @is_unanswered { @last_progress_at = now }  // A command is still running.
+      :log(_) => {}
+    }
   }
+}
+
+// Whatever has been typed is left where it is, since even an erase key needs the engineer's say.
+fn Typist.heed_error(edit self, text: [u8]) {
+  if @is_unanswered { @events.push(:rejected(@next - 1, text)) }
+
+  // An error is the first thing to know about a paste that had stopped for something else.
+  if @is_pasting() or (@stop is some(stop) and stop.reason is not :error(_)) {
+    _ = @halt(:error(text))
+  }
+
+  @is_unanswered = false
+  @activity = :resting
 }
 
 pub fn Typist.step(edit self, now: MonotonicTime) -> Move {
@@ -110,6 +125,7 @@ pub fn Typist.step(edit self, now: MonotonicTime) -> Move {
 
   // Any output restarts this, so the time that a log message takes is never held against the echo.
   silence = now - max(@last_key_at, @last_output_at)
+  if @screen.shows_error() { return @await_end_of_error(silence, now) }
   move = match @activity {
     :resting => Move.rest
     :seeking_prompt => @seek_prompt(silence)
@@ -124,6 +140,13 @@ pub fn Typist.step(edit self, now: MonotonicTime) -> Move {
   }
 
   if move is :wait(time) { :wait(min(time, time_left)) } else { move }
+}
+
+// If the router doesn't end the error's line, it's ended here.
+fn Typist.await_end_of_error(edit self, silence: Duration, now: MonotonicTime) -> Move {
+  if silence < @profile.echo_timeout() { return :wait(@profile.echo_timeout() - silence) }
+  @hear("\n", now)
+  :wait(0s)
 }
 
 fn Typist.seek_prompt(edit self, silence: Duration) -> Move {

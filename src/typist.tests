@@ -152,3 +152,27 @@ test "Enter is never repeated" {
   expect bench.typist.stop
     == Stop { next: 1, is_unanswered: true, reason: :no_prompt("R1#{line}".bytes) }
 }
+
+fn error_reason() -> Reason { :error(fake_router.error.bytes) }
+
+test "an error stops the paste at its line" {
+  framing = each(Framing.all)
+  mishap: Mishap = each(:log_before(framing), :log_after(framing))
+  var bench = Bench.new([(each(0..9), mishap)])
+  bench.paste(["exit", "bad", "reload"])
+  expect bench.keys() == "exit\rbad\r"
+  expect bench.typist.stop == Stop { next: 2, is_unanswered: true, reason: error_reason() }
+  expect bench.events.has(:rejected(1, fake_router.error.bytes))
+  expect not bench.events.has(:accepted(1))
+}
+
+test "no key follows an error that comes late, even while a line is being typed or erased" {
+  var bench = Bench.new([(8, :dropped)], plain_router(:backspace))
+  bench.start(["exit", "vlan 10"])
+  keys = each(1..=25)  // This is every key of the paste.
+  bench.run(until_keys: keys)
+  bench.print("{each("", "\r\n")}{fake_router.error}{each("\r\n", "\r\nR1#", "")}")
+  bench.run()
+  expect bench.router.keys.size == keys
+  expect bench.typist.stop?.reason == error_reason()
+}

@@ -16,6 +16,7 @@ pub fn shown(bytes: [u8]) -> Text {
 pub fn heard(line: Heard) -> Text {
   match line {
     :log(text) => "log {shown(text)}"
+    :error(text) => "error {shown(text)}"
     :output(text) => "out {shown(text)}"
   }
 }
@@ -32,6 +33,7 @@ pub fn stop(stopped: Stop) -> Text {
 
 fn reason(why: Reason) -> Text {
   match why {
+    :error(text) => "the router said \"{shown(text)}\""
     :damaged(row) => "it was damaged {paste.max_tries} times, the last as \"{shown(row)}\""
     :not_erased(row) => "what was typed couldn't be erased, and the router shows \"{shown(row)}\""
     :prompt_changed(row) => "the prompt changed to \"{shown(row)}\" while it was being typed"
