@@ -1,16 +1,37 @@
 // The engineer's commands. Each begins with a slash, so that a configuration that she pastes
 // without saying /paste first does nothing.
+import ./paste { Line }
 
 pub type Command = paste | quit | order(Order)
 
-// A command that the station carries out.
-pub type Order = status
+// A command that the station carries out. Lines are counted from 0 here, and from 1 by the
+// engineer.
+pub type Order = status | pause | resume(from: Size?) | fix(line: Size, text: Line) | abort
 
 pub fn parse(line: [u8]) -> Command? {
+  // What follows a single space is kept exactly, since it may be a line to type.
+  if line.strip_prefix("/fix ") is some(rest) {
+    (number, text) = rest.cut(' ')
+    return :order(:fix(try line_index(number), try Line.of(try text)))
+  }
+
   match (try line.utf8()).words().list() {
     ["/paste"] => :paste
     ["/quit"] => :quit
     ["/status"] => :order(:status)
+    ["/pause"] => :order(:pause)
+    ["/resume"] => :order(:resume(none))
+    ["/resume", number] => :order(:resume(try line_index(number)))
+    ["/abort"] => :order(:abort)
     else => none
   }
 }
+
+fn line_index(number: [u8]) -> Size? { Size.of(try Size.of(try number.parse_digits(10)) - 1) }
+
+expect parse("/resume 1") == :order(:resume(0))
+expect parse("/fix 2  vlan 10") == :order(:fix(1, " vlan 10".bytes))
+
+expect ["resume", "/resume 0", "/resume x", "/fix 2", "/fix 2 a\tb"].all(
+  line => parse(line) is none
+)

@@ -48,7 +48,10 @@ fn serve(edit connection: listener.Connection, attached: Attached) {
     match command.parse(line) {
       some(:paste) => receive_paste(edit connection, attached)
       some(:quit) => return connection.send("bye\n")
-      some(:order(order)) => attached.act(station => station.obey(order))
+      some(:order(order)) => {
+        now = Clock.monotonic()
+        attached.act(station => station.obey(order, now))
+      }
       none => attached.act(station => station.tell("refused that isn't a command"))
     }
   }

@@ -187,3 +187,40 @@ test "a paste stops when its console is lost, and stays stopped when it's back" 
     expect send("edge", fake_router.prompt) == ""
   })
 }
+
+test "an error holds the paste until the engineer fixes the line" {
+  with_relay(() => {
+    sit_down()
+    var router = Router {}
+    expect ann_says("/paste\nbad vlan\nexit\n/end\n", edit router).lines() == [
+      "pasting 2 lines",
+      "out    ^",
+      "error {fake_router.error}",
+      "line 1 failed: bad vlan",
+      "stopped at line 1: the router said \"{fake_router.error}\"",
+    ]
+
+    // Neither time nor a new connection is her say.
+    wait(5m)
+    close("ann")
+    expect attach("bo", "edge").contains("stopped at line 1")
+    close("bo")
+    _ = attach("ann", "edge")
+    expect receive("edge") == ""
+
+    expect ann_says("/fix 1 vlan 10\n", edit router).starts_with("resuming before line 1\n")
+    expect router.entered == ["bad vlan", "vlan 10", "exit"]
+    expect send("ann", "/resume\n") == "refused no paste is stopped\n"
+  })
+}
+
+test "a paste that is aborted makes way for another" {
+  with_relay(() => {
+    sit_down()
+    var router = Router {}
+    _ = ann_says("/paste\nbad\nreload\n/end\n", edit router)
+    expect ann_says("/abort\n", edit router) == "aborted\n"
+    _ = ann_says("/paste\nexit\n/end\n", edit router)
+    expect router.entered == ["bad", "exit"]
+  })
+}

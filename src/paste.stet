@@ -23,6 +23,7 @@ pub type Reason =
   | no_prompt(row: List<u8>)
   | unsettled
   | console_lost
+  | paused
 
 // Lines are counted from 0 here. `next` is the first one that hasn't been entered, and if the one
 // before it is still unanswered, that's where the paste stopped.
@@ -35,4 +36,16 @@ pub type Event =
   | accepted(line: Size)
   | rejected(line: Size, error: List<u8>)
   | stopped(Stop)
+  | resumed(line: Size)
   | finished
+  | aborted
+
+// Why an order of the engineer's wasn't carried out.
+pub table Refusal  | description: Str {
+  no_console       | "the console isn't connected"
+  busy             | "the relay is still typing"
+  paste_is_stopped | "a paste is stopped, so /resume or /abort it first"
+  not_pasting      | "no paste is running"
+  not_stopped      | "no paste is stopped"
+  no_such_line     | "the paste has no such line"
+}

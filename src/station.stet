@@ -1,7 +1,7 @@
 // One console's place in the relay, which outlasts the connections of the console and its engineer.
 import shared_state { Queue, Visitor }
 import ./command { Order }
-import ./paste { Event, Line }
+import ./paste { Event, Line, Refusal }
 import ./profile { Profile }
 import ./typist { Move, Typist }
 import ./wording
@@ -99,17 +99,30 @@ fn Station.drop_engineer(edit self) {
 }
 
 pub fn Station.paste(edit self, lines: Frozen<List<Line>>, now: MonotonicTime) {
-  if @console is none { return @tell("refused the console isn't connected") }
-  @typist.start(lines, now) catch refusal { return @tell("refused {refusal}") }
+  if @console is none { return @refuse(:no_console) }
+  @typist.start(lines, now) catch refusal { return @refuse(refusal) }
   @has_new_orders = true
   @tell("pasting {lines.value.size.with_noun("line", "lines")}")
 }
 
-pub fn Station.obey(edit self, order: Order) {
+pub fn Station.obey(edit self, order: Order, now: MonotonicTime) {
+  @carry_out(order, now) catch refusal { return @refuse(refusal) }
+  @has_new_orders = true
+  @publish()
+}
+
+fn Station.carry_out(edit self, order: Order, now: MonotonicTime) fails Refusal {
   match order {
     :status => @tell_status()
+    :pause => @typist.pause()
+    :abort => @typist.abort()
+    :resume(_) | :fix(_, _) if @console is none => fail :no_console
+    :resume(from) => @typist.resume(from, now)
+    :fix(line, text) => @typist.fix(line, text, now)
   }
 }
+
+fn Station.refuse(edit self, refusal: Refusal) { @tell("refused {refusal.description}") }
 
 fn Station.tell_status(edit self) {
   console = if @console is none { "disconnected" } else { "connected" }
@@ -138,6 +151,8 @@ fn Station.publish_event(edit self, event: Event) {
     :rejected(line, _) =>
       @tell("line {line + 1} failed: {wording.shown(@typist.lines.value[line])}")
     :stopped(stop) => @tell(wording.stop(stop))
+    :resumed(line) => @tell("resuming before line {line + 1}")
+    :aborted => @tell("aborted")
     :finished => @tell("done")
   }
 }

@@ -1,7 +1,7 @@
 // Decides every key that a console is sent. It uses no port: it's told what the router printed and
 // what time it is, and it keeps a list of events for the engineer.
 import ./pace { Pace }
-import ./paste { Damage, Event, Line, Reason, Stop, max_tries }
+import ./paste { Damage, Event, Line, Reason, Refusal, Stop, max_tries }
 import ./profile { Profile }
 import ./screen { Echo, Screen }
 
@@ -42,17 +42,6 @@ pub type Typist {
   has_reply: Bool = false,  // The router has printed something since the last key.
 }
 
-pub type Refusal = busy | paste_is_stopped
-
-pub Refusal is Shown {
-  fn text(self) -> Text {
-    match self {
-      :busy => "the relay is still typing"
-      :paste_is_stopped => "a paste is stopped, so /resume or /abort it first"
-    }
-  }
-}
-
 pub fn Typist.new(profile: Profile) -> Typist {
   frozen = Frozen.of(profile)
   Typist { profile: frozen, screen: Screen.new(frozen), pace: Pace.new(profile) }
@@ -75,6 +64,50 @@ pub fn Typist.start(edit self, lines: Frozen<List<Line>>, now: MonotonicTime) fa
   @lines = lines
   @next = 0
   @is_unanswered = false
+  @go_on(now)
+}
+
+pub fn Typist.pause(edit self) fails Refusal {
+  if not @is_pasting() { fail :not_pasting }
+  _ = @halt(:paused)
+}
+
+// Goes on from the given line, which may be just past the last one, or else from where it stopped.
+pub fn Typist.resume(edit self, from: Size?, now: MonotonicTime) fails Refusal {
+  @check_stopped()
+  if from is some(line) {
+    if line > @lines.value.size { fail :no_such_line }
+    @next = line
+    @is_unanswered = false
+  }
+
+  @events.push(:resumed(@next))
+  @go_on(now)
+}
+
+// Replaces a line, and goes on from it.
+pub fn Typist.fix(edit self, line: Size, take text: Line, now: MonotonicTime) fails Refusal {
+  @check_stopped()
+  if line >= @lines.value.size { fail :no_such_line }
+  @lines.edit_value(lines => lines[line] = text)
+  @resume(line, now)
+}
+
+pub fn Typist.abort(edit self) fails Refusal {
+  if not @is_pasting() and @stop is none { fail :not_pasting }
+  @stop = none
+  @is_unanswered = false
+  @activity = :resting
+  @events.push(:aborted)
+}
+
+fn Typist.check_stopped(self) fails Refusal {
+  if @stop is none { fail :not_stopped }
+  if not @is_resting() { fail :busy }
+}
+
+fn Typist.go_on(edit self, now: MonotonicTime) {
+  @stop = none
   @retypes = 0
   @nudges = 0
   @last_progress_at = now

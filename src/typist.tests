@@ -176,3 +176,52 @@ test "no key follows an error that comes late, even while a line is being typed 
   expect bench.router.keys.size == keys
   expect bench.typist.stop?.reason == error_reason()
 }
+
+test "after an error, the engineer chooses where the paste goes on" {
+  var bench = Bench.new()
+  bench.paste(["bad", "vlan 10", "exit"])
+  expect bench.start(["vlan 20"]) fails :paste_is_stopped
+  expect bench.typist.resume(4, bench.now) fails :no_such_line
+  (from, entered): (Size?, List<Text>) = each(
+    (none, ["bad", "vlan 10", "exit"]),
+    (0, ["bad", "bad"]),
+    (2, ["bad", "exit"]),
+    (3, ["bad"]),
+  )
+  bench.typist.resume(from, bench.now)
+  bench.run()
+  expect bench.router.entered == entered
+}
+
+test "a paste that is paused at any key goes on without losing or repeating a line" {
+  var bench = Bench.new([(2, :dropped)], plain_router(each(EraseKey.all)))
+  bench.start(["vlan 10", "exit"])
+  keys = each(0..20)
+  bench.run(until_keys: keys)
+  bench.typist.pause()
+  bench.run()
+  expect bench.router.keys.size == keys
+  bench.typist.resume(none, bench.now)
+  bench.run()
+  expect bench.router.entered == ["vlan 10", "exit"] and bench.has_finished()
+}
+
+test "an error that comes during a pause becomes the reason for the stop" {
+  var bench = Bench.new()
+  bench.start(["bad", "exit"])
+  bench.run(until_keys: 4)
+  bench.typist.pause()
+  bench.run()
+  expect bench.typist.stop == Stop { next: 1, is_unanswered: true, reason: error_reason() }
+}
+
+test "a line whose Enter was lost isn't passed over, and is retyped if the engineer asks" {
+  var bench = Bench.new([(7, :dropped)])
+  bench.paste(["vlan 10", "exit"])
+  bench.typist.resume(none, bench.now)
+  bench.run()
+  expect bench.keys() == "vlan 10\r"
+  bench.typist.resume(0, bench.now)
+  bench.run()
+  expect bench.router.entered == ["vlan 10", "exit"]
+}

@@ -39,6 +39,7 @@ fn reason(why: Reason) -> Text {
     :prompt_changed(row) => "the prompt changed to \"{shown(row)}\" while it was being typed"
     :no_prompt(row) => "there's no prompt, and the router shows \"{shown(row)}\""
     :unsettled => "the router never paused for long enough to check the echo"
+    :paused => "you paused it"
     :console_lost => "the console disconnected"
   }
 }
