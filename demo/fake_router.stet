@@ -1,6 +1,7 @@
 // A router's console, for the tests and the demo. It shares no code with the relay.
 
 pub const prompt = "R1#"
+pub const pager = " --More-- "
 pub const error = "% Invalid input detected at '^' marker."
 pub const log = "*Mar  1 00:04:12.345: %LINK-3-UPDOWN: Interface Serial0, changed state to up"
 
@@ -16,6 +17,7 @@ pub data Router {
   keys: List<u8> = [],                // every key that was sent
   entered: List<Text> = [],           // every line that was run
   buffer: Text = "",
+  pages_left: Size = 0,
   busy_until: MonotonicTime = MonotonicTime.distant_past(),
 }
 
@@ -49,9 +51,12 @@ pub fn Router.print_log(self, framing: Framing) -> Text {
   }
 }
 
-fn Router.row(self) -> Text { "{prompt}{@buffer}" }
+fn Router.row(self) -> Text {
+  if @pages_left > 0 { pager } else { "{prompt}{@buffer}" }
+}
 
 fn Router.take_key(edit self, key: u8) -> Text {
+  if @pages_left > 0 { return @turn_page(key) }
   match key {
     '\r' => "\r\n{@run(replace(edit @buffer, ""))}{@row()}"
     ' '..='~' => {
@@ -67,7 +72,18 @@ fn Router.take_key(edit self, key: u8) -> Text {
 fn Router.erase(edit self, count: Size) -> Text {
   if count == 0 { return "\x07" }
   @buffer.truncate(@buffer.size - count)
+  erasure(count)
+}
+
+fn erasure(count: Size) -> Text {
   "\x08".repeat(count) + " ".repeat(count) + "\x08".repeat(count)
+}
+
+// Any key but a space ends the listing.
+fn Router.turn_page(edit self, key: u8) -> Text {
+  @pages_left = if key == ' ' and @pages_left > 0 { @pages_left - 1 } else { 0 }
+  page = if key == ' ' { "interface Serial{@pages_left}\r\n" } else { "" }
+  "{erasure(pager.size)}{page}{@row()}"
 }
 
 fn Router.run(edit self, line: Str) -> Text {
@@ -75,6 +91,10 @@ fn Router.run(edit self, line: Str) -> Text {
   match line.words().list() {
     ["bad", ..] => "   ^\r\n{error}\r\n\r\n"
     ["show", "version"] => "IOS 12.1\r\n"
+    ["show", "run"] => {
+      @pages_left = 7
+      "hostname R1\r\n"
+    }
     else => ""
   }
 }

@@ -22,7 +22,7 @@ pub type Echo =
   | strange             // It has something that wasn't typed, such as the start of a log message.
 
 // What the row is, between lines. `:input` is the text after a prompt.
-pub type Sight = prompt(List<u8>) | input(List<u8>) | other
+pub type Sight = prompt(List<u8>) | input(List<u8>) | pager | other
 
 data Reading { row: Row = Row.new(), is_doubtful: Bool = false }
 
@@ -55,9 +55,15 @@ pub fn Screen.row(self) -> Row { @read(@raw).row }
 
 pub fn Screen.sight(self) -> Sight {
   row = @row()
-  size = format.shortest_head(@profile.prompts, row.text) else return :other
-  if size == row.text.size and row.has_cursor_at_end() { return :prompt(row.text) }
-  :input(row.text[size..])
+  if @is_bare_prompt(row) { return :prompt(row.text) }
+  if format.any_fits(@profile.pagers, row.text) { return :pager }
+  if @prompt_size(row.text) is some(size) { :input(row.text[size..]) } else { :other }
+}
+
+fn Screen.prompt_size(self, text: [u8]) -> Size? { format.shortest_head(@profile.prompts, text) }
+
+fn Screen.is_bare_prompt(self, row: Row) -> Bool {
+  @prompt_size(row.text) == row.text.size and row.has_cursor_at_end()
 }
 
 pub fn Screen.echo(self) -> Echo {
@@ -136,7 +142,7 @@ fn Screen.find_error(self, row: Row, output: [u8]) -> List<u8>? {
   alone = drawn(output)
   if format.any_fits(@profile.errors, alone) { return alone }
   start = try format.starts(@profile.errors, row.text).first()
-  follows_prompt = format.shortest_head(@profile.prompts, row.text[..start]) is not none
+  follows_prompt = @prompt_size(row.text[..start]) is not none
   if start == 0 or follows_prompt { row.text[start..] } else { none }
 }
 
@@ -174,9 +180,8 @@ fn Screen.read(self, output: [u8]) -> Reading {
 // Returns whether what follows a log message is a new row, and not the rest of the interrupted one.
 fn Screen.starts_over(self, row: Row) -> Bool {
   if @is_typing { return row.text.starts_with(@prompt) }
-  was_entered = @carried.row.text == @expected
-  (was_entered and not row.is_blank())
-    or format.shortest_head(@profile.prompts, row.text) is not none
+  if @carried.row.text == @expected { return not row.is_blank() }  // That line has been entered.
+  @prompt_size(row.text) is not none or format.any_fits(@profile.pagers, row.text)
 }
 
 fn Screen.is_right_so_far(self, row: Row) -> Bool {

@@ -6,6 +6,7 @@ import ./profile { Profile }
 import ./screen { Echo, Screen }
 
 const enter: u8 = '\r'
+const next_page: u8 = ' '
 
 // The most keys that may be ahead of their echo, so that a router that stalls isn't flooded.
 const max_unechoed_keys = 8
@@ -34,6 +35,7 @@ pub type Typist {
   pub readonly stop: Stop? = none,  // why the paste is waiting for the engineer
   retypes: Size = 0,                // of the line `next`
   nudges: Size = 0,                 // since the last progress
+  page_requests: Size = 0,          // since the last line of output
   unerased_keys: Size = 0,          // how many typed keys the router may be holding
 
   last_key_at: MonotonicTime = MonotonicTime.distant_past(),
@@ -110,6 +112,7 @@ fn Typist.go_on(edit self, now: MonotonicTime) {
   @stop = none
   @retypes = 0
   @nudges = 0
+  @page_requests = 0
   @last_progress_at = now
   @activity = :seeking_prompt
 }
@@ -128,7 +131,10 @@ pub fn Typist.hear(edit self, output: [u8], now: MonotonicTime) {
     @events.push(:heard(heard))
     match heard {
       :error(text) => @heed_error(text)
-      :output(_) => if @is_unanswered { @last_progress_at = now }  // A command is still running.
+      :output(_) => {
+        @page_requests = 0
+        if @is_unanswered { @last_progress_at = now }  // A command is still running.
+      }
       :log(_) => {}
     }
   }
@@ -189,8 +195,21 @@ fn Typist.seek_prompt(edit self, silence: Duration) -> Move {
     :prompt(_) if @unerased_keys > 0 => @begin_erasing(0)
     :prompt(prompt) => @begin_line(prompt)
     :input(text) if not @is_unanswered => @erase_again(text.size, silence)
+    :input(text) if @has_reply and text.all(byte => byte == next_page) => @accept_line()
+    :pager => @turn_page(silence)
     :input(_) | :other => :wait(forever)
   }
+}
+
+// If a request is repeated needlessly, its space ends up at the prompt, and is erased there.
+fn Typist.turn_page(edit self, silence: Duration) -> Move {
+  if @page_requests > max_nudges { return :wait(forever) }
+  if @page_requests > 0 and silence < @profile.echo_timeout() {
+    return :wait(@profile.echo_timeout() - silence)
+  }
+
+  @page_requests += 1
+  :press(next_page)
 }
 
 fn Typist.accept_line(edit self) -> Move {

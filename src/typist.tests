@@ -225,3 +225,37 @@ test "a line whose Enter was lost isn't passed over, and is retyped if the engin
   bench.run()
   expect bench.router.entered == ["vlan 10", "exit"]
 }
+
+test "each paging prompt is answered once, and the pages are passed on" {
+  var bench = Bench.new([(each(8..16), :log_after(each(Framing.all)))])
+  bench.paste(["show run", "exit"])
+  expect bench.keys() == "show run\r{" ".repeat(7)}exit\r" and bench.has_finished()
+  expect bench.events.has(:heard(:output("interface Serial3".bytes)))
+}
+
+test "an answer to a paging prompt is repeated if it's dropped" {
+  var bench = Bench.new([(each(9..16), :dropped)])
+  bench.paste(["show run", "exit"])
+  expect bench.router.entered == ["show run", "exit"]
+}
+
+test "a needless answer to a slow pager doesn't get into the next line" {
+  var bench = Bench.new()
+  bench.start(["show run", "exit"])
+  bench.run(until_keys: 15)
+  bench.latency = 1500ms
+  bench.run(until_keys: 17)
+  bench.latency = 3ms
+  bench.run()
+  expect bench.keys().starts_with("show run\r{" ".repeat(8)}")
+  expect bench.router.entered == ["show run", "exit"]
+}
+
+test "a paging prompt after an error isn't answered" {
+  var bench = Bench.new()
+  bench.start(["show run"])
+  bench.run(until_keys: 9)
+  bench.print("\r\n{fake_router.error}\r\n{fake_router.pager}")
+  bench.run()
+  expect bench.keys() == "show run\r"
+}
