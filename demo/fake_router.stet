@@ -6,7 +6,7 @@ pub const error = "% Invalid input detected at '^' marker."
 pub const log = "*Mar  1 00:04:12.345: %LINK-3-UPDOWN: Interface Serial0, changed state to up"
 
 // Where a log message is printed, and whether the typed text is shown again after it.
-pub type Framing = after_echo | own_line | with_redraw
+pub type Framing = after_echo | own_line | with_redraw | unended
 
 // Something that happens to one key.
 pub type Mishap = dropped | garbled | doubled | echo_lost | log_before(Framing) | log_after(Framing)
@@ -48,6 +48,7 @@ pub fn Router.print_log(self, framing: Framing) -> Text {
     :after_echo => "{log}\r\n"
     :own_line => "\r\n{log}\r\n"
     :with_redraw => "\r\n{log}\r\n{@row()}"
+    :unended => "\r\n{log}"
   }
 }
 
@@ -64,6 +65,7 @@ fn Router.take_key(edit self, key: u8) -> Text {
       "{Char(key)}"
     }
     0x08 | 0x7f => @erase(min(@buffer.size, 1))
+    0x12 => "\r\n{@row()}"
     0x15 => @erase(@buffer.size)
     else => "\x07"
   }

@@ -21,7 +21,7 @@ pub type Reason =
   | not_erased(row: List<u8>)
   | prompt_changed(row: List<u8>)
   | no_prompt(row: List<u8>)
-  | unsettled
+  | unreadable(row: List<u8>)
   | console_lost
   | paused
 

@@ -21,8 +21,14 @@ pub type Echo =
   | doubtful            // It could be right, but a log message could have been read another way.
   | strange             // It has something that wasn't typed, such as the start of a log message.
 
-// What the row is, between lines. `:input` is the text after a prompt.
-pub type Sight = prompt(List<u8>) | input(List<u8>) | pager | other
+// What the row is.
+pub type Sight =
+  | prompt(List<u8>)
+  | input(List<u8>)  // the text after a prompt
+  | pager
+  | unended_log  // A log message has interrupted a prompt or an echo, and its line hasn't ended.
+  | blank
+  | other
 
 data Reading { row: Row = Row.new(), is_doubtful: Bool = false }
 
@@ -57,7 +63,12 @@ pub fn Screen.sight(self) -> Sight {
   row = @row()
   if @is_bare_prompt(row) { return :prompt(row.text) }
   if format.any_fits(@profile.pagers, row.text) { return :pager }
-  if @prompt_size(row.text) is some(size) { :input(row.text[size..]) } else { :other }
+  if not @could_be_echo(row) and @find_log(@raw) is some((_, interrupted)) {
+    if @is_typing or @is_bare_prompt(interrupted.row) { return :unended_log }
+  }
+
+  if @prompt_size(row.text) is some(size) { return :input(row.text[size..]) }
+  if row.is_blank() { :blank } else { :other }
 }
 
 fn Screen.prompt_size(self, text: [u8]) -> Size? { format.shortest_head(@profile.prompts, text) }
@@ -123,13 +134,14 @@ fn Screen.pick_out_log(
   @carried = if error is none { interrupted } else { Reading {} }
   @above = Reading {}
 
-  // A line that fits both kinds of format is an error too.
+  // An error can be inside a message, since some routers go on printing without ending its line.
   var heard: List<Heard> = [:log(message)]
-  if error is some(text) { heard.push(:error(text)) }
-  if format.any_fits(@profile.errors, message) {
-    heard.push(:error(message))
-  } else if error is none and format.any_fits(@profile.errors, drawn(line)) {
+  if error is some(text) {
+    heard.push(:error(text))
+  } else if format.any_fits(@profile.errors, drawn(line)) {
     heard.push(:error(drawn(line)))
+  } else if format.starts(@profile.errors, message).first() is some(at) {
+    heard.push(:error(message[at..]))
   }
 
   heard

@@ -83,6 +83,7 @@ test "an error is recognized once, however it meets the echo and log messages" {
     "vlan\r\n{link_log}\r\n% Invalid input\r\n",
     "vlan\r\n% Inv\r\n{link_log}\r\nalid input\r\n",
     "vlan\r\n% Invalid input{link_log}\r\n",
+    "vlan\r\n{link_log}% Invalid input\r\n",
     "vlan\r\n\x1b[31m% Invalid input\x1b[0m\r\n",
   )
   var screen = after_typing("vlan")

@@ -7,6 +7,7 @@ import ./screen { Echo, Screen }
 
 const enter: u8 = '\r'
 const next_page: u8 = ' '
+const redraw: u8 = 0x12  // Ctrl-R
 
 // The most keys that may be ahead of their echo, so that a router that stalls isn't flooded.
 const max_unechoed_keys = 8
@@ -159,7 +160,8 @@ pub fn Typist.step(edit self, now: MonotonicTime) -> Move {
 
   time_left = @last_progress_at + @profile.prompt_timeout() - now
   if time_left <= 0s {
-    return @halt(if @activity is :typing { :unsettled } else { :no_prompt(@screen.row().text) })
+    row = @screen.row().text
+    return @halt(if @activity is :typing { :unreadable(row) } else { :no_prompt(row) })
   }
 
   // Any output restarts this, so the time that a log message takes is never held against the echo.
@@ -197,8 +199,19 @@ fn Typist.seek_prompt(edit self, silence: Duration) -> Move {
     :input(text) if not @is_unanswered => @erase_again(text.size, silence)
     :input(text) if @has_reply and text.all(byte => byte == next_page) => @accept_line()
     :pager => @turn_page(silence)
-    :input(_) | :other => :wait(forever)
+    :unended_log if @may_redraw() => @redraw_after(0s, silence)
+    :blank if not @is_unanswered and @may_redraw() =>
+      @redraw_after(@profile.echo_timeout(), silence)
+    :input(_) | :unended_log | :blank | :other => :wait(forever)
   }
+}
+
+fn Typist.may_redraw(self) -> Bool { @profile.can_redraw and @nudges < max_nudges }
+
+fn Typist.redraw_after(edit self, patience: Duration, silence: Duration) -> Move {
+  if silence < patience { return :wait(patience - silence) }
+  @nudges += 1
+  :press(redraw)
 }
 
 // If a request is repeated needlessly, its space ends up at the prompt, and is erased there.
@@ -239,7 +252,19 @@ fn Typist.type_line(edit self, silence: Duration) -> Move {
   if @lines.value[@next].get(typed) is some(key) and may_type_on(echo, typed) {
     @screen.expect_key(key)
     @unerased_keys += 1
+    @nudges = 0
     return :press(key)
+  }
+
+  // What can't be read isn't held against the router. It may be a log message that hasn't ended.
+  if echo is :doubtful and @may_redraw() { return @redraw_after(@profile.echo_timeout(), silence) }
+  if echo is :strange {
+    match @screen.sight() {
+      :prompt(_) | :input(_) => {}
+      _ if not @may_redraw() => return :wait(forever)
+      :unended_log => return @redraw_after(@profile.settle_time(), silence)
+      :pager | :blank | :other => return @redraw_after(@profile.echo_timeout(), silence)
+    }
   }
 
   patience = @patience_with(echo)
@@ -286,6 +311,7 @@ fn Typist.retype(edit self, damage: Damage) -> Move {
   if damage.slows_pace { @pace.slow_down() }
   if @retypes + 1 >= max_tries { return @halt(:damaged(row)) }
   @retypes += 1
+  @nudges = 0
   @events.push(:retyping(@next, damage, row))
   @begin_erasing(if @screen.sight() is :input(text) { text.size } else { 0 })
 }
@@ -311,7 +337,9 @@ fn Typist.erase(edit self, keys_left: Size) -> Move {
 
   @unerased_keys = 0
   @activity = :seeking_prompt
-  :wait(0s)
+
+  // This shows what the router really holds, even if some of the echo was lost.
+  if @profile.can_redraw { :press(redraw) } else { :wait(0s) }
 }
 
 fn Typist.halt(edit self, take reason: Reason) -> Move {

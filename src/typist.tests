@@ -1,7 +1,9 @@
 import /demo/fake_router { Framing, Mishap }
 import ./bench { Bench }
 import ./profile { EraseKey }
-import ./samples { ios }
+import ./samples { formats, ios }
+
+const whole_framings: [Framing] = [:after_echo, :own_line, :with_redraw]
 
 test "a paste is typed a line at a time" {
   var bench = Bench.new()
@@ -101,7 +103,7 @@ test "a stray character just after an exact echo holds back Enter" {
 }
 
 test "a log message at any key changes nothing that is sent" {
-  framing = each(Framing.all)
+  framing = each(whole_framings)
   mishap: Mishap = each(:log_before(framing), :log_after(framing))
   var bench = Bench.new([(each(0..13), mishap)])
   bench.paste(["vlan 10", "exit"])
@@ -110,7 +112,7 @@ test "a log message at any key changes nothing that is sent" {
 }
 
 test "log messages may hold the echo up for much longer than its timeout" {
-  var bench = Bench.new()
+  var bench = Bench.new(profile: plain_router())
   bench.start(["vlan 10"])
   bench.run(until_keys: 3)
   for piece in "\r\n{fake_router.log}\r\n".repeat(2).bytes.chunks(10) {
@@ -127,7 +129,7 @@ test "log messages that never pause stop the paste" {
   bench.run(until_keys: 7)
   for _ in 0..600 { bench.print(bench.router.print_log(:own_line), delay: 40ms) }
   bench.run()
-  expect bench.keys() == "vlan 10" and bench.typist.stop?.reason == :unsettled
+  expect bench.keys() == "vlan 10" and bench.typist.stop?.reason is some(:unreadable(_))
 }
 
 test "only a few keys are sent ahead of their echo" {
@@ -156,7 +158,7 @@ test "Enter is never repeated" {
 fn error_reason() -> Reason { :error(fake_router.error.bytes) }
 
 test "an error stops the paste at its line" {
-  framing = each(Framing.all)
+  framing = each(whole_framings)
   mishap: Mishap = each(:log_before(framing), :log_after(framing))
   var bench = Bench.new([(each(0..9), mishap)])
   bench.paste(["exit", "bad", "reload"])
@@ -227,7 +229,7 @@ test "a line whose Enter was lost isn't passed over, and is retyped if the engin
 }
 
 test "each paging prompt is answered once, and the pages are passed on" {
-  var bench = Bench.new([(each(8..16), :log_after(each(Framing.all)))])
+  var bench = Bench.new([(each(8..16), :log_after(each(whole_framings)))])
   bench.paste(["show run", "exit"])
   expect bench.keys() == "show run\r{" ".repeat(7)}exit\r" and bench.has_finished()
   expect bench.events.has(:heard(:output("interface Serial3".bytes)))
@@ -258,4 +260,45 @@ test "a paging prompt after an error isn't answered" {
   bench.print("\r\n{fake_router.error}\r\n{fake_router.pager}")
   bench.run()
   expect bench.keys() == "show run\r"
+}
+
+test "a log message whose line never ends is got past by a redraw" {
+  var bench = Bench.new([(each(0..13), :log_after(:unended))])
+  bench.paste(["vlan 10", "exit"])
+  expect bench.keys().replace("\x12", "") == "vlan 10\rexit\r" and bench.has_finished()
+  expect bench.events.any(event => event is :heard(:log(_)))
+}
+
+test "without a redraw, such a message stops the paste, but isn't taken for damage" {
+  var bench = Bench.new([(each(0..7), :log_after(:unended))], plain_router())
+  bench.paste(["vlan 10"])
+  expect bench.typist.stop?.reason is some(:unreadable(_)) and bench.damage().is_empty()
+}
+
+test "a redraw gets past a lost echo, or a message in no declared format" {
+  mishap: Mishap = each(:echo_lost, :log_after(:own_line))
+  var bench = Bench.new([(each(0..7), mishap)], Profile { ..ios(), logs: [] })
+  bench.paste(["vlan 10"])
+  expect bench.router.entered == ["vlan 10"]
+}
+
+test "a log message can't stand in for a dropped key" {
+  can_redraw = each(true, false)
+  var bench =
+    Bench.new([(6, :dropped)], Profile { ..ios(), logs: formats([`{digits}: %{any}`]), can_redraw })
+  bench.start(["vlan 10"])
+  bench.run(until_keys: 7)
+  bench.print("000123: %SYS-5-CONFIG_I\r\n")
+  bench.run()
+  expect bench.router.entered == if can_redraw { ["vlan 10"] } else { [] }
+  expect bench.damage() == [if can_redraw { :dropped } else { :doubtful }]
+}
+
+test "a console that has shown nothing yet is asked for its prompt, but never with Enter" {
+  can_redraw = each(true, false)
+  var bench = Bench.new(profile: Profile { ..ios(), can_redraw })
+  bench.typist.lose_console()
+  bench.router.buffer = "no router bgp 1"
+  bench.paste(["exit"])
+  expect bench.router.entered == if can_redraw { ["exit"] } else { [] }
 }

@@ -38,7 +38,8 @@ fn reason(why: Reason) -> Text {
     :not_erased(row) => "what was typed couldn't be erased, and the router shows \"{shown(row)}\""
     :prompt_changed(row) => "the prompt changed to \"{shown(row)}\" while it was being typed"
     :no_prompt(row) => "there's no prompt, and the router shows \"{shown(row)}\""
-    :unsettled => "the router never paused for long enough to check the echo"
+    :unreadable(row) =>
+      "other output kept the echo from being checked, and the router shows \"{shown(row)}\""
     :paused => "you paused it"
     :console_lost => "the console disconnected"
   }
