@@ -18,6 +18,7 @@ pub data Router {
   entered: List<Text> = [],           // every line that was run
   buffer: Text = "",
   pages_left: Size = 0,
+  wants_password: Bool = false,
   busy_until: MonotonicTime = MonotonicTime.distant_past(),
 }
 
@@ -53,7 +54,7 @@ pub fn Router.print_log(self, framing: Framing) -> Text {
 }
 
 fn Router.row(self) -> Text {
-  if @pages_left > 0 { pager } else { "{prompt}{@buffer}" }
+  if @pages_left > 0 { pager } else if @wants_password { "Password: " } else { "{prompt}{@buffer}" }
 }
 
 fn Router.take_key(edit self, key: u8) -> Text {
@@ -62,7 +63,7 @@ fn Router.take_key(edit self, key: u8) -> Text {
     '\r' => "\r\n{@run(replace(edit @buffer, ""))}{@row()}"
     ' '..='~' => {
       @buffer.push(key)
-      "{Char(key)}"
+      if @wants_password { "" } else { "{Char(key)}" }
     }
     0x08 | 0x7f => @erase(min(@buffer.size, 1))
     0x12 => "\r\n{@row()}"
@@ -90,6 +91,7 @@ fn Router.turn_page(edit self, key: u8) -> Text {
 
 fn Router.run(edit self, line: Str) -> Text {
   @entered.push(line)
+  @wants_password = line == "enable"
   match line.words().list() {
     ["bad", ..] => "   ^\r\n{error}\r\n\r\n"
     ["show", "version"] => "IOS 12.1\r\n"

@@ -1,15 +1,22 @@
 // The engineer's commands. Each begins with a slash, so that a configuration that she pastes
 // without saying /paste first does nothing.
-import ./paste { Line }
+import ./paste { ByHand, HandKey, Line }
 
 pub type Command = paste | quit | order(Order)
 
 // A command that the station carries out. Lines are counted from 0 here, and from 1 by the
 // engineer.
-pub type Order = status | pause | resume(from: Size?) | fix(line: Size, text: Line) | abort
+pub type Order =
+  | status
+  | pause
+  | resume(from: Size?)
+  | fix(line: Size, text: Line)
+  | abort
+  | by_hand(ByHand)
 
 pub fn parse(line: [u8]) -> Command? {
   // What follows a single space is kept exactly, since it may be a line to type.
+  if line.strip_prefix("/type ") is some(text) { return :order(:by_hand(:line(try Line.of(text)))) }
   if line.strip_prefix("/fix ") is some(rest) {
     (number, text) = rest.cut(' ')
     return :order(:fix(try line_index(number), try Line.of(try text)))
@@ -23,7 +30,18 @@ pub fn parse(line: [u8]) -> Command? {
     ["/resume"] => :order(:resume(none))
     ["/resume", number] => :order(:resume(try line_index(number)))
     ["/abort"] => :order(:abort)
+    ["/type"] => :order(:by_hand(:line([])))
+    ["/key", name] => :order(:by_hand(:key(try hand_key(name))))
+    ["/erase"] => :order(:by_hand(:erase))
     else => none
+  }
+}
+
+fn hand_key(name: Str) -> HandKey? {
+  match name {
+    "space" => ' '
+    "ctrl-c" => 0x03
+    else => if name.size == 1 { HandKey.of(name[0]) } else { none }
   }
 }
 
@@ -35,3 +53,6 @@ expect parse("/fix 2  vlan 10") == :order(:fix(1, " vlan 10".bytes))
 expect ["resume", "/resume 0", "/resume x", "/fix 2", "/fix 2 a\tb"].all(
   line => parse(line) is none
 )
+
+expect parse("/key ctrl-c") == :order(:by_hand(:key(3)))
+expect ["/key enter", "/key \x1a", "/type a\rb"].all(line => parse(line) is none)

@@ -46,7 +46,7 @@ fn dial_in(console: Str) {
 fn sit_down() {
   dial_in("edge")
   expect send("edge", fake_router.prompt) == ""
-  _ = attach("ann", "edge")
+  expect attach("ann", "edge").ends_with("screen R1#\n")
 }
 
 // Plays the console until it has been sent nothing for two seconds.
@@ -142,6 +142,7 @@ test "a paste reaches the router, and the engineer hears of each line and log me
       "line 1 ok: show version",
       "line 2 ok: /status",
       "done",
+      "screen R1#",
     ]
     expect router.entered == ["show version", "/status"]
   })
@@ -198,6 +199,7 @@ test "an error holds the paste until the engineer fixes the line" {
       "error {fake_router.error}",
       "line 1 failed: bad vlan",
       "stopped at line 1: the router said \"{fake_router.error}\"",
+      "screen R1#",
     ]
 
     // Neither time nor a new connection is her say.
@@ -222,5 +224,28 @@ test "a paste that is aborted makes way for another" {
     expect ann_says("/abort\n", edit router) == "aborted\n"
     _ = ann_says("/paste\nexit\n/end\n", edit router)
     expect router.entered == ["bad", "exit"]
+  })
+}
+
+test "the engineer types by hand, and sees what the router shows" {
+  with_relay(() => {
+    sit_down()
+    var router = Router {}
+    expect ann_says("/type enable\n", edit router).ends_with("screen Password: \n")
+    expect ann_says("/type secret\n", edit router) == "sent\nout Password: \nscreen R1#\n"
+    expect router.entered == ["enable", "secret"]
+  })
+}
+
+test "aborting a paste erases its unfinished line" {
+  with_relay(() => {
+    sit_down()
+    var router = Router {}
+    _ = send("ann", "/paste\nvlan 10\n/end\n")
+    expect send("ann", "/pause\n") == "stopped before line 1: you paused it\n"
+    play(edit router)
+    expect router.buffer == "v"
+    expect ann_says("/abort\n", edit router).starts_with("screen R1#v\naborted\n")
+    expect router.buffer == "" and router.entered.is_empty()
   })
 }

@@ -37,8 +37,17 @@ pub type Event =
   | rejected(line: Size, error: List<u8>)
   | stopped(Stop)
   | resumed(line: Size)
+  | typed_by_hand
+  | shown(row: List<u8>)
   | finished
   | aborted
+
+// What the engineer can type herself, while no paste is running. Its echo isn't checked, since it
+// may be a password.
+pub type ByHand = line(Line) | key(HandKey) | erase
+
+// A single key is printable or Ctrl-C. Other control keys, such as Ctrl-Z, can enter a line.
+pub type HandKey = u8 where it is ' '..='~' | 0x03
 
 // Why an order of the engineer's wasn't carried out.
 pub table Refusal  | description: Str {
@@ -47,5 +56,6 @@ pub table Refusal  | description: Str {
   paste_is_stopped | "a paste is stopped, so /resume or /abort it first"
   not_pasting      | "no paste is running"
   not_stopped      | "no paste is stopped"
+  has_input        | "the router may be holding part of a line, so /erase it first"
   no_such_line     | "the paste has no such line"
 }

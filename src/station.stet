@@ -115,10 +115,14 @@ fn Station.carry_out(edit self, order: Order, now: MonotonicTime) fails Refusal 
   match order {
     :status => @tell_status()
     :pause => @typist.pause()
-    :abort => @typist.abort()
-    :resume(_) | :fix(_, _) if @console is none => fail :no_console
+    :abort => {
+      @typist.abort()
+      if @console is not none and @typist.has_unerased_keys() { @typist.type_by_hand(:erase, now) }
+    }
+    :resume(_) | :fix(_, _) | :by_hand(_) if @console is none => fail :no_console
     :resume(from) => @typist.resume(from, now)
     :fix(line, text) => @typist.fix(line, text, now)
+    :by_hand(keys) => @typist.type_by_hand(keys, now)
   }
 }
 
@@ -135,6 +139,8 @@ fn Station.tell_status(edit self) {
   }
 
   @tell("status console {console}, {@typist.pace.gap} between keys, {progress}")
+  @typist.show_row_again()
+  @has_new_orders = true
 }
 
 fn Station.publish(edit self) {
@@ -152,6 +158,8 @@ fn Station.publish_event(edit self, event: Event) {
       @tell("line {line + 1} failed: {wording.shown(@typist.lines.value[line])}")
     :stopped(stop) => @tell(wording.stop(stop))
     :resumed(line) => @tell("resuming before line {line + 1}")
+    :typed_by_hand => @tell("sent")
+    :shown(row) => @tell("screen {wording.shown(row)}")
     :aborted => @tell("aborted")
     :finished => @tell("done")
   }

@@ -1,7 +1,7 @@
 // Decides every key that a console is sent. It uses no port: it's told what the router printed and
 // what time it is, and it keeps a list of events for the engineer.
 import ./pace { Pace }
-import ./paste { Damage, Event, Line, Reason, Refusal, Stop, max_tries }
+import ./paste { ByHand, Damage, Event, Line, Reason, Refusal, Stop, max_line_size, max_tries }
 import ./profile { Profile }
 import ./screen { Echo, Screen }
 
@@ -21,7 +21,12 @@ const max_nudges = 4
 // What the console's connection does next. It asks again sooner if anything happens.
 pub type Move = press(u8) | wait(Duration) | rest
 
-type Activity = resting | seeking_prompt | typing | erasing(keys_left: Size)
+type Activity =
+  | resting
+  | seeking_prompt
+  | typing
+  | erasing(keys_left: Size)
+  | by_hand(keys_left: List<u8>, empties_input: Bool)
 
 pub type Typist {
   profile: Frozen<Profile>,
@@ -38,6 +43,8 @@ pub type Typist {
   nudges: Size = 0,                 // since the last progress
   page_requests: Size = 0,          // since the last line of output
   unerased_keys: Size = 0,          // how many typed keys the router may be holding
+  has_unknown_input: Bool = true,   // Someone may have typed there while the console was away.
+  shown_row: List<u8> = [],         // what the engineer last saw of the row
 
   last_key_at: MonotonicTime = MonotonicTime.distant_past(),
   last_output_at: MonotonicTime = MonotonicTime.distant_past(),
@@ -57,7 +64,7 @@ pub fn Typist.is_resting(self) -> Bool { @activity is :resting }
 pub fn Typist.is_pasting(self) -> Bool {
   match @activity {
     :seeking_prompt | :typing | :erasing(_) => true
-    :resting => false
+    :resting | :by_hand(_, _) => false
   }
 }
 
@@ -104,6 +111,40 @@ pub fn Typist.abort(edit self) fails Refusal {
   @events.push(:aborted)
 }
 
+pub fn Typist.has_unerased_keys(self) -> Bool { @unerased_keys > 0 }
+
+pub fn Typist.type_by_hand(edit self, keys: ByHand, now: MonotonicTime) fails Refusal {
+  if not @is_resting() { fail :busy }
+  @activity = match keys {
+    :line(text) => {
+      // Her Enter would also enter whatever is left of a pasted line.
+      if @may_hold_input() { fail :has_input }
+      @unerased_keys = text.size
+      :by_hand(text + [enter], true)
+    }
+    :key(key) => :by_hand([key], false)
+    :erase => {
+      shown_keys = if @has_unknown_input { max_line_size } else { @shown_keys() }
+      erasure = List.filled(@erasure_size(shown_keys), @profile.erase.byte)
+      :by_hand(if @profile.can_redraw { erasure + [redraw] } else { erasure }, true)
+    }
+  }
+
+  @is_unanswered = false  // The next prompt may be her doing.
+  @screen.end_typing()
+  @last_progress_at = now
+}
+
+fn Typist.may_hold_input(self) -> Bool {
+  match @screen.sight() {
+    :input(_) => true
+    :prompt(_) => @unerased_keys > 0
+    :pager | :unended_log | :blank | :other => @unerased_keys > 0 or @has_unknown_input
+  }
+}
+
+pub fn Typist.show_row_again(edit self) { @shown_row = [] }
+
 fn Typist.check_stopped(self) fails Refusal {
   if @stop is none { fail :not_stopped }
   if not @is_resting() { fail :busy }
@@ -121,7 +162,9 @@ fn Typist.go_on(edit self, now: MonotonicTime) {
 // Forgets the screen, since the router may print anything before the console is back.
 pub fn Typist.lose_console(edit self) {
   if @is_pasting() { _ = @halt(:console_lost) }
+  @activity = :resting
   @screen = Screen.new(@profile)
+  @has_unknown_input = true
   @is_unanswered = false
 }
 
@@ -155,11 +198,11 @@ fn Typist.heed_error(edit self, text: [u8]) {
 }
 
 pub fn Typist.step(edit self, now: MonotonicTime) -> Move {
-  if @is_resting() { return :rest }
+  if @is_resting() { return @show_row(now) }
   if now < @last_key_at + @pace.gap { return :wait(@last_key_at + @pace.gap - now) }
 
   time_left = @last_progress_at + @profile.prompt_timeout() - now
-  if time_left <= 0s {
+  if time_left <= 0s and @is_pasting() {
     row = @screen.row().text
     return @halt(if @activity is :typing { :unreadable(row) } else { :no_prompt(row) })
   }
@@ -172,15 +215,47 @@ pub fn Typist.step(edit self, now: MonotonicTime) -> Move {
     :seeking_prompt => @seek_prompt(silence)
     :typing => @type_line(silence)
     :erasing(keys_left) => @erase(keys_left)
+    :by_hand(keys_left, empties_input) => @press_by_hand(keys_left, empties_input)
   }
 
   if move is :press(_) {
     @last_key_at = now
     @last_progress_at = now
     @has_reply = false
+    @shown_row = []
   }
 
-  if move is :wait(time) { :wait(min(time, time_left)) } else { move }
+  if move is :wait(time) and @is_pasting() { :wait(min(time, time_left)) } else { move }
+}
+
+// The engineer hears of each line when it ends, but a prompt or a question doesn't end its line.
+fn Typist.show_row(edit self, now: MonotonicTime) -> Move {
+  settled_at = @last_output_at + @profile.settle_time()
+  if now < settled_at { return :wait(settled_at - now) }
+  row = @screen.row()
+  if @has_reply and not row.is_blank() and row.text != @shown_row {
+    @shown_row = row.text
+    @events.push(:shown(row.text))
+  }
+
+  :rest
+}
+
+fn Typist.press_by_hand(edit self, keys_left: [u8], empties_input: Bool) -> Move {
+  if keys_left.first() is some(key) {
+    @activity = :by_hand(keys_left[1..], empties_input)
+    return :press(key)
+  }
+
+  if empties_input { @note_empty_input() }
+  @events.push(:typed_by_hand)
+  @activity = :resting
+  :wait(0s)
+}
+
+fn Typist.note_empty_input(edit self) {
+  @unerased_keys = 0
+  @has_unknown_input = false
 }
 
 // If the router doesn't end the error's line, it's ended here.
@@ -194,9 +269,9 @@ fn Typist.seek_prompt(edit self, silence: Duration) -> Move {
   if silence < @profile.settle_time() { return :wait(@profile.settle_time() - silence) }
   match @screen.sight() {
     :prompt(_) if @is_unanswered => if @has_reply { @accept_line() } else { :wait(forever) }
-    :prompt(_) if @unerased_keys > 0 => @begin_erasing(0)
+    :prompt(_) if @unerased_keys > 0 => @begin_erasing()
     :prompt(prompt) => @begin_line(prompt)
-    :input(text) if not @is_unanswered => @erase_again(text.size, silence)
+    :input(_) if not @is_unanswered => @erase_again(silence)
     :input(text) if @has_reply and text.all(byte => byte == next_page) => @accept_line()
     :pager => @turn_page(silence)
     :unended_log if @may_redraw() => @redraw_after(0s, silence)
@@ -235,12 +310,13 @@ fn Typist.begin_line(edit self, prompt: [u8]) -> Move {
   if @next == @lines.value.size {
     @events.push(:finished)
     @activity = :resting
-    return :rest
+    return :wait(0s)
   }
 
   // The line may mean something else in another mode, as after a session has timed out.
   if @retypes > 0 and prompt != @screen.prompt { return @halt(:prompt_changed(prompt)) }
   @screen.begin_typing(prompt)
+  @note_empty_input()
   @nudges = 0
   @activity = :typing
   :wait(0s)
@@ -313,20 +389,28 @@ fn Typist.retype(edit self, damage: Damage) -> Move {
   @retypes += 1
   @nudges = 0
   @events.push(:retyping(@next, damage, row))
-  @begin_erasing(if @screen.sight() is :input(text) { text.size } else { 0 })
+  @begin_erasing()
 }
 
-fn Typist.erase_again(edit self, shown_keys: Size, silence: Duration) -> Move {
+fn Typist.erase_again(edit self, silence: Duration) -> Move {
   if silence < @profile.echo_timeout() { return :wait(@profile.echo_timeout() - silence) }
   if @nudges >= max_nudges { return @halt(:not_erased(@screen.row().text)) }
   @nudges += 1
-  @begin_erasing(shown_keys)
+  @begin_erasing()
 }
 
-fn Typist.begin_erasing(edit self, shown_keys: Size) -> Move {
-  needed = if @profile.erase.clears_line { 1 } else { max(shown_keys, @unerased_keys) }
-  @activity = :erasing(needed + spare_erase_keys)
+fn Typist.begin_erasing(edit self) -> Move {
+  @activity = :erasing(@erasure_size(@shown_keys()))
   :wait(0s)
+}
+
+fn Typist.shown_keys(self) -> Size {
+  if @screen.sight() is :input(text) { text.size } else { 0 }
+}
+
+fn Typist.erasure_size(self, shown_keys: Size) -> Size {
+  needed = if @profile.erase.clears_line { 1 } else { max(shown_keys, @unerased_keys) }
+  needed + spare_erase_keys
 }
 
 fn Typist.erase(edit self, keys_left: Size) -> Move {
@@ -347,5 +431,5 @@ fn Typist.halt(edit self, take reason: Reason) -> Move {
   @events.push(:stopped(stop))
   @stop = stop
   @activity = :resting
-  :rest
+  :wait(0s)
 }

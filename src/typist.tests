@@ -18,6 +18,7 @@ test "a paste is typed a line at a time" {
     :entered(2),
     :accepted(2),
     :finished,
+    :shown("R1#".bytes),
   ]
 }
 
@@ -301,4 +302,58 @@ test "a console that has shown nothing yet is asked for its prompt, but never wi
   bench.router.buffer = "no router bgp 1"
   bench.paste(["exit"])
   expect bench.router.entered == if can_redraw { ["exit"] } else { [] }
+}
+
+fn Bench.type_by_hand(edit self, keys: ByHand) {
+  @typist.type_by_hand(keys, @now)
+  @run()
+}
+
+test "a question stops the paste, and the engineer answers it" {
+  var bench = Bench.new()
+  bench.paste(["enable", "exit"])
+  expect bench.keys() == "enable\r" and bench.events.last() == :shown("Password: ".bytes)
+  bench.type_by_hand(:line("secret".bytes))
+  bench.typist.resume(none, bench.now)
+  bench.run()
+  expect bench.router.entered == ["enable", "secret", "exit"]
+  expect not bench.events.has(:accepted(0))
+}
+
+test "the engineer's Enter can't enter half of a pasted line" {
+  var bench = Bench.new(profile: Profile {
+    ..plain_router(each(EraseKey.all)),
+    can_redraw: each(true, false),
+  })
+
+  bench.start(["no router bgp 100"])
+  bench.run(until_keys: each(1..=17))
+  bench.typist.pause()
+  bench.run()
+  match each("paused", "redialed", "restarted") {
+    "redialed" => bench.typist.lose_console()
+    "restarted" => bench.typist = Typist.new(bench.typist.profile.value)
+    else => {}
+  }
+
+  expect bench.type_by_hand(:line([])) fails :has_input
+  bench.type_by_hand(:erase)
+  bench.type_by_hand(:line([]))
+  expect bench.router.entered == [""]
+}
+
+test "an error cuts short what is being typed by hand" {
+  var bench = Bench.new()
+  bench.typist.type_by_hand(:line("reload".bytes), bench.now)
+  bench.run(until_keys: 3)
+  bench.print("\r\n{fake_router.error}\r\n")
+  bench.run()
+  expect bench.keys() == "rel"
+  expect bench.type_by_hand(:line([])) fails :has_input
+}
+
+test "nothing can be typed by hand into a running paste" {
+  var bench = Bench.new()
+  bench.start(["exit"])
+  expect bench.type_by_hand(each(ByHand.erase, :key('y'), :line([]))) fails :busy
 }
