@@ -2,7 +2,7 @@
 // without saying /paste first does nothing.
 import ./paste { ByHand, HandKey, Line }
 
-pub type Command = paste | quit | order(Order)
+pub type Command = paste | report | quit | order(Order)
 
 // A command that the station carries out. Lines are counted from 0 here, and from 1 by the
 // engineer.
@@ -24,6 +24,7 @@ pub fn parse(line: [u8]) -> Command? {
 
   match (try line.utf8()).words().list() {
     ["/paste"] => :paste
+    ["/report"] => :report
     ["/quit"] => :quit
     ["/status"] => :order(:status)
     ["/pause"] => :order(:pause)

@@ -47,6 +47,7 @@ fn serve(edit connection: listener.Connection, attached: Attached) {
     line = next_line(edit connection, attached) else []
     match command.parse(line) {
       some(:paste) => receive_paste(edit connection, attached)
+      some(:report) => connection.send(relay.look(attached.console, station => station.report()))
       some(:quit) => return connection.send("bye\n")
       some(:order(order)) => {
         now = Clock.monotonic()

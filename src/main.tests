@@ -141,7 +141,7 @@ test "a paste reaches the router, and the engineer hears of each line and log me
       "out IOS 12.1",
       "line 1 ok: show version",
       "line 2 ok: /status",
-      "done",
+      "done: 2 ok, 0 failed, 0 unconfirmed, 0 not entered",
       "screen R1#",
     ]
     expect router.entered == ["show version", "/status"]
@@ -174,6 +174,8 @@ test "a paste goes on without the engineer, and a second one can't cut in" {
     )
     expect news == "pasting 1 line\nrefused the relay is still typing\nbye\n"
     expect router.entered == ["vlan 10"]
+    _ = attach("bo", "edge")
+    expect send("bo", "/report\n").starts_with("account line 1 ok: vlan 10\n")
   })
 }
 
@@ -212,6 +214,13 @@ test "an error holds the paste until the engineer fixes the line" {
 
     expect ann_says("/fix 1 vlan 10\n", edit router).starts_with("resuming before line 1\n")
     expect router.entered == ["bad vlan", "vlan 10", "exit"]
+    expect send("ann", "/report\n").lines() == [
+      "account line 1 failed: bad vlan",
+      "account stopped at line 1: the router said \"{fake_router.error}\"",
+      "account line 1 ok: vlan 10",
+      "account line 2 ok: exit",
+      "account total: 2 ok, 0 failed, 0 unconfirmed, 0 not entered",
+    ]
     expect send("ann", "/resume\n") == "refused no paste is stopped\n"
   })
 }
@@ -224,6 +233,7 @@ test "a paste that is aborted makes way for another" {
     expect ann_says("/abort\n", edit router) == "aborted\n"
     _ = ann_says("/paste\nexit\n/end\n", edit router)
     expect router.entered == ["bad", "exit"]
+    expect not send("ann", "/report\n").contains("bad")
   })
 }
 

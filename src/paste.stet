@@ -34,7 +34,7 @@ pub type Event =
   | retyping(line: Size, damage: Damage, row: List<u8>)
   | entered(line: Size)
   | accepted(line: Size)
-  | rejected(line: Size, error: List<u8>)
+  | rejected(line: Size)
   | stopped(Stop)
   | resumed(line: Size)
   | typed_by_hand

@@ -1,5 +1,6 @@
 // One console's place in the relay, which outlasts the connections of the console and its engineer.
 import shared_state { Queue, Visitor }
+import ./account { Account }
 import ./command { Order }
 import ./paste { Event, Line, Refusal }
 import ./profile { Profile }
@@ -17,6 +18,7 @@ data Engineer { name: Text, ticket: Ticket }
 
 pub type Station {
   typist: Typist,
+  account: Account = Account.new(),
   has_new_orders: Bool = false,
   tickets_issued: Int = 0,
   console: Ticket? = none,
@@ -29,7 +31,10 @@ pub data InUse { engineer: Text }
 
 pub fn Station.new(profile: Profile) -> Station { Station { typist: Typist.new(profile) } }
 
-pub fn Station.visit_tables(edit self, edit visitor: Visitor) { @unsent.visit(edit visitor) }
+pub fn Station.visit_tables(edit self, edit visitor: Visitor) {
+  @account.visit_tables(edit visitor)
+  @unsent.visit(edit visitor)
+}
 
 fn Station.issue_ticket(edit self) -> Ticket {
   @tickets_issued += 1
@@ -101,6 +106,7 @@ fn Station.drop_engineer(edit self) {
 pub fn Station.paste(edit self, lines: Frozen<List<Line>>, now: MonotonicTime) {
   if @console is none { return @refuse(:no_console) }
   @typist.start(lines, now) catch refusal { return @refuse(refusal) }
+  @account = Account.new()
   @has_new_orders = true
   @tell("pasting {lines.value.size.with_noun("line", "lines")}")
 }
@@ -143,25 +149,29 @@ fn Station.tell_status(edit self) {
   @has_new_orders = true
 }
 
+pub fn Station.report(self) -> Text { @account.report(@typist.lines.value) }
+
 fn Station.publish(edit self) {
-  for event in @typist.take_events() { @publish_event(event) }
+  for event in @typist.take_events() {
+    @account.record(event, @typist.lines.value)
+    @tell_of(event)
+  }
 }
 
-fn Station.publish_event(edit self, event: Event) {
+fn Station.tell_of(edit self, event: Event) {
   match event {
     :heard(line) => @tell(wording.heard(line))
     :retyping(line, damage, row) =>
       @tell("retyping line {line + 1}: {damage.description}, in \"{wording.shown(row)}\"")
     :entered(_) => {}
-    :accepted(line) => @tell("line {line + 1} ok: {wording.shown(@typist.lines.value[line])}")
-    :rejected(line, _) =>
-      @tell("line {line + 1} failed: {wording.shown(@typist.lines.value[line])}")
+    :accepted(line) => @tell(wording.line(line, "ok", @typist.lines.value[line]))
+    :rejected(line) => @tell(wording.line(line, "failed", @typist.lines.value[line]))
     :stopped(stop) => @tell(wording.stop(stop))
     :resumed(line) => @tell("resuming before line {line + 1}")
     :typed_by_hand => @tell("sent")
     :shown(row) => @tell("screen {wording.shown(row)}")
     :aborted => @tell("aborted")
-    :finished => @tell("done")
+    :finished => @tell("done: {@account.summary(@typist.lines.value)}")
   }
 }
 

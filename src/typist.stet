@@ -186,7 +186,7 @@ pub fn Typist.hear(edit self, output: [u8], now: MonotonicTime) {
 
 // Whatever has been typed is left where it is, since even an erase key needs the engineer's say.
 fn Typist.heed_error(edit self, text: [u8]) {
-  if @is_unanswered { @events.push(:rejected(@next - 1, text)) }
+  if @is_unanswered { @events.push(:rejected(@next - 1)) }
 
   // An error is the first thing to know about a paste that had stopped for something else.
   if @is_pasting() or (@stop is some(stop) and stop.reason is not :error(_)) {

@@ -165,7 +165,7 @@ test "an error stops the paste at its line" {
   bench.paste(["exit", "bad", "reload"])
   expect bench.keys() == "exit\rbad\r"
   expect bench.typist.stop == Stop { next: 2, is_unanswered: true, reason: error_reason() }
-  expect bench.events.has(:rejected(1, fake_router.error.bytes))
+  expect bench.events.has(:rejected(1))
   expect not bench.events.has(:accepted(1))
 }
 

@@ -13,12 +13,16 @@ pub fn shown(bytes: [u8]) -> Text {
   text
 }
 
-pub fn heard(line: Heard) -> Text {
-  match line {
+pub fn heard(what: Heard) -> Text {
+  match what {
     :log(text) => "log {shown(text)}"
     :error(text) => "error {shown(text)}"
     :output(text) => "out {shown(text)}"
   }
+}
+
+pub fn line(index: Size, outcome: Str, text: [u8]) -> Text {
+  "line {index + 1} {outcome}: {shown(text)}"
 }
 
 pub fn stop(stopped: Stop) -> Text {
@@ -31,7 +35,7 @@ pub fn stop(stopped: Stop) -> Text {
   "stopped {place}: {reason(stopped.reason)}"
 }
 
-fn reason(why: Reason) -> Text {
+pub fn reason(why: Reason) -> Text {
   match why {
     :error(text) => "the router said \"{shown(text)}\""
     :damaged(row) => "it was damaged {paste.max_tries} times, the last as \"{shown(row)}\""

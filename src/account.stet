@@ -1,0 +1,91 @@
+// The record of a console's latest paste, in the order that things happened.
+import shared_state { Queue, Visitor }
+import ./paste { Event, Line, Stop }
+import ./wording
+
+// A line is unconfirmed if Enter was sent, and neither a prompt nor an error was seen to answer it.
+type Outcome = ok | failed | unconfirmed
+
+data Entered { line: Size, text: Line, retypes: Size, outcome: Outcome = :unconfirmed }
+
+type Entry = entered(Entered) | stopped(Stop) | aborted | late_error(List<u8>)
+
+pub type Account {
+  entries: Queue<Entry> = Queue(),
+  last_entered: Size = 0,  // its position in `entries`
+  retypes: Size = 0,       // since a line was last entered or the paste was resumed
+  awaits_late_error: Bool = false,
+}
+
+pub fn Account.new() -> Account { Account {} }
+
+pub fn Account.visit_tables(edit self, edit visitor: Visitor) { @entries.visit(edit visitor) }
+
+pub fn Account.record(edit self, event: Event, lines: [Line]) {
+  match event {
+    :retyping(_, _, _) => @retypes += 1
+    :resumed(_) => @retypes = 0
+    :entered(line) => {
+      @last_entered = @entries.size()
+      @entries.push_back(:entered(Entered { line, text: lines[line], retypes: @retypes }))
+      @retypes = 0
+    }
+    :accepted(_) => @settle(:ok)
+    :rejected(_) => @settle(:failed)
+    :stopped(stop) => @entries.push_back(:stopped(stop))
+    :aborted => @entries.push_back(:aborted)
+
+    // An error may come after the last prompt, when there is no paste left to stop.
+    :finished => @awaits_late_error = true
+    :typed_by_hand => @awaits_late_error = false
+    :heard(:error(text)) if @awaits_late_error => {
+      @entries.push_back(:late_error(text))
+      @awaits_late_error = false
+    }
+    :heard(_) | :shown(_) => {}
+  }
+}
+
+fn Account.settle(edit self, outcome: Outcome) {
+  edit entry = @entries.get_to_edit(@last_entered) else panic("a line is entered before its answer")
+  if edit entry is :entered(entered) { entered.outcome = outcome }
+}
+
+// Gives each line the outcome of the last time that it was entered, if it ever was.
+fn Account.outcomes(self, line_count: Size) -> List<Outcome?> {
+  var outcomes = List<Outcome?>.filled(line_count, none)
+  @entries.each(entry => if entry is :entered(entered) { outcomes[entered.line] = entered.outcome })
+  outcomes
+}
+
+pub fn Account.summary(self, lines: [Line]) -> Text {
+  outcomes = @outcomes(lines.size)
+  counts = Outcome.all.map(outcome => "{outcomes.count(each => each == outcome)} {outcome.name}")
+  "{counts.join(", ")}, {outcomes.count(each => each is none)} not entered"
+}
+
+// Lists all that happened, and then the lines that were never entered.
+pub fn Account.report(self, lines: [Line]) -> Text {
+  var report = ""
+  @entries.each(entry => report.add("account {describe(entry)}\n"))
+  for line, outcome in @outcomes(lines.size) {
+    if outcome is none {
+      report.add("account {wording.line(line, "not entered", lines[line])}\n")
+    }
+  }
+
+  report.add("account total: {@summary(lines)}\n")
+  report
+}
+
+fn describe(entry: Entry) -> Text {
+  match entry {
+    :entered(Entered { line, text, retypes, outcome }) => {
+      effort = if retypes > 0 { " after {retypes.with_noun("retype", "retypes")}" } else { "" }
+      wording.line(line, "{outcome.name}{effort}", text)
+    }
+    :stopped(stop) => wording.stop(stop)
+    :aborted => "aborted"
+    :late_error(text) => "after the last line, {wording.reason(:error(text))}"
+  }
+}

@@ -1,0 +1,33 @@
+import /demo/fake_router
+import ./bench { Bench }
+
+fn report_of(bench: Bench) -> List<Text> {
+  var account = Account.new()
+  for event in bench.events { account.record(event, bench.typist.lines.value) }
+  account.report(bench.typist.lines.value).lines().map(line => "{line.trim_prefix("account ")}")
+}
+
+test "the account has each line, and the place where an error stopped the paste" {
+  var bench = Bench.new([(2, :dropped)])
+  bench.paste(["vlan 10", "bad", "vlan 20", "enable", "exit"])
+  bench.typist.resume(3, bench.now)
+  bench.run()
+  expect report_of(bench) == [
+    "line 1 ok after 1 retype: vlan 10",
+    "line 2 failed: bad",
+    "stopped at line 2: the router said \"{fake_router.error}\"",
+    "line 4 unconfirmed: enable",
+    "stopped at line 4: there's no prompt, and the router shows \"Password: \"",
+    "line 3 not entered: vlan 20",
+    "line 5 not entered: exit",
+    "total: 1 ok, 1 failed, 1 unconfirmed, 2 not entered",
+  ]
+}
+
+test "an error that comes after the paste has finished is in the account" {
+  var bench = Bench.new()
+  bench.paste(["exit"])
+  bench.print("\r\n{fake_router.error}\r\n")
+  bench.run()
+  expect report_of(bench)[1] == "after the last line, the router said \"{fake_router.error}\""
+}
