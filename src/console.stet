@@ -19,6 +19,11 @@ unique type Connected { console: Text, ticket: Ticket } cleanup disconnect(conso
 
 fn disconnect(console: Str, ticket: Ticket) {
   relay.change(console, station => station.disconnect_console(ticket))
+
+  // If the relay is shutting down, this is all that's left of the account.
+  if relay.look(console, station => station.stopped_before()) is some(next) {
+    Log.line("console {console} is gone, and its paste stopped before line {next + 1}")
+  }
 }
 
 pub fn handle_connection(edit connection: listener.Connection, tokens: config.Tokens) {
@@ -37,7 +42,7 @@ pub fn handle_connection(edit connection: listener.Connection, tokens: config.To
 }
 
 fn relay_bytes(edit connection: listener.Connection, console: Str, ticket: Ticket) {
-  loop {
+  while not listener.is_draining() {
     now = Clock.monotonic()
     move = relay.change(console, station => station.step(ticket, now)) else return
     timeout = match move {
@@ -51,7 +56,6 @@ fn relay_bytes(edit connection: listener.Connection, console: Str, ticket: Ticke
     }
 
     connection.mark_idle()
-    if listener.is_draining() { return }
     _ = connection.wait_for_input_or(
       relay.changes_to(console),
       timeout,

@@ -39,7 +39,13 @@ pub fn handle_connection(edit connection: listener.Connection, tokens: config.To
 
   attached = Attached { console, ticket }
   connection.idle_timeout = forever  // She may only be watching. TCP keepalive drops a dead peer.
-  serve(edit connection, attached)
+  serve(edit connection, attached) catch :draining {
+    // No more keys are sent by now, so this is how far her paste got.
+    connection.send("{relay.look(console, station => station.status())}\n")
+    connection.mark_idle()
+    connection.flush()
+    fail listener.EndReason.draining
+  }
 }
 
 fn serve(edit connection: listener.Connection, attached: Attached) {

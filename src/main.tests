@@ -118,15 +118,20 @@ test "a newer connection takes over from an older one" {
   })
 }
 
-test "a shutdown says goodbye to the engineer, and nothing to the console" {
+test "a shutdown says how far a paste got, and sends nothing to the console" {
   with_relay(() => {
-    dial_in("edge")
-    _ = attach("ann", "edge")
+    sit_down()
+    _ = send("ann", "/paste\nx\ny\n/end\n")
+    expect receive("edge") == "x" and send("edge", "x") == "\r"
     since = checkpoint()
     send_sigterm()
     expect since.exit_codes() == [0]
     expect checkpoint().at - since.at < 1000
-    expect receive("ann").ends_with("bye the relay is shutting down\n")
+    expect since.was_logged("its paste stopped before line 2")
+
+    news = receive("ann")
+    expect news.contains("1 of 2 lines entered") or news.contains("stopped at line 1")
+    expect news.ends_with("bye the relay is shutting down\n")
     expect receive("edge") == ""
   })
 }

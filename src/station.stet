@@ -135,6 +135,12 @@ fn Station.carry_out(edit self, order: Order, now: MonotonicTime) fails Refusal 
 fn Station.refuse(edit self, refusal: Refusal) { @tell("refused {refusal.description}") }
 
 fn Station.tell_status(edit self) {
+  @tell(@status())
+  @typist.show_row_again()
+  @has_new_orders = true
+}
+
+pub fn Station.status(self) -> Text {
   console = if @console is none { "disconnected" } else { "connected" }
   progress = if @typist.stop is some(stop) {
     wording.stop(stop)
@@ -144,10 +150,11 @@ fn Station.tell_status(edit self) {
     "no paste under way"
   }
 
-  @tell("status console {console}, {@typist.pace.gap} between keys, {progress}")
-  @typist.show_row_again()
-  @has_new_orders = true
+  "status console {console}, {@typist.pace.gap} between keys, {progress}"
 }
+
+// Returns the index of the next line, if a paste is waiting for the engineer.
+pub fn Station.stopped_before(self) -> Size? { @typist.stop?.next }
 
 pub fn Station.report(self) -> Text { @account.report(@typist.lines.value) }
 
