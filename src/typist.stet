@@ -241,16 +241,17 @@ fn Typist.show_row(edit self, now: MonotonicTime) -> Move {
   :rest
 }
 
+// This ends with the last key and not a step later, since the answer to her Enter may come first.
 fn Typist.press_by_hand(edit self, keys_left: [u8], empties_input: Bool) -> Move {
-  if keys_left.first() is some(key) {
+  if keys_left.size > 1 {
     @activity = :by_hand(keys_left[1..], empties_input)
-    return :press(key)
+  } else {
+    if empties_input { @note_empty_input() }
+    @events.push(:typed_by_hand)
+    @activity = :resting
   }
 
-  if empties_input { @note_empty_input() }
-  @events.push(:typed_by_hand)
-  @activity = :resting
-  :wait(0s)
+  :press(keys_left[0])
 }
 
 fn Typist.note_empty_input(edit self) {

@@ -357,3 +357,11 @@ test "nothing can be typed by hand into a running paste" {
   bench.start(["exit"])
   expect bench.type_by_hand(each(ByHand.erase, :key('y'), :line([]))) fails :busy
 }
+
+test "a line typed by hand counts as sent, however soon its error comes" {
+  var bench = Bench.new()
+  bench.type_by_hand(:line("bad".bytes))
+  bench.type_by_hand(:line("exit".bytes))
+  expect bench.router.entered == ["bad", "exit"]
+    and bench.events.count(event => event is :typed_by_hand) == 2
+}
