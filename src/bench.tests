@@ -1,9 +1,12 @@
 // Joins a typist to a fake router, with a clock of their own.
-import /demo/fake_router { Mishap, Router }
+import /demo/fake_router { Framing, Mishap, Router }
 import ./paste { Damage, Event, Line }
 import ./profile { Profile }
 import ./samples { ios }
 import ./typist { Typist }
+
+// Log messages that the router prints by itself, for as long as the typist is at work.
+pub data Chatter { framing: Framing, interval: Duration, next_at: MonotonicTime }
 
 pub data Bench {
   typist: Typist,
@@ -12,6 +15,7 @@ pub data Bench {
   latency: Duration = 3ms,
   on_its_way: Deque<(MonotonicTime, Text)> = Deque(),
   events: List<Event> = [],
+  chatter: Chatter? = none,
 }
 
 // The router has just shown its prompt.
@@ -46,10 +50,20 @@ pub fn Bench.run(edit self, until_keys: Int = Int.max_value()) {
     @events.append(@typist.take_events())
     match move {
       :press(key) => @print(@router.press(key, @now))
-      :wait(time) => @pass(time)
+      :wait(time) => @pass(min(time, @chat()))
       :rest => if @on_its_way.is_empty() { return } else { @pass(forever) }
     }
   }
+}
+
+// Prints a log message if one is due, and returns the time until the next.
+fn Bench.chat(edit self) -> Duration {
+  Chatter { framing, interval, next_at } = copy @chatter else return forever
+  if not @typist.is_pasting() { return forever }
+  if @now < next_at { return next_at - @now }
+  @print(@router.print_log(framing))
+  @chatter = Chatter { framing, interval, next_at: @now + interval }
+  interval
 }
 
 // Lets that much time pass, or less if some output arrives.

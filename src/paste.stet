@@ -11,7 +11,7 @@ pub type Line = List<u8> where it.size <= max_line_size and it.all(byte => byte 
 pub table Damage | slows_pace: Bool | description: Str {
   dropped        | true             | "a character was dropped"
   garbled        | true             | "the echo was garbled"
-  doubtful       | false            | "a log message ran into the echo"
+  doubtful       | false            | "log messages kept the echo from being checked"
 }
 
 // A row is what the router was showing.

@@ -40,6 +40,9 @@ pub type Screen {
   pub readonly prompt: List<u8> = [],
   pub readonly expected: List<u8> = [],  // the prompt, and the keys that were typed at it
   is_typing: Bool = false,
+
+  // The echo was already wrong where a whole log message began, so no message can explain it.
+  pub readonly was_wrong_before_log: Bool = false,
 } where expected.starts_with(prompt)
 
 pub fn Screen.new(profile: Frozen<Profile>) -> Screen { Screen { profile } }
@@ -47,7 +50,14 @@ pub fn Screen.new(profile: Frozen<Profile>) -> Screen { Screen { profile } }
 // Begins a try at a line, when the row has nothing but this prompt.
 pub fn Screen.begin_typing(edit self, prompt: [u8]) {
   carried = Reading { row: @carried.row }
-  self = Screen { ..self, carried, prompt, expected: prompt, is_typing: true }
+  self = Screen {
+    ..self,
+    carried,
+    prompt,
+    expected: prompt,
+    is_typing: true,
+    was_wrong_before_log: false,
+  }
 }
 
 // After Enter, the next prompt may be a different one.
@@ -55,7 +65,10 @@ pub fn Screen.end_typing(edit self) { @is_typing = false }
 
 pub fn Screen.typed(self) -> [u8] { @expected[@prompt.size..] }
 
-pub fn Screen.expect_key(edit self, key: u8) { @expected.push(key) }
+pub fn Screen.expect_key(edit self, key: u8) {
+  @expected.push(key)
+  @was_wrong_before_log = false
+}
 
 pub fn Screen.row(self) -> Row { @read(@raw).row }
 
@@ -131,6 +144,7 @@ fn Screen.pick_out_log(
 ) -> List<Heard> {
   message = drawn(line[start..])
   error = @find_error(interrupted.row, line[..start])
+  @was_wrong_before_log = not @is_right_so_far(interrupted.row)
   @carried = if error is none { interrupted } else { Reading {} }
   @above = Reading {}
 

@@ -213,7 +213,7 @@ pub fn Typist.step(edit self, now: MonotonicTime) -> Move {
   move = match @activity {
     :resting => Move.rest
     :seeking_prompt => @seek_prompt(silence)
-    :typing => @type_line(silence)
+    :typing => @type_line(silence, now - @last_key_at)
     :erasing(keys_left) => @erase(keys_left)
     :by_hand(keys_left, empties_input) => @press_by_hand(keys_left, empties_input)
   }
@@ -323,7 +323,7 @@ fn Typist.begin_line(edit self, prompt: [u8]) -> Move {
   :wait(0s)
 }
 
-fn Typist.type_line(edit self, silence: Duration) -> Move {
+fn Typist.type_line(edit self, silence: Duration, since_key: Duration) -> Move {
   echo = @screen.echo()
   typed = @screen.typed().size
   if @lines.value[@next].get(typed) is some(key) and may_type_on(echo, typed) {
@@ -344,6 +344,10 @@ fn Typist.type_line(edit self, silence: Duration) -> Move {
     }
   }
 
+  // Log messages may never leave a silence that shows whether the last keys were lost or held up.
+  is_overdue = since_key - silence >= @profile.prompt_timeout() * 3 / 4
+  if is_overdue and echo is :behind(_) | :doubtful { return @retype(:doubtful) }
+
   patience = @patience_with(echo)
   if silence < patience { return :wait(patience - silence) }
   match echo {
@@ -358,6 +362,7 @@ fn Typist.type_line(edit self, silence: Duration) -> Move {
 fn Typist.patience_with(self, echo: Echo) -> Duration {
   match echo {
     :exact => @profile.settle_time()  // A stray character may be on its way.
+    :gapped | :strange if @screen.was_wrong_before_log => @profile.settle_time()
     :behind(_) | :gapped | :doubtful => @profile.echo_timeout()
     :strange => @profile.echo_timeout() * 5  // It may be a log message that has stalled.
   }

@@ -1,5 +1,5 @@
 import /demo/fake_router { Framing, Mishap }
-import ./bench { Bench }
+import ./bench { Bench, Chatter }
 import ./profile { EraseKey }
 import ./samples { formats, ios }
 
@@ -364,4 +364,16 @@ test "a line typed by hand counts as sent, however soon its error comes" {
   bench.type_by_hand(:line("exit".bytes))
   expect bench.router.entered == ["bad", "exit"]
     and bench.events.count(event => event is :typed_by_hand) == 2
+}
+
+test "a damaged line is retyped even if log messages never leave a long silence" {
+  (key, mishap, damage) = each(
+    (2, Mishap.dropped, Damage.dropped),
+    (2, :garbled, :garbled),
+    (6, :dropped, :doubtful),  // This key may only have been held up, so it isn't called a drop.
+  )
+  var bench = Bench.new([(key, mishap)], plain_router())
+  bench.chatter = Chatter { framing: each(whole_framings), interval: 300ms, next_at: bench.now }
+  bench.paste(["vlan 10"])
+  expect bench.router.entered == ["vlan 10"] and bench.damage() == [damage]
 }
