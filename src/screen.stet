@@ -10,6 +10,9 @@ import ./row { Row }
 // A longer line is broken here. This has room for every try at the longest pasted line.
 const max_raw_size = 32 << 10
 
+// The most keys that may be ahead of their echo, so that a router that stalls isn't flooded.
+pub const max_unechoed_keys = 8
+
 // What a finished line held, apart from the echo.
 pub type Heard = log(List<u8>) | output(List<u8>) | error(List<u8>)
 
@@ -49,6 +52,7 @@ pub fn Screen.new(profile: Frozen<Profile>) -> Screen { Screen { profile } }
 
 // Begins a try at a line, when the row has nothing but this prompt.
 pub fn Screen.begin_typing(edit self, prompt: [u8]) {
+  @commit_to_redraw()
   carried = Reading { row: @carried.row }
   self = Screen {
     ..self,
@@ -60,12 +64,21 @@ pub fn Screen.begin_typing(edit self, prompt: [u8]) {
   }
 }
 
-// After Enter, the next prompt may be a different one.
-pub fn Screen.end_typing(edit self) { @is_typing = false }
+// After Enter, the next prompt may be a different one. So an exact echo is set aside as it stands,
+// or a part of it could be taken for that prompt.
+pub fn Screen.end_typing(edit self) {
+  if @is_typing and @echo() is :exact {
+    @carried = @read(@raw)
+    @raw = []
+  }
+
+  @is_typing = false
+}
 
 pub fn Screen.typed(self) -> [u8] { @expected[@prompt.size..] }
 
 pub fn Screen.expect_key(edit self, key: u8) {
+  @commit_to_redraw()
   @expected.push(key)
   @was_wrong_before_log = false
 }
@@ -133,7 +146,8 @@ fn Screen.end_line(edit self) -> List<Heard> {
   }
 
   if not whole.row.text.is_empty() { @above = whole }
-  if is_echo or line.is_empty() { [] } else { [:output(drawn(line))] }
+  is_pager = format.any_fits(@profile.pagers, whole.row.text)
+  if is_echo or is_pager or line.is_empty() { [] } else { [:output(drawn(line))] }
 }
 
 fn Screen.pick_out_log(
@@ -143,22 +157,25 @@ fn Screen.pick_out_log(
   take interrupted: Reading,
 ) -> List<Heard> {
   message = drawn(line[start..])
-  error = @find_error(interrupted.row, line[..start])
+  is_echo = @could_be_echo(interrupted.row)
+  error_before = @find_error(interrupted.row, line[..start])
   @was_wrong_before_log = not @is_right_so_far(interrupted.row)
-  @carried = if error is none { interrupted } else { Reading {} }
+  @carried = if error_before is none { interrupted } else { Reading {} }
   @above = Reading {}
 
-  // An error can be inside a message, since some routers go on printing without ending its line.
-  var heard: List<Heard> = [:log(message)]
-  if error is some(text) {
-    heard.push(:error(text))
-  } else if format.any_fits(@profile.errors, drawn(line)) {
-    heard.push(:error(drawn(line)))
-  } else if format.starts(@profile.errors, message).first() is some(at) {
-    heard.push(:error(message[at..]))
+  // An error may also quote a message, or follow one on a router that doesn't end its line.
+  error_around = if not is_echo and format.any_fits(@profile.errors, drawn(line)) {
+    drawn(line)
+  } else {
+    none
   }
 
-  heard
+  error_inside = format.starts(@profile.errors, message).first().map(at => copy message[at..])
+  if (error_before else error_around else error_inside) is some(text) {
+    [:log(message), :error(text)]
+  } else {
+    [:log(message)]
+  }
 }
 
 // An error may be the output by itself, or the whole row if a log message split it. One that comes
@@ -181,9 +198,11 @@ fn Screen.find_log(self, line: [u8]) -> (Size, Reading)? {
     else starts.last_where(start => @could_be_echo(@read_before_log(line[..start]).row))
     else first
 
-  // If the typed keys could be on either side of the message's start, some may have been lost.
+  // If the last keys could be on either side of the message's start, they may have been lost.
+  // Earlier ones were echoed as they were typed, even if they look like the start of a message.
   var interrupted = @read_before_log(line[..start])
-  if fitting.any(other => @read_before_log(line[..other]).row != interrupted.row) {
+  rivals = fitting.filter(other => start - other <= max_unechoed_keys)
+  if rivals.any(other => @read_before_log(line[..other]).row != interrupted.row) {
     interrupted.is_doubtful = true
   }
 
@@ -198,9 +217,15 @@ fn Screen.read_before_log(self, output: [u8]) -> Reading {
 // Works out the row from the output since the last line feed.
 fn Screen.read(self, output: [u8]) -> Reading {
   continued = Reading { ..@carried, row: @carried.row.after(output) }
-  if @carried.row.text.is_empty() or @is_right_so_far(continued.row) { return continued }
+  if @carried.row.text.is_empty() { return continued }
+  if @is_typing and @is_right_so_far(continued.row) { return continued }
   afresh = Row.new().after(output)
   if @starts_over(afresh) { Reading { row: afresh } } else { continued }
+}
+
+// Once keys are typed on the strength of a redrawn row, they mustn't change how it's read.
+fn Screen.commit_to_redraw(edit self) {
+  if @row() == Row.new().after(@raw) { @carried = Reading {} }
 }
 
 // Returns whether what follows a log message is a new row, and not the rest of the interrupted one.

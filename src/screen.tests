@@ -50,7 +50,7 @@ test "a log message doesn't hide a dropped key" {
 
 test "a pasted line may look like a log message" {
   keys = "description {link_log}"
-  expect echo_of(keys, "{keys}\r\n{link_log}\r\n") == :exact
+  expect echo_of(keys, "{keys}{each("", "\r\n")}{link_log}\r\n") == :exact
 }
 
 test "a log message that could be lending the echo a key leaves it in doubt until it's shown again" {
@@ -102,8 +102,22 @@ test "a line that fits a log format and an error format is both" {
 test "an error's words in a pasted line or inside other output aren't an error" {
   keys = "description % Invalid input"
   var screen = after_typing(keys)
-  expect screen.hear(keys).is_empty() and not screen.shows_error()
+  heard_in_echo = screen.hear("description {link_log}\r\n% Invalid input{link_log}\r\n")
+  expect heard_in_echo.all(line => line is :log(_)) and not screen.shows_error()
   screen.end_typing()
   heard = screen.hear("\r\n{link_log}\r\n {keys}\r\n")
   expect heard == [:log(link_log.bytes), :output(" {keys}".bytes)]
+}
+
+test "a redrawn prompt isn't taken for the echo of a line that holds the prompt" {
+  var screen = after_typing("R1#")
+  _ = screen.hear("{each("", "\r\n{link_log}\r\n")}R1#")
+  screen.end_typing()
+  expect screen.sight() == :input("R1#".bytes)
+  _ = screen.hear("\r\nR1#\r\n{link_log}\r\nR1#")
+  expect screen.sight() == :prompt("R1#".bytes)
+
+  screen.begin_typing("R1#")
+  for key in "R1#".bytes { screen.expect_key(key) }
+  expect screen.echo() == :behind(3)
 }

@@ -3,14 +3,11 @@
 import ./pace { Pace }
 import ./paste { ByHand, Damage, Event, Line, Reason, Refusal, Stop, max_line_size, max_tries }
 import ./profile { Profile }
-import ./screen { Echo, Screen }
+import ./screen { Echo, Screen, max_unechoed_keys }
 
 const enter: u8 = '\r'
 const next_page: u8 = ' '
 const redraw: u8 = 0x12  // Ctrl-R
-
-// The most keys that may be ahead of their echo, so that a router that stalls isn't flooded.
-const max_unechoed_keys = 8
 
 // An erasure is overdone by this many keys, since the echo may be missing a key that did arrive.
 const spare_erase_keys = 2
@@ -199,7 +196,8 @@ fn Typist.heed_error(edit self, text: [u8]) {
 
 pub fn Typist.step(edit self, now: MonotonicTime) -> Move {
   if @is_resting() { return @show_row(now) }
-  if now < @last_key_at + @pace.gap { return :wait(@last_key_at + @pace.gap - now) }
+  since_key = now - @last_key_at
+  if since_key < @pace.gap { return :wait(@pace.gap - since_key) }
 
   time_left = @last_progress_at + @profile.prompt_timeout() - now
   if time_left <= 0s and @is_pasting() {
@@ -212,8 +210,8 @@ pub fn Typist.step(edit self, now: MonotonicTime) -> Move {
   if @screen.shows_error() { return @await_end_of_error(silence, now) }
   move = match @activity {
     :resting => Move.rest
-    :seeking_prompt => @seek_prompt(silence)
-    :typing => @type_line(silence, now - @last_key_at)
+    :seeking_prompt => @seek_prompt(silence, since_key)
+    :typing => @type_line(silence, since_key)
     :erasing(keys_left) => @erase(keys_left)
     :by_hand(keys_left, empties_input) => @press_by_hand(keys_left, empties_input)
   }
@@ -266,35 +264,35 @@ fn Typist.await_end_of_error(edit self, silence: Duration, now: MonotonicTime) -
   :wait(0s)
 }
 
-fn Typist.seek_prompt(edit self, silence: Duration) -> Move {
+fn Typist.seek_prompt(edit self, silence: Duration, since_key: Duration) -> Move {
   if silence < @profile.settle_time() { return :wait(@profile.settle_time() - silence) }
   match @screen.sight() {
     :prompt(_) if @is_unanswered => if @has_reply { @accept_line() } else { :wait(forever) }
     :prompt(_) if @unerased_keys > 0 => @begin_erasing()
     :prompt(prompt) => @begin_line(prompt)
-    :input(_) if not @is_unanswered => @erase_again(silence)
+    :input(_) if not @is_unanswered => @erase_again(since_key)
     :input(text) if @has_reply and text.all(byte => byte == next_page) => @accept_line()
-    :pager => @turn_page(silence)
+    :pager => @turn_page(since_key)
     :unended_log if @may_redraw() => @redraw_after(0s, silence)
     :blank if not @is_unanswered and @may_redraw() =>
-      @redraw_after(@profile.echo_timeout(), silence)
+      @redraw_after(@profile.echo_timeout(), since_key)
     :input(_) | :unended_log | :blank | :other => :wait(forever)
   }
 }
 
 fn Typist.may_redraw(self) -> Bool { @profile.can_redraw and @nudges < max_nudges }
 
-fn Typist.redraw_after(edit self, patience: Duration, silence: Duration) -> Move {
-  if silence < patience { return :wait(patience - silence) }
+fn Typist.redraw_after(edit self, patience: Duration, waited: Duration) -> Move {
+  if waited < patience { return :wait(patience - waited) }
   @nudges += 1
   :press(redraw)
 }
 
 // If a request is repeated needlessly, its space ends up at the prompt, and is erased there.
-fn Typist.turn_page(edit self, silence: Duration) -> Move {
+fn Typist.turn_page(edit self, since_key: Duration) -> Move {
   if @page_requests > max_nudges { return :wait(forever) }
-  if @page_requests > 0 and silence < @profile.echo_timeout() {
-    return :wait(@profile.echo_timeout() - silence)
+  if @page_requests > 0 and since_key < @profile.echo_timeout() {
+    return :wait(@profile.echo_timeout() - since_key)
   }
 
   @page_requests += 1
@@ -325,8 +323,13 @@ fn Typist.begin_line(edit self, prompt: [u8]) -> Move {
 
 fn Typist.type_line(edit self, silence: Duration, since_key: Duration) -> Move {
   echo = @screen.echo()
+  line = @lines.value[@next]
   typed = @screen.typed().size
-  if @lines.value[@next].get(typed) is some(key) and may_type_on(echo, typed) {
+  if line.get(typed) is some(key) and may_type_on(line, typed, echo) {
+    if is_final_repeat(line, typed) and silence < @profile.settle_time() {
+      return :wait(@profile.settle_time() - silence)
+    }
+
     @screen.expect_key(key)
     @unerased_keys += 1
     @nudges = 0
@@ -334,7 +337,10 @@ fn Typist.type_line(edit self, silence: Duration, since_key: Duration) -> Move {
   }
 
   // What can't be read isn't held against the router. It may be a log message that hasn't ended.
-  if echo is :doubtful and @may_redraw() { return @redraw_after(@profile.echo_timeout(), silence) }
+  if echo is :doubtful and @may_redraw() {
+    return @redraw_after(@profile.echo_timeout(), since_key)
+  }
+
   if echo is :strange {
     match @screen.sight() {
       :prompt(_) | :input(_) => {}
@@ -369,8 +375,15 @@ fn Typist.patience_with(self, echo: Echo) -> Duration {
 }
 
 // Until the first key has been echoed, nothing shows that the router is listening.
-fn may_type_on(echo: Echo, typed: Size) -> Bool {
-  echo is :exact or (echo is :behind(keys) and keys < min(typed, max_unechoed_keys))
+fn may_type_on(line: [u8], typed: Size, echo: Echo) -> Bool {
+  max_behind = if is_final_repeat(line, typed) { 0 } else { min(typed, max_unechoed_keys) }
+  echo is :exact or (echo is :behind(keys) and keys < max_behind)
+}
+
+// If "vlan 100" had its first 0 doubled, the echo would look exact while the last 0 was still on
+// its way. So a key that ends a line by repeating the one before waits until that echo has settled.
+fn is_final_repeat(line: [u8], at: Size) -> Bool {
+  at > 0 and at == line.size - 1 and line[at] == line[at - 1]
 }
 
 fn Typist.press_enter(edit self) -> Move {
@@ -398,8 +411,8 @@ fn Typist.retype(edit self, damage: Damage) -> Move {
   @begin_erasing()
 }
 
-fn Typist.erase_again(edit self, silence: Duration) -> Move {
-  if silence < @profile.echo_timeout() { return :wait(@profile.echo_timeout() - silence) }
+fn Typist.erase_again(edit self, since_key: Duration) -> Move {
+  if since_key < @profile.echo_timeout() { return :wait(@profile.echo_timeout() - since_key) }
   if @nudges >= max_nudges { return @halt(:not_erased(@screen.row().text)) }
   @nudges += 1
   @begin_erasing()

@@ -377,3 +377,18 @@ test "a damaged line is retyped even if log messages never leave a long silence"
   bench.paste(["vlan 10"])
   expect bench.router.entered == ["vlan 10"] and bench.damage() == [damage]
 }
+
+test "log messages don't make the relay repeat a slow pager's answer, or keep it from repeating a lost one" {
+  var bench = Bench.new([(12, :dropped)])
+  bench.latency = 396ms
+  bench.chatter = Chatter { framing: each(whole_framings), interval: 130ms, next_at: bench.now }
+  bench.paste(["show run", "exit"])
+  expect bench.keys() == "show run\r{" ".repeat(8)}exit\r"
+}
+
+test "a doubled key can't stand in for a last key that is still on its way" {
+  var bench = Bench.new([(6, :doubled)], Profile { ..ios(), first_gap_ms: 80 })
+  bench.latency = 200ms
+  bench.paste(["vlan 100"])
+  expect bench.router.entered == ["vlan 100"]
+}

@@ -1,0 +1,96 @@
+// The rules in NOTES.md, tried on generated pastes and routers. They're judged by what the router
+// ran and was sent, and not by what the relay believes.
+import /demo/fake_router { Framing, Mishap }
+import ./bench { Bench, Chatter }
+import ./profile { EraseKey, Profile }
+import ./samples { ios }
+
+// Lines are made of these, which look like the things that the relay watches for.
+table Word | text: Str {
+  vlan     | "vlan 100"
+  space    | " "
+  star     | "*"
+  prompt   | "R1#"
+  log      | "%SYS-5-CONFIG_I: x"
+  error    | "% Invalid input"
+  pager    | " --More-- "
+}
+
+type Words = List<Word> where it.size <= 3
+type Command = plain(Words) | listing | bad
+type Paste = List<Command> where it.size <= 5
+type KeyNumber = Int where 0 <= it < 60
+type Mishaps = List<(KeyNumber, Mishap)> where it.size <= 12
+type Millis = Int where 0 <= it <= 400
+
+data Setup { erase: EraseKey, can_redraw: Bool, latency: Millis }
+
+fn text_of(paste: [Command]) -> List<Text> {
+  paste.map(command => match command {
+    :plain(words) => words.map(word => word.text).join("")
+    :listing => "show run"
+    :bad => "bad"
+  })
+}
+
+fn Setup.bench(self, mishaps: [(Int, Mishap)]) -> Bench {
+  var bench = Bench.new(mishaps, Profile { ..ios(), erase: @erase, can_redraw: @can_redraw })
+  bench.latency = Duration.from_ms(@latency)
+  bench
+}
+
+// A lost echo is tried in typist.tests. Together with a doubled key, it can't be seen at all.
+test "whatever goes wrong, the router runs just the pasted lines, in order, up to the first error" (
+  paste: Paste,
+  mishaps: Mishaps,
+  setup: Setup,
+) {
+  var bench = setup.bench(mishaps.filter_map(((key, mishap)) => if mishap is :echo_lost {
+    none
+  } else {
+    (Int(key), mishap)
+  }))
+
+  lines = text_of(paste)
+  bench.paste(lines.map(line => line[..]))
+
+  entered = bench.router.entered
+  expect entered == lines.first_items(entered.size)
+  if entered.find("bad") is some(at) {
+    expect entered.size == at + 1
+    expect bench.keys().count("\r") == at + 1 and bench.keys().ends_with("\r")
+    expect bench.typist.stop?.next == at + 1
+  }
+
+  // A line is called ok only if it ran, and the paste either finishes or says where it stopped.
+  expect bench.events.all(
+    event => event is not :accepted(line) or (line < entered.size and entered[line] != "bad")
+  )
+  if bench.typist.stop is some(stop) {
+    expect stop.next == entered.size or (stop.is_unanswered and stop.next == entered.size + 1)
+  } else {
+    expect entered == lines and bench.has_finished()
+  }
+}
+
+test "log messages alone never cause a retype or a stop" (
+  paste: Paste,
+  logs: List<(KeyNumber, Bool, Framing)>,
+  chatter: Framing?,
+  setup: Setup,
+) {
+  // Only a redraw gets past a message whose line doesn't end, and typist.tests tries those.
+  mishaps = logs.filter(log => log.2 is not :unended).map(((key, is_before, framing)) => {
+    (Int(key), if is_before { Mishap.log_before(framing) } else { :log_after(framing) })
+  })
+
+  var bench = setup.bench(mishaps)
+  if chatter is some(framing) and framing is not :unended {
+    bench.chatter = Chatter { framing, interval: 130ms, next_at: bench.now }
+  }
+
+  lines = text_of(paste.filter(command => command is not :bad))
+  bench.paste(lines.map(line => line[..]))
+  expect bench.router.entered == lines and bench.has_finished()
+  expect bench.damage().is_empty() and bench.typist.pace.gap <= 20ms
+}
