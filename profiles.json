@@ -18,6 +18,7 @@
       "Command rejected{any}"
     ],
     "pagers": [" --More-- "],
+    "text_openers": ["Enter TEXT message.{any}"],
     "erase": "ctrl_u",
     "can_redraw": true
   }

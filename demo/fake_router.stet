@@ -19,6 +19,7 @@ pub data Router {
   buffer: Text = "",
   pages_left: Size = 0,
   wants_password: Bool = false,
+  is_in_banner: Bool = false,
   busy_until: MonotonicTime = MonotonicTime.distant_past(),
 }
 
@@ -54,7 +55,9 @@ pub fn Router.print_log(self, framing: Framing) -> Text {
 }
 
 fn Router.row(self) -> Text {
-  if @pages_left > 0 { pager } else if @wants_password { "Password: " } else { "{prompt}{@buffer}" }
+  if @pages_left > 0 { return pager }
+  if @wants_password { return "Password: " }
+  if @is_in_banner { @buffer } else { "{prompt}{@buffer}" }
 }
 
 fn Router.take_key(edit self, key: u8) -> Text {
@@ -91,9 +94,18 @@ fn Router.turn_page(edit self, key: u8) -> Text {
 
 fn Router.run(edit self, line: Str) -> Text {
   @entered.push(line)
+  if @is_in_banner {
+    @is_in_banner = not line.has('^')
+    return ""
+  }
+
   @wants_password = line == "enable"
   match line.words().list() {
     ["bad", ..] => "   ^\r\n{error}\r\n\r\n"
+    ["banner", _, "^"] => {
+      @is_in_banner = true
+      "Enter TEXT message.  End with the character '^'.\r\n"
+    }
     ["show", "version"] => "IOS 12.1\r\n"
     ["show", "run"] => {
       @pages_left = 7

@@ -18,6 +18,7 @@ pub data Profile is Json {
   logs: List<Format>,
   errors: List<Format>,
   pagers: List<Format> = [],
+  text_openers: List<Format> = [],  // lines that announce input with no prompt, as for a banner
   erase: EraseKey = :backspace,
   can_redraw: Bool = false,  // whether Ctrl-R shows the prompt and the typed text again
   min_gap_ms: Millis = 1,    // the pace, as the time between two keys

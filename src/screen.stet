@@ -57,6 +57,7 @@ pub fn Screen.begin_typing(edit self, prompt: [u8]) {
   self = Screen {
     ..self,
     carried,
+    above: Reading {},
     prompt,
     expected: prompt,
     is_typing: true,
@@ -230,7 +231,10 @@ fn Screen.commit_to_redraw(edit self) {
 
 // Returns whether what follows a log message is a new row, and not the rest of the interrupted one.
 fn Screen.starts_over(self, row: Row) -> Bool {
-  if @is_typing { return row.text.starts_with(@prompt) }
+  if @is_typing {
+    return not @prompt.is_empty() and row.text.starts_with(@prompt)
+  }
+
   if @carried.row.text == @expected { return not row.is_blank() }  // That line has been entered.
   @prompt_size(row.text) is not none or format.any_fits(@profile.pagers, row.text)
 }

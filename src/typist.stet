@@ -1,5 +1,6 @@
 // Decides every key that a console is sent. It uses no port: it's told what the router printed and
 // what time it is, and it keeps a list of events for the engineer.
+import ./format
 import ./pace { Pace }
 import ./paste { ByHand, Damage, Event, Line, Reason, Refusal, Stop, max_line_size, max_tries }
 import ./profile { Profile }
@@ -41,6 +42,7 @@ pub type Typist {
   page_requests: Size = 0,          // since the last line of output
   unerased_keys: Size = 0,          // how many typed keys the router may be holding
   has_unknown_input: Bool = true,   // Someone may have typed there while the console was away.
+  is_in_text: Bool = false,         // The router is reading lines with no prompt, as for a banner.
   shown_row: List<u8> = [],         // what the engineer last saw of the row
 
   last_key_at: MonotonicTime = MonotonicTime.distant_past(),
@@ -70,6 +72,7 @@ pub fn Typist.start(edit self, lines: Frozen<List<Line>>, now: MonotonicTime) fa
   if @stop is not none { fail :paste_is_stopped }
   @lines = lines
   @next = 0
+  @is_in_text = false
   @is_unanswered = false
   @go_on(now)
 }
@@ -162,6 +165,7 @@ pub fn Typist.lose_console(edit self) {
   @activity = :resting
   @screen = Screen.new(@profile)
   @has_unknown_input = true
+  @is_in_text = false
   @is_unanswered = false
 }
 
@@ -172,7 +176,8 @@ pub fn Typist.hear(edit self, output: [u8], now: MonotonicTime) {
     @events.push(:heard(heard))
     match heard {
       :error(text) => @heed_error(text)
-      :output(_) => {
+      :output(text) => {
+        if @is_unanswered and format.any_fits(@profile.text_openers, text) { @is_in_text = true }
         @page_requests = 0
         if @is_unanswered { @last_progress_at = now }  // A command is still running.
       }
@@ -267,9 +272,12 @@ fn Typist.await_end_of_error(edit self, silence: Duration, now: MonotonicTime) -
 fn Typist.seek_prompt(edit self, silence: Duration, since_key: Duration) -> Move {
   if silence < @profile.settle_time() { return :wait(@profile.settle_time() - silence) }
   match @screen.sight() {
-    :prompt(_) if @is_unanswered => if @has_reply { @accept_line() } else { :wait(forever) }
-    :prompt(_) if @unerased_keys > 0 => @begin_erasing()
-    :prompt(prompt) => @begin_line(prompt)
+    :prompt(prompt) => @use_prompt(prompt)
+
+    // It takes a long silence to show that the text goes on, and that no prompt is coming.
+    :blank if @is_in_text and silence < @profile.echo_timeout() =>
+      :wait(@profile.echo_timeout() - silence)
+    :blank if @is_in_text => @use_prompt([])
     :input(_) if not @is_unanswered => @erase_again(since_key)
     :input(text) if @has_reply and text.all(byte => byte == next_page) => @accept_line()
     :pager => @turn_page(since_key)
@@ -278,6 +286,13 @@ fn Typist.seek_prompt(edit self, silence: Duration, since_key: Duration) -> Move
       @redraw_after(@profile.echo_timeout(), since_key)
     :input(_) | :unended_log | :blank | :other => :wait(forever)
   }
+}
+
+fn Typist.use_prompt(edit self, prompt: [u8]) -> Move {
+  if @is_unanswered and not @has_reply { return :wait(forever) }
+  @is_in_text = prompt.is_empty()
+  if @is_unanswered { return @accept_line() }
+  if @unerased_keys > 0 { @begin_erasing() } else { @begin_line(prompt) }
 }
 
 fn Typist.may_redraw(self) -> Bool { @profile.can_redraw and @nudges < max_nudges }

@@ -392,3 +392,18 @@ test "a doubled key can't stand in for a last key that is still on its way" {
   bench.paste(["vlan 100"])
   expect bench.router.entered == ["vlan 100"]
 }
+
+test "a banner's lines have no prompt, and are checked like any others" {
+  lines: [Str] = ["banner motd ^", "Keep out", "", "####", "% Invalid input", "^", "exit"]
+  mishap: Mishap = each(:dropped, :log_before(:own_line), :log_before(:after_echo))
+  var bench =
+    Bench.new([(each(14..22), mishap)], Profile { ..ios(), can_redraw: each(true, false) })
+  bench.paste(lines)
+  expect bench.router.entered.join("\n") == lines.join("\n") and bench.has_finished()
+}
+
+test "a blank row isn't taken for a prompt unless a text was announced" {
+  var bench = Bench.new(profile: Profile { ..ios(), text_openers: [] })
+  bench.paste(["banner motd ^", "Keep out"])
+  expect bench.keys() == "banner motd ^\r"
+}
