@@ -1,0 +1,152 @@
+// Runs the built relay on real sockets, with many consoles at once and with the largest pastes.
+import exec
+import io
+import net
+import settings
+import system
+import tasks
+import server/listener
+import /demo/fake_router { Mishap, Router }
+
+const console_count = 20
+
+fn check(is_true: Bool, what: Str) {
+  if not is_true { panic("failed: {what}") }
+}
+
+fn token(name: Str) -> Text { "a-long-enough-token-for-{name}" }
+
+fn tokens(names: [Text]) -> Text { names.map(name => "{name}:{token(name)}").join(",") }
+
+fn main() {
+  program = Env.get("PROGRAM") else panic("PROGRAM isn't set")
+  port = settings.port("PORT") else panic("PORT isn't set")
+  ports = Ports { engineers: port, consoles: net.Port(port + 1) }
+  names = List.filled_by(console_count, number => "r{number}")
+  io.save("profiles.json", profiles(names))
+
+  command = exec.any_program(program, [
+    "--engineers",
+    "127.0.0.1:{ports.engineers}",
+    "--consoles",
+    "127.0.0.1:{ports.consoles}",
+    "--profiles",
+    "profiles.json",
+  ])
+  start = exec.Start {
+    output: :pipe,
+    error: :inherit,
+    settings: [
+      exec.EnvVar { name: "CONSOLE_TOKENS", value: system.any_setting(tokens(names)) },
+      exec.EnvVar { name: "ENGINEER_TOKENS", value: system.any_setting(tokens(["ann"])) },
+    ],
+  }
+
+  :started(relay) = exec.start(command, start) else panic("the relay didn't start")
+  var banner = List<u8>()
+  while banner.count(byte => byte == '\n') < 2 {
+    banner.append(Exec.stream(relay, :output)?.next() else panic("the relay didn't start"))
+  }
+
+  _ = tasks.map(names, name => paste_through_mishaps(ports, name))
+  paste_the_largest(ports, "r0", 100_000, 83)
+  paste_the_largest(ports, "r1", 8192, 1024)
+  check(exec.stop(relay, :term, 10s) is :exited(0), "the relay stops cleanly")
+}
+
+data Ports { engineers: net.Port, consoles: net.Port }
+
+fn profiles(names: [Text]) -> Text {
+  """
+    [\{
+      "consoles": [{names.map(name => "\"{name}\"").join(", ")}],
+      "prompts": ["R1#"], "logs": ["*Mar \{any}"], "errors": ["% \{any}"], "pagers": [" --More-- "],
+      "min_gap_ms": 0, "first_gap_ms": 0, "max_gap_ms": 2, "settle_ms": 5, "prompt_timeout_ms": 60000
+    }]
+    """
+}
+
+// Plays the router while the engineer does her work, and returns the lines that it ran.
+fn with_console(ports: Ports, name: Str, take router: Router, work: concurrent fn()) -> List<Text> {
+  console = net.connect("127.0.0.1", ports.consoles)
+  console.add("console {token(name)}\n{fake_router.prompt}".bytes)
+  var played = router
+
+  // It fails when it's canceled.
+  tasks.cancel_when(() => play(console, edit played) catch _ {}, work)
+  played.entered
+}
+
+fn play(console: net.Conn, edit router: Router) {
+  while console.next() is some(keys) {
+    console.add(keys.map(key => router.press(key, Clock.monotonic())).join("").bytes)
+  }
+}
+
+// Sends the commands, and returns the news up to the first line that begins with `last`.
+fn ask(edit engineer: listener.Connection, commands: Str, last: Str) -> List<Text> {
+  engineer.send(commands)
+  var news = List<Text>()
+  loop {
+    line = engineer.read_line(4096).utf8_lossy()
+    news.push(line)
+    if line.starts_with(last) { return news }
+    check(not line.starts_with("refused") and not line.starts_with("stopped"), line)
+  }
+}
+
+fn as_engineer(
+  ports: Ports,
+  name: Str,
+  work: fn(edit listener.Connection) fails listener.EndReason,
+) {
+  socket = net.connect("127.0.0.1", ports.engineers) catch e { panic("{e}") }
+  var engineer = listener.wrap_outgoing(socket.id(), 60s)
+  {
+    _ = ask(edit engineer, "/attach {name} {token("ann")}\n", "screen R1#")
+    work(edit engineer)
+  } catch e {
+    panic("{name}: {e}")
+  }
+}
+
+fn paste_through_mishaps(ports: Ports, name: Str) {
+  lines = List.filled_by(40, number => if number == 20 {
+    "show run"
+  } else {
+    "description {name}/{number}"
+  })
+
+  mishaps: [(Int, Mishap)] = [
+    (5, :dropped),
+    (90, :log_before(:own_line)),
+    (200, :log_after(:with_redraw)),
+  ]
+  entered = with_console(ports, name, Router { mishaps: Map.of_pairs(mishaps) }, () => {
+    as_engineer(ports, name, engineer => {
+      news = ask(edit engineer, "/paste\n{lines.join("\n")}\n/end\n", "done: 40 ok")
+      check(news.count(line => line.starts_with("log ")) == 2, "the log messages are picked out")
+    })
+  })
+
+  check(entered == lines, "{name} ran its own lines")
+}
+
+// Typing all of it would take minutes, so its first line fails, and the engineer skips to its last.
+fn paste_the_largest(ports: Ports, name: Str, count: Size, size: Size) {
+  line = "x".repeat(size)
+  entered = with_console(ports, name, Router {}, () => {
+    as_engineer(ports, name, engineer => {
+      _ = ask(
+        edit engineer,
+        "/paste\nbad\n{"{line}\n".repeat(count - 1)}/end\n",
+        "stopped at line 1",
+      )
+      _ = ask(edit engineer, "/resume {count}\n", "done: 1 ok, 1 failed")
+      account = ask(edit engineer, "/report\n", "account total")
+      check(account.count(news => news.ends_with(line)) == count - 1, "the account has every line")
+    })
+  })
+
+  check(entered == ["bad", line], "the router ran the first and last lines")
+}
