@@ -8,7 +8,7 @@ import ./relay
 import ./station { Ticket }
 
 const max_sign_in_size = 1024
-const read_size = 64 << 10
+const slice_size = 1024  // Other consoles get a turn after this much of one's output.
 
 pub const options: listener.Options = listener.Options {
   shutdown_timeout: 4s,
@@ -72,7 +72,10 @@ fn hear_output(edit connection: listener.Connection, console: Str, ticket: Ticke
     return
   }
 
-  output = connection.read_some(read_size)
-  now = Clock.monotonic()
-  relay.change(console, station => station.hear(ticket, output, now))
+  loop {
+    output = connection.read_some(slice_size)
+    now = Clock.monotonic()
+    relay.change(console, station => station.hear(ticket, output, now))
+    if connection.buffered_size() == 0 { return }
+  }
 }
