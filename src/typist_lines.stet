@@ -1,0 +1,126 @@
+// One line: typing it, judging its echo, and then entering or erasing it.
+part of typist
+
+fn Typist.type_line(edit self, silence: Duration, since_key: Duration) -> Move {
+  echo = @screen.echo()
+  line = @lines.value[@next]
+  typed = @screen.typed().size
+  if line.get(typed) is some(key) and may_type_on(line, typed, echo) {
+    if is_final_repeat(line, typed) and silence < @profile.settle_time() {
+      return :wait(@profile.settle_time() - silence)
+    }
+
+    @screen.expect_key(key)
+    @unerased_keys += 1
+    @nudges = 0
+    return :press(key)
+  }
+
+  // What can't be read isn't held against the router. It may be a log message that hasn't ended.
+  if echo is :doubtful and @may_redraw() {
+    return @redraw_after(@profile.echo_timeout(), since_key)
+  }
+
+  if echo is :strange {
+    match @screen.sight() {
+      :prompt(_) | :input(_) => {}
+      _ if not @may_redraw() => return :wait(forever)
+      :unended_log => return @redraw_after(@profile.settle_time(), silence)
+      :pager | :blank | :other => return @redraw_after(@profile.echo_timeout(), silence)
+    }
+  }
+
+  // Log messages may never leave a silence that shows whether the last keys were lost or held up.
+  is_overdue = since_key - silence >= @profile.prompt_timeout() * 3 / 4
+  if is_overdue and echo is :behind(_) | :doubtful { return @retype(:doubtful) }
+
+  patience = @patience_with(echo)
+  if silence < patience { return :wait(patience - silence) }
+  match echo {
+    :exact => @press_enter()
+    :behind(_) | :gapped => @retype(:dropped)
+    :doubtful => @retype(:doubtful)
+    :strange => @retype(:garbled)
+  }
+}
+
+// How long the router has to be silent before its echo is judged.
+fn Typist.patience_with(self, echo: Echo) -> Duration {
+  match echo {
+    :exact => @profile.settle_time()  // A stray character may be on its way.
+    :gapped | :strange if @screen.was_wrong_before_log => @profile.settle_time()
+    :behind(_) | :gapped | :doubtful => @profile.echo_timeout()
+    :strange => @profile.echo_timeout() * 5  // It may be a log message that has stalled.
+  }
+}
+
+// Until the first key has been echoed, nothing shows that the router is listening.
+fn may_type_on(line: [u8], typed: Size, echo: Echo) -> Bool {
+  max_behind = if is_final_repeat(line, typed) { 0 } else { min(typed, max_unechoed_keys) }
+  echo is :exact or (echo is :behind(keys) and keys < max_behind)
+}
+
+// If "vlan 100" had its first 0 doubled, the echo would look exact while the last 0 was still on
+// its way. So a key that ends a line by repeating the one before waits until that echo has settled.
+fn is_final_repeat(line: [u8], at: Size) -> Bool {
+  at > 0 and at == line.size - 1 and line[at] == line[at - 1]
+}
+
+fn Typist.press_enter(edit self) -> Move {
+  @events.push(:entered(@next))
+  @next += 1
+  @is_unanswered = true
+  @screen.end_typing()
+  if @retypes == 0 { @pace.speed_up() }
+  @retypes = 0
+  @nudges = 0
+  @unerased_keys = 0
+  @activity = :seeking_prompt
+  :press(enter)
+}
+
+// The whole line is erased, and not just the part that's wrong. A key that is missing from the echo
+// may still have arrived, and typing it again would make a wrong line with a right echo.
+fn Typist.retype(edit self, damage: Damage) -> Move {
+  row = @screen.row().text
+  if damage.slows_pace { @pace.slow_down() }
+  if @retypes + 1 >= max_tries { return @halt(:damaged(row)) }
+  @retypes += 1
+  @nudges = 0
+  @events.push(:retyping(@next, damage, row))
+  @begin_erasing()
+}
+
+fn Typist.erase_again(edit self, since_key: Duration) -> Move {
+  if since_key < @profile.echo_timeout() { return :wait(@profile.echo_timeout() - since_key) }
+  if @nudges >= max_nudges { return @halt(:not_erased(@screen.row().text)) }
+  @nudges += 1
+  @begin_erasing()
+}
+
+fn Typist.begin_erasing(edit self) -> Move {
+  @activity = :erasing(@erasure_size(@shown_keys()))
+  :wait(0s)
+}
+
+fn Typist.shown_keys(self) -> Size {
+  if @screen.sight() is :input(text) { text.size } else { 0 }
+}
+
+fn Typist.erasure_size(self, shown_keys: Size) -> Size {
+  needed = if @profile.erase.clears_line { 1 } else { max(shown_keys, @unerased_keys) }
+  needed + spare_erase_keys
+}
+
+fn Typist.erase(edit self, keys_left: Size) -> Move {
+  if keys_left > 0 {
+    @activity = :erasing(keys_left - 1)
+    return :press(@profile.erase.byte)
+  }
+
+  @unerased_keys = 0
+  @activity = :seeking_prompt
+
+  // This shows what the router really holds, even if some of the echo was lost.
+  if @profile.can_redraw { :press(redraw) } else { :wait(0s) }
+}

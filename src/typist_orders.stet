@@ -1,0 +1,120 @@
+// The engineer's orders. Nothing else sets a resting typist to work.
+part of typist
+
+pub fn Typist.start(edit self, lines: Frozen<List<Line>>, now: MonotonicTime) fails Refusal {
+  if not @is_resting() { fail :busy }
+  if @stop is not none { fail :paste_is_stopped }
+  @lines = lines
+  @next = 0
+  @is_in_text = false
+  @is_unanswered = false
+  @go_on(now)
+}
+
+pub fn Typist.pause(edit self) fails Refusal {
+  if not @is_pasting() { fail :not_pasting }
+  _ = @halt(:paused)
+}
+
+// Goes on from the given line, which may be just past the last one, or else from where it stopped.
+pub fn Typist.resume(edit self, from: Size?, now: MonotonicTime) fails Refusal {
+  @check_stopped()
+  if from is some(line) {
+    if line > @lines.value.size { fail :no_such_line }
+    @next = line
+    @is_unanswered = false
+  }
+
+  @events.push(:resumed(@next))
+  @go_on(now)
+}
+
+// Replaces a line, and goes on from it.
+pub fn Typist.fix(edit self, line: Size, take text: Line, now: MonotonicTime) fails Refusal {
+  @check_stopped()
+  if line >= @lines.value.size { fail :no_such_line }
+  @lines.edit_value(lines => lines[line] = text)
+  @resume(line, now)
+}
+
+pub fn Typist.abort(edit self) fails Refusal {
+  if not @is_pasting() and @stop is none { fail :not_pasting }
+  @stop = none
+  @is_unanswered = false
+  @activity = :resting
+  @events.push(:aborted)
+}
+
+fn Typist.check_stopped(self) fails Refusal {
+  if @stop is none { fail :not_stopped }
+  if not @is_resting() { fail :busy }
+}
+
+fn Typist.go_on(edit self, now: MonotonicTime) {
+  @stop = none
+  @retypes = 0
+  @nudges = 0
+  @page_requests = 0
+  @last_progress_at = now
+  @activity = :seeking_prompt
+}
+
+pub fn Typist.has_unerased_keys(self) -> Bool { @unerased_keys > 0 }
+
+pub fn Typist.type_by_hand(edit self, keys: ByHand, now: MonotonicTime) fails Refusal {
+  if not @is_resting() { fail :busy }
+  @activity = match keys {
+    :line(text) => {
+      // Her Enter would also enter whatever is left of a pasted line.
+      if @may_hold_input() { fail :has_input }
+      @unerased_keys = text.size
+      :by_hand(text + [enter], true)
+    }
+    :key(key) => :by_hand([key], false)
+    :erase => {
+      shown_keys = if @has_unknown_input { max_line_size } else { @shown_keys() }
+      erasure = List.filled(@erasure_size(shown_keys), @profile.erase.byte)
+      :by_hand(if @profile.can_redraw { erasure + [redraw] } else { erasure }, true)
+    }
+  }
+
+  @is_unanswered = false  // The next prompt may be her doing.
+  @screen.end_typing()
+  @last_progress_at = now
+}
+
+fn Typist.may_hold_input(self) -> Bool {
+  match @screen.sight() {
+    :input(_) => true
+    :prompt(_) => @unerased_keys > 0
+    :pager | :unended_log | :blank | :other => @unerased_keys > 0 or @has_unknown_input
+  }
+}
+
+// This ends with the last key and not a step later, since the answer to her Enter may come first.
+fn Typist.press_by_hand(edit self, keys_left: [u8], empties_input: Bool) -> Move {
+  if keys_left.size > 1 {
+    @activity = :by_hand(keys_left[1..], empties_input)
+  } else {
+    if empties_input { @note_empty_input() }
+    @events.push(:typed_by_hand)
+    @activity = :resting
+  }
+
+  :press(keys_left[0])
+}
+
+// The engineer hears of each line when it ends, but a prompt or a question doesn't end its line.
+fn Typist.show_row(edit self, now: MonotonicTime) -> Move {
+  settled_at = @last_output_at + @profile.settle_time()
+  if now < settled_at { return :wait(settled_at - now) }
+  row = @screen.row()
+  if @has_reply and not row.is_blank() and row.text != @shown_row {
+    @shown_row = row.text
+    @events.push(:shown(row.text))
+  }
+
+  :rest
+}
+
+pub fn Typist.show_row_again(edit self) { @shown_row = [] }

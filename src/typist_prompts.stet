@@ -1,0 +1,69 @@
+// Between lines: waiting for a prompt, and answering a pager on the way.
+part of typist
+
+fn Typist.seek_prompt(edit self, silence: Duration, since_key: Duration) -> Move {
+  if silence < @profile.settle_time() { return :wait(@profile.settle_time() - silence) }
+  match @screen.sight() {
+    :prompt(prompt) => @use_prompt(prompt)
+
+    // It takes a long silence to show that the text goes on, and that no prompt is coming.
+    :blank if @is_in_text and silence < @profile.echo_timeout() =>
+      :wait(@profile.echo_timeout() - silence)
+    :blank if @is_in_text => @use_prompt([])
+    :input(_) if not @is_unanswered => @erase_again(since_key)
+    :input(text) if @has_reply and text.all(byte => byte == next_page) => @accept_line()
+    :pager => @turn_page(since_key)
+    :unended_log if @may_redraw() => @redraw_after(0s, silence)
+    :blank if not @is_unanswered and @may_redraw() =>
+      @redraw_after(@profile.echo_timeout(), since_key)
+    :input(_) | :unended_log | :blank | :other => :wait(forever)
+  }
+}
+
+fn Typist.use_prompt(edit self, prompt: [u8]) -> Move {
+  if @is_unanswered and not @has_reply { return :wait(forever) }
+  @is_in_text = prompt.is_empty()
+  if @is_unanswered { return @accept_line() }
+  if @unerased_keys > 0 { @begin_erasing() } else { @begin_line(prompt) }
+}
+
+fn Typist.accept_line(edit self) -> Move {
+  @events.push(:accepted(@next - 1))
+  @is_unanswered = false
+  :wait(0s)
+}
+
+fn Typist.begin_line(edit self, prompt: [u8]) -> Move {
+  if @next == @lines.value.size {
+    @events.push(:finished)
+    @activity = :resting
+    return :wait(0s)
+  }
+
+  // The line may mean something else in another mode, as after a session has timed out.
+  if @retypes > 0 and prompt != @screen.prompt { return @halt(:prompt_changed(prompt)) }
+  @screen.begin_typing(prompt)
+  @note_empty_input()
+  @nudges = 0
+  @activity = :typing
+  :wait(0s)
+}
+
+// If a request is repeated needlessly, its space ends up at the prompt, and is erased there.
+fn Typist.turn_page(edit self, since_key: Duration) -> Move {
+  if @page_requests > max_nudges { return :wait(forever) }
+  if @page_requests > 0 and since_key < @profile.echo_timeout() {
+    return :wait(@profile.echo_timeout() - since_key)
+  }
+
+  @page_requests += 1
+  :press(next_page)
+}
+
+fn Typist.may_redraw(self) -> Bool { @profile.can_redraw and @nudges < max_nudges }
+
+fn Typist.redraw_after(edit self, patience: Duration, waited: Duration) -> Move {
+  if waited < patience { return :wait(patience - waited) }
+  @nudges += 1
+  :press(redraw)
+}
