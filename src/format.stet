@@ -66,18 +66,55 @@ pub fn Class.has(self, byte: u8) -> Bool {
   }
 }
 
+// What it means for steps to fit a whole text.
+pub spec fn steps_fit(steps: [Step], text: [u8]) -> Bool {
+  decreases steps.size + text.size
+
+  if steps.size == 0 { return text.size == 0 }
+  takes_byte = text.size > 0 and steps[0].class.has(text[0])
+  if steps[0].repeats {
+    steps_fit(steps[1..], text) or (takes_byte and steps_fit(steps, text[1..]))
+  } else {
+    takes_byte and steps_fit(steps[1..], text[1..])
+  }
+}
+
+pub spec fn fits_any(formats: [Format], line: [u8]) -> Bool {
+  any format in formats { steps_fit(format.steps, line) }
+}
+
+spec fn marks_tails(fits: [Bool], steps: [Step], text: [u8]) -> Bool {
+  fits.size == text.size + 1
+    and every at in 0..=text.size { fits[at] == steps_fit(steps, text[at..]) }
+}
+
 // Says for each position, up to and including the end, whether the steps fit the text from there
 // on. This takes one pass for each step, however many ways there are to match.
 fn fitting_tails(steps: [Step], text: [u8]) -> List<Bool> {
+  claim marks_tails(result, steps, text)
+
   var fits = List.filled_by(text.size + 1, at => at == text.size)
-  for step in reverse steps { fits = with_step_before(step, fits, text) }
+  for first in reverse 0..steps.size {
+    invariant marks_tails(fits, steps[first..], text)
+
+    fits = with_first_step(steps[first..], fits, text)
+  }
+
   fits
 }
 
-fn with_step_before(step: Step, rest_fits: [Bool], text: [u8]) -> List<Bool> {
+// Works out where all of the steps fit, from where those after the first do.
+fn with_first_step(steps: [Step], rest_fits: [Bool], text: [u8]) -> List<Bool> {
+  proved require steps.size > 0 and marks_tails(rest_fits, steps[1..], text)
+  claim marks_tails(result, steps, text)
+
+  step = steps[0]
   var fits = List.filled(text.size + 1, false)
   fits[text.size] = step.repeats and rest_fits[text.size]
   for at in reverse 0..text.size {
+    invariant fits.size == text.size + 1
+    invariant every done in at..=text.size { fits[done] == steps_fit(steps, text[done..]) }
+
     fits[at] = if step.repeats {
       rest_fits[at] or (step.class.has(text[at]) and fits[at + 1])
     } else {
@@ -89,11 +126,16 @@ fn with_step_before(step: Step, rest_fits: [Bool], text: [u8]) -> List<Bool> {
 }
 
 pub fn any_fits(formats: [Format], line: [u8]) -> Bool {
+  claim result == fits_any(formats, line)
+
   formats.any(format => fitting_tails(format.steps, line)[0])
 }
 
 // Returns each position from which the rest of the line fits one of the formats, in order.
 pub fn starts(formats: [Format], line: [u8]) -> List<Size> {
+  claim every at in 0..line.size { result.has(at) == fits_any(formats, line[at..]) }
+  claim every at in result { at < line.size }
+
   tails = formats.map(format => fitting_tails(format.steps, line))
   var found = List<Size>()
   for at in 0..line.size {

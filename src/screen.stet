@@ -105,6 +105,10 @@ fn Screen.is_bare_prompt(self, row: Row) -> Bool {
 }
 
 pub fn Screen.echo(self) -> Echo {
+  claim (result is :exact | :doubtful)
+    or not (@row().text == @expected and @row().has_cursor_at_end())
+  claim if result is :exact { @row().text == @expected and @row().has_cursor_at_end() }
+
   Reading { row, is_doubtful } = @read(@raw)
   if not @could_be_echo(row) or not row.has_cursor_at_end() { return :strange }
   if is_doubtful { return :doubtful }
@@ -129,6 +133,23 @@ pub fn Screen.hear(edit self, output: [u8]) -> List<Heard> {
 }
 
 fn Screen.end_line(edit self) -> List<Heard> {
+  spec ended = without_returns(old @raw)
+
+  // If a line ends in a log message, and the echo was right up to where that began, then the
+  // message is reported and the echo is carried on, still right. The exceptions are a line that may
+  // be all echo, and one that holds an error.
+  claim every at in 0..ended.size {
+    if format.fits_any(@profile.logs, ended[at..])
+        and old @is_right_so_far(old @read_before_log(ended[..at]).row)
+        and not old @could_be_echo(old @read(ended).row)
+        and not result.any(heard => heard is :error(_)) {
+      result.any(heard => heard is :log(_))
+        and @raw.is_empty()
+        and @is_right_so_far(@carried.row)
+        and not @was_wrong_before_log
+    }
+  }
+
   line = copy without_returns(@raw)
   whole = @read(line)
   @raw = []
@@ -192,6 +213,13 @@ fn Screen.find_error(self, row: Row, output: [u8]) -> List<u8>? {
 
 // Returns where a log message begins in the line, and the row that it interrupted.
 fn Screen.find_log(self, line: [u8]) -> (Size, Reading)? {
+  claim every at in 0..line.size {
+    if format.fits_any(@profile.logs, line[at..])
+        and @is_right_so_far(@read_before_log(line[..at]).row) {
+      result is some((_, interrupted)) and @is_right_so_far(interrupted.row)
+    }
+  }
+
   starts = format.starts(@profile.logs, line)
   first = try starts.first()
   fitting = starts.filter(start => @is_right_so_far(@read_before_log(line[..start]).row))
@@ -249,8 +277,12 @@ fn Screen.could_be_echo(self, row: Row) -> Bool {
 }
 
 fn is_subsequence(part: [u8], whole: [u8]) -> Bool {
+  claim if part == whole { result }
+
   var found = 0
-  for byte in whole {
+  for at, byte in whole {
+    invariant 0 <= found <= at and if part == whole { found == at }
+
     if part.get(found) == byte { found += 1 }
   }
 

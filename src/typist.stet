@@ -52,6 +52,15 @@ pub type Typist {
   last_progress_at: MonotonicTime = MonotonicTime.distant_past(),
   has_reply: Bool = false,  // The router has printed something since the last key.
 }
+  claim @next <= @lines.value.size
+
+  // What has been typed is the start of the line that is due.
+  claim if @activity is :typing {
+    @next < @lines.value.size and @lines.value[@next].starts_with(@screen.typed())
+  }
+
+  // A paste that has stopped isn't running.
+  claim if @stop is not none { @activity is :resting | :by_hand(_, _) }
 
 pub fn Typist.new(profile: Profile) -> Typist {
   frozen = Frozen.of(profile)
@@ -71,6 +80,8 @@ pub fn Typist.is_pasting(self) -> Bool {
 
 // Forgets the screen, since the router may print anything before the console is back.
 pub fn Typist.lose_console(edit self) {
+  claim @is_resting() and @has_same_place(old self)
+
   if @is_pasting() { _ = @halt(:console_lost) }
   @activity = :resting
   @screen = Screen.new(@profile)
@@ -80,6 +91,10 @@ pub fn Typist.lose_console(edit self) {
 }
 
 pub fn Typist.hear(edit self, output: [u8], now: MonotonicTime) {
+  // An error puts the typist to rest, and nothing that the router prints sets it to work again.
+  claim if @has_new_error(old self) or old @is_resting() { @is_resting() }
+  claim @has_same_place(old self) and @pace == old @pace and @last_output_at == now
+
   @last_output_at = now
   @has_reply = true
   for heard in @screen.hear(output) {
@@ -110,6 +125,37 @@ fn Typist.heed_error(edit self, text: [u8]) {
 }
 
 pub fn Typist.step(edit self, now: MonotonicTime) -> Move {
+  spec is_pasted_enter = old @is_pasting() and result is :press(key) and is_line_end(key)
+
+  // Enter is pressed only when the row is the prompt and the whole of the line that is due, and the
+  // router has then been silent for a while.
+  claim if is_pasted_enter {
+    old @next < old @lines.value.size
+      and old @screen.row().text == old @screen.prompt + old @lines.value[old @next]
+      and now - old @last_output_at >= @profile.settle_time()
+  }
+
+  // The paste moves on by one line at each Enter, and at no other time.
+  claim @next == old @next + (if is_pasted_enter { 1 } else { 0 })
+  claim @lines == old @lines
+
+  // No key is pressed at rest, or while an error is on the row.
+  claim if old @is_resting() or @has_new_error(old self) {
+    @is_resting() and result is not :press(_)
+  }
+
+  claim if old @screen.shows_error() { result is not :press(_) }
+
+  // The pace is slowed only for an echo that is wrong with the log messages taken out. It has to
+  // stay wrong through a long silence, unless it was already wrong when the last message began.
+  claim if @pace.gap > old @pace.gap {
+    old @screen.row().text != old @screen.expected or not old @screen.row().has_cursor_at_end()
+  }
+
+  claim if @pace.gap > old @pace.gap and not old @screen.was_wrong_before_log {
+    now - old @last_output_at >= @profile.echo_timeout()
+  }
+
   if @is_resting() { return @show_row(now) }
   since_key = now - @last_key_at
   if since_key < @pace.gap { return :wait(@pace.gap - since_key) }
@@ -159,4 +205,14 @@ fn Typist.halt(edit self, take reason: Reason) -> Move {
   @stop = stop
   @activity = :resting
   :wait(0s)
+}
+
+spec fn is_line_end(key: u8) -> Bool { key == '\r' or key == '\n' }
+
+spec fn Typist.has_same_place(self, before: Typist) -> Bool {
+  @next == before.next and @lines == before.lines
+}
+
+spec fn Typist.has_new_error(self, before: Typist) -> Bool {
+  any at in before.events.size..@events.size { @events[at] is :heard(:error(_)) }
 }

@@ -2,6 +2,8 @@
 part of typist
 
 fn Typist.type_line(edit self, silence: Duration, since_key: Duration) -> Move {
+  proved require @activity is :typing
+
   echo = @screen.echo()
   line = @lines.value[@next]
   typed = @screen.typed().size
@@ -67,6 +69,8 @@ fn is_final_repeat(line: [u8], at: Size) -> Bool {
 }
 
 fn Typist.press_enter(edit self) -> Move {
+  proved require @activity is :typing
+
   @events.push(:entered(@next))
   @next += 1
   @is_unanswered = true
@@ -82,6 +86,8 @@ fn Typist.press_enter(edit self) -> Move {
 // The whole line is erased, and not just the part that's wrong. A key that is missing from the echo
 // may still have arrived, and typing it again would make a wrong line with a right echo.
 fn Typist.retype(edit self, damage: Damage) -> Move {
+  proved require @is_pasting()
+
   row = @screen.row().text
   if damage.slows_pace { @pace.slow_down() }
   if @retypes + 1 >= max_tries { return @halt(:damaged(row)) }
@@ -92,6 +98,8 @@ fn Typist.retype(edit self, damage: Damage) -> Move {
 }
 
 fn Typist.erase_again(edit self, since_key: Duration) -> Move {
+  proved require @is_pasting()
+
   if since_key < @profile.echo_timeout() { return :wait(@profile.echo_timeout() - since_key) }
   if @nudges >= max_nudges { return @halt(:not_erased(@screen.row().text)) }
   @nudges += 1
@@ -99,6 +107,8 @@ fn Typist.erase_again(edit self, since_key: Duration) -> Move {
 }
 
 fn Typist.begin_erasing(edit self) -> Move {
+  proved require @is_pasting()
+
   @activity = :erasing(@erasure_size(@shown_keys()))
   :wait(0s)
 }
@@ -113,6 +123,8 @@ fn Typist.erasure_size(self, shown_keys: Size) -> Size {
 }
 
 fn Typist.erase(edit self, keys_left: Size) -> Move {
+  proved require @is_pasting()
+
   if keys_left > 0 {
     @activity = :erasing(keys_left - 1)
     return :press(@profile.erase.byte)

@@ -62,6 +62,9 @@ fn Typist.go_on(edit self, now: MonotonicTime) {
 pub fn Typist.has_unerased_keys(self) -> Bool { @unerased_keys > 0 }
 
 pub fn Typist.type_by_hand(edit self, keys: ByHand, now: MonotonicTime) fails Refusal {
+  // No line is typed by hand while the router may hold keys that haven't been entered or erased.
+  claim if keys is :line(_) and old @unerased_keys > 0 { fails }
+
   if not @is_resting() { fail :busy }
   @activity = match keys {
     :line(text) => {

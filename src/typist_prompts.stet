@@ -2,6 +2,8 @@
 part of typist
 
 fn Typist.seek_prompt(edit self, silence: Duration, since_key: Duration) -> Move {
+  proved require @is_pasting()
+
   if silence < @profile.settle_time() { return :wait(@profile.settle_time() - silence) }
   match @screen.sight() {
     :prompt(prompt) => @use_prompt(prompt)
@@ -21,6 +23,8 @@ fn Typist.seek_prompt(edit self, silence: Duration, since_key: Duration) -> Move
 }
 
 fn Typist.use_prompt(edit self, prompt: [u8]) -> Move {
+  proved require @is_pasting()
+
   if @is_unanswered and not @has_reply { return :wait(forever) }
   @is_in_text = prompt.is_empty()
   if @is_unanswered { return @accept_line() }
@@ -34,6 +38,8 @@ fn Typist.accept_line(edit self) -> Move {
 }
 
 fn Typist.begin_line(edit self, prompt: [u8]) -> Move {
+  proved require @is_pasting()
+
   if @next == @lines.value.size {
     @events.push(:finished)
     @activity = :resting
