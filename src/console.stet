@@ -6,6 +6,7 @@ import server/config
 import server/listener
 import ./relay
 import ./station { Ticket }
+import ./typist { Move }
 
 const max_sign_in_size = 1024
 const slice_size = 1024  // Other consoles get a turn after this much of one's output.
@@ -27,6 +28,11 @@ fn disconnect(console: Str, ticket: Ticket) {
 }
 
 pub fn handle_connection(edit connection: listener.Connection, tokens: config.Tokens) {
+  // A console is sent nothing but the key that its typist has just chosen.
+  claim before listener.Connection.send(_, bytes) {
+    last next_move(_, _) returned some(:press(key)) and bytes == [key]
+  }
+
   connection.mark_idle()
   line = connection.read_line(max_sign_in_size).utf8_lossy()
   ["console", token] = line.words().list() else return
@@ -43,8 +49,7 @@ pub fn handle_connection(edit connection: listener.Connection, tokens: config.To
 
 fn relay_bytes(edit connection: listener.Connection, console: Str, ticket: Ticket) {
   while not listener.is_draining() {
-    now = Clock.monotonic()
-    move = relay.change(console, station => station.step(ticket, now)) else return
+    move = next_move(console, ticket) else return
     timeout = match move {
       :press(key) => {
         connection.send([key])
@@ -63,6 +68,11 @@ fn relay_bytes(edit connection: listener.Connection, console: Str, ticket: Ticke
     )
     hear_output(edit connection, console, ticket)
   }
+}
+
+fn next_move(console: Str, ticket: Ticket) -> Move? {
+  now = Clock.monotonic()
+  relay.change(console, station => station.step(ticket, now))
 }
 
 // Takes in what has arrived, even if the wait ended for another reason, since the next step would

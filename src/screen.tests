@@ -121,3 +121,34 @@ test "a redrawn prompt isn't taken for the echo of a line that holds the prompt"
   for key in "R1#".bytes { screen.expect_key(key) }
   expect screen.echo() == :behind(3)
 }
+
+type Piece = text(List<u8>) | log | error | prompt | line_break | erasure | key(u8) | enter
+
+test "any output can be heard, and in whatever pieces it comes" (pieces: List<Piece>) {
+  var whole = after_typing(""), bytewise = after_typing("")
+  for piece in pieces {
+    output: List<u8> = match piece {
+      :text(bytes) => bytes
+      :log => link_log.bytes
+      :error => "% Invalid input".bytes
+      :prompt => "R1#".bytes
+      :line_break => "\r\n".bytes
+      :erasure => "\x08 \x08".bytes
+      :key(key) => {
+        whole.expect_key(key)
+        bytewise.expect_key(key)
+        [key]
+      }
+      :enter => {
+        whole.end_typing()
+        bytewise.end_typing()
+        []
+      }
+    }
+
+    var heard = List<Heard>()
+    for byte in output { heard.append(bytewise.hear([byte])) }
+    expect whole.hear(output) == heard
+    expect whole.sight() == bytewise.sight() and whole.echo() == bytewise.echo()
+  }
+}

@@ -44,6 +44,8 @@ fn Station.issue_ticket(edit self) -> Ticket {
 fn Station.has_console(self, ticket: Ticket) -> Bool { @console == ticket }
 
 pub fn Station.connect_console(edit self) -> Ticket {
+  claim if old @typist.is_resting() { @typist.is_resting() }
+
   if @console is some(older) { @disconnect_console(older) }
   ticket = @issue_ticket()
   @console = ticket
@@ -52,6 +54,8 @@ pub fn Station.connect_console(edit self) -> Ticket {
 }
 
 pub fn Station.disconnect_console(edit self, ticket: Ticket) {
+  claim if old @typist.is_resting() { @typist.is_resting() }
+
   if not @has_console(ticket) { return }
   @console = none
   @tell("console disconnected")
@@ -60,6 +64,8 @@ pub fn Station.disconnect_console(edit self, ticket: Ticket) {
 }
 
 pub fn Station.hear(edit self, ticket: Ticket, output: [u8], now: MonotonicTime) {
+  claim if old @typist.is_resting() { @typist.is_resting() }
+
   if not @has_console(ticket) { return }
   @typist.hear(output, now)
   @publish()
@@ -67,6 +73,8 @@ pub fn Station.hear(edit self, ticket: Ticket, output: [u8], now: MonotonicTime)
 
 // Returns none if another connection has taken over.
 pub fn Station.step(edit self, ticket: Ticket, now: MonotonicTime) -> Move? {
+  claim if old @typist.is_resting() { @typist.is_resting() and result is not some(:press(_)) }
+
   if not @has_console(ticket) { return none }
   @has_new_orders = false
   move = @typist.step(now)
@@ -82,6 +90,8 @@ pub fn Station.has_engineer(self, ticket: Ticket) -> Bool { @engineer?.ticket ==
 
 // A console has one engineer at a time, and only she can take over from her own connection.
 pub fn Station.attach(edit self, name: Str) -> Ticket fails InUse {
+  claim if old @typist.is_resting() { @typist.is_resting() }
+
   if @engineer is some(attached) and attached.name != name {
     fail InUse { engineer: attached.name }
   }
