@@ -21,3 +21,31 @@ The spec gives no protocol and no router, so these were decided here.
 5. The account tells me what happened to each line, and where the paste stopped.
 6. Only the engineer who is attached can type at a console, and the relay's own messages never
    reach the router.
+
+## Other rules
+- The engineer's say is a `/resume`, `/fix`, `/abort`, `/type`, `/key`, `/erase` or new paste that
+  reaches the relay after the error. Until then, not even an erase key or a pager's answer is sent.
+- An error that comes after its line's prompt stops the paste "before" the next line, and the
+  earlier line stays `ok`. One that comes after the last line is added to the account.
+- An error's format counts anywhere inside a log message, or after a prompt or an echo. In other
+  output it has to begin the line.
+- Enter is never repeated, and a pasted line never answers a question such as `[confirm]`. Either
+  case stops the paste after `prompt_timeout_ms`.
+- A line gets six tries, and is always erased whole. If it can't be erased, or the prompt changes
+  between tries, the paste stops.
+- An echo with a character that wasn't typed is judged after five times `echo_timeout_ms`, since it
+  may be the start of a log message.
+- If log messages leave no silence of `echo_timeout_ms` while a line's last keys are unechoed, it's
+  retyped after three quarters of `prompt_timeout_ms`, and no drop is counted. If they leave none of
+  `settle_ms`, the paste stops.
+- `/type` is refused while the router may be holding part of a line. That includes a console that
+  has just connected and shows no prompt, until `/erase`.
+- A paste has up to 100,000 lines and 8 MiB. Each line has up to 1,024 printable ASCII characters
+  and no tabs, and can't be `/end` or `/abort`. If one line breaks that, none is typed.
+- A console has one paste and one engineer at a time. A newer connection of the same console or
+  engineer takes over from the older one. Losing the console stops the paste.
+- An engineer who falls 4 MiB behind on her news is disconnected. Log messages and output that come
+  while nobody is attached aren't kept.
+- The account is kept until the next paste, and any engineer who attaches can read it. The learned
+  pace is kept until the relay restarts.
+- A console that is refused is disconnected without a word.

@@ -1,3 +1,94 @@
 # Paste Without Losing Letters
 
-A console relay that feeds long pastes to a fragile router at a learned pace, and checks each line's echo before it presses Enter.
+A console relay that feeds long pastes to a fragile router at a learned pace, and checks each line's echo before it presses Enter. It picks log messages out of the echo, erases and retypes damaged lines, answers paging prompts, stops at errors, and gives the engineer an account of every line.
+
+## Try it
+
+    stet build
+    stet build demo/router.stet --dev -o tmp/router
+
+Start the relay, and a demo router that drops fast keys and logs in the middle of its echo:
+
+    CONSOLE_TOKENS=edge:demo-token-for-edge ENGINEER_TOKENS=ann:demo-token-for-ann \
+      tmp/main --engineers 127.0.0.1:7000 --consoles 127.0.0.1:7001 --profiles profiles.json &
+    sleep 1
+    CONSOLE_TOKEN=demo-token-for-edge tmp/router --relay 127.0.0.1:7001 &
+
+Connect to port 7000 with a client such as `nc`, or with just bash:
+
+    exec 3<>/dev/tcp/127.0.0.1/7000; cat <&3 & cat >&3
+
+Then send this. The demo router rejects any line whose first word is `bad`.
+
+    /attach edge demo-token-for-ann
+    /paste
+    interface Serial0
+    bad address
+    no shutdown
+    /end
+
+Among the log messages, you're told something like this:
+
+    pasting 3 lines
+    retyping line 1: a character was dropped, in "R1#it"
+    line 1 ok: interface Serial0
+    out    ^
+    error % Invalid input detected at '^' marker.
+    line 2 failed: bad address
+    stopped at line 2: the router said "% Invalid input detected at '^' marker."
+
+Go on with `/fix 2 ip address dhcp`, and see the account with `/report`.
+
+## The engineer's commands
+
+| Command | What it does |
+|-|-|
+| `/attach CONSOLE TOKEN` | Signs in. It has to come first. |
+| `/paste`, lines, `/end` | Types the lines, once they have all arrived. `/abort` in place of `/end` discards them. |
+| `/pause` | Stops the paste where it is. |
+| `/resume` | Goes on with the first line that hasn't been entered. |
+| `/resume N` | Goes on from line N, to repeat or skip lines. |
+| `/fix N TEXT` | Replaces line N, and goes on from there. |
+| `/abort` | Gives the paste up, and erases any half-typed line. |
+| `/type TEXT` | Types a line and Enter **without checking its echo**, as for a password or a question. |
+| `/key K` | Presses one key: a character, `space` or `ctrl-c`. |
+| `/erase` | Erases whatever is typed at the prompt. |
+| `/status`, `/report`, `/quit` | Shows the state and pace, lists the account, or leaves. |
+
+The first word of each reply says what it is. `log`, `out` and `error` are the router's lines, and `screen` is its unfinished row, such as a prompt. In the account, a line is `ok`, `failed`, `not entered`, or `unconfirmed` if Enter was sent and no answer was seen.
+
+## Consoles and profiles
+
+A console opens a raw TCP connection, with no Telnet negotiation, and sends `console TOKEN` and a line feed. After that, it passes bytes to and from the router's serial port. Both token variables hold `name:token` pairs, separated by commas. Any engineer may attach to any console. Nothing is encrypted, so use a management network or a tunnel.
+
+The profiles file lists kinds of router. [profiles.json](profiles.json) is a start for Cisco IOS, and hasn't been tried on real hardware. Turn off the router's line wrapping (`terminal width 0`), or a long line stops the paste.
+
+| Field | Default | Meaning |
+|-|-|-|
+| `consoles` | | The consoles that use this profile. |
+| `prompts`, `logs`, `errors` | | Formats of prompts, log messages and errors. |
+| `pagers` | none | Formats of paging prompts, which are answered with a space. |
+| `text_openers` | none | Formats of lines that announce input with no prompt, as for a banner. |
+| `erase` | `backspace` | The erase key: `backspace`, `delete` or `ctrl_u`. |
+| `can_redraw` | `false` | Whether Ctrl-R shows the line again. It's needed if the router doesn't end a log message's line. |
+| `min_gap_ms`, `first_gap_ms`, `max_gap_ms` | 1, 20, 250 | The time between keys. It at least doubles after damage, and shrinks after whole lines. |
+| `settle_ms` | 50 | How long a prompt or an exact echo has to stay as it is. |
+| `echo_timeout_ms` | 1000 | How long a silence shows that a key was lost. |
+| `prompt_timeout_ms` | 20000 | How long to wait for a prompt, while no line is printed. |
+
+A format is exact text with placeholders: `{any}` for anything or nothing, `{word}` for a run with no space, `{letters}`, `{digits}` and `{spaces}`. Write `{{` for a brace. It has to fit to the end of the line, or of the prompt.
+
+## What's proved, and what's tested
+
+Proved, for any output and timing:
+
+- Enter is pressed for a pasted line only when the relay's picture of the row is the prompt and that whole line, and the router has been silent for `settle_ms`. Drawing that picture from the router's output is only tested.
+- The paste moves on by one line at each such Enter, and nothing that the router prints moves it otherwise.
+- Once an error is recognized, no key is chosen, and no output, passing time or new connection changes that. Picking an error out of the output is only tested.
+- If the echo was right up to where a log message began, it's still right when the message's line ends, unless that line holds an error or could be all echo. (If the message could have begun at two places, the line is still shown again or retyped.) The pace is slowed only when the row differs from what was typed, and only after a silence of `echo_timeout_ms`, unless it already differed before a log message. That the rest of the echo is then joined on rightly is only tested.
+- The matcher finds exactly the places where a log or error format fits. Reading a format's text is only tested.
+- A console's connection sends nothing but the keys that were chosen for it.
+
+Only tested: that pastes finish, erasing, paging, banners, learning the pace, the account, signing in, and the engineer's commands. The tests include generated routers that drop, garble and double keys, and the built relay pasting into a real shell.
+
+An echo is the only evidence there is. If a router takes a key without echoing it, and a second fault hides the gap, no check can see that.

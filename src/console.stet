@@ -33,6 +33,15 @@ pub fn handle_connection(edit connection: listener.Connection, tokens: config.To
     last next_move(_, _) returned some(:press(key)) and bytes == [key]
   }
 
+  claim never uses network except [
+    listener.Connection.send,
+    listener.Connection.flush,
+    listener.Connection.read_line,
+    listener.Connection.read_some,
+    listener.Connection.wait_for_input_or,
+    auth_throttle.verify_token_text,
+  ]
+
   connection.mark_idle()
   line = connection.read_line(max_sign_in_size).utf8_lossy()
   ["console", token] = line.words().list() else return

@@ -1,5 +1,4 @@
 // An engineer's connection. She sends commands and is sent news, a line at a time.
-import net
 import tasks
 import server/auth_throttle
 import server/config
@@ -41,8 +40,9 @@ pub fn handle_connection(edit connection: listener.Connection, tokens: config.To
   connection.idle_timeout = forever  // She may only be watching. TCP keepalive drops a dead peer.
   serve(edit connection, attached) catch :draining {
     // No more keys are sent by now, so this is how far her paste got.
-    connection.send("{relay.look(console, station => station.status())}\n")
-    connection.mark_idle()
+    status = relay.look(console, station => station.status())
+    connection.send("{status}\nbye the relay is shutting down\n")
+    connection.mark_idle()  // Without this, the listener resets the connection.
     connection.flush()
     fail listener.EndReason.draining
   }
@@ -122,11 +122,4 @@ fn Attached.has_news(self) -> Bool { relay.look(@console, station => station.has
 // Her connection changes the station only through this, which does nothing once she's detached.
 fn Attached.act(self, f: pure fn(edit Station) uses nothing) {
   relay.change(@console, station => if station.has_engineer(@ticket) { f(edit station) })
-}
-
-pub fn send_goodbye(socket: net.Conn, reason: listener.EndReason) {
-  match reason {
-    :draining => _ = Net.write(socket, "bye the relay is shutting down\n")
-    :full | :idle | :too_long | :stopped(_) | :closed | :aborted => {}
-  }
 }

@@ -58,7 +58,7 @@ fn serve_engineers(address: net.Address, tokens: config.Tokens) {
     engineer.options,
     port => Console.line("listening for engineers on {address.line_with_port(port)}"),
     connection => engineer.handle_connection(edit connection, tokens),
-    engineer.send_goodbye,
+    (_, _) => {},  // A caller that hasn't signed in may be a console at the wrong port.
   )
   if not has_listened { tasks.quit(1) }
 }

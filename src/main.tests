@@ -123,6 +123,7 @@ test "a shutdown says how far a paste got, and sends nothing to the console" {
     sit_down()
     _ = send("ann", "/paste\nx\ny\n/end\n")
     expect receive("edge") == "x" and send("edge", "x") == "\r"
+    expect receive("console at the wrong port") == ""  // This connects, and says nothing.
     since = checkpoint()
     send_sigterm()
     expect since.exit_codes() == [0]
@@ -132,7 +133,7 @@ test "a shutdown says how far a paste got, and sends nothing to the console" {
     news = receive("ann")
     expect news.contains("1 of 2 lines entered") or news.contains("stopped at line 1")
     expect news.ends_with("bye the relay is shutting down\n")
-    expect receive("edge") == ""
+    expect receive("edge") == "" and receive("console at the wrong port") == ""
   })
 }
 

@@ -30,6 +30,7 @@ pub data Profile is Json {
 }
   where min_gap_ms <= first_gap_ms <= max_gap_ms,
     "first_gap_ms has to be from min_gap_ms to max_gap_ms",
+    max_gap_ms < prompt_timeout_ms, "max_gap_ms has to be less than prompt_timeout_ms",
     settle_ms < echo_timeout_ms < prompt_timeout_ms,
     "settle_ms, echo_timeout_ms and prompt_timeout_ms have to rise in that order"
 

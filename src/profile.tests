@@ -18,6 +18,7 @@ test "a profile with a mistake in it is refused" {
     `, "pager": []`,
     `, "erase": "enter"`,
     `, "min_gap_ms": 21`,
+    `, "max_gap_ms": 20000`,
     `, "settle_ms": -1`,
     `, "settle_ms": 1000`,
   )
