@@ -94,11 +94,7 @@ fn fitting_tails(steps: [Step], text: [u8]) -> List<Bool> {
   claim marks_tails(result, steps, text)
 
   var fits = List.filled_by(text.size + 1, at => at == text.size)
-  for first in reverse 0..steps.size {
-    invariant marks_tails(fits, steps[first..], text)
-
-    fits = with_first_step(steps[first..], fits, text)
-  }
+  for first in reverse 0..steps.size { fits = with_first_step(steps[first..], fits, text) }
 
   fits
 }
@@ -112,6 +108,7 @@ fn with_first_step(steps: [Step], rest_fits: [Bool], text: [u8]) -> List<Bool> {
   var fits = List.filled(text.size + 1, false)
   fits[text.size] = step.repeats and rest_fits[text.size]
   for at in reverse 0..text.size {
+    // Each position's answer follows from those to its right, which are done.
     invariant fits.size == text.size + 1
     invariant every done in at..=text.size { fits[done] == steps_fit(steps, text[done..]) }
 

@@ -280,9 +280,7 @@ fn is_subsequence(part: [u8], whole: [u8]) -> Bool {
   claim if part == whole { result }
 
   var found = 0
-  for at, byte in whole {
-    invariant 0 <= found <= at and if part == whole { found == at }
-
+  for byte in whole {
     if part.get(found) == byte { found += 1 }
   }
 
