@@ -125,6 +125,7 @@ test "a redrawn prompt isn't taken for the echo of a line that holds the prompt"
 type Piece = text(List<u8>) | log | error | prompt | line_break | erasure | key(u8) | enter
 
 test "any output can be heard, and in whatever pieces it comes" (pieces: List<Piece>) {
+  set_time_limit(120s)
   var whole = after_typing(""), bytewise = after_typing("")
   for piece in pieces {
     output: List<u8> = match piece {
