@@ -20,6 +20,15 @@ unique type Attached { console: Text, ticket: Ticket } cleanup detach(console, t
 fn detach(console: Str, ticket: Ticket) { relay.change(console, station => station.detach(ticket)) }
 
 pub fn handle_connection(edit connection: listener.Connection, tokens: config.Tokens) {
+  // She's attached only under the name that her token gave, and acts only with her own ticket.
+  claim before Station.attach(_, name) {
+    last auth_throttle.verify_token_text(_, _, checked) returned :valid(name)
+      and identical(checked, tokens)
+  }
+
+  claim before Station.obey(_, ticket, _, _) { last Station.attach returned ticket }
+  claim before Station.paste(_, ticket, _, _) { last Station.attach returned ticket }
+
   connection.mark_idle()
   line = connection.read_line(max_command_size).utf8_lossy()
 
@@ -57,9 +66,9 @@ fn serve(edit connection: listener.Connection, attached: Attached) {
       some(:quit) => return connection.send("bye\n")
       some(:order(order)) => {
         now = Clock.monotonic()
-        attached.act(station => station.obey(order, now))
+        relay.change(attached.console, station => station.obey(attached.ticket, order, now))
       }
-      none => attached.act(station => station.tell("refused that isn't a command"))
+      none => attached.refuse("that isn't a command")
     }
   }
 }
@@ -71,20 +80,16 @@ fn receive_paste(edit connection: listener.Connection, attached: Attached) {
   loop {
     match next_line(edit connection, attached) {
       some(line) if line.trim() == "/end" => break
-      some(line) if line.trim() == "/abort" => {
-        return attached.act(station => station.tell("refused the paste was aborted"))
-      }
+      some(line) if line.trim() == "/abort" => return attached.refuse("the paste was aborted")
       some(line) => draft.add(line)
       none => draft.add_overlong_line()
     }
   }
 
-  lines = Frozen.of(draft.finish() catch problem {
-    return attached.act(station => station.tell("refused {problem}"))
-  })
+  lines = Frozen.of(draft.finish() catch problem { return attached.refuse("{problem}") })
 
   now = Clock.monotonic()
-  attached.act(station => station.paste(lines, now))
+  relay.change(attached.console, station => station.paste(attached.ticket, lines, now))
 }
 
 // Sends her the news until a line arrives. Returns none for a line that is too long to read.
@@ -119,7 +124,6 @@ fn send_news(edit connection: listener.Connection, attached: Attached) {
 
 fn Attached.has_news(self) -> Bool { relay.look(@console, station => station.has_news(@ticket)) }
 
-// Her connection changes the station only through this, which does nothing once she's detached.
-fn Attached.act(self, f: pure fn(edit Station) uses nothing) {
-  relay.change(@console, station => if station.has_engineer(@ticket) { f(edit station) })
+fn Attached.refuse(self, why: Str) {
+  relay.change(@console, station => station.refuse_input(@ticket, why))
 }

@@ -118,6 +118,22 @@ test "a newer connection takes over from an older one" {
   })
 }
 
+test "an order that races with a takeover is typed only if it came first" {
+  with_relay(() => {
+    sit_down()
+    (_, laptop) = simulate(
+      only: [],
+      () => tasks.all(
+        () => send("ann", "/paste\nx\n/end\n"),
+        () => send("laptop", "/attach edge token-of-the-engineer-ann\n"),
+      ),
+    )
+    came_first = laptop.contains("0 of 1 lines entered")
+    expect came_first or laptop.contains("no paste under way")
+    expect receive("edge").starts_with("x") == came_first
+  })
+}
+
 test "a shutdown says how far a paste got, and sends nothing to the console" {
   with_relay(() => {
     sit_down()

@@ -26,6 +26,13 @@ pub type Station {
   unsent: Queue<Text> = Queue(),
   unsent_bytes: Int = 0,
 }
+  // A connection that has been replaced or has left never gets its place back.
+  claim every pub method {
+    @tickets_issued >= old @tickets_issued
+      and (@engineer is none
+        or @engineer == old @engineer
+        or @engineer?.ticket == Ticket(@tickets_issued) and @tickets_issued > old @tickets_issued)
+  }
 
 pub data InUse { engineer: Text }
 
@@ -55,6 +62,7 @@ pub fn Station.connect_console(edit self) -> Ticket {
 
 pub fn Station.disconnect_console(edit self, ticket: Ticket) {
   claim if old @typist.is_resting() { @typist.is_resting() }
+  claim if old @console != ticket { identical(self, old self) }
 
   if not @has_console(ticket) { return }
   @console = none
@@ -65,6 +73,7 @@ pub fn Station.disconnect_console(edit self, ticket: Ticket) {
 
 pub fn Station.hear(edit self, ticket: Ticket, output: [u8], now: MonotonicTime) {
   claim if old @typist.is_resting() { @typist.is_resting() }
+  claim if old @console != ticket { identical(self, old self) }
 
   if not @has_console(ticket) { return }
   @typist.hear(output, now)
@@ -74,6 +83,7 @@ pub fn Station.hear(edit self, ticket: Ticket, output: [u8], now: MonotonicTime)
 // Returns none if another connection has taken over.
 pub fn Station.step(edit self, ticket: Ticket, now: MonotonicTime) -> Move? {
   claim if old @typist.is_resting() { @typist.is_resting() and result is not some(:press(_)) }
+  claim if old @console != ticket { result is none and identical(self, old self) }
 
   if not @has_console(ticket) { return none }
   @has_new_orders = false
@@ -86,11 +96,14 @@ pub fn Station.needs_step(self, ticket: Ticket) -> Bool {
   @has_new_orders or not @has_console(ticket)
 }
 
-pub fn Station.has_engineer(self, ticket: Ticket) -> Bool { @engineer?.ticket == ticket }
+fn Station.has_engineer(self, ticket: Ticket) -> Bool { @engineer?.ticket == ticket }
 
 // A console has one engineer at a time, and only she can take over from her own connection.
 pub fn Station.attach(edit self, name: Str) -> Ticket fails InUse {
   claim if old @typist.is_resting() { @typist.is_resting() }
+  claim fails == (old @engineer is some(attached) and attached.name != name)
+  claim if succeeds { Int(result) == @tickets_issued > old @tickets_issued }
+  claim if fails { identical(self, old self) }
 
   if @engineer is some(attached) and attached.name != name {
     fail InUse { engineer: attached.name }
@@ -104,6 +117,9 @@ pub fn Station.attach(edit self, name: Str) -> Ticket fails InUse {
 }
 
 pub fn Station.detach(edit self, ticket: Ticket) {
+  claim if old @engineer?.ticket != ticket { identical(self, old self) }
+  claim @engineer?.ticket != ticket
+
   if @has_engineer(ticket) { @drop_engineer() }
 }
 
@@ -113,7 +129,10 @@ fn Station.drop_engineer(edit self) {
   @unsent_bytes = 0
 }
 
-pub fn Station.paste(edit self, lines: Frozen<List<Line>>, now: MonotonicTime) {
+pub fn Station.paste(edit self, ticket: Ticket, lines: Frozen<List<Line>>, now: MonotonicTime) {
+  claim if old @engineer?.ticket != ticket { identical(self, old self) }
+
+  if not @has_engineer(ticket) { return }
   if @console is none { return @refuse(:no_console) }
   @typist.start(lines, now) catch refusal { return @refuse(refusal) }
   @account = Account.new()
@@ -121,7 +140,10 @@ pub fn Station.paste(edit self, lines: Frozen<List<Line>>, now: MonotonicTime) {
   @tell("pasting {lines.value.size.with_noun("line", "lines")}")
 }
 
-pub fn Station.obey(edit self, order: Order, now: MonotonicTime) {
+pub fn Station.obey(edit self, ticket: Ticket, order: Order, now: MonotonicTime) {
+  claim if old @engineer?.ticket != ticket { identical(self, old self) }
+
+  if not @has_engineer(ticket) { return }
   @carry_out(order, now) catch refusal { return @refuse(refusal) }
   @has_new_orders = true
   @publish()
@@ -140,6 +162,13 @@ fn Station.carry_out(edit self, order: Order, now: MonotonicTime) fails Refusal 
     :fix(line, text) => @typist.fix(line, text, now)
     :by_hand(keys) => @typist.type_by_hand(keys, now)
   }
+}
+
+// Tells her that what she sent was neither an order nor a paste that can be typed.
+pub fn Station.refuse_input(edit self, ticket: Ticket, why: Str) {
+  claim if old @engineer?.ticket != ticket { identical(self, old self) }
+
+  if @has_engineer(ticket) { @tell("refused {why}") }
 }
 
 fn Station.refuse(edit self, refusal: Refusal) { @tell("refused {refusal.description}") }
@@ -193,7 +222,7 @@ fn Station.tell_of(edit self, event: Event) {
 }
 
 // Queues a line for the engineer, if there is one.
-pub fn Station.tell(edit self, line: Str) {
+fn Station.tell(edit self, line: Str) {
   if @engineer is none { return }
   if @unsent_bytes + line.size > max_unsent_bytes { return @drop_engineer() }
   @unsent.push_back(line)
@@ -206,6 +235,8 @@ pub fn Station.has_news(self, ticket: Ticket) -> Bool {
 
 // Returns what the engineer has yet to be sent, or none if she's no longer attached.
 pub fn Station.take_news(edit self, ticket: Ticket) -> Text? {
+  claim if old @engineer?.ticket != ticket { result is none and identical(self, old self) }
+
   if not @has_engineer(ticket) { return none }
   var news = ""
   while @unsent.pop_front() is some(line) { news.add("{line}\n") }
