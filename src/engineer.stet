@@ -29,6 +29,14 @@ pub fn handle_connection(edit connection: listener.Connection, tokens: config.To
   claim before Station.obey(_, ticket, _, _) { last Station.attach returned ticket }
   claim before Station.paste(_, ticket, _, _) { last Station.attach returned ticket }
 
+  // The station gets no order or paste but the one that her latest command gave.
+  claim before Station.obey(_, _, order, _) { last command.parse returned some(:order(order)) }
+  claim before Station.paste(_, _, lines, _) {
+    last command.parse returned some(:paste)
+      and last Draft.finish returned finished
+      and finished == lines.value
+  }
+
   connection.mark_idle()
   line = connection.read_line(max_command_size).utf8_lossy()
 

@@ -13,6 +13,11 @@ import ./console
 import ./engineer
 import ./profile { Profile }
 import ./relay { Shared }
+import ./station
+
+// Only an engineer's connection gives orders or pastes, so only she can set a typist to work.
+claim never uses station.Station.obey except [engineer.handle_connection]
+claim never uses station.Station.paste except [engineer.handle_connection]
 
 // Types long pastes into routers' consoles, and checks each line's echo before pressing Enter.
 data Options is cli.Cli {

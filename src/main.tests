@@ -247,6 +247,71 @@ test "an error holds the paste until the engineer fixes the line" {
   })
 }
 
+// Has Ann paste two lines, of which the first fails, and returns the router.
+fn stop_at_an_error() -> Router {
+  sit_down()
+  var router = Router {}
+  expect ann_says("/paste\nbad\nexit\n/end\n", edit router).contains("stopped at line 1")
+  router.keys.clear()
+  router
+}
+
+test "after an error, a question or a refused command isn't the engineer's say" {
+  with_relay(() => {
+    var router = stop_at_an_error()
+    command = each(
+      "/status",
+      "/report",
+      "/pause",
+      "",
+      "exit",
+      "resume",
+      "/resume 4",
+      "/fix 3 exit",
+      "/key enter",
+      "/paste\nexit\n/end",
+      "/paste\n/resume\n/abort",
+      "/paste\n/resume\n\t\n/end",
+    )
+    _ = ann_says("{command}\n", edit router)
+    wait(1m)
+    expect router.keys.is_empty() and receive("edge") == ""
+    expect send("ann", "/status\n").contains("stopped at line 1")
+  })
+}
+
+test "after an error, each kind of say sends just its own keys" {
+  with_relay(() => {
+    var router = stop_at_an_error()
+    (command, keys, progress) = each(
+      ("/resume", "exit\r", "no paste under way"),
+      ("/resume 3", "", "no paste under way"),
+      ("/fix 2 end", "end\r", "no paste under way"),
+      ("/abort", "", "no paste under way"),
+      ("/type end", "end\r", "stopped at line 1"),
+      ("/type", "\r", "stopped at line 1"),
+      ("/key y", "y", "stopped at line 1"),
+      ("/key space", " ", "stopped at line 1"),
+      ("/erase", "\x15\x15\x15\x12", "stopped at line 1"),
+    )
+    _ = ann_says("{command}\n", edit router)
+    expect router.keys == keys
+    expect send("ann", "/status\n").contains(progress)
+  })
+}
+
+test "an order that is given while the console is away isn't kept for its return" {
+  with_relay(() => {
+    _ = stop_at_an_error()
+    close("edge")
+    _ = receive("ann")
+    command = each("/resume", "/fix 1 end", "/type end", "/key y", "/erase")
+    expect send("ann", "{command}\n") == "refused the console isn't connected\n"
+    dial_in("edge")
+    expect send("edge", fake_router.prompt) == ""
+  })
+}
+
 test "a paste that is aborted makes way for another" {
   with_relay(() => {
     sit_down()

@@ -26,6 +26,11 @@ pub type Station {
   unsent: Queue<Text> = Queue(),
   unsent_bytes: Int = 0,
 }
+  // Only a paste or an order sets a resting typist to work, or moves it to another line.
+  claim every pub method except [paste, obey] {
+    if old @typist.is_resting() { @typist.is_resting() and @typist.has_same_place(old @typist) }
+  }
+
   // A connection that has been replaced or has left never gets its place back.
   claim every pub method {
     @tickets_issued >= old @tickets_issued
@@ -51,8 +56,6 @@ fn Station.issue_ticket(edit self) -> Ticket {
 fn Station.has_console(self, ticket: Ticket) -> Bool { @console == ticket }
 
 pub fn Station.connect_console(edit self) -> Ticket {
-  claim if old @typist.is_resting() { @typist.is_resting() }
-
   if @console is some(older) { @disconnect_console(older) }
   ticket = @issue_ticket()
   @console = ticket
@@ -61,7 +64,6 @@ pub fn Station.connect_console(edit self) -> Ticket {
 }
 
 pub fn Station.disconnect_console(edit self, ticket: Ticket) {
-  claim if old @typist.is_resting() { @typist.is_resting() }
   claim if old @console != ticket { identical(self, old self) }
 
   if not @has_console(ticket) { return }
@@ -72,7 +74,6 @@ pub fn Station.disconnect_console(edit self, ticket: Ticket) {
 }
 
 pub fn Station.hear(edit self, ticket: Ticket, output: [u8], now: MonotonicTime) {
-  claim if old @typist.is_resting() { @typist.is_resting() }
   claim if old @console != ticket { identical(self, old self) }
 
   if not @has_console(ticket) { return }
@@ -82,7 +83,7 @@ pub fn Station.hear(edit self, ticket: Ticket, output: [u8], now: MonotonicTime)
 
 // Returns none if another connection has taken over.
 pub fn Station.step(edit self, ticket: Ticket, now: MonotonicTime) -> Move? {
-  claim if old @typist.is_resting() { @typist.is_resting() and result is not some(:press(_)) }
+  claim if old @typist.is_resting() { result is not some(:press(_)) }
   claim if old @console != ticket { result is none and identical(self, old self) }
 
   if not @has_console(ticket) { return none }
@@ -100,7 +101,6 @@ fn Station.has_engineer(self, ticket: Ticket) -> Bool { @engineer?.ticket == tic
 
 // A console has one engineer at a time, and only she can take over from her own connection.
 pub fn Station.attach(edit self, name: Str) -> Ticket fails InUse {
-  claim if old @typist.is_resting() { @typist.is_resting() }
   claim fails == (old @engineer is some(attached) and attached.name != name)
   claim if succeeds { Int(result) == @tickets_issued > old @tickets_issued }
   claim if fails { identical(self, old self) }
@@ -132,6 +132,13 @@ fn Station.drop_engineer(edit self) {
 pub fn Station.paste(edit self, ticket: Ticket, lines: Frozen<List<Line>>, now: MonotonicTime) {
   claim if old @engineer?.ticket != ticket { identical(self, old self) }
 
+  // A paste is begun at its first line if the console is free, and else it changes nothing there.
+  claim if old @engineer?.ticket == ticket and old @is_free() {
+    @typist.is_pasting() and @typist.lines == lines and @typist.next == 0
+  } else {
+    identical(@typist, old @typist) and identical(@account, old @account)
+  }
+
   if not @has_engineer(ticket) { return }
   if @console is none { return @refuse(:no_console) }
   @typist.start(lines, now) catch refusal { return @refuse(refusal) }
@@ -143,10 +150,44 @@ pub fn Station.paste(edit self, ticket: Ticket, lines: Frozen<List<Line>>, now: 
 pub fn Station.obey(edit self, ticket: Ticket, order: Order, now: MonotonicTime) {
   claim if old @engineer?.ticket != ticket { identical(self, old self) }
 
+  // These orders are her say. After any other, a resting typist is still at rest.
+  claim if old @typist.is_resting() and not @typist.is_resting() {
+    order is :resume(_) | :fix(_, _) | :abort | :by_hand(_)
+  }
+
+  // Only two of them set a stopped paste going, and only /abort gives it up.
+  claim if order is not :resume(_) | :fix(_, _) {
+    @typist.has_same_place(old @typist)
+      and (old @typist.is_pasting() or not @typist.is_pasting())
+      and (order is :abort or old @typist.stop is none or @typist.stop == old @typist.stop)
+  }
+
+  // They go on from where she said, or else from where it stopped, and change no other line.
+  spec may_go_on = old @engineer?.ticket == ticket and old @is_waiting_for_her()
+  spec before = old @typist.lines.value
+  claim match order {
+    :resume(from) if may_go_on and (from else 0) <= before.size => @typist.is_pasting()
+      and @typist.next == (from else old @typist.next)
+      and @typist.lines.value == before
+    :fix(line, text) if may_go_on and line < before.size => @typist.is_pasting()
+      and @typist.next == line
+      and @typist.lines.value == before.with_item_at(line, text)
+    :resume(_) | :fix(_, _) => identical(@typist, old @typist)
+    else => true
+  }
+
   if not @has_engineer(ticket) { return }
   @carry_out(order, now) catch refusal { return @refuse(refusal) }
   @has_new_orders = true
   @publish()
+}
+
+spec fn Station.is_free(self) -> Bool {
+  @console is not none and @typist.is_resting() and @typist.stop is none
+}
+
+spec fn Station.is_waiting_for_her(self) -> Bool {
+  @console is not none and @typist.is_resting() and @typist.stop is not none
 }
 
 fn Station.carry_out(edit self, order: Order, now: MonotonicTime) fails Refusal {

@@ -209,7 +209,7 @@ fn Typist.halt(edit self, take reason: Reason) -> Move {
 
 spec fn is_line_end(key: u8) -> Bool { key == '\r' or key == '\n' }
 
-spec fn Typist.has_same_place(self, before: Typist) -> Bool {
+pub spec fn Typist.has_same_place(self, before: Typist) -> Bool {
   @next == before.next and @lines == before.lines
 }
 
