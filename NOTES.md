@@ -29,6 +29,8 @@ The spec gives no protocol and no router, so these were decided here.
   earlier line stays `ok`. One that comes after the last line is added to the account.
 - An error's format counts anywhere inside a log message, or after a prompt or an echo. In other
   output it has to begin the line.
+- An error counts even if log messages cut it up. Since a message's line may not have been ended, any
+  end of a message is tried as a piece of the error, which is then quoted with the message in it.
 - Enter is never repeated, and a pasted line never answers a question such as `[confirm]`. Either
   case stops the paste after `prompt_timeout_ms`.
 - A line gets six tries, and is always erased whole. If it can't be erased, or the prompt changes

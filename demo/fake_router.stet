@@ -12,10 +12,13 @@ pub type Framing = after_echo | own_line | with_redraw | unended
 pub type Mishap = dropped | garbled | doubled | echo_lost | log_before(Framing) | log_after(Framing)
 
 pub data Router {
-  min_gap: Duration = 0s,             // A key that comes sooner after the last one is dropped.
+  min_gap: Duration = 0s,  // A key that comes sooner after the last one is dropped.
   mishaps: Map<Int, Mishap> = Map(),  // by the number of the key, from 0
-  keys: List<u8> = [],                // every key that was sent
-  entered: List<Text> = [],           // every line that was run
+  interruptions: Map<Int, Framing> = Map(),  // log messages, by how many bytes are printed first
+  printed: Int = 0,
+  printed_row: Text = prompt,  // what has been printed since the last line feed
+  keys: List<u8> = [],         // every key that was sent
+  entered: List<Text> = [],    // every line that was run
   buffer: Text = "",
   pages_left: Size = 0,
   wants_password: Bool = false,
@@ -25,6 +28,21 @@ pub data Router {
 
 // Returns what the router prints.
 pub fn Router.press(edit self, key: u8, now: MonotonicTime) -> Text {
+  var output = ""
+  for byte in @answer(key, now).chars {
+    if @interruptions.get(@printed) is some(framing) {
+      output.add(framed_log(framing, @printed_row))
+    }
+
+    output.push_char(byte)
+    @printed += 1
+    if byte == '\n' { @printed_row = "" } else { @printed_row.push_char(byte) }
+  }
+
+  output
+}
+
+fn Router.answer(edit self, key: u8, now: MonotonicTime) -> Text {
   mishap = @mishaps.get(@keys.size)
   @keys.push(key)
   if now < @busy_until { return "" }
@@ -45,11 +63,13 @@ pub fn Router.press(edit self, key: u8, now: MonotonicTime) -> Text {
   }
 }
 
-pub fn Router.print_log(self, framing: Framing) -> Text {
+pub fn Router.print_log(self, framing: Framing) -> Text { framed_log(framing, @row()) }
+
+fn framed_log(framing: Framing, row: Str) -> Text {
   match framing {
     :after_echo => "{log}\r\n"
     :own_line => "\r\n{log}\r\n"
-    :with_redraw => "\r\n{log}\r\n{@row()}"
+    :with_redraw => "\r\n{log}\r\n{row}"
     :unended => "\r\n{log}"
   }
 }

@@ -152,3 +152,49 @@ pub fn shortest_head(formats: [Format], line: [u8]) -> Size? {
     })
     .min()
 }
+
+// Returns formats for what would complete a line that fits, if a piece of the text is its
+// beginning. The piece starts no later than `last_start`, and ends no sooner than `first_end`.
+pub fn rests_after(
+  formats: [Format],
+  text: [u8],
+  last_start: Size,
+  first_end: Size,
+) -> List<Format> {
+  require first_end <= text.size
+
+  var rests = List<Format>()
+  for format in formats {
+    // These are the positions where the steps so far can end.
+    var ends = List.filled_by(text.size + 1, at => at <= last_start)
+    for done, step in format.steps {
+      next_ends = ends_after(step, ends, text)
+      may_be_due = if step.repeats { next_ends[first_end..] } else { ends[first_end..] }
+      if may_be_due.has(true) {
+        rests.push_unique(Format { ..format, steps: format.steps[done..] })
+      }
+
+      ends = next_ends
+      if not ends.has(true) { break }
+    }
+
+    if ends[first_end..].has(true) { rests.push_unique(Format { ..format, steps: [] }) }
+  }
+
+  rests
+}
+
+fn ends_after(step: Step, starts: [Bool], text: [u8]) -> List<Bool> {
+  var ends: List<Bool> = [step.repeats and starts[0]]
+  for at, byte in text {
+    ends.push(
+      if step.repeats {
+        starts[at + 1] or (ends[at] and step.class.has(byte))
+      } else {
+        starts[at] and step.class.has(byte)
+      }
+    )
+  }
+
+  ends
+}

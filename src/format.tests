@@ -1,3 +1,4 @@
+import sim
 import ./samples { formats }
 
 test "a format has to fit the whole line" {
@@ -72,8 +73,12 @@ fn Piece.source(self) -> Text {
 type Pieces = List<Piece> where it.size <= 4
 type Letters = List<Letter> where it.size <= 8
 
+fn text_of(letters: [Letter]) -> List<u8> {
+  letters.map(letter => letter.text).join("").into_bytes()
+}
+
 test "matching agrees with a search of every split" (pieces: Pieces, letters: Letters) {
-  line = letters.map(letter => letter.text).join("").into_bytes()
+  line = text_of(letters)
   format = parse(pieces.map(piece => piece.source()).join(""))
   expect (format is none) == plainly_fits(pieces, [])
   only = [format else return]
@@ -82,4 +87,23 @@ test "matching agrees with a search of every split" (pieces: Pieces, letters: Le
   expect any_fits(only, line) == plainly_fits(pieces, line)
   expect starts(only, line) == positions.filter(at => plainly_fits(pieces, line[at..]))
   expect shortest_head(only, line) == positions.find_where(at => plainly_fits(pieces, line[..at]))
+}
+
+test "a line that comes in two parts fits as it would whole" (
+  pieces: Pieces,
+  head: Letters,
+  tail: Letters,
+) {
+  only = [parse(pieces.map(piece => piece.source()).join("")) else return]
+  (first, second) = (text_of(head), text_of(tail))
+  last_start = Size(Sim.below(first.size + 1))
+  first_end = Size(Sim.below(first.size + 1))
+  var fits = false
+  for start in 0..=last_start {
+    for end in max(start, first_end)..=first.size {
+      if plainly_fits(pieces, first[start..end] + second) { fits = true }
+    }
+  }
+
+  expect any_fits(rests_after(only, first, last_start, first_end), second) == fits
 }

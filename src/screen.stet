@@ -3,6 +3,7 @@
 //
 // A message may come on a line of its own, or directly after the echo. When it ends, the echo may
 // go on where it left off, or the router may print the prompt and the typed text again.
+import ./cut_error { CutError }
 import ./format
 import ./profile { Profile }
 import ./row { Row }
@@ -40,6 +41,7 @@ pub type Screen {
   raw: List<u8> = [],             // the output since the last line feed
   carried: Reading = Reading {},  // the row that a log message interrupted, which `raw` continues
   above: Reading = Reading {},    // the last row that ended, in case a log message is what ended it
+  cut_error: CutError = CutError.new(),
   pub readonly prompt: List<u8> = [],
   pub readonly expected: List<u8> = [],  // the prompt, and the keys that were typed at it
   is_typing: Bool = false,
@@ -160,9 +162,11 @@ fn Screen.end_line(edit self) -> List<Heard> {
     return @pick_out_log(line, start, interrupted)
   }
 
-  error = @find_error(whole.row, line)
+  completes_error = @completes_cut_error(whole.row, line)
+  error = @find_error(whole.row, line) else if completes_error { whole.row.text } else { none }
   @carried = Reading {}
   if error is some(text) {
+    @cut_error = CutError.new()
     @above = Reading {}  // A log message mustn't bring it back, to be reported twice.
     return [:error(text)]
   }
@@ -181,6 +185,7 @@ fn Screen.pick_out_log(
   message = drawn(line[start..])
   is_echo = @could_be_echo(interrupted.row)
   error_before = @find_error(interrupted.row, line[..start])
+  error_across = @find_cut_error(interrupted.row, line[..start], message)
   @was_wrong_before_log = not @is_right_so_far(interrupted.row)
   @carried = if error_before is none { interrupted } else { Reading {} }
   @above = Reading {}
@@ -193,11 +198,26 @@ fn Screen.pick_out_log(
   }
 
   error_inside = format.starts(@profile.errors, message).first().map(at => copy message[at..])
-  if (error_before else error_around else error_inside) is some(text) {
+  if (error_before else error_around else error_inside else error_across) is some(text) {
+    @cut_error = CutError.new()
     [:log(message), :error(text)]
   } else {
     [:log(message)]
   }
+}
+
+// Returns the pieces as they were printed, since there's no telling where the message ends.
+fn Screen.find_cut_error(edit self, interrupted: Row, output: [u8], message: [u8]) -> List<u8>? {
+  ends_before = @completes_cut_error(interrupted, output)
+  if not @could_be_echo(interrupted) { @cut_error.begin_in(@profile.value, interrupted.text) }
+  ends_inside = @cut_error.hear_log(@profile.value, message)
+  if ends_before or ends_inside { interrupted.text + message } else { none }
+}
+
+fn Screen.completes_cut_error(edit self, row: Row, output: [u8]) -> Bool {
+  if not @could_be_echo(row) { return @cut_error.hear_output(drawn(output)) }
+  if not output.is_empty() { @cut_error = CutError.new() }
+  false
 }
 
 // An error may be the output by itself, or the whole row if a log message split it. One that comes

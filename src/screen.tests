@@ -93,6 +93,31 @@ test "an error is recognized once, however it meets the echo and log messages" {
   expect not screen.shows_error()
 }
 
+test "an error may quote a log message" {
+  var screen = after_typing("", Profile { ..ios(), errors: formats([`Refused "{any}"`]) })
+  quoted = "Refused \"{link_log}\""
+  expect screen.hear("\r\n{quoted}\r\n").last() == :error(quoted.bytes)
+}
+
+test "a log message that could begin at any byte doesn't hide the error that it cuts" {
+  var screen = after_typing("", Profile { ..ios(), logs: formats([`{any}%LINK{any}`]) })
+  error = "% Invalid input"
+  at = each(0..=error.size)
+  heard = screen.hear("\r\n\r\n{error[..at]}{link_log}{each("", "\r\n")}{error[at..]}\r\n")
+  expect heard.count(line => line is :error(_)) == 1
+}
+
+test "output that only begins like an error isn't one, and nor are two lines that would make one" {
+  output = each(
+    "% In\r\n{link_log}\r\nterface is up\r\n",
+    "% In\r\n{link_log}terface is up\r\n",
+    "% In\r\nvalid input\r\n",
+    "% In\r\n{link_log}\r\nva\r\nlid input\r\n",
+  )
+  var screen = after_typing("")
+  expect screen.hear("\r\n{output}").all(line => line is not :error(_))
+}
+
 test "a line that fits a log format and an error format is both" {
   var screen = after_typing("vlan", Profile { ..ios(), errors: formats([`{any}-3-{any}`]) })
   expect screen.hear("vl\r\n{link_log}\r\nan") == [:log(link_log.bytes), :error(link_log.bytes)]

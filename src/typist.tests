@@ -169,6 +169,26 @@ test "an error stops the paste at its line" {
   expect not bench.events.has(:accepted(1))
 }
 
+// The answer to "bad" has its error from this byte on.
+const error_start = "bad\r\n   ^\r\n".size
+
+test "an error stops the paste, at whichever of its bytes a log message falls" {
+  var bench = Bench.new(profile: Profile { ..ios(), can_redraw: each(true, false) })
+  at = each(3..error_start + fake_router.error.size + 4)
+  bench.router.interruptions[at] = each(Framing.all)
+  bench.paste(["bad", "reload"])
+  expect bench.keys() == "bad\r" and bench.events.has(:rejected(0))
+}
+
+test "an error is recognized if two log messages cut up the words that mark it" {
+  var bench = Bench.new()
+  first = each(0..10)
+  bench.router.interruptions[error_start + first] = each(Framing.all)
+  bench.router.interruptions[error_start + each(first + 1..=10)] = each(Framing.all)
+  bench.paste(["bad", "reload"])
+  expect bench.keys() == "bad\r" and bench.events.has(:rejected(0))
+}
+
 test "no key follows an error that comes late, even while a line is being typed or erased" {
   var bench = Bench.new([(8, :dropped)], plain_router(:backspace))
   bench.start(["exit", "vlan 10"])
