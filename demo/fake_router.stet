@@ -19,6 +19,7 @@ pub data Router {
   printed_row: Text = prompt,  // what has been printed since the last line feed
   keys: List<u8> = [],         // every key that was sent
   entered: List<Text> = [],    // every line that was run
+  prompt: Text = prompt,
   buffer: Text = "",
   pages_left: Size = 0,
   wants_password: Bool = false,
@@ -77,7 +78,7 @@ fn framed_log(framing: Framing, row: Str) -> Text {
 fn Router.row(self) -> Text {
   if @pages_left > 0 { return pager }
   if @wants_password { return "Password: " }
-  if @is_in_banner { @buffer } else { "{prompt}{@buffer}" }
+  if @is_in_banner { @buffer } else { "{@prompt}{@buffer}" }
 }
 
 fn Router.take_key(edit self, key: u8) -> Text {
@@ -126,6 +127,11 @@ fn Router.run(edit self, line: Str) -> Text {
       @is_in_banner = true
       "Enter TEXT message.  End with the character '^'.\r\n"
     }
+    ["configure"] => {
+      @prompt = "R1(config)#"
+      ""
+    }
+    ["write"] => "[OK]\r\n"
     ["show", "version"] => "IOS 12.1\r\n"
     ["show", "run"] => {
       @pages_left = 7

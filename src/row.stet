@@ -36,6 +36,11 @@ pub fn Row.after(self, output: [u8]) -> Row {
   row
 }
 
+// Returns the row as it would be if its first columns hadn't been printed.
+pub fn Row.without_first(self, columns: Size) -> Row {
+  Row { text: @text[columns..], cursor: max(@cursor - columns, 0) }
+}
+
 fn Row.draw(edit self, byte: u8) {
   match byte {
     0x00 | 0x07 | 0x11 | 0x13 => {}  // These are padding, the bell and flow control.

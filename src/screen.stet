@@ -46,6 +46,10 @@ pub type Screen {
   pub readonly expected: List<u8> = [],  // the prompt, and the keys that were typed at it
   is_typing: Bool = false,
 
+  // What came before the prompt, with just a log message in between. It may have been a line of
+  // output, or the prompt's own beginning, which a redraw then shows.
+  before_prompt: List<u8> = [],
+
   // The echo was already wrong where a whole log message began, so no message can explain it.
   pub readonly was_wrong_before_log: Bool = false,
 } where expected.starts_with(prompt)
@@ -54,6 +58,13 @@ pub fn Screen.new(profile: Frozen<Profile>) -> Screen { Screen { profile } }
 
 // Begins a try at a line, when the row has nothing but this prompt.
 pub fn Screen.begin_typing(edit self, prompt: [u8]) {
+  // Another try at the same line keeps the prompt as it was first read.
+  before_prompt = if @is_typing and prompt == @prompt {
+    copy @before_prompt
+  } else {
+    copy (@carried.row.after(@raw).text.strip_suffix(prompt) else [])
+  }
+
   @commit_to_redraw()
   carried = Reading { row: @carried.row }
   self = Screen {
@@ -63,6 +74,7 @@ pub fn Screen.begin_typing(edit self, prompt: [u8]) {
     prompt,
     expected: prompt,
     is_typing: true,
+    before_prompt,
     was_wrong_before_log: false,
   }
 }
@@ -265,16 +277,25 @@ fn Screen.read_before_log(self, output: [u8]) -> Reading {
 
 // Works out the row from the output since the last line feed.
 fn Screen.read(self, output: [u8]) -> Reading {
+  if @carried.row.text.is_empty() { return Reading { ..@carried, row: @draw_afresh(output) } }
   continued = Reading { ..@carried, row: @carried.row.after(output) }
-  if @carried.row.text.is_empty() { return continued }
   if @is_typing and @is_right_so_far(continued.row) { return continued }
-  afresh = Row.new().after(output)
+  afresh = @draw_afresh(output)
   if @starts_over(afresh) { Reading { row: afresh } } else { continued }
+}
+
+// If a log message cut off the prompt's beginning, that is left out of a redrawn row too.
+fn Screen.draw_afresh(self, output: [u8]) -> Row {
+  row = Row.new().after(output)
+  if not @is_typing or @before_prompt.is_empty() { return row }
+  whole_prompt = row.text[..@prompt_size(row.text) else return row]
+  beginning = whole_prompt.strip_suffix(@prompt) else return row
+  if @before_prompt.ends_with(beginning) { row.without_first(beginning.size) } else { row }
 }
 
 // Once keys are typed on the strength of a redrawn row, they mustn't change how it's read.
 fn Screen.commit_to_redraw(edit self) {
-  if @row() == Row.new().after(@raw) { @carried = Reading {} }
+  if @row() == @draw_afresh(@raw) { @carried = Reading {} }
 }
 
 // Returns whether what follows a log message is a new row, and not the rest of the interrupted one.

@@ -112,6 +112,27 @@ test "a log message at any key changes nothing that is sent" {
   expect bench.events.filter(event => event is :heard(_)).has(:heard(:log(fake_router.log.bytes)))
 }
 
+test "a prompt that a log message cut in two is still known when the row is shown again" {
+  is_dropping = each(false, true)
+  var bench = Bench.new(if is_dropping { [(14, Mishap.dropped)] } else { [] })
+  prompt_start = "configure\r\n".size
+  bench.router.interruptions[prompt_start + each(0..=11)] = each(whole_framings)
+  bench.router.interruptions[prompt_start + each(12..=17)] = :with_redraw
+  bench.paste(["configure", "vlan 10", "exit"])
+  expect bench.router.entered == ["configure", "vlan 10", "exit"] and bench.has_finished()
+  expect bench.damage() == if is_dropping { [Damage.dropped] } else { [] }
+}
+
+test "a prompt that only ends like the one that a line was begun at is another prompt" {
+  var bench = Bench.new([(each(0..6), :log_after(:own_line))], plain_router())
+  bench.start(["vlan 10"])
+  bench.run(until_keys: 7)
+  bench.router.prompt = "standby-R1#"
+  bench.print(bench.router.print_log(:with_redraw))
+  bench.run()
+  expect bench.router.entered.is_empty()
+}
+
 test "log messages may hold the echo up for much longer than its timeout" {
   var bench = Bench.new(profile: plain_router())
   bench.start(["vlan 10"])
