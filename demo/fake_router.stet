@@ -29,21 +29,6 @@ pub data Router {
 
 // Returns what the router prints.
 pub fn Router.press(edit self, key: u8, now: MonotonicTime) -> Text {
-  var output = ""
-  for byte in @answer(key, now).chars {
-    if @interruptions.get(@printed) is some(framing) {
-      output.add(framed_log(framing, @printed_row))
-    }
-
-    output.push_char(byte)
-    @printed += 1
-    if byte == '\n' { @printed_row = "" } else { @printed_row.push_char(byte) }
-  }
-
-  output
-}
-
-fn Router.answer(edit self, key: u8, now: MonotonicTime) -> Text {
   mishap = @mishaps.get(@keys.size)
   @keys.push(key)
   if now < @busy_until { return "" }
@@ -52,15 +37,15 @@ fn Router.answer(edit self, key: u8, now: MonotonicTime) -> Text {
   is_letter = key is ' '..='~'
   match mishap {
     some(:dropped) => ""
-    some(:garbled) if is_letter => @take_key(if key == '~' { '^' } else { '~' })
-    some(:doubled) if is_letter => @take_key(key) + @take_key(key)
+    some(:garbled) if is_letter => @answer(if key == '~' { '^' } else { '~' })
+    some(:doubled) if is_letter => @answer(key) + @answer(key)
     some(:echo_lost) if is_letter => {
       _ = @take_key(key)
       ""
     }
-    some(:log_before(framing)) => @print_log(framing) + @take_key(key)
-    some(:log_after(framing)) => @take_key(key) + @print_log(framing)
-    else => @take_key(key)
+    some(:log_before(framing)) => @print_log(framing) + @answer(key)
+    some(:log_after(framing)) => @answer(key) + @print_log(framing)
+    else => @answer(key)
   }
 }
 
@@ -79,6 +64,22 @@ fn Router.row(self) -> Text {
   if @pages_left > 0 { return pager }
   if @wants_password { return "Password: " }
   if @is_in_banner { @buffer } else { "{@prompt}{@buffer}" }
+}
+
+// A log message may fall at any byte of the answer. It's printed whole, before the next one begins.
+fn Router.answer(edit self, key: u8) -> Text {
+  var output = ""
+  for char in @take_key(key).chars {
+    if @interruptions.get(@printed) is some(framing) {
+      output.add(framed_log(framing, @printed_row))
+    }
+
+    output.push_char(char)
+    @printed += 1
+    if char == '\n' { @printed_row = "" } else { @printed_row.push_char(char) }
+  }
+
+  output
 }
 
 fn Router.take_key(edit self, key: u8) -> Text {

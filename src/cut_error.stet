@@ -14,7 +14,10 @@ pub fn CutError.new() -> CutError { CutError {} }
 // Takes in the row that a message interrupted. After a prompt, an error may begin anywhere in it.
 pub fn CutError.begin_in(edit self, profile: Profile, row: [u8]) {
   has_prompt = format.shortest_head(profile.prompts, row) is not none
-  @add(format.rests_after(profile.errors, row, if has_prompt { row.size } else { 0 }, row.size))
+  rests = format.rests_after(profile.errors, row, if has_prompt { row.size } else { 0 }, row.size)
+
+  // An error that is whole already wasn't cut, and its words may just have been typed.
+  @add(rests.filter(rest => not format.any_fits([rest], [])))
 }
 
 // Takes in output that is neither a log message nor the echo, and returns whether it completes an

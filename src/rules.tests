@@ -17,10 +17,12 @@ table Word | text: Str {
 }
 
 type Words = List<Word> where it.size <= 3
-type Command = plain(Words) | listing | bad
+type Command = plain(Words) | listing | bad | new_prompt | one_word_answer
 type Paste = List<Command> where it.size <= 5
 type KeyNumber = Int where 0 <= it < 60
 type Mishaps = List<(KeyNumber, Mishap)> where it.size <= 12
+type ByteNumber = Int where 0 <= it < 150
+type Interruptions = List<(ByteNumber, Framing)> where it.size <= 20
 type Millis = Int where 0 <= it <= 400
 
 data Setup { erase: EraseKey, can_redraw: Bool, latency: Millis }
@@ -30,11 +32,14 @@ fn text_of(paste: [Command]) -> List<Text> {
     :plain(words) => words.map(word => word.text).join("")
     :listing => "show run"
     :bad => "bad"
+    :new_prompt => "configure"
+    :one_word_answer => "write"
   })
 }
 
-fn Setup.bench(self, mishaps: [(Int, Mishap)]) -> Bench {
+fn Setup.bench(self, mishaps: [(Int, Mishap)], interruptions: [(ByteNumber, Framing)]) -> Bench {
   var bench = Bench.new(mishaps, Profile { ..ios(), erase: @erase, can_redraw: @can_redraw })
+  for (at, framing) in interruptions { bench.router.interruptions[at] = framing }
   bench.latency = Duration.from_ms(@latency)
   bench
 }
@@ -43,13 +48,21 @@ fn Setup.bench(self, mishaps: [(Int, Mishap)]) -> Bench {
 test "whatever goes wrong, the router runs just the pasted lines, in order, up to the first error" (
   paste: Paste,
   mishaps: Mishaps,
+  interruptions: Interruptions,
   setup: Setup,
 ) {
-  var bench = setup.bench(mishaps.filter_map(((key, mishap)) => if mishap is :echo_lost {
-    none
-  } else {
-    (Int(key), mishap)
-  }))
+  // A log message whose line doesn't end can swallow an echo too, which only a redraw then shows.
+  has_unended = interruptions.any(log => log.1 is :unended)
+    or mishaps.any(mishap => mishap.1 is :log_before(:unended) | :log_after(:unended))
+  is_blind = has_unended and not setup.can_redraw and mishaps.any(mishap => mishap.1 is :doubled)
+  var bench = setup.bench(
+    mishaps.filter_map(((key, mishap)) => if mishap is :echo_lost {
+      none
+    } else {
+      (Int(key), mishap)
+    }),
+    if is_blind { [] } else { interruptions },
+  )
 
   lines = text_of(paste)
   bench.paste(lines.map(line => line[..]))
@@ -76,15 +89,16 @@ test "whatever goes wrong, the router runs just the pasted lines, in order, up t
 test "log messages alone never cause a retype or a stop" (
   paste: Paste,
   logs: List<(KeyNumber, Bool, Framing)>,
+  interruptions: Interruptions,
   chatter: Framing?,
   setup: Setup,
 ) {
-  // Only a redraw gets past a message whose line doesn't end, and typist.tests tries those.
+  // Only a redraw gets past a message whose line doesn't end, and the next test tries those.
   mishaps = logs.filter(log => log.2 is not :unended).map(((key, is_before, framing)) => {
     (Int(key), if is_before { Mishap.log_before(framing) } else { :log_after(framing) })
   })
 
-  var bench = setup.bench(mishaps)
+  var bench = setup.bench(mishaps, interruptions.filter(log => log.1 is not :unended))
   if chatter is some(framing) and framing is not :unended {
     bench.chatter = Chatter { framing, interval: 130ms, next_at: bench.now }
   }
@@ -93,4 +107,18 @@ test "log messages alone never cause a retype or a stop" (
   bench.paste(lines.map(line => line[..]))
   expect bench.router.entered == lines and bench.has_finished()
   expect bench.damage().is_empty() and bench.typist.pace.gap <= 20ms
+}
+
+// A paste may stop at such a message, if it hides a prompt or the router can't redraw.
+test "log messages whose lines don't end are never taken for damage" (
+  paste: Paste,
+  interruptions: Interruptions,
+  setup: Setup,
+) {
+  var bench = setup.bench([], interruptions)
+  lines = text_of(paste.filter(command => command is not :bad))
+  bench.paste(lines.map(line => line[..]))
+  expect bench.damage().all(damage => damage is :doubtful) and bench.typist.pace.gap <= 20ms
+  expect bench.router.entered == lines.first_items(bench.router.entered.size)
+  expect bench.has_finished() or bench.typist.stop is not none
 }

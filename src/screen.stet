@@ -34,7 +34,14 @@ pub type Sight =
   | blank
   | other
 
-data Reading { row: Row = Row.new(), is_doubtful: Bool = false }
+data Reading {
+  row: Row = Row.new(),
+  is_doubtful: Bool = false,      // A log message could have begun at another place.
+  may_lack_keys: Bool = false,    // A log message may have swallowed their echo.
+  may_hold_redraw: Bool = false,  // A redraw may have been taken for more of the echo.
+  is_entered: Bool = false,       // Enter was pressed on this row, so its prompt is an old one.
+  left_behind: List<u8> = [],     // the interrupted row that this one was taken to replace
+}
 
 pub type Screen {
   profile: Frozen<Profile>,
@@ -59,17 +66,16 @@ pub fn Screen.new(profile: Frozen<Profile>) -> Screen { Screen { profile } }
 // Begins a try at a line, when the row has nothing but this prompt.
 pub fn Screen.begin_typing(edit self, prompt: [u8]) {
   // Another try at the same line keeps the prompt as it was first read.
-  before_prompt = if @is_typing and prompt == @prompt {
-    copy @before_prompt
-  } else {
-    copy (@carried.row.after(@raw).text.strip_suffix(prompt) else [])
-  }
+  is_retry = @is_typing and prompt == @prompt
+  before_prompt = if is_retry { copy @before_prompt } else { @read(@raw).left_behind }
 
-  @commit_to_redraw()
-  carried = Reading { row: @carried.row }
+  // A prompt that was pieced together is set aside as it stands, so that it's never read otherwise.
+  row = @row()
+  is_whole = row == @draw_afresh(@raw)
   self = Screen {
     ..self,
-    carried,
+    raw: if is_whole { @raw } else { [] },
+    carried: if is_whole { Reading {} } else { Reading { row } },
     above: Reading {},
     prompt,
     expected: prompt,
@@ -83,7 +89,7 @@ pub fn Screen.begin_typing(edit self, prompt: [u8]) {
 // or a part of it could be taken for that prompt.
 pub fn Screen.end_typing(edit self) {
   if @is_typing and @echo() is :exact {
-    @carried = @read(@raw)
+    @carried = Reading { ..@read(@raw), is_entered: true }
     @raw = []
   }
 
@@ -123,12 +129,24 @@ pub fn Screen.echo(self) -> Echo {
     or not (@row().text == @expected and @row().has_cursor_at_end())
   claim if result is :exact { @row().text == @expected and @row().has_cursor_at_end() }
 
-  Reading { row, is_doubtful } = @read(@raw)
+  Reading { row, is_doubtful, .. } = @read(@raw)
   if not @could_be_echo(row) or not row.has_cursor_at_end() { return :strange }
   if is_doubtful { return :doubtful }
   if row.text == @expected { return :exact }
   if @is_right_so_far(row) { :behind(@expected.size - row.text.size) } else { :gapped }
 }
+
+// Returns whether a log message may have spoiled the picture of the row. One may have hidden a part
+// of the prompt too, and no damage to a key explains a different prompt.
+pub fn Screen.may_be_misread(self) -> Bool {
+  reading = @read(@raw)
+  if reading.row.text == @expected { return reading.may_lack_keys }
+  reading.may_lack_keys or reading.may_hold_redraw or not reading.row.text.starts_with(@prompt)
+}
+
+pub fn Screen.may_lack_keys(self) -> Bool { @read(@raw).may_lack_keys }
+
+pub fn Screen.shows_entered_row(self) -> Bool { @read(@raw).is_entered }
 
 // Returns whether an error is on the row, though its line hasn't ended.
 pub fn Screen.shows_error(self) -> Bool { @find_error(@row(), @raw) is not none }
@@ -199,6 +217,8 @@ fn Screen.pick_out_log(
   error_before = @find_error(interrupted.row, line[..start])
   error_across = @find_cut_error(interrupted.row, line[..start], message)
   @was_wrong_before_log = not @is_right_so_far(interrupted.row)
+  if @could_hide_keys(interrupted.row, message) { interrupted.may_lack_keys = true }
+  if @could_cut_redraw(interrupted.row, message) { interrupted.may_hold_redraw = true }
   @carried = if error_before is none { interrupted } else { Reading {} }
   @above = Reading {}
 
@@ -216,6 +236,31 @@ fn Screen.pick_out_log(
   } else {
     [:log(message)]
   }
+}
+
+// Returns whether the message may have swallowed the echo of the next keys, or of a doubled one.
+fn Screen.could_hide_keys(self, interrupted: Row, message: [u8]) -> Bool {
+  unechoed = @expected.strip_prefix(interrupted.text) else return false
+  @could_hide(message, unechoed) or @could_hide(message, interrupted.text.last_items(1) + unechoed)
+}
+
+// Returns whether the message may have fallen in the prompt of a redraw, or swallowed it. What is
+// left of the redraw would look like more of the echo.
+fn Screen.could_cut_redraw(self, interrupted: Row, message: [u8]) -> Bool {
+  [List<u8>(), copy @before_prompt].any(beginning => {
+    unfinished = beginning + @prompt[..max(@prompt.size - 1, 0)]
+    ends_with_start_of(interrupted.text, unfinished)
+      or @could_hide(message, concat([beginning, @expected]))
+  })
+}
+
+// If a message's line isn't ended, the output that is due next looks like more of it. That would
+// come at its end, or before another message that has run into it.
+fn Screen.could_hide(self, message: [u8], due: [u8]) -> Bool {
+  if not message.has(due.first() else return false) { return false }
+  least_size = format.shortest_head(@profile.logs, message) else 0
+  ends = format.starts(@profile.logs, message) + [message.size]
+  ends.any(end => end > least_size and ends_with_start_of(message[least_size..end], due))
 }
 
 // Returns the pieces as they were printed, since there's no telling where the message ends.
@@ -238,9 +283,17 @@ fn Screen.find_error(self, row: Row, output: [u8]) -> List<u8>? {
   if @could_be_echo(row) { return none }
   alone = drawn(output)
   if format.any_fits(@profile.errors, alone) { return alone }
-  start = try format.starts(@profile.errors, row.text).first()
+  start = try format.starts(@profile.errors, row.text).first_where(at => not @was_typed(row, at))
   follows_prompt = @prompt_size(row.text[..start]) is not none
   if start == 0 or follows_prompt { row.text[start..] } else { none }
+}
+
+// Returns whether what looks like an error at that column is in the part of the echo that is right.
+fn Screen.was_typed(self, row: Row, at: Size) -> Bool {
+  if not @is_typing { return false }
+  var right: Size = 0
+  while right < row.text.size and @expected.get(right) == row.text[right] { right += 1 }
+  at < right and format.any_fits(@profile.errors, row.text[at..right])
 }
 
 // Returns where a log message begins in the line, and the row that it interrupted.
@@ -281,16 +334,61 @@ fn Screen.read(self, output: [u8]) -> Reading {
   continued = Reading { ..@carried, row: @carried.row.after(output) }
   if @is_typing and @is_right_so_far(continued.row) { return continued }
   afresh = @draw_afresh(output)
-  if @starts_over(afresh) { Reading { row: afresh } } else { continued }
+  if @starts_over(afresh) {
+    return Reading {
+      ..@carried,
+      row: afresh,
+      is_doubtful: false,
+      is_entered: false,
+      left_behind: @carried.row.text,
+    }
+  }
+
+  if @cut_redraw_start(continued.row) is some(at) {
+    return Reading { ..continued, row: continued.row.without_first(at) }
+  }
+
+  if @is_typing and @prompt_size(afresh.text) is not none {
+    return Reading { ..continued, may_hold_redraw: true }  // Its prompt isn't the same.
+  }
+
+  at = @joined_prompt_start(continued.row) else return continued
+  Reading { row: continued.row.without_first(at), left_behind: continued.row.text[..at] }
+}
+
+// If a log message fell in the prompt of a redraw, the first part of that prompt was carried as if
+// it were more of the echo. This returns where the redraw begins.
+fn Screen.cut_redraw_start(self, row: Row) -> Size? {
+  if not @is_typing { return none }
+  carried_size = min(@carried.row.text.size, row.text.size)
+  for at in max(carried_size - @prompt.size + 1, 1)..carried_size {
+    if @is_right_so_far(row.without_first(at)) { return Size(at) }
+  }
+
+  none
+}
+
+// If one log message follows a line of output and another cuts the next prompt in two, that prompt
+// has been joined to the line. This returns where it begins.
+fn Screen.joined_prompt_start(self, row: Row) -> Size? {
+  if @is_typing or @prompt_size(@carried.row.text) is not none { return none }
+  if @prompt_size(row.text) is some(size) and size < row.text.size { return none }
+  if format.starts(@profile.pagers, row.text).first() is some(at) { return at }
+  if @prompt.is_empty() { none } else { row.text.strip_suffix(@prompt)?.size }
 }
 
 // If a log message cut off the prompt's beginning, that is left out of a redrawn row too.
 fn Screen.draw_afresh(self, output: [u8]) -> Row {
   row = Row.new().after(output)
-  if not @is_typing or @before_prompt.is_empty() { return row }
+  if @before_prompt.is_empty() { return row }
   whole_prompt = row.text[..@prompt_size(row.text) else return row]
   beginning = whole_prompt.strip_suffix(@prompt) else return row
-  if @before_prompt.ends_with(beginning) { row.without_first(beginning.size) } else { row }
+  is_same_line = @is_typing or (not @typed().is_empty() and row.text[beginning.size..] == @expected)
+  if is_same_line and @before_prompt.ends_with(beginning) {
+    row.without_first(beginning.size)
+  } else {
+    row
+  }
 }
 
 // Once keys are typed on the strength of a redrawn row, they mustn't change how it's read.
@@ -305,7 +403,12 @@ fn Screen.starts_over(self, row: Row) -> Bool {
   }
 
   if @carried.row.text == @expected { return not row.is_blank() }  // That line has been entered.
-  @prompt_size(row.text) is not none or format.any_fits(@profile.pagers, row.text)
+  row.text.starts_with(@carried.row.text)
+    or (@is_bare_prompt(@carried.row)
+      and not row.is_blank()
+      and @carried.row.text.starts_with(row.text))
+    or @prompt_size(row.text) is not none
+    or format.any_fits(@profile.pagers, row.text)
 }
 
 fn Screen.is_right_so_far(self, row: Row) -> Bool {
@@ -326,6 +429,14 @@ fn is_subsequence(part: [u8], whole: [u8]) -> Bool {
   }
 
   found == part.size
+}
+
+fn ends_with_start_of(text: [u8], other: [u8]) -> Bool {
+  for size in 1..=min(text.size, other.size) {
+    if text.ends_with(other[..size]) { return true }
+  }
+
+  false
 }
 
 fn without_returns(line: [u8]) -> [u8] {

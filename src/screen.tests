@@ -134,6 +134,14 @@ test "an error's words in a pasted line or inside other output aren't an error" 
   expect heard == [:log(link_log.bytes), :output(" {keys}".bytes)]
 }
 
+test "an error's words in a line whose echo then goes wrong aren't an error, and don't hide one" {
+  keys = "description % Invalid input"
+  var screen = after_typing(keys)
+  heard = screen.hear("{keys}t{each("", "\r\n{link_log}\r\n")}")
+  expect heard.all(line => line is not :error(_)) and not screen.shows_error()
+  expect screen.hear("% Unknown command\r\n") == [:error("% Unknown command".bytes)]
+}
+
 test "a redrawn prompt isn't taken for the echo of a line that holds the prompt" {
   var screen = after_typing("R1#")
   _ = screen.hear("{each("", "\r\n{link_log}\r\n")}R1#")

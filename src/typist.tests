@@ -123,6 +123,59 @@ test "a prompt that a log message cut in two is still known when the row is show
   expect bench.damage() == if is_dropping { [Damage.dropped] } else { [] }
 }
 
+test "a prompt that was cut in two is known again, though another message follows it" {
+  mishaps: [(Int, Mishap)] = [(9, :log_after(:after_echo)), (10, :log_after(:with_redraw))]
+  var bench = Bench.new(mishaps, plain_router())
+  bench.router.interruptions["configure\r\nR".size] = each(whole_framings)
+  if each(false, true) {
+    bench.router.interruptions["configure\r\nR1(config)".size] = :after_echo
+  }
+
+  bench.paste(["configure", "exit"])
+  expect bench.keys() == "configure\rexit\r"
+}
+
+test "a line at a prompt that was cut in two isn't an error when it's shown again after Enter" {
+  var bench = Bench.new([(25, :log_before(:with_redraw))])
+  bench.router.interruptions["configure\r\nR".size] = :own_line
+  bench.paste(["configure", "% Invalid input"])
+  expect bench.has_finished()
+}
+
+test "blank lines get through, though each of their prompts is cut in two" {
+  var bench = Bench.new([(1, :log_before(:with_redraw))], plain_router())
+  for at in [3, 7, 9] { bench.router.interruptions[at] = :after_echo }
+  bench.paste(["", ""])
+  expect bench.has_finished()
+}
+
+test "a prompt that was cut in two at one line is read whole at the next" {
+  mishaps: [(Int, Mishap)] = [(15, :log_after(:own_line)), (16, :log_after(:with_redraw))]
+  var bench = Bench.new(mishaps, plain_router())
+  bench.router.interruptions["configure\r\nR".size] = :after_echo
+  bench.chatter = Chatter { framing: :own_line, interval: 130ms, next_at: bench.now }
+  bench.paste(["configure", "write", "exit"])
+  expect bench.keys() == "configure\rwrite\rexit\r"
+}
+
+test "a prompt or a pager that is cut in two is known, though a message came just before it" {
+  (line, answer, size) = each(("show version", "IOS 12.1", 3), ("show run", "hostname R1", 10))
+  start = "{line}\r\n{answer}\r\n".size
+  var bench = Bench.new(profile: plain_router())
+  bench.router.interruptions[start] = each(whole_framings)
+  bench.router.interruptions[start + each(1..size)] = each(whole_framings)
+  bench.paste([line, "exit"])
+  expect bench.router.entered == [line, "exit"] and bench.has_finished()
+}
+
+test "a prompt that lost a byte to a log message doesn't make the echo garbled" {
+  var bench = Bench.new(profile: plain_router())
+  bench.router.interruptions =
+    Map.of_pairs([(3, Framing.unended), (4, :after_echo), (5, :with_redraw)])
+  bench.paste(["", "exit"])
+  expect bench.damage() == [:doubtful] and bench.router.entered == [""]
+}
+
 test "a prompt that only ends like the one that a line was begun at is another prompt" {
   var bench = Bench.new([(each(0..6), :log_after(:own_line))], plain_router())
   bench.start(["vlan 10"])
@@ -175,6 +228,16 @@ test "Enter is never repeated" {
   expect bench.keys() == "{line}\r"
   expect bench.typist.stop
     == Stop { next: 1, is_unanswered: true, reason: :no_prompt("R1#{line}".bytes) }
+}
+
+test "a log message isn't taken for the answer to a blank line" {
+  line = each("", " ")
+  var bench = Bench.new([(line.size, :dropped)])
+  bench.start([line, "exit"])
+  bench.run(until_keys: line.size + 1)
+  bench.print(each("\r", bench.router.print_log(:after_echo), bench.router.print_log(:own_line)))
+  bench.run()
+  expect bench.keys() == "{line}\r" and not bench.events.has(:accepted(0))
 }
 
 fn error_reason() -> Reason { :error(fake_router.error.bytes) }
@@ -315,6 +378,73 @@ test "without a redraw, such a message stops the paste, but isn't taken for dama
   var bench = Bench.new([(each(0..7), :log_after(:unended))], plain_router())
   bench.paste(["vlan 10"])
   expect bench.typist.stop?.reason is some(:unreadable(_)) and bench.damage().is_empty()
+}
+
+test "a key whose echo ran into the end of a log message isn't called dropped" {
+  can_redraw = each(true, false)
+  var bench = Bench.new(profile: Profile { ..ios(), can_redraw })
+  bench.latency = 100ms
+  at = each(1..6)
+  bench.router.interruptions = Map.of_pairs([(at, Framing.unended), (at + 1, each(whole_framings))])
+  bench.paste(["vlan 10"])
+  expect bench.damage().all(damage => damage is :doubtful) and bench.typist.pace.gap <= 20ms
+  expect not can_redraw or bench.router.entered == ["vlan 10"]
+}
+
+test "without a redraw, a line isn't retyped over keys whose echo a log message swallowed" {
+  dropped = [8, 9, 10].map(key => (key, Mishap.dropped))
+  var bench = Bench.new(dropped, plain_router(:delete))
+  bench.latency = 41ms
+  bench.router.interruptions = Map.of_pairs([(6, Framing.unended), (7, :own_line)])
+  bench.paste(["show run"])
+  expect bench.keys() == "show run" and bench.typist.stop?.reason is some(:unreadable(_))
+}
+
+test "a doubled key can't hide behind a log message that swallows one of its echoes" {
+  at = each(0..7)
+  var bench = Bench.new([(at, :doubled)])
+  bench.latency = each(3ms, 21ms, 201ms)
+  lost = at + each(0, 1)
+  bench.router.interruptions =
+    Map.of_pairs([(lost, Framing.unended), (lost + 1, each(whole_framings))])
+  bench.paste(["vlan 10"])
+  expect bench.router.entered == ["vlan 10"]
+}
+
+test "a log message may fall at any byte of a redraw" {
+  var bench = Bench.new()
+  first = each(1..8)
+  for (at, framing) in [
+    (0, Framing.unended),
+    (first, each(Framing.all)),
+    (first + 2, Framing.own_line),
+  ] {
+    bench.router.interruptions[at] = framing
+  }
+
+  line = each("vlan", "R1#")
+  bench.paste([line])
+  expect bench.router.entered == [line] and bench.damage().is_empty()
+}
+
+test "an error's words in a redraw that is cut aren't an error" {
+  var bench = Bench.new()
+  line = "x % Invalid input"
+  bench.router.interruptions = Map.of_pairs([
+    (line.size - 1, Framing.unended),
+    (line.size + 2, :with_redraw),
+    (line.size + 3, :own_line),
+  ])
+  bench.paste([line])
+  expect bench.router.entered == [line] and bench.has_finished()
+}
+
+test "a redraw whose prompt is swallowed isn't taken for a shorter echo" {
+  var bench = Bench.new()
+  bench.router.interruptions =
+    Map.of_pairs([(4, Framing.unended), (7, :unended), (10, :after_echo)])
+  bench.paste(["R1#show"])
+  expect bench.router.entered == ["R1#show"] and bench.damage().is_empty()
 }
 
 test "a redraw gets past a lost echo, or a message in no declared format" {

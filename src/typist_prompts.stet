@@ -13,7 +13,7 @@ fn Typist.seek_prompt(edit self, silence: Duration, since_key: Duration) -> Move
       :wait(@profile.echo_timeout() - silence)
     :blank if @is_in_text => @use_prompt([])
     :input(_) if not @is_unanswered => @erase_again(since_key)
-    :input(text) if @has_reply and text.all(byte => byte == next_page) => @accept_line()
+    :input(text) if @has_answer() and text.all(byte => byte == next_page) => @accept_line()
     :pager => @turn_page(since_key)
     :unended_log if @may_redraw() => @redraw_after(0s, silence)
     :blank if not @is_unanswered and @may_redraw() =>
@@ -25,11 +25,14 @@ fn Typist.seek_prompt(edit self, silence: Duration, since_key: Duration) -> Move
 fn Typist.use_prompt(edit self, prompt: [u8]) -> Move {
   proved require @is_pasting()
 
-  if @is_unanswered and not @has_reply { return :wait(forever) }
+  if @is_unanswered and not @has_answer() { return :wait(forever) }
   @is_in_text = prompt.is_empty()
   if @is_unanswered { return @accept_line() }
   if @unerased_keys > 0 { @begin_erasing() } else { @begin_line(prompt) }
 }
+
+// After a blank line, the row looks like a prompt already, so a log message mustn't pass for one.
+fn Typist.has_answer(self) -> Bool { @has_reply and not @screen.shows_entered_row() }
 
 fn Typist.accept_line(edit self) -> Move {
   @events.push(:accepted(@next - 1))
