@@ -44,6 +44,9 @@ The spec gives no protocol and no router, so these were decided here.
 - If log messages leave no silence of `echo_timeout_ms` while a line's last keys are unechoed, it's
   retyped after three quarters of `prompt_timeout_ms`, and no drop is counted. If they leave none of
   `settle_ms`, the paste stops.
+- A paste that starts or resumes soon after a key by hand, or after an Enter that wasn't answered
+  with a prompt, waits until `echo_timeout_ms` after that key. After a `/key`, it also erases
+  first.
 - `/type` is refused while the router may be holding part of a line. That includes a console that
   has just connected and shows no prompt, until `/erase`.
 - A paste has up to 100,000 lines and 8 MiB. Each line has up to 1,024 printable ASCII characters

@@ -43,6 +43,7 @@ pub type Typist {
   nudges: Size = 0,                 // since the last progress
   page_requests: Size = 0,          // since the last line of output
   unerased_keys: Size = 0,          // how many typed keys the router may be holding
+  hand_keys: Size = 0,              // how many single keys of the engineer's it may be holding too
   has_unknown_input: Bool = true,   // Someone may have typed there while the console was away.
   is_in_text: Bool = false,         // The router is reading lines with no prompt, as for a banner.
   shown_row: List<u8> = [],         // what the engineer last saw of the row
@@ -50,7 +51,8 @@ pub type Typist {
   last_key_at: MonotonicTime = MonotonicTime.distant_past(),
   last_output_at: MonotonicTime = MonotonicTime.distant_past(),
   last_progress_at: MonotonicTime = MonotonicTime.distant_past(),
-  has_reply: Bool = false,  // The router has printed something since the last key.
+  has_reply: Bool = false,       // The router has printed something since the last key.
+  is_owed_output: Bool = false,  // An Enter or a key by hand may have an answer on its way.
 }
   claim @next <= @lines.value.size
 
@@ -189,6 +191,7 @@ pub fn Typist.step(edit self, now: MonotonicTime) -> Move {
 
 fn Typist.note_empty_input(edit self) {
   @unerased_keys = 0
+  @hand_keys = 0
   @has_unknown_input = false
 }
 

@@ -523,6 +523,22 @@ test "an error cuts short what is being typed by hand" {
   expect bench.type_by_hand(:line([])) fails :has_input
 }
 
+test "a key by hand whose echo is still on its way isn't entered with the next pasted line" {
+  var bench = Bench.new(profile: plain_router(each(EraseKey.all)))
+  bench.latency = 300ms
+  bench.typist.type_by_hand(:key('x'), bench.now)
+  bench.run(until_keys: 1)
+  bench.paste([""])
+  expect bench.router.entered == [""]
+}
+
+test "a key by hand whose echo was lost isn't entered with the next pasted line" {
+  var bench = Bench.new([(0, :echo_lost)], Profile { ..ios(), erase: each(EraseKey.all) })
+  bench.type_by_hand(:key('x'))
+  bench.paste(["exit"])
+  expect bench.router.entered == ["exit"]
+}
+
 test "nothing can be typed by hand into a running paste" {
   var bench = Bench.new()
   bench.start(["exit"])

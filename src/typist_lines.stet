@@ -85,6 +85,7 @@ fn Typist.press_enter(edit self) -> Move {
   @events.push(:entered(@next))
   @next += 1
   @is_unanswered = true
+  @is_owed_output = true
   @screen.end_typing()
   if @retypes == 0 { @pace.speed_up() }
   @retypes = 0

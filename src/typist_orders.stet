@@ -51,6 +51,7 @@ fn Typist.check_stopped(self) fails Refusal {
 }
 
 fn Typist.go_on(edit self, now: MonotonicTime) {
+  @unerased_keys += replace(edit @hand_keys, 0)  // They're erased even if no echo showed them.
   @stop = none
   @retypes = 0
   @nudges = 0
@@ -73,7 +74,10 @@ pub fn Typist.type_by_hand(edit self, keys: ByHand, now: MonotonicTime) fails Re
       @unerased_keys = text.size
       :by_hand(text + [enter], true)
     }
-    :key(key) => :by_hand([key], false)
+    :key(key) => {
+      @hand_keys += 1
+      :by_hand([key], false)
+    }
     :erase => {
       shown_keys = if @has_unknown_input { max_line_size } else { @shown_keys() }
       erasure = List.filled(@erasure_size(shown_keys), @profile.erase.byte)
@@ -96,6 +100,7 @@ fn Typist.may_hold_input(self) -> Bool {
 
 // This ends with the last key and not a step later, since the answer to her Enter may come first.
 fn Typist.press_by_hand(edit self, keys_left: [u8], empties_input: Bool) -> Move {
+  @is_owed_output = true
   if keys_left.size > 1 {
     @activity = :by_hand(keys_left[1..], empties_input)
   } else {

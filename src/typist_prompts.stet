@@ -5,6 +5,13 @@ fn Typist.seek_prompt(edit self, silence: Duration, since_key: Duration) -> Move
   proved require @is_pasting()
 
   if silence < @profile.settle_time() { return :wait(@profile.settle_time() - silence) }
+
+  // If the engineer has cut in, the row may not yet show what the last keys did.
+  if @is_owed_output and not @is_unanswered {
+    if since_key < @profile.echo_timeout() { return :wait(@profile.echo_timeout() - since_key) }
+    @is_owed_output = false
+  }
+
   match @screen.sight() {
     :prompt(prompt) => @use_prompt(prompt)
 
@@ -36,6 +43,7 @@ fn Typist.has_answer(self) -> Bool { @has_reply and not @screen.shows_entered_ro
 
 fn Typist.accept_line(edit self) -> Move {
   @events.push(:accepted(@next - 1))
+  @is_owed_output = false
   @is_unanswered = false
   :wait(0s)
 }

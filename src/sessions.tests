@@ -1,0 +1,266 @@
+// Generated sessions at a station, with stops, fixes, skips and lost consoles. The account is set
+// beside a log of the test's own, which is kept from the keys that were sent and what the router
+// ran.
+import /demo/fake_router { Mishap, Router }
+import ./command { Order }
+import ./paste { Line }
+import ./profile { EraseKey, Profile }
+import ./samples { ios }
+import ./station { Station, Ticket }
+
+table Command | text: Str {
+  vlan        | "vlan 100"
+  short       | "x"
+  blank       | ""
+  bad         | "bad"
+  listing     | "show run"
+}
+
+type Paste = List<Command> where 1 <= it.size <= 4
+type LineIndex = Int where 0 <= it <= 4
+type KeyCount = Int where 1 <= it <= 12
+type KeyNumber = Int where 0 <= it < 40
+type Millis = Int where 0 <= it <= 400
+
+type Action =
+  | let_keys_go(KeyCount)
+  | let_it_rest
+  | pause
+  | resume
+  | resume_from(LineIndex)
+  | fix(LineIndex, Command)
+  | abort
+  | erase
+  | type_by_hand(Command)
+  | press_x
+  | status
+  | redial
+  | paste(Paste)
+
+type Actions = List<Action> where it.size <= 14
+type Mishaps = List<(KeyNumber, Mishap)> where it.size <= 4
+
+// An Enter that was sent for a pasted line. The verdict is what the engineer was told of it.
+data Enter { line: Int, text: Text, has_run: Bool, retypes: Int, verdict: Text = "unconfirmed" }
+
+type Entry = enter(Enter) | note(Text)
+
+data Session {
+  station: Station,
+  console: Ticket,
+  ann: Ticket,
+  router: Router,
+  now: MonotonicTime,
+  latency: Duration,
+  on_its_way: Deque<(MonotonicTime, Text)> = Deque(),
+
+  // What ought to be so, from her orders and the keys alone.
+  lines: List<Text> = [],
+  next: Int = 0,
+  is_running: Bool = false,
+  is_stopped: Bool = false,
+  may_send_keys: Bool = false,  // She has had her say since the last error.
+  retypes: Int = 0,
+  log: List<Entry> = [],
+}
+
+fn Session.new(profile: Profile, mishaps: [(Int, Mishap)], latency: Duration) -> Session {
+  var station = Station.new(profile)
+  console = station.connect_console()
+  ann = station.attach("ann") catch _ { panic("nobody else is attached") }
+  now = Clock.monotonic()
+  station.hear(console, fake_router.prompt, now)
+  Session { station, console, ann, router: Router { mishaps: Map.of_pairs(mishaps) }, now, latency }
+}
+
+fn Session.act(edit self, action: Action) {
+  match action {
+    :let_keys_go(count) => @run(@router.keys.size + count)
+    :let_it_rest => @run(Int.max_value())
+    :pause => _ = @order(:pause)
+    :status => _ = @order(:status)
+    :resume => @go_on(:resume(none), @next)
+    :resume_from(line) => @go_on(:resume(line), line)
+    :fix(line, command) => @go_on(:fix(line, Line(command.text.bytes)), line)
+    :abort => if @order(:abort) { @may_send_keys = true }
+    :erase => if @order(:by_hand(:erase)) { @may_send_keys = true }
+    :press_x => if @order(:by_hand(:key('x'))) { @may_send_keys = true }
+    :type_by_hand(command) => if @order(:by_hand(:line(Line(command.text.bytes)))) {
+      @may_send_keys = true
+    }
+    :redial => {
+      @on_its_way.clear()
+      @console = @station.connect_console()
+      _ = @read_news()
+    }
+    :paste(paste) => {
+      @station.paste(@ann, Frozen.of(paste.map(command => Line(command.text.bytes))), @now)
+      if not @read_news() { return }
+      expect not @is_running and not @is_stopped
+      @lines = paste.map(command => "{command.text}")
+      @log = []
+      @start_at(0)
+    }
+  }
+}
+
+// Returns whether the order was accepted.
+fn Session.order(edit self, order: Order) -> Bool {
+  @station.obey(@ann, order, @now)
+  @read_news()
+}
+
+fn Session.go_on(edit self, order: Order, line: Int) {
+  if not @order(order) { return }
+  expect @is_stopped
+  if order is :fix(_, text) { @lines[line] = text.utf8_lossy() }
+  @start_at(line)
+}
+
+fn Session.start_at(edit self, line: Int) {
+  (@next, @retypes) = (line, 0)
+  (@is_running, @is_stopped, @may_send_keys) = (true, false, true)
+}
+
+// Runs until the station rests and the router is silent, or until that many keys have been sent.
+fn Session.run(edit self, until_keys: Int) {
+  while @router.keys.size < until_keys {
+    move = @station.step(@console, @now) else panic("this console is the newest")
+    _ = @read_news()
+    match move {
+      :press(key) => @press(key)
+      :wait(time) => @pass(time)
+      :rest => if @on_its_way.is_empty() { return } else { @pass(forever) }
+    }
+  }
+}
+
+fn Session.press(edit self, key: u8) {
+  expect @may_send_keys
+  ran_before = @router.entered.size
+  output = @router.press(key, @now)
+  if not output.is_empty() { @on_its_way.push_back((@now + @latency, output)) }
+  if key != '\r' or not @is_running { return }
+
+  has_run = @router.entered.size > ran_before
+  expect not has_run or @router.entered.last() == @lines[@next]
+  @log.push(:enter(Enter { line: @next, text: @lines[@next], has_run, retypes: @retypes }))
+  (@next, @retypes) = (@next + 1, 0)
+}
+
+fn Session.pass(edit self, time: Duration) {
+  if @on_its_way.first() is some((at, output)) and at - @now <= time {
+    @now = at
+    @station.hear(@console, output, at)
+    _ = @on_its_way.pop_front()
+    _ = @read_news()
+  } else {
+    @now += time
+  }
+}
+
+// Checks each piece of news against the log, and returns whether none was a refusal.
+fn Session.read_news(edit self) -> Bool {
+  news = @station.take_news(@ann) else panic("she is attached")
+  for line in news.lines() {
+    match line.words().list() {
+      ["line", ..] => @check_verdict(line)
+      ["stopped", ..] => @check_stop(line)
+      ["retyping", ..] => @retypes += 1
+      ["error", ..] => @may_send_keys = false
+      ["aborted"] => {
+        @log.push(:note("aborted"))
+        (@is_running, @is_stopped) = (false, false)
+      }
+      ["done:", ..] => {
+        expect @next == @lines.size and line == "done: {@total()}"
+        @is_running = false
+      }
+      else => {}
+    }
+  }
+
+  not news.starts_with("refused")
+}
+
+fn Session.check_verdict(edit self, news: Str) {
+  at = @log.find_last_where(entry => entry is :enter(_)) else panic("no Enter was sent")
+  if edit @log[at] is :enter(enter) {
+    expect enter.has_run and enter.verdict == "unconfirmed"
+    enter.verdict = if enter.text == "bad" { "failed" } else { "ok" }
+    expect news == "line {enter.line + 1} {enter.verdict}: {enter.text}"
+  }
+}
+
+fn Session.check_stop(edit self, news: Str) {
+  place = news.cut(':').0
+  latest = @enters().last()
+  may_be_at_line = latest?.line == @next - 1 and latest?.verdict != "ok"
+  expect place == "stopped before line {@next + 1}"
+    or (may_be_at_line and place == "stopped at line {@next}")
+
+  @log.push(:note(news))
+  (@is_running, @is_stopped) = (false, true)
+}
+
+fn Session.enters(self) -> List<Enter> {
+  @log.filter_map(entry => if entry is :enter(enter) { enter } else { none })
+}
+
+fn Session.verdict_of(self, line: Int) -> Text {
+  @enters().last_where(enter => enter.line == line)?.verdict else "not entered"
+}
+
+fn Session.total(self) -> Text {
+  verdicts = List.filled_by(@lines.size, line => @verdict_of(line))
+  ["ok", "failed", "unconfirmed", "not entered"]
+    .map(verdict => "{verdicts.count(each => each == verdict)} {verdict}")
+    .join(", ")
+}
+
+fn Session.check_account(self) {
+  var expected = @log.map(entry => match entry {
+    :enter(Enter { line, text, retypes, verdict, .. }) => {
+      effort = if retypes == 0 { "" } else { " after {retypes.with_noun("retype", "retypes")}" }
+      "line {line + 1} {verdict}{effort}: {text}"
+    }
+    :note(text) => text
+  })
+
+  for line, text in @lines {
+    if @verdict_of(line) == "not entered" { expected.push("line {line + 1} not entered: {text}") }
+  }
+
+  expected.push("total: {@total()}")
+  expect @station.report() == expected.map(line => "account {line}\n").join("")
+
+  // A line is left unconfirmed only where the paste stopped, or is still waiting for its answer.
+  for at, entry in @log {
+    if entry is :enter(enter) and enter.verdict == "unconfirmed" {
+      expect @log.get(at + 1) is some(:note(_)) or (at + 1 == @log.size and @is_running)
+    }
+  }
+}
+
+// A lost echo is left out, as in rules.tests.
+test "the account agrees with what the router ran, whatever the engineer and the console do" (
+  paste: Paste,
+  actions: Actions,
+  mishaps: Mishaps,
+  erase: EraseKey,
+  can_redraw: Bool,
+  latency: Millis,
+) {
+  var session = Session.new(
+    Profile { ..ios(), erase, can_redraw },
+    mishaps.filter(mishap => mishap.1 is not :echo_lost).map(((key, mishap)) => (Int(key), mishap)),
+    Duration.from_ms(latency),
+  )
+
+  for action in [Action.paste(paste)] + actions + [Action.let_it_rest] {
+    session.act(action)
+    session.check_account()
+  }
+
+  expect not session.is_running
+}
