@@ -144,13 +144,65 @@ pub fn starts(formats: [Format], line: [u8]) -> List<Size> {
 
 // Returns the size of the shortest beginning of the line that fits one of the formats.
 pub fn shortest_head(formats: [Format], line: [u8]) -> Size? {
-  backward = line.reversed()
-  formats
-    .filter_map(format => {
-      tail = try fitting_tails(format.steps.reversed(), backward).find_last_where(fits => fits)
-      Size(line.size - tail)
-    })
-    .min()
+  claim if result is some(size) { size <= line.size and fits_any(formats, line[..size]) }
+  claim every size in 0..=line.size {
+    if fits_any(formats, line[..size]) { result is some(least) and least <= size }
+  }
+
+  formats.filter_map(format => shortest_fit(format.steps, line)).min()
+}
+
+fn shortest_fit(steps: [Step], line: [u8]) -> Size? {
+  claim if result is some(size) { size <= line.size and steps_fit(steps, line[..size]) }
+  claim every size in 0..=line.size {
+    if steps_fit(steps, line[..size]) { result is some(least) and least <= size }
+  }
+
+  fits = fitting_tails(steps.reversed(), line.reversed())
+  prove every size in 0..=line.size {
+    fits[line.size - size] == steps_fit(steps, line[..size])
+  } by {
+    prove line.reversed()[line.size - size..] == line[..size].reversed()
+    fits_backward(steps, line[..size])
+  }
+
+  Size(line.size - try fits.find_last_where(does_fit => does_fit))
+}
+
+proof fn fits_backward(steps: [Step], text: [u8]) {
+  claim steps_fit(steps.reversed(), text.reversed()) == steps_fit(steps, text)
+  decreases steps.size + text.size
+
+  if steps.size == 0 { return }
+  fits_by_last_step(steps.reversed(), text.reversed())
+  prove steps.reversed()[..steps.size - 1] == steps[1..].reversed()
+  fits_backward(steps[1..], text)
+  if text.size > 0 {
+    prove text.reversed()[..text.size - 1] == text[1..].reversed()
+    fits_backward(steps, text[1..])
+    fits_backward(steps[1..], text[1..])
+  }
+}
+
+// `steps_fit` could as well have been defined from the other end.
+proof fn fits_by_last_step(steps: [Step], text: [u8]) {
+  require steps.size > 0
+
+  spec last = steps[steps.size - 1]
+  spec others = steps[..steps.size - 1]
+  spec takes_byte = text.size > 0 and last.class.has(text[text.size - 1])
+  claim steps_fit(steps, text)
+    == if last.repeats {
+      steps_fit(others, text) or (takes_byte and steps_fit(steps, text[..text.size - 1]))
+    } else {
+      takes_byte and steps_fit(others, text[..text.size - 1])
+    }
+
+  decreases steps.size + text.size
+
+  if steps.size > 1 { fits_by_last_step(steps[1..], text) }
+  if text.size > 0 { fits_by_last_step(steps, text[1..]) }
+  if steps.size > 1 and text.size > 0 { fits_by_last_step(steps[1..], text[1..]) }
 }
 
 // Returns formats for what would complete a line that fits, if a piece of the text is its

@@ -44,7 +44,7 @@ data Reading {
 }
 
 pub type Screen {
-  profile: Frozen<Profile>,
+  pub readonly profile: Frozen<Profile>,
   raw: List<u8> = [],             // the output since the last line feed
   carried: Reading = Reading {},  // the row that a log message interrupted, which `raw` continues
   above: Reading = Reading {},    // the last row that ended, in case a log message is what ended it
@@ -106,7 +106,19 @@ pub fn Screen.expect_key(edit self, key: u8) {
 
 pub fn Screen.row(self) -> Row { @read(@raw).row }
 
+// A prompt ends at the first place that it could, so it has none of the text that follows it.
+pub spec fn is_prompt(profile: Profile, text: [u8]) -> Bool {
+  format.fits_any(profile.prompts, text)
+    and every size in 0..text.size { not format.fits_any(profile.prompts, text[..size]) }
+}
+
+// Says that a log message on the row could have begun at another place.
+pub spec fn Screen.is_in_doubt(self) -> Bool { @read(@raw).is_doubtful }
+
 pub fn Screen.sight(self) -> Sight {
+  claim if result is :prompt(text) { text == @row().text and is_prompt(@profile.value, text) }
+  claim if result is :blank { @row().text.all(byte => byte == ' ') }
+
   row = @row()
   if @is_bare_prompt(row) { return :prompt(row.text) }
   if format.any_fits(@profile.pagers, row.text) { return :pager }
@@ -127,7 +139,9 @@ fn Screen.is_bare_prompt(self, row: Row) -> Bool {
 pub fn Screen.echo(self) -> Echo {
   claim (result is :exact | :doubtful)
     or not (@row().text == @expected and @row().has_cursor_at_end())
-  claim if result is :exact { @row().text == @expected and @row().has_cursor_at_end() }
+  claim if result is :exact {
+    @row().text == @expected and @row().has_cursor_at_end() and not @is_in_doubt()
+  }
 
   Reading { row, is_doubtful, .. } = @read(@raw)
   if not @could_be_echo(row) or not row.has_cursor_at_end() { return :strange }
@@ -153,6 +167,8 @@ pub fn Screen.shows_error(self) -> Bool { @find_error(@row(), @raw) is not none 
 
 // Takes in the router's output, and returns what was in the lines that it finished.
 pub fn Screen.hear(edit self, output: [u8]) -> List<Heard> {
+  claim @prompt == old @prompt and @expected == old @expected and @profile == old @profile
+
   var heard = List<Heard>()
   for byte in output {
     if byte == '\n' or @raw.size >= max_raw_size { heard.append(@end_line()) }
@@ -303,6 +319,19 @@ fn Screen.find_log(self, line: [u8]) -> (Size, Reading)? {
         and @is_right_so_far(@read_before_log(line[..at]).row) {
       result is some((_, interrupted)) and @is_right_so_far(interrupted.row)
     }
+  }
+
+  // If the message could also have begun a few keys sooner, the row is in doubt.
+  claim if result is some((start, interrupted)) {
+    start < line.size
+      and format.fits_any(@profile.logs, line[start..])
+      and interrupted.row == @read_before_log(line[..start]).row
+      and every other in max(start - max_unechoed_keys, 0)..line.size {
+        if format.fits_any(@profile.logs, line[other..])
+            and @is_right_so_far(@read_before_log(line[..other]).row) {
+          interrupted.is_doubtful or @read_before_log(line[..other]).row == interrupted.row
+        }
+      }
   }
 
   starts = format.starts(@profile.logs, line)

@@ -61,6 +61,20 @@ pub type Typist {
     @next < @lines.value.size and @lines.value[@next].starts_with(@screen.typed())
   }
 
+  // Each of those keys is remembered until it's entered or erased.
+  claim if @activity is :typing { @unerased_keys == @screen.typed().size }
+
+  // It's typed at one of the profile's prompts, or at none if the router is reading a text.
+  claim @screen.profile == @profile
+  claim if @activity is :typing {
+    is_place_to_type(@profile.value, @screen.prompt, @is_in_text)
+  }
+
+  // The router is taken to be reading a text only after it has announced one.
+  claim every pub method {
+    old @is_in_text or not @is_in_text or @has_new_text_opener(old self)
+  }
+
   // A paste that has stopped isn't running.
   claim if @stop is not none { @activity is :resting | :by_hand(_, _) }
 
@@ -129,12 +143,30 @@ fn Typist.heed_error(edit self, text: [u8]) {
 pub fn Typist.step(edit self, now: MonotonicTime) -> Move {
   spec is_pasted_enter = old @is_pasting() and result is :press(key) and is_line_end(key)
 
-  // Enter is pressed only when the row is the prompt and the whole of the line that is due, and the
-  // router has then been silent for a while.
+  // Enter is pressed only when the whole of the line that is due has been typed, the row is the
+  // prompt and that line beyond doubt, and the router has then been silent for a while.
   claim if is_pasted_enter {
-    old @next < old @lines.value.size
+    old @activity is :typing
+      and old @screen.typed() == old @lines.value[old @next]
+      and old @screen.row().has_cursor_at_end()
+      and not old @screen.is_in_doubt()
       and old @screen.row().text == old @screen.prompt + old @lines.value[old @next]
       and now - old @last_output_at >= @profile.settle_time()
+  }
+
+  // A try at a line begins on a row that has nothing but its prompt, with no keys left to erase.
+  // From there, a key counts as typed only when it's pressed.
+  claim if @activity is :typing {
+    if old @activity is :typing {
+      @screen.prompt == old @screen.prompt
+        and (@screen.typed() == old @screen.typed()
+          or (result is :press(key) and @screen.typed() == old @screen.typed() + [key]))
+    } else {
+      @screen.typed().is_empty()
+        and old @unerased_keys == 0
+        and (old @screen.row().text == @screen.prompt
+          or (@screen.prompt.is_empty() and old @screen.row().is_blank()))
+    }
   }
 
   // The paste moves on by one line at each Enter, and at no other time.
@@ -190,6 +222,8 @@ pub fn Typist.step(edit self, now: MonotonicTime) -> Move {
 }
 
 fn Typist.note_empty_input(edit self) {
+  proved require @activity is not :typing
+
   @unerased_keys = 0
   @hand_keys = 0
   @has_unknown_input = false
@@ -210,6 +244,10 @@ fn Typist.halt(edit self, take reason: Reason) -> Move {
   :wait(0s)
 }
 
+spec fn is_place_to_type(profile: Profile, prompt: [u8], is_in_text: Bool) -> Bool {
+  screen.is_prompt(profile, prompt) or (prompt.is_empty() and is_in_text)
+}
+
 spec fn is_line_end(key: u8) -> Bool { key == '\r' or key == '\n' }
 
 pub spec fn Typist.has_same_place(self, before: Typist) -> Bool {
@@ -218,4 +256,10 @@ pub spec fn Typist.has_same_place(self, before: Typist) -> Bool {
 
 spec fn Typist.has_new_error(self, before: Typist) -> Bool {
   any at in before.events.size..@events.size { @events[at] is :heard(:error(_)) }
+}
+
+spec fn Typist.has_new_text_opener(self, before: Typist) -> Bool {
+  any at in before.events.size..@events.size {
+    @events[at] is :heard(:output(text)) and format.fits_any(@profile.text_openers, text)
+  }
 }

@@ -100,6 +100,8 @@ fn Typist.may_hold_input(self) -> Bool {
 
 // This ends with the last key and not a step later, since the answer to her Enter may come first.
 fn Typist.press_by_hand(edit self, keys_left: [u8], empties_input: Bool) -> Move {
+  proved require @activity is :by_hand(_, _)
+
   @is_owed_output = true
   if keys_left.size > 1 {
     @activity = :by_hand(keys_left[1..], empties_input)

@@ -2,7 +2,7 @@
 part of typist
 
 fn Typist.seek_prompt(edit self, silence: Duration, since_key: Duration) -> Move {
-  proved require @is_pasting()
+  proved require @activity is :seeking_prompt
 
   if silence < @profile.settle_time() { return :wait(@profile.settle_time() - silence) }
 
@@ -30,10 +30,11 @@ fn Typist.seek_prompt(edit self, silence: Duration, since_key: Duration) -> Move
 }
 
 fn Typist.use_prompt(edit self, prompt: [u8]) -> Move {
-  proved require @is_pasting()
+  proved require @activity is :seeking_prompt
+    and is_place_to_type(@profile.value, prompt, @is_in_text)
 
   if @is_unanswered and not @has_answer() { return :wait(forever) }
-  @is_in_text = prompt.is_empty()
+  if not prompt.is_empty() { @is_in_text = false }
   if @is_unanswered { return @accept_line() }
   if @unerased_keys > 0 { @begin_erasing() } else { @begin_line(prompt) }
 }
@@ -49,7 +50,8 @@ fn Typist.accept_line(edit self) -> Move {
 }
 
 fn Typist.begin_line(edit self, prompt: [u8]) -> Move {
-  proved require @is_pasting()
+  proved require @activity is :seeking_prompt
+    and is_place_to_type(@profile.value, prompt, @is_in_text)
 
   if @next == @lines.value.size {
     @events.push(:finished)
