@@ -19,11 +19,25 @@ pub fn Row.is_blank(self) -> Bool { @text.all(byte => byte == ' ') }
 // If this is false, the next key wouldn't appear after the text.
 pub fn Row.has_cursor_at_end(self) -> Bool { @cursor == @text.size }
 
+pub spec fn is_plain(output: [u8]) -> Bool {
+  every byte in output { ' ' <= byte <= '~' }
+}
+
 // Returns the row as it is after the output, which has no line feed. A control code that isn't
 // known is drawn like a letter, so that it can never be part of an exact echo.
 pub fn Row.after(self, output: [u8]) -> Row {
+  // Plain text is added at the end, with nothing lost or changed.
+  claim if @has_cursor_at_end() and is_plain(output) {
+    result.text == @text + output and result.has_cursor_at_end()
+  }
+
   var row = copy self, at = 0
   while at < output.size {
+    invariant 0 <= at <= output.size
+    invariant if @has_cursor_at_end() and is_plain(output) {
+      row.text == @text + output[..at] and row.has_cursor_at_end()
+    }
+
     if row.obey_escape(output[at..]) is some(size) {
       at += size
     } else {

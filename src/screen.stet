@@ -115,6 +115,14 @@ pub spec fn is_prompt(profile: Profile, text: [u8]) -> Bool {
 // Says that a log message on the row could have begun at another place.
 pub spec fn Screen.is_in_doubt(self) -> Bool { @read(@raw).is_doubtful }
 
+// Says that the row is wrong, and that no log message, ended or not, is seen to explain it.
+pub spec fn Screen.is_plainly_wrong(self) -> Bool {
+  (@row().text != @expected or not @row().has_cursor_at_end())
+    and @echo() is not :doubtful
+    and (@echo() is not :strange or @sight() is :prompt(_) | :input(_))
+    and not @may_be_misread()
+}
+
 pub fn Screen.sight(self) -> Sight {
   claim if result is :prompt(text) { text == @row().text and is_prompt(@profile.value, text) }
   claim if result is :blank { @row().text.all(byte => byte == ' ') }
@@ -359,6 +367,17 @@ fn Screen.read_before_log(self, output: [u8]) -> Reading {
 
 // Works out the row from the output since the last line feed.
 fn Screen.read(self, output: [u8]) -> Reading {
+  // If the echo goes on where a log message interrupted it, the two parts are joined exactly.
+  spec joined = @carried.row.text + output
+  claim if @is_typing
+      and not @carried.row.text.is_empty()
+      and @carried.row.has_cursor_at_end()
+      and row.is_plain(output)
+      and @prompt.is_prefix_of(joined)
+      and joined.is_prefix_of(@expected) {
+    result.row.text == joined and result.row.has_cursor_at_end()
+  }
+
   if @carried.row.text.is_empty() { return Reading { ..@carried, row: @draw_afresh(output) } }
   continued = Reading { ..@carried, row: @carried.row.after(output) }
   if @is_typing and @is_right_so_far(continued.row) { return continued }

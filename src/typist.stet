@@ -75,6 +75,9 @@ pub type Typist {
     old @is_in_text or not @is_in_text or @has_new_text_opener(old self)
   }
 
+  // Only a step judges an echo, so no output or order is itself counted as damage.
+  claim every pub method except [step] { @pace == old @pace and not @has_new_damage(old self) }
+
   // A paste that has stopped isn't running.
   claim if @stop is not none { @activity is :resting | :by_hand(_, _) }
 
@@ -180,14 +183,17 @@ pub fn Typist.step(edit self, now: MonotonicTime) -> Move {
 
   claim if old @screen.shows_error() { result is not :press(_) }
 
-  // The pace is slowed only for an echo that is wrong with the log messages taken out. It has to
-  // stay wrong through a long silence, unless it was already wrong when the last message began.
-  claim if @pace.gap > old @pace.gap {
-    old @screen.row().text != old @screen.expected or not old @screen.row().has_cursor_at_end()
-  }
-
-  claim if @pace.gap > old @pace.gap and not old @screen.was_wrong_before_log {
-    now - old @last_output_at >= @profile.echo_timeout()
+  // The router is blamed if damage is reported, or if the pace changes other than to speed up at an
+  // Enter. That takes an echo that is wrong with the log messages taken out, and that no message
+  // could have spoiled. It has to stay wrong through a long silence, unless it was already wrong
+  // when the last message began, and still is.
+  claim if @has_new_damage(old self)
+      or @pace.gap > old @pace.gap
+      or (@pace != old @pace and not is_pasted_enter) {
+    old @activity is :typing
+      and old @screen.is_plainly_wrong()
+      and (now - old @last_output_at >= @profile.echo_timeout()
+        or (old @screen.was_wrong_before_log and old @screen.echo() is not :behind(_)))
   }
 
   if @is_resting() { return @show_row(now) }
@@ -261,5 +267,11 @@ spec fn Typist.has_new_error(self, before: Typist) -> Bool {
 spec fn Typist.has_new_text_opener(self, before: Typist) -> Bool {
   any at in before.events.size..@events.size {
     @events[at] is :heard(:output(text)) and format.fits_any(@profile.text_openers, text)
+  }
+}
+
+spec fn Typist.has_new_damage(self, before: Typist) -> Bool {
+  any at in before.events.size..@events.size {
+    @events[at] is :retyping(_, :dropped | :garbled, _) | :stopped(Stop { reason: :damaged(_), .. })
   }
 }

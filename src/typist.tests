@@ -466,6 +466,20 @@ test "a log message can't stand in for a dropped key" {
   expect bench.damage() == [if can_redraw { :dropped } else { :doubtful }]
 }
 
+test "a line that log messages keep in doubt is given up on, but not as damaged" {
+  var bench = Bench.new(profile: Profile { ..plain_router(), logs: formats([`{digits}: %{any}`]) })
+  bench.start(["vlan 10"])
+  for _ in 0..paste.max_tries {
+    while not bench.router.buffer.is_empty() { bench.run(until_keys: bench.router.keys.size + 1) }
+    while bench.router.buffer != "vlan 10" { bench.run(until_keys: bench.router.keys.size + 1) }
+    bench.print("123: %SYS-5-CONFIG_I\r\n")
+  }
+
+  bench.run()
+  expect bench.damage() == List.filled(5, Damage.doubtful)
+  expect bench.typist.stop?.reason is some(:unreadable(_))
+}
+
 test "a console that has shown nothing yet is asked for its prompt, but never with Enter" {
   can_redraw = each(true, false)
   var bench = Bench.new(profile: Profile { ..ios(), can_redraw })

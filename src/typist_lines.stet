@@ -3,6 +3,9 @@ part of typist
 
 fn Typist.type_line(edit self, silence: Duration, since_key: Duration) -> Move {
   proved require @activity is :typing
+  claim if @has_new_damage(old self) or (@pace != old @pace and @next == old @next) {
+    old @screen.is_plainly_wrong()
+  }
 
   echo = @screen.echo()
   line = @lines.value[@next]
@@ -102,7 +105,10 @@ fn Typist.retype(edit self, damage: Damage) -> Move {
 
   row = @screen.row().text
   if damage.slows_pace { @pace.slow_down() }
-  if @retypes + 1 >= max_tries { return @halt(:damaged(row)) }
+  if @retypes + 1 >= max_tries {
+    return @halt(if damage is :doubtful { :unreadable(row) } else { :damaged(row) })
+  }
+
   @retypes += 1
   @nudges = 0
   @events.push(:retyping(@next, damage, row))
