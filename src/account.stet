@@ -22,29 +22,47 @@ pub fn Account.new() -> Account { Account {} }
 pub fn Account.visit_tables(edit self, edit visitor: Visitor) { @entries.visit(edit visitor) }
 
 pub fn Account.record(edit self, event: Event, lines: [Line]) {
+  // Each Enter, stop and abort adds one entry, which says just that. A line begins as unconfirmed.
+  claim if event is :entered(_) | :stopped(_) | :aborted { Account.add.calls.size == 1 }
+  claim before Account.add(_, entry) {
+    match entry {
+      :entered(Entered { line, text, outcome, .. }) =>
+        event == :entered(line) and lines.get(line) == text and outcome is :unconfirmed
+      :stopped(stop) => event == :stopped(stop)
+      :aborted => event is :aborted
+      :late_error(text) => event == :heard(:error(text))
+    }
+  }
+
+  // It becomes ok or failed at the router's answer, and at no other time.
+  claim (event is :accepted(_)) == Account.settle(outcome: :ok) called
+  claim (event is :rejected(_)) == Account.settle(outcome: :failed) called
+
   match event {
     :retyping(_, _, _) => @retypes += 1
     :resumed(_) => @retypes = 0
     :entered(line) => {
       @last_entered = @entries.size()
-      @entries.push_back(:entered(Entered { line, text: lines[line], retypes: @retypes }))
+      @add(:entered(Entered { line, text: lines[line], retypes: @retypes }))
       @retypes = 0
     }
     :accepted(_) => @settle(:ok)
     :rejected(_) => @settle(:failed)
-    :stopped(stop) => @entries.push_back(:stopped(stop))
-    :aborted => @entries.push_back(:aborted)
+    :stopped(stop) => @add(:stopped(stop))
+    :aborted => @add(:aborted)
 
     // An error may come after the last prompt, when there is no paste left to stop.
     :finished => @awaits_late_error = true
     :typed_by_hand => @awaits_late_error = false
     :heard(:error(text)) if @awaits_late_error => {
-      @entries.push_back(:late_error(text))
+      @add(:late_error(text))
       @awaits_late_error = false
     }
     :heard(_) | :shown(_) => {}
   }
 }
+
+fn Account.add(edit self, take entry: Entry) { @entries.push_back(entry) }
 
 fn Account.settle(edit self, outcome: Outcome) {
   edit entry = @entries.get_to_edit(@last_entered) else panic("a line is entered before its answer")

@@ -31,6 +31,11 @@ pub type Station {
     if old @typist.is_resting() { @typist.is_resting() and @typist.has_same_place(old @typist) }
   }
 
+  // No event is left waiting, where a new paste or a fix could change what it refers to.
+  claim every pub method {
+    if old @typist.untold().is_empty() { @typist.untold().is_empty() }
+  }
+
   // A connection that has been replaced or has left never gets its place back.
   claim every pub method {
     @tickets_issued >= old @tickets_issued
@@ -239,6 +244,13 @@ pub fn Station.stopped_before(self) -> Size? { @typist.stop?.next }
 pub fn Station.report(self) -> Text { @account.report(@typist.lines.value) }
 
 fn Station.publish(edit self) {
+  // The account is given each event once, in order.
+  spec events = old @typist.untold()
+  claim Account.record.calls.size == events.size
+  claim before Account.record(_, event, lines) {
+    events.get(Account.record.calls.size) == event and lines == old @typist.lines.value
+  }
+
   for event in @typist.take_events() {
     @account.record(event, @typist.lines.value)
     @tell_of(event)

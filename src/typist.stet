@@ -78,6 +78,24 @@ pub type Typist {
   // Only a step judges an echo, so no output or order is itself counted as damage.
   claim every pub method except [step] { @pace == old @pace and not @has_new_damage(old self) }
 
+  // Events are only added, and what each says of the paste is so.
+  claim every pub method except [take_events] {
+    (old @events).is_prefix_of(@events)
+      and every at in old @events.size..@events.size { @bears_out(@events[at], old self) }
+  }
+
+  // A paste never comes to a halt, or has its reason changed, without an event that says so.
+  claim every pub method {
+    if (old @is_pasting() and not @is_pasting()) or (@stop is not none and @stop != old @stop) {
+      any at in old @events.size..@events.size {
+        match @stop {
+          some(stop) => @events[at] == :stopped(stop)
+          none => @events[at] is :finished | :aborted
+        }
+      }
+    }
+  }
+
   // A paste that has stopped isn't running.
   claim if @stop is not none { @activity is :resting | :by_hand(_, _) }
 
@@ -87,6 +105,8 @@ pub fn Typist.new(profile: Profile) -> Typist {
 }
 
 pub fn Typist.take_events(edit self) -> List<Event> { replace(edit @events, []) }
+
+pub spec fn Typist.untold(self) -> [Event] { @events }
 
 pub fn Typist.is_resting(self) -> Bool { @activity is :resting }
 
@@ -114,9 +134,25 @@ pub fn Typist.hear(edit self, output: [u8], now: MonotonicTime) {
   claim if @has_new_error(old self) or old @is_resting() { @is_resting() }
   claim @has_same_place(old self) and @pace == old @pace and @last_output_at == now
 
+  // It fails the line that was waiting for its answer, and is the reason that a paste stops for.
+  claim if @has_new_error(old self) and old @is_unanswered {
+    any at in old @events.size..@events.size { @events[at] is :rejected(_) }
+  }
+
+  claim if @has_new_error(old self) and old @is_pasting() { @stop?.reason is some(:error(_)) }
+
   @last_output_at = now
   @has_reply = true
   for heard in @screen.hear(output) {
+    invariant (old @events).is_prefix_of(@events) and @has_same_place(old self)
+    invariant if @has_new_error(old self) {
+      @is_resting() and not @is_unanswered and (@stop is none or @stop?.reason is some(:error(_)))
+    } else {
+      @is_unanswered == old @is_unanswered and @stop == old @stop and @activity == old @activity
+    }
+
+    invariant every at in old @events.size..@events.size { @bears_out(@events[at], old self) }
+
     @events.push(:heard(heard))
     match heard {
       :error(text) => @heed_error(text)
@@ -175,6 +211,9 @@ pub fn Typist.step(edit self, now: MonotonicTime) -> Move {
   // The paste moves on by one line at each Enter, and at no other time.
   claim @next == old @next + (if is_pasted_enter { 1 } else { 0 })
   claim @lines == old @lines
+
+  // Each Enter is an event, and the only one of its step.
+  claim if is_pasted_enter { @events == old @events + [Event.entered(old @next)] }
 
   // No key is pressed at rest, or while an error is on the row.
   claim if old @is_resting() or @has_new_error(old self) {
@@ -273,5 +312,20 @@ spec fn Typist.has_new_text_opener(self, before: Typist) -> Bool {
 spec fn Typist.has_new_damage(self, before: Typist) -> Bool {
   any at in before.events.size..@events.size {
     @events[at] is :retyping(_, :dropped | :garbled, _) | :stopped(Stop { reason: :damaged(_), .. })
+  }
+}
+
+spec fn Typist.bears_out(self, event: Event, before: Typist) -> Bool {
+  is_answer = before.is_unanswered and not @is_unanswered
+  match event {
+    :entered(line) => line == before.next and @next == line + 1 and @is_unanswered
+    :accepted(line) =>
+      line == @next - 1 and is_answer and before.has_reply and not @has_new_error(before)
+    :rejected(line) => line == @next - 1 and is_answer and @has_new_error(before)
+    :stopped(stop) =>
+      stop.next == @next and stop.is_unanswered == before.is_unanswered and @is_resting()
+    :finished => @next == @lines.value.size and not before.is_unanswered
+    :resumed(line) | :retyping(line, _, _) => line == @next
+    :heard(_) | :typed_by_hand | :shown(_) | :aborted => true
   }
 }
