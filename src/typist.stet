@@ -189,6 +189,7 @@ pub fn Typist.step(edit self, now: MonotonicTime) -> Move {
       and old @screen.typed() == old @lines.value[old @next]
       and old @screen.row().has_cursor_at_end()
       and not old @screen.is_in_doubt()
+      and not (@profile.can_redraw and old @screen.may_be_misread())
       and old @screen.row().text == old @screen.prompt + old @lines.value[old @next]
       and now - old @last_output_at >= @profile.settle_time()
   }

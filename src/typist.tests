@@ -411,6 +411,14 @@ test "a doubled key can't hide behind a log message that swallows one of its ech
   expect bench.router.entered == ["vlan 10"]
 }
 
+test "a row that may lack a key isn't entered, even if the redraws have been used up" {
+  var bench = Bench.new([(2, :doubled), (6, :log_after(:after_echo))])
+  bench.latency = 151ms
+  bench.router.interruptions = Map.of_pairs([(1, Framing.unended), (39, :unended)])
+  bench.paste(["end"])
+  expect bench.router.entered == ["end"]
+}
+
 test "a log message may fall at any byte of a redraw" {
   var bench = Bench.new()
   first = each(1..8)

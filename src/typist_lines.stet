@@ -42,17 +42,18 @@ fn Typist.type_line(edit self, silence: Duration, since_key: Duration) -> Move {
   patience = @patience_with(echo)
   if silence < patience { return :wait(patience - silence) }
   if @screen.may_be_misread() and @profile.can_redraw {
-    // An earlier redraw may still be on its way, even if there are no more to ask for.
-    if since_key < @profile.echo_timeout() { return :wait(@profile.echo_timeout() - since_key) }
-    if @may_redraw() { return @redraw_after(0s, since_key) }
+    return if @may_redraw() {
+      @redraw_after(@profile.echo_timeout(), since_key)
+    } else {
+      @retype(:doubtful)
+    }
   }
 
   match echo {
     :exact => @press_enter()
 
     // An erasure could look complete, and leave the keys that the row lacks.
-    _ if @screen.may_lack_keys() and not @profile.can_redraw =>
-      @halt(:unreadable(@screen.row().text))
+    _ if @screen.may_lack_keys() => @halt(:unreadable(@screen.row().text))
     _ if @screen.may_be_misread() => @retype(:doubtful)
     :behind(_) | :gapped => @retype(:dropped)
     :doubtful => @retype(:doubtful)
