@@ -91,4 +91,4 @@ Proved, for any output and timing:
 
 Only tested: that pastes finish, erasing, paging, banners, learning the pace, the account, signing in, and the engineer's commands. The tests include generated routers that drop, garble and double keys, and the built relay pasting into a real shell.
 
-An echo is the only evidence there is. If a router takes a key without echoing it, and a second fault hides the gap, no check can see that. Without `can_redraw`, the same goes for a doubled key whose other echo runs into the end of a log message.
+An echo is the only evidence there is. If a router takes a key without echoing it, and a second fault hides the gap, no check can see that. Without `can_redraw`, the same goes for a doubled key whose other echo runs into the end of a log message. And a prompt or an exact echo that has stayed for `settle_ms` is believed, so raise that for a link that stalls.

@@ -16,6 +16,8 @@ pub data Bench {
   on_its_way: Deque<(MonotonicTime, Text)> = Deque(),
   events: List<Event> = [],
   chatter: Chatter? = none,
+  stalls: Map<Int, Duration> = Map(),  // of the output, by how many bytes come first
+  printed: Int = 0,
 }
 
 // The router has just shown its prompt.
@@ -37,6 +39,18 @@ pub fn Bench.paste(edit self, lines: [Str]) {
 
 // Has the router print something, after whatever it has printed already.
 pub fn Bench.print(edit self, output: Str, delay: Duration = 0s) {
+  var from = 0, wait = delay
+  for at in 0..output.size {
+    stall = @stalls.get(@printed + at) else continue
+    @send(output[from..at], wait)
+    (from, wait) = (at, stall)
+  }
+
+  @send(output[from..], wait)
+  @printed += output.size
+}
+
+fn Bench.send(edit self, output: Str, delay: Duration) {
   if output.is_empty() { return }
   after = @on_its_way.last()?.0 else @now
   @on_its_way.push_back((max(after, @now + @latency) + delay, output))

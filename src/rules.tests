@@ -25,7 +25,11 @@ type ByteNumber = Int where 0 <= it < 150
 type Interruptions = List<(ByteNumber, Framing)> where it.size <= 20
 type Millis = Int where 0 <= it <= 400
 
-data Setup { erase: EraseKey, can_redraw: Bool, latency: Millis }
+// A prompt or an exact echo that stays for `settle_ms` can't be told from one that is final.
+type Stall = Int where 0 <= it < 50
+type Stalls = List<(ByteNumber, Stall)> where it.size <= 4
+
+data Setup { erase: EraseKey, can_redraw: Bool, latency: Millis, stalls: Stalls }
 
 fn text_of(paste: [Command]) -> List<Text> {
   paste.map(command => match command {
@@ -40,6 +44,7 @@ fn text_of(paste: [Command]) -> List<Text> {
 fn Setup.bench(self, mishaps: [(Int, Mishap)], interruptions: [(ByteNumber, Framing)]) -> Bench {
   var bench = Bench.new(mishaps, Profile { ..ios(), erase: @erase, can_redraw: @can_redraw })
   for (at, framing) in interruptions { bench.router.interruptions[at] = framing }
+  for (at, stall) in @stalls { bench.stalls[at] = Duration.from_ms(stall) }
   bench.latency = Duration.from_ms(@latency)
   bench
 }
