@@ -24,6 +24,8 @@ type Mishaps = List<(KeyNumber, Mishap)> where it.size <= 12
 type ByteNumber = Int where 0 <= it < 150
 type Interruptions = List<(ByteNumber, Framing)> where it.size <= 20
 type Millis = Int where 0 <= it <= 400
+type Banner = List<Words> where it.size <= 3
+type Drops = List<KeyNumber> where it.size <= 3
 
 // A prompt or an exact echo that stays for `settle_ms` can't be told from one that is final.
 type Stall = Int where 0 <= it < 50
@@ -126,4 +128,22 @@ test "log messages whose lines don't end are never taken for damage" (
   expect bench.damage().all(damage => damage is :doubtful) and bench.typist.pace.gap <= 20ms
   expect bench.router.entered == lines.first_items(bench.router.entered.size)
   expect bench.has_finished() or bench.typist.stop is not none
+}
+
+// A log message between a banner's lines may stop the paste.
+test "a banner's lines are entered exactly, and log messages in them are never taken for damage" (
+  text: Banner,
+  dropped: Drops,
+  interruptions: Interruptions,
+  setup: Setup,
+) {
+  opening = "banner motd ^\r\nEnter TEXT message.  End with the character '^'.\r\n".size
+  var bench = setup.bench(dropped.map(key => (Int(key), Mishap.dropped)), [])
+  for (at, framing) in interruptions { bench.router.interruptions[opening + at] = framing }
+  var lines: List<Text> = ["banner motd ^"]
+  lines.append(text_of(text.map(words => Command.plain(words))))
+  lines.append(["^", "exit"])
+  bench.paste(lines.map(line => line[..]))
+  expect bench.router.entered == lines.first_items(bench.router.entered.size)
+  if dropped.is_empty() { expect bench.damage().all(damage => damage is :doubtful) }
 }

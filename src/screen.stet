@@ -380,7 +380,12 @@ fn Screen.read(self, output: [u8]) -> Reading {
 
   if @carried.row.text.is_empty() { return Reading { ..@carried, row: @draw_afresh(output) } }
   continued = Reading { ..@carried, row: @carried.row.after(output) }
-  if @is_typing and @is_right_so_far(continued.row) { return continued }
+  if @is_typing and @is_right_so_far(continued.row) {
+    // With no prompt to mark it, a redraw of "#" is the same as the echo of a second one.
+    is_ambiguous = @prompt.is_empty() and @starts_over(@draw_afresh(output))
+    return Reading { ..continued, is_doubtful: continued.is_doubtful or is_ambiguous }
+  }
+
   afresh = @draw_afresh(output)
   if @starts_over(afresh) {
     return Reading {
@@ -447,7 +452,7 @@ fn Screen.commit_to_redraw(edit self) {
 // Returns whether what follows a log message is a new row, and not the rest of the interrupted one.
 fn Screen.starts_over(self, row: Row) -> Bool {
   if @is_typing {
-    return not @prompt.is_empty() and row.text.starts_with(@prompt)
+    return row.text.starts_with(if @prompt.is_empty() { @carried.row.text } else { @prompt })
   }
 
   if @carried.row.text == @expected { return not row.is_blank() }  // That line has been entered.

@@ -611,6 +611,23 @@ test "a banner's lines have no prompt, and are checked like any others" {
   expect bench.router.entered.join("\n") == lines.join("\n") and bench.has_finished()
 }
 
+test "in a banner, a redraw after a log message isn't garbling" {
+  mishaps: [(Int, Mishap)] = [(15, :log_before(:with_redraw)), (16, :log_before(:own_line))]
+  var bench = Bench.new(mishaps, plain_router())
+  bench.paste(["banner motd ^", "R1#", "^"])
+  expect bench.keys() == "banner motd ^\rR1#\r^\r" and bench.has_finished()
+}
+
+test "in a banner, a redraw can't stand in for a dropped key" {
+  can_redraw = each(true, false)
+  var bench = Bench.new([(15, :dropped)], Profile { ..ios(), can_redraw })
+  bench.start(["banner motd ^", "##"])
+  bench.run(until_keys: 16)
+  bench.print(bench.router.print_log(:with_redraw))
+  bench.run()
+  expect bench.router.entered[1..] == if can_redraw { ["##"] } else { [] }
+}
+
 test "a blank row isn't taken for a prompt unless a text was announced" {
   var bench = Bench.new(profile: Profile { ..ios(), text_openers: [] })
   bench.paste(["banner motd ^", "Keep out"])
