@@ -446,7 +446,8 @@ fn Screen.draw_afresh(self, output: [u8]) -> Row {
 
 // Once keys are typed on the strength of a redrawn row, they mustn't change how it's read.
 fn Screen.commit_to_redraw(edit self) {
-  if @row() == @draw_afresh(@raw) { @carried = Reading {} }
+  Reading { row, may_lack_keys, may_hold_redraw, .. } = @read(@raw)
+  if row == @draw_afresh(@raw) { @carried = Reading { may_lack_keys, may_hold_redraw } }
 }
 
 // Returns whether what follows a log message is a new row, and not the rest of the interrupted one.

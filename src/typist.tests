@@ -449,10 +449,11 @@ test "an error's words in a redraw that is cut aren't an error" {
 
 test "a redraw whose prompt is swallowed isn't taken for a shorter echo" {
   var bench = Bench.new()
+  line = each("R1#show", "R1#R1#")
   bench.router.interruptions =
     Map.of_pairs([(4, Framing.unended), (7, :unended), (10, :after_echo)])
-  bench.paste(["R1#show"])
-  expect bench.router.entered == ["R1#show"] and bench.damage().is_empty()
+  bench.paste([line])
+  expect bench.router.entered == [line] and bench.damage().is_empty()
 }
 
 test "a redraw gets past a lost echo, or a message in no declared format" {
@@ -626,6 +627,13 @@ test "in a banner, a redraw can't stand in for a dropped key" {
   bench.print(bench.router.print_log(:with_redraw))
   bench.run()
   expect bench.router.entered[1..] == if can_redraw { ["##"] } else { [] }
+}
+
+test "a banner's line that looks like a paging prompt isn't answered" {
+  var bench = Bench.new()
+  bench.latency = 100ms
+  bench.paste(["banner motd ^", fake_router.pager, "^"])
+  expect bench.keys() == "banner motd ^\r{fake_router.pager}\r^\r"
 }
 
 test "a blank row isn't taken for a prompt unless a text was announced" {

@@ -21,11 +21,11 @@ fn Typist.seek_prompt(edit self, silence: Duration, since_key: Duration) -> Move
     :blank if @is_in_text => @use_prompt([])
     :input(_) if not @is_unanswered => @erase_again(since_key)
     :input(text) if @has_answer() and text.all(byte => byte == next_page) => @accept_line()
-    :pager => @turn_page(since_key)
+    :pager if not @is_in_text => @turn_page(since_key)
     :unended_log if @may_redraw() => @redraw_after(0s, silence)
     :blank if not @is_unanswered and @may_redraw() =>
       @redraw_after(@profile.echo_timeout(), since_key)
-    :input(_) | :unended_log | :blank | :other => :wait(forever)
+    :input(_) | :pager | :unended_log | :blank | :other => :wait(forever)
   }
 }
 
