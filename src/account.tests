@@ -31,3 +31,13 @@ test "an error that comes after the paste has finished is in the account" {
   bench.run()
   expect report_of(bench)[1] == "after the last line, the router said \"{fake_router.error}\""
 }
+
+test "retypes from before a stop aren't counted against the line that is entered after it" {
+  var bench = Bench.new([(0, :dropped)])
+  bench.start(["vlan 10", "exit"])
+  bench.run(until_keys: 2)
+  bench.typist.pause()
+  bench.typist.resume(1, bench.now)
+  bench.run()
+  expect bench.damage() == [:dropped] and report_of(bench)[1] == "line 2 ok: exit"
+}

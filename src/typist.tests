@@ -419,6 +419,22 @@ test "a row that may lack a key isn't entered, even if the redraws have been use
   expect bench.router.entered == ["end"]
 }
 
+// The first redraw ends the message's line, and the second shows the row with no message near it.
+test "on a slow link, each redraw is waited for" {
+  var bench = Bench.new()
+  bench.latency = 151ms
+  bench.router.interruptions[1] = :unended
+  bench.paste(["bad"])
+  expect bench.keys() == "bad\x12\x12\r"
+}
+
+test "a line isn't entered if a log message may have swallowed a key of every redraw" {
+  mishaps = List.filled_by(99, key => (key + 1, Mishap.log_after(:after_echo)))
+  var bench = Bench.new(mishaps)
+  bench.paste(["up"])  // That is also how the message ends.
+  expect bench.router.entered.is_empty() and bench.damage().all(damage => damage is :doubtful)
+}
+
 test "a log message may fall at any byte of a redraw" {
   var bench = Bench.new()
   first = each(1..8)

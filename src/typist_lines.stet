@@ -30,7 +30,7 @@ fn Typist.type_line(edit self, silence: Duration, since_key: Duration) -> Move {
     match @screen.sight() {
       :prompt(_) | :input(_) => {}
       _ if not @may_redraw() => return :wait(forever)
-      :unended_log => return @redraw_after(@profile.settle_time(), silence)
+      :unended_log => return @redraw_past_log(silence, since_key)
       :pager | :blank | :other => return @redraw_after(@profile.echo_timeout(), silence)
     }
   }

@@ -22,7 +22,7 @@ fn Typist.seek_prompt(edit self, silence: Duration, since_key: Duration) -> Move
     :input(_) if not @is_unanswered => @erase_again(since_key)
     :input(text) if @has_answer() and text.all(byte => byte == next_page) => @accept_line()
     :pager if not @is_in_text => @turn_page(since_key)
-    :unended_log if @may_redraw() => @redraw_after(0s, silence)
+    :unended_log if @may_redraw() => @redraw_past_log(silence, since_key)
     :blank if not @is_unanswered and @may_redraw() =>
       @redraw_after(@profile.echo_timeout(), since_key)
     :input(_) | :pager | :unended_log | :blank | :other => :wait(forever)
@@ -80,6 +80,15 @@ fn Typist.turn_page(edit self, since_key: Duration) -> Move {
 }
 
 fn Typist.may_redraw(self) -> Bool { @profile.can_redraw and @nudges < max_nudges }
+
+// A redraw is given time to arrive. Spare ones would still be arriving after Enter.
+fn Typist.redraw_past_log(edit self, silence: Duration, since_key: Duration) -> Move {
+  if @nudges > 0 and since_key < @profile.echo_timeout() {
+    return :wait(@profile.echo_timeout() - since_key)
+  }
+
+  @redraw_after(@profile.settle_time(), silence)
+}
 
 fn Typist.redraw_after(edit self, patience: Duration, waited: Duration) -> Move {
   if waited < patience { return :wait(patience - waited) }
