@@ -6,6 +6,9 @@ The spec gives no protocol and no router, so these were decided here.
 - **What if a log message could be read as part of the echo?** If "vlan 1" is followed directly by
   "000123: %SYS…", nobody can tell whether the line's last "0" arrived. Rules 1 and 3 then pull
   apart, and rule 1 wins: the line is shown again or retyped, but no drop is counted.
+- **What if a log message's last letters could be the echo of a key?** With `can_redraw`, the row is
+  shown again before Enter. Without it, the router is taken to end its messages' lines, and an exact
+  echo is believed. Otherwise any message that ends like the next key would cost a retype.
 - **What if a line fits both a log format and an error format?** It's both. It's picked out of the
   echo, and it stops the paste.
 - **Should a paste stop when the engineer's connection drops?** It goes on, since a paste may cut
@@ -24,7 +27,8 @@ The spec gives no protocol and no router, so these were decided here.
 
 ## Other rules
 - The engineer's say is a `/resume`, `/fix`, `/abort`, `/type`, `/key`, `/erase` or new paste that
-  reaches the relay after the error. Until then, not even an erase key or a pager's answer is sent.
+  reaches the relay after the error, and isn't refused. Until then, not even an erase key or a
+  pager's answer is sent.
 - An error that comes after its line's prompt stops the paste "before" the next line, and the
   earlier line stays `ok`. One that comes after the last line is added to the account.
 - An error's format counts anywhere inside a log message, or after a prompt or an echo. In other
@@ -40,7 +44,8 @@ The spec gives no protocol and no router, so these were decided here.
 - If a log message may have swallowed some of the echo or cut into a redraw, or the row has another
   prompt, the row is shown again. Failing that, a wrong echo is retyped or stops the paste, and no
   drop is counted.
-- A log message whose line doesn't end stops the paste if it hides a prompt or a pager.
+- A log message whose line doesn't end stops the paste if it hides a prompt or a pager. Any
+  message may stop it if it falls in a banner's announcement or between a banner's lines.
 - If log messages leave no silence of `echo_timeout_ms` while a line's last keys are unechoed, it's
   retyped after three quarters of `prompt_timeout_ms`, and no drop is counted. If they leave none of
   `settle_ms`, the paste stops.

@@ -80,15 +80,45 @@ A format is exact text with placeholders: `{any}` for anything or nothing, `{wor
 
 ## What's proved, and what's tested
 
-Proved, for any output and timing:
+These are proved for any output and timing. Each says where its proof stops.
 
-- Enter is pressed for a pasted line only when the relay's picture of the row is the prompt and that whole line, and the router has been silent for `settle_ms`. Drawing that picture from the router's output is only tested.
-- The paste moves on by one line at each such Enter, and nothing that the router prints moves it otherwise.
-- Once an error is recognized, no key is chosen, and no output, passing time or new connection changes that. Picking an error out of the output is only tested.
-- If the echo was right up to where a log message began, it's still right when the message's line ends, unless that line holds an error or could be all echo. (If the message could have begun at two places, the line is still shown again or retyped.) The pace is slowed only when the row differs from what was typed, and only after a silence of `echo_timeout_ms`, unless it already differed before a log message. That the rest of the echo is then joined on rightly is only tested.
-- The matcher finds exactly the places where a log or error format fits. Reading a format's text is only tested.
-- A console's connection sends nothing but the keys that were chosen for it.
+**Enter**
+- Enter is pressed for a pasted line only when all of it has been typed, the relay's picture of the row is the prompt and that line, and the router has been silent for `settle_ms`.
+- That prompt fits one of the profile's formats, and no shorter part of it does. There's none only after the router has printed one of the `text_openers`.
+- If a log message could have begun at two places among the last keys, the row is marked as in doubt, and Enter isn't pressed on such a row.
+- Drawing the picture from the router's output, and keeping that mark until a redraw, are only tested.
 
-Only tested: that pastes finish, erasing, paging, banners, learning the pace, the account, signing in, and the engineer's commands. The tests include generated routers that drop, garble and double keys, and the built relay pasting into a real shell.
+**Errors**
+- Once an error is recognized, no key is chosen until the engineer pastes or gives `/resume`, `/fix`, `/abort`, `/type`, `/key` or `/erase`. Output, time, connections, `/status` and `/pause` don't change that.
+- Only `/resume` and `/fix` set a stopped paste going, and they do so if the console is connected, nothing is being typed and the line exists.
+- Picking an error out of the output, and reading the text of a command, are only tested.
 
-An echo is the only evidence there is. If a router takes a key without echoing it, and a second fault hides the gap, no check can see that. Without `can_redraw`, the same goes for a doubled key whose other echo runs into the end of a log message. And a prompt or an exact echo that has stayed for `settle_ms` is believed, so raise that for a link that stalls.
+**Log messages**
+- If the echo was right up to where a log message began, it's still right when the message's line ends, unless that line holds an error or could be all echo. Plain text that goes on with the echo is joined to it exactly.
+- A line is reported as dropped, garbled or damaged, and the pace is slowed, only when the row is wrong and the relay has seen no way for a log message to explain that. It takes a silence of `echo_timeout_ms` too, unless the row was already wrong before a message.
+- The matcher finds exactly the places where a log or error format fits.
+- Reading a format's text, following redraws, and seeing that a message may have swallowed some of the echo or cut a prompt, are only tested.
+
+**Order**
+- The paste moves on by one line at each such Enter, and otherwise only to the line that the engineer names. `/fix` changes just that line.
+
+**The account**
+- Each Enter for a pasted line, and each stop, is handed to the account with the right line number, once and in order, and adds one entry.
+- The relay calls a line `failed` only at an error that comes while it's unanswered, and always then. It calls it `ok` only after some reply, and with no such error.
+- That the reply was a prompt, and storing, counting and wording the entries, are only tested.
+
+**Who can type**
+- An engineer is attached only under the name that her token gave. An order or a paste from a connection that has left or been replaced changes nothing.
+- A console's connection sends nothing but the keys that were chosen for it, and one that has been replaced is given none. That it's sent no goodbye is only tested.
+
+Also only tested: that pastes finish, erasing, paging, banners, learning the pace, and a console's signing in. The tests include:
+
+- generated routers that drop, garble and double keys, and that stall or print a log message at any byte, even inside a prompt or an error
+- generated sessions with stops, fixes, skips and lost consoles, where the whole account is compared with what the router ran
+- the built relay pasting into a real shell
+
+An echo is the only evidence there is, so some faults can't be seen:
+
+- A key that the router takes without echoing it, if a second fault hides the gap. Without `can_redraw`, that includes a doubled key whose other echo runs into the end of a log message.
+- Output that stalls for `settle_ms` just where the row looks like a prompt or an exact echo. Raise it for such a link.
+- A blank line's lost Enter, if the router happens to redraw its prompt just then.
