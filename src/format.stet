@@ -108,8 +108,9 @@ fn with_first_step(steps: [Step], rest_fits: [Bool], text: [u8]) -> List<Bool> {
   var fits = List.filled(text.size + 1, false)
   fits[text.size] = step.repeats and rest_fits[text.size]
   for at in reverse 0..text.size {
-    // Each position's answer follows from those to its right, which are done.
     invariant fits.size == text.size + 1
+
+    // Each position's answer follows from those to its right, which are done.
     invariant every done in at..=text.size { fits[done] == steps_fit(steps, text[done..]) }
 
     fits[at] = if step.repeats {
@@ -162,7 +163,6 @@ fn shortest_fit(steps: [Step], line: [u8]) -> Size? {
   prove every size in 0..=line.size {
     fits[line.size - size] == steps_fit(steps, line[..size])
   } by {
-    prove line.reversed()[line.size - size..] == line[..size].reversed()
     fits_backward(steps, line[..size])
   }
 
@@ -175,10 +175,8 @@ proof fn fits_backward(steps: [Step], text: [u8]) {
 
   if steps.size == 0 { return }
   fits_by_last_step(steps.reversed(), text.reversed())
-  prove steps.reversed()[..steps.size - 1] == steps[1..].reversed()
   fits_backward(steps[1..], text)
   if text.size > 0 {
-    prove text.reversed()[..text.size - 1] == text[1..].reversed()
     fits_backward(steps, text[1..])
     fits_backward(steps[1..], text[1..])
   }

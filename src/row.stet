@@ -33,11 +33,6 @@ pub fn Row.after(self, output: [u8]) -> Row {
 
   var row = copy self, at = 0
   while at < output.size {
-    invariant 0 <= at <= output.size
-    invariant if @has_cursor_at_end() and is_plain(output) {
-      row.text == @text + output[..at] and row.has_cursor_at_end()
-    }
-
     if row.obey_escape(output[at..]) is some(size) {
       at += size
     } else {

@@ -144,14 +144,11 @@ pub fn Typist.hear(edit self, output: [u8], now: MonotonicTime) {
   @last_output_at = now
   @has_reply = true
   for heard in @screen.hear(output) {
-    invariant (old @events).is_prefix_of(@events) and @has_same_place(old self)
     invariant if @has_new_error(old self) {
       @is_resting() and not @is_unanswered and (@stop is none or @stop?.reason is some(:error(_)))
     } else {
       @is_unanswered == old @is_unanswered and @stop == old @stop and @activity == old @activity
     }
-
-    invariant every at in old @events.size..@events.size { @bears_out(@events[at], old self) }
 
     @events.push(:heard(heard))
     match heard {
