@@ -100,7 +100,7 @@ These are proved for any output and timing. Each says where its proof stops.
 - Reading a format's text, following redraws, and seeing that a message may have swallowed some of the echo or cut a prompt, are only tested.
 
 **Order**
-- The paste moves on by one line at each such Enter, and otherwise only to the line that the engineer names. `/fix` changes just that line.
+- A paste begins at its first line. It moves on by one line at each such Enter, and otherwise only to the line that the engineer names. `/fix` changes just that line.
 
 **The account**
 - Each Enter for a pasted line, and each stop, is handed to the account with the right line number, once and in order, and adds one entry.

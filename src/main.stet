@@ -14,10 +14,14 @@ import ./engineer
 import ./profile { Profile }
 import ./relay { Shared }
 import ./station
+import ./typist
 
 // Only an engineer's connection gives orders or pastes, so only she can set a typist to work.
 claim never uses station.Station.obey except [engineer.handle_connection]
 claim never uses station.Station.paste except [engineer.handle_connection]
+
+// No event is taken from a typist without being given to the account.
+claim never uses typist.Typist.take_events except [station.Station.publish]
 
 // Types long pastes into routers' consoles, and checks each line's echo before pressing Enter.
 data Options is cli.Cli {

@@ -31,12 +31,16 @@ pub type Station {
     if old @typist.is_resting() { @typist.is_resting() and @typist.has_same_place(old @typist) }
   }
 
+  // Nor does anything else but a step move one that is at work.
+  claim every pub method except [paste, obey, step] { @typist.has_same_place(old @typist) }
+
   // No event is left waiting, where a new paste or a fix could change what it refers to.
   claim every pub method {
     if old @typist.untold().is_empty() { @typist.untold().is_empty() }
   }
 
   // A connection that has been replaced or has left never gets its place back.
+  claim every pub method except [connect_console] { @console is none or @console == old @console }
   claim every pub method {
     @tickets_issued >= old @tickets_issued
       and (@engineer is none
@@ -61,6 +65,8 @@ fn Station.issue_ticket(edit self) -> Ticket {
 fn Station.has_console(self, ticket: Ticket) -> Bool { @console == ticket }
 
 pub fn Station.connect_console(edit self) -> Ticket {
+  claim @console == result and Int(result) == @tickets_issued > old @tickets_issued
+
   if @console is some(older) { @disconnect_console(older) }
   ticket = @issue_ticket()
   @console = ticket
@@ -89,6 +95,11 @@ pub fn Station.hear(edit self, ticket: Ticket, output: [u8], now: MonotonicTime)
 // Returns none if another connection has taken over.
 pub fn Station.step(edit self, ticket: Ticket, now: MonotonicTime) -> Move? {
   claim if old @typist.is_resting() { result is not some(:press(_)) }
+  claim @typist.lines == old @typist.lines
+  claim @typist.next
+    == old @typist.next
+      + (if old @typist.is_pasting() and result is some(:press('\r' | '\n')) { 1 } else { 0 })
+
   claim if old @console != ticket { result is none and identical(self, old self) }
 
   if not @has_console(ticket) { return none }
@@ -107,7 +118,11 @@ fn Station.has_engineer(self, ticket: Ticket) -> Bool { @engineer?.ticket == tic
 // A console has one engineer at a time, and only she can take over from her own connection.
 pub fn Station.attach(edit self, name: Str) -> Ticket fails InUse {
   claim fails == (old @engineer is some(attached) and attached.name != name)
-  claim if succeeds { Int(result) == @tickets_issued > old @tickets_issued }
+  claim if succeeds {
+    (@engineer is none or @engineer?.ticket == result)
+      and Int(result) == @tickets_issued > old @tickets_issued
+  }
+
   claim if fails { identical(self, old self) }
 
   if @engineer is some(attached) and attached.name != name {
