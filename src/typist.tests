@@ -619,6 +619,13 @@ test "a doubled key can't stand in for a last key that is still on its way" {
   expect bench.router.entered == ["vlan 100"]
 }
 
+test "nor can it when the line ends in three of that key" {
+  var bench = Bench.new([(6, :doubled)], Profile { ..ios(), first_gap_ms: 80 })
+  bench.latency = 200ms
+  bench.paste(["vlan 1000"])
+  expect bench.router.entered == ["vlan 1000"]
+}
+
 test "a banner's lines have no prompt, and are checked like any others" {
   lines: [Str] = ["banner motd ^", "Keep out", "", "####", "% Invalid input", "^", "exit"]
   mishap: Mishap = each(:dropped, :log_before(:own_line), :log_before(:after_echo))
