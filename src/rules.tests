@@ -8,6 +8,7 @@ import ./samples { ios }
 // Lines are made of these, which look like the things that the relay watches for.
 table Word | text: Str {
   vlan     | "vlan 100"
+  zero     | "0"
   space    | " "
   star     | "*"
   prompt   | "R1#"
@@ -31,7 +32,9 @@ type Drops = List<KeyNumber> where it.size <= 3
 type Stall = Int where 0 <= it < 50
 type Stalls = List<(ByteNumber, Stall)> where it.size <= 4
 
-data Setup { erase: EraseKey, can_redraw: Bool, latency: Millis, stalls: Stalls }
+type Gap = Int where 1 <= it <= 250
+
+data Setup { erase: EraseKey, can_redraw: Bool, latency: Millis, gap: Gap, stalls: Stalls }
 
 fn text_of(paste: [Command]) -> List<Text> {
   paste.map(command => match command {
@@ -44,7 +47,8 @@ fn text_of(paste: [Command]) -> List<Text> {
 }
 
 fn Setup.bench(self, mishaps: [(Int, Mishap)], interruptions: [(ByteNumber, Framing)]) -> Bench {
-  var bench = Bench.new(mishaps, Profile { ..ios(), erase: @erase, can_redraw: @can_redraw })
+  profile = Profile { ..ios(), erase: @erase, can_redraw: @can_redraw, first_gap_ms: @gap }
+  var bench = Bench.new(mishaps, profile)
   for (at, framing) in interruptions { bench.router.interruptions[at] = framing }
   for (at, stall) in @stalls { bench.stalls[at] = Duration.from_ms(stall) }
   bench.latency = Duration.from_ms(@latency)
@@ -93,6 +97,21 @@ test "whatever goes wrong, the router runs just the pasted lines, in order, up t
   }
 }
 
+// With two letters, a key's echo often looks like that of another key, which may be on its way.
+test "one damaged key never changes a short line, at any pace and on any link" {
+  letters = each(1..32).to_radix(2, 1)
+  line = letters[1..]
+  mishap = each(Mishap.dropped, :garbled, :doubled)
+  gap = each(20, 80, 250)
+  latency = each(3ms, 200ms, 600ms)
+  for at in 0..line.size {
+    var bench = Bench.new([(at, mishap)], Profile { ..ios(), first_gap_ms: gap })
+    bench.latency = latency
+    bench.paste([line])
+    expect bench.router.entered == [line]
+  }
+}
+
 test "log messages alone never cause a retype or a stop" (
   paste: Paste,
   logs: List<(KeyNumber, Bool, Framing)>,
@@ -113,7 +132,7 @@ test "log messages alone never cause a retype or a stop" (
   lines = text_of(paste.filter(command => command is not :bad))
   bench.paste(lines.map(line => line[..]))
   expect bench.router.entered == lines and bench.has_finished()
-  expect bench.damage().is_empty() and bench.typist.pace.gap <= 20ms
+  expect bench.damage().is_empty() and bench.typist.pace.gap.ms() <= setup.gap
 }
 
 // A paste may stop at such a message, if it hides a prompt or the router can't redraw.
@@ -125,7 +144,8 @@ test "log messages whose lines don't end are never taken for damage" (
   var bench = setup.bench([], interruptions)
   lines = text_of(paste.filter(command => command is not :bad))
   bench.paste(lines.map(line => line[..]))
-  expect bench.damage().all(damage => damage is :doubtful) and bench.typist.pace.gap <= 20ms
+  expect bench.damage().all(damage => damage is :doubtful)
+    and bench.typist.pace.gap.ms() <= setup.gap
   expect bench.router.entered == lines.first_items(bench.router.entered.size)
   expect bench.has_finished() or bench.typist.stop is not none
 }
