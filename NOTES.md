@@ -37,6 +37,8 @@ The spec gives no protocol and no router, so these were decided here.
   end of a message is tried as a piece of the error, which is then quoted with the message in it.
 - Enter is never repeated, and a pasted line never answers a question such as `[confirm]`. Either
   case stops the paste after `prompt_timeout_ms`.
+- Where a line ends in a run of one character, as a row of dashes does, each repeat waits for the
+  echo before it and for `settle_ms`.
 - A line gets six tries, and is always erased whole. If it can't be erased, or the prompt changes
   between tries, the paste stops.
 - An echo with a character that wasn't typed is judged after five times `echo_timeout_ms`, since it

@@ -77,10 +77,10 @@ fn may_type_on(line: [u8], typed: Size, echo: Echo) -> Bool {
   echo is :exact or (echo is :behind(keys) and keys < max_behind)
 }
 
-// If "vlan 100" had its first 0 doubled, the echo would look exact while the last 0 was still on
-// its way. So a key that ends a line by repeating the one before waits until that echo has settled.
+// If "vlan 1000" had a 0 doubled, the echo would look exact while a later 0 was still on its way.
+// So where a line ends in a run of one key, each repeat waits until the echo before it has settled.
 fn is_final_repeat(line: [u8], at: Size) -> Bool {
-  at > 0 and at == line.size - 1 and line[at] == line[at - 1]
+  at > 0 and line[at..].all(key => key == line[at - 1])
 }
 
 fn Typist.press_enter(edit self) -> Move {
