@@ -49,6 +49,7 @@ fn main() {
   }
 
   _ = tasks.map(names, name => paste_through_mishaps(ports, name))
+  hold_back_enter_while_busy(ports, "r2")
   paste_the_largest(ports, "r0", 100_000, 83)
   paste_the_largest(ports, "r1", 8192, 1024)
   check(exec.stop(relay, :term, 10s) is :exited(0), "the relay stops cleanly")
@@ -60,16 +61,22 @@ fn profiles(names: [Text]) -> Text {
   """
     [\{
       "consoles": [{names.map(name => "\"{name}\"").join(", ")}],
-      "prompts": ["R1#"], "logs": ["*Mar \{any}"], "errors": ["% \{any}"], "pagers": [" --More-- "],
+      "prompts": ["R1#"], "errors": ["% \{any}"], "pagers": [" --More-- "],
+      "logs": ["*Mar \{any}", "\{any}%SLOW\{any}"],
       "min_gap_ms": 0, "first_gap_ms": 0, "max_gap_ms": 2, "settle_ms": 5, "prompt_timeout_ms": 60000
     }]
     """
 }
 
-// Plays the router while the engineer does her work, and returns the lines that it ran.
-fn with_console(ports: Ports, name: Str, take router: Router, work: concurrent fn()) -> List<Text> {
+fn dial_in(ports: Ports, name: Str) -> net.Conn {
   console = net.connect("127.0.0.1", ports.consoles)
   console.add("console {token(name)}\n{fake_router.prompt}".bytes)
+  console
+}
+
+// Plays the router while the engineer does her work, and returns the lines that it ran.
+fn with_console(ports: Ports, name: Str, take router: Router, work: concurrent fn()) -> List<Text> {
+  console = dial_in(ports, name)
   var played = router
 
   // It fails when it's canceled.
@@ -130,6 +137,29 @@ fn paste_through_mishaps(ports: Ports, name: Str) {
   })
 
   check(entered == lines, "{name} ran its own lines")
+}
+
+// Returns a log message of that many bytes. It's slow to read, since it could begin at any of them.
+fn slow_log(size: Size) -> Text { "%SLOW\r\n".pad_start(size, 'y') }
+
+// The router never falls silent, though each message takes the relay longer than `settle_ms`. Its
+// reads are likely to end where a message does, with an exact echo on the row.
+fn hold_back_enter_while_busy(ports: Ports, name: Str) {
+  console = dial_in(ports, name)
+  as_engineer(ports, name, engineer => {
+    _ = ask(edit engineer, "/paste\nx\n/end\n", "pasting")
+    start = "x\r\n{fake_router.log}\r\n"
+    logs = slow_log(1024 - start.size) + slow_log(1024).repeat(31)
+    {
+      check(console.next() is some(['x']), "the line is typed")
+      console.add("{start}{logs}{fake_router.error}\r\n".bytes)
+    } catch e {
+      panic("{e}")
+    }
+
+    stop = ask(edit engineer, "", "stopped").last() else panic("that line is the last")
+    check(stop.starts_with("stopped before line 1"), "no Enter is sent, but it {stop}")
+  })
 }
 
 // Typing all of it would take minutes, so its first line fails, and the engineer skips to its last.
