@@ -5,7 +5,7 @@ import server/auth_throttle
 import server/config
 import server/listener
 import ./relay
-import ./station { Ticket }
+import ./station { Station, Ticket }
 import ./typist { Move }
 
 const max_sign_in_size = 1024
@@ -31,6 +31,13 @@ pub fn handle_connection(edit connection: listener.Connection, tokens: config.To
   // A console is sent nothing but the key that its typist has just chosen.
   claim before listener.Connection.send(_, bytes) {
     last next_move(_, _) returned some(:press(key)) and bytes == [key]
+  }
+
+  // Time counts as the router's silence only up to a look that found no output. Until then, it
+  // stands still at the output that was heard last.
+  claim before Station.step(_, _, now) {
+    Station.hear(now: now) called
+      or last listener.Connection.wait_for_input_or returned :timed_out | :condition_met
   }
 
   claim never uses network except [
