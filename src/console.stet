@@ -6,7 +6,6 @@ import server/config
 import server/listener
 import ./relay
 import ./station { Station, Ticket }
-import ./typist { Move }
 
 const max_sign_in_size = 1024
 const slice_size = 1024  // Other consoles get a turn after this much of one's output.
@@ -30,7 +29,7 @@ fn disconnect(console: Str, ticket: Ticket) {
 pub fn handle_connection(edit connection: listener.Connection, tokens: config.Tokens) {
   // A console is sent nothing but the key that its typist has just chosen.
   claim before listener.Connection.send(_, bytes) {
-    last next_move(_, _) returned some(:press(key)) and bytes == [key]
+    last Station.step returned some(:press(key)) and bytes == [key]
   }
 
   // Time counts as the router's silence only up to a look that found no output. Until then, it
@@ -64,8 +63,10 @@ pub fn handle_connection(edit connection: listener.Connection, tokens: config.To
 }
 
 fn relay_bytes(edit connection: listener.Connection, console: Str, ticket: Ticket) {
-  while not listener.is_draining() {
-    move = next_move(console, ticket) else return
+  loop {
+    heard_until = hear_output(edit connection, console, ticket)
+    if listener.is_draining() { return }
+    move = relay.change(console, station => station.step(ticket, heard_until)) else return
     timeout = match move {
       :press(key) => {
         connection.send([key])
@@ -82,26 +83,25 @@ fn relay_bytes(edit connection: listener.Connection, console: Str, ticket: Ticke
       timeout,
       () => relay.look(console, station => station.needs_step(ticket)),
     )
-    hear_output(edit connection, console, ticket)
   }
 }
 
-fn next_move(console: Str, ticket: Ticket) -> Move? {
-  now = Clock.monotonic()
-  relay.change(console, station => station.step(ticket, now))
-}
-
-// Takes in what has arrived, even if the wait ended for another reason, since the next step would
-// mistake unread output for silence.
-fn hear_output(edit connection: listener.Connection, console: Str, ticket: Ticket) {
+// Takes in what has arrived, and returns the time for the next step. More may arrive meanwhile, and
+// a step at any later time would mistake that unread output for silence.
+fn hear_output(
+  edit connection: listener.Connection,
+  console: Str,
+  ticket: Ticket,
+) -> MonotonicTime {
+  looked_at = Clock.monotonic()
   if connection.wait_for_input_or(relay.changes_to(console), 0s, () => false) is not :input {
-    return
+    return looked_at
   }
 
   loop {
     output = connection.read_some(slice_size)
     now = Clock.monotonic()
     relay.change(console, station => station.hear(ticket, output, now))
-    if connection.buffered_size() == 0 { return }
+    if connection.buffered_size() == 0 { return now }
   }
 }
