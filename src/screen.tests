@@ -76,6 +76,15 @@ test "a line that never ends is broken" {
   expect screen.row().text == "x"
 }
 
+test "what comes before each log message doesn't pile up on the row" {
+  var screen = after_typing("")
+  for number in 0..300 {
+    _ = screen.hear("{number}: Jan  9 00:04:12: %SYS-5-CONFIG_I: x\r\n")
+  }
+
+  expect screen.row().text.size < 4096
+}
+
 test "an error is recognized once, however it meets the echo and log messages" {
   output = each(
     "vlan\r\n% Invalid input\r\n",
