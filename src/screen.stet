@@ -11,6 +11,9 @@ import ./row { Row }
 // A longer line is broken here. This has room for every try at the longest pasted line.
 const max_raw_size = 32 << 10
 
+// A longer row isn't carried past a log message, unless it's the echo.
+const max_carried_size = 2 << 10
+
 // The most keys that may be ahead of their echo, so that a router that stalls isn't flooded.
 pub const max_unechoed_keys = 8
 
@@ -205,6 +208,9 @@ fn Screen.end_line(edit self) -> List<Heard> {
         and not @was_wrong_before_log
     }
   }
+
+  // However long a router talks, what is kept of its finished lines doesn't grow.
+  claim @raw.is_empty() and @carried.row.text.size <= max(max_carried_size, @expected.size)
 
   line = copy without_returns(@raw)
   whole = @read(line)
