@@ -249,7 +249,8 @@ fn Screen.pick_out_log(
   @was_wrong_before_log = not @is_right_so_far(interrupted.row)
   if @could_hide_keys(interrupted.row, message) { interrupted.may_lack_keys = true }
   if @could_cut_redraw(interrupted.row, message) { interrupted.may_hold_redraw = true }
-  @carried = if error_before is none { interrupted } else { Reading {} }
+  is_overgrown = interrupted.row.text.size > max(max_carried_size, @expected.size)
+  @carried = if error_before is none and not is_overgrown { interrupted } else { Reading {} }
   @above = Reading {}
 
   // An error may also quote a message, or follow one on a router that doesn't end its line.
