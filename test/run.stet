@@ -50,6 +50,7 @@ fn main() {
 
   _ = tasks.map(names, name => paste_through_mishaps(ports, name))
   hold_back_enter_while_busy(ports, "r2")
+  read_in_time(ports, "r3", slow_log(32_000))
   paste_the_largest(ports, "r0", 100_000, 83)
   paste_the_largest(ports, "r1", 8192, 1024)
   check(exec.stop(relay, :term, 10s) is :exited(0), "the relay stops cleanly")
@@ -95,10 +96,13 @@ fn ask(edit engineer: listener.Connection, commands: Str, last: Str) -> List<Tex
   engineer.send(commands)
   var news = List<Text>()
   loop {
-    line = engineer.read_line(4096).utf8_lossy()
+    line = engineer.read_line(1 << 20).utf8_lossy()
     news.push(line)
     if line.starts_with(last) { return news }
-    check(not line.starts_with("refused") and not line.starts_with("stopped"), line)
+    check(
+      not ["refused", "stopped", "console disconnected"].any(bad => line.starts_with(bad)),
+      line,
+    )
   }
 }
 
@@ -159,6 +163,18 @@ fn hold_back_enter_while_busy(ports: Ports, name: Str) {
 
     stop = ask(edit engineer, "", "stopped").last() else panic("that line is the last")
     check(stop.starts_with("stopped before line 1"), "no Enter is sent, but it {stop}")
+  })
+}
+
+// Every other console waits while one's output is read. This takes a small part of its limit.
+fn read_in_time(ports: Ports, name: Str, output: Str) {
+  console = dial_in(ports, name)
+  as_engineer(ports, name, engineer => {
+    started_at = Clock.monotonic()
+    console.add("{fake_router.log}\r\n{output}\r\nthe end\r\n".bytes) catch e { panic("{e}") }
+    _ = ask(edit engineer, "", "out the end")
+    took = Clock.monotonic() - started_at
+    check(took < 3s, "{output.size} bytes of output are read in time, but they took {took}")
   })
 }
 
