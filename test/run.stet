@@ -1,4 +1,5 @@
 // Runs the built relay on real sockets, with many consoles at once and with the largest pastes.
+import codec
 import exec
 import io
 import net
@@ -50,7 +51,7 @@ fn main() {
 
   _ = tasks.map(names, name => paste_through_mishaps(ports, name))
   hold_back_enter_while_busy(ports, "r2")
-  read_in_time(ports, "r3", slow_log(32_000))
+  read_longest_lines(ports, "r3")
   paste_the_largest(ports, "r0", 100_000, 83)
   paste_the_largest(ports, "r1", 8192, 1024)
   check(exec.stop(relay, :term, 10s) is :exited(0), "the relay stops cleanly")
@@ -166,15 +167,30 @@ fn hold_back_enter_while_busy(ports: Ports, name: Str) {
   })
 }
 
-// Every other console waits while one's output is read. This takes a small part of its limit.
-fn read_in_time(ports: Ports, name: Str, output: Str) {
+// These are text, the pieces of each kind of format, and each kind of code that draws a row.
+const units: [Str] = [
+  "y", " ", "*Mar ", "%SLOW", "% ", "R1#", " --More-- ", "\x00", "\x08", "\r", "\x1b[2K",
+  "\x1b[99C",
+]
+
+// Every other console waits while one's output is read, so no line may take long, whatever it
+// holds.
+fn read_longest_lines(ports: Ports, name: Str) {
   console = dial_in(ports, name)
   as_engineer(ports, name, engineer => {
-    started_at = Clock.monotonic()
-    console.add("{fake_router.log}\r\n{output}\r\nthe end\r\n".bytes) catch e { panic("{e}") }
-    _ = ask(edit engineer, "", "out the end")
-    took = Clock.monotonic() - started_at
-    check(took < 3s, "{output.size} bytes of output are read in time, but they took {took}")
+    for first, unit in units {
+      for other in units[first..] {
+        line = "{unit}{other}".repeat(32_000 / (unit.size + other.size))
+        started_at = Clock.monotonic()
+        console.add("R1#{fake_router.log}\r\n{line}%SLOW\r\n\r\nthe end\r\n".bytes) catch e {
+          panic("{e}")
+        }
+
+        _ = ask(edit engineer, "", "out the end")
+        took = Clock.monotonic() - started_at
+        check(took < 3s, "a line of {codec.hex(unit + other)} is read in time, but it took {took}")
+      }
+    }
   })
 }
 
