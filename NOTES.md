@@ -43,9 +43,9 @@ The spec gives no protocol and no router, so these were decided here.
   between tries, the paste stops.
 - An echo with a character that wasn't typed is judged after five times `echo_timeout_ms`, since it
   may be the start of a log message.
-- If a log message may have swallowed some of the echo or cut into a redraw, or the row has another
-  prompt, the row is shown again. Failing that, a wrong echo is retyped or stops the paste, and no
-  drop is counted.
+- If a log message may have swallowed some of the echo or cut into a redraw, or could begin at too
+  many places to try, or the row has another prompt, the row is shown again. Failing that, a wrong
+  echo is retyped or stops the paste, and no drop is counted.
 - A log message whose line doesn't end stops the paste if it hides a prompt or a pager. Any
   message may stop it if it falls in a banner's announcement or between a banner's lines.
 - If log messages leave no silence of `echo_timeout_ms` while a line's last keys are unechoed, it's

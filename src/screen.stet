@@ -14,6 +14,9 @@ const max_raw_size = 32 << 10
 // A longer row isn't carried past a log message, unless it's the echo.
 const max_carried_size = 2 << 10
 
+// The most bytes that are drawn to find where one log message begins. Other consoles have to wait.
+const max_search_size = 1 << 20
+
 // The most keys that may be ahead of their echo, so that a router that stalls isn't flooded.
 pub const max_unechoed_keys = 8
 
@@ -196,11 +199,12 @@ fn Screen.end_line(edit self) -> List<Heard> {
 
   // If a line ends in a log message, and the echo was right up to where that began, then the
   // message is reported and the echo is carried on, still right. The exceptions are a line that may
-  // be all echo, and one that holds an error.
+  // be all echo, one that holds an error, and one that would take too long to search.
   claim every at in 0..ended.size {
     if format.fits_any(@profile.logs, ended[at..])
         and old @is_right_so_far(old @read_before_log(ended[..at]).row)
         and not old @could_be_echo(old @read(ended).row)
+        and old @can_search(ended, format.starts(@profile.logs, ended))
         and not result.any(heard => heard is :error(_)) {
       result.any(heard => heard is :log(_))
         and @raw.is_empty()
@@ -329,10 +333,16 @@ fn Screen.was_typed(self, row: Row, at: Size) -> Bool {
 
 // Returns where a log message begins in the line, and the row that it interrupted.
 fn Screen.find_log(self, line: [u8]) -> (Size, Reading)? {
+  // An echo that was right is found again, or else the row is one that can't be trusted or blamed.
   claim every at in 0..line.size {
     if format.fits_any(@profile.logs, line[at..])
         and @is_right_so_far(@read_before_log(line[..at]).row) {
-      result is some((_, interrupted)) and @is_right_so_far(interrupted.row)
+      result is some((_, interrupted))
+        and if @can_search(line, format.starts(@profile.logs, line)) {
+          @is_right_so_far(interrupted.row)
+        } else {
+          interrupted.is_doubtful and interrupted.may_lack_keys
+        }
     }
   }
 
@@ -351,6 +361,11 @@ fn Screen.find_log(self, line: [u8]) -> (Size, Reading)? {
 
   starts = format.starts(@profile.logs, line)
   first = try starts.first()
+  if not @can_search(line, starts) {
+    unsure = Reading { ..@read_before_log(line[..first]), is_doubtful: true, may_lack_keys: true }
+    return (first, unsure)
+  }
+
   fitting = starts.filter(start => @is_right_so_far(@read_before_log(line[..start]).row))
   start = fitting.last()
     else starts.last_where(start => @could_be_echo(@read_before_log(line[..start]).row))
@@ -365,6 +380,18 @@ fn Screen.find_log(self, line: [u8]) -> (Size, Reading)? {
   }
 
   (start, interrupted)
+}
+
+// The row has to be drawn again for each place where the message could begin.
+fn Screen.can_search(self, line: [u8], starts: [Size]) -> Bool {
+  // That is always done for a line of ordinary size, and for any line with few such places.
+  claim if @carried.row.text.size <= max_carried_size
+      and ((line.size <= 400 and starts.size <= 400)
+        or (line.size <= max_raw_size and starts.size <= 30)) {
+    result
+  }
+
+  starts.size <= max_search_size / (line.size + @carried.row.text.size + 1)
 }
 
 fn Screen.read_before_log(self, output: [u8]) -> Reading {

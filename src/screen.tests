@@ -76,6 +76,16 @@ test "a line that never ends is broken" {
   expect screen.row().text == "x"
 }
 
+test "a log message that could begin at too many places leaves the echo neither exact nor blamed" {
+  var screen = after_typing("vlan 10")
+  _ = screen.hear(
+    "{each("vlan 10", "vlan 1", "vlan 10\r\n")}{"%".repeat(2000)}SYS-5-CONFIG_I: x\r\n"
+  )
+  expect screen.echo() == :doubtful and screen.may_be_misread()
+  _ = screen.hear("\r\nR1#vlan 10")
+  expect screen.echo() == :exact and not screen.may_be_misread()
+}
+
 test "what comes before each log message doesn't pile up on the row" {
   var screen = after_typing("")
   for number in 0..300 {
