@@ -578,6 +578,14 @@ test "a key by hand whose echo was lost isn't entered with the next pasted line"
   expect bench.router.entered == ["exit"]
 }
 
+test "keys by hand that weren't echoed are erased too" {
+  var bench = Bench.new(profile: plain_router(each(EraseKey.all)))
+  bench.type_by_hand(:line("enable".bytes))
+  for key in "oops".bytes { bench.type_by_hand(:key(key)) }
+  bench.type_by_hand(:erase)
+  expect bench.router.buffer == ""
+}
+
 test "nothing can be typed by hand into a running paste" {
   var bench = Bench.new()
   bench.start(["exit"])
