@@ -32,7 +32,7 @@ type Action =
   | abort
   | erase
   | type_by_hand(Command)
-  | press_x
+  | press_x(KeyCount)
   | status
   | redial
   | paste(Paste)
@@ -60,6 +60,7 @@ data Session {
   is_running: Bool = false,
   is_stopped: Bool = false,
   may_send_keys: Bool = false,  // She has had her say since the last error.
+  erasing_since: Int? = none,   // the first key of an /erase that is under way
   retypes: Int = 0,
   log: List<Entry> = [],
 }
@@ -83,8 +84,15 @@ fn Session.act(edit self, action: Action) {
     :resume_from(line) => @go_on(:resume(line), line)
     :fix(line, command) => @go_on(:fix(line, Line(command.text.bytes)), line)
     :abort => if @order(:abort) { @may_send_keys = true }
-    :erase => if @order(:by_hand(:erase)) { @may_send_keys = true }
-    :press_x => if @order(:by_hand(:key('x'))) { @may_send_keys = true }
+    :erase => if @order(:by_hand(:erase)) {
+      @may_send_keys = true
+      @erasing_since = @router.keys.size
+    }
+    :press_x(count) => for pressed in 0..count {
+      if pressed > 0 { @run(@router.keys.size + 1) }
+      if not @order(:by_hand(:key('x'))) { return }
+      @may_send_keys = true
+    }
     :type_by_hand(command) => if @order(:by_hand(:line(Line(command.text.bytes)))) {
       @may_send_keys = true
     }
@@ -95,7 +103,7 @@ fn Session.act(edit self, action: Action) {
     }
     :paste(paste) => {
       @station.paste(@ann, Frozen.of(paste.map(command => Line(command.text.bytes))), @now)
-      if not @read_news() { return }
+      if is_refusal(@read_news()) { return }
       expect not @is_running and not @is_stopped
       @lines = paste.map(command => "{command.text}")
       @log = []
@@ -107,8 +115,10 @@ fn Session.act(edit self, action: Action) {
 // Returns whether the order was accepted.
 fn Session.order(edit self, order: Order) -> Bool {
   @station.obey(@ann, order, @now)
-  @read_news()
+  not is_refusal(@read_news())
 }
+
+fn is_refusal(news: [Text]) -> Bool { news.any(line => line.starts_with("refused")) }
 
 fn Session.go_on(edit self, order: Order, line: Int) {
   if not @order(order) { return }
@@ -126,12 +136,14 @@ fn Session.start_at(edit self, line: Int) {
 fn Session.run(edit self, until_keys: Int) {
   while @router.keys.size < until_keys {
     move = @station.step(@console, @now) else panic("this console is the newest")
-    _ = @read_news()
+    is_last_key = @read_news().has("sent")
     match move {
       :press(key) => @press(key)
       :wait(time) => @pass(time)
       :rest => if @on_its_way.is_empty() { return } else { @pass(forever) }
     }
+
+    if is_last_key { @check_erasure() }
   }
 }
 
@@ -159,18 +171,19 @@ fn Session.pass(edit self, time: Duration) {
   }
 }
 
-// Checks each piece of news against the log, and returns whether none was a refusal.
-fn Session.read_news(edit self) -> Bool {
+// Checks each piece of news against the log, and returns them.
+fn Session.read_news(edit self) -> List<Text> {
   news = @station.take_news(@ann) else panic("she is attached")
   for line in news.lines() {
     match line.words().list() {
       ["line", ..] => @check_verdict(line)
       ["stopped", ..] => @check_stop(line)
       ["retyping", ..] => @retypes += 1
-      ["error", ..] => @may_send_keys = false
+      ["error", ..] => (@may_send_keys, @erasing_since) = (false, none)
+      ["console", "disconnected"] => @erasing_since = none
       ["aborted"] => {
         @log.push(:note("aborted"))
-        (@is_running, @is_stopped) = (false, false)
+        (@is_running, @is_stopped, @erasing_since) = (false, false, none)
       }
       ["done:", ..] => {
         expect @next == @lines.size and line == "done: {@total()}"
@@ -180,7 +193,15 @@ fn Session.read_news(edit self) -> Bool {
     }
   }
 
-  not news.starts_with("refused")
+  news.lines().map(line => "{line}")
+}
+
+// An /erase leaves nothing behind, unless its own keys met a mishap or the router doubled a key.
+fn Session.check_erasure(edit self) {
+  since = @erasing_since.take() else return
+  if not @router.mishaps.any((key, mishap) => mishap is :doubled or key >= since) {
+    expect @router.buffer == ""
+  }
 }
 
 fn Session.check_verdict(edit self, news: Str) {
