@@ -137,7 +137,8 @@ fn Typist.shown_keys(self) -> Size {
 }
 
 fn Typist.erasure_size(self, shown_keys: Size) -> Size {
-  needed = if @profile.erase.clears_line { 1 } else { max(shown_keys, @unerased_keys) }
+  held_keys = max(shown_keys, @unerased_keys + @hand_keys)
+  needed = if @profile.erase.clears_line { 1 } else { held_keys }
   needed + spare_erase_keys
 }
 
