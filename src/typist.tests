@@ -322,6 +322,16 @@ test "an error that comes during a pause becomes the reason for the stop" {
   expect bench.typist.stop == Stop { next: 1, is_unanswered: true, reason: error_reason() }
 }
 
+test "a line gets its verdict even if the paste was paused or aborted before the answer came" {
+  (line, verdict) = each(("bad", Event.rejected(0)), ("end", :accepted(0)))
+  var bench = Bench.new()
+  bench.start([line, "exit"])
+  bench.run(until_keys: 4)
+  if each(true, false) { bench.typist.abort() } else { bench.typist.pause() }
+  bench.run()
+  expect bench.events.has(verdict) and bench.keys() == "{line}\r"
+}
+
 test "a line whose Enter was lost isn't passed over, and is retyped if the engineer asks" {
   var bench = Bench.new([(7, :dropped)])
   bench.paste(["vlan 10", "exit"])
