@@ -59,8 +59,9 @@ data Session {
   next: Int = 0,
   is_running: Bool = false,
   is_stopped: Bool = false,
-  may_send_keys: Bool = false,  // She has had her say since the last error.
-  erasing_since: Int? = none,   // the first key of an /erase that is under way
+  may_send_keys: Bool = false,   // She has had her say since the last error.
+  erasing_since: Int? = none,    // the first key of an /erase that is under way
+  is_due_verdict: Bool = false,  // The answer to an Enter is on its way, and nothing has cut in.
   retypes: Int = 0,
   log: List<Entry> = [],
 }
@@ -97,6 +98,7 @@ fn Session.act(edit self, action: Action) {
       @may_send_keys = true
     }
     :redial => {
+      @is_due_verdict = false
       @on_its_way.clear()
       @console = @station.connect_console()
       _ = @read_news()
@@ -106,7 +108,7 @@ fn Session.act(edit self, action: Action) {
       if is_refusal(@read_news()) { return }
       expect not @is_running and not @is_stopped
       @lines = paste.map(command => "{command.text}")
-      @log = []
+      (@log, @is_due_verdict) = ([], false)
       @start_at(0)
     }
   }
@@ -115,7 +117,9 @@ fn Session.act(edit self, action: Action) {
 // Returns whether the order was accepted.
 fn Session.order(edit self, order: Order) -> Bool {
   @station.obey(@ann, order, @now)
-  not is_refusal(@read_news())
+  if is_refusal(@read_news()) { return false }
+  if order is :by_hand(_) | :resume(some(_)) | :fix(_, _) { @is_due_verdict = false }
+  true
 }
 
 fn is_refusal(news: [Text]) -> Bool { news.any(line => line.starts_with("refused")) }
@@ -140,7 +144,11 @@ fn Session.run(edit self, until_keys: Int) {
     match move {
       :press(key) => @press(key)
       :wait(time) => @pass(time)
-      :rest => if @on_its_way.is_empty() { return } else { @pass(forever) }
+      :rest if @on_its_way.is_empty() => {
+        expect not @is_due_verdict
+        return
+      }
+      :rest => @pass(forever)
     }
 
     if is_last_key { @check_erasure() }
@@ -158,6 +166,7 @@ fn Session.press(edit self, key: u8) {
   expect not has_run or @router.entered.last() == @lines[@next]
   @log.push(:enter(Enter { line: @next, text: @lines[@next], has_run, retypes: @retypes }))
   (@next, @retypes) = (@next + 1, 0)
+  @is_due_verdict = has_run and output.ends_with(fake_router.prompt)
 }
 
 fn Session.pass(edit self, time: Duration) {
@@ -208,6 +217,7 @@ fn Session.check_verdict(edit self, news: Str) {
   at = @log.find_last_where(entry => entry is :enter(_)) else panic("no Enter was sent")
   if edit @log[at] is :enter(enter) {
     expect enter.has_run and enter.verdict == "unconfirmed"
+    @is_due_verdict = false
     enter.verdict = if enter.text == "bad" { "failed" } else { "ok" }
     expect news == "line {enter.line + 1} {enter.verdict}: {enter.text}"
   }
