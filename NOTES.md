@@ -31,6 +31,8 @@ The spec gives no protocol and no router, so these were decided here.
   pager's answer is sent.
 - An error that comes after its line's prompt stops the paste "before" the next line, and the
   earlier line stays `ok`. One that comes after the last line is added to the account.
+- A line that is unanswered when its paste stops or is aborted still becomes `ok` or `failed` at the
+  router's answer, unless the console was lost or the engineer has typed or named a line since.
 - An error's format counts anywhere inside a log message, or after a prompt or an echo. In other
   output it has to begin the line.
 - An error counts even if log messages cut it up. Since a message's line may not have been ended, any

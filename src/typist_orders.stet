@@ -40,7 +40,6 @@ pub fn Typist.fix(edit self, line: Size, take text: Line, now: MonotonicTime) fa
 pub fn Typist.abort(edit self) fails Refusal {
   if not @is_pasting() and @stop is none { fail :not_pasting }
   @stop = none
-  @is_unanswered = false
   @activity = :resting
   @events.push(:aborted)
 }
@@ -118,6 +117,9 @@ fn Typist.press_by_hand(edit self, keys_left: [u8], empties_input: Bool) -> Move
 fn Typist.show_row(edit self, now: MonotonicTime) -> Move {
   settled_at = @last_output_at + @profile.settle_time()
   if now < settled_at { return :wait(settled_at - now) }
+
+  // The paste may have stopped, or been given up, before its last Enter was answered.
+  if @is_unanswered and @has_answer() and @screen.sight() is :prompt(_) { return @accept_line() }
   row = @screen.row()
   if @has_reply and not row.is_blank() and row.text != @shown_row {
     @shown_row = row.text
