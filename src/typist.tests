@@ -343,6 +343,33 @@ test "a line whose Enter was lost isn't passed over, and is retyped if the engin
   expect bench.router.entered == ["vlan 10", "exit"]
 }
 
+test "nor is it passed over after the console has redialed, or the engineer has typed or erased" {
+  var bench = Bench.new([("interface Serial1".size, :dropped)])
+  bench.paste(["interface Serial1", "shutdown"])
+  match each(none, ByHand.erase, ByHand.key('y')) {
+    some(keys) => bench.type_by_hand(keys)
+    none => bench.typist.lose_console()
+  }
+
+  bench.typist.resume(none, bench.now) catch _ {}
+  bench.run()
+  expect bench.router.entered.is_empty()
+  bench.typist.resume(0, bench.now)
+  bench.run()
+  expect bench.router.entered == ["interface Serial1", "shutdown"]
+}
+
+test "the engineer's Enter can't enter a line whose own was lost, though a log message hides it" {
+  var bench = Bench.new([(7, :dropped)], plain_router(each(EraseKey.all)))
+  bench.paste(["vlan 10", "exit"])
+  bench.print(bench.router.print_log(:unended))
+  bench.run()
+  expect bench.type_by_hand(:line("0".bytes)) fails :has_input
+  bench.type_by_hand(:erase)
+  bench.type_by_hand(:line([]))
+  expect bench.router.entered == [""]
+}
+
 test "each paging prompt is answered once, and the pages are passed on" {
   var bench = Bench.new([(each(8..16), :log_after(each(whole_framings)))])
   bench.paste(["show run", "exit"])
