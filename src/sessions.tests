@@ -1,7 +1,7 @@
 // Generated sessions at a station, with stops, fixes, skips and lost consoles. The account is set
 // beside a log of the test's own, which is kept from the keys that were sent and what the router
 // ran.
-import /demo/fake_router { Mishap, Router }
+import /demo/fake_router { Framing, Mishap, Router }
 import ./command { Order }
 import ./paste { Line }
 import ./profile { EraseKey, Profile }
@@ -25,6 +25,8 @@ type Millis = Int where 0 <= it <= 400
 type Action =
   | let_keys_go(KeyCount)
   | let_it_rest
+  | lose_an_enter
+  | log(Framing)
   | pause
   | resume
   | resume_from(LineIndex)
@@ -53,6 +55,7 @@ data Session {
   now: MonotonicTime,
   latency: Duration,
   on_its_way: Deque<(MonotonicTime, Text)> = Deque(),
+  loses_enter: Bool = false,
 
   // What ought to be so, from her orders and the keys alone.
   lines: List<Text> = [],
@@ -62,6 +65,8 @@ data Session {
   may_send_keys: Bool = false,   // She has had her say since the last error.
   erasing_since: Int? = none,    // the first key of an /erase that is under way
   is_due_verdict: Bool = false,  // The answer to an Enter is on its way, and nothing has cut in.
+  has_lost_line: Bool = false,   // A line's Enter was lost, and she hasn't said where to go on.
+  holds_pasted_keys: Bool = false,
   retypes: Int = 0,
   log: List<Entry> = [],
 }
@@ -79,6 +84,15 @@ fn Session.act(edit self, action: Action) {
   match action {
     :let_keys_go(count) => @run(@router.keys.size + count)
     :let_it_rest => @run(Int.max_value())
+    :lose_an_enter => {
+      @loses_enter = true
+      @run(Int.max_value())
+      @loses_enter = false
+    }
+    :log(framing) => {
+      @on_its_way.push_back((@now + @latency, @router.print_log(framing)))
+      if framing is :unended { @is_due_verdict = false }  // It may hide the prompt.
+    }
     :pause => _ = @order(:pause)
     :status => _ = @order(:status)
     :resume => @go_on(:resume(none), @next)
@@ -108,7 +122,7 @@ fn Session.act(edit self, action: Action) {
       if is_refusal(@read_news()) { return }
       expect not @is_running and not @is_stopped
       @lines = paste.map(command => "{command.text}")
-      (@log, @is_due_verdict) = ([], false)
+      (@log, @is_due_verdict, @has_lost_line) = ([], false, false)
       @start_at(0)
     }
   }
@@ -119,6 +133,7 @@ fn Session.order(edit self, order: Order) -> Bool {
   @station.obey(@ann, order, @now)
   if is_refusal(@read_news()) { return false }
   if order is :by_hand(_) | :resume(some(_)) | :fix(_, _) { @is_due_verdict = false }
+  if order is :resume(some(_)) | :fix(_, _) { @has_lost_line = false }
   true
 }
 
@@ -158,11 +173,20 @@ fn Session.run(edit self, until_keys: Int) {
 fn Session.press(edit self, key: u8) {
   expect @may_send_keys
   ran_before = @router.entered.size
+  if key == '\r' and @is_running and replace(edit @loses_enter, false) {
+    @router.mishaps[@router.keys.size] = :dropped
+  }
+
   output = @router.press(key, @now)
   if not output.is_empty() { @on_its_way.push_back((@now + @latency, output)) }
+  has_run = @router.entered.size > ran_before
+  if has_run and not @is_running { expect not @holds_pasted_keys }
+  @holds_pasted_keys = (@holds_pasted_keys or @is_running) and not @router.buffer.is_empty()
   if key != '\r' or not @is_running { return }
 
-  has_run = @router.entered.size > ran_before
+  // A blank line's lost Enter can't always be seen.
+  expect not @has_lost_line
+  @has_lost_line = not has_run and @lines[@next] != ""
   expect not has_run or @router.entered.last() == @lines[@next]
   @log.push(:enter(Enter { line: @next, text: @lines[@next], has_run, retypes: @retypes }))
   (@next, @retypes) = (@next + 1, 0)
