@@ -41,6 +41,9 @@ The spec gives no protocol and no router, so these were decided here.
   case stops the paste after `prompt_timeout_ms`.
 - Where a line ends in a run of one character, as a row of dashes does, each repeat waits for the
   echo before it and for `settle_ms`.
+- A plain `/resume` is refused if the last Enter may have been lost, and she has to name a line.
+  That is so if the console was lost before the answer, or if she typed or erased by hand while the
+  line was still on the row.
 - A line gets six tries, and is always erased whole. If it can't be erased, or the prompt changes
   between tries, the paste stops.
 - An echo with a character that wasn't typed is judged after five times `echo_timeout_ms`, since it

@@ -46,7 +46,7 @@ Go on with `/fix 2 ip address dhcp`, and see the account with `/report`.
 | `/attach CONSOLE TOKEN` | Signs in. It has to come first. |
 | `/paste`, lines, `/end` | Types the lines, once they have all arrived. `/abort` in place of `/end` discards them. |
 | `/pause` | Stops the paste where it is. |
-| `/resume` | Goes on with the first line that hasn't been entered. |
+| `/resume` | Goes on with the first line that hasn't been entered. It's refused if the last Enter may have been lost. |
 | `/resume N` | Goes on from line N, to repeat or skip lines. |
 | `/fix N TEXT` | Replaces line N, and goes on from there. |
 | `/abort` | Gives the paste up, and erases any half-typed line. |
@@ -90,7 +90,7 @@ These are proved for any output and timing. Each says where its proof stops.
 
 **Errors**
 - Once an error is recognized, no key is chosen until the engineer pastes or gives `/resume`, `/fix`, `/abort`, `/type`, `/key` or `/erase`. Output, time, connections, `/status` and `/pause` don't change that.
-- Only `/resume` and `/fix` set a stopped paste going, and they do so if the console is connected, nothing is being typed and the line exists.
+- Only `/resume` and `/fix` set a stopped paste going, and they do so if the console is connected, nothing is being typed and the line exists. A plain `/resume` doesn't once the last Enter is in doubt, which it always is if the console is lost before the answer. Seeing that from the row, when she types by hand, is only tested.
 - Picking an error out of the output, and reading the text of a command, are only tested.
 
 **Log messages**
@@ -121,4 +121,4 @@ An echo is the only evidence there is, so some faults can't be seen:
 
 - A key that the router takes without echoing it, if a second fault hides the gap. Without `can_redraw`, that includes a doubled key whose other echo runs into the end of a log message.
 - Output that stalls for `settle_ms` just where the row looks like a prompt or an exact echo. Raise it for such a link.
-- A blank line's lost Enter, if the router happens to redraw its prompt just then.
+- A blank line's lost Enter, if the prompt happens to be redrawn just then.

@@ -57,5 +57,6 @@ pub table Refusal  | description: Str {
   not_pasting      | "no paste is running"
   not_stopped      | "no paste is stopped"
   has_input        | "the router may be holding part of a line, so /erase it first"
+  line_in_doubt    | "the last Enter may have been lost, so say where to go on with /resume N"
   no_such_line     | "the paste has no such line"
 }

@@ -176,6 +176,12 @@ pub fn Screen.may_lack_keys(self) -> Bool { @read(@raw).may_lack_keys }
 
 pub fn Screen.shows_entered_row(self) -> Bool { @read(@raw).is_entered }
 
+// Returns whether the row is still the line that was typed last, though a log message may hide it.
+pub fn Screen.holds_last_line(self) -> Bool {
+  @row().text == @expected
+    or (@find_log(@raw) is some((_, interrupted)) and interrupted.row.text == @expected)
+}
+
 // Returns whether an error is on the row, though its line hasn't ended.
 pub fn Screen.shows_error(self) -> Bool { @find_error(@row(), @raw) is not none }
 

@@ -56,6 +56,7 @@ data Session {
   latency: Duration,
   on_its_way: Deque<(MonotonicTime, Text)> = Deque(),
   loses_enter: Bool = false,
+  has_redrawn: Bool = false,
 
   // What ought to be so, from her orders and the keys alone.
   lines: List<Text> = [],
@@ -91,6 +92,7 @@ fn Session.act(edit self, action: Action) {
     }
     :log(framing) => {
       @on_its_way.push_back((@now + @latency, @router.print_log(framing)))
+      if framing is :with_redraw { @has_redrawn = true }
       if framing is :unended { @is_due_verdict = false }  // It may hide the prompt.
     }
     :pause => _ = @order(:pause)
@@ -177,6 +179,7 @@ fn Session.press(edit self, key: u8) {
     @router.mishaps[@router.keys.size] = :dropped
   }
 
+  if key == 0x12 { @has_redrawn = true }
   output = @router.press(key, @now)
   if not output.is_empty() { @on_its_way.push_back((@now + @latency, output)) }
   has_run = @router.entered.size > ran_before
@@ -240,7 +243,9 @@ fn Session.check_erasure(edit self) {
 fn Session.check_verdict(edit self, news: Str) {
   at = @log.find_last_where(entry => entry is :enter(_)) else panic("no Enter was sent")
   if edit @log[at] is :enter(enter) {
-    expect enter.has_run and enter.verdict == "unconfirmed"
+    // A redraw is byte for byte the answer to a blank line.
+    expect enter.has_run or (enter.text == "" and @has_redrawn)
+    expect enter.verdict == "unconfirmed"
     @is_due_verdict = false
     enter.verdict = if enter.text == "bad" { "failed" } else { "ok" }
     expect news == "line {enter.line + 1} {enter.verdict}: {enter.text}"

@@ -182,10 +182,12 @@ pub fn Station.obey(edit self, ticket: Ticket, order: Order, now: MonotonicTime)
       and (order is :abort or old @typist.stop is none or @typist.stop == old @typist.stop)
   }
 
-  // They go on from where she said, or else from where it stopped, and change no other line.
+  // They go on from where she said, or else from where it stopped, and change no other line. If the
+  // last Enter may have been lost, she has to say.
   spec may_go_on = old @engineer?.ticket == ticket and old @is_waiting_for_her()
   spec before = old @typist.lines.value
   claim match order {
+    :resume(none) if old @typist.may_have_lost_enter => identical(@typist, old @typist)
     :resume(from) if may_go_on and (from else 0) <= before.size => @typist.is_pasting()
       and @typist.next == (from else old @typist.next)
       and @typist.lines.value == before

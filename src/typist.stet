@@ -48,6 +48,9 @@ pub type Typist {
   is_in_text: Bool = false,         // The router is reading lines with no prompt, as for a banner.
   shown_row: List<u8> = [],         // what the engineer last saw of the row
 
+  // The line before `next` may not have run, and no answer is awaited that would show it.
+  pub readonly may_have_lost_enter: Bool = false,
+
   last_key_at: MonotonicTime = MonotonicTime.distant_past(),
   last_output_at: MonotonicTime = MonotonicTime.distant_past(),
   last_progress_at: MonotonicTime = MonotonicTime.distant_past(),
@@ -120,13 +123,23 @@ pub fn Typist.is_pasting(self) -> Bool {
 // Forgets the screen, since the router may print anything before the console is back.
 pub fn Typist.lose_console(edit self) {
   claim @is_resting() and @has_same_place(old self)
+  claim if old @is_unanswered { @may_have_lost_enter }
 
   if @is_pasting() { _ = @halt(:console_lost) }
   @activity = :resting
+  if @is_unanswered { @doubt_last_enter() }
   @screen = Screen.new(@profile)
   @has_unknown_input = true
   @is_in_text = false
+}
+
+// If that Enter was lost, the router is still holding its line.
+fn Typist.doubt_last_enter(edit self) {
+  proved require @activity is not :typing
+
   @is_unanswered = false
+  @may_have_lost_enter = true
+  @unerased_keys = @screen.typed().size
 }
 
 pub fn Typist.hear(edit self, output: [u8], now: MonotonicTime) {

@@ -351,9 +351,8 @@ test "nor is it passed over after the console has redialed, or the engineer has 
     none => bench.typist.lose_console()
   }
 
-  bench.typist.resume(none, bench.now) catch _ {}
-  bench.run()
-  expect bench.router.entered.is_empty()
+  expect bench.typist.resume(none, bench.now) fails :line_in_doubt
+  bench.type_by_hand(:erase)
   bench.typist.resume(0, bench.now)
   bench.run()
   expect bench.router.entered == ["interface Serial1", "shutdown"]

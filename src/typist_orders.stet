@@ -4,10 +4,10 @@ part of typist
 pub fn Typist.start(edit self, lines: Frozen<List<Line>>, now: MonotonicTime) fails Refusal {
   if not @is_resting() { fail :busy }
   if @stop is not none { fail :paste_is_stopped }
+  @stop_awaiting_answer()
   @lines = lines
   @next = 0
   @is_in_text = false
-  @is_unanswered = false
   @go_on(now)
 }
 
@@ -21,8 +21,10 @@ pub fn Typist.resume(edit self, from: Size?, now: MonotonicTime) fails Refusal {
   @check_stopped()
   if from is some(line) {
     if line > @lines.value.size { fail :no_such_line }
+    @stop_awaiting_answer()
     @next = line
-    @is_unanswered = false
+  } else if @may_have_lost_enter {
+    fail :line_in_doubt
   }
 
   @events.push(:resumed(@next))
@@ -52,6 +54,7 @@ fn Typist.check_stopped(self) fails Refusal {
 fn Typist.go_on(edit self, now: MonotonicTime) {
   @unerased_keys += replace(edit @hand_keys, 0)  // They're erased even if no echo showed them.
   @stop = none
+  @may_have_lost_enter = false
   @retypes = 0
   @nudges = 0
   @page_requests = 0
@@ -66,10 +69,12 @@ pub fn Typist.type_by_hand(edit self, keys: ByHand, now: MonotonicTime) fails Re
   claim if keys is :line(_) and old @unerased_keys > 0 { fails }
 
   if not @is_resting() { fail :busy }
+
+  // Her Enter would also enter whatever is left of a pasted line.
+  if keys is :line(_) and @may_hold_input() { fail :has_input }
+  @stop_awaiting_answer()
   @activity = match keys {
     :line(text) => {
-      // Her Enter would also enter whatever is left of a pasted line.
-      if @may_hold_input() { fail :has_input }
       @unerased_keys = text.size
       :by_hand(text + [enter], true)
     }
@@ -84,12 +89,20 @@ pub fn Typist.type_by_hand(edit self, keys: ByHand, now: MonotonicTime) fails Re
     }
   }
 
-  @is_unanswered = false  // The next prompt may be her doing.
   @screen.end_typing()
   @last_progress_at = now
 }
 
+// Once the engineer has cut in, the next prompt may be her doing.
+fn Typist.stop_awaiting_answer(edit self) {
+  proved require @is_resting()
+
+  if @is_unanswered and @may_hold_input() { @doubt_last_enter() }
+  @is_unanswered = false
+}
+
 fn Typist.may_hold_input(self) -> Bool {
+  if @is_unanswered and @screen.holds_last_line() { return true }
   match @screen.sight() {
     :input(_) => true
     :prompt(_) => @unerased_keys > 0
