@@ -696,6 +696,42 @@ test "in a banner, a redraw can't stand in for a dropped key" {
   expect bench.router.entered[1..] == if can_redraw { ["##"] } else { [] }
 }
 
+test "a paste that is paused in a banner's line goes on" {
+  line = each("Keep out", "#####")
+  var bench = Bench.new()
+  bench.start(["banner motd ^", line, "^"])
+  bench.run(until_keys: 16)
+  bench.typist.pause()
+  bench.run()
+  bench.typist.resume(none, bench.now)
+  bench.run()
+  expect bench.router.entered == ["banner motd ^", line, "^"]
+}
+
+test "a banner's line that is garbled is retyped" {
+  var bench = Bench.new([(16, :garbled)])
+  bench.paste(["banner motd ^", "Keep out", "^"])
+  expect bench.router.entered == ["banner motd ^", "Keep out", "^"] and bench.damage() == [:garbled]
+}
+
+test "what an erasure leaves of a banner's line isn't taken for a prompt" {
+  dropped = [16, 19, 20, 21, 22, 23].map(key => (key, Mishap.dropped))
+  var bench = Bench.new(dropped, plain_router(:backspace))
+  bench.paste(["banner motd ^", "####x", "^"])
+  if bench.typist.stop is not none { bench.typist.resume(none, bench.now) }
+  bench.run()
+  expect bench.router.entered == ["banner motd ^", "####x", "^"]
+}
+
+test "nor is a banner's line whose Enter was lost" {
+  var bench = Bench.new([(16, :dropped)])
+  bench.start(["banner motd ^", "##", "x", "^"])
+  bench.run(until_keys: 17)
+  bench.print(bench.router.print_log(:with_redraw))
+  bench.run()
+  expect bench.router.entered == ["banner motd ^"] and not bench.events.has(:accepted(1))
+}
+
 test "a banner's line that looks like a paging prompt isn't answered" {
   var bench = Bench.new()
   bench.latency = 100ms
