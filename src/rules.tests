@@ -167,3 +167,41 @@ test "a banner's lines are entered exactly, and log messages in them are never t
   expect bench.router.entered == lines.first_items(bench.router.entered.size)
   if dropped.is_empty() { expect bench.damage().all(damage => damage is :doubtful) }
 }
+
+type BannerKey = Int where 14 <= it < 50  // These follow the line that opens it.
+type BannerMishaps = List<(BannerKey, Mishap)> where it.size <= 8
+type Pauses = List<KeyNumber> where it.size <= 2
+
+test "whatever goes wrong in a banner, and however often it's resumed, just its lines are run" (
+  text: Banner,
+  mishaps: BannerMishaps,
+  pauses: Pauses,
+  setup: Setup,
+) {
+  // As above, a lost echo is left out, and so is a swallowed one that nothing would show.
+  var bench = setup.bench(
+    mishaps
+      .filter(mishap => mishap.1 is not :echo_lost)
+      .filter(
+        mishap => setup.can_redraw or mishap.1 is not :log_before(:unended) | :log_after(:unended)
+      )
+      .map(((key, mishap)) => (Int(key), mishap)),
+    [],
+  )
+
+  // A blank line's lost Enter can't always be seen, so each line ends in a letter.
+  lines = ["banner motd ^"]
+    + text.map(words => "{words.map(word => word.text).join("")}x")
+    + ["^", "exit"]
+  bench.start(lines.map(line => line[..]))
+  for keys in pauses.sorted().map(key => Int(key)) + [999, 999] {
+    bench.run(until_keys: keys)
+    if bench.typist.is_pasting() { bench.typist.pause() }
+    if bench.typist.stop is not none { bench.typist.resume(none, bench.now) }
+  }
+
+  expect bench.router.entered == lines.first_items(bench.router.entered.size)
+  if mishaps.size <= 1 and mishaps.all(mishap => mishap.1 is :garbled | :doubled) {
+    expect bench.router.entered == lines
+  }
+}
