@@ -51,6 +51,9 @@ The spec gives no protocol and no router, so these were decided here.
 - If a log message may have swallowed some of the echo or cut into a redraw, or could begin at too
   many places to try, or the row has another prompt, the row is shown again. Failing that, a wrong
   echo is retyped or stops the paste, and no drop is counted.
+- In a banner, whatever follows the relay's keys on the row is input, and never a prompt. So is any
+  beginning of the banner's last line. A wrong echo after a log message there is shown again or
+  retyped, and no drop is counted unless a redraw confirms it.
 - A log message whose line doesn't end stops the paste if it hides a prompt or a pager. Any
   message may stop it if it falls in a banner's announcement or between a banner's lines.
 - If log messages leave no silence of `echo_timeout_ms` while a line's last keys are unechoed, it's

@@ -201,7 +201,11 @@ test "whatever goes wrong in a banner, and however often it's resumed, just its 
   }
 
   expect bench.router.entered == lines.first_items(bench.router.entered.size)
-  if mishaps.size <= 1 and mishaps.all(mishap => mishap.1 is :garbled | :doubled) {
+
+  // If a line looks like a log message or an error, its damaged echo can't be told from one.
+  is_lookalike = text.any(words => words.has(:log) or words.has(:error))
+  has_one_slip = mishaps.size == 1 and mishaps[0].1 is :garbled | :doubled
+  if mishaps.is_empty() or (has_one_slip and not is_lookalike) {
     expect bench.router.entered == lines
   }
 }

@@ -34,7 +34,7 @@ pub type Echo =
 // What the row is.
 pub type Sight =
   | prompt(List<u8>)
-  | input(List<u8>)  // the text after a prompt
+  | input(List<u8>)  // the text after a prompt, or that was typed with none
   | pager
   | unended_log  // A log message has interrupted a prompt or an echo, and its line hasn't ended.
   | blank
@@ -134,14 +134,22 @@ pub fn Screen.sight(self) -> Sight {
   claim if result is :blank { @row().text.all(byte => byte == ' ') }
 
   row = @row()
-  if @is_bare_prompt(row) { return :prompt(row.text) }
-  if format.any_fits(@profile.pagers, row.text) { return :pager }
+  is_text = @holds_typed_text(row)
+  if not is_text and @is_bare_prompt(row) { return :prompt(row.text) }
+  if not is_text and format.any_fits(@profile.pagers, row.text) { return :pager }
   if not @could_be_echo(row) and @find_log(@raw) is some((_, interrupted)) {
     if @is_typing or @is_bare_prompt(interrupted.row) { return :unended_log }
   }
 
+  if is_text { return :input(row.text) }
   if @prompt_size(row.text) is some(size) { return :input(row.text[size..]) }
   if row.is_blank() { :blank } else { :other }
+}
+
+// What was typed with no prompt, as in a banner, is input even if it looks like a prompt or a
+// pager.
+fn Screen.holds_typed_text(self, row: Row) -> Bool {
+  @prompt.is_empty() and not row.is_blank() and (@is_typing or @is_right_so_far(row))
 }
 
 fn Screen.prompt_size(self, text: [u8]) -> Size? { format.shortest_head(@profile.prompts, text) }
@@ -286,8 +294,9 @@ fn Screen.could_hide_keys(self, interrupted: Row, message: [u8]) -> Bool {
 }
 
 // Returns whether the message may have fallen in the prompt of a redraw, or swallowed it. What is
-// left of the redraw would look like more of the echo.
+// left of the redraw would look like more of the echo, as all of it does where there's no prompt.
 fn Screen.could_cut_redraw(self, interrupted: Row, message: [u8]) -> Bool {
+  if @is_typing and @prompt.is_empty() { return true }
   [List<u8>(), copy @before_prompt].any(beginning => {
     unfinished = beginning + @prompt[..max(@prompt.size - 1, 0)]
     ends_with_start_of(interrupted.text, unfinished)
