@@ -696,6 +696,13 @@ test "in a banner, a redraw can't stand in for a dropped key" {
   expect bench.router.entered[1..] == if can_redraw { ["##"] } else { [] }
 }
 
+test "in a banner, a doubled key after a log message doesn't pass for a redraw" {
+  profile = Profile { ..ios(), can_redraw: each(true, false) }
+  var bench = Bench.new([(14, :log_after(:own_line)), (15, :doubled)], profile)
+  bench.paste(["banner motd ^", "** Keep out", "^"])
+  expect bench.router.entered == ["banner motd ^", "** Keep out", "^"]
+}
+
 test "a paste that is paused in a banner's line goes on" {
   line = each("Keep out", "#####")
   var bench = Bench.new()
