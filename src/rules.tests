@@ -150,6 +150,10 @@ test "log messages whose lines don't end are never taken for damage" (
   expect bench.has_finished() or bench.typist.stop is not none
 }
 
+// This is how much is typed and printed before a banner's first line.
+const opening_keys = "banner motd ^\r".size
+const opening_output = "banner motd ^\r\nEnter TEXT message.  End with the character '^'.\r\n".size
+
 // A log message between a banner's lines may stop the paste.
 test "a banner's lines are entered exactly, and log messages in them are never taken for damage" (
   text: Banner,
@@ -157,9 +161,8 @@ test "a banner's lines are entered exactly, and log messages in them are never t
   interruptions: Interruptions,
   setup: Setup,
 ) {
-  opening = "banner motd ^\r\nEnter TEXT message.  End with the character '^'.\r\n".size
   var bench = setup.bench(dropped.map(key => (Int(key), Mishap.dropped)), [])
-  for (at, framing) in interruptions { bench.router.interruptions[opening + at] = framing }
+  for (at, framing) in interruptions { bench.router.interruptions[opening_output + at] = framing }
   var lines: List<Text> = ["banner motd ^"]
   lines.append(text_of(text.map(words => Command.plain(words))))
   lines.append(["^", "exit"])
@@ -168,7 +171,23 @@ test "a banner's lines are entered exactly, and log messages in them are never t
   if dropped.is_empty() { expect bench.damage().all(damage => damage is :doubtful) }
 }
 
-type BannerKey = Int where 14 <= it < 50  // These follow the line that opens it.
+test "one damaged key and one log message never change a short line of a banner" {
+  letters = each(2..16).to_radix(2, 1)
+  lines: List<Text> = ["banner motd ^", letters[1..], "^"]
+  mishap = each(Mishap.dropped, :garbled, :doubled)
+  framing = each(Framing.all)
+  profile = Profile { ..ios(), can_redraw: framing is :unended or each(true, false) }
+  for key in 0..lines[1].size {
+    for at in 0..=lines[1].size {
+      var bench = Bench.new([(opening_keys + key, mishap)], profile)
+      bench.router.interruptions[opening_output + at] = framing
+      bench.paste(lines.map(line => line[..]))
+      expect bench.router.entered == lines.first_items(bench.router.entered.size)
+    }
+  }
+}
+
+type BannerKey = Int where opening_keys <= it < 50
 type BannerMishaps = List<(BannerKey, Mishap)> where it.size <= 8
 type Pauses = List<KeyNumber> where it.size <= 2
 
