@@ -440,7 +440,7 @@ fn Screen.read(self, output: [u8]) -> Reading {
     return Reading {
       ..@carried,
       row: afresh,
-      is_doubtful: false,
+      is_doubtful: @could_be_doubled_echo(afresh),
       is_entered: false,
       left_behind: @carried.row.text,
     }
@@ -456,6 +456,14 @@ fn Screen.read(self, output: [u8]) -> Reading {
 
   at = @joined_prompt_start(continued.row) else return continued
   Reading { row: continued.row.without_first(at), left_behind: continued.row.text[..at] }
+}
+
+// With no prompt to mark it, a redraw may be more of the echo, made longer by a doubled key.
+fn Screen.could_be_doubled_echo(self, redrawn: Row) -> Bool {
+  first = redrawn.text.first()
+  @is_typing
+    and @prompt.is_empty()
+    and (first == @carried.row.text.last() or first == @expected.get(@carried.row.text.size))
 }
 
 // If a log message fell in the prompt of a redraw, the first part of that prompt was carried as if

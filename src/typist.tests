@@ -680,10 +680,13 @@ test "a banner's lines have no prompt, and are checked like any others" {
 }
 
 test "in a banner, a redraw after a log message isn't garbling" {
-  mishaps: [(Int, Mishap)] = [(15, :log_before(:with_redraw)), (16, :log_before(:own_line))]
+  // After just one key, the redraw is the same as that key doubled, so the line is retyped.
+  (key, keys) = each((15, "R1\x15\x15\x15R1#x"), (16, "R1#x"))
+  mishaps: [(Int, Mishap)] = [(key, :log_before(:with_redraw)), (key + 1, :log_before(:own_line))]
   var bench = Bench.new(mishaps, plain_router())
-  bench.paste(["banner motd ^", "R1#", "^"])
-  expect bench.keys() == "banner motd ^\rR1#\r^\r" and bench.has_finished()
+  bench.paste(["banner motd ^", "R1#x", "^"])
+  expect bench.keys() == "banner motd ^\r{keys}\r^\r" and bench.has_finished()
+  expect bench.damage().all(damage => damage is :doubtful)
 }
 
 test "in a banner, a redraw can't stand in for a dropped key" {
