@@ -742,6 +742,18 @@ test "nor is a banner's line whose Enter was lost" {
   expect bench.router.entered == ["banner motd ^"] and not bench.events.has(:accepted(1))
 }
 
+test "without a redraw, a banner's line isn't retyped after an erasure that couldn't be seen" {
+  var bench = Bench.new([17, 18, 19].map(key => (key, Mishap.dropped)), plain_router())
+  bench.start(["banner motd ^", "Keep out", "^"])
+  bench.run(until_keys: 17)
+  bench.print("\r\n{each("Message from bo", fake_router.error)}\r\n")
+  bench.typist.pause()
+  bench.run()
+  bench.typist.resume(none, bench.now)
+  bench.run()
+  expect bench.router.entered == ["banner motd ^"]
+}
+
 test "a banner's line that looks like a paging prompt isn't answered" {
   var bench = Bench.new()
   bench.latency = 100ms
