@@ -187,6 +187,29 @@ test "one damaged key and one log message never change a short line of a banner"
   }
 }
 
+test "other output in a banner's line never gets it changed, however much of an erasure is dropped" {
+  lines: List<Text> = ["banner motd ^", "Keep", "^"]
+  var bench = Bench.new(profile: Profile {
+    ..ios(),
+    erase: each(EraseKey.all),
+    can_redraw: each(true, false),
+  })
+
+  keys = opening_keys + each(1..=4)
+  for key in keys..keys + each(0..10) { bench.router.mishaps[key] = :dropped }
+  bench.start(lines.map(line => line[..]))
+  bench.run(until_keys: keys)
+  bench.print(each("", "\r\n") + each("Message from bo", fake_router.error) + each("", "\r\n"))
+  bench.run(until_keys: keys + each(0, 99))
+  for _ in 0..2 {
+    if bench.typist.is_pasting() { bench.typist.pause() }
+    if bench.typist.stop is not none { bench.typist.resume(none, bench.now) }
+    bench.run()
+  }
+
+  expect bench.router.entered == lines.first_items(bench.router.entered.size)
+}
+
 type BannerKey = Int where opening_keys <= it < 50
 type BannerMishaps = List<(BannerKey, Mishap)> where it.size <= 8
 type Pauses = List<KeyNumber> where it.size <= 2
