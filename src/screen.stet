@@ -59,6 +59,10 @@ pub type Screen {
   pub readonly expected: List<u8> = [],  // the prompt, and the keys that were typed at it
   is_typing: Bool = false,
 
+  // Other output ended the row while a line was being typed with no prompt. Its keys were left on
+  // that row, so a blank one doesn't show that they've been erased.
+  has_stranded_keys: Bool = false,
+
   // What came before the prompt, with just a log message in between. It may have been a line of
   // output, or the prompt's own beginning, which a redraw then shows.
   before_prompt: List<u8> = [],
@@ -86,6 +90,7 @@ pub fn Screen.begin_typing(edit self, prompt: [u8]) {
     prompt,
     expected: prompt,
     is_typing: true,
+    has_stranded_keys: false,
     before_prompt,
     was_wrong_before_log: false,
   }
@@ -143,13 +148,14 @@ pub fn Screen.sight(self) -> Sight {
 
   if is_text { return :input(row.text) }
   if @prompt_size(row.text) is some(size) { return :input(row.text[size..]) }
-  if row.is_blank() { :blank } else { :other }
+  if row.is_blank() and not @has_stranded_keys { :blank } else { :other }
 }
 
 // What was typed with no prompt, as in a banner, is input even if it looks like a prompt or a
 // pager.
 fn Screen.holds_typed_text(self, row: Row) -> Bool {
-  @prompt.is_empty() and not row.is_blank() and (@is_typing or @is_right_so_far(row))
+  if not @prompt.is_empty() { return false }
+  if @is_typing { not row.text.is_empty() } else { not row.is_blank() and @is_right_so_far(row) }
 }
 
 fn Screen.prompt_size(self, text: [u8]) -> Size? { format.shortest_head(@profile.prompts, text) }
@@ -203,6 +209,10 @@ pub fn Screen.hear(edit self, output: [u8]) -> List<Heard> {
 
     // Some routers put the carriage return after the line feed.
     if byte != '\n' and not (byte == '\r' and @raw.is_empty()) { @raw.push(byte) }
+  }
+
+  if @is_typing and @prompt.is_empty() and heard.any(line => line is not :log(_)) {
+    @has_stranded_keys = true
   }
 
   heard

@@ -752,6 +752,17 @@ test "without a redraw, a banner's line isn't retyped after an erasure that coul
   bench.typist.resume(none, bench.now)
   bench.run()
   expect bench.router.entered == ["banner motd ^"]
+  bench.type_by_hand(:erase)
+  bench.typist.resume(none, bench.now)
+  bench.run()
+  expect bench.router.entered == ["banner motd ^"]
+
+  // She ends the banner, and starts it again.
+  bench.type_by_hand(:erase)
+  bench.type_by_hand(:line("^".bytes))
+  bench.typist.resume(0, bench.now)
+  bench.run()
+  expect bench.router.entered == ["banner motd ^", "^", "banner motd ^", "Keep out", "^"]
 }
 
 test "a banner's line that looks like a paging prompt isn't answered" {
