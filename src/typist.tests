@@ -508,6 +508,13 @@ test "a redraw whose prompt is swallowed isn't taken for a shorter echo" {
   expect bench.router.entered == [line] and bench.damage().is_empty()
 }
 
+test "the end of a redraw whose start is swallowed can't stand in for a dropped key" {
+  var bench = Bench.new([(1, :dropped)])
+  bench.router.interruptions = Map.of_pairs([(2, Framing.unended), (5, :unended), (9, :own_line)])
+  bench.paste(["100 a"])
+  expect bench.router.entered == ["100 a"]
+}
+
 test "a redraw gets past a lost echo, or a message in no declared format" {
   mishap: Mishap = each(:echo_lost, :log_after(:own_line))
   var bench = Bench.new([(each(0..7), mishap)], Profile { ..ios(), logs: [] })
