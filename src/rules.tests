@@ -112,6 +112,22 @@ test "one damaged key never changes a short line, at any pace and on any link" {
   }
 }
 
+// The first message calls for a redraw. The second swallows any part of that, up to the third.
+test "a redraw that is partly swallowed never hides a dropped key" {
+  line = each("100 a", "1010", "0001")
+  dropped = each(0..4)
+  first = each(1..4)
+  for second in first + 1..first + 10 {
+    for third in second + 1..first + 12 {
+      var bench = Bench.new([(dropped, :dropped)])
+      bench.router.interruptions =
+        Map.of_pairs([(first, Framing.unended), (second, :unended), (third, :own_line)])
+      bench.paste([line])
+      expect bench.router.entered.all(entered => entered == line)
+    }
+  }
+}
+
 test "log messages alone never cause a retype or a stop" (
   paste: Paste,
   logs: List<(KeyNumber, Bool, Framing)>,
