@@ -276,7 +276,7 @@ fn Screen.pick_out_log(
   error_across = @find_cut_error(interrupted.row, line[..start], message)
   @was_wrong_before_log = not @is_right_so_far(interrupted.row)
   if @could_hide_keys(interrupted.row, message) { interrupted.may_lack_keys = true }
-  if @could_cut_redraw(interrupted.row, message) { interrupted.may_hold_redraw = true }
+  if @could_cut_redraw(interrupted.row) { interrupted.may_hold_redraw = true }
   is_overgrown = interrupted.row.text.size > max(max_carried_size, @expected.size)
   @carried = if error_before is none and not is_overgrown { interrupted } else { Reading {} }
   @above = Reading {}
@@ -297,20 +297,24 @@ fn Screen.pick_out_log(
   }
 }
 
-// Returns whether the message may have swallowed the echo of the next keys, or of a doubled one.
+// Returns whether the message may have swallowed the echo of the next keys, or of a doubled one, or
+// the start of a redraw, whose end could then stand in for keys that were dropped.
 fn Screen.could_hide_keys(self, interrupted: Row, message: [u8]) -> Bool {
+  if @could_hide(message, @expected) or @could_hide(message, @before_prompt + @expected) {
+    return true
+  }
+
   unechoed = @expected.strip_prefix(interrupted.text) else return false
   @could_hide(message, unechoed) or @could_hide(message, interrupted.text.last_items(1) + unechoed)
 }
 
-// Returns whether the message may have fallen in the prompt of a redraw, or swallowed it. What is
-// left of the redraw would look like more of the echo, as all of it does where there's no prompt.
-fn Screen.could_cut_redraw(self, interrupted: Row, message: [u8]) -> Bool {
+// Returns whether the message may have fallen in the prompt of a redraw. That redraw would look
+// like more of the echo, as any does where there's no prompt.
+fn Screen.could_cut_redraw(self, interrupted: Row) -> Bool {
   if @is_typing and @prompt.is_empty() { return true }
   [List<u8>(), copy @before_prompt].any(beginning => {
     unfinished = beginning + @prompt[..max(@prompt.size - 1, 0)]
     ends_with_start_of(interrupted.text, unfinished)
-      or @could_hide(message, concat([beginning, @expected]))
   })
 }
 
