@@ -772,6 +772,29 @@ test "without a redraw, a banner's line isn't retyped after an erasure that coul
   expect bench.router.entered == ["banner motd ^", "^", "banner motd ^", "Keep out", "^"]
 }
 
+test "an error that follows the echo of a banner's line stops the paste" {
+  var bench = Bench.new()
+  bench.start(["banner motd ^", "Keep out", "^"])
+  bench.run(until_keys: 18)
+  bench.print("{fake_router.error}\r\n")
+  bench.run()
+  expect bench.router.keys.size == 18 and bench.typist.stop?.reason == error_reason()
+}
+
+test "an error or a log message isn't the echo of a banner's line that happens to have its letters" {
+  profile = Profile { ..plain_router(), errors: formats(["ERROR"]), logs: formats(["link up"]) }
+  line = "EVERY USER OR OPERATOR: all lines need keys, as you type"
+  var bench = Bench.new(profile: profile)
+  bench.start(["banner motd ^", line, "^"])
+  bench.run(until_keys: 14 + line.size)
+  bench.print("\r\nlink up\r\n")
+  bench.run(until_keys: 15 + line.size)
+  expect bench.damage().is_empty()
+  bench.print("ERROR\r\n")
+  bench.run()
+  expect bench.events.has(:rejected(1))
+}
+
 test "a banner's line that looks like a paging prompt isn't answered" {
   var bench = Bench.new()
   bench.latency = 100ms
