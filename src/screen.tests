@@ -1,10 +1,10 @@
 import ./samples { formats, ios, link_log }
 
 // A screen on which `keys` have been typed at the prompt, and nothing has been echoed yet.
-fn after_typing(keys: Str, profile: Profile = ios()) -> Screen {
+fn after_typing(keys: Str, profile: Profile = ios(), prompt: Str = "R1#") -> Screen {
   var screen = Screen.new(Frozen.of(profile))
-  _ = screen.hear("\r\nR1#")
-  screen.begin_typing("R1#")
+  _ = screen.hear("\r\n{prompt}")
+  screen.begin_typing(prompt)
   for key in keys.bytes { screen.expect_key(key) }
   screen
 }
@@ -110,6 +110,20 @@ test "an error is recognized once, however it meets the echo and log messages" {
   heard = screen.hear("{output}\r\n{link_log}\r\n")
   expect heard.filter(line => line is :error(_)) == [:error("% Invalid input".bytes)]
   expect not screen.shows_error()
+}
+
+// The line is made of the same characters as the error and the message, but never holds either.
+test "an error or a log message is known after any part of the echo of a line with no prompt" {
+  digits = each(2..64).to_radix(2, 1)
+  profile = Profile { ..ios(), errors: formats(["0 1"]), logs: formats(["1 0"]) }
+  line = "x {digits[1..].replace("0", "0- ").replace("1", "1- ")}"
+  (output, heard) = each(("0 1", Heard.error("0 1".bytes)), ("1 0", :log("1 0".bytes)))
+  for at in 0..=line.size {
+    for gap in ["", "\r\n"] {
+      var screen = after_typing(line, profile, "")
+      expect screen.hear("{line[..at]}{gap}{output}\r\n") == [heard]
+    }
+  }
 }
 
 test "an error may quote a log message" {
