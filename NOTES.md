@@ -56,6 +56,7 @@ The spec gives no protocol and no router, so these were decided here.
   retyped, and no drop is counted unless a redraw confirms it.
 - If an error or other output ends the row in the middle of a banner's line, the paste stops, since
   a blank row no longer shows an erasure. It can go on once she has ended the banner by hand.
+- A damaged echo that fits an error or log format may be taken for one, and stop the paste.
 - A log message whose line doesn't end stops the paste if it hides a prompt or a pager. Any
   message may stop it if it falls in a banner's announcement or between a banner's lines.
 - If log messages leave no silence of `echo_timeout_ms` while a line's last keys are unechoed, it's

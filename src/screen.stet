@@ -348,8 +348,10 @@ fn Screen.find_error(self, row: Row, output: [u8]) -> List<u8>? {
   alone = drawn(output)
   if format.any_fits(@profile.errors, alone) { return alone }
   start = try format.starts(@profile.errors, row.text).first_where(at => not @was_typed(row, at))
-  follows_prompt = @prompt_size(row.text[..start]) is not none
-  if start == 0 or follows_prompt { row.text[start..] } else { none }
+  before = row.text[..start]
+  follows_prompt = @prompt_size(before) is not none
+  follows_text = @prompt.is_empty() and is_subsequence(before, @expected)
+  if start == 0 or follows_prompt or follows_text { row.text[start..] } else { none }
 }
 
 // Returns whether what looks like an error at that column is in the part of the echo that is right.
@@ -541,8 +543,14 @@ fn Screen.is_right_so_far(self, row: Row) -> Bool {
 }
 
 // Returns whether the row is the prompt and what was typed, though perhaps with keys missing.
+// With no prompt, a short error or log message may look like that too, and isn't taken for it.
 fn Screen.could_be_echo(self, row: Row) -> Bool {
-  row.text.starts_with(@prompt) and is_subsequence(row.text, @expected)
+  if not row.text.starts_with(@prompt) or not is_subsequence(row.text, @expected) { return false }
+  not @prompt.is_empty()
+    or @is_right_so_far(row)
+    or (
+      format.starts(@profile.errors, row.text) + format.starts(@profile.logs, row.text)
+    ).is_empty()
 }
 
 fn is_subsequence(part: [u8], whole: [u8]) -> Bool {
