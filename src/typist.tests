@@ -35,6 +35,12 @@ test "a damaged line is erased and retyped more slowly" {
   expect bench.damage() == [damage] and bench.typist.pace.gap == 40ms
 }
 
+test "a garbled line is retyped when the echo's timeout is long" {
+  var bench = Bench.new([(3, :garbled)], Profile { ..ios(), echo_timeout_ms: 4000 })
+  bench.paste(["vlan 10"])
+  expect bench.router.entered == ["vlan 10"]
+}
+
 test "a key whose echo was lost isn't left in the line" {
   at = each(0..7)
   var bench = Bench.new([(at, :echo_lost)], plain_router(each(EraseKey.all)))
