@@ -112,6 +112,15 @@ test "one damaged key never changes a short line, at any pace and on any link" {
   }
 }
 
+type Timeout = Int where 200 <= it <= 60_000  // Two of these exceed max_gap_ms, as a profile needs.
+
+test "one damaged key is mended whatever the timeouts are" (echo: Timeout, extra: Timeout) {
+  profile = Profile { ..ios(), echo_timeout_ms: echo, prompt_timeout_ms: echo + extra }
+  var bench = Bench.new([(each(0..4), each(Mishap.dropped, :garbled, :doubled))], profile)
+  bench.paste(["exit"])
+  expect bench.router.entered == ["exit"]
+}
+
 // The first message calls for a redraw. The second swallows any part of that, up to the third.
 test "a redraw that is partly swallowed never hides a dropped key" {
   line = each("100 a", "1010", "0001")
