@@ -47,7 +47,8 @@ The spec gives no protocol and no router, so these were decided here.
 - A line gets six tries, and is always erased whole. If it can't be erased, or the prompt changes
   between tries, the paste stops.
 - An echo with a character that wasn't typed is judged after five times `echo_timeout_ms`, since it
-  may be the start of a log message.
+  may be the start of a log message. That is cut to half of `prompt_timeout_ms`, but never to less
+  than one `echo_timeout_ms`.
 - If a log message may have swallowed some of the echo or cut into a redraw, or could begin at too
   many places to try, or the row has another prompt, the row is shown again. Failing that, a wrong
   echo is retyped or stops the paste, and no drop is counted.

@@ -67,7 +67,10 @@ fn Typist.patience_with(self, echo: Echo) -> Duration {
     :exact => @profile.settle_time()  // A stray character may be on its way.
     :gapped | :strange if @screen.was_wrong_before_log => @profile.settle_time()
     :behind(_) | :gapped | :doubtful => @profile.echo_timeout()
-    :strange => @profile.echo_timeout() * 5  // It may be a log message that has stalled.
+
+    // It may be a log message that has stalled, but it has to be judged before the paste times out.
+    :strange =>
+      max(@profile.echo_timeout(), min(@profile.echo_timeout() * 5, @profile.prompt_timeout() / 2))
   }
 }
 
