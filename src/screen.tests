@@ -64,6 +64,12 @@ test "a log message that could be lending the echo a key leaves it in doubt unti
   expect screen.echo() == :behind(1)
 }
 
+test "output that a log message follows directly is still passed on" {
+  var screen = after_typing("")
+  expect screen.hear("\r\nip route 10.1{link_log}\r\n.0.0\r\n")
+    == [:output("ip route 10.1".bytes), :log(link_log.bytes), :output(".0.0".bytes)]
+}
+
 test "a line that fits no log format isn't picked out" {
   var screen = after_typing("vlan 10")
   expect screen.hear("vlan\r\nhello\r\n 10") == [:output("hello".bytes)]
