@@ -382,6 +382,18 @@ test "each paging prompt is answered once, and the pages are passed on" {
   expect bench.events.has(:heard(:output("interface Serial3".bytes)))
 }
 
+test "all of a command's output is passed on once, at whichever of its bytes log messages fall" {
+  var bench = Bench.new()
+  start = "show version\r\n".size
+  first = each(0..=8)
+  bench.router.interruptions[start + first] = each(Framing.after_echo, :own_line)
+  bench.router.interruptions[start + each(first..=8)] = each(Framing.after_echo, :own_line)
+  bench.paste(["show version"])
+  pieces =
+    bench.events.filter_map(event => if event is :heard(:output(text)) { text } else { none })
+  expect pieces.flat_map(piece => piece) == "IOS 12.1".bytes
+}
+
 test "an answer to a paging prompt is repeated if it's dropped" {
   var bench = Bench.new([(each(9..16), :dropped)])
   bench.paste(["show run", "exit"])
