@@ -260,8 +260,13 @@ fn Screen.end_line(edit self) -> List<Heard> {
   }
 
   if not whole.row.text.is_empty() { @above = whole }
-  is_pager = format.any_fits(@profile.pagers, whole.row.text)
-  if is_echo or is_pager or line.is_empty() { [] } else { [:output(drawn(line))] }
+  @as_output(whole.row, line)
+}
+
+// The echo and paging prompts aren't passed on.
+fn Screen.as_output(self, row: Row, output: [u8]) -> List<Heard> {
+  is_pager = format.any_fits(@profile.pagers, row.text)
+  if @could_be_echo(row) or is_pager or output.is_empty() { [] } else { [:output(drawn(output))] }
 }
 
 fn Screen.pick_out_log(
@@ -272,6 +277,7 @@ fn Screen.pick_out_log(
 ) -> List<Heard> {
   message = drawn(line[start..])
   is_echo = @could_be_echo(interrupted.row)
+  output_before = @as_output(interrupted.row, without_returns(line[..start]))
   error_before = @find_error(interrupted.row, line[..start])
   error_across = @find_cut_error(interrupted.row, line[..start], message)
   @was_wrong_before_log = not @is_right_so_far(interrupted.row)
@@ -293,7 +299,7 @@ fn Screen.pick_out_log(
     @cut_error = CutError.new()
     [:log(message), :error(text)]
   } else {
-    [:log(message)]
+    output_before + [Heard.log(message)]
   }
 }
 
