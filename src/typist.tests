@@ -790,6 +790,22 @@ test "without a redraw, a banner's line isn't retyped after an erasure that coul
   expect bench.router.entered == ["banner motd ^", "^", "banner motd ^", "Keep out", "^"]
 }
 
+// The message's line break could be the answer to Enter, or come before the message in its place.
+test "after a log message between a banner's lines, the engineer can always take the paste on" {
+  can_redraw = each(true, false)
+  var bench = Bench.new([(22, :log_after(:after_echo))], Profile { ..ios(), can_redraw })
+  bench.paste(["banner motd ^", "Keep out", "Really", "^"])
+  expect bench.type_by_hand(:line("Really".bytes)) fails :has_input
+  if not can_redraw {
+    bench.type_by_hand(:erase)
+    bench.type_by_hand(:line("Really".bytes))
+  }
+
+  bench.typist.resume(if can_redraw { 2 } else { 3 }, bench.now)
+  bench.run()
+  expect bench.router.entered == ["banner motd ^", "Keep out", "Really", "^"]
+}
+
 test "an error that follows the echo of a banner's line stops the paste" {
   var bench = Bench.new()
   bench.start(["banner motd ^", "Keep out", "^"])

@@ -104,6 +104,9 @@ fn Typist.stop_awaiting_answer(edit self) {
 fn Typist.may_hold_input(self) -> Bool {
   if @is_unanswered and @screen.holds_last_line() { return true }
   match @screen.sight() {
+    // A log message can make a banner's entered line seem to be there still, even after an erasure.
+    :input(_) if @is_in_text and @screen.shows_entered_row() and @screen.holds_last_line() =>
+      @unerased_keys > 0
     :input(_) => true
     :prompt(_) => @unerased_keys > 0
     :pager | :unended_log | :blank | :other => @unerased_keys > 0 or @has_unknown_input
