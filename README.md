@@ -86,6 +86,8 @@ These are proved for any output and timing. Each says where its proof stops.
 - Enter is pressed for a pasted line only when all of it has been typed, the relay's picture of the row is the prompt and that line, and the router has been silent for `settle_ms`.
 - That prompt fits one of the profile's formats, and no shorter part of it does. There's none only after the router has printed one of the `text_openers`.
 - If a log message could have begun at two places among the last keys, the row is marked as in doubt, and Enter isn't pressed on such a row.
+- All that is read from a console reaches that picture, and time counts as silence only up to a look that found nothing more to read.
+- The only other Enter is that of `/type`. `/erase`, `/key` and `/abort` bring none.
 - Drawing the picture from the router's output, and keeping that mark until a redraw, are only tested.
 
 **Errors**
@@ -99,12 +101,13 @@ These are proved for any output and timing. Each says where its proof stops.
 - The matcher finds exactly the places where a log or error format fits.
 - Reading a format's text, following redraws, and seeing that a message may have swallowed some of the echo or cut a prompt, are only tested.
 
-**Order**
+**Order and pace**
+- No key follows another sooner than the current pace allows.
 - A paste begins at its first line. It moves on by one line at each such Enter, and otherwise only to the line that the engineer names. `/fix` changes just that line.
 
 **The account**
 - Each Enter for a pasted line, and each stop, is handed to the account with the right line number, once and in order, and adds one entry.
-- The relay calls a line `failed` only at an error that comes while it's unanswered, and always then. It calls it `ok` only after some reply, and with no such error.
+- The relay calls a line `failed` only at an error that comes while it's unanswered, and always then. It stays unanswered until its verdict, unless the console is lost or the engineer types, pastes or resumes. The relay calls it `ok` only after some output has followed the last key, and with no such error.
 - That the reply was a prompt, and storing, counting and wording the entries, are only tested.
 
 **Who can type**
@@ -114,11 +117,14 @@ These are proved for any output and timing. Each says where its proof stops.
 Also only tested: that pastes finish, erasing, paging, banners, learning the pace, and a console's signing in. The tests include:
 
 - generated routers that drop, garble and double keys, and that stall or print a log message at any byte, even inside a prompt or an error
-- generated sessions with stops, fixes, skips and lost consoles, where the whole account is compared with what the router ran
-- the built relay pasting into a real shell
+- generated sessions with stops, fixes, skips, lost Enters and lost consoles, where the whole account is compared with what the router ran
+- generated banners, which are damaged, paused and resumed at any key
+- the built relay pasting into a real shell, and timed on the longest lines of output
 
 An echo is the only evidence there is, so some faults can't be seen:
 
 - A key that the router takes without echoing it, if a second fault hides the gap. Without `can_redraw`, that includes a doubled key whose other echo runs into the end of a log message.
 - Output that stalls for `settle_ms` just where the row looks like a prompt or an exact echo. Raise it for such a link.
+- A line of output that fits a prompt's format whole, such as `<reply>`, with a log message and a pause just after it. A prompt that a message follows is the same bytes.
+- Half of a banner's line that looks like a prompt, such as `##`, if it's still there after a redial and its erasure is lost.
 - A blank line's lost Enter, if the prompt happens to be redrawn just then.

@@ -93,6 +93,9 @@ fn hear_output(
   console: Str,
   ticket: Ticket,
 ) -> MonotonicTime {
+  // All that is read is heard.
+  claim after listener.Connection.read_some returned output { Station.hear(output: output) called }
+
   looked_at = Clock.monotonic()
   if connection.wait_for_input_or(relay.changes_to(console), 0s, () => false) is not :input {
     return looked_at

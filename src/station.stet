@@ -86,6 +86,7 @@ pub fn Station.disconnect_console(edit self, ticket: Ticket) {
 
 pub fn Station.hear(edit self, ticket: Ticket, output: [u8], now: MonotonicTime) {
   claim if old @console != ticket { identical(self, old self) }
+  claim if old @console == ticket { Typist.hear(output: output, now: now) called }
 
   if not @has_console(ticket) { return }
   @typist.hear(output, now)
@@ -94,6 +95,7 @@ pub fn Station.hear(edit self, ticket: Ticket, output: [u8], now: MonotonicTime)
 
 // Returns none if another connection has taken over.
 pub fn Station.step(edit self, ticket: Ticket, now: MonotonicTime) -> Move? {
+  claim if result is some(move) { last Typist.step(now: now) returned move }
   claim if old @typist.is_resting() { result is not some(:press(_)) }
   claim @typist.lines == old @typist.lines
   claim @typist.next
@@ -174,6 +176,9 @@ pub fn Station.obey(edit self, ticket: Ticket, order: Order, now: MonotonicTime)
   claim if old @typist.is_resting() and not @typist.is_resting() {
     order is :resume(_) | :fix(_, _) | :abort | :by_hand(_)
   }
+
+  // Only /type brings an Enter whose line isn't checked.
+  claim order is :by_hand(:line(_)) or old @typist.has_her_enter() or not @typist.has_her_enter()
 
   // Only two of them set a stopped paste going, and only /abort gives it up.
   claim if order is not :resume(_) | :fix(_, _) {

@@ -99,6 +99,23 @@ pub type Typist {
     }
   }
 
+  // Only a line that the engineer types by hand brings an Enter of its own.
+  claim every pub method except [type_by_hand] { old @has_her_enter() or not @has_her_enter() }
+
+  // A line waits for its verdict until the console is lost or the engineer cuts in.
+  claim every pub method except [lose_console, start, resume, fix, type_by_hand] {
+    if old @is_unanswered and not @is_unanswered {
+      any at in old @events.size..@events.size { @events[at] is :accepted(_) | :rejected(_) }
+    }
+  }
+
+  // No order counts as a reply, or changes when the router last printed or was sent a key.
+  claim every pub method except [hear, step] {
+    @has_reply == old @has_reply
+      and @last_output_at == old @last_output_at
+      and @last_key_at == old @last_key_at
+  }
+
   // A paste that has stopped isn't running.
   claim if @stop is not none { @activity is :resting | :by_hand(_, _) }
 
@@ -226,6 +243,14 @@ pub fn Typist.step(edit self, now: MonotonicTime) -> Move {
   // Each Enter is an event, and the only one of its step.
   claim if is_pasted_enter { @events == old @events + [Event.entered(old @next)] }
 
+  // Any other Enter is the engineer's own.
+  claim if result is :press(key) and is_line_end(key) { old @is_pasting() or old @has_her_enter() }
+
+  // Keys keep to the pace, and no earlier output counts as the reply to one.
+  claim if result is :press(_) {
+    now - old @last_key_at >= old @pace.gap and @last_key_at == now and not @has_reply
+  }
+
   // No key is pressed at rest, or while an error is on the row.
   claim if old @is_resting() or @has_new_error(old self) {
     @is_resting() and result is not :press(_)
@@ -305,6 +330,10 @@ spec fn is_place_to_type(profile: Profile, prompt: [u8], is_in_text: Bool) -> Bo
 }
 
 spec fn is_line_end(key: u8) -> Bool { key == '\r' or key == '\n' }
+
+pub spec fn Typist.has_her_enter(self) -> Bool {
+  @activity is :by_hand(keys, _) and any key in keys { is_line_end(key) }
+}
 
 pub spec fn Typist.has_same_place(self, before: Typist) -> Bool {
   @next == before.next and @lines == before.lines

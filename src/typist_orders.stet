@@ -67,6 +67,7 @@ pub fn Typist.has_unerased_keys(self) -> Bool { @unerased_keys > 0 }
 pub fn Typist.type_by_hand(edit self, keys: ByHand, now: MonotonicTime) fails Refusal {
   // No line is typed by hand while the router may hold keys that haven't been entered or erased.
   claim if keys is :line(_) and old @unerased_keys > 0 { fails }
+  claim keys is :line(_) or old @has_her_enter() or not @has_her_enter()
 
   if not @is_resting() { fail :busy }
 
