@@ -767,7 +767,7 @@ test "nor is a banner's line whose Enter was lost" {
   expect bench.router.entered == ["banner motd ^"] and not bench.events.has(:accepted(1))
 }
 
-test "without a redraw, a banner's line isn't retyped after an erasure that couldn't be seen" {
+test "a banner's line isn't retyped after an erasure that couldn't be seen" {
   var bench = Bench.new([17, 18, 19].map(key => (key, Mishap.dropped)), plain_router())
   bench.start(["banner motd ^", "Keep out", "^"])
   bench.run(until_keys: 17)
@@ -788,6 +788,22 @@ test "without a redraw, a banner's line isn't retyped after an erasure that coul
   bench.typist.resume(0, bench.now)
   bench.run()
   expect bench.router.entered == ["banner motd ^", "^", "banner motd ^", "Keep out", "^"]
+}
+
+test "nor after a log message has been taken to begin with that line's own keys" {
+  line = "%SYS-5-CONFIG_I: xyz"
+  mishaps: [(Int, Mishap)] = [
+    (32, :doubled),
+    (33, :log_before(:after_echo)),
+    (34, :dropped),
+    (35, :dropped),
+  ]
+  var bench = Bench.new(mishaps, Profile { ..plain_router(:backspace), first_gap_ms: 1 })
+  bench.latency = 2ms
+  bench.paste(["banner motd ^", line, "^"])
+  if bench.typist.stop is not none { bench.typist.resume(none, bench.now) }
+  bench.run()
+  expect bench.router.entered == ["banner motd ^"]
 }
 
 // The message's line break could be the answer to Enter, or come before the message in its place.
