@@ -55,8 +55,9 @@ The spec gives no protocol and no router, so these were decided here.
 - In a banner, whatever follows the relay's keys on the row is input, and never a prompt. So is any
   beginning of the banner's last line. A wrong echo after a log message there is shown again or
   retyped, and no drop is counted unless a redraw confirms it.
-- If an error or other output ends the row in the middle of a banner's line, the paste stops, since
-  a blank row no longer shows an erasure. It can go on once she has ended the banner by hand.
+- If an error or other output ends the row in the middle of a banner's line, or a log message may have
+  taken that line's keys for its own, the line isn't retyped, since a blank row no longer shows an
+  erasure. The paste stops, and can go on once she has ended the banner by hand.
 - A damaged echo that fits an error or log format may be taken for one, and stop the paste.
 - A log message whose line doesn't end stops the paste if it hides a prompt or a pager. Any
   message may stop it if it falls in a banner's announcement or between a banner's lines.

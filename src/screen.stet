@@ -59,8 +59,8 @@ pub type Screen {
   pub readonly expected: List<u8> = [],  // the prompt, and the keys that were typed at it
   is_typing: Bool = false,
 
-  // Other output ended the row while a line was being typed with no prompt. Its keys were left on
-  // that row, so a blank one doesn't show that they've been erased.
+  // Keys that were typed with no prompt were left on a row that has ended, or were taken for the
+  // start of a log message. So a blank row doesn't show that they've been erased.
   has_stranded_keys: Bool = false,
 
   // What came before the prompt, with just a log message in between. It may have been a line of
@@ -102,6 +102,7 @@ pub fn Screen.end_typing(edit self) {
   if @is_typing and @echo() is :exact {
     @carried = Reading { ..@read(@raw), is_entered: true }
     @raw = []
+    @has_stranded_keys = false
   }
 
   @is_typing = false
@@ -150,6 +151,8 @@ pub fn Screen.sight(self) -> Sight {
   if @prompt_size(row.text) is some(size) { return :input(row.text[size..]) }
   if row.is_blank() and not @has_stranded_keys { :blank } else { :other }
 }
+
+fn Screen.is_typing_text(self) -> Bool { @is_typing and @prompt.is_empty() }
 
 // What was typed with no prompt, as in a banner, is input even if it looks like a prompt or a
 // pager.
@@ -211,9 +214,7 @@ pub fn Screen.hear(edit self, output: [u8]) -> List<Heard> {
     if byte != '\n' and not (byte == '\r' and @raw.is_empty()) { @raw.push(byte) }
   }
 
-  if @is_typing and @prompt.is_empty() and heard.any(line => line is not :log(_)) {
-    @has_stranded_keys = true
-  }
+  if @is_typing_text() and heard.any(line => line is not :log(_)) { @has_stranded_keys = true }
 
   heard
 }
@@ -283,6 +284,10 @@ fn Screen.pick_out_log(
   @was_wrong_before_log = not @is_right_so_far(interrupted.row)
   if @could_hide_keys(interrupted.row, message) { interrupted.may_lack_keys = true }
   if @could_cut_redraw(interrupted.row) { interrupted.may_hold_redraw = true }
+  if @is_typing_text() and message.first() == @expected.get(interrupted.row.text.size) {
+    @has_stranded_keys = true
+  }
+
   is_overgrown = interrupted.row.text.size > max(max_carried_size, @expected.size)
   @carried = if error_before is none and not is_overgrown { interrupted } else { Reading {} }
   @above = Reading {}
@@ -317,7 +322,7 @@ fn Screen.could_hide_keys(self, interrupted: Row, message: [u8]) -> Bool {
 // Returns whether the message may have fallen in the prompt of a redraw. That redraw would look
 // like more of the echo, as any does where there's no prompt.
 fn Screen.could_cut_redraw(self, interrupted: Row) -> Bool {
-  if @is_typing and @prompt.is_empty() { return true }
+  if @is_typing_text() { return true }
   [List<u8>(), copy @before_prompt].any(beginning => {
     unfinished = beginning + @prompt[..max(@prompt.size - 1, 0)]
     ends_with_start_of(interrupted.text, unfinished)
@@ -483,8 +488,7 @@ fn Screen.read(self, output: [u8]) -> Reading {
 // With no prompt to mark it, a redraw may be more of the echo, made longer by a doubled key.
 fn Screen.could_be_doubled_echo(self, redrawn: Row) -> Bool {
   first = redrawn.text.first()
-  @is_typing
-    and @prompt.is_empty()
+  @is_typing_text()
     and (first == @carried.row.text.last() or first == @expected.get(@carried.row.text.size))
 }
 
