@@ -9,6 +9,14 @@ The spec gives no protocol and no router, so these were decided here.
 - **What if a log message's last letters could be the echo of a key?** With `can_redraw`, the row is
   shown again before Enter. Without it, the router is taken to end its messages' lines, and an exact
   echo is believed. Otherwise any message that ends like the next key would cost a retype.
+- **Should a log message between a banner's lines stop the paste?** It does, since its line break
+  could be the answer to Enter or could hide a lost one. With `can_redraw`, the relay could ask
+  with Ctrl-R and go on, but if the banner had just ended, that key might answer a question.
+- **How long may a log message stall in the middle of an echo?** Five times `echo_timeout_ms`. After
+  that, what has come of it is counted as garbling. Waiting longer would delay every real retype.
+- **Should a line that can never be echoed slow the pace?** It does, as with a dead link. Its six
+  tries take the gap to `max_gap_ms`, and 100 whole lines later 250 ms has only fallen to 170. The
+  relay could instead go back to its earlier pace when it gives such a line up.
 - **What if a line fits both a log format and an error format?** It's both. It's picked out of the
   echo, and it stops the paste.
 - **Should a paste stop when the engineer's connection drops?** It goes on, since a paste may cut
@@ -32,7 +40,8 @@ The spec gives no protocol and no router, so these were decided here.
 - An error that comes after its line's prompt stops the paste "before" the next line, and the
   earlier line stays `ok`. One that comes after the last line is added to the account.
 - A line that is unanswered when its paste stops or is aborted still becomes `ok` or `failed` at the
-  router's answer, unless the console was lost or the engineer has typed or named a line since.
+  router's answer, unless the console was lost or the engineer has since typed, pasted or named a
+  line.
 - An error's format counts anywhere inside a log message, or after a prompt or an echo. In other
   output it has to begin the line.
 - An error counts even if log messages cut it up. Since a message's line may not have been ended, any

@@ -96,18 +96,18 @@ These are proved for any output and timing. Each says where its proof stops.
 - Picking an error out of the output, and reading the text of a command, are only tested.
 
 **Log messages**
-- If the echo was right up to where a log message began, it's still right when the message's line ends, unless that line holds an error or could be all echo, or is a long one with many places where a message could begin. That last takes over 400 bytes and over 30 such places, and marks the row as in doubt. Plain text that goes on with the echo is joined to it exactly.
+- If the echo was right up to where a log message began, it's still right when the message's line ends, unless that line holds an error or could be all echo, or is a long one with many places where a message could begin. That last marks the row as in doubt. It takes over 400 bytes and over 30 such places, or a row of over 2 KB. Plain text that goes on with the echo is joined to it exactly.
 - A line is reported as dropped, garbled or damaged, and the pace is slowed, only when the row is wrong and the relay has seen no way for a log message to explain that. It takes a silence of `echo_timeout_ms` too, unless the row was already wrong before a message.
 - The matcher finds exactly the places where a log or error format fits.
 - Reading a format's text, following redraws, and seeing that a message may have swallowed some of the echo or cut a prompt, are only tested.
 
 **Order and pace**
-- No key follows another sooner than the current pace allows.
+- The times at which keys are chosen are at least the current gap apart. Sending one can lag that time, by as long as it takes to read the router's latest output.
 - A paste begins at its first line. It moves on by one line at each such Enter, and otherwise only to the line that the engineer names. `/fix` changes just that line.
 
 **The account**
 - Each Enter for a pasted line, and each stop, is handed to the account with the right line number, once and in order, and adds one entry.
-- The relay calls a line `failed` only at an error that comes while it's unanswered, and always then. It stays unanswered until its verdict, unless the console is lost or the engineer types, pastes or resumes. The relay calls it `ok` only after some output has followed the last key, and with no such error.
+- The relay calls a line `failed` only at an error that comes while it's unanswered, and always then. It stays unanswered until its verdict, unless the console is lost or the engineer types, pastes, resumes or fixes. The relay calls it `ok` only after some output has followed the last key, and with no such error.
 - That the reply was a prompt, and storing, counting and wording the entries, are only tested.
 
 **Who can type**
@@ -127,4 +127,5 @@ An echo is the only evidence there is, so some faults can't be seen:
 - Output that stalls for `settle_ms` just where the row looks like a prompt or an exact echo. Raise it for such a link.
 - A line of output that fits a prompt's format whole, such as `<reply>`, with a log message and a pause just after it. A prompt that a message follows is the same bytes.
 - Half of a banner's line that looks like a prompt, such as `##`, if it's still there after a redial and its erasure is lost.
+- A lost Enter, if output in no declared format comes just then and looks like the answer. `/type` would then add to that line.
 - A blank line's lost Enter, if the prompt happens to be redrawn just then.

@@ -556,11 +556,8 @@ fn Screen.is_right_so_far(self, row: Row) -> Bool {
 // With no prompt, a short error or log message may look like that too, and isn't taken for it.
 fn Screen.could_be_echo(self, row: Row) -> Bool {
   if not row.text.starts_with(@prompt) or not is_subsequence(row.text, @expected) { return false }
-  not @prompt.is_empty()
-    or @is_right_so_far(row)
-    or (
-      format.starts(@profile.errors, row.text) + format.starts(@profile.logs, row.text)
-    ).is_empty()
+  if not @prompt.is_empty() or @is_right_so_far(row) { return true }
+  format.starts(@profile.errors + @profile.logs, row.text).is_empty()
 }
 
 fn is_subsequence(part: [u8], whole: [u8]) -> Bool {
