@@ -179,7 +179,11 @@ fn Session.press(edit self, key: u8) {
     @router.mishaps[@router.keys.size] = :dropped
   }
 
-  if key == 0x12 { @has_redrawn = true }
+  mishap = @router.mishaps.get(@router.keys.size)
+  if key == 0x12 or mishap is some(:log_before(:with_redraw) | :log_after(:with_redraw)) {
+    @has_redrawn = true
+  }
+
   output = @router.press(key, @now)
   if not output.is_empty() { @on_its_way.push_back((@now + @latency, output)) }
   has_run = @router.entered.size > ran_before
