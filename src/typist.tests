@@ -647,6 +647,14 @@ test "keys by hand that weren't echoed are erased too" {
   expect bench.router.buffer == ""
 }
 
+test "so is a line by hand that wasn't echoed, and whose Enter was lost" {
+  var bench = Bench.new([("enable\rsecret".size, :dropped)], plain_router(each(EraseKey.all)))
+  bench.type_by_hand(:line("enable".bytes))
+  bench.type_by_hand(:line("secret".bytes))
+  bench.type_by_hand(:erase)
+  expect bench.router.buffer == ""
+}
+
 test "nothing can be typed by hand into a running paste" {
   var bench = Bench.new()
   bench.start(["exit"])
