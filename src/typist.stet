@@ -44,6 +44,7 @@ pub type Typist {
   page_requests: Size = 0,          // since the last line of output
   unerased_keys: Size = 0,          // how many typed keys the router may be holding
   hand_keys: Size = 0,              // how many single keys of the engineer's it may be holding too
+  hand_line_size: Size = 0,         // of her latest line, in case its Enter was lost
   has_unknown_input: Bool = true,   // Someone may have typed there while the console was away.
   is_in_text: Bool = false,         // The router is reading lines with no prompt, as for a banner.
   shown_row: List<u8> = [],         // what the engineer last saw of the row

@@ -77,6 +77,7 @@ pub fn Typist.type_by_hand(edit self, keys: ByHand, now: MonotonicTime) fails Re
   @activity = match keys {
     :line(text) => {
       @unerased_keys = text.size
+      @hand_line_size = text.size
       :by_hand(text + [enter], true)
     }
     :key(key) => {
@@ -84,8 +85,9 @@ pub fn Typist.type_by_hand(edit self, keys: ByHand, now: MonotonicTime) fails Re
       :by_hand([key], false)
     }
     :erase => {
-      shown_keys = if @has_unknown_input { max_line_size } else { @shown_keys() }
-      erasure = List.filled(@erasure_size(shown_keys), @profile.erase.byte)
+      known_keys = max(@shown_keys(), @hand_line_size + @hand_keys)
+      keys_there = if @has_unknown_input { max_line_size } else { known_keys }
+      erasure = List.filled(@erasure_size(keys_there), @profile.erase.byte)
       :by_hand(if @profile.can_redraw { erasure + [redraw] } else { erasure }, true)
     }
   }
