@@ -13,6 +13,7 @@ pub type Mishap = dropped | garbled | doubled | echo_lost | log_before(Framing) 
 
 pub data Router {
   min_gap: Duration = 0s,  // A key that comes sooner after the last one is dropped.
+  ignored_key: u8? = none,
   mishaps: Map<Int, Mishap> = Map(),  // by the number of the key, from 0
   interruptions: Map<Int, Framing> = Map(),  // log messages, by how many bytes are printed first
   printed: Int = 0,
@@ -31,7 +32,7 @@ pub data Router {
 pub fn Router.press(edit self, key: u8, now: MonotonicTime) -> Text {
   mishap = @mishaps.get(@keys.size)
   @keys.push(key)
-  if now < @busy_until { return "" }
+  if now < @busy_until or key == @ignored_key { return "" }
   @busy_until = now + @min_gap
 
   is_letter = key is ' '..='~'

@@ -8,7 +8,9 @@ with scenarios
 
 const console_port = 7001
 
-fn with_relay(scene: fn()) {
+fn with_relay(scene: fn()) { with_profiles(samples.profiles_json, scene) }
+
+fn with_profiles(profiles: [u8], scene: fn()) {
   scenarios.run(
     main,
     settings: [
@@ -21,7 +23,7 @@ fn with_relay(scene: fn()) {
       "CONSOLE_TOKENS=edge:token-of-the-console-edge,core:token-of-the-console-core",
       "ENGINEER_TOKENS=ann:token-of-the-engineer-ann,bo:token-of-the-engineer-bo",
     ],
-    files: [("profiles.json", samples.profiles_json)],
+    files: [("profiles.json", profiles)],
     scene,
   )
 }
@@ -344,5 +346,44 @@ test "aborting a paste erases its unfinished line" {
     expect router.buffer == "v"
     expect ann_says("/abort\n", edit router).starts_with("screen R1#v\naborted\n")
     expect router.buffer == "" and router.entered.is_empty()
+  })
+}
+
+const quick_profiles = """
+  [\{
+    "consoles": ["edge", "core"], "prompts": ["R1#"], "logs": [], "errors": [],
+    "min_gap_ms": 5, "first_gap_ms": 5, "max_gap_ms": 250, "echo_timeout_ms": 100
+  }]
+  """
+
+fn shown_gap() -> Text {
+  send("ann", "/status\n").words().get(3) else panic("no status")
+}
+
+// Has Ann paste two lines, of which the first is never echoed whole, and returns the router.
+fn stop_at_a_hopeless_line() -> Router {
+  sit_down()
+  var router = Router { ignored_key: '?' }
+  news = ann_says("/paste\na?\nb\n/end\n", edit router)
+  expect news.contains("stopped before line 1: it was damaged 6 times") and shown_gap() == "250ms"
+  router
+}
+
+test "the pace goes back when the engineer leaves a hopeless line" {
+  with_profiles(quick_profiles, () => {
+    var router = stop_at_a_hopeless_line()
+    (command, entered) = each(("/fix 1 a", "a,b"), ("/abort", ""), ("/resume 2", "b"))
+    _ = ann_says("{command}\n", edit router)
+    expect router.entered.join(",") == entered and shown_gap() == "5ms"
+  })
+}
+
+test "the slower pace stays after a refused command, and when that line is entered after all" {
+  with_profiles(quick_profiles, () => {
+    var router = stop_at_a_hopeless_line()
+    expect send("ann", "/resume 9\n").starts_with("refused") and shown_gap() == "250ms"
+    router.ignored_key = none
+    _ = ann_says("/resume\n", edit router)
+    expect router.entered == ["a?", "b"] and shown_gap() == "198.439ms"  // Two lines came whole.
   })
 }
