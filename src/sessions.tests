@@ -1,6 +1,6 @@
-// Generated sessions at a station, with stops, fixes, skips and lost consoles. The account is set
-// beside a log of the test's own, which is kept from the keys that were sent and what the router
-// ran.
+// Generated sessions at a station, with stops, fixes, skips and lost consoles. The account and
+// the pace are set beside the test's own records, which are kept from the keys that were sent and
+// what the router ran.
 import /demo/fake_router { Framing, Mishap, Router }
 import ./command { Order }
 import ./paste { Line }
@@ -14,6 +14,7 @@ table Command | text: Str {
   blank       | ""
   bad         | "bad"
   listing     | "show run"
+  hopeless    | "a?"
 }
 
 type Paste = List<Command> where 1 <= it.size <= 4
@@ -69,6 +70,8 @@ data Session {
   has_lost_line: Bool = false,   // A line's Enter was lost, and she hasn't said where to go on.
   holds_pasted_keys: Bool = false,
   retypes: Int = 0,
+  gap_before_line: Text,        // before the very first try at the line `next`
+  has_had_tries: Bool = false,  // That line has had its six, and she hasn't left it yet.
   log: List<Entry> = [],
 }
 
@@ -78,8 +81,11 @@ fn Session.new(profile: Profile, mishaps: [(Int, Mishap)], latency: Duration) ->
   ann = station.attach("ann") catch _ { panic("nobody else is attached") }
   now = Clock.monotonic()
   station.hear(console, fake_router.prompt, now)
-  Session { station, console, ann, router: Router { mishaps: Map.of_pairs(mishaps) }, now, latency }
+  router = Router { ignored_key: '?', mishaps: Map.of_pairs(mishaps) }
+  Session { station, console, ann, router, now, latency, gap_before_line: gap_of(station) }
 }
+
+fn gap_of(station: Station) -> Text { station.status().words().get(3) else panic("it has a gap") }
 
 fn Session.act(edit self, action: Action) {
   match action {
@@ -132,11 +138,24 @@ fn Session.act(edit self, action: Action) {
 
 // Returns whether the order was accepted.
 fn Session.order(edit self, order: Order) -> Bool {
+  gap = gap_of(@station)
   @station.obey(@ann, order, @now)
-  if is_refusal(@read_news()) { return false }
+  is_refused = is_refusal(@read_news())
+
+  // An order changes the pace only by leaving a line that has had its tries.
+  leaves_line = not is_refused
+    and (order is :fix(_, _) | :abort or (order is :resume(some(line)) and line != @next))
+  expect gap_of(@station) == if leaves_line and @has_had_tries { @gap_before_line } else { gap }
+  if leaves_line { @begin_next_line() }
+
+  if is_refused { return false }
   if order is :by_hand(_) | :resume(some(_)) | :fix(_, _) { @is_due_verdict = false }
   if order is :resume(some(_)) | :fix(_, _) { @has_lost_line = false }
   true
+}
+
+fn Session.begin_next_line(edit self) {
+  (@gap_before_line, @has_had_tries) = (gap_of(@station), false)
 }
 
 fn is_refusal(news: [Text]) -> Bool { news.any(line => line.starts_with("refused")) }
@@ -197,6 +216,7 @@ fn Session.press(edit self, key: u8) {
   expect not has_run or @router.entered.last() == @lines[@next]
   @log.push(:enter(Enter { line: @next, text: @lines[@next], has_run, retypes: @retypes }))
   (@next, @retypes) = (@next + 1, 0)
+  @begin_next_line()
   @is_due_verdict = has_run and output.ends_with(fake_router.prompt)
 }
 
@@ -263,6 +283,8 @@ fn Session.check_stop(edit self, news: Str) {
   expect place == "stopped before line {@next + 1}"
     or (may_be_at_line and place == "stopped at line {@next}")
 
+  is_bad_echo = news.contains("it was damaged") or news.contains("kept the echo")
+  if is_bad_echo and @retypes == 5 { @has_had_tries = true }
   @log.push(:note(news))
   (@is_running, @is_stopped) = (false, true)
 }
