@@ -14,9 +14,6 @@ The spec gives no protocol and no router, so these were decided here.
   with Ctrl-R and go on, but if the banner had just ended, that key might answer a question.
 - **How long may a log message stall in the middle of an echo?** Five times `echo_timeout_ms`. After
   that, what has come of it is counted as garbling. Waiting longer would delay every real retype.
-- **Should a line that can never be echoed slow the pace?** It does, as with a dead link. Its six
-  tries take the gap to `max_gap_ms`, and 100 whole lines later 250 ms has only fallen to 170. The
-  relay could instead go back to its earlier pace when it gives such a line up.
 - **What if a line fits both a log format and an error format?** It's both. It's picked out of the
   echo, and it stops the paste.
 - **Should a paste stop when the engineer's connection drops?** It goes on, since a paste may cut
@@ -32,6 +29,7 @@ The spec gives no protocol and no router, so these were decided here.
 5. The account tells me what happened to each line, and where the paste stopped.
 6. Only the engineer who is attached can type at a console, and the relay's own messages never
    reach the router.
+7. A line that I give up after its six tries leaves no mark on the pace.
 
 ## Other rules
 - The engineer's say is a `/resume`, `/fix`, `/abort`, `/type`, `/key`, `/erase` or new paste that
@@ -55,6 +53,10 @@ The spec gives no protocol and no router, so these were decided here.
   line was still on the row.
 - A line gets six tries, and is always erased whole. If it can't be erased, or the prompt changes
   between tries, the paste stops.
+- Once a line's sixth try has stopped the paste, as damaged or as unchecked, leaving it by `/fix`,
+  `/abort` or `/resume N` at another line puts the pace back to before its very first try. Resuming
+  at that line keeps the slower pace, which stays if the line is then entered. A line that is left
+  sooner keeps its mark, and a refused command changes nothing.
 - An echo with a character that wasn't typed is judged after five times `echo_timeout_ms`, since it
   may be the start of a log message. That is cut to half of `prompt_timeout_ms`, but never to less
   than one `echo_timeout_ms`.

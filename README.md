@@ -103,6 +103,7 @@ These are proved for any output and timing. Each says where its proof stops.
 
 **Order and pace**
 - The times at which keys are chosen are at least the current gap apart. Sending one can lag that time, by as long as it takes to read the router's latest output.
+- When she leaves a line that stopped the paste as damaged, by `/fix`, `/abort` or `/resume N` at another line, the pace goes back to what it was when the line before was entered or left. No other order changes the pace, and nor does a refused one. That the same goes for a sixth try that couldn't be checked is only tested.
 - A paste begins at its first line. It moves on by one line at each such Enter, and otherwise only to the line that the engineer names. `/fix` changes just that line.
 
 **The account**

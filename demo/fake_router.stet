@@ -14,7 +14,7 @@ pub type Mishap = dropped | garbled | doubled | echo_lost | log_before(Framing) 
 pub data Router {
   min_gap: Duration = 0s,  // A key that comes sooner after the last one is dropped.
   ignored_key: u8? = none,
-  mishaps: Map<Int, Mishap> = Map(),  // by the number of the key, from 0
+  mishaps: Map<Int, Mishap> = Map(),         // by the number of the key, from 0
   interruptions: Map<Int, Framing> = Map(),  // log messages, by how many bytes are printed first
   printed: Int = 0,
   printed_row: Text = prompt,  // what has been printed since the last line feed

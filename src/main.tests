@@ -349,10 +349,11 @@ test "aborting a paste erases its unfinished line" {
   })
 }
 
+// A scene takes 100 ms to answer a key, so the echo is given longer than that.
 const quick_profiles = """
   [\{
     "consoles": ["edge", "core"], "prompts": ["R1#"], "logs": [], "errors": [],
-    "min_gap_ms": 5, "first_gap_ms": 5, "max_gap_ms": 250, "echo_timeout_ms": 100
+    "min_gap_ms": 5, "first_gap_ms": 5, "max_gap_ms": 250, "echo_timeout_ms": 500
   }]
   """
 

@@ -49,6 +49,11 @@ pub type Typist {
   is_in_text: Bool = false,         // The router is reading lines with no prompt, as for a banner.
   shown_row: List<u8> = [],         // what the engineer last saw of the row
 
+  // If the engineer leaves the line `next` once it has had all its tries, the pace goes back to
+  // what it was before the very first. Resuming at that line changes neither of these.
+  pace_before_line: Pace,
+  has_had_tries: Bool = false,
+
   // The line before `next` may not have run, and no answer is awaited that would show it.
   pub readonly may_have_lost_enter: Bool = false,
 
@@ -80,7 +85,11 @@ pub type Typist {
   }
 
   // Only a step judges an echo, so no output or order is itself counted as damage.
-  claim every pub method except [step] { @pace == old @pace and not @has_new_damage(old self) }
+  claim every pub method except [step] {
+    @pace.gap <= old @pace.gap and not @has_new_damage(old self)
+  }
+  claim every pub method except [step, resume, fix, abort] { @has_same_pace(old self) }
+  claim @pace_before_line.gap <= @pace.gap
 
   // Events are only added, and what each says of the paste is so.
   claim every pub method except [take_events] {
@@ -122,7 +131,8 @@ pub type Typist {
 
 pub fn Typist.new(profile: Profile) -> Typist {
   frozen = Frozen.of(profile)
-  Typist { profile: frozen, screen: Screen.new(frozen), pace: Pace.new(profile) }
+  pace = Pace.new(profile)
+  Typist { profile: frozen, screen: Screen.new(frozen), pace, pace_before_line: pace }
 }
 
 pub fn Typist.take_events(edit self) -> List<Event> { replace(edit @events, []) }
@@ -272,6 +282,16 @@ pub fn Typist.step(edit self, now: MonotonicTime) -> Move {
         or (old @screen.was_wrong_before_log and old @screen.echo() is not :behind(_)))
   }
 
+  // The pace to go back to is the one after the latest Enter. A line that stops the paste as
+  // damaged has had its tries, and only its Enter undoes that.
+  claim if is_pasted_enter {
+    @pace_before_line == @pace and not @has_had_tries
+  } else {
+    @pace_before_line == old @pace_before_line and (@has_had_tries or not old @has_had_tries)
+  }
+
+  claim if old @is_pasting() and @stop?.reason is some(:damaged(_)) { @has_had_tries }
+
   if @is_resting() { return @show_row(now) }
   since_key = now - @last_key_at
   if since_key < @pace.gap { return :wait(@pace.gap - since_key) }
@@ -319,6 +339,7 @@ fn Typist.await_end_of_error(edit self, silence: Duration, now: MonotonicTime) -
 }
 
 fn Typist.halt(edit self, take reason: Reason) -> Move {
+  if @is_on_last_try() and reason is :damaged(_) | :unreadable(_) { @has_had_tries = true }
   stop = Stop { next: @next, is_unanswered: @is_unanswered, reason }
   @events.push(:stopped(stop))
   @stop = stop
@@ -338,6 +359,19 @@ pub spec fn Typist.has_her_enter(self) -> Bool {
 
 pub spec fn Typist.has_same_place(self, before: Typist) -> Bool {
   @next == before.next and @lines == before.lines
+}
+
+spec fn Typist.has_same_pace(self, before: Typist) -> Bool {
+  @pace == before.pace
+    and @pace_before_line == before.pace_before_line
+    and @has_had_tries == before.has_had_tries
+}
+
+// Says that the pace is as it should be when the engineer has left a line.
+spec fn Typist.has_left_line(self, before: Typist) -> Bool {
+  @pace == (if before.has_had_tries { before.pace_before_line } else { before.pace })
+    and @pace_before_line == @pace
+    and not @has_had_tries
 }
 
 spec fn Typist.has_new_error(self, before: Typist) -> Bool {

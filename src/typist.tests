@@ -80,6 +80,29 @@ test "a line that is never echoed is given up on" {
   expect bench.typist.stop == Stop { next: 0, is_unanswered: false, reason: :damaged("R1#".bytes) }
 }
 
+test "a hopeless line leaves the pace that earlier lines taught, however often it was resumed" {
+  var bench = Bench.new([(3, :dropped)])
+  bench.router.ignored_key = '?'
+  bench.paste(["vlan 10"])
+  learned = copy bench.typist.pace
+  bench.paste(["why?", "exit"])
+  for _ in 0..each(0..=2) {
+    bench.typist.resume(each(none, Size(0)), bench.now)
+    expect bench.typist.pace.gap == 250ms
+    bench.run(until_keys: bench.router.keys.size + each(9, 999))
+    if bench.typist.is_pasting() { bench.typist.pause() }
+  }
+
+  match each("fix", "fix another", "skip", "abort") {
+    "fix" => bench.typist.fix(0, "why?".bytes, bench.now)
+    "fix another" => bench.typist.fix(1, "end".bytes, bench.now)
+    "skip" => bench.typist.resume(1, bench.now)
+    else => bench.typist.abort()
+  }
+
+  expect bench.typist.pace == learned and learned.gap == 40ms
+}
+
 test "a line isn't retyped at another prompt" {
   var bench = Bench.new(profile: plain_router())
   bench.start(["vlan 10"])

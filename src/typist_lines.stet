@@ -95,12 +95,16 @@ fn Typist.press_enter(edit self) -> Move {
   @is_owed_output = true
   @screen.end_typing()
   if @retypes == 0 { @pace.speed_up() }
+  @pace_before_line = @pace
+  @has_had_tries = false
   @retypes = 0
   @nudges = 0
   @unerased_keys = 0
   @activity = :seeking_prompt
   :press(enter)
 }
+
+fn Typist.is_on_last_try(self) -> Bool { @retypes + 1 >= max_tries }
 
 // The whole line is erased, and not just the part that's wrong. A key that is missing from the echo
 // may still have arrived, and typing it again would make a wrong line with a right echo.
@@ -109,7 +113,7 @@ fn Typist.retype(edit self, damage: Damage) -> Move {
 
   row = @screen.row().text
   if damage.slows_pace { @pace.slow_down() }
-  if @retypes + 1 >= max_tries {
+  if @is_on_last_try() {
     return @halt(if damage is :doubtful { :unreadable(row) } else { :damaged(row) })
   }
 

@@ -18,9 +18,16 @@ pub fn Typist.pause(edit self) fails Refusal {
 
 // Goes on from the given line, which may be just past the last one, or else from where it stopped.
 pub fn Typist.resume(edit self, from: Size?, now: MonotonicTime) fails Refusal {
+  claim if succeeds and (from else old @next) != old @next {
+    @has_left_line(old self)
+  } else {
+    @has_same_pace(old self)
+  }
+
   @check_stopped()
   if from is some(line) {
     if line > @lines.value.size { fail :no_such_line }
+    if line != @next { @leave_line() }
     @stop_awaiting_answer()
     @next = line
   } else if @may_have_lost_enter {
@@ -33,17 +40,29 @@ pub fn Typist.resume(edit self, from: Size?, now: MonotonicTime) fails Refusal {
 
 // Replaces a line, and goes on from it.
 pub fn Typist.fix(edit self, line: Size, take text: Line, now: MonotonicTime) fails Refusal {
+  claim if succeeds { @has_left_line(old self) } else { @has_same_pace(old self) }
+
   @check_stopped()
   if line >= @lines.value.size { fail :no_such_line }
+  @leave_line()
   @lines.edit_value(lines => lines[line] = text)
   @resume(line, now)
 }
 
 pub fn Typist.abort(edit self) fails Refusal {
+  claim if succeeds { @has_left_line(old self) } else { @has_same_pace(old self) }
+
   if not @is_pasting() and @stop is none { fail :not_pasting }
+  @leave_line()
   @stop = none
   @activity = :resting
   @events.push(:aborted)
+}
+
+// A line that no pace could get through says nothing about how fast the router takes keys.
+fn Typist.leave_line(edit self) {
+  if @has_had_tries { @pace = @pace_before_line } else { @pace_before_line = @pace }
+  @has_had_tries = false
 }
 
 fn Typist.check_stopped(self) fails Refusal {
