@@ -3,7 +3,8 @@
 pub const prompt = "R1#"
 pub const pager = " --More-- "
 pub const error = "% Invalid input detected at '^' marker."
-pub const log = "*Mar  1 00:04:12.345: %LINK-3-UPDOWN: Interface Serial0, changed state to up"
+pub const log_text = "%LINK-3-UPDOWN: Interface Serial0, changed state to up"
+pub const log = "*Mar  1 00:04:12.345: {log_text}"
 
 // Where a log message is printed, and whether the typed text is shown again after it.
 pub type Framing = after_echo | own_line | with_redraw | unended
@@ -13,6 +14,7 @@ pub type Mishap = dropped | garbled | doubled | echo_lost | log_before(Framing) 
 
 pub data Router {
   min_gap: Duration = 0s,  // A key that comes sooner after the last one is dropped.
+  message: Text = log,
   ignored_key: u8? = none,
   mishaps: Map<Int, Mishap> = Map(),         // by the number of the key, from 0
   interruptions: Map<Int, Framing> = Map(),  // log messages, by how many bytes are printed first
@@ -50,14 +52,14 @@ pub fn Router.press(edit self, key: u8, now: MonotonicTime) -> Text {
   }
 }
 
-pub fn Router.print_log(self, framing: Framing) -> Text { framed_log(framing, @row()) }
+pub fn Router.print_log(self, framing: Framing) -> Text { @framed_log(framing, @row()) }
 
-fn framed_log(framing: Framing, row: Str) -> Text {
+fn Router.framed_log(self, framing: Framing, row: Str) -> Text {
   match framing {
-    :after_echo => "{log}\r\n"
-    :own_line => "\r\n{log}\r\n"
-    :with_redraw => "\r\n{log}\r\n{row}"
-    :unended => "\r\n{log}"
+    :after_echo => "{@message}\r\n"
+    :own_line => "\r\n{@message}\r\n"
+    :with_redraw => "\r\n{@message}\r\n{row}"
+    :unended => "\r\n{@message}"
   }
 }
 
@@ -72,7 +74,7 @@ fn Router.answer(edit self, key: u8) -> Text {
   var output = ""
   for char in @take_key(key).chars {
     if @interruptions.get(@printed) is some(framing) {
-      output.add(framed_log(framing, @printed_row))
+      output.add(@framed_log(framing, @printed_row))
     }
 
     output.push_char(char)

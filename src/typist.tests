@@ -575,6 +575,25 @@ test "a log message can't stand in for a dropped key" {
   expect bench.damage() == [if can_redraw { :dropped } else { :doubtful }]
 }
 
+test "a log message that begins like the next key isn't blamed on the router" {
+  logs = formats([`{digits}: %{word}-{digits}-{word}: {any}`])
+  var bench = Bench.new([(6, :log_before(:after_echo))], Profile { ..ios(), logs })
+  bench.router.message = "000123: {fake_router.log_text}"
+  bench.paste(["vlan 10"])
+  expect bench.router.entered == ["vlan 10"]
+  expect bench.damage().is_empty() and bench.typist.pace.gap <= 20ms
+}
+
+test "nor does it pass for that key's echo, if the key was dropped" {
+  logs = formats([`{digits}: %{word}-{digits}-{word}: {any}`])
+  var bench = Bench.new([(6, :dropped)], Profile { ..ios(), logs })
+  bench.start(["vlan 10"])
+  bench.run(until_keys: 7)
+  bench.print("000123: {fake_router.log_text}\r\n")
+  bench.run()
+  expect bench.router.entered == ["vlan 10"] and bench.keys().count("\r") == 1
+}
+
 test "a line that log messages keep in doubt is given up on, but not as damaged" {
   var bench = Bench.new(profile: Profile { ..plain_router(), logs: formats([`{digits}: %{any}`]) })
   bench.start(["vlan 10"])
