@@ -3,7 +3,7 @@
 import /demo/fake_router { Framing, Mishap }
 import ./bench { Bench, Chatter }
 import ./profile { EraseKey, Profile }
-import ./samples { ios }
+import ./samples { formats, ios }
 
 // Lines are made of these, which look like the things that the relay watches for.
 table Word | text: Str {
@@ -46,8 +46,13 @@ fn text_of(paste: [Command]) -> List<Text> {
   })
 }
 
-fn Setup.bench(self, mishaps: [(Int, Mishap)], interruptions: [(ByteNumber, Framing)]) -> Bench {
-  profile = Profile { ..ios(), erase: @erase, can_redraw: @can_redraw, first_gap_ms: @gap }
+fn Setup.bench(
+  self,
+  mishaps: [(Int, Mishap)],
+  interruptions: [(ByteNumber, Framing)],
+  base: Profile = ios(),
+) -> Bench {
+  profile = Profile { ..base, erase: @erase, can_redraw: @can_redraw, first_gap_ms: @gap }
   var bench = Bench.new(mishaps, profile)
   for (at, framing) in interruptions { bench.router.interruptions[at] = framing }
   for (at, stall) in @stalls { bench.stalls[at] = Duration.from_ms(stall) }
@@ -173,6 +178,44 @@ test "log messages whose lines don't end are never taken for damage" (
     and bench.typist.pace.gap.ms() <= setup.gap
   expect bench.router.entered == lines.first_items(bench.router.entered.size)
   expect bench.has_finished() or bench.typist.stop is not none
+}
+
+// Each of these messages could begin at several bytes, and its first bytes could be keys.
+table Lookalike | format: Str         | message: Str {
+  number        | `{digits}: %{any}`  | "0010: %UP"
+  name          | `{letters}: %{any}` | "aab: %UP"
+  word          | `{word} %UP`        | "0a*b %UP"
+  anything      | `{any}%UP`          | "0 a%UP"
+}
+
+table Key | text: Str {
+  zero    | "0"
+  one     | "1"
+  a       | "a"
+  b       | "b"
+  space   | " "
+}
+
+type Keys = List<Key> where it.size <= 8
+type KeysPaste = List<Keys> where it.size <= 2
+type EarlyByte = Int where 0 <= it < 30
+type EarlyInterruptions = List<(EarlyByte, Framing)> where it.size <= 5
+
+test "a log message that begins like the keys around it is never taken for damage" (
+  paste: KeysPaste,
+  lookalike: Lookalike,
+  interruptions: EarlyInterruptions,
+  setup: Setup,
+) {
+  profile = Profile { ..ios(), logs: formats([lookalike.format]) }
+  var bench =
+    setup.bench([], interruptions.map(((at, framing)) => (ByteNumber(at), framing)), profile)
+  bench.router.message = lookalike.message
+  lines = paste.map(keys => keys.map(key => key.text).join(""))
+  bench.paste(lines.map(line => line[..]))
+  expect bench.damage().all(damage => damage is :doubtful)
+    and bench.typist.pace.gap.ms() <= setup.gap
+  expect bench.router.entered == lines.first_items(bench.router.entered.size)
 }
 
 // This is how much is typed and printed before a banner's first line.

@@ -130,7 +130,7 @@ pub spec fn Screen.is_in_doubt(self) -> Bool { @read(@raw).is_doubtful }
 // Says that the row is wrong, and that no log message, ended or not, is seen to explain it.
 pub spec fn Screen.is_plainly_wrong(self) -> Bool {
   (@row().text != @expected or not @row().has_cursor_at_end())
-    and @echo() is not :doubtful
+    and not @is_in_doubt()
     and (@echo() is not :strange or @sight() is :prompt(_) | :input(_))
     and not @may_be_misread()
 }
