@@ -97,7 +97,7 @@ These are proved for any output and timing. Each says where its proof stops.
 
 **Log messages**
 - If the echo was right up to where a log message began, it's still right when the message's line ends, unless that line holds an error or could be all echo, or is a long one with many places where a message could begin. That last marks the row as in doubt. It takes over 400 bytes and over 30 such places, or a row of over 2 KB. Plain text that goes on with the echo is joined to it exactly.
-- A line is reported as dropped, garbled or damaged, and the pace is slowed, only when the row is wrong and the relay has seen no way for a log message to explain that. It takes a silence of `echo_timeout_ms` too, unless the row was already wrong before a message.
+- A line is reported as dropped, garbled or damaged, and the pace is slowed, only when the row is wrong, isn't in doubt, and the relay has seen no other way for a log message to explain it. It takes a silence of `echo_timeout_ms` too, unless the row was already wrong before a message.
 - The matcher finds exactly the places where a log or error format fits.
 - Reading a format's text, following redraws, and seeing that a message may have swallowed some of the echo or cut a prompt, are only tested.
 

@@ -124,8 +124,8 @@ pub spec fn is_prompt(profile: Profile, text: [u8]) -> Bool {
     and every size in 0..text.size { not format.fits_any(profile.prompts, text[..size]) }
 }
 
-// Says that a log message on the row could have begun at another place.
-pub spec fn Screen.is_in_doubt(self) -> Bool { @read(@raw).is_doubtful }
+// Returns whether a log message on the row could have begun at another place.
+pub fn Screen.is_in_doubt(self) -> Bool { @read(@raw).is_doubtful }
 
 // Says that the row is wrong, and that no log message, ended or not, is seen to explain it.
 pub spec fn Screen.is_plainly_wrong(self) -> Bool {
@@ -185,8 +185,9 @@ pub fn Screen.echo(self) -> Echo {
 // of the prompt too, and no damage to a key explains a different prompt.
 pub fn Screen.may_be_misread(self) -> Bool {
   reading = @read(@raw)
-  if reading.row.text == @expected { return reading.may_lack_keys }
-  reading.may_lack_keys or reading.may_hold_redraw or not reading.row.text.starts_with(@prompt)
+  if reading.is_doubtful or reading.may_lack_keys { return true }
+  if reading.row.text == @expected { return false }
+  reading.may_hold_redraw or not reading.row.text.starts_with(@prompt)
 }
 
 pub fn Screen.may_lack_keys(self) -> Bool { @read(@raw).may_lack_keys }
@@ -311,8 +312,8 @@ fn Screen.pick_out_log(
 // Returns whether the message may have swallowed the echo of the next keys, or of a doubled one, or
 // the start of a redraw, whose end could then stand in for keys that were dropped.
 fn Screen.could_hide_keys(self, interrupted: Row, message: [u8]) -> Bool {
-  if @could_hide(message, @expected) or @could_hide(message, @before_prompt + @expected) {
-    return true
+  for redraw in [copy @expected, @before_prompt + @expected] {
+    if @could_hide(message, redraw) or @could_begin_after(message, redraw) { return true }
   }
 
   unechoed = @expected.strip_prefix(interrupted.text) else return false
@@ -336,6 +337,12 @@ fn Screen.could_hide(self, message: [u8], due: [u8]) -> Bool {
   least_size = format.shortest_head(@profile.logs, message) else 0
   ends = format.starts(@profile.logs, message) + [message.size]
   ends.any(end => end > least_size and ends_with_start_of(message[least_size..end], due))
+}
+
+// Returns whether the message's first bytes may be output that was due, and not its own.
+fn Screen.could_begin_after(self, message: [u8], due: [u8]) -> Bool {
+  message.first() == due.first()
+    and format.starts(@profile.logs, message).any(at => at > 0 and due.starts_with(message[..at]))
 }
 
 // Returns the pieces as they were printed, since there's no telling where the message ends.

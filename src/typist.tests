@@ -594,6 +594,15 @@ test "nor does it pass for that key's echo, if the key was dropped" {
   expect bench.router.entered == ["vlan 10"] and bench.keys().count("\r") == 1
 }
 
+test "nor is a redraw garbled if a log message could begin with its prompt" {
+  var bench = Bench.new(profile: Profile { ..ios(), logs: formats([`{any}%UP`]) })
+  bench.router.message = "0 a%UP"
+  bench.router.interruptions =
+    Map.of_pairs([(0, Framing.unended), (1, :with_redraw), (5, :after_echo)])
+  bench.paste(["1"])
+  expect bench.router.entered == ["1"] and bench.damage().is_empty()
+}
+
 test "a line that log messages keep in doubt is given up on, but not as damaged" {
   var bench = Bench.new(profile: Profile { ..plain_router(), logs: formats([`{digits}: %{any}`]) })
   bench.start(["vlan 10"])

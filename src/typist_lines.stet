@@ -67,6 +67,7 @@ fn Typist.patience_with(self, echo: Echo) -> Duration {
     :exact => @profile.settle_time()  // A stray character may be on its way.
     :gapped | :strange if @screen.was_wrong_before_log => @profile.settle_time()
     :behind(_) | :gapped | :doubtful => @profile.echo_timeout()
+    :strange if @screen.is_in_doubt() => @profile.echo_timeout()  // It won't be counted as damage.
 
     // It may be a log message that has stalled, but it has to be judged before the paste times out.
     :strange =>
