@@ -477,6 +477,18 @@ test "without a redraw, a line isn't retyped over keys whose echo a log message 
   expect bench.keys() == "show run" and bench.typist.stop?.reason is some(:unreadable(_))
 }
 
+test "without a redraw, a line is retyped though a log message ended like one of its keys" {
+  lines: [Str] = [" ip address 10.1.1.100 255.255.255.0", "exit"]
+  mishaps: [(Int, Mishap)] = [(" i".size, :log_after(:after_echo)), (" ip address ".size, :dropped)]
+  var bench = Bench.new(mishaps, plain_router(each(EraseKey.all)))
+  bench.router.message = "*Mar  1 00:07:12.345: {fake_router.log_text}"
+  bench.latency = 50ms
+  bench.stalls = Map.of_pairs(List.filled_by(500, at => (Int(at), 1ms)))  // This is 9600 baud.
+  bench.paste(lines)
+  expect bench.router.entered.join("\n") == lines.join("\n") and bench.has_finished()
+  expect bench.events.count(event => event is :accepted(_)) == 2
+}
+
 test "a doubled key can't hide behind a log message that swallows one of its echoes" {
   at = each(0..7)
   var bench = Bench.new([(at, :doubled)])
