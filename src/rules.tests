@@ -218,6 +218,25 @@ test "a log message that begins like the keys around it is never taken for damag
   expect bench.router.entered == lines.first_items(bench.router.entered.size)
 }
 
+// The line has the first and last bytes of each message, so that any of them could be a key.
+test "a log message and a damaged key never stop a line that can be erased" {
+  line = "up 0a0b UP"
+  lookalike = each(none, Lookalike.number, Lookalike.name)
+  logs = if lookalike is some(kind) { formats([kind.format]) } else { ios().logs }
+  profile = Profile { ..ios(), logs, erase: each(EraseKey.all), can_redraw: each(true, false) }
+  damage = each(Mishap.dropped, :garbled, :doubled)
+  framing = each(Framing.after_echo, :own_line, :with_redraw)
+  for damaged in 0..line.size {
+    for logged in 0..line.size {
+      var bench = Bench.new([(damaged, damage), (logged, :log_before(framing))], profile)
+      bench.router.message = lookalike?.message else fake_router.log
+      bench.latency = 50ms
+      bench.paste([line])
+      expect (damaged, logged, bench.router.entered) == (damaged, logged, [line])
+    }
+  }
+}
+
 // This is how much is typed and printed before a banner's first line.
 const opening_keys = "banner motd ^\r".size
 const opening_output = "banner motd ^\r\nEnter TEXT message.  End with the character '^'.\r\n".size
