@@ -62,7 +62,12 @@ The spec gives no protocol and no router, so these were decided here.
   than one `echo_timeout_ms`.
 - If a log message may have swallowed some of the echo or cut into a redraw, or could begin at too
   many places to try, or the row has another prompt, the row is shown again. Failing that, a wrong
-  echo is retyped or stops the paste, and no drop is counted.
+  echo is retyped, and no drop is counted. In a banner, it stops the paste if keys may be missing
+  from the row.
+- Without `can_redraw`, such a row can't show that its erasure is complete. Ctrl-U is believed once
+  it's seen to erase anything. Any other erasure is done five times, `echo_timeout_ms` apart, before
+  the line is retyped. It may leave keys on the row only if they could be a message's first bytes,
+  and the router was seen to erase others.
 - In a banner, whatever follows the relay's keys on the row is input, and never a prompt. So is any
   beginning of the banner's last line. A wrong echo after a log message there is shown again or
   retyped, and no drop is counted unless a redraw confirms it.

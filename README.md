@@ -124,7 +124,7 @@ Also only tested: that pastes finish, erasing, paging, banners, learning the pac
 
 An echo is the only evidence there is, so some faults can't be seen:
 
-- A key that the router takes without echoing it, if a second fault hides the gap. Without `can_redraw`, that includes a doubled key whose other echo runs into the end of a log message.
+- A key that the router takes without echoing it, if a second fault hides the gap. Without `can_redraw`, that includes a doubled key whose other echo runs into the end of a log message, and keys that could be part of a log message, if five erasures in a row are lost just when those are all that's left.
 - Output that stalls for `settle_ms` just where the row looks like a prompt or an exact echo. Raise it for such a link.
 - A line of output that fits a prompt's format whole, such as `<reply>`, with a log message and a pause just after it. A prompt that a message follows is the same bytes.
 - Half of a banner's line that looks like a prompt, such as `##`, if it's still there after a redial and its erasure is lost.

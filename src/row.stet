@@ -45,6 +45,12 @@ pub fn Row.after(self, output: [u8]) -> Row {
   row
 }
 
+// Returns whether the output erases some of the row, or of the plain text that it begins by adding.
+pub fn Row.is_shortened_by(self, output: [u8]) -> Bool {
+  text_size = output.find_where(byte => byte < ' ') else output.size
+  @after(output).text.size < @after(output[..text_size]).text.size
+}
+
 // Returns the row as it would be if its first columns hadn't been printed.
 pub fn Row.without_first(self, columns: Size) -> Row {
   Row { text: @text[columns..], cursor: max(@cursor - columns, 0) }

@@ -42,11 +42,12 @@ pub type Sight =
 
 data Reading {
   row: Row = Row.new(),
-  is_doubtful: Bool = false,      // A log message could have begun at another place.
-  may_lack_keys: Bool = false,    // A log message may have swallowed their echo.
+  is_doubtful: Bool = false,  // A log message could have begun at another place.
+  may_lack_keys: Bool = false,  // A log message may have swallowed their echo.
   may_hold_redraw: Bool = false,  // A redraw may have been taken for more of the echo.
-  is_entered: Bool = false,       // Enter was pressed on this row, so its prompt is an old one.
-  left_behind: List<u8> = [],     // the interrupted row that this one was taken to replace
+  borrowed_keys: Size = 0,  // Up to this many of its keys may be the first bytes of log messages.
+  is_entered: Bool = false,  // Enter was pressed on this row, so its prompt is an old one.
+  left_behind: List<u8> = [],  // the interrupted row that this one was taken to replace
 }
 
 pub type Screen {
@@ -192,6 +193,27 @@ pub fn Screen.may_be_misread(self) -> Bool {
 
 pub fn Screen.may_lack_keys(self) -> Bool { @read(@raw).may_lack_keys }
 
+// Returns whether the router has been seen to erase anything since a log message interrupted the
+// row.
+pub fn Screen.shows_erasure(self) -> Bool { @carried.row.is_shortened_by(@raw) }
+
+// A log message may have taken keys from the row, so that a whole erasure runs into the prompt, or
+// lent it some, which none removes. This returns whether the row is such a one, and the line could
+// be gone.
+pub fn Screen.may_be_erased(self) -> Bool {
+  if not @is_typing or @prompt.is_empty() or @carried.row.text.is_empty() { return false }
+  Reading { row, may_lack_keys, may_hold_redraw, borrowed_keys, .. } = @read(@raw)
+  left = row.text.strip_prefix(@prompt) else return @prompt.starts_with(row.text)
+  if left.is_empty() { return may_lack_keys }
+  left.size <= borrowed_keys and not may_hold_redraw and @shows_erasure()
+}
+
+// Takes the line to be gone, whatever log messages have made of the row.
+pub fn Screen.restore_prompt(edit self) {
+  @carried = Reading { row: Row.new().after(@prompt) }
+  @raw = []
+}
+
 pub fn Screen.shows_entered_row(self) -> Bool { @read(@raw).is_entered }
 
 // Returns whether the row is still the line that was typed last, though a log message may hide it.
@@ -316,8 +338,13 @@ fn Screen.could_hide_keys(self, interrupted: Row, message: [u8]) -> Bool {
     if @could_hide(message, redraw) or @could_begin_after(message, redraw) { return true }
   }
 
-  unechoed = @expected.strip_prefix(interrupted.text) else return false
-  @could_hide(message, unechoed) or @could_hide(message, interrupted.text.last_items(1) + unechoed)
+  // Its first byte could be any key that is still to come, if those before it were dropped.
+  rest = @expected.strip_prefix(interrupted.text)
+  keys = interrupted.text.last_items(1) + (rest else @typed())
+  if keys.any(key => @could_begin_after(message, [key])) { return true }
+
+  unechoed = rest else return false
+  @could_hide(message, unechoed) or @could_hide(message, keys)
 }
 
 // Returns whether the message may have fallen in the prompt of a redraw. That redraw would look
@@ -427,6 +454,8 @@ fn Screen.find_log(self, line: [u8]) -> (Size, Reading)? {
   if rivals.any(other => @read_before_log(line[..other]).row != interrupted.row) {
     interrupted.is_doubtful = true
   }
+
+  interrupted.borrowed_keys += start - first
 
   (start, interrupted)
 }

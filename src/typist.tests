@@ -469,12 +469,43 @@ test "a key whose echo ran into the end of a log message isn't called dropped" {
 }
 
 test "without a redraw, a line isn't retyped over keys whose echo a log message swallowed" {
-  dropped = [8, 9, 10].map(key => (key, Mishap.dropped))
-  var bench = Bench.new(dropped, plain_router(:delete))
+  first = each(8..18)
+  dropped = List.filled_by(each(0..=14), key => (first + key, Mishap.dropped))
+  var bench = Bench.new(dropped, plain_router(each(EraseKey.all)))
   bench.latency = 41ms
   bench.router.interruptions = Map.of_pairs([(6, Framing.unended), (7, :own_line)])
   bench.paste(["show run"])
-  expect bench.keys() == "show run" and bench.typist.stop?.reason is some(:unreadable(_))
+  expect bench.router.entered.all(line => line == "show run")
+  if dropped.is_empty() or (first == 8 and dropped.size <= 3) { expect bench.has_finished() }
+}
+
+test "nor over keys that could all be a log message's, if the erase key does nothing" {
+  erase = each(EraseKey.all)
+  profile = Profile { ..plain_router(erase), logs: formats([`{digits}: %{any}`]) }
+  var bench = Bench.new([(1, :log_after(:after_echo))], profile)
+  bench.router.message = "000123: %SYS-5-CONFIG_I"
+  bench.router.ignored_key = erase.byte
+  bench.paste(["10"])
+  expect bench.router.entered.is_empty() and bench.typist.stop?.reason == :not_erased("R1#10".bytes)
+}
+
+test "a line gets six tries though messages end like its keys, and leaves no mark when given up" {
+  first_logged = each(0, 5)
+  var bench = Bench.new(profile: plain_router(each(EraseKey.all)))
+  bench.router.ignored_key = '?'
+  bench.start(["up?"])
+  for tries in 0..paste.max_tries {
+    while not bench.router.buffer.is_empty() { bench.run(until_keys: bench.router.keys.size + 1) }
+    while bench.router.buffer != "up" { bench.run(until_keys: bench.router.keys.size + 1) }
+    if tries >= first_logged { bench.print(bench.router.print_log(:after_echo)) }
+  }
+
+  bench.run()
+  expect bench.damage()
+    == List.filled(5, if first_logged == 0 { Damage.doubtful } else { :dropped })
+  expect bench.typist.stop?.reason == :unreadable("R1#up".bytes)
+  bench.typist.abort()
+  expect bench.typist.pace.gap == 20ms
 }
 
 test "without a redraw, a line is retyped though a log message ended like one of its keys" {
@@ -583,7 +614,7 @@ test "a log message can't stand in for a dropped key" {
   bench.run(until_keys: 7)
   bench.print("000123: %SYS-5-CONFIG_I\r\n")
   bench.run()
-  expect bench.router.entered == if can_redraw { ["vlan 10"] } else { [] }
+  expect bench.router.entered == ["vlan 10"]
   expect bench.damage() == [if can_redraw { :dropped } else { :doubtful }]
 }
 

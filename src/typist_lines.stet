@@ -52,8 +52,8 @@ fn Typist.type_line(edit self, silence: Duration, since_key: Duration) -> Move {
   match echo {
     :exact => @press_enter()
 
-    // An erasure could look complete, and leave the keys that the row lacks.
-    _ if @screen.may_lack_keys() => @halt(:unreadable(@screen.row().text))
+    // With no prompt to run into, an erasure would never show the keys that the row lacks.
+    _ if @is_in_text and @screen.may_lack_keys() => @halt(:unreadable(@screen.row().text))
     _ if @screen.may_be_misread() => @retype(:doubtful)
     :behind(_) | :gapped => @retype(:dropped)
     :doubtful => @retype(:doubtful)
@@ -131,6 +131,23 @@ fn Typist.erase_again(edit self, since_key: Duration) -> Move {
   if @nudges >= max_nudges { return @halt(:not_erased(@screen.row().text)) }
   @nudges += 1
   @begin_erasing()
+}
+
+// Without a redraw, a row that log messages may have added to or taken from can't show that it's
+// empty. A key that clears the line is believed if it's seen to erase anything. Any other erasure
+// may have been cut short, so it's repeated as often as one that has failed.
+fn Typist.make_sure_of_erasure(edit self, since_key: Duration) -> Move {
+  proved require @activity is :seeking_prompt
+
+  is_cleared = @profile.erase.clears_line and @screen.shows_erasure()
+  is_done = @nudges >= max_nudges and since_key >= @profile.echo_timeout()
+  if is_cleared or is_done {
+    @screen.restore_prompt()
+    return :wait(0s)
+  }
+
+  @unerased_keys = max(@unerased_keys, max_unechoed_keys)  // A message can hide that many.
+  @erase_again(since_key)
 }
 
 fn Typist.begin_erasing(edit self) -> Move {

@@ -12,6 +12,8 @@ fn Typist.seek_prompt(edit self, silence: Duration, since_key: Duration) -> Move
     @is_owed_output = false
   }
 
+  if not @profile.can_redraw and @screen.may_be_erased() { return @make_sure_of_erasure(since_key) }
+
   match @screen.sight() {
     :prompt(prompt) => @use_prompt(prompt)
 
