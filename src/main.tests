@@ -388,3 +388,31 @@ test "the slower pace stays after a refused command, and when that line is enter
     expect router.entered == ["a?", "b"] and shown_gap() == "198.439ms"  // Two lines came whole.
   })
 }
+
+test "a log message after a prompt is passed on whole with each of IOS's stamps, and the paste goes on" {
+  with_relay(() => {
+    sit_down()
+    stamp = each(
+      "Mar  1 10:00:01.123: ",
+      ".Mar  1 2027 10:00:01: ",
+      "*Mar 11 10:00:01.123 UTC: ",
+      "00:01:23: ",
+      "1w2d: ",
+      "000123: ",
+      "000123: Mar  1 10:00:01.123: ",
+    )
+    var router = Router {
+      message: "{stamp}{fake_router.log_text}",
+      mishaps: Map.of_pairs([("vlan 10".size, :log_after(:own_line))]),
+    }
+
+    expect ann_says("/paste\nvlan 10\nname lab\n/end\n", edit router).lines() == [
+      "pasting 2 lines",
+      "log {router.message}",
+      "line 1 ok: vlan 10",
+      "line 2 ok: name lab",
+      "done: 2 ok, 0 failed, 0 unconfirmed, 0 not entered",
+      "screen R1#",
+    ]
+  })
+}

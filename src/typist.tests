@@ -141,6 +141,15 @@ test "a log message at any key changes nothing that is sent" {
   expect bench.events.filter(event => event is :heard(_)).has(:heard(:log(fake_router.log.bytes)))
 }
 
+test "a log message with no mark before its date takes no letters from the echo" {
+  profile = Profile { ..ios(), can_redraw: each(true, false) }
+  var bench = Bench.new([("vla".size, :log_before(:after_echo))], profile)
+  bench.router.message = "Mar  1 10:00:01.123: {fake_router.log_text}"
+  bench.paste(["vlan 10"])
+  expect bench.keys() == "vlan 10\r" and bench.typist.pace.gap <= 20ms
+  expect bench.events.has(:heard(:log(bench.router.message.bytes)))
+}
+
 test "a prompt that a log message cut in two is still known when the row is shown again" {
   is_dropping = each(false, true)
   var bench = Bench.new(if is_dropping { [(14, Mishap.dropped)] } else { [] })
