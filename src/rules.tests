@@ -3,7 +3,7 @@
 import /demo/fake_router { Framing, Mishap }
 import ./bench { Bench, Chatter }
 import ./profile { EraseKey, Profile }
-import ./samples { formats, ios }
+import ./samples { Stamp, formats, ios, stamps }
 
 // Lines are made of these, which look like the things that the relay watches for.
 table Word | text: Str {
@@ -34,7 +34,14 @@ type Stalls = List<(ByteNumber, Stall)> where it.size <= 4
 
 type Gap = Int where 1 <= it <= 250
 
-data Setup { erase: EraseKey, can_redraw: Bool, latency: Millis, gap: Gap, stalls: Stalls }
+data Setup {
+  erase: EraseKey,
+  can_redraw: Bool,
+  latency: Millis,
+  gap: Gap,
+  stalls: Stalls,
+  stamp: Stamp,
+}
 
 fn text_of(paste: [Command]) -> List<Text> {
   paste.map(command => match command {
@@ -57,6 +64,7 @@ fn Setup.bench(
   for (at, framing) in interruptions { bench.router.interruptions[at] = framing }
   for (at, stall) in @stalls { bench.stalls[at] = Duration.from_ms(stall) }
   bench.latency = Duration.from_ms(@latency)
+  bench.router.message = "{stamps()[@stamp]}{fake_router.log_text}"
   bench
 }
 
@@ -138,6 +146,30 @@ test "a redraw that is partly swallowed never hides a dropped key" {
         Map.of_pairs([(first, Framing.unended), (second, :unended), (third, :own_line)])
       bench.paste([line])
       expect bench.router.entered.all(entered => entered == line)
+    }
+  }
+}
+
+// Each line begins or ends like a stamp, and the message comes before or after any key.
+test "a log message with any stamp never stops a paste, or is blamed on the router" {
+  lines: [Str] = ["10 a.", "* 2", ".M", "0 *x"]
+  profile = Profile {
+    ..ios(),
+    erase: each(EraseKey.ctrl_u, :backspace),
+    can_redraw: each(true, false),
+  }
+
+  message = "{each(stamps())}{fake_router.log_text}"
+  framing = each(Framing.after_echo, :own_line, :with_redraw)
+  for key in 0..lines.sum(line => line.size + 1) {
+    for mishap in [Mishap.log_before(framing), :log_after(framing)] {
+      var bench = Bench.new([(key, mishap)], profile)
+      bench.router.message = message
+      bench.paste(lines)
+      expect (key, mishap, bench.typist.stop) == (key, mishap, none)
+      expect bench.router.entered.join("\n") == lines.join("\n")
+      expect bench.damage().all(damage => damage is :doubtful) and bench.typist.pace.gap <= 20ms
+      if framing is not :after_echo { expect bench.events.has(:heard(:log(message.bytes))) }
     }
   }
 }

@@ -17,3 +17,23 @@ pub fn ios() -> Profile {
 pub fn formats(sources: [Str]) -> List<Format> {
   sources.map(source => format.parse(source) else panic("not a format"))
 }
+
+// Every way that IOS can begin a log message.
+pub fn stamps() -> List<Text> {
+  var times: List<Text> = []
+  for mark in ["*", ".", ""] {
+    for date in ["Mar  1", "Dec 11 2027"] {
+      for time in ["00:04:12.345", "10:00:01", "10:00:01.123 UTC", "10:00:01 CET"] {
+        times.push("{mark}{date} {time}: ")
+      }
+    }
+  }
+
+  times.append(["00:01:23: ", "1w2d: ", "2d03h: ", ""])
+  times + times.map(time => "000123: {time}")
+}
+
+// This is an index into `stamps()`.
+pub type Stamp = Int where 0 <= it < 56
+
+expect stamps().size == 56
