@@ -84,12 +84,15 @@ pub spec fn fits_any(formats: [Format], line: [u8]) -> Bool {
 }
 
 spec fn marks_tails(fits: [Bool], steps: [Step], text: [u8]) -> Bool {
-  fits.size == text.size + 1
-    and every at in 0..=text.size { fits[at] == steps_fit(steps, text[at..]) }
+  fits.size <= text.size + 1
+    and every at in 0..=text.size { is_marked(fits, at) == steps_fit(steps, text[at..]) }
 }
 
-// Says for each position, up to and including the end, whether the steps fit the text from there
-// on. This takes one pass for each step, however many ways there are to match.
+fn is_marked(fits: [Bool], at: Size) -> Bool { at < fits.size and fits[at] }
+
+// Says for each position whether the steps fit the text from there on, and ends at the last where
+// they do. This takes one pass for each step, however many ways there are to match, and next to
+// nothing once a step has fitted nowhere.
 fn fitting_tails(steps: [Step], text: [u8]) -> List<Bool> {
   claim marks_tails(result, steps, text)
 
@@ -104,14 +107,20 @@ fn with_first_step(steps: [Step], rest_fits: [Bool], text: [u8]) -> List<Bool> {
   proved require steps.size > 0 and marks_tails(rest_fits, steps[1..], text)
   claim marks_tails(result, steps, text)
 
+  prove every at in rest_fits.size..=text.size { not steps_fit(steps, text[at..]) } by {
+    needs_rest(steps, text, at)
+  }
+
+  if rest_fits.is_empty() { return [] }
   step = steps[0]
-  var fits = List.filled(text.size + 1, false)
-  fits[text.size] = step.repeats and rest_fits[text.size]
-  for at in reverse 0..text.size {
-    invariant fits.size == text.size + 1
+  last = rest_fits.size - 1
+  var fits = List.filled(rest_fits.size, false)
+  fits[last] = step.repeats and rest_fits[last]
+  for at in reverse 0..last {
+    invariant fits.size == rest_fits.size
 
     // Each position's answer follows from those to its right, which are done.
-    invariant every done in at..=text.size { fits[done] == steps_fit(steps, text[done..]) }
+    invariant every done in at..=last { fits[done] == steps_fit(steps, text[done..]) }
 
     fits[at] = if step.repeats {
       rest_fits[at] or (step.class.has(text[at]) and fits[at + 1])
@@ -120,13 +129,24 @@ fn with_first_step(steps: [Step], rest_fits: [Bool], text: [u8]) -> List<Bool> {
     }
   }
 
+  fits.truncate((fits.find_last_where(does_fit => does_fit) else -1) + 1)
   fits
+}
+
+// Steps can't fit from a position unless those after the first fit from there or further on.
+proof fn needs_rest(steps: [Step], text: [u8], from: Size) {
+  require steps.size > 0 and from <= text.size
+  require every at in from..=text.size { not steps_fit(steps[1..], text[at..]) }
+  claim not steps_fit(steps, text[from..])
+  decreases text.size - from
+
+  if from < text.size { needs_rest(steps, text, from + 1) }
 }
 
 pub fn any_fits(formats: [Format], line: [u8]) -> Bool {
   claim result == fits_any(formats, line)
 
-  formats.any(format => fitting_tails(format.steps, line)[0])
+  formats.any(format => is_marked(fitting_tails(format.steps, line), 0))
 }
 
 // Returns each position from which the rest of the line fits one of the formats, in order.
@@ -137,7 +157,7 @@ pub fn starts(formats: [Format], line: [u8]) -> List<Size> {
   tails = formats.map(format => fitting_tails(format.steps, line))
   var found = List<Size>()
   for at in 0..line.size {
-    if tails.any(fits => fits[at]) { found.push(at) }
+    if tails.any(fits => is_marked(fits, at)) { found.push(at) }
   }
 
   found
@@ -161,7 +181,7 @@ fn shortest_fit(steps: [Step], line: [u8]) -> Size? {
 
   fits = fitting_tails(steps.reversed(), line.reversed())
   prove every size in 0..=line.size {
-    fits[line.size - size] == steps_fit(steps, line[..size])
+    is_marked(fits, line.size - size) == steps_fit(steps, line[..size])
   } by {
     fits_backward(steps, line[..size])
   }
