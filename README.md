@@ -61,7 +61,7 @@ The first word of each reply says what it is. `log`, `out` and `error` are the r
 
 A console opens a raw TCP connection, with no Telnet negotiation, and sends `console TOKEN` and a line feed. After that, it passes bytes to and from the router's serial port. Both token variables hold `name:token` pairs, separated by commas. Any engineer may attach to any console. Nothing is encrypted, so use a management network or a tunnel.
 
-The profiles file lists kinds of router. [profiles.json](profiles.json) is a start for Cisco IOS, and hasn't been tried on real hardware. Turn off the router's line wrapping (`terminal width 0`), or a long line stops the paste.
+The profiles file lists kinds of router. [profiles.json](profiles.json) is a start for Cisco IOS, and hasn't been tried on real hardware. Its log messages may begin with a date and time or an uptime, with a sequence number before that, or with neither. Turn off the router's line wrapping (`terminal width 0`), or a long line stops the paste.
 
 | Field | Default | Meaning |
 |-|-|-|
@@ -76,7 +76,7 @@ The profiles file lists kinds of router. [profiles.json](profiles.json) is a sta
 | `echo_timeout_ms` | 1000 | How long a silence shows that a key was lost. |
 | `prompt_timeout_ms` | 20000 | How long to wait for a prompt, while no line is printed. |
 
-A format is exact text with placeholders: `{any}` for anything or nothing, `{word}` for a run with no space, `{letters}`, `{digits}` and `{spaces}`. Write `{{` for a brace. It has to fit to the end of the line, or of the prompt.
+A format is exact text with placeholders: `{any}` for anything or nothing, `{word}` for a run with no space, `{letters}`, `{digits}`, `{spaces}`, and `{month}` for a capital and two more letters. Write `{{` for a brace. It has to fit to the end of the line, or of the prompt.
 
 ## What's proved, and what's tested
 
@@ -117,7 +117,7 @@ These are proved for any output and timing. Each says where its proof stops.
 
 Also only tested: that pastes finish, erasing, paging, banners, learning the pace, and a console's signing in. The tests include:
 
-- generated routers that drop, garble and double keys, and that stall or print a log message at any byte, even inside a prompt or an error
+- generated routers that drop, garble and double keys, and that stall or print a log message with any of IOS's stamps at any byte, even inside a prompt or an error
 - generated sessions with stops, fixes, skips, lost Enters and lost consoles, where the whole account is compared with what the router ran
 - generated banners, which are damaged, paused and resumed at any key
 - the built relay pasting into a real shell, and timed on the longest lines of output
@@ -127,6 +127,7 @@ An echo is the only evidence there is, so some faults can't be seen:
 - A key that the router takes without echoing it, if a second fault hides the gap. Without `can_redraw`, that includes a doubled key whose other echo runs into the end of a log message, and keys that could be part of a log message, if five erasures in a row are lost just when those are all that's left.
 - Output that stalls for `settle_ms` just where the row looks like a prompt or an exact echo. Raise it for such a link.
 - A line of output that fits a prompt's format whole, such as `<reply>`, with a log message and a pause just after it. A prompt that a message follows is the same bytes.
+- Keys that someone else left at the prompt, or a stray character, if they could be the first bytes of a log message that follows directly, as digits could be of a sequence number.
 - Half of a banner's line that looks like a prompt, such as `##`, if it's still there after a redial and its erasure is lost.
 - A lost Enter, if output in no declared format comes just then and looks like the answer. `/type` would then add to that line.
 - A blank line's lost Enter, if the prompt happens to be redrawn just then.

@@ -3,8 +3,28 @@
     "consoles": ["edge", "core"],
     "prompts": ["{word}#", "{word}>"],
     "logs": [
-      "*{letters}{spaces}{digits} {digits}:{digits}:{word} %{word}-{digits}-{word}: {any}",
-      "%{word}-{digits}-{word}: {any}"
+      "*{month}{spaces}{digits} {digits}:{digits}:{word} %{word}-{digits}-{word}: {any}",
+      "*{month}{spaces}{digits} {digits}:{digits}:{word} {word}: %{word}-{digits}-{word}: {any}",
+      "*{month}{spaces}{digits} {digits} {digits}:{digits}:{word} %{word}-{digits}-{word}: {any}",
+      "*{month}{spaces}{digits} {digits} {digits}:{digits}:{word} {word}: %{word}-{digits}-{word}: {any}",
+      ".{month}{spaces}{digits} {digits}:{digits}:{word} %{word}-{digits}-{word}: {any}",
+      ".{month}{spaces}{digits} {digits}:{digits}:{word} {word}: %{word}-{digits}-{word}: {any}",
+      ".{month}{spaces}{digits} {digits} {digits}:{digits}:{word} %{word}-{digits}-{word}: {any}",
+      ".{month}{spaces}{digits} {digits} {digits}:{digits}:{word} {word}: %{word}-{digits}-{word}: {any}",
+      "{month}{spaces}{digits} {digits}:{digits}:{word} %{word}-{digits}-{word}: {any}",
+      "{month}{spaces}{digits} {digits}:{digits}:{word} {word}: %{word}-{digits}-{word}: {any}",
+      "{month}{spaces}{digits} {digits} {digits}:{digits}:{word} %{word}-{digits}-{word}: {any}",
+      "{month}{spaces}{digits} {digits} {digits}:{digits}:{word} {word}: %{word}-{digits}-{word}: {any}",
+      "{digits}:{digits}:{digits}: %{word}-{digits}-{word}: {any}",
+      "{digits}{letters}{digits}{letters}: %{word}-{digits}-{word}: {any}",
+      "%{word}-{digits}-{word}: {any}",
+      "{digits}: {word}{spaces}{digits} {digits}:{digits}:{word} %{word}-{digits}-{word}: {any}",
+      "{digits}: {word}{spaces}{digits} {digits}:{digits}:{word} {word}: %{word}-{digits}-{word}: {any}",
+      "{digits}: {word}{spaces}{digits} {digits} {digits}:{digits}:{word} %{word}-{digits}-{word}: {any}",
+      "{digits}: {word}{spaces}{digits} {digits} {digits}:{digits}:{word} {word}: %{word}-{digits}-{word}: {any}",
+      "{digits}: {digits}:{digits}:{digits}: %{word}-{digits}-{word}: {any}",
+      "{digits}: {digits}{letters}{digits}{letters}: %{word}-{digits}-{word}: {any}",
+      "{digits}: %{word}-{digits}-{word}: {any}"
     ],
     "errors": [
       "% Invalid {any}",

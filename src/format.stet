@@ -2,7 +2,7 @@
 // to fit the whole line. A shell pattern wouldn't do, since log messages are full of `*` and `[`,
 // and the relay has to know every place where one could begin.
 
-pub type Class = exactly(u8) | digit | letter | non_space | space | anything
+pub type Class = exactly(u8) | digit | capital | letter | non_space | space | anything
 
 // A step takes one byte of its class, or if it repeats, any number of them.
 pub data Step { class: Class, repeats: Bool = false }
@@ -14,7 +14,8 @@ pub Format is Shown {
 }
 
 pub Format is FromText {
-  misfit = `must be text with {any}, {word}, {letters}, {digits} or {spaces}, and more than {any}`
+  misfit =
+    `must be text with {any}, {word}, {letters}, {digits}, {spaces} or {month}, and more than {any}`
 
   fn read(text: Str) -> Format? { parse(text) }
 }
@@ -45,6 +46,7 @@ pub fn parse(source: Str) -> Format? {
 fn placeholder(name: Str) -> List<Step>? {
   class: Class = match name {
     "any" => return [Step { class: :anything, repeats: true }]
+    "month" => return [Step { class: :capital }, Step { class: :letter }, Step { class: :letter }]
     "word" => :non_space
     "letters" => :letter
     "digits" => :digit
@@ -59,6 +61,7 @@ pub fn Class.has(self, byte: u8) -> Bool {
   match self {
     :exactly(wanted) => byte == wanted
     :digit => byte is '0'..='9'
+    :capital => byte is 'A'..='Z'
     :letter => byte is 'a'..='z' | 'A'..='Z'
     :non_space => byte != ' '
     :space => byte == ' '

@@ -33,11 +33,12 @@ test "a long line with many near matches takes no longer than its length" {
 
 table Letter | text: Str {
   a          | "a"
+  capital    | "M"
   one        | "1"
   space      | " "
 }
 
-type Piece = letter(Letter) | anything | word | letters | digits | spaces
+type Piece = letter(Letter) | anything | word | letters | digits | spaces | month
 
 // Tries every way to share the line out among the pieces.
 fn plainly_fits(pieces: [Piece], line: [u8]) -> Bool {
@@ -51,6 +52,7 @@ fn plainly_fits(pieces: [Piece], line: [u8]) -> Bool {
       :letters => size > 0 and head.all(byte => byte.is_letter())
       :digits => size > 0 and head.all(byte => byte.is_digit())
       :spaces => size > 0 and head.all(byte => byte == ' ')
+      :month => size == 3 and head[0] == 'M' and head.all(byte => byte.is_letter())
     }
 
     if head_fits and plainly_fits(pieces[1..], line[size..]) { return true }
@@ -67,6 +69,7 @@ fn Piece.source(self) -> Text {
     :letters => `{letters}`
     :digits => `{digits}`
     :spaces => `{spaces}`
+    :month => `{month}`
   }
 }
 

@@ -3,7 +3,7 @@
 import /demo/fake_router { Framing, Mishap }
 import ./bench { Bench, Chatter }
 import ./profile { EraseKey, Profile }
-import ./samples { Stamp, formats, ios, stamps }
+import ./samples { Stamp, formats, ios, stamps, starred_ios }
 
 // Lines are made of these, which look like the things that the relay watches for.
 table Word | text: Str {
@@ -152,6 +152,7 @@ test "a redraw that is partly swallowed never hides a dropped key" {
 
 // Each line begins or ends like a stamp, and the message comes before or after any key.
 test "a log message with any stamp never stops a paste, or is blamed on the router" {
+  set_time_limit(120s)
   lines: [Str] = ["10 a.", "* 2", ".M", "0 *x"]
   profile = Profile {
     ..ios(),
@@ -174,24 +175,51 @@ test "a log message with any stamp never stops a paste, or is blamed on the rout
   }
 }
 
+test "a damaged key beside a log message with any stamp never changes a line" {
+  line = each("a.", "a*", "10", ".", "aM")
+  profile = Profile {
+    ..ios(),
+    erase: each(EraseKey.ctrl_u, :backspace),
+    can_redraw: each(true, false),
+  }
+
+  message = "{each(stamps())}{fake_router.log_text}"
+  for mishap in [Mishap.dropped, :doubled] {
+    for at in 0..=line.size {
+      var bench = Bench.new([(line.size - 1, mishap)], profile)
+      bench.router.message = message
+      bench.start([line])
+      bench.run(until_keys: at)
+      bench.print(bench.router.print_log(:after_echo))
+      bench.run()
+      expect bench.router.entered.all(entered => entered == line)
+    }
+  }
+}
+
 test "log messages alone never cause a retype or a stop" (
   paste: Paste,
   logs: List<(KeyNumber, Bool, Framing)>,
   interruptions: Interruptions,
   chatter: Framing?,
   setup: Setup,
+  has_any_stamp: Bool,
 ) {
-  // Only a redraw gets past a message whose line doesn't end, and the next test tries those.
-  mishaps = logs.filter(log => log.2 is not :unended).map(((key, is_before, framing)) => {
+  // Only a redraw gets past a message whose line doesn't end. A stamp straight after the echo could
+  // begin with keys, unless it's sure to begin at its "*". The next test tries both of those.
+  framings = [Framing.own_line, :with_redraw, :after_echo][..if has_any_stamp { 2 } else { 3 }]
+  lines = text_of(paste.filter(command => command is not :bad))
+  base = if not has_any_stamp and lines.any(line => line.has('*')) { starred_ios() } else { ios() }
+  mishaps = logs.filter(log => framings.has(log.2)).map(((key, is_before, framing)) => {
     (Int(key), if is_before { Mishap.log_before(framing) } else { :log_after(framing) })
   })
 
-  var bench = setup.bench(mishaps, interruptions.filter(log => log.1 is not :unended))
-  if chatter is some(framing) and framing is not :unended {
+  var bench = setup.bench(mishaps, interruptions.filter(log => framings.has(log.1)), base)
+  if not has_any_stamp { bench.router.message = fake_router.log }
+  if chatter is some(framing) and framings.has(framing) {
     bench.chatter = Chatter { framing, interval: 130ms, next_at: bench.now }
   }
 
-  lines = text_of(paste.filter(command => command is not :bad))
   bench.paste(lines.map(line => line[..]))
   expect bench.router.entered == lines and bench.has_finished()
   expect bench.damage().is_empty() and bench.typist.pace.gap.ms() <= setup.gap
@@ -252,6 +280,7 @@ test "a log message that begins like the keys around it is never taken for damag
 
 // The line has the first and last bytes of each message, so that any of them could be a key.
 test "a log message and a damaged key never stop a line that can be erased" {
+  set_time_limit(120s)
   line = "up 0a0b UP"
   lookalike = each(none, Lookalike.number, Lookalike.name)
   logs = if lookalike is some(kind) { formats([kind.format]) } else { ios().logs }

@@ -37,3 +37,8 @@ pub fn stamps() -> List<Text> {
 pub type Stamp = Int where 0 <= it < 56
 
 expect stamps().size == 56
+
+// With this one, a message's first byte is never in doubt, since no date comes without its "*".
+pub fn starred_ios() -> Profile {
+  Profile { ..ios(), logs: [ios().logs[0]] + formats([`%{word}-{digits}-{word}: {any}`]) }
+}

@@ -306,6 +306,11 @@ fn Screen.pick_out_log(
   error_across = @find_cut_error(interrupted.row, line[..start], message)
   @was_wrong_before_log = not @is_right_so_far(interrupted.row)
   if @could_hide_keys(interrupted.row, message) { interrupted.may_lack_keys = true }
+  begins_row = start == 0 and @carried.row.text.is_empty()
+  if @could_begin_with_keys(interrupted.row, message, begins_row) {
+    interrupted.may_lack_keys = true
+  }
+
   if @could_cut_redraw(interrupted.row) { interrupted.may_hold_redraw = true }
   if @is_typing_text() and message.first() == @expected.get(interrupted.row.text.size) {
     @has_stranded_keys = true
@@ -334,17 +339,26 @@ fn Screen.pick_out_log(
 // Returns whether the message may have swallowed the echo of the next keys, or of a doubled one, or
 // the start of a redraw, whose end could then stand in for keys that were dropped.
 fn Screen.could_hide_keys(self, interrupted: Row, message: [u8]) -> Bool {
-  for redraw in [copy @expected, @before_prompt + @expected] {
-    if @could_hide(message, redraw) or @could_begin_after(message, redraw) { return true }
+  if @could_hide(message, @expected) or @could_hide(message, @before_prompt + @expected) {
+    return true
   }
 
-  // Its first byte could be any key that is still to come, if those before it were dropped.
-  rest = @expected.strip_prefix(interrupted.text)
-  keys = interrupted.text.last_items(1) + (rest else @typed())
-  if keys.any(key => @could_begin_after(message, [key])) { return true }
+  unechoed = @expected.strip_prefix(interrupted.text) else return false
+  @could_hide(message, unechoed) or @could_hide(message, interrupted.text.last_items(1) + unechoed)
+}
 
-  unechoed = rest else return false
-  @could_hide(message, unechoed) or @could_hide(message, keys)
+// Returns whether the message may have begun later, so that its first bytes are really a redraw, a
+// doubled key or any key that is still to come. Only Ctrl-R's redraw could begin a new row.
+fn Screen.could_begin_with_keys(self, interrupted: Row, message: [u8], begins_row: Bool) -> Bool {
+  if begins_row and not @profile.can_redraw { return false }
+  heads = format.starts(@profile.logs, message).filter(at => at > 0).map(at => message[..at])
+  keys = interrupted.text.last_items(1) + (@expected.strip_prefix(interrupted.text) else @typed())
+  whole_redraw = @before_prompt + @expected
+  heads.any(head => {
+    @expected.starts_with(head)
+      or whole_redraw.starts_with(head)
+      or (not begins_row and head.size == 1 and keys.has(head[0]))
+  })
 }
 
 // Returns whether the message may have fallen in the prompt of a redraw. That redraw would look
@@ -364,12 +378,6 @@ fn Screen.could_hide(self, message: [u8], due: [u8]) -> Bool {
   least_size = format.shortest_head(@profile.logs, message) else 0
   ends = format.starts(@profile.logs, message) + [message.size]
   ends.any(end => end > least_size and ends_with_start_of(message[least_size..end], due))
-}
-
-// Returns whether the message's first bytes may be output that was due, and not its own.
-fn Screen.could_begin_after(self, message: [u8], due: [u8]) -> Bool {
-  message.first() == due.first()
-    and format.starts(@profile.logs, message).any(at => at > 0 and due.starts_with(message[..at]))
 }
 
 // Returns the pieces as they were printed, since there's no telling where the message ends.
@@ -443,7 +451,7 @@ fn Screen.find_log(self, line: [u8]) -> (Size, Reading)? {
   }
 
   fitting = starts.filter(start => @is_right_so_far(@read_before_log(line[..start]).row))
-  start = fitting.last()
+  start = @likeliest_start(line, fitting)
     else starts.last_where(start => @could_be_echo(@read_before_log(line[..start]).row))
     else first
 
@@ -455,9 +463,30 @@ fn Screen.find_log(self, line: [u8]) -> (Size, Reading)? {
     interrupted.is_doubtful = true
   }
 
+  // If it could begin a byte later, that byte may be the last key doubled.
+  doubled = interrupted.row.text + interrupted.row.text.last_items(1)
+  if starts.has(start + 1) and @read_before_log(line[..start + 1]).row.text == doubled {
+    interrupted.is_doubtful = true
+  }
+
   interrupted.borrowed_keys += start - first
 
   (start, interrupted)
+}
+
+// Chooses among the places where a message could begin and leave the echo right.
+fn Screen.likeliest_start(self, line: [u8], fitting: [Size]) -> Size? {
+  claim if result is some(start) { fitting.has(start) } else { fitting.is_empty() }
+
+  // After Enter, the row is a new prompt or still the whole line, and not a part of it.
+  if not @is_typing {
+    for start in reverse fitting {
+      row = @read_before_log(line[..start]).row
+      if row.text == @expected or @is_bare_prompt(row) { return start }
+    }
+  }
+
+  fitting.max_by(start => @read_before_log(line[..start]).row.text.size)
 }
 
 // The row has to be drawn again for each place where the message could begin.

@@ -1,4 +1,4 @@
-import ./samples { formats, ios, link_log }
+import ./samples { formats, ios, link_log, starred_ios }
 
 // A screen on which `keys` have been typed at the prompt, and nothing has been echoed yet.
 fn after_typing(keys: Str, profile: Profile = ios(), prompt: Str = "R1#") -> Screen {
@@ -9,8 +9,8 @@ fn after_typing(keys: Str, profile: Profile = ios(), prompt: Str = "R1#") -> Scr
   screen
 }
 
-fn echo_of(keys: Str, output: Str) -> Echo {
-  var screen = after_typing(keys)
+fn echo_of(keys: Str, output: Str, profile: Profile = ios()) -> Echo {
+  var screen = after_typing(keys, profile)
   _ = screen.hear(output)
   screen.echo()
 }
@@ -34,7 +34,11 @@ test "a log message is picked out of the echo, wherever it falls and however it'
     ("\r", "\r\n\rR1#{keys[..at]}"),
   )
 
-  var screen = after_typing(keys), heard = List<Heard>()
+  // Next to a "*", the message could also be one whose date has no mark.
+  is_beside_star = (before == "" or after.contains(link_log))
+    and (keys[..at].ends_with("*") or keys[at..].starts_with("*"))
+  var screen = after_typing(keys, if is_beside_star { starred_ios() } else { ios() })
+  var heard = List<Heard>()
   output = "{keys[..at]}{before}{link_log}{after}{keys[at..]}"
   for piece in output.bytes.chunks(each(1, 4096)) { heard.append(screen.hear(piece)) }
   expect screen.echo() == :exact
@@ -44,7 +48,9 @@ test "a log message is picked out of the echo, wherever it falls and however it'
 test "a log message doesn't hide a dropped key" {
   before = each("", "\r\n")
   expect echo_of("vlan 10", "vlan {before}{link_log}\r\n0") == :gapped
-  expect echo_of("a*", "a{before}{link_log}\r\n") == :behind(1)
+  expect echo_of("a*", "a{before}{link_log}\r\n", starred_ios()) == :behind(1)
+  expect echo_of("a*", "a{before}{link_log}\r\n")
+    == if before == "" { :doubtful } else { :behind(1) }
   expect echo_of("vlan 10", "vlan 1{before}{link_log}\r\nR1#vlan 1") == :behind(1)
 }
 

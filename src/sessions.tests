@@ -5,7 +5,7 @@ import /demo/fake_router { Framing, Mishap, Router }
 import ./command { Order }
 import ./paste { Line }
 import ./profile { EraseKey, Profile }
-import ./samples { ios }
+import ./samples { Stamp, ios, stamps }
 import ./station { Station, Ticket }
 
 table Command | text: Str {
@@ -336,6 +336,7 @@ test "the account agrees with what the router ran, whatever the engineer and the
   erase: EraseKey,
   can_redraw: Bool,
   latency: Millis,
+  stamp: Stamp,
 ) {
   var session = Session.new(
     Profile { ..ios(), erase, can_redraw },
@@ -343,6 +344,7 @@ test "the account agrees with what the router ran, whatever the engineer and the
     Duration.from_ms(latency),
   )
 
+  session.router.message = "{stamps()[stamp]}{fake_router.log_text}"
   for action in [Action.paste(paste)] + actions + [Action.let_it_rest] {
     session.act(action)
     session.check_account()
