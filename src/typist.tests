@@ -933,6 +933,25 @@ test "after a log message between a banner's lines, the engineer can always take
   expect bench.router.entered == ["banner motd ^", "Keep out", "Really", "^"]
 }
 
+// This is the way that README.md gives.
+test "wherever a log message stops a banner, the engineer can end it by hand and paste it again" {
+  lines: [Str] = ["banner motd ^", "** Keep up", "Really", "^", "exit"]
+  profile = Profile { ..ios(), erase: each(EraseKey.all), can_redraw: each(true, false) }
+  var bench = Bench.new(profile: profile)
+  start = "banner motd ^\r\n".size
+  framing = if profile.can_redraw { each(Framing.all) } else { each(whole_framings) }
+  bench.router.interruptions[start + each(0..76)] = framing
+  bench.paste(lines)
+  if bench.typist.stop is not none {
+    bench.type_by_hand(:erase)
+    bench.type_by_hand(:line("^".bytes))
+    bench.typist.resume(0, bench.now)
+    bench.run()
+  }
+
+  expect bench.router.entered.last_items(5).join("\n") == lines.join("\n") and bench.has_finished()
+}
+
 test "an error that follows the echo of a banner's line stops the paste" {
   var bench = Bench.new()
   bench.start(["banner motd ^", "Keep out", "^"])
