@@ -57,6 +57,16 @@ Go on with `/fix 2 ip address dhcp`, and see the account with `/report`.
 
 The first word of each reply says what it is. `log`, `out` and `error` are the router's lines, and `screen` is its unfinished row, such as a prompt. In the account, a line is `ok`, `failed`, `not entered`, or `unconfirmed` if Enter was sent and no answer was seen.
 
+### When a log message stops a banner
+
+A banner's lines have no prompt, so a log message among them can leave the relay unsure of what the router holds. To go on, end the banner by hand and paste it again. If its delimiter is `^`, and `banner motd ^` is line 7, send these one at a time, waiting for `sent` after the first two:
+
+    /erase
+    /type ^
+    /resume 7
+
+The new banner replaces the unfinished one. If `screen` shows a prompt after the `/erase`, the banner has already ended, so leave out the `/type`.
+
 ## Consoles and profiles
 
 A console opens a raw TCP connection, with no Telnet negotiation, and sends `console TOKEN` and a line feed. After that, it passes bytes to and from the router's serial port. Both token variables hold `name:token` pairs, separated by commas. Any engineer may attach to any console. Nothing is encrypted, so use a management network or a tunnel.

@@ -214,6 +214,14 @@ pub fn Screen.restore_prompt(edit self) {
   @raw = []
 }
 
+// Forgets a banner's unfinished line that a log message interrupted, since the router may not hold
+// all of those keys. A blank row then says nothing about them.
+pub fn Screen.strand_keys(edit self) {
+  if not @prompt.is_empty() or @carried.row.text.is_empty() or @carried.is_entered { return }
+  @carried = Reading {}
+  @has_stranded_keys = true
+}
+
 pub fn Screen.shows_entered_row(self) -> Bool { @read(@raw).is_entered }
 
 // Returns whether the row is still the line that was typed last, though a log message may hide it.

@@ -107,6 +107,7 @@ pub fn Typist.type_by_hand(edit self, keys: ByHand, now: MonotonicTime) fails Re
       known_keys = max(@shown_keys(), @hand_line_size + @hand_keys)
       keys_there = if @has_unknown_input { max_line_size } else { known_keys }
       erasure = List.filled(@erasure_size(keys_there), @profile.erase.byte)
+      if @is_in_text and not @profile.can_redraw { @screen.strand_keys() }
       :by_hand(if @profile.can_redraw { erasure + [redraw] } else { erasure }, true)
     }
   }
