@@ -842,6 +842,13 @@ test "in a banner, a doubled key after a log message doesn't pass for a redraw" 
   expect bench.router.entered == ["banner motd ^", "** Keep out", "^"]
 }
 
+test "nor can a doubled first key hide in a log message that another one follows" {
+  var bench = Bench.new([(14, :doubled)])
+  bench.router.interruptions = Map.of_pairs([(65, Framing.unended), (66, :own_line)])
+  bench.paste(["banner motd ^", "x", "^"])
+  expect bench.router.entered == ["banner motd ^", "x", "^"]
+}
+
 test "a paste that is paused in a banner's line goes on" {
   line = each("Keep out", "#####")
   var bench = Bench.new()
