@@ -335,6 +335,26 @@ test "one damaged key and one log message never change a short line of a banner"
   }
 }
 
+test "with a redraw, no run of log messages hides a banner's damaged key" {
+  before = List.filled_by(each(0..=1), _ => each(Framing.all))
+  after = List.filled_by(each(0..=2), _ => each(Framing.all))
+  lines: List<Text> = ["banner motd ^", each("x", "xy"), "^"]
+  key = each(0..lines[1].size)
+  var bench = Bench.new([(opening_keys + key, :dropped)])
+  bench.start(lines.map(line => line[..]))
+  bench.run(until_keys: opening_keys + key + 1)
+
+  // The router takes that key late, and up to twice, with messages on each side of the first echo.
+  times = each(0..=2)
+  for turn, framings in [before, after] {
+    for framing in framings { bench.print(bench.router.print_log(framing)) }
+    if turn < times { bench.print(bench.router.press(lines[1][key], bench.now)) }
+  }
+
+  bench.run()
+  expect bench.router.entered == lines.first_items(bench.router.entered.size)
+}
+
 test "other output in a banner's line never gets it changed, however much of an erasure is dropped" {
   lines: List<Text> = ["banner motd ^", "Keep", "^"]
   var bench = Bench.new(profile: Profile {
