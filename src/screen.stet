@@ -50,6 +50,9 @@ data Reading {
   left_behind: List<u8> = [],  // the interrupted row that this one was taken to replace
 }
 
+// A row with no keys on it still matters if a log message may have swallowed them.
+fn Reading.is_empty(self) -> Bool { @row.text.is_empty() and not @may_lack_keys }
+
 pub type Screen {
   pub readonly profile: Frozen<Profile>,
   raw: List<u8> = [],             // the output since the last line feed
@@ -291,7 +294,7 @@ fn Screen.end_line(edit self) -> List<Heard> {
     return [:error(text)]
   }
 
-  if not whole.row.text.is_empty() { @above = whole }
+  if not whole.is_empty() { @above = whole }
   @as_output(whole.row, line)
 }
 
@@ -511,7 +514,7 @@ fn Screen.can_search(self, line: [u8], starts: [Size]) -> Bool {
 
 fn Screen.read_before_log(self, output: [u8]) -> Reading {
   reading = @read(without_returns(output))
-  if reading.row.text.is_empty() { @above } else { reading }
+  if reading.is_empty() { @above } else { reading }
 }
 
 // Works out the row from the output since the last line feed.
