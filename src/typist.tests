@@ -849,6 +849,15 @@ test "nor can a doubled first key hide in a log message that another one follows
   expect bench.router.entered == ["banner motd ^", "x", "^"]
 }
 
+test "nor can the first byte of a message on its own line pass for a redraw without that key" {
+  var bench = Bench.new([(14, :doubled)], Profile { ..ios(), can_redraw: each(true, false) })
+  bench.start(["banner motd ^", "*", "^"])
+  bench.run(until_keys: 15)
+  bench.print(bench.router.print_log(:own_line))
+  bench.run()
+  expect not bench.router.entered.has("**")
+}
+
 test "a paste that is paused in a banner's line goes on" {
   line = each("Keep out", "#####")
   var bench = Bench.new()
