@@ -335,6 +335,30 @@ test "one damaged key and one log message never change a short line of a banner"
   }
 }
 
+test "nor does a message whose stamp begins like that line, on either side of the damaged key" {
+  (stamp, keys) = each(
+    ("*Mar  1 00:04:12: ", "*"),
+    (".Mar  1 00:04:12: ", "."),
+    ("000123: ", "00"),
+    ("10:00:01: ", "10"),
+  )
+  lines: List<Text> = ["banner motd ^", keys + each("", "x"), "^"]
+  mishap = each(Mishap.dropped, :garbled, :doubled)
+  framing = each(Framing.all)
+  profile = Profile { ..ios(), can_redraw: framing is :unended or each(true, false) }
+  for key in 0..lines[1].size {
+    for typed in 1..=lines[1].size {
+      var bench = Bench.new([(opening_keys + key, mishap)], profile)
+      bench.router.message = "{stamp}{fake_router.log_text}"
+      bench.start(lines.map(line => line[..]))
+      bench.run(until_keys: opening_keys + typed)
+      bench.print(bench.router.print_log(framing))
+      bench.run()
+      expect bench.router.entered == lines.first_items(bench.router.entered.size)
+    }
+  }
+}
+
 test "with a redraw, no run of log messages hides a banner's damaged key" {
   before = List.filled_by(each(0..=1), _ => each(Framing.all))
   after = List.filled_by(each(0..=2), _ => each(Framing.all))
