@@ -474,10 +474,15 @@ fn Screen.find_log(self, line: [u8]) -> (Size, Reading)? {
     interrupted.is_doubtful = true
   }
 
-  // If it could begin a byte later, that byte may be the last key doubled.
+  // If it could begin later, the bytes before that may show the last key doubled.
   doubled = interrupted.row.text + interrupted.row.text.last_items(1)
-  if starts.has(start + 1) and @read_before_log(line[..start + 1]).row.text == doubled {
+  if starts.any(other => other > start and @read_before_log(line[..other]).row.text == doubled) {
     interrupted.is_doubtful = true
+  }
+
+  // With no prompt, what looks like a redraw may be the start of a message on a row of its own.
+  if @is_typing_text() and first == 0 and not @above.is_empty() and interrupted.row != @above.row {
+    interrupted = Reading { ..interrupted, is_doubtful: true, may_lack_keys: true }
   }
 
   interrupted.borrowed_keys += start - first

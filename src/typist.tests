@@ -858,6 +858,14 @@ test "nor can the first byte of a message on its own line pass for a redraw with
   expect not bench.router.entered.has("**")
 }
 
+test "nor can a sequence number swallow both a redraw and that key" {
+  var bench = Bench.new([(14, :doubled)], plain_router())
+  bench.router.message = "000123: {fake_router.log_text}"
+  bench.router.interruptions = Map.of_pairs([(66, Framing.with_redraw), (67, :after_echo)])
+  bench.paste(["banner motd ^", "0x", "^"])
+  expect not bench.router.entered.has("00x")
+}
+
 test "a paste that is paused in a banner's line goes on" {
   line = each("Keep out", "#####")
   var bench = Bench.new()
