@@ -42,12 +42,12 @@ pub type Sight =
 
 data Reading {
   row: Row = Row.new(),
-  is_doubtful: Bool = false,  // A log message could have begun at another place.
-  may_lack_keys: Bool = false,  // A log message may have swallowed their echo.
+  is_doubtful: Bool = false,      // A log message could have begun at another place.
+  may_lack_keys: Bool = false,    // A log message may have swallowed their echo.
   may_hold_redraw: Bool = false,  // A redraw may have been taken for more of the echo.
-  borrowed_keys: Size = 0,  // Up to this many of its keys may be the first bytes of log messages.
-  is_entered: Bool = false,  // Enter was pressed on this row, so its prompt is an old one.
-  left_behind: List<u8> = [],  // the interrupted row that this one was taken to replace
+  borrowed_keys: Size = 0,        // At most this many may be the first bytes of log messages.
+  is_entered: Bool = false,       // Enter was pressed on this row, so its prompt is an old one.
+  left_behind: List<u8> = [],     // the interrupted row that this one was taken to replace
 }
 
 // A row with no keys on it still matters if a log message may have swallowed them.

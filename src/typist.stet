@@ -88,6 +88,8 @@ pub type Typist {
   claim every pub method except [step] {
     @pace.gap <= old @pace.gap and not @has_new_damage(old self)
   }
+
+  // Only the orders that can leave a line take the pace back, and never to a slower one.
   claim every pub method except [step, resume, fix, abort] { @has_same_pace(old self) }
   claim @pace_before_line.gap <= @pace.gap
 

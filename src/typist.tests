@@ -488,7 +488,13 @@ test "without a redraw, a line isn't retyped over keys whose echo a log message 
   if dropped.is_empty() or (first == 8 and dropped.size <= 3) { expect bench.has_finished() }
 }
 
-test "nor over keys that could all be a log message's, if the erase key does nothing" {
+test "an erasure that can't be seen to be complete is done five times" {
+  var bench = Bench.new([(1, :log_after(:after_echo)), (2, :dropped)], plain_router(:backspace))
+  bench.paste(["up 1"])
+  expect bench.keys() == "up 1{"\x08".repeat(6 + 4 * 10)}up 1\r"
+}
+
+test "keys that could all be a log message's aren't taken as erased if the erase key does nothing" {
   erase = each(EraseKey.all)
   profile = Profile { ..plain_router(erase), logs: formats([`{digits}: %{any}`]) }
   var bench = Bench.new([(1, :log_after(:after_echo))], profile)

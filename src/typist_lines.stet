@@ -140,8 +140,11 @@ fn Typist.make_sure_of_erasure(edit self, since_key: Duration) -> Move {
   proved require @activity is :seeking_prompt
 
   is_cleared = @profile.erase.clears_line and @screen.shows_erasure()
-  is_done = @nudges >= max_nudges and since_key >= @profile.echo_timeout()
-  if is_cleared or is_done {
+  if not is_cleared and since_key < @profile.echo_timeout() {
+    return :wait(@profile.echo_timeout() - since_key)
+  }
+
+  if is_cleared or @nudges >= max_nudges {
     @screen.restore_prompt()
     return :wait(0s)
   }
