@@ -872,6 +872,14 @@ test "nor can a sequence number swallow both a redraw and that key" {
   expect not bench.router.entered.has("00x")
 }
 
+test "nor can a byte that a stamp lent to the row make that key look like the start of a redraw" {
+  var bench = Bench.new([(14, :doubled)], plain_router())
+  bench.router.interruptions[66] = :after_echo
+  bench.stalls[66] = 30ms
+  bench.paste(["banner motd ^", "p*x", "^"])
+  expect not bench.router.entered.has("pp*x")
+}
+
 test "a paste that is paused in a banner's line goes on" {
   line = each("Keep out", "#####")
   var bench = Bench.new()
