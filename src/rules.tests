@@ -359,6 +359,41 @@ test "nor does a message whose stamp begins like that line, on either side of th
   }
 }
 
+// These are like the ends of a log message.
+table StampKey | text: Str {
+  zero         | "0"
+  one          | "1"
+  dot          | "."
+  star         | "*"
+  p            | "p"
+  space        | " "
+}
+
+type StampKeys = List<StampKey> where it.size <= 5
+type FirstByte = Int where 0 <= it < 8
+type FirstInterruptions = List<(FirstByte, Framing)> where it.size <= 3
+
+test "nor do several, whatever their stamp, when the output comes a byte at a time" (
+  keys: StampKeys,
+  damaged: FirstByte,
+  is_doubled: Bool,
+  interruptions: FirstInterruptions,
+  setup: Setup,
+) {
+  lines: List<Text> = ["banner motd ^", "{keys.map(key => key.text).join("")}x", "^"]
+  var bench =
+    setup.bench([(opening_keys + damaged, if is_doubled { :doubled } else { :dropped })], [])
+  for at in opening_output..opening_output + 300 { bench.stalls[at] = 1ms }
+  for (at, framing) in interruptions {
+    // As above, a swallowed echo that nothing would show is left out.
+    if framing is :unended and is_doubled and not setup.can_redraw { continue }
+    bench.router.interruptions[opening_output + at] = framing
+  }
+
+  bench.paste(lines.map(line => line[..]))
+  expect bench.router.entered == lines.first_items(bench.router.entered.size)
+}
+
 test "with a redraw, no run of log messages hides a banner's damaged key" {
   before = List.filled_by(each(0..=1), _ => each(Framing.all))
   after = List.filled_by(each(0..=2), _ => each(Framing.all))
