@@ -468,11 +468,15 @@ fn Screen.find_log(self, line: [u8]) -> (Size, Reading)? {
 
   // If the last keys could be on either side of the message's start, they may have been lost.
   // Earlier ones were echoed as they were typed, even if they look like the start of a message.
+  // With no prompt, half of a redraw doesn't look right, so a start needn't fit to be a rival.
   var interrupted = @read_before_log(line[..start])
-  rivals = fitting.filter(other => start - other <= max_unechoed_keys)
-  if rivals.any(other => @read_before_log(line[..other]).row != interrupted.row) {
-    interrupted.is_doubtful = true
-  }
+  rivals = fitting + starts.filter(other => other < start and @is_typing_text())
+  is_contested = rivals.filter(other => start - other <= max_unechoed_keys).any(other => {
+    rival = @read_before_log(line[..other])
+    rival.is_doubtful or rival.row != interrupted.row
+  })
+
+  if is_contested { interrupted.is_doubtful = true }
 
   // If it could begin later, the bytes before that may show the last key doubled.
   doubled = interrupted.row.text + interrupted.row.text.last_items(1)
@@ -566,11 +570,14 @@ fn Screen.read(self, output: [u8]) -> Reading {
   Reading { row: continued.row.without_first(at), left_behind: continued.row.text[..at] }
 }
 
-// With no prompt to mark it, a redraw may be more of the echo, made longer by a doubled key.
+// With no prompt to mark it, a redraw may be more of the echo, made longer by a doubled key. If
+// the row is in doubt, there's no telling which key that would be.
 fn Screen.could_be_doubled_echo(self, redrawn: Row) -> Bool {
   first = redrawn.text.first()
   @is_typing_text()
-    and (first == @carried.row.text.last() or first == @expected.get(@carried.row.text.size))
+    and (@carried.is_doubtful
+      or first == @carried.row.text.last()
+      or first == @expected.get(@carried.row.text.size))
 }
 
 // If a log message fell in the prompt of a redraw, the first part of that prompt was carried as if

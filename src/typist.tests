@@ -864,12 +864,13 @@ test "nor can the first byte of a message on its own line pass for a redraw with
   expect not bench.router.entered.has("**")
 }
 
-test "nor can a sequence number swallow both a redraw and that key" {
+test "nor can a sequence number swallow that key, with or without a redraw before it" {
   var bench = Bench.new([(14, :doubled)], plain_router())
   bench.router.message = "000123: {fake_router.log_text}"
-  bench.router.interruptions = Map.of_pairs([(66, Framing.with_redraw), (67, :after_echo)])
-  bench.paste(["banner motd ^", "0x", "^"])
-  expect not bench.router.entered.has("00x")
+  bench.router.interruptions = Map.of_pairs([(66, each(whole_framings)), (67, :after_echo)])
+  key = each("0", "1")
+  bench.paste(["banner motd ^", "{key}x", "^"])
+  expect not bench.router.entered.has("{key}{key}x")
 }
 
 test "nor can a byte that a stamp lent to the row make that key look like the start of a redraw" {
@@ -878,6 +879,13 @@ test "nor can a byte that a stamp lent to the row make that key look like the st
   bench.stalls[66] = 30ms
   bench.paste(["banner motd ^", "p*x", "^"])
   expect not bench.router.entered.has("pp*x")
+}
+
+test "in a banner, a stamp that cuts a redraw can't stand in for a dropped key" {
+  var bench = Bench.new([(15, :dropped)], Profile { ..ios(), first_gap_ms: 1 })
+  bench.router.interruptions = Map.of_pairs([(67, Framing.unended), (71, :after_echo)])
+  bench.paste(["banner motd ^", "0**x", "^"])
+  expect not bench.router.entered.has("0*x")
 }
 
 test "a paste that is paused in a banner's line goes on" {
