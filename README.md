@@ -81,7 +81,7 @@ The profiles file lists kinds of router. [profiles.json](profiles.json) is a sta
 | `text_openers` | none | Formats of lines that announce input with no prompt, as for a banner. |
 | `erase` | `backspace` | The erase key: `backspace`, `delete` or `ctrl_u`. |
 | `can_redraw` | `false` | Whether Ctrl-R shows the line again. It's needed if the router doesn't end a log message's line. |
-| `min_gap_ms`, `first_gap_ms`, `max_gap_ms` | 1, 20, 250 | The time between keys. It at least doubles after damage, and shrinks after whole lines. |
+| `min_gap_ms`, `first_gap_ms`, `max_gap_ms` | 1, 20, 250 | The time between keys. It at least doubles after damage, and shrinks after whole lines. A line that is given up after its six tries leaves no mark on it. |
 | `settle_ms` | 50 | How long a prompt or an exact echo has to stay as it is. |
 | `echo_timeout_ms` | 1000 | How long a silence shows that a key was lost. |
 | `prompt_timeout_ms` | 20000 | How long to wait for a prompt, while no line is printed. |
@@ -98,7 +98,7 @@ These are proved for any output and timing. Each says where its proof stops.
 - If a log message could have begun at two places among the last keys, the row is marked as in doubt, and Enter isn't pressed on such a row.
 - All that is read from a console reaches that picture, and time counts as silence only up to a look that found nothing more to read.
 - The only other Enter is that of `/type`. `/erase`, `/key` and `/abort` bring none.
-- Drawing the picture from the router's output, and keeping that mark until a redraw, are only tested.
+- Drawing the picture from the router's output, keeping that mark until a redraw, and putting the picture back to the prompt after erasing a line that a log message interrupted, are only tested.
 
 **Errors**
 - Once an error is recognized, no key is chosen until the engineer pastes or gives `/resume`, `/fix`, `/abort`, `/type`, `/key` or `/erase`. Output, time, connections, `/status` and `/pause` don't change that.
@@ -139,5 +139,6 @@ An echo is the only evidence there is, so some faults can't be seen:
 - A line of output that fits a prompt's format whole, such as `<reply>`, with a log message and a pause just after it. A prompt that a message follows is the same bytes.
 - Keys that someone else left at the prompt, or a stray character, if they could be the first bytes of a log message that follows directly, as digits could be of a sequence number.
 - Half of a banner's line that looks like a prompt, such as `##`, if it's still there after a redial and its erasure is lost.
+- Without `can_redraw`, a banner's doubled first key that a log message makes look like a redraw, if part of its erasure is lost too.
 - A lost Enter, if output in no declared format comes just then and looks like the answer. `/type` would then add to that line.
 - A blank line's lost Enter, if the prompt happens to be redrawn just then.
