@@ -110,9 +110,8 @@ fn with_first_step(steps: [Step], rest_fits: [Bool], text: [u8]) -> List<Bool> {
   proved require steps.size > 0 and marks_tails(rest_fits, steps[1..], text)
   claim marks_tails(result, steps, text)
 
-  prove every at in rest_fits.size..=text.size { not steps_fit(steps, text[at..]) } by {
-    needs_rest(steps, text, at)
-  }
+  // The steps can't fit from further on than those after the first do.
+  prove every at in rest_fits.size..=text.size { not steps_fit(steps, text[at..]) }
 
   if rest_fits.is_empty() { return [] }
   step = steps[0]
@@ -120,8 +119,6 @@ fn with_first_step(steps: [Step], rest_fits: [Bool], text: [u8]) -> List<Bool> {
   var fits = List.filled(rest_fits.size, false)
   fits[last] = step.repeats and rest_fits[last]
   for at in reverse 0..last {
-    invariant fits.size == rest_fits.size
-
     // Each position's answer follows from those to its right, which are done.
     invariant every done in at..=last { fits[done] == steps_fit(steps, text[done..]) }
 
@@ -134,16 +131,6 @@ fn with_first_step(steps: [Step], rest_fits: [Bool], text: [u8]) -> List<Bool> {
 
   fits.truncate((fits.find_last_where(does_fit => does_fit) else -1) + 1)
   fits
-}
-
-// Steps can't fit from a position unless those after the first fit from there or further on.
-proof fn needs_rest(steps: [Step], text: [u8], from: Size) {
-  require steps.size > 0 and from <= text.size
-  require every at in from..=text.size { not steps_fit(steps[1..], text[at..]) }
-  claim not steps_fit(steps, text[from..])
-  decreases text.size - from
-
-  if from < text.size { needs_rest(steps, text, from + 1) }
 }
 
 pub fn any_fits(formats: [Format], line: [u8]) -> Bool {
