@@ -50,18 +50,19 @@
   may be the start of a log message. That is cut to half of `prompt_timeout_ms`, but never to less
   than one `echo_timeout_ms`. What has come of a message that stalls for longer counts as garbling.
 - If a log message's first bytes could be keys, as when "vlan 1" is followed directly by
-  "000123: %SYS…", the line is shown again or retyped, and no drop is counted unless a redraw shows
-  one. Those bytes may be missing from the `log` line. With the shipped profile, that includes the
-  "*" or "." before a date, beside the same key.
-- If a log message's last letters could be the echo of a key, then with `can_redraw` the row is shown
-  again before Enter. Without it, the router is taken to end its messages' lines, and an exact echo
-  is believed.
+  "000123: %SYS…", the line is shown again or retyped, and no drop is counted unless a redraw
+  shows one. Those bytes may be missing from the `log` line. With the shipped profile, that includes
+  the "*" or "." before a date, beside the same key.
+- If a log message's last letters could be the echo of a key, then with `can_redraw` the row is
+  shown again before Enter. Without it, the router is taken to end its messages' lines, and an exact
+  echo is believed.
 - If a log message may have swallowed some of the echo or cut into a redraw, or could begin at too
   many places to try, or the row has another prompt, the row is shown again. Failing that, a wrong
   echo is retyped, and no drop is counted. In a banner, it stops the paste if keys may be missing
   from the row.
 - Without `can_redraw`, such a row is erased as the open question says. Keys may stay on it only if
-  they could be a message's first bytes, and the router was seen to erase others.
+  they could be a message's first bytes, and the router was seen to erase others. After `/abort` or
+  `/erase` at a prompt, such keys count as input until the router shows a new prompt.
 - In a banner, whatever follows the relay's keys on the row is input, and never a prompt. So is any
   beginning of the banner's last line. A wrong echo after a log message there is shown again or
   retyped, and no drop is counted unless a redraw confirms it.
