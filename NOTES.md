@@ -1,14 +1,15 @@
 # Notes
 
 ## Open questions about the spec
-- **Without `can_redraw`, when is an erasure believed, if a log message may have added keys to the
-  row or hidden some?** The row can't show that it's empty, and a wrong echo has to be retyped.
-  Ctrl-U is believed once it's seen to erase anything. Any other erasure is done five times,
-  `echo_timeout_ms` apart, which takes some 6 s. If the router lost the end of the first and all of
-  the rest, a key would be left in the line. Only stopping the paste would rule that out.
+- **If a line end and a log message come before a question, is the text above them its beginning?**
+  A question that the message cut in two is the same bytes as a line of output, a message and a
+  whole question. The text is taken for an earlier line if a blank line follows it, or if it doesn't
+  end in a space and what follows the message begins with a capital or `%`. Otherwise it's joined to
+  the question, and an answer's WORDS may be found in it. Only stopping at every such question would
+  rule that out.
 
 ## Rules that must always hold
-1. Enter is never sent for a pasted line until its echo matches exactly.
+1. Enter is never sent for a pasted line or an answer until its echo matches exactly.
 2. Nothing further is sent after a recognized error without the engineer's say.
 3. A log message that fits a declared log format is never reported as a dropped or garbled key, and
    never slows the pace.
@@ -17,6 +18,8 @@
 6. Only the engineer who is attached can type at a console, and the relay's own messages never
    reach the router.
 7. A line that I give up after its six tries leaves no mark on the pace.
+8. A pasted answer goes only to a question that has its words and that its own line asked, at most
+   once each time that line is entered. It never becomes a command, and no command becomes an answer.
 
 ## Other rules
 - The engineer's say is a `/resume`, `/fix`, `/abort`, `/type`, `/key`, `/erase` or new paste that
@@ -29,12 +32,12 @@
   line.
 - A line that fits both a log format and an error format is both. It's picked out of the echo, and
   it stops the paste.
-- An error's format counts anywhere inside a log message, or after a prompt or an echo. In other
-  output it has to begin the line.
+- An error's format counts anywhere inside a log message, or after a prompt, an echo or text that
+  fits a question's format. In other output it has to begin the line.
 - An error counts even if log messages cut it up. Since a message's line may not have been ended, any
   end of a message is tried as a piece of the error, which is then quoted with the message in it.
-- Enter is never repeated, and a pasted line never answers a question such as `[confirm]`. Either
-  case stops the paste after `prompt_timeout_ms`.
+- Enter is never repeated, and nor is a confirm's key. If one is lost, or a question fits no declared
+  format, the paste stops after `prompt_timeout_ms`.
 - Where a line ends in a run of one character, as a row of dashes does, each repeat waits for the
   echo before it and for `settle_ms`.
 - A plain `/resume` is refused if the last Enter may have been lost, and she has to name a line.
@@ -60,9 +63,10 @@
   many places to try, or the row has another prompt, the row is shown again. Failing that, a wrong
   echo is retyped, and no drop is counted. In a banner, it stops the paste if keys may be missing
   from the row.
-- Without `can_redraw`, such a row is erased as the open question says. Keys may stay on it only if
-  they could be a message's first bytes, and the router was seen to erase others. After `/abort` or
-  `/erase` at a prompt, such keys count as input until the router shows a new prompt.
+- Without `can_redraw`, such a row can't show that it's empty. So Ctrl-U is believed once it's seen
+  to erase anything, and any other erasure is done five times, `echo_timeout_ms` apart. Keys may stay
+  on the row only if they could be a message's first bytes, and the router was seen to erase others.
+  After `/abort` or `/erase` at a prompt, such keys count as input until the router shows a new prompt.
 - In a banner, whatever follows the relay's keys on the row is input, and never a prompt. So is any
   beginning of the banner's last line. A wrong echo after a log message there is shown again or
   retyped, and no drop is counted unless a redraw confirms it.
@@ -70,11 +74,11 @@
   taken that line's keys for its own, the line isn't retyped, since a blank row no longer shows an
   erasure. The paste stops, and can go on once she has ended the banner by hand.
 - A damaged echo that fits an error or log format may be taken for one, and stop the paste.
-- A log message whose line doesn't end stops the paste if it hides a prompt or a pager. Any
-  message may stop it if it falls in a banner's announcement or between a banner's lines, even with
-  `can_redraw`, since Ctrl-R might answer a question there.
-- A stamp that follows directly on part of a prompt may take that part's last digits. The paste then
-  stops if the prompt is shown again.
+- A log message whose line doesn't end stops the paste if it hides a prompt, a pager or a
+  question, or follows a confirm. Any message may stop it if it falls in a banner's announcement or
+  between a banner's lines, even with `can_redraw`, since Ctrl-R might answer a question there.
+- A stamp that follows directly on part of a prompt or a question may take that part's last digits.
+  The paste then stops if the row is shown again.
 - If log messages leave no silence of `echo_timeout_ms` while a line's last keys are unechoed, it's
   retyped after three quarters of `prompt_timeout_ms`, and no drop is counted. If they leave none of
   `settle_ms`, the paste stops.
@@ -83,8 +87,9 @@
   first.
 - `/type` is refused while the router may be holding part of a line. That includes a console that
   has just connected and shows no prompt, until `/erase`.
-- A paste has up to 100,000 lines and 8 MiB. Each line has up to 1,024 printable ASCII characters
-  and no tabs, and can't be `/end` or `/abort`. If one line breaks that, none is typed.
+- A paste has up to 100,000 lines and 8 MiB, with its answers. Each line has up to 1,024 printable
+  ASCII characters and no tabs, and can't be `/end` or `/abort`. If one line breaks that, none is
+  typed.
 - A console has one paste and one engineer at a time. A newer connection of the same console or
   engineer takes over from the older one. Losing the console stops the paste, and losing the
   engineer's connection doesn't.
@@ -94,3 +99,23 @@
   pace is kept until the relay restarts, which loses the account too. Pastes hold passwords, so
   nothing is written to disk.
 - A console that is refused is disconnected without a word.
+
+### Questions and answers
+- A row that begins with a prompt, fits a pager or holds a log message isn't a question.
+- A line that begins `/when ` is an answer even in a banner, so `/fix` refuses such a text. WORDS
+  keeps its spaces. Answers aren't counted in `pasting N lines` or by `/status`, and a paste never
+  stops or resumes "before" one.
+- An answer is used once its last key is sent. One that is paused sooner is erased and typed again
+  at `/resume`, and so is that of an `/answer`.
+- A retyped answer is told under its own number, or the asking line's if it came by `/answer`. Its
+  retypes aren't in the account.
+- An answer that has had its six tries is left, and the pace goes back, at `/fix`, `/abort`, any
+  `/resume N`, or a plain `/resume` once it has lapsed.
+- A question has gone away if the row is a prompt, a pager or another question, or a banner has
+  begun. Keys that reached the prompt are erased before the next line.
+- If a question was answered with one key, and only log messages come before it's shown again, that
+  key may have been lost. It takes no second pasted answer, and the paste stops for `/answer`.
+- `/answer` is also taken when a pasted answer was too long for a confirm. That answer stays unused.
+- `/abort` erases nothing at a confirm. `/erase`, `/key` and `/type` send their keys even there.
+- If log messages leave no silence of `echo_timeout_ms` at a question that has no answer, the paste
+  stops for `/answer` after `prompt_timeout_ms`.
