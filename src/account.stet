@@ -1,5 +1,6 @@
 // The record of a console's latest paste, in the order that things happened.
 import shared_state { Queue, Visitor }
+import ./answer
 import ./paste { Event, Line, Stop }
 import ./wording
 
@@ -79,16 +80,18 @@ fn Account.outcomes(self, line_count: Size) -> List<Outcome?> {
 pub fn Account.summary(self, lines: [Line]) -> Text {
   outcomes = @outcomes(lines.size)
   counts = Outcome.all.map(outcome => "{outcomes.count(each => each == outcome)} {outcome.name}")
-  "{counts.join(", ")}, {outcomes.count(each => each is none)} not entered"
+  not_entered = answer.command_count(lines) - outcomes.count(each => each is not none)
+  "{counts.join(", ")}, {not_entered} not entered"
 }
 
-// Lists all that happened, and then the lines that were never entered.
+// Lists all that happened, and then the lines that were never entered or used.
 pub fn Account.report(self, lines: [Line]) -> Text {
   var report = ""
   @entries.each(entry => report.add("account {describe(entry)}\n"))
   for line, outcome in @outcomes(lines.size) {
     if outcome is none {
-      report.add("account {wording.line(line, "not entered", lines[line])}\n")
+      fate = if answer.is_answer(lines[line]) { "not used" } else { "not entered" }
+      report.add("account {wording.line(line, fate, lines[line])}\n")
     }
   }
 

@@ -23,3 +23,9 @@ test "a paste may be as large as the limits, and no larger" {
   draft.add("x")
   expect draft.finish() fails :too_large
 }
+
+test "an answer with no line above, no arrow or no words refuses the whole paste" {
+  expect finish(["/when a => b", "x"]) fails :answer_comes_first
+  expect finish(["x", each("/when a", "/when   => b"), "\0"]) fails :malformed_answer(2)
+  expect finish(["", "/when a => b", "/when a =>"]).size == 3
+}

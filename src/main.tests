@@ -416,3 +416,38 @@ test "a log message after a prompt is passed on whole with each of IOS's stamps,
     ]
   })
 }
+
+test "a paste with a malformed answer is refused, naming the line" {
+  with_relay(() => {
+    sit_down()
+    (lines, number) = each(("/when a => b", 1), ("x\n/when a", 2), ("x\n/when   => b", 2))
+    expect send("ann", "/paste\n{lines}\n/end\n").starts_with("refused line {number} ")
+    expect receive("edge") == ""
+  })
+}
+
+test "answers are numbered as lines, but aren't typed, counted or named as lines are" {
+  with_relay(() => {
+    sit_down()
+    var router = Router {}
+    news =
+      ann_says("/paste\nbad\n/when a => b\n/when c =>\nexit\n/when d => e\n/end\n", edit router)
+    expect news.starts_with("pasting 2 lines\n") and news.contains("stopped at line 1:")
+    for command in ["/resume 2", "/resume 5", "/fix 3 x", "/fix 4 /when a => b"] {
+      expect ann_says("{command}\n", edit router).starts_with("refused")
+    }
+
+    expect ann_says("/resume\n/status\n", edit router).lines()[..2] == [
+      "resuming before line 4",
+      "status console connected, 17.499ms between keys, 1 of 2 lines entered",
+    ]
+    expect router.keys == "bad\rexit\r"
+    expect send("ann", "/report\n").lines()[2..] == [
+      "account line 4 ok: exit",
+      "account line 2 not used: /when a => b",
+      "account line 3 not used: /when c =>",
+      "account line 5 not used: /when d => e",
+      "account total: 1 ok, 1 failed, 0 unconfirmed, 0 not entered",
+    ]
+  })
+}

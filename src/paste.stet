@@ -25,9 +25,9 @@ pub type Reason =
   | console_lost
   | paused
 
-// Lines are counted from 0 here. `next` is the first one that hasn't been entered, and if the one
-// before it is still unanswered, that's where the paste stopped.
-pub data Stop { next: Size, is_unanswered: Bool, reason: Reason }
+// Lines are counted from 0 here. `next` is the first command that hasn't been entered, and if the
+// one before it is still unanswered, that's where the paste stopped.
+pub data Stop { next: Size, unanswered: Size?, reason: Reason }
 
 pub type Event =
   | heard(Heard)
@@ -59,4 +59,6 @@ pub table Refusal  | description: Str {
   has_input        | "the router may be holding part of a line, so /erase it first"
   line_in_doubt    | "the last Enter may have been lost, so say where to go on with /resume N"
   no_such_line     | "the paste has no such line"
+  line_is_answer   | "that line is an answer, so name the line that it belongs to"
+  text_is_answer   | "a line can't be replaced by an answer"
 }

@@ -104,7 +104,8 @@ test "whatever goes wrong, the router runs just the pasted lines, in order, up t
     event => event is not :accepted(line) or (line < entered.size and entered[line] != "bad")
   )
   if bench.typist.stop is some(stop) {
-    expect stop.next == entered.size or (stop.is_unanswered and stop.next == entered.size + 1)
+    expect stop.next == entered.size
+      or (stop.unanswered is not none and stop.next == entered.size + 1)
   } else {
     expect entered == lines and bench.has_finished()
   }

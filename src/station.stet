@@ -1,6 +1,7 @@
 // One console's place in the relay, which outlasts the connections of the console and its engineer.
 import shared_state { Queue, Visitor }
 import ./account { Account }
+import ./answer
 import ./command { Order }
 import ./paste { Event, Line, Refusal }
 import ./profile { Profile }
@@ -98,9 +99,11 @@ pub fn Station.step(edit self, ticket: Ticket, now: MonotonicTime) -> Move? {
   claim if result is some(move) { last Typist.step(now: now) returned move }
   claim if old @typist.is_resting() { result is not some(:press(_)) }
   claim @typist.lines == old @typist.lines
-  claim @typist.next
-    == old @typist.next
-      + (if old @typist.is_pasting() and result is some(:press('\r' | '\n')) { 1 } else { 0 })
+  claim if old @typist.is_pasting() and result is some(:press('\r' | '\n')) {
+    @typist.has_moved_on(old @typist)
+  } else {
+    @typist.next == old @typist.next
+  }
 
   claim if old @console != ticket { result is none and identical(self, old self) }
 
@@ -166,7 +169,7 @@ pub fn Station.paste(edit self, ticket: Ticket, lines: Frozen<List<Line>>, now: 
   @typist.start(lines, now) catch refusal { return @refuse(refusal) }
   @account = Account.new()
   @has_new_orders = true
-  @tell("pasting {lines.value.size.with_noun("line", "lines")}")
+  @tell("pasting {answer.command_count(lines.value).with_noun("line", "lines")}")
 }
 
 pub fn Station.obey(edit self, ticket: Ticket, order: Order, now: MonotonicTime) {
@@ -188,11 +191,14 @@ pub fn Station.obey(edit self, ticket: Ticket, order: Order, now: MonotonicTime)
   }
 
   // They go on from where she said, or else from where it stopped, and change no other line. If the
-  // last Enter may have been lost, she has to say.
+  // last Enter may have been lost, she has to say. Neither names an answer, or makes one.
   spec may_go_on = old @engineer?.ticket == ticket and old @is_waiting_for_her()
   spec before = old @typist.lines.value
   claim match order {
     :resume(none) if old @typist.may_have_lost_enter => identical(@typist, old @typist)
+    :resume(some(line)) | :fix(line, _) if line < before.size and answer.is_answer(before[line]) =>
+      identical(@typist, old @typist)
+    :fix(_, text) if answer.is_answer(text) => identical(@typist, old @typist)
     :resume(from) if may_go_on and (from else 0) <= before.size => @typist.is_pasting()
       and @typist.next == (from else old @typist.next)
       and @typist.lines.value == before
@@ -252,7 +258,8 @@ pub fn Station.status(self) -> Text {
   progress = if @typist.stop is some(stop) {
     wording.stop(stop)
   } else if @typist.is_pasting() {
-    "{@typist.next} of {@typist.lines.value.size} lines entered"
+    lines = @typist.lines.value
+    "{answer.command_count(lines[..@typist.next])} of {answer.command_count(lines)} lines entered"
   } else {
     "no paste under way"
   }

@@ -2,6 +2,7 @@
 // what time it is, and it keeps a list of events for the engineer.
 part typist_orders, typist_prompts, typist_lines
 
+import ./answer
 import ./format
 import ./pace { Pace }
 import ./paste { ByHand, Damage, Event, Line, Reason, Refusal, Stop, max_line_size, max_tries }
@@ -36,8 +37,9 @@ pub type Typist {
   events: List<Event> = [],
 
   pub readonly lines: Frozen<List<Line>> = Frozen.of([]),
-  pub readonly next: Size = 0,      // the first line that hasn't been entered
-  is_unanswered: Bool = false,      // No prompt has followed the line before `next`.
+  pub readonly next: Size = 0,  // the first command that hasn't been entered
+  last_entered: Size = 0,
+  is_unanswered: Bool = false,      // No prompt has followed the line `last_entered`.
   pub readonly stop: Stop? = none,  // why the paste is waiting for the engineer
   retypes: Size = 0,                // of the line `next`
   nudges: Size = 0,                 // since the last progress
@@ -54,7 +56,7 @@ pub type Typist {
   pace_before_line: Pace,
   has_had_tries: Bool = false,
 
-  // The line before `next` may not have run, and no answer is awaited that would show it.
+  // The line `last_entered` may not have run, and no answer is awaited that would show it.
   pub readonly may_have_lost_enter: Bool = false,
 
   last_key_at: MonotonicTime = MonotonicTime.distant_past(),
@@ -64,6 +66,14 @@ pub type Typist {
   is_owed_output: Bool = false,  // An Enter or a key by hand may have an answer on its way.
 }
   claim @next <= @lines.value.size
+
+  // An answer is never the line that is due. Those between the last line and the next are its own.
+  claim @next == @lines.value.size or not answer.is_answer(@lines.value[@next])
+  claim if @is_unanswered {
+    @last_entered < @next
+      and not answer.is_answer(@lines.value[@last_entered])
+      and every at in @last_entered + 1..@next { answer.is_answer(@lines.value[at]) }
+  }
 
   // What has been typed is the start of the line that is due.
   claim if @activity is :typing {
@@ -208,7 +218,7 @@ pub fn Typist.hear(edit self, output: [u8], now: MonotonicTime) {
 
 // Whatever has been typed is left where it is, since even an erase key needs the engineer's say.
 fn Typist.heed_error(edit self, text: [u8]) {
-  if @is_unanswered { @events.push(:rejected(@next - 1)) }
+  if @is_unanswered { @events.push(:rejected(@last_entered)) }
 
   // An error is the first thing to know about a paste that had stopped for something else.
   if @is_pasting() or (@stop is some(stop) and stop.reason is not :error(_)) {
@@ -249,8 +259,8 @@ pub fn Typist.step(edit self, now: MonotonicTime) -> Move {
     }
   }
 
-  // The paste moves on by one line at each Enter, and at no other time.
-  claim @next == old @next + (if is_pasted_enter { 1 } else { 0 })
+  // The paste moves on by one command at each Enter, and at no other time.
+  claim if is_pasted_enter { @has_moved_on(old self) } else { @next == old @next }
   claim @lines == old @lines
 
   // Each Enter is an event, and the only one of its step.
@@ -342,11 +352,15 @@ fn Typist.await_end_of_error(edit self, silence: Duration, now: MonotonicTime) -
 
 fn Typist.halt(edit self, take reason: Reason) -> Move {
   if @is_on_last_try() and reason is :damaged(_) | :unreadable(_) { @has_had_tries = true }
-  stop = Stop { next: @next, is_unanswered: @is_unanswered, reason }
+  stop = Stop { next: @next, unanswered: @unanswered_line(), reason }
   @events.push(:stopped(stop))
   @stop = stop
   @activity = :resting
   :wait(0s)
+}
+
+fn Typist.unanswered_line(self) -> Size? {
+  if @is_unanswered { @last_entered } else { none }
 }
 
 spec fn is_place_to_type(profile: Profile, prompt: [u8], is_in_text: Bool) -> Bool {
@@ -361,6 +375,12 @@ pub spec fn Typist.has_her_enter(self) -> Bool {
 
 pub spec fn Typist.has_same_place(self, before: Typist) -> Bool {
   @next == before.next and @lines == before.lines
+}
+
+// Says that the paste has passed one command, and nothing else but its answers.
+pub spec fn Typist.has_moved_on(self, before: Typist) -> Bool {
+  before.next < @next <= @lines.value.size
+    and every at in before.next..@next { answer.is_answer(@lines.value[at]) == (at > before.next) }
 }
 
 spec fn Typist.has_same_pace(self, before: Typist) -> Bool {
@@ -393,14 +413,13 @@ spec fn Typist.has_new_damage(self, before: Typist) -> Bool {
 }
 
 spec fn Typist.bears_out(self, event: Event, before: Typist) -> Bool {
-  is_answer = before.is_unanswered and not @is_unanswered
+  settled = if @is_unanswered { none } else { before.unanswered_line() }
   match event {
-    :entered(line) => line == before.next and @next == line + 1 and @is_unanswered
-    :accepted(line) =>
-      line == @next - 1 and is_answer and before.has_reply and not @has_new_error(before)
-    :rejected(line) => line == @next - 1 and is_answer and @has_new_error(before)
+    :entered(line) => line == before.next and @has_moved_on(before) and @unanswered_line() == line
+    :accepted(line) => settled == line and before.has_reply and not @has_new_error(before)
+    :rejected(line) => settled == line and @has_new_error(before)
     :stopped(stop) =>
-      stop.next == @next and stop.is_unanswered == before.is_unanswered and @is_resting()
+      stop.next == @next and stop.unanswered == before.unanswered_line() and @is_resting()
     :finished => @next == @lines.value.size and not before.is_unanswered
     :resumed(line) | :retyping(line, _, _) => line == @next
     :heard(_) | :typed_by_hand | :shown(_) | :aborted => true

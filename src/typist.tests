@@ -77,7 +77,7 @@ test "a line that is never echoed is given up on" {
   var bench = Bench.new(List.filled_by(99, key => (key, Mishap.dropped)), plain_router())
   bench.paste(["secret"])
   expect bench.keys().replace("\x15", "") == "ssssss"
-  expect bench.typist.stop == Stop { next: 0, is_unanswered: false, reason: :damaged("R1#".bytes) }
+  expect bench.typist.stop == Stop { next: 0, unanswered: none, reason: :damaged("R1#".bytes) }
 }
 
 test "a hopeless line leaves the pace that earlier lines taught, however often it was resumed" {
@@ -264,8 +264,7 @@ test "Enter is never repeated" {
   var bench = Bench.new([(line.size, :dropped)])
   bench.paste([line, "exit"])
   expect bench.keys() == "{line}\r"
-  expect bench.typist.stop
-    == Stop { next: 1, is_unanswered: true, reason: :no_prompt("R1#{line}".bytes) }
+  expect bench.typist.stop == Stop { next: 1, unanswered: 0, reason: :no_prompt("R1#{line}".bytes) }
 }
 
 test "a log message isn't taken for the answer to a blank line" {
@@ -286,7 +285,7 @@ test "an error stops the paste at its line" {
   var bench = Bench.new([(each(0..9), mishap)])
   bench.paste(["exit", "bad", "reload"])
   expect bench.keys() == "exit\rbad\r"
-  expect bench.typist.stop == Stop { next: 2, is_unanswered: true, reason: error_reason() }
+  expect bench.typist.stop == Stop { next: 2, unanswered: 1, reason: error_reason() }
   expect bench.events.has(:rejected(1))
   expect not bench.events.has(:accepted(1))
 }
@@ -357,7 +356,7 @@ test "an error that comes during a pause becomes the reason for the stop" {
   bench.run(until_keys: 4)
   bench.typist.pause()
   bench.run()
-  expect bench.typist.stop == Stop { next: 1, is_unanswered: true, reason: error_reason() }
+  expect bench.typist.stop == Stop { next: 1, unanswered: 0, reason: error_reason() }
 }
 
 test "a line gets its verdict even if the paste was paused or aborted before the answer came" {

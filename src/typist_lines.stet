@@ -91,7 +91,8 @@ fn Typist.press_enter(edit self) -> Move {
   proved require @activity is :typing
 
   @events.push(:entered(@next))
-  @next += 1
+  @last_entered = @next
+  @next = answer.command_after(@lines.value, @next)
   @is_unanswered = true
   @is_owed_output = true
   @screen.end_typing()

@@ -2,6 +2,8 @@
 part of typist
 
 pub fn Typist.start(edit self, lines: Frozen<List<Line>>, now: MonotonicTime) fails Refusal {
+  require lines.value.is_empty() or not answer.is_answer(lines.value[0])
+
   if not @is_resting() { fail :busy }
   if @stop is not none { fail :paste_is_stopped }
   @stop_awaiting_answer()
@@ -27,6 +29,7 @@ pub fn Typist.resume(edit self, from: Size?, now: MonotonicTime) fails Refusal {
   @check_stopped()
   if from is some(line) {
     if line > @lines.value.size { fail :no_such_line }
+    if line < @lines.value.size and answer.is_answer(@lines.value[line]) { fail :line_is_answer }
     if line != @next { @leave_line() }
     @stop_awaiting_answer()
     @next = line
@@ -44,6 +47,8 @@ pub fn Typist.fix(edit self, line: Size, take text: Line, now: MonotonicTime) fa
 
   @check_stopped()
   if line >= @lines.value.size { fail :no_such_line }
+  if answer.is_answer(@lines.value[line]) { fail :line_is_answer }
+  if answer.is_answer(text) { fail :text_is_answer }
   @leave_line()
   @lines.edit_value(lines => lines[line] = text)
   @resume(line, now)

@@ -45,7 +45,7 @@ fn Typist.use_prompt(edit self, prompt: [u8]) -> Move {
 fn Typist.has_answer(self) -> Bool { @has_reply and not @screen.shows_entered_row() }
 
 fn Typist.accept_line(edit self) -> Move {
-  @events.push(:accepted(@next - 1))
+  @events.push(:accepted(@last_entered))
   @is_owed_output = false
   @is_unanswered = false
   :wait(0s)

@@ -26,8 +26,8 @@ pub fn line(index: Size, outcome: Str, text: [u8]) -> Text {
 }
 
 pub fn stop(stopped: Stop) -> Text {
-  place = if stopped.is_unanswered {
-    "at line {stopped.next}"
+  place = if stopped.unanswered is some(index) {
+    "at line {index + 1}"
   } else {
     "before line {stopped.next + 1}"
   }

@@ -1,0 +1,37 @@
+// A paste's line is a command, or an answer such as `/when Save? => no` to a question that the
+// nearest command above it may ask.
+import ./paste { Line }
+
+const mark = "/when "
+const arrow = " =>"
+
+pub data When { words: List<u8>, text: Line }
+
+pub fn is_answer(line: [u8]) -> Bool { line.starts_with(mark) }
+
+// Returns none for a command, and for an answer that has no arrow or no words.
+pub fn parse(line: Line) -> When? {
+  if not is_answer(line) { return none }
+
+  // The mark's own space may begin the arrow.
+  (head, tail) = line.cut_bytes(arrow)
+  words = try head.strip_prefix(mark)
+  if words.all(byte => byte == ' ') { return none }
+  rest = try tail
+  When { words, text: try Line.of(rest.strip_prefix(" ") else rest) }
+}
+
+// Returns the index of the first command below that line, or else the end of the paste.
+pub fn command_after(lines: [Line], line: Size) -> Size {
+  require line < lines.size
+  claim line < result <= lines.size and (result == lines.size or not is_answer(lines[result]))
+  claim every at in line + 1..result { is_answer(lines[at]) }
+
+  for at in line + 1..lines.size {
+    if not is_answer(lines[at]) { return at }
+  }
+
+  lines.size
+}
+
+pub fn command_count(lines: [Line]) -> Size { lines.count(line => not is_answer(line)) }
