@@ -38,6 +38,8 @@
       "Command rejected{any}"
     ],
     "pagers": [" --More-- "],
+    "questions": ["{any}]? ", "{any}]: "],
+    "confirms": ["{any}[confirm]"],
     "text_openers": ["Enter TEXT message.{any}"],
     "erase": "ctrl_u",
     "can_redraw": true

@@ -3,6 +3,9 @@
 pub const prompt = "R1#"
 pub const pager = " --More-- "
 pub const error = "% Invalid input detected at '^' marker."
+pub const save = "System configuration has been modified. Save? [yes/no]: "
+pub const proceed = "Proceed with reload? [confirm]"
+pub const bits = "How many bits in the modulus [512]: "
 pub const log_text = "%LINK-3-UPDOWN: Interface Serial0, changed state to up"
 pub const log = "*Mar  1 00:04:12.345: {log_text}"
 
@@ -20,14 +23,21 @@ pub data Router {
   interruptions: Map<Int, Framing> = Map(),  // log messages, by how many bytes are printed first
   printed: Int = 0,
   printed_row: Text = prompt,  // what has been printed since the last line feed
-  keys: List<u8> = [],         // every key that was sent
-  entered: List<Text> = [],    // every line that was run
+  keys: List<u8> = [],  // every key that was sent
+  entered: List<Text> = [],  // every line that was run
+  answers: List<(Text, Text)> = [],  // every question that was answered, and what it read
+  asks: Map<Text, List<Text>> = usual_questions(),  // by the line that asks them
+  questions: Deque<Text> = Deque(),  // those that are left, each with any output before it
   prompt: Text = prompt,
   buffer: Text = "",
   pages_left: Size = 0,
   wants_password: Bool = false,
   is_in_banner: Bool = false,
   busy_until: MonotonicTime = MonotonicTime.distant_past(),
+}
+
+fn usual_questions() -> Map<Text, List<Text>> {
+  Map.of_pairs([("reload in 10", [save, proceed]), ("crypto key generate rsa", [bits])])
 }
 
 // Returns what the router prints.
@@ -66,7 +76,25 @@ fn Router.framed_log(self, framing: Framing, row: Str) -> Text {
 fn Router.row(self) -> Text {
   if @pages_left > 0 { return pager }
   if @wants_password { return "Password: " }
+  if @question() is some(question) { return "{question}{@buffer}" }
   if @is_in_banner { @buffer } else { "{@prompt}{@buffer}" }
+}
+
+pub fn Router.question(self) -> Text? { (try @questions.first()).lines().last() }
+
+// Returns the output before the next question, and then that or the prompt.
+fn Router.next_row(self) -> Text { @questions.first() else @row() }
+
+// Gives up on the question, and returns what the router prints.
+pub fn Router.time_out(edit self) -> Text {
+  _ = @questions.pop_front()
+  @buffer = ""
+  "\r\n{@next_row()}"
+}
+
+fn Router.take_answer(edit self, question: Str, text: Str) -> Text {
+  @answers.push((question, text))
+  @time_out()
 }
 
 // A log message may fall at any byte of the answer. It's printed whole, before the next one begins.
@@ -87,8 +115,15 @@ fn Router.answer(edit self, key: u8) -> Text {
 
 fn Router.take_key(edit self, key: u8) -> Text {
   if @pages_left > 0 { return @turn_page(key) }
+  if @question() is some(question) {
+    if key == '\r' { return @take_answer(question, copy @buffer) }
+    if question.ends_with("[confirm]") {
+      return "{Char(key)}{@take_answer(question, "{Char(key)}")}"
+    }
+  }
+
   match key {
-    '\r' => "\r\n{@run(replace(edit @buffer, ""))}{@row()}"
+    '\r' => "\r\n{@run(replace(edit @buffer, ""))}{@next_row()}"
     ' '..='~' => {
       @buffer.push(key)
       if @wants_password { "" } else { "{Char(key)}" }
@@ -122,6 +157,10 @@ fn Router.run(edit self, line: Str) -> Text {
   if @is_in_banner {
     @is_in_banner = not line.has('^')
     return ""
+  }
+
+  if @asks.get(line) is some(questions) {
+    for question in questions { @questions.push_back(question) }
   }
 
   @wants_password = line == "enable"

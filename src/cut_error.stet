@@ -11,9 +11,11 @@ pub type CutError {
 
 pub fn CutError.new() -> CutError { CutError {} }
 
-// Takes in the row that a message interrupted. After a prompt, an error may begin anywhere in it.
+// Takes in the row that a message interrupted. After a prompt or a question, an error may begin
+// anywhere in it.
 pub fn CutError.begin_in(edit self, profile: Profile, row: [u8]) {
-  has_prompt = format.shortest_head(profile.prompts, row) is not none
+  has_prompt =
+    format.shortest_head(profile.prompts, row) is not none or profile.begins_with_question(row)
   rests = format.rests_after(profile.errors, row, if has_prompt { row.size } else { 0 }, row.size)
 
   // An error that is whole already wasn't cut, and its words may just have been typed.

@@ -22,6 +22,7 @@ pub type Reason =
   | prompt_changed(row: List<u8>)
   | no_prompt(row: List<u8>)
   | unreadable(row: List<u8>)
+  | asks(row: List<u8>)
   | console_lost
   | paused
 

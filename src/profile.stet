@@ -18,6 +18,8 @@ pub data Profile is Json {
   logs: List<Format>,
   errors: List<Format>,
   pagers: List<Format> = [],
+  questions: List<Format> = [],     // rows that wait for a line
+  confirms: List<Format> = [],      // rows that wait for one key
   text_openers: List<Format> = [],  // lines that announce input with no prompt, as for a banner
   erase: EraseKey = :backspace,
   can_redraw: Bool = false,  // whether Ctrl-R shows the prompt and the typed text again
@@ -39,6 +41,14 @@ pub fn Profile.settle_time(self) -> Duration { Duration.from_ms(@settle_ms) }
 pub fn Profile.echo_timeout(self) -> Duration { Duration.from_ms(@echo_timeout_ms) }
 
 pub fn Profile.prompt_timeout(self) -> Duration { Duration.from_ms(@prompt_timeout_ms) }
+
+pub fn Profile.asks(self, row: [u8]) -> Bool {
+  format.any_fits(@questions, row) or format.any_fits(@confirms, row)
+}
+
+pub fn Profile.begins_with_question(self, row: [u8]) -> Bool {
+  (format.shortest_head(@questions, row) else format.shortest_head(@confirms, row)) is not none
+}
 
 // Gives each console its profile, and fails unless it has exactly one.
 pub fn assign(profiles: [Profile], consoles: [Text]) -> Map<Text, Profile> {

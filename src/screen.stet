@@ -3,6 +3,8 @@
 //
 // A message may come on a line of its own, or directly after the echo. When it ends, the echo may
 // go on where it left off, or the router may print the prompt and the typed text again.
+part screen_questions
+
 import ./cut_error { CutError }
 import ./format
 import ./profile { Profile }
@@ -40,6 +42,9 @@ pub type Sight =
   | blank
   | other
 
+// What came between a row and the log message after it.
+type Ending = unended | line_end | blank_line
+
 data Reading {
   row: Row = Row.new(),
   is_doubtful: Bool = false,      // A log message could have begun at another place.
@@ -48,6 +53,8 @@ data Reading {
   borrowed_keys: Size = 0,        // At most this many may be the first bytes of log messages.
   is_entered: Bool = false,       // Enter was pressed on this row, so its prompt is an old one.
   left_behind: List<u8> = [],     // the interrupted row that this one was taken to replace
+  ending: Ending = :unended,
+  line_start: Size = 0,  // What is before this column may be an earlier line's.
 }
 
 // A row with no keys on it still matters if a log message may have swallowed them.
@@ -294,7 +301,13 @@ fn Screen.end_line(edit self) -> List<Heard> {
     return [:error(text)]
   }
 
-  if not whole.is_empty() { @above = whole }
+  if whole.is_empty() {
+    @above.ending = :blank_line
+  } else {
+    @above = whole
+    if whole.ending is :unended { @above.ending = :line_end }
+  }
+
   @as_output(whole.row, line)
 }
 
@@ -406,14 +419,14 @@ fn Screen.completes_cut_error(edit self, row: Row, output: [u8]) -> Bool {
 }
 
 // An error may be the output by itself, or the whole row if a log message split it. One that comes
-// late may follow a prompt or an echo.
+// late may follow a prompt, a question or an echo.
 fn Screen.find_error(self, row: Row, output: [u8]) -> List<u8>? {
   if @could_be_echo(row) { return none }
   alone = drawn(output)
   if format.any_fits(@profile.errors, alone) { return alone }
   start = try format.starts(@profile.errors, row.text).first_where(at => not @was_typed(row, at))
   before = row.text[..start]
-  follows_prompt = @prompt_size(before) is not none
+  follows_prompt = @prompt_size(before) is not none or @profile.value.begins_with_question(before)
   follows_text = @prompt.is_empty() and is_subsequence(before, @expected)
   if start == 0 or follows_prompt or follows_text { row.text[start..] } else { none }
 }
@@ -540,7 +553,8 @@ fn Screen.read(self, output: [u8]) -> Reading {
   }
 
   if @carried.row.text.is_empty() { return Reading { ..@carried, row: @draw_afresh(output) } }
-  continued = Reading { ..@carried, row: @carried.row.after(output) }
+  ending: Ending = if output.is_empty() { @carried.ending } else { :unended }
+  continued = Reading { ..@carried, row: @carried.row.after(output), ending }
   if @is_typing and @is_right_so_far(continued.row) {
     // With no prompt to mark it, a redraw of "#" is the same as the echo of a second one.
     is_ambiguous = @prompt.is_empty() and @starts_over(@draw_afresh(output))
@@ -555,6 +569,8 @@ fn Screen.read(self, output: [u8]) -> Reading {
       is_doubtful: @could_be_doubled_echo(afresh),
       is_entered: false,
       left_behind: @carried.row.text,
+      ending,
+      line_start: 0,
     }
   }
 
@@ -566,8 +582,12 @@ fn Screen.read(self, output: [u8]) -> Reading {
     return Reading { ..continued, may_hold_redraw: true }  // Its prompt isn't the same.
   }
 
-  at = @joined_prompt_start(continued.row) else return continued
-  Reading { row: continued.row.without_first(at), left_behind: continued.row.text[..at] }
+  if @joined_prompt_start(continued.row) is some(at) {
+    return Reading { row: continued.row.without_first(at), left_behind: continued.row.text[..at] }
+  }
+
+  if @is_typing or not @may_begin_line(afresh) { return continued }
+  Reading { ..continued, line_start: @carried.row.text.size }
 }
 
 // With no prompt to mark it, a redraw may be more of the echo, made longer by a doubled key. If

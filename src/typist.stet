@@ -1,13 +1,13 @@
 // Decides every key that a console is sent. It uses no port: it's told what the router printed and
 // what time it is, and it keeps a list of events for the engineer.
-part typist_orders, typist_prompts, typist_lines
+part typist_orders, typist_prompts, typist_lines, typist_answers
 
 import ./answer
 import ./format
 import ./pace { Pace }
 import ./paste { ByHand, Damage, Event, Line, Reason, Refusal, Stop, max_line_size, max_tries }
 import ./profile { Profile }
-import ./screen { Echo, Screen, max_unechoed_keys }
+import ./screen { Echo, Question, Screen, max_unechoed_keys }
 
 const enter: u8 = '\r'
 const next_page: u8 = ' '
@@ -209,7 +209,9 @@ pub fn Typist.hear(edit self, output: [u8], now: MonotonicTime) {
       :output(text) => {
         if @is_unanswered and format.any_fits(@profile.text_openers, text) { @is_in_text = true }
         @page_requests = 0
-        if @is_unanswered { @last_progress_at = now }  // A command is still running.
+
+        // A command is still running, unless this is a question whose row a log message has ended.
+        if @is_unanswered and not @profile.value.asks(text) { @last_progress_at = now }
       }
       :log(_) => {}
     }
@@ -309,10 +311,7 @@ pub fn Typist.step(edit self, now: MonotonicTime) -> Move {
   if since_key < @pace.gap { return :wait(@pace.gap - since_key) }
 
   time_left = @last_progress_at + @profile.prompt_timeout() - now
-  if time_left <= 0s and @is_pasting() {
-    row = @screen.row().text
-    return @halt(if @activity is :typing { :unreadable(row) } else { :no_prompt(row) })
-  }
+  if time_left <= 0s and @is_pasting() { return @time_out() }
 
   // Any output restarts this, so the time that a log message takes is never held against the echo.
   silence = now - max(@last_key_at, @last_output_at)
@@ -333,6 +332,12 @@ pub fn Typist.step(edit self, now: MonotonicTime) -> Move {
   }
 
   if move is :wait(time) and @is_pasting() { :wait(min(time, time_left)) } else { move }
+}
+
+fn Typist.time_out(edit self) -> Move {
+  row = @screen.row().text
+  if @activity is :typing { return @halt(:unreadable(row)) }
+  @halt(if @question() is some(question) { :asks(question.text) } else { :no_prompt(row) })
 }
 
 fn Typist.note_empty_input(edit self) {

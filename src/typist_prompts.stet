@@ -14,6 +14,12 @@ fn Typist.seek_prompt(edit self, silence: Duration, since_key: Duration) -> Move
 
   if not @profile.can_redraw and @screen.may_be_erased() { return @make_sure_of_erasure(since_key) }
 
+  if @question() is some(question) { return @meet_question(question, silence) }
+  if @faces_confirm() { return :wait(forever) }
+  if @may_be_asked() and @may_redraw() and @screen.hidden_question() is not none {
+    return @redraw_past_log(silence, since_key)
+  }
+
   match @screen.sight() {
     :prompt(prompt) => @use_prompt(prompt)
 

@@ -44,6 +44,7 @@ pub fn reason(why: Reason) -> Text {
     :no_prompt(row) => "there's no prompt, and the router shows \"{shown(row)}\""
     :unreadable(row) =>
       "other output kept the echo from being checked, and the router shows \"{shown(row)}\""
+    :asks(row) => "the router asks \"{shown(row)}\""
     :paused => "you paused it"
     :console_lost => "the console disconnected"
   }

@@ -1,0 +1,144 @@
+// A typist at a router that asks questions.
+import /demo/fake_router { Framing, bits, proceed, save }
+import ./bench { Bench, Chatter }
+import ./paste { Reason, Stop }
+import ./profile { Profile }
+import ./samples { formats, ios }
+
+const whole_framings: [Framing] = [:after_echo, :own_line, :with_redraw]
+
+// At this router, the command "x" asks these questions in turn.
+fn asking(questions: [Str], profile: Profile = ios()) -> Bench {
+  var bench = Bench.new(profile: profile)
+  bench.router.asks["x"] = questions.map(question => "{question}")
+  bench
+}
+
+// This is how much is printed before the first of them.
+const question_start = "x\r\n".size
+
+fn Bench.reason(self) -> Reason? { @typist.stop?.reason }
+
+fn asks(question: Str) -> Reason { :asks(question.bytes) }
+
+test "a question with no answer stops the paste after the echo's timeout" {
+  question = each(save, proceed, bits, "Destination filename [startup-config]? ")
+  var bench = asking([question])
+  bench.start(["x", "exit"])
+  bench.run(until_keys: 2)
+  entered_at = bench.now
+  bench.run()
+  expect bench.typist.stop == Stop { next: 1, unanswered: 0, reason: asks(question) }
+  expect bench.keys() == "x\r" and bench.now - entered_at == 1s + bench.latency
+}
+
+test "a log message is picked out of a question, wherever it falls" {
+  question = each(save, proceed, bits)
+  var bench = asking([question], Profile { ..ios(), can_redraw: each(true, false) })
+  framing = each(whole_framings)
+  at = each(0..=question_start + question.size)
+  bench.router.interruptions[at] = framing
+  bench.start(["x"])
+  bench.run(until_keys: 2)
+  if at == question_start + question.size { bench.print(bench.router.print_log(framing)) }
+  bench.run()
+  expect bench.keys() == "x\r" and bench.reason() == asks(question)
+}
+
+test "a line of output isn't joined to a question by a log message between them" {
+  (question, framing) = each((proceed, each(whole_framings)), ("erase? [confirm]", :own_line))
+  var bench = asking(["Building configuration...\r\n{question}"])
+  start = question_start + "Building configuration...\r\n".size
+  bench.router.interruptions[start] = framing
+  if each(true, false) {
+    bench.router.interruptions[start + each(1..9)] = each(whole_framings)
+  }
+
+  bench.paste(["x"])
+  expect bench.reason() == asks(question)
+}
+
+test "nor is a question that another has replaced" {
+  var bench = asking([save])
+  bench.start(["x"])
+  bench.run(until_keys: 2)
+  bench.print("{bench.router.print_log(each(Framing.after_echo, :own_line))}erase? [confirm]")
+  bench.run()
+  expect bench.reason() == asks("erase? [confirm]")
+}
+
+test "a question that a log message hides is shown again, unless it may be a confirm" {
+  both = Profile { ..ios(), questions: formats([`{any}]`, `{any}]: `]) }
+  (question, keys) = each((save, "x\r\x12"), (proceed, "x\r"), ("Erase [a]: [confirm]", "x\r"))
+  var bench = asking([question], both)
+  bench.start(["x"])
+  if question.starts_with("Erase") {
+    bench.router.interruptions[question_start + "Erase [a]: ".size] = :unended
+  } else {
+    bench.run(until_keys: 2)
+    bench.print(bench.router.print_log(:unended))
+  }
+
+  bench.run()
+  expect bench.keys() == keys and (bench.reason() == asks(question)) == (question == save)
+}
+
+test "a question is still named if log messages leave no long silence" {
+  var bench = asking([proceed])
+  bench.chatter = Chatter { framing: each(whole_framings), interval: 300ms, next_at: bench.now }
+  bench.paste(["x"])
+  expect bench.keys() == "x\r" and bench.reason() == asks(proceed)
+}
+
+test "a line whose Enter was lost isn't a question, though it ends like one" {
+  line = "description Go [confirm]"
+  var bench = Bench.new([(line.size, :dropped)])
+  bench.start([line])
+  bench.run(until_keys: line.size + 1)
+  bench.print(each("\x07", bench.router.print_log(each(whole_framings))))
+  bench.run()
+  expect bench.reason() == :no_prompt("R1#{line}".bytes)
+}
+
+test "nor is a log message, a row in a banner, or one that no pasted line brought" {
+  var bench = asking(["{fake_router.log} [confirm]"])
+  match each("log", "banner", "by hand") {
+    "log" => bench.start(["x"])
+    "banner" => {
+      bench.start(["banner motd ^", "^"])
+      bench.run(until_keys: "banner motd ^\r".size)
+      bench.print(proceed)
+    }
+    else => {
+      bench.typist.type_by_hand(:line("reload in 10".bytes), bench.now)
+      bench.run()
+      bench.start(["exit"])
+    }
+  }
+
+  bench.run()
+  expect bench.reason() is some(:no_prompt(_)) and bench.keys().count("\r") == 1
+}
+
+test "an error that follows a question directly fails its line, though a log message cuts it" {
+  var bench = asking([each(save, proceed)])
+  bench.paste(["x"])
+  bench.print(
+    "% Inv{each("", bench.router.print_log(each(Framing.own_line, :unended)))}alid input\r\n"
+  )
+  bench.run()
+  expect bench.events.has(:rejected(0)) and bench.reason() is some(:error(_))
+}
+
+test "the engineer can still answer by hand" {
+  var bench = Bench.new()
+  bench.paste(["reload in 10", "exit"])
+  for text in ["no", ""] {
+    bench.typist.type_by_hand(:line(text.bytes), bench.now)
+    bench.run()
+  }
+
+  bench.typist.resume(none, bench.now)
+  bench.run()
+  expect bench.keys() == "reload in 10\rno\r\rexit\r" and not bench.events.has(:accepted(0))
+}

@@ -1,0 +1,64 @@
+// Finds a question on the row. Whether one may be asked just now is for the typist to say.
+part of screen
+
+// A confirm reads one key, and any other question reads a line.
+pub data Question { text: List<u8>, is_confirm: Bool }
+
+// Returns the question that the router seems to be waiting at.
+pub fn Screen.question(self) -> Question? {
+  claim if result is some(question) {
+    @row().text.ends_with(question.text) and is_question(@profile.value, question)
+  }
+
+  reading = @read(@raw)
+  question = try @question_in(reading)
+  if @could_be_echo(reading.row) or @find_log(@raw) is none { question } else { none }
+}
+
+pub spec fn is_question(profile: Profile, question: Question) -> Bool {
+  question.is_confirm == format.fits_any(profile.confirms, question.text)
+    and (question.is_confirm or format.fits_any(profile.questions, question.text))
+    and not format.fits_any(profile.prompts, question.text)
+}
+
+// Returns the question before a log message whose line hasn't ended.
+pub fn Screen.hidden_question(self) -> Question? { @question_in((try @find_log(@raw)).1) }
+
+fn Screen.question_in(self, reading: Reading) -> Question? {
+  row = reading.row
+  if reading.is_entered or not row.has_cursor_at_end() { return none }
+  text = reading.last_line()
+  is_confirm = format.any_fits(@profile.confirms, text)
+  if not is_confirm and not format.any_fits(@profile.questions, text) { return none }
+
+  // What is typed at a prompt may end like a question.
+  if @prompt_size(row.text) is not none or @prompt_size(text) is not none { return none }
+  if format.any_fits(@profile.pagers, text) { none } else { Question { text, is_confirm } }
+}
+
+// Returns whether a key might be read by a confirm, even one that a log message has run into.
+pub fn Screen.may_show_confirm(self) -> Bool {
+  @ends_in_confirm(@row())
+    or (@find_log(@raw) is some((_, interrupted)) and @ends_in_confirm(interrupted.row))
+}
+
+fn Screen.ends_in_confirm(self, row: Row) -> Bool {
+  not format.starts(@profile.confirms, row.text).is_empty()
+    and @prompt_size(row.text) is none
+    and not format.any_fits(@profile.pagers, row.text)
+}
+
+// Returns whether what follows a log message is more likely a line of its own than the rest of the
+// row before it. The bytes don't show which, and a question mustn't borrow an earlier line's words.
+fn Screen.may_begin_line(self, afresh: Row) -> Bool {
+  if afresh.is_blank() { return false }
+  before = @carried.last_line()
+  if afresh.text.starts_with(before) or @profile.value.asks(before) { return true }
+  match @carried.ending {
+    :unended => false
+    :line_end => before.last() != ' ' and afresh.text[0] is 'A'..='Z' | '%'
+    :blank_line => true
+  }
+}
+
+fn Reading.last_line(self) -> [u8] { @row.text.slice(@line_start, @row.text.size) else @row.text }
