@@ -1,7 +1,7 @@
 // The record of a console's latest paste, in the order that things happened.
 import shared_state { Queue, Visitor }
 import ./answer
-import ./paste { Event, Line, Stop }
+import ./paste { Answer, Event, Line, Stop }
 import ./wording
 
 // A line is unconfirmed if Enter was sent, and neither a prompt nor an error was seen to answer it.
@@ -9,7 +9,7 @@ type Outcome = ok | failed | unconfirmed
 
 data Entered { line: Size, text: Line, retypes: Size, outcome: Outcome = :unconfirmed }
 
-type Entry = entered(Entered) | stopped(Stop) | aborted | late_error(List<u8>)
+type Entry = entered(Entered) | answered(Answer) | stopped(Stop) | aborted | late_error(List<u8>)
 
 pub type Account {
   entries: Queue<Entry> = Queue(),
@@ -23,12 +23,17 @@ pub fn Account.new() -> Account { Account {} }
 pub fn Account.visit_tables(edit self, edit visitor: Visitor) { @entries.visit(edit visitor) }
 
 pub fn Account.record(edit self, event: Event, lines: [Line]) {
-  // Each Enter, stop and abort adds one entry, which says just that. A line begins as unconfirmed.
-  claim if event is :entered(_) | :stopped(_) | :aborted { Account.add.calls.size == 1 }
+  // Each Enter, answer, stop and abort adds one entry, which says just that. A line begins as
+  // unconfirmed.
+  claim if event is :entered(_) | :answered(_) | :stopped(_) | :aborted {
+    Account.add.calls.size == 1
+  }
+
   claim before Account.add(_, entry) {
     match entry {
       :entered(Entered { line, text, outcome, .. }) =>
         event == :entered(line) and lines.get(line) == text and outcome is :unconfirmed
+      :answered(given) => event == :answered(given)
       :stopped(stop) => event == :stopped(stop)
       :aborted => event is :aborted
       :late_error(text) => event == :heard(:error(text))
@@ -47,6 +52,7 @@ pub fn Account.record(edit self, event: Event, lines: [Line]) {
       @add(:entered(Entered { line, text: lines[line], retypes: @retypes }))
       @retypes = 0
     }
+    :answered(given) => @add(:answered(given))
     :accepted(_) => @settle(:ok)
     :rejected(_) => @settle(:failed)
     :stopped(stop) => @add(:stopped(stop))
@@ -77,6 +83,12 @@ fn Account.outcomes(self, line_count: Size) -> List<Outcome?> {
   outcomes
 }
 
+fn Account.given_answers(self) -> Set<Size> {
+  var lines = Set<Size>()
+  @entries.each(entry => if entry is :answered(Answer { line: some(line), .. }) { lines.add(line) })
+  lines
+}
+
 pub fn Account.summary(self, lines: [Line]) -> Text {
   outcomes = @outcomes(lines.size)
   counts = Outcome.all.map(outcome => "{outcomes.count(each => each == outcome)} {outcome.name}")
@@ -88,8 +100,9 @@ pub fn Account.summary(self, lines: [Line]) -> Text {
 pub fn Account.report(self, lines: [Line]) -> Text {
   var report = ""
   @entries.each(entry => report.add("account {describe(entry)}\n"))
+  given = @given_answers()
   for line, outcome in @outcomes(lines.size) {
-    if outcome is none {
+    if outcome is none and not given.has(line) {
       fate = if answer.is_answer(lines[line]) { "not used" } else { "not entered" }
       report.add("account {wording.line(line, fate, lines[line])}\n")
     }
@@ -105,6 +118,7 @@ fn describe(entry: Entry) -> Text {
       effort = if retypes > 0 { " after {retypes.with_noun("retype", "retypes")}" } else { "" }
       wording.line(line, "{outcome.name}{effort}", text)
     }
+    :answered(given) => wording.answered(given)
     :stopped(stop) => wording.stop(stop)
     :aborted => "aborted"
     :late_error(text) => "after the last line, {wording.reason(:error(text))}"

@@ -41,3 +41,20 @@ test "retypes from before a stop aren't counted against the line that is entered
   bench.run()
   expect bench.damage() == [:dropped] and report_of(bench)[1] == "line 2 ok: exit"
 }
+
+test "the account has each answer in order, and then those that were never given" {
+  var bench = Bench.new()
+  bench.router.asks["x"] = ["A [confirm]", "B [confirm]"]
+  bench.paste(["x", "/when B =>", "/when C => c", "/when A => y", "bad", "x", "/when A =>"])
+  expect report_of(bench) == [
+    "line 1 ok: x",
+    `answered "A [confirm]" with "y"`,
+    `answered "B [confirm]" with ""`,
+    "line 5 failed: bad",
+    "stopped at line 5: the router said \"{fake_router.error}\"",
+    "line 3 not used: /when C => c",
+    "line 6 not entered: x",
+    "line 7 not used: /when A =>",
+    "total: 1 ok, 1 failed, 0 unconfirmed, 1 not entered",
+  ]
+}

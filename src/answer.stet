@@ -35,3 +35,9 @@ pub fn command_after(lines: [Line], line: Size) -> Size {
 }
 
 pub fn command_count(lines: [Line]) -> Size { lines.count(line => not is_answer(line)) }
+
+// Returns the text of a line that is an answer, and whose words are in the question.
+pub fn text_for(line: Line, question: [u8]) -> Line? {
+  when = try parse(line)
+  if question.contains(when.words) { when.text } else { none }
+}

@@ -1,5 +1,5 @@
 // What a paste may hold, and what can happen to it.
-import ./screen { Heard }
+import ./screen { Heard, Question }
 
 pub const max_line_size = 1024
 pub const max_tries = 6
@@ -23,6 +23,7 @@ pub type Reason =
   | no_prompt(row: List<u8>)
   | unreadable(row: List<u8>)
   | asks(row: List<u8>)
+  | answer_too_long(row: List<u8>, line: Size)
   | console_lost
   | paused
 
@@ -30,10 +31,14 @@ pub type Reason =
 // one before it is still unanswered, that's where the paste stopped.
 pub data Stop { next: Size, unanswered: Size?, reason: Reason }
 
+// `line` is where the paste has it, unless it came by /answer.
+pub data Answer { question: Question, text: Line, line: Size? }
+
 pub type Event =
   | heard(Heard)
   | retyping(line: Size, damage: Damage, row: List<u8>)
   | entered(line: Size)
+  | answered(Answer)
   | accepted(line: Size)
   | rejected(line: Size)
   | stopped(Stop)

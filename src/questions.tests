@@ -142,3 +142,138 @@ test "the engineer can still answer by hand" {
   bench.run()
   expect bench.keys() == "reload in 10\rno\r\rexit\r" and not bench.events.has(:accepted(0))
 }
+
+fn Bench.answers(self) -> List<Text> { @router.answers.map(answer => answer.1) }
+
+fn Bench.resume(edit self, from: Size? = none) {
+  @typist.resume(from, @now)
+  @run()
+}
+
+test "a confirm gets its answer's one character, or else Enter" {
+  (text, key) = each(("", "\r"), (" y", "y"), ("  ", " "))
+  var bench = asking([proceed])
+  bench.paste(["x", "/when reload =>{text}", "exit"])
+  expect bench.keys() == "x\r{key}exit\r"
+    and bench.events.has(:accepted(0))
+    and bench.has_finished()
+  expect not bench.events.any(event => event is :heard(_))
+}
+
+test "a longer answer stops the paste" {
+  var bench = asking([proceed])
+  bench.paste(["x", "/when reload => yes", "/when reload => y"])
+  expect bench.keys() == "x\r" and bench.reason() == :answer_too_long(proceed.bytes, 1)
+}
+
+test "a question takes its own line's first unused answer that has its exact words" {
+  var bench = asking([proceed, "Erase? [confirm]", proceed, proceed])
+  bench.paste([
+    "exit",
+    "/when Proceed => 1",
+    "x",
+    "/when proceed => 2",
+    "/when Erase => 3",
+    "/when confirm => 4",
+    "/when Proceed => 5",
+    "exit",
+    "/when Proceed => 6",
+  ])
+  expect bench.answers() == ["4", "3", "5"] and bench.reason() == asks(proceed)
+}
+
+test "a log message at any byte changes no key that confirms get" {
+  (text, key) = each(("", "\r"), ("y", "y"))
+  var bench = asking([proceed, "erase? [confirm]\r\nErase? [confirm]"])
+  bench.router.interruptions[each(0..80)] = each(whole_framings)
+  bench.paste(["x", "/when Proceed with reload => {text}", "/when Erase? => {text}", "exit"])
+  expect bench.keys() == "x\r{key}{key}exit\r" and bench.has_finished()
+}
+
+test "a confirm's key is never repeated, though a log message has the confirm shown again" {
+  (text, key) = each(("", "\r"), ("y", "y"))
+  var bench = asking([proceed])
+  bench.router.mishaps[2] = :dropped
+  bench.start(["x", "/when reload => {text}", "/when reload => {text}", "exit"])
+  bench.run(until_keys: 3)
+  for _ in 0..each(0..=2) { bench.print(bench.router.print_log(each(Framing.all))) }
+  bench.run()
+  bench.resume(each(none, Size(0), Size(3)))
+  expect bench.keys() == "x\r{key}" and bench.typist.stop is not none
+  expect not bench.events.has(:accepted(0))
+}
+
+test "a confirm that has read its key isn't brought back by a log message" {
+  var bench = asking([proceed])
+  bench.router.interruptions[question_start + proceed.size + 2] =
+    each(Framing.after_echo, :own_line)
+  bench.stalls[question_start + proceed.size + 4 + fake_router.log.size + each(0, 2)] = 3s
+  bench.paste(["x", "/when reload =>", "/when reload =>"])
+  expect bench.keys() == "x\r\r" and bench.has_finished()
+}
+
+test "an error fails the asking line, even straight after a confirm's echo" {
+  var bench = asking([proceed])
+  bench.router.mishaps[2] = :dropped
+  bench.start(["x", "/when reload => y", "exit"])
+  bench.run(until_keys: 3)
+  bench.print("{each("y", "")}{each("\r\n", "")}{fake_router.error}\r\nR1#")
+  bench.run()
+  expect bench.keys() == "x\ry" and bench.events.has(:rejected(0))
+}
+
+test "a confirm that stays for less than the time to settle isn't answered" {
+  var bench = asking([proceed])
+  bench.start(["x", "/when reload => y", "exit"])
+  bench.run(until_keys: 2)
+  bench.print(bench.router.time_out(), delay: 49ms)
+  bench.run()
+  expect bench.keys() == "x\rexit\r"
+}
+
+test "unused answers survive a pause, and a used one stays used" {
+  var bench = asking([proceed, proceed])
+  bench.start(["x", "/when reload => a", "/when reload => b", "exit"])
+  bench.run(until_keys: each(2, 3))
+  bench.typist.pause()
+  bench.run()
+  bench.resume()
+  expect bench.keys() == "x\rabexit\r" and bench.events.has(:accepted(0))
+}
+
+test "they lapse at a prompt, an error or a lost console, and when the engineer cuts in" {
+  var bench = asking([proceed])
+  bench.router.ignored_key = 'k'
+  bench.start(["x", "/when reload => y", "exit"])
+  bench.run(until_keys: 2)
+  bench.typist.pause()
+  bench.run()
+  cause = each("prompt", "error", "console", "key", "line", "abort")
+  match cause {
+    "prompt" => bench.print("\r\nR1#")
+    "error" => bench.print("\r\n{fake_router.error}")
+    "console" => bench.typist.lose_console()
+    "key" => bench.typist.type_by_hand(:key('k'), bench.now)
+    else => {}
+  }
+
+  bench.run()
+  bench.print("\r\n{proceed}")
+  bench.run()
+  if cause == "abort" {
+    bench.typist.abort()
+    bench.paste(["exit", "/when reload => y"])
+  } else {
+    bench.resume(if cause is "line" | "console" { 2 } else { none })
+  }
+
+  expect bench.keys().trim_suffix("k") == "x\r" and bench.reason() == :no_prompt(proceed.bytes)
+}
+
+test "a line that is entered again has all its answers afresh" {
+  var bench = asking([proceed])
+  bench.paste(["x", "/when reload => y", "bad"])
+  if each(true, false) { bench.typist.fix(0, "x".bytes, bench.now) } else { bench.resume(0) }
+  bench.run()
+  expect bench.keys() == "x\rybad\rx\rybad\r"
+}

@@ -47,12 +47,13 @@ type Ending = unended | line_end | blank_line
 
 data Reading {
   row: Row = Row.new(),
-  is_doubtful: Bool = false,      // A log message could have begun at another place.
-  may_lack_keys: Bool = false,    // A log message may have swallowed their echo.
-  may_hold_redraw: Bool = false,  // A redraw may have been taken for more of the echo.
-  borrowed_keys: Size = 0,        // At most this many may be the first bytes of log messages.
-  is_entered: Bool = false,       // Enter was pressed on this row, so its prompt is an old one.
-  left_behind: List<u8> = [],     // the interrupted row that this one was taken to replace
+  is_doubtful: Bool = false,       // A log message could have begun at another place.
+  may_lack_keys: Bool = false,     // A log message may have swallowed their echo.
+  may_hold_redraw: Bool = false,   // A redraw may have been taken for more of the echo.
+  borrowed_keys: Size = 0,         // At most this many may be the first bytes of log messages.
+  is_entered: Bool = false,        // Enter was pressed on this row, so its prompt is an old one.
+  left_behind: List<u8> = [],      // the interrupted row that this one was taken to replace
+  replaces_entered: Bool = false,  // Only log messages came between such a row and this one.
   ending: Ending = :unended,
   line_start: Size = 0,  // What is before this column may be an earlier line's.
 }
@@ -69,6 +70,7 @@ pub type Screen {
   pub readonly prompt: List<u8> = [],
   pub readonly expected: List<u8> = [],  // the prompt, and the keys that were typed at it
   is_typing: Bool = false,
+  asked: Asked? = none,  // Those keys are an answer, and that prompt is its question.
 
   // Keys that were typed with no prompt were left on a row that has ended, or were taken for the
   // start of a log message. So a blank row doesn't show that they've been erased.
@@ -101,6 +103,7 @@ pub fn Screen.begin_typing(edit self, prompt: [u8]) {
     prompt,
     expected: prompt,
     is_typing: true,
+    asked: none,
     has_stranded_keys: false,
     before_prompt,
     was_wrong_before_log: false,
@@ -236,6 +239,7 @@ pub fn Screen.shows_entered_row(self) -> Bool { @read(@raw).is_entered }
 
 // Returns whether the row is still the line that was typed last, though a log message may hide it.
 pub fn Screen.holds_last_line(self) -> Bool {
+  if @is_answer_one_key() { return false }
   @row().text == @expected
     or (@find_log(@raw) is some((_, interrupted)) and interrupted.row.text == @expected)
 }
@@ -568,6 +572,7 @@ fn Screen.read(self, output: [u8]) -> Reading {
       row: afresh,
       is_doubtful: @could_be_doubled_echo(afresh),
       is_entered: false,
+      replaces_entered: @carried.is_entered or @carried.replaces_entered,
       left_behind: @carried.row.text,
       ending,
       line_start: 0,
@@ -618,7 +623,8 @@ fn Screen.joined_prompt_start(self, row: Row) -> Size? {
   if @is_typing or @prompt_size(@carried.row.text) is not none { return none }
   if @prompt_size(row.text) is some(size) and size < row.text.size { return none }
   if format.starts(@profile.pagers, row.text).first() is some(at) { return at }
-  if @prompt.is_empty() { none } else { row.text.strip_suffix(@prompt)?.size }
+  prompt = if @asked is some(asked) { asked.line_prompt[..] } else { @prompt[..] }
+  if prompt.is_empty() { none } else { row.text.strip_suffix(prompt)?.size }
 }
 
 // If a log message cut off the prompt's beginning, that is left out of a redrawn row too.
@@ -648,6 +654,12 @@ fn Screen.starts_over(self, row: Row) -> Bool {
   }
 
   if @carried.row.text == @expected { return not row.is_blank() }  // That line has been entered.
+
+  // So has a confirm's answer, whose echo may or may not come.
+  if @asked is not none and @carried.is_entered and not row.text.starts_with(@typed()) {
+    return not row.is_blank()
+  }
+
   row.text.starts_with(@carried.row.text)
     or (@is_bare_prompt(@carried.row)
       and not row.is_blank()

@@ -4,6 +4,9 @@ part of screen
 // A confirm reads one key, and any other question reads a line.
 pub data Question { text: List<u8>, is_confirm: Bool }
 
+// `line_prompt` is where the line that asked was typed.
+data Asked { is_confirm: Bool, line_prompt: List<u8> }
+
 // Returns the question that the router seems to be waiting at.
 pub fn Screen.question(self) -> Question? {
   claim if result is some(question) {
@@ -34,6 +37,36 @@ fn Screen.question_in(self, reading: Reading) -> Question? {
   // What is typed at a prompt may end like a question.
   if @prompt_size(row.text) is not none or @prompt_size(text) is not none { return none }
   if format.any_fits(@profile.pagers, text) { none } else { Question { text, is_confirm } }
+}
+
+// Begins a try at an answer, when the row ends with its question.
+pub fn Screen.begin_answer(edit self, question: Question) {
+  line_prompt = if @asked is some(asked) { copy asked.line_prompt } else { copy @prompt }
+  row = @row()
+  if row.text.size > question.text.size {
+    @carried = Reading { row: row.without_first(row.text.size - question.text.size) }
+    @raw = []
+  }
+
+  @begin_typing(question.text)
+  @asked = Asked { is_confirm: question.is_confirm, line_prompt }
+}
+
+// Takes a confirm to be answered with this character, which may be echoed, or else with Enter.
+pub fn Screen.answer_confirm(edit self, confirm: Question, text: [u8]) {
+  @begin_answer(confirm)
+  @end_typing()
+  @expected.extend(text)
+}
+
+fn Screen.is_answer_one_key(self) -> Bool {
+  @asked is some(asked) and (asked.is_confirm or @typed().is_empty())
+}
+
+// If the one key of the last answer was lost, a log message may have had its question shown again.
+pub fn Screen.may_have_lost_answer_to(self, question: Question) -> Bool {
+  is_same = question.text.ends_with(@prompt) or @prompt.ends_with(question.text)  // One may be cut.
+  is_same and @is_answer_one_key() and @read(@raw).replaces_entered
 }
 
 // Returns whether a key might be read by a confirm, even one that a log message has run into.

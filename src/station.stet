@@ -292,6 +292,7 @@ fn Station.tell_of(edit self, event: Event) {
     :retyping(line, damage, row) =>
       @tell("retyping line {line + 1}: {damage.description}, in \"{wording.shown(row)}\"")
     :entered(_) => {}
+    :answered(given) => @tell(wording.answered(given))
     :accepted(line) => @tell(wording.line(line, "ok", @typist.lines.value[line]))
     :rejected(line) => @tell(wording.line(line, "failed", @typist.lines.value[line]))
     :stopped(stop) => @tell(wording.stop(stop))

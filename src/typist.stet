@@ -5,7 +5,9 @@ part typist_orders, typist_prompts, typist_lines, typist_answers
 import ./answer
 import ./format
 import ./pace { Pace }
-import ./paste { ByHand, Damage, Event, Line, Reason, Refusal, Stop, max_line_size, max_tries }
+import ./paste {
+  Answer, ByHand, Damage, Event, Line, Reason, Refusal, Stop, max_line_size, max_tries,
+}
 import ./profile { Profile }
 import ./screen { Echo, Question, Screen, max_unechoed_keys }
 
@@ -39,17 +41,19 @@ pub type Typist {
   pub readonly lines: Frozen<List<Line>> = Frozen.of([]),
   pub readonly next: Size = 0,  // the first command that hasn't been entered
   last_entered: Size = 0,
-  is_unanswered: Bool = false,      // No prompt has followed the line `last_entered`.
+  is_unanswered: Bool = false,  // No prompt has followed the line `last_entered`.
+  due_answer: Answer? = none,  // It has been chosen for a question, and its last key isn't sent.
+  used_answers: Set<Size> = Set(),  // since the line `last_entered` was entered
   pub readonly stop: Stop? = none,  // why the paste is waiting for the engineer
-  retypes: Size = 0,                // of the line `next`
-  nudges: Size = 0,                 // since the last progress
-  page_requests: Size = 0,          // since the last line of output
-  unerased_keys: Size = 0,          // how many typed keys the router may be holding
-  hand_keys: Size = 0,              // how many single keys of the engineer's it may be holding too
-  hand_line_size: Size = 0,         // of her latest line, in case its Enter was lost
-  has_unknown_input: Bool = true,   // Someone may have typed there while the console was away.
-  is_in_text: Bool = false,         // The router is reading lines with no prompt, as for a banner.
-  shown_row: List<u8> = [],         // what the engineer last saw of the row
+  retypes: Size = 0,  // of the line `next`
+  nudges: Size = 0,  // since the last progress
+  page_requests: Size = 0,  // since the last line of output
+  unerased_keys: Size = 0,  // how many typed keys the router may be holding
+  hand_keys: Size = 0,  // how many single keys of the engineer's it may be holding too
+  hand_line_size: Size = 0,  // of her latest line, in case its Enter was lost
+  has_unknown_input: Bool = true,  // Someone may have typed there while the console was away.
+  is_in_text: Bool = false,  // The router is reading lines with no prompt, as for a banner.
+  shown_row: List<u8> = [],  // what the engineer last saw of the row
 
   // If the engineer leaves the line `next` once it has had all its tries, the pace goes back to
   // what it was before the very first. Resuming at that line changes neither of these.
@@ -177,9 +181,15 @@ pub fn Typist.lose_console(edit self) {
 fn Typist.doubt_last_enter(edit self) {
   proved require @activity is not :typing
 
-  @is_unanswered = false
+  @unerased_keys = if @faces_confirm() { 0 } else { @screen.typed().size }
   @may_have_lost_enter = true
-  @unerased_keys = @screen.typed().size
+  @end_wait()
+}
+
+// No question is the last line's from here on, so its answers lapse.
+fn Typist.end_wait(edit self) {
+  @is_unanswered = false
+  @due_answer = none
 }
 
 pub fn Typist.hear(edit self, output: [u8], now: MonotonicTime) {
@@ -227,7 +237,7 @@ fn Typist.heed_error(edit self, text: [u8]) {
     _ = @halt(:error(text))
   }
 
-  @is_unanswered = false
+  @end_wait()
   @activity = :resting
 }
 
@@ -427,6 +437,7 @@ spec fn Typist.bears_out(self, event: Event, before: Typist) -> Bool {
       stop.next == @next and stop.unanswered == before.unanswered_line() and @is_resting()
     :finished => @next == @lines.value.size and not before.is_unanswered
     :resumed(line) | :retyping(line, _, _) => line == @next
+    :answered(given) => before.due_answer == given and @due_answer is none
     :heard(_) | :typed_by_hand | :shown(_) | :aborted => true
   }
 }

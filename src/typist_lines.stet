@@ -94,6 +94,7 @@ fn Typist.press_enter(edit self) -> Move {
   @last_entered = @next
   @next = answer.command_after(@lines.value, @next)
   @is_unanswered = true
+  @used_answers = Set()
   @is_owed_output = true
   @screen.end_typing()
   if @retypes == 0 { @pace.speed_up() }

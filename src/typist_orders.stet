@@ -126,7 +126,7 @@ fn Typist.stop_awaiting_answer(edit self) {
   proved require @is_resting()
 
   if @is_unanswered and @may_hold_input() { @doubt_last_enter() }
-  @is_unanswered = false
+  @end_wait()
 }
 
 fn Typist.may_hold_input(self) -> Bool {

@@ -53,7 +53,7 @@ fn Typist.has_answer(self) -> Bool { @has_reply and not @screen.shows_entered_ro
 fn Typist.accept_line(edit self) -> Move {
   @events.push(:accepted(@last_entered))
   @is_owed_output = false
-  @is_unanswered = false
+  @end_wait()
   :wait(0s)
 }
 

@@ -1,5 +1,5 @@
 // What the engineer is told. Lines of a paste are counted from 1 here.
-import ./paste { Reason, Stop }
+import ./paste { Answer, Reason, Stop }
 import ./screen { Heard }
 
 // Escapes all but printable ASCII, so that a router can't forge a line of news or drive her
@@ -25,6 +25,10 @@ pub fn line(index: Size, outcome: Str, text: [u8]) -> Text {
   "line {index + 1} {outcome}: {shown(text)}"
 }
 
+pub fn answered(given: Answer) -> Text {
+  "answered \"{shown(given.question.text)}\" with \"{shown(given.text)}\""
+}
+
 pub fn stop(stopped: Stop) -> Text {
   place = if stopped.unanswered is some(index) {
     "at line {index + 1}"
@@ -45,6 +49,8 @@ pub fn reason(why: Reason) -> Text {
     :unreadable(row) =>
       "other output kept the echo from being checked, and the router shows \"{shown(row)}\""
     :asks(row) => "the router asks \"{shown(row)}\""
+    :answer_too_long(row, index) =>
+      "the router asks \"{shown(row)}\", which takes one key, and line {index + 1} has more"
     :paused => "you paused it"
     :console_lost => "the console disconnected"
   }
