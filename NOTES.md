@@ -112,7 +112,8 @@
 - An answer that has had its six tries is left, and the pace goes back, at `/fix`, `/abort`, any
   `/resume N`, or a plain `/resume` once it has lapsed.
 - A question has gone away if the row is a prompt, a pager or another question, or a banner has
-  begun. Keys that reached the prompt are erased before the next line.
+  begun. Keys that reached the prompt are erased before the next line. If other output ends an
+  answer's row, not even a redraw is sent until the question is shown again.
 - If a question was answered with one key, and only log messages come before it's shown again, that
   key may have been lost. It takes no second pasted answer, and the paste stops for `/answer`.
 - `/answer` is also taken when a pasted answer was too long for a confirm. That answer stays unused.

@@ -14,7 +14,7 @@ type Entry = entered(Entered) | answered(Answer) | stopped(Stop) | aborted | lat
 pub type Account {
   entries: Queue<Entry> = Queue(),
   last_entered: Size = 0,  // its position in `entries`
-  retypes: Size = 0,       // since a line was last entered or the paste was resumed
+  retypes: Size = 0,       // since a line or an answer was last entered, or the paste was resumed
   awaits_late_error: Bool = false,
 }
 
@@ -52,7 +52,10 @@ pub fn Account.record(edit self, event: Event, lines: [Line]) {
       @add(:entered(Entered { line, text: lines[line], retypes: @retypes }))
       @retypes = 0
     }
-    :answered(given) => @add(:answered(given))
+    :answered(given) => {
+      @add(:answered(given))
+      @retypes = 0
+    }
     :accepted(_) => @settle(:ok)
     :rejected(_) => @settle(:failed)
     :stopped(stop) => @add(:stopped(stop))

@@ -58,3 +58,9 @@ test "the account has each answer in order, and then those that were never given
     "total: 1 ok, 1 failed, 0 unconfirmed, 1 not entered",
   ]
 }
+
+test "an answer's retypes aren't counted against a line" {
+  var bench = Bench.new([("reload in 10\rn".size, :dropped)])
+  bench.paste(["reload in 10", "/when Save? => no", "/when Proceed =>", "exit"])
+  expect bench.damage() == [:dropped] and not report_of(bench).any(line => line.contains("retype"))
+}

@@ -24,6 +24,7 @@ pub type Reason =
   | unreadable(row: List<u8>)
   | asks(row: List<u8>)
   | answer_too_long(row: List<u8>, line: Size)
+  | question_gone(row: List<u8>)
   | console_lost
   | paused
 

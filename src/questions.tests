@@ -1,8 +1,8 @@
 // A typist at a router that asks questions.
-import /demo/fake_router { Framing, bits, proceed, save }
+import /demo/fake_router { Framing, Mishap, bits, proceed, save }
 import ./bench { Bench, Chatter }
-import ./paste { Reason, Stop }
-import ./profile { Profile }
+import ./paste { Damage, Reason, Stop }
+import ./profile { EraseKey, Profile }
 import ./samples { formats, ios }
 
 const whole_framings: [Framing] = [:after_echo, :own_line, :with_redraw]
@@ -276,4 +276,150 @@ test "a line that is entered again has all its answers afresh" {
   if each(true, false) { bench.typist.fix(0, "x".bytes, bench.now) } else { bench.resume(0) }
   bench.run()
   expect bench.keys() == "x\rybad\rx\rybad\r"
+}
+
+fn any_profile() -> Profile {
+  Profile { ..ios(), erase: each(EraseKey.all), can_redraw: each(true, false) }
+}
+
+test "an answer is typed and entered as a line is, whatever it looks like" {
+  text = each("2048", "", " ", "R1#", "a]: ", "a [confirm]", "% Invalid input")
+  var bench = asking([bits, bits])
+  bench.paste(["x", "/when modulus => {text}", "/when modulus => 1", "exit"])
+  expect bench.keys() == "x\r{text}\r1\rexit\r" and bench.has_finished()
+}
+
+test "a damaged answer is erased and retyped more slowly" {
+  (mishap, damage) =
+    each((Mishap.dropped, Damage.dropped), (:garbled, :garbled), (:doubled, :garbled))
+  var bench = asking([bits], any_profile())
+  bench.router.mishaps[2 + each(0..4)] = mishap
+  bench.paste(["x", "/when modulus => 2048"])
+  expect bench.answers() == ["2048"] and bench.has_finished()
+  expect bench.damage() == [damage] and bench.typist.pace.gap == 34998us
+}
+
+test "a log message at any byte of a question or its answer changes no key" {
+  var bench = asking([save, bits], Profile { ..ios(), can_redraw: each(true, false) })
+  bench.router.interruptions[each(0..110)] = each(whole_framings)
+  bench.paste(["x", "/when Save? => no", "/when bits in the modulus => 2048", "exit"])
+  expect bench.keys() == "x\rno\r2048\rexit\r" and bench.has_finished()
+}
+
+test "an answer's Enter is never repeated, and its row isn't taken for a question or a prompt" {
+  text = each("2048", "", " ", "a]: ")
+  var bench = asking([bits])
+  bench.router.mishaps[2 + text.size] = :dropped
+  bench.start(["x", "/when modulus => {text}", "/when modulus => {text}", "exit"])
+  bench.run(until_keys: 3 + text.size)
+  bench.print(each("", bench.router.print_log(each(Framing.all))))
+  bench.run()
+  expect bench.keys() == "x\r{text}\r" and not bench.events.has(:accepted(0))
+}
+
+test "if the question goes away, the paste stops, and the answer gets nowhere else" {
+  next = each("", proceed, save)
+  var bench = asking(if next == "" { [bits] } else { [bits, next] }, any_profile())
+  bench.router.mishaps[3] = :dropped
+  bench.start(["x", "/when modulus => 2048", "exit"])
+  keys = each(3..=9)  // It's being typed or erased.
+  bench.run(until_keys: keys)
+  output = bench.router.time_out()
+  log = bench.router.print_log(each(Framing.after_echo, :own_line))
+  bench.print(each(output, "{log}{output.trim_start()}"))
+  bench.run()
+  expect bench.router.keys.size == keys
+  expect bench.reason() == :question_gone((if next == "" { "R1#" } else { next }).bytes)
+  expect next != proceed or not bench.typist.has_keys_to_erase()
+
+  bench.resume()
+  expect bench.answers().is_empty()
+  expect bench.router.entered == if next == "" { ["x", "exit"] } else { ["x"] }
+}
+
+test "nor is a redraw or an erasure sent once other output has ended the answer's row" {
+  var bench = asking([bits], any_profile())
+  bench.router.mishaps[3] = :dropped
+  bench.start(["x", "/when modulus => 2048"])
+  keys = each(3..=9)
+  bench.run(until_keys: keys)
+  bench.print("\r\n{each("", "Timed out", "Timed out\r\n")}")
+  bench.print("\r\n{proceed}", delay: 10s)
+  bench.run()
+  expect bench.router.keys.size == keys and bench.reason() == :question_gone(proceed.bytes)
+}
+
+test "a log message whose line never ends is got past by a redraw of the answer" {
+  var bench = asking([bits])
+  bench.router.mishaps[2 + each(0..4)] = :log_after(:unended)
+  bench.paste(["x", "/when modulus => 2048"])
+  expect bench.keys().replace("\x12", "") == "x\r2048\r" and bench.has_finished()
+}
+
+test "keys of an answer that reach the prompt are erased before the next line" {
+  var bench = asking([bits], any_profile())
+  bench.latency = 70ms
+  bench.start(["x", "/when modulus => 2048", each("", "exit")])
+  bench.run(until_keys: 4)
+  bench.print(bench.router.time_out())
+  bench.run()
+  expect bench.reason() == :question_gone("R1#48".bytes) and bench.events.has(:accepted(0))
+  bench.resume()
+  expect bench.router.entered == ["x", bench.typist.lines.value[2].utf8_lossy()]
+}
+
+test "an answer that is paused at any key is given once" {
+  var bench = asking([bits], any_profile())
+  bench.router.mishaps[3] = :dropped
+  bench.start(["x", "/when modulus => 2048", "/when modulus => 1024", "exit"])
+  bench.run(until_keys: each(2..15))
+  bench.typist.pause()
+  if each(true, false) { bench.run() }
+  bench.resume()
+  expect bench.answers() == ["2048"] and bench.router.entered == ["x", "exit"]
+}
+
+test "half of an answer isn't entered with her line, or with one that she names" {
+  var bench = asking([bits], any_profile())
+  bench.start(["x", "/when modulus => 2048", "exit"])
+  bench.run(until_keys: 4)
+  bench.typist.pause()
+  bench.run()
+  expect bench.typist.type_by_hand(:line([]), bench.now) fails :has_input
+  if each(true, false) {
+    bench.resume(2)
+    expect bench.reason() == :no_prompt(bits.bytes)
+  } else {
+    bench.typist.type_by_hand(:erase, bench.now)
+    bench.run()
+  }
+
+  bench.typist.type_by_hand(:line("512".bytes), bench.now)
+  bench.run()
+  bench.resume()
+  expect bench.answers() == ["512"] and bench.router.entered == ["x", "exit"]
+}
+
+test "an answer that is given up after its six tries leaves no mark on the pace" {
+  var bench = asking([bits])
+  bench.router.ignored_key = '?'
+  bench.start(["x", "/when modulus => 2?", "exit"])
+  bench.run(until_keys: 2)
+  learned = copy bench.typist.pace
+  bench.run()
+  if each(true, false) { bench.resume() }
+  expect bench.typist.stop == Stop { next: 2, unanswered: 0, reason: :damaged("{bits}2".bytes) }
+  expect bench.typist.pace.gap == 250ms
+  match each("fix", "name the next", "abort", "lapse") {
+    "fix" => bench.typist.fix(0, "x".bytes, bench.now)
+    "name the next" => bench.typist.resume(2, bench.now)
+    "abort" => bench.typist.abort()
+    else => {
+      bench.print(bench.router.time_out())
+      bench.run()
+      bench.typist.resume(none, bench.now)
+    }
+  }
+
+  expect bench.typist.pace == learned
 }

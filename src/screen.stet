@@ -36,7 +36,8 @@ pub type Echo =
 // What the row is.
 pub type Sight =
   | prompt(List<u8>)
-  | input(List<u8>)  // the text after a prompt, or that was typed with none
+  | input(List<u8>)   // the text after a prompt, or that was typed with none
+  | answer(List<u8>)  // the text after the question that an answer was last typed at
   | pager
   | unended_log  // A log message has interrupted a prompt or an echo, and its line hasn't ended.
   | blank
@@ -145,7 +146,7 @@ pub fn Screen.is_in_doubt(self) -> Bool { @read(@raw).is_doubtful }
 pub spec fn Screen.is_plainly_wrong(self) -> Bool {
   (@row().text != @expected or not @row().has_cursor_at_end())
     and not @is_in_doubt()
-    and (@echo() is not :strange or @sight() is :prompt(_) | :input(_))
+    and (@echo() is not :strange or @sight() is :prompt(_) | :input(_) | :answer(_))
     and not @may_be_misread()
 }
 
@@ -163,6 +164,7 @@ pub fn Screen.sight(self) -> Sight {
 
   if is_text { return :input(row.text) }
   if @prompt_size(row.text) is some(size) { return :input(row.text[size..]) }
+  if @answer_on(row) is some(text) { return :answer(text) }
   if row.is_blank() and not @has_stranded_keys { :blank } else { :other }
 }
 
@@ -581,6 +583,10 @@ fn Screen.read(self, output: [u8]) -> Reading {
 
   if @cut_redraw_start(continued.row) is some(at) {
     return Reading { ..continued, row: continued.row.without_first(at) }
+  }
+
+  if @is_typing and @asked is not none and @awaits_keys(afresh.text) {
+    return Reading { row: afresh }  // The question has gone away.
   }
 
   if @is_typing and @prompt_size(afresh.text) is not none {

@@ -34,7 +34,8 @@ fn Screen.question_in(self, reading: Reading) -> Question? {
   is_confirm = format.any_fits(@profile.confirms, text)
   if not is_confirm and not format.any_fits(@profile.questions, text) { return none }
 
-  // What is typed at a prompt may end like a question.
+  // What is typed at a prompt or a question may end like a question.
+  if @answer_on(row) is not none { return none }
   if @prompt_size(row.text) is not none or @prompt_size(text) is not none { return none }
   if format.any_fits(@profile.pagers, text) { none } else { Question { text, is_confirm } }
 }
@@ -59,6 +60,8 @@ pub fn Screen.answer_confirm(edit self, confirm: Question, text: [u8]) {
   @expected.extend(text)
 }
 
+pub fn Screen.has_been_asked(self) -> Bool { @asked is not none }
+
 fn Screen.is_answer_one_key(self) -> Bool {
   @asked is some(asked) and (asked.is_confirm or @typed().is_empty())
 }
@@ -67,6 +70,42 @@ fn Screen.is_answer_one_key(self) -> Bool {
 pub fn Screen.may_have_lost_answer_to(self, question: Question) -> Bool {
   is_same = question.text.ends_with(@prompt) or @prompt.ends_with(question.text)  // One may be cut.
   is_same and @is_answer_one_key() and @read(@raw).replaces_entered
+}
+
+fn Screen.answer_on(self, row: Row) -> List<u8>? {
+  if @asked is not some(Asked { is_confirm: false, .. }) { return none }
+  text = try row.text.strip_prefix(@prompt)
+  if text.is_empty() { none } else { copy text }
+}
+
+// Returns whether the router is waiting for keys somewhere other than at this question.
+pub fn Screen.has_left(self, question: Question) -> Bool {
+  reading = @read(@raw)
+  if (@is_typing and @could_be_echo(reading.row)) or @find_log(@raw) is not none { return false }
+  if reading.last_line() == question.text { return false }
+  @ends_in_confirm(reading.row)
+    or (not reading.last_line().starts_with(question.text) and @awaits_keys(reading.last_line()))
+}
+
+// Returns whether the row is still this question's, though a log message may hide it, or an erasure
+// may have run into it.
+pub fn Screen.is_at(self, question: Question) -> Bool {
+  reading = if @find_log(@raw) is some((_, interrupted)) { interrupted } else { @read(@raw) }
+  text = reading.last_line()
+  text.starts_with(question.text) or (not text.is_empty() and question.text.starts_with(text))
+}
+
+fn Screen.awaits_keys(self, text: [u8]) -> Bool {
+  @prompt_size(text) is not none
+    or @profile.value.begins_with_question(text)
+    or format.any_fits(@profile.pagers, text)
+}
+
+// Returns whether the prompt is back, with keys of an answer that came too late for their question.
+pub fn Screen.shows_late_keys(self) -> Bool {
+  @asked is some(asked)
+    and @row().text.strip_prefix(asked.line_prompt) is some(keys)
+    and is_subsequence(keys, @typed())
 }
 
 // Returns whether a key might be read by a confirm, even one that a log message has run into.
@@ -79,6 +118,7 @@ fn Screen.ends_in_confirm(self, row: Row) -> Bool {
   not format.starts(@profile.confirms, row.text).is_empty()
     and @prompt_size(row.text) is none
     and not format.any_fits(@profile.pagers, row.text)
+    and not (@answer_on(row) is not none and @could_be_echo(row))
 }
 
 // Returns whether what follows a log message is more likely a line of its own than the rest of the

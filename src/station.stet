@@ -229,7 +229,7 @@ fn Station.carry_out(edit self, order: Order, now: MonotonicTime) fails Refusal 
     :pause => @typist.pause()
     :abort => {
       @typist.abort()
-      if @console is not none and @typist.has_unerased_keys() { @typist.type_by_hand(:erase, now) }
+      if @console is not none and @typist.has_keys_to_erase() { @typist.type_by_hand(:erase, now) }
     }
     :resume(_) | :fix(_, _) | :by_hand(_) if @console is none => fail :no_console
     :resume(from) => @typist.resume(from, now)

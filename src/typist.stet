@@ -45,7 +45,7 @@ pub type Typist {
   due_answer: Answer? = none,  // It has been chosen for a question, and its last key isn't sent.
   used_answers: Set<Size> = Set(),  // since the line `last_entered` was entered
   pub readonly stop: Stop? = none,  // why the paste is waiting for the engineer
-  retypes: Size = 0,  // of the line `next`
+  retypes: Size = 0,  // of the line or the answer that is due
   nudges: Size = 0,  // since the last progress
   page_requests: Size = 0,  // since the last line of output
   unerased_keys: Size = 0,  // how many typed keys the router may be holding
@@ -59,6 +59,7 @@ pub type Typist {
   // what it was before the very first. Resuming at that line changes neither of these.
   pace_before_line: Pace,
   has_had_tries: Bool = false,
+  has_tried_answer: Bool = false,  // Those two are about an answer, and not the line `next`.
 
   // The line `last_entered` may not have run, and no answer is awaited that would show it.
   pub readonly may_have_lost_enter: Bool = false,
@@ -79,18 +80,23 @@ pub type Typist {
       and every at in @last_entered + 1..@next { answer.is_answer(@lines.value[at]) }
   }
 
-  // What has been typed is the start of the line that is due.
+  // What has been typed is the start of the answer that is due, or else of the line.
   claim if @activity is :typing {
-    @next < @lines.value.size and @lines.value[@next].starts_with(@screen.typed())
+    (@due_answer is not none or @next < @lines.value.size)
+      and @due_text().starts_with(@screen.typed())
   }
 
   // Each of those keys is remembered until it's entered or erased.
   claim if @activity is :typing { @unerased_keys == @screen.typed().size }
 
-  // It's typed at one of the profile's prompts, or at none if the router is reading a text.
+  // An answer is typed at its question. A line is typed at one of the profile's prompts, or at none
+  // if the router is reading a text.
   claim @screen.profile == @profile
   claim if @activity is :typing {
-    is_place_to_type(@profile.value, @screen.prompt, @is_in_text)
+    match @due_answer {
+      some(due) => @screen.prompt == due.question.text and not due.question.is_confirm
+      none => is_place_to_type(@profile.value, @screen.prompt, @is_in_text) and not @is_unanswered
+    }
   }
 
   // The router is taken to be reading a text only after it has announced one.
@@ -237,8 +243,8 @@ fn Typist.heed_error(edit self, text: [u8]) {
     _ = @halt(:error(text))
   }
 
-  @end_wait()
   @activity = :resting
+  @end_wait()
 }
 
 pub fn Typist.step(edit self, now: MonotonicTime) -> Move {
@@ -328,10 +334,11 @@ pub fn Typist.step(edit self, now: MonotonicTime) -> Move {
   if @screen.shows_error() { return @await_end_of_error(silence, now) }
   move = match @activity {
     :resting => Move.rest
+    :by_hand(keys_left, empties_input) => @press_by_hand(keys_left, empties_input)
+    _ if @has_lost_question() => @give_up_answer(silence)
     :seeking_prompt => @seek_prompt(silence, since_key)
     :typing => @type_line(silence, since_key)
     :erasing(keys_left) => @erase(keys_left)
-    :by_hand(keys_left, empties_input) => @press_by_hand(keys_left, empties_input)
   }
 
   if move is :press(_) {
@@ -347,7 +354,8 @@ pub fn Typist.step(edit self, now: MonotonicTime) -> Move {
 fn Typist.time_out(edit self) -> Move {
   row = @screen.row().text
   if @activity is :typing { return @halt(:unreadable(row)) }
-  @halt(if @question() is some(question) { :asks(question.text) } else { :no_prompt(row) })
+  if @due_answer is none and @question() is some(question) { return @halt(:asks(question.text)) }
+  @halt(:no_prompt(row))
 }
 
 fn Typist.note_empty_input(edit self) {
@@ -436,7 +444,8 @@ spec fn Typist.bears_out(self, event: Event, before: Typist) -> Bool {
     :stopped(stop) =>
       stop.next == @next and stop.unanswered == before.unanswered_line() and @is_resting()
     :finished => @next == @lines.value.size and not before.is_unanswered
-    :resumed(line) | :retyping(line, _, _) => line == @next
+    :resumed(line) => line == @next
+    :retyping(line, _, _) => line == @due_line()
     :answered(given) => before.due_answer == given and @due_answer is none
     :heard(_) | :typed_by_hand | :shown(_) | :aborted => true
   }

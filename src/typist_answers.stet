@@ -4,16 +4,39 @@ part of typist
 fn Typist.may_be_asked(self) -> Bool { @is_unanswered and not @is_in_text }
 
 fn Typist.question(self) -> Question? {
-  if @may_be_asked() and @has_reply { @screen.question() } else { none }
+  if @may_be_asked() { @screen.question() } else { none }
 }
 
 // A confirm would take a redraw or an erase key for its answer.
-fn Typist.faces_confirm(self) -> Bool { @may_be_asked() and @screen.may_show_confirm() }
+fn Typist.faces_confirm(self) -> Bool {
+  (@is_unanswered or @screen.has_been_asked()) and not @is_in_text and @screen.may_show_confirm()
+}
+
+// Once other output has ended an answer's row, the router may be about to read a confirm.
+fn Typist.may_edit_row(self) -> Bool {
+  not @faces_confirm() and (@due_answer is not some(due) or @screen.is_at(due.question))
+}
+
+fn Typist.has_lost_question(self) -> Bool {
+  @due_answer is some(due) and (@is_in_text or @screen.has_left(due.question))
+}
+
+// Whatever has been typed is left where it is, since the router may now read any key as an answer.
+fn Typist.give_up_answer(edit self, silence: Duration) -> Move {
+  if silence < @profile.settle_time() { return :wait(@profile.settle_time() - silence) }
+  move = @halt(:question_gone(@screen.row().text))
+  @due_answer = none
+  @screen.end_typing()
+  move
+}
 
 fn Typist.meet_question(edit self, question: Question, silence: Duration) -> Move {
   proved require @activity is :seeking_prompt
 
-  if @due_answer is some(due) and due.question == question { return @answer_confirm(copy due) }
+  if @due_answer is some(due) {
+    return if due.question == question { @begin_answer(due) } else { @give_up_answer(silence) }
+  }
+
   (line, text) = @pasted_answer_to(question) else {
     if silence < @profile.echo_timeout() { return :wait(@profile.echo_timeout() - silence) }
     return @halt(:asks(question.text))
@@ -25,7 +48,7 @@ fn Typist.meet_question(edit self, question: Question, silence: Duration) -> Mov
 }
 
 fn Typist.pasted_answer_to(self, question: Question) -> (Size, Line)? {
-  if not question.is_confirm or @screen.may_have_lost_answer_to(question) { return none }
+  if @screen.may_have_lost_answer_to(question) { return none }
   for line in @last_entered + 1..@next {
     if @used_answers.has(line) { continue }
     if answer.text_for(@lines.value[line], question.text) is some(text) { return (line, text) }
@@ -34,10 +57,17 @@ fn Typist.pasted_answer_to(self, question: Question) -> (Size, Line)? {
   none
 }
 
-fn Typist.answer_confirm(edit self, due: Answer) -> Move {
-  @screen.answer_confirm(due.question, due.text)
-  @complete_answer(due)
-  :press(due.text.first() else enter)
+fn Typist.begin_answer(edit self, due: Answer) -> Move {
+  if due.question.is_confirm {
+    @screen.answer_confirm(due.question, due.text)
+    @complete_answer(due)
+    return :press(due.text.first() else enter)
+  }
+
+  if @unerased_keys > 0 { return @begin_erasing() }
+  @screen.begin_answer(due.question)
+  @has_tried_answer = true
+  @begin_try()
 }
 
 fn Typist.complete_answer(edit self, due: Answer) {

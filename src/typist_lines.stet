@@ -1,14 +1,22 @@
-// One line: typing it, judging its echo, and then entering or erasing it.
+// One line or answer: typing it, judging its echo, and then entering or erasing it.
 part of typist
+
+fn Typist.due_text(self) -> [u8] {
+  if @due_answer is some(due) { due.text } else { @lines.value[@next] }
+}
+
+fn Typist.due_line(self) -> Size {
+  if @due_answer is some(due) { due.line else @last_entered } else { @next }
+}
 
 fn Typist.type_line(edit self, silence: Duration, since_key: Duration) -> Move {
   proved require @activity is :typing
-  claim if @has_new_damage(old self) or (@pace != old @pace and @next == old @next) {
+  claim if @has_new_damage(old self) or (@pace != old @pace and result != :press(enter)) {
     old @screen.is_plainly_wrong()
   }
 
   echo = @screen.echo()
-  line = @lines.value[@next]
+  line = @due_text()
   typed = @screen.typed().size
   if line.get(typed) is some(key) and may_type_on(line, typed, echo) {
     if is_final_repeat(line, typed) and silence < @profile.settle_time() {
@@ -28,7 +36,7 @@ fn Typist.type_line(edit self, silence: Duration, since_key: Duration) -> Move {
 
   if echo is :strange {
     match @screen.sight() {
-      :prompt(_) | :input(_) => {}
+      :prompt(_) | :input(_) | :answer(_) => {}
       _ if not @may_redraw() => return :wait(forever)
       :unended_log => return @redraw_past_log(silence, since_key)
       :pager | :blank | :other => return @redraw_after(@profile.echo_timeout(), silence)
@@ -90,20 +98,26 @@ fn is_final_repeat(line: [u8], at: Size) -> Bool {
 fn Typist.press_enter(edit self) -> Move {
   proved require @activity is :typing
 
-  @events.push(:entered(@next))
-  @last_entered = @next
-  @next = answer.command_after(@lines.value, @next)
-  @is_unanswered = true
-  @used_answers = Set()
+  @activity = :seeking_prompt
+  if @due_answer is some(due) {
+    @complete_answer(due)
+  } else {
+    @events.push(:entered(@next))
+    @last_entered = @next
+    @next = answer.command_after(@lines.value, @next)
+    @is_unanswered = true
+    @used_answers = Set()
+  }
+
   @is_owed_output = true
   @screen.end_typing()
   if @retypes == 0 { @pace.speed_up() }
   @pace_before_line = @pace
   @has_had_tries = false
+  @has_tried_answer = false
   @retypes = 0
   @nudges = 0
   @unerased_keys = 0
-  @activity = :seeking_prompt
   :press(enter)
 }
 
@@ -122,7 +136,7 @@ fn Typist.retype(edit self, damage: Damage) -> Move {
 
   @retypes += 1
   @nudges = 0
-  @events.push(:retyping(@next, damage, row))
+  @events.push(:retyping(@due_line(), damage, row))
   @begin_erasing()
 }
 
@@ -163,7 +177,7 @@ fn Typist.begin_erasing(edit self) -> Move {
 }
 
 fn Typist.shown_keys(self) -> Size {
-  if @screen.sight() is :input(text) { text.size } else { 0 }
+  if @screen.sight() is :input(text) | :answer(text) { text.size } else { 0 }
 }
 
 fn Typist.erasure_size(self, shown_keys: Size) -> Size {
@@ -175,6 +189,7 @@ fn Typist.erasure_size(self, shown_keys: Size) -> Size {
 fn Typist.erase(edit self, keys_left: Size) -> Move {
   proved require @is_pasting()
 
+  if not @may_edit_row() { return :wait(forever) }
   if keys_left > 0 {
     @activity = :erasing(keys_left - 1)
     return :press(@profile.erase.byte)

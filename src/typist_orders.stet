@@ -20,21 +20,27 @@ pub fn Typist.pause(edit self) fails Refusal {
 
 // Goes on from the given line, which may be just past the last one, or else from where it stopped.
 pub fn Typist.resume(edit self, from: Size?, now: MonotonicTime) fails Refusal {
-  claim if succeeds and (from else old @next) != old @next {
-    @has_left_line(old self)
+  // Resuming at a line keeps its pace. An answer is kept to only by a plain /resume, while it's
+  // due.
+  spec stays = if old @has_tried_answer {
+    from is none and old @due_answer is not none
   } else {
-    @has_same_pace(old self)
+    (from else old @next) == old @next
   }
+
+  claim if succeeds and not stays { @has_left_line(old self) } else { @has_same_pace(old self) }
 
   @check_stopped()
   if from is some(line) {
     if line > @lines.value.size { fail :no_such_line }
     if line < @lines.value.size and answer.is_answer(@lines.value[line]) { fail :line_is_answer }
-    if line != @next { @leave_line() }
+    if line != @next or @has_tried_answer { @leave_line() }
     @stop_awaiting_answer()
     @next = line
   } else if @may_have_lost_enter {
     fail :line_in_doubt
+  } else if @has_tried_answer and @due_answer is none {
+    @leave_line()
   }
 
   @events.push(:resumed(@next))
@@ -68,6 +74,7 @@ pub fn Typist.abort(edit self) fails Refusal {
 fn Typist.leave_line(edit self) {
   if @has_had_tries { @pace = @pace_before_line } else { @pace_before_line = @pace }
   @has_had_tries = false
+  @has_tried_answer = false
 }
 
 fn Typist.check_stopped(self) fails Refusal {
@@ -86,7 +93,7 @@ fn Typist.go_on(edit self, now: MonotonicTime) {
   @activity = :seeking_prompt
 }
 
-pub fn Typist.has_unerased_keys(self) -> Bool { @unerased_keys > 0 }
+pub fn Typist.has_keys_to_erase(self) -> Bool { @unerased_keys > 0 and not @faces_confirm() }
 
 pub fn Typist.type_by_hand(edit self, keys: ByHand, now: MonotonicTime) fails Refusal {
   // No line is typed by hand while the router may hold keys that haven't been entered or erased.
@@ -125,7 +132,7 @@ pub fn Typist.type_by_hand(edit self, keys: ByHand, now: MonotonicTime) fails Re
 fn Typist.stop_awaiting_answer(edit self) {
   proved require @is_resting()
 
-  if @is_unanswered and @may_hold_input() { @doubt_last_enter() }
+  if @is_unanswered and @due_answer is none and @may_hold_input() { @doubt_last_enter() }
   @end_wait()
 }
 
@@ -135,7 +142,7 @@ fn Typist.may_hold_input(self) -> Bool {
     // A log message can make a banner's entered line seem to be there still, even after an erasure.
     :input(_) if @is_in_text and @screen.shows_entered_row() and @screen.holds_last_line() =>
       @unerased_keys > 0
-    :input(_) => true
+    :input(_) | :answer(_) => true
     :prompt(_) => @unerased_keys > 0
     :pager | :unended_log | :blank | :other => @unerased_keys > 0 or @has_unknown_input
   }
@@ -163,7 +170,10 @@ fn Typist.show_row(edit self, now: MonotonicTime) -> Move {
   if now < settled_at { return :wait(settled_at - now) }
 
   // The paste may have stopped, or been given up, before its last Enter was answered.
-  if @is_unanswered and @has_answer() and @screen.sight() is :prompt(_) { return @accept_line() }
+  if @is_unanswered and @has_answer() {
+    if @screen.sight() is :prompt(_) or @screen.shows_late_keys() { return @accept_line() }
+  }
+
   row = @screen.row()
   if @has_reply and not row.is_blank() and row.text != @shown_row {
     @shown_row = row.text

@@ -15,8 +15,7 @@ fn Typist.seek_prompt(edit self, silence: Duration, since_key: Duration) -> Move
   if not @profile.can_redraw and @screen.may_be_erased() { return @make_sure_of_erasure(since_key) }
 
   if @question() is some(question) { return @meet_question(question, silence) }
-  if @faces_confirm() { return :wait(forever) }
-  if @may_be_asked() and @may_redraw() and @screen.hidden_question() is not none {
+  if @may_be_asked() and @screen.hidden_question() is not none and @may_redraw() {
     return @redraw_past_log(silence, since_key)
   }
 
@@ -27,13 +26,14 @@ fn Typist.seek_prompt(edit self, silence: Duration, since_key: Duration) -> Move
     :blank if @is_in_text and silence < @profile.echo_timeout() =>
       :wait(@profile.echo_timeout() - silence)
     :blank if @is_in_text => @use_prompt([])
-    :input(_) if not @is_unanswered => @erase_again(since_key)
+    :input(_) | :answer(_) if not @is_unanswered or @due_answer is not none =>
+      @erase_again(since_key)
     :input(text) if @has_answer() and text.all(byte => byte == next_page) => @accept_line()
     :pager if not @is_in_text => @turn_page(since_key)
     :unended_log if @may_redraw() => @redraw_past_log(silence, since_key)
     :blank if not @is_unanswered and @may_redraw() =>
       @redraw_after(@profile.echo_timeout(), since_key)
-    :input(_) | :pager | :unended_log | :blank | :other => :wait(forever)
+    :input(_) | :answer(_) | :pager | :unended_log | :blank | :other => :wait(forever)
   }
 }
 
@@ -70,6 +70,10 @@ fn Typist.begin_line(edit self, prompt: [u8]) -> Move {
   // The line may mean something else in another mode, as after a session has timed out.
   if @retypes > 0 and prompt != @screen.prompt { return @halt(:prompt_changed(prompt)) }
   @screen.begin_typing(prompt)
+  @begin_try()
+}
+
+fn Typist.begin_try(edit self) -> Move {
   @note_empty_input()
   @nudges = 0
   @activity = :typing
@@ -87,7 +91,9 @@ fn Typist.turn_page(edit self, since_key: Duration) -> Move {
   :press(next_page)
 }
 
-fn Typist.may_redraw(self) -> Bool { @profile.can_redraw and @nudges < max_nudges }
+fn Typist.may_redraw(self) -> Bool {
+  @profile.can_redraw and @nudges < max_nudges and @may_edit_row()
+}
 
 // A redraw is given time to arrive. Spare ones would still be arriving after Enter.
 fn Typist.redraw_past_log(edit self, silence: Duration, since_key: Duration) -> Move {

@@ -51,6 +51,7 @@ pub fn reason(why: Reason) -> Text {
     :asks(row) => "the router asks \"{shown(row)}\""
     :answer_too_long(row, index) =>
       "the router asks \"{shown(row)}\", which takes one key, and line {index + 1} has more"
+    :question_gone(row) => "the question went away, and the router shows \"{shown(row)}\""
     :paused => "you paused it"
     :console_lost => "the console disconnected"
   }
