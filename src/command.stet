@@ -11,12 +11,14 @@ pub type Order =
   | pause
   | resume(from: Size?)
   | fix(line: Size, text: Line)
+  | answer(text: Line)
   | abort
   | by_hand(ByHand)
 
 pub fn parse(line: [u8]) -> Command? {
   // What follows a single space is kept exactly, since it may be a line to type.
   if line.strip_prefix("/type ") is some(text) { return :order(:by_hand(:line(try Line.of(text)))) }
+  if line.strip_prefix("/answer ") is some(text) { return :order(:answer(try Line.of(text))) }
   if line.strip_prefix("/fix ") is some(rest) {
     (number, text) = rest.cut(' ')
     return :order(:fix(try line_index(number), try Line.of(try text)))
@@ -30,6 +32,7 @@ pub fn parse(line: [u8]) -> Command? {
     ["/pause"] => :order(:pause)
     ["/resume"] => :order(:resume(none))
     ["/resume", number] => :order(:resume(try line_index(number)))
+    ["/answer"] => :order(:answer([]))
     ["/abort"] => :order(:abort)
     ["/type"] => :order(:by_hand(:line([])))
     ["/key", name] => :order(:by_hand(:key(try hand_key(name))))
@@ -50,10 +53,12 @@ fn line_index(number: [u8]) -> Size? { Size.of(try Size.of(try number.parse_digi
 
 expect parse("/resume 1") == :order(:resume(0))
 expect parse("/fix 2  vlan 10") == :order(:fix(1, " vlan 10".bytes))
+expect parse("/answer  a ") == :order(:answer(" a ".bytes))
+expect ["/answer", "/answer "].all(line => parse(line) == :order(:answer([])))
 
 expect ["resume", "/resume 0", "/resume x", "/fix 2", "/fix 2 a\tb"].all(
   line => parse(line) is none
 )
 
 expect parse("/key ctrl-c") == :order(:by_hand(:key(3)))
-expect ["/key enter", "/key \x1a", "/type a\rb"].all(line => parse(line) is none)
+expect ["/key enter", "/key \x1a", "/type a\rb", "/answer a\rb"].all(line => parse(line) is none)

@@ -1,7 +1,7 @@
 // These tests run the real main on a simulated network and clock.
 import tasks
 import server/scenarios { checkpoint, close, connect_to, send_sigterm, wait, write_bytes }
-import /demo/fake_router { Router }
+import /demo/fake_router { Router, bits, proceed, save }
 import ./samples
 
 with scenarios
@@ -271,6 +271,7 @@ test "after an error, a question or a refused command isn't the engineer's say" 
       "/resume 4",
       "/fix 3 exit",
       "/key enter",
+      "/answer",
       "/paste\nexit\n/end",
       "/paste\n/resume\n/abort",
       "/paste\n/resume\n\t\n/end",
@@ -307,7 +308,7 @@ test "an order that is given while the console is away isn't kept for its return
     _ = stop_at_an_error()
     close("edge")
     _ = receive("ann")
-    command = each("/resume", "/fix 1 end", "/type end", "/key y", "/erase")
+    command = each("/resume", "/fix 1 end", "/answer", "/type end", "/key y", "/erase")
     expect send("ann", "{command}\n") == "refused the console isn't connected\n"
     dial_in("edge")
     expect send("edge", fake_router.prompt) == ""
@@ -449,5 +450,124 @@ test "answers are numbered as lines, but aren't typed, counted or named as lines
       "account line 5 not used: /when d => e",
       "account total: 1 ok, 1 failed, 0 unconfirmed, 0 not entered",
     ]
+  })
+}
+
+const reload_paste =
+  "/paste\nreload in 10\n/when Save? => no\n/when Proceed with reload =>\nvlan 10\n/end\n"
+
+const key_paste = "/paste\ncrypto key generate rsa\n/when modulus => 2048\n/end\n"
+const serial_log = "*Mar  1 00:01:12.345: {fake_router.log_text}"
+
+fn done(count: Int) -> Text { "done: {count} ok, 0 failed, 0 unconfirmed, 0 not entered\n" }
+
+fn asks(line: Int, question: Str) -> Text {
+  "stopped at line {line}: the router asks \"{question}\"\n"
+}
+
+test "pasted answers go to their questions, and are told and kept in the account" {
+  with_relay(() => {
+    sit_down()
+    var router = Router { message: serial_log }
+    if each(false, true) {
+      router.mishaps["reload in 10\rno".size] = :log_after(:own_line)
+    }
+
+    news = ann_says(reload_paste, edit router)
+    expect router.keys == "reload in 10\rno\r\rvlan 10\r"
+    expect news.contains("\nanswered \"{save}\" with \"no\"\n") and news.contains(done(2))
+    expect send("ann", "/report\n").lines() == [
+      "account line 1 ok: reload in 10",
+      "account answered \"{save}\" with \"no\"",
+      "account answered \"{proceed}\" with \"\"",
+      "account line 4 ok: vlan 10",
+      "account total: 2 ok, 0 failed, 0 unconfirmed, 0 not entered",
+    ]
+  })
+}
+
+test "an answer doesn't go to a question that a later line asks" {
+  with_relay(() => {
+    sit_down()
+    var router = Router { asks: Map.of_pairs([("reload in 10", [proceed]), ("vlan 10", [save])]) }
+    expect ann_says(reload_paste, edit router).contains(asks(4, save))
+    expect router.keys == "reload in 10\r\rvlan 10\r"
+    expect send("ann", "/report\n").contains("account line 2 not used: /when Save? => no\n")
+  })
+}
+
+const key_line_size = "crypto key generate rsa\r".size
+
+test "an answer that loses a key is retyped" {
+  with_relay(() => {
+    sit_down()
+    var router = Router { mishaps: Map.of_pairs([(key_line_size + 1, :dropped)]) }
+    news = ann_says(key_paste, edit router)
+    expect news.contains("retyping line 2: a character was dropped") and news.contains(done(1))
+    expect router.answers == [(bits, "2048")]
+  })
+}
+
+test "a log message in an answer's echo isn't blamed on the router" {
+  with_relay(() => {
+    sit_down()
+    var router = Router { message: serial_log }
+    router.mishaps[key_line_size + 1] = :log_after(:own_line)
+    news = ann_says(key_paste, edit router)
+    expect news.contains(done(1)) and not news.contains("retyping") and shown_gap() == "15.311ms"
+    expect router.answers == [(bits, "2048")]
+  })
+}
+
+test "an answer isn't given again when its question is asked again" {
+  with_relay(() => {
+    sit_down()
+    var router = Router { asks: Map.of_pairs([("crypto key generate rsa", [bits, bits])]) }
+    expect ann_says(key_paste, edit router).contains(asks(1, bits))
+    expect router.keys == "crypto key generate rsa\r2048\r"
+  })
+}
+
+test "the engineer answers questions that the paste has no answers for" {
+  with_relay(() => {
+    sit_down()
+    var router = Router {}
+    expect ann_says("/paste\nreload in 10\nvlan 10\n/end\n", edit router).contains(asks(1, save))
+    expect ann_says("/answer no\n", edit router).contains(asks(1, proceed))
+    router.keys.clear()
+    expect ann_says("/answer yes\n", edit router) == "refused that question takes one key\n"
+    expect ann_says("/answer y\n", edit router).contains(done(2))
+    expect ann_says("/answer\n", edit router) == "refused no question is waiting for an answer\n"
+    expect router.keys == "yvlan 10\r"
+  })
+}
+
+test "after an error no question is answered, until its line is entered again" {
+  with_relay(() => {
+    sit_down()
+    var router = Router {}
+    router.asks["reload in 10"] = [save, "% Invalid input\r\n{proceed}"]
+    router.asks["reload in 20"] = [save, proceed]
+    expect ann_says(reload_paste, edit router).contains("line 1 failed: reload in 10\n")
+    for command in ["/answer", "/resume 3", "/fix 2 x"] {
+      expect ann_says("{command}\n", edit router).starts_with("refused")
+    }
+
+    expect router.keys == "reload in 10\rno\r"
+    expect send("edge", router.time_out()) == ""
+    expect ann_says("/fix 1 reload in 20\n", edit router).contains(done(2))
+    expect router.keys == "reload in 10\rno\rreload in 20\rno\r\rvlan 10\r"
+  })
+}
+
+test "if a confirm's Enter is lost, the paste stops with its line unconfirmed" {
+  profiles = samples.profiles_json.replace(`"erase"`, `"prompt_timeout_ms": 3000, "erase"`)
+  with_profiles(profiles, () => {
+    sit_down()
+    var router = Router { mishaps: Map.of_pairs([("reload in 10\rno\r".size, :dropped)]) }
+    news = ann_says(reload_paste, edit router) + receive("ann")
+    expect news.contains("stopped at line 1: there's no prompt")
+    expect router.keys == "reload in 10\rno\r\r" and receive("edge") == ""
+    expect send("ann", "/report\n").starts_with("account line 1 unconfirmed: reload in 10\n")
   })
 }

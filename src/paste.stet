@@ -68,4 +68,6 @@ pub table Refusal  | description: Str {
   no_such_line     | "the paste has no such line"
   line_is_answer   | "that line is an answer, so name the line that it belongs to"
   text_is_answer   | "a line can't be replaced by an answer"
+  no_question      | "no question is waiting for an answer"
+  more_than_a_key  | "that question takes one key"
 }

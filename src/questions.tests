@@ -1,7 +1,7 @@
 // A typist at a router that asks questions.
 import /demo/fake_router { Framing, Mishap, bits, proceed, save }
 import ./bench { Bench, Chatter }
-import ./paste { Damage, Reason, Stop }
+import ./paste { Damage, Line, Reason, Stop }
 import ./profile { EraseKey, Profile }
 import ./samples { formats, ios }
 
@@ -422,4 +422,60 @@ test "an answer that is given up after its six tries leaves no mark on the pace"
   }
 
   expect bench.typist.pace == learned
+}
+
+fn Bench.answer(edit self, text: Str) {
+  @typist.give_answer(Line(text.bytes), @now)
+  @run()
+}
+
+test "the engineer's answer is checked as a pasted one is, and the pasted ones go on after it" {
+  var bench = Bench.new([("reload in 10\rn".size, :dropped)])
+  bench.paste(["reload in 10", "/when Proceed =>", "exit"])
+  bench.print(each("", bench.router.print_log(each(Framing.all))))
+  bench.run()
+  bench.answer("no")
+  expect bench.answers() == ["no", ""] and bench.damage() == [:dropped] and bench.has_finished()
+}
+
+test "she can answer a confirm whose pasted answer was too long" {
+  var bench = asking([proceed])
+  bench.paste(["x", "/when reload => yes", "exit"])
+  expect bench.answer("yes") fails :more_than_a_key
+  bench.answer("y")
+  expect bench.keys() == "x\ryexit\r"
+}
+
+test "her answer is refused unless the question that stopped the paste is still waiting" {
+  var bench = asking([save, proceed])
+  bench.start(["x", "exit"])
+  expect bench.answer("") fails :no_question
+  bench.run()
+  match each("another", "prompt", "error", "console", "by hand", "abort", "resume") {
+    "another" => bench.print(bench.router.time_out())
+    "prompt" => bench.print("\r\nR1#")
+    "error" => bench.print("\r\n{fake_router.error}\r\n{save}")
+    "console" => {
+      bench.typist.lose_console()
+      bench.print(save)
+    }
+    "by hand" => bench.typist.type_by_hand(:erase, bench.now)
+    "abort" => bench.typist.abort()
+    else => {
+      bench.typist.resume(none, bench.now)
+      bench.typist.pause()
+    }
+  }
+
+  bench.run()
+  expect bench.answer("") fails :no_question
+}
+
+test "her answer doesn't go to a question that takes that one's place before it's sent" {
+  var bench = asking([proceed, "Erase? [confirm]"])
+  bench.paste(["x"])
+  bench.typist.give_answer([], bench.now)
+  bench.typist.hear(bench.router.time_out(), bench.now)
+  bench.run()
+  expect bench.keys() == "x\r" and bench.reason() == :question_gone("Erase? [confirm]".bytes)
 }

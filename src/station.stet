@@ -177,14 +177,14 @@ pub fn Station.obey(edit self, ticket: Ticket, order: Order, now: MonotonicTime)
 
   // These orders are her say. After any other, a resting typist is still at rest.
   claim if old @typist.is_resting() and not @typist.is_resting() {
-    order is :resume(_) | :fix(_, _) | :abort | :by_hand(_)
+    order is :resume(_) | :fix(_, _) | :answer(_) | :abort | :by_hand(_)
   }
 
   // Only /type brings an Enter whose line isn't checked.
   claim order is :by_hand(:line(_)) or old @typist.has_her_enter() or not @typist.has_her_enter()
 
-  // Only two of them set a stopped paste going, and only /abort gives it up.
-  claim if order is not :resume(_) | :fix(_, _) {
+  // Only three of them set a stopped paste going, and only /abort gives it up.
+  claim if order is not :resume(_) | :fix(_, _) | :answer(_) {
     @typist.has_same_place(old @typist)
       and (old @typist.is_pasting() or not @typist.is_pasting())
       and (order is :abort or old @typist.stop is none or @typist.stop == old @typist.stop)
@@ -205,7 +205,9 @@ pub fn Station.obey(edit self, ticket: Ticket, order: Order, now: MonotonicTime)
     :fix(line, text) if may_go_on and line < before.size => @typist.is_pasting()
       and @typist.next == line
       and @typist.lines.value == before.with_item_at(line, text)
-    :resume(_) | :fix(_, _) => identical(@typist, old @typist)
+    :answer(text) if may_go_on and old @typist.takes_answer(text) =>
+      @typist.is_pasting() and @typist.has_same_place(old @typist)
+    :resume(_) | :fix(_, _) | :answer(_) => identical(@typist, old @typist)
     else => true
   }
 
@@ -231,9 +233,10 @@ fn Station.carry_out(edit self, order: Order, now: MonotonicTime) fails Refusal 
       @typist.abort()
       if @console is not none and @typist.has_keys_to_erase() { @typist.type_by_hand(:erase, now) }
     }
-    :resume(_) | :fix(_, _) | :by_hand(_) if @console is none => fail :no_console
+    :resume(_) | :fix(_, _) | :answer(_) | :by_hand(_) if @console is none => fail :no_console
     :resume(from) => @typist.resume(from, now)
     :fix(line, text) => @typist.fix(line, text, now)
+    :answer(text) => @typist.give_answer(text, now)
     :by_hand(keys) => @typist.type_by_hand(keys, now)
   }
 }

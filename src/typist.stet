@@ -406,6 +406,10 @@ pub spec fn Typist.has_moved_on(self, before: Typist) -> Bool {
     and every at in before.next..@next { answer.is_answer(@lines.value[at]) == (at > before.next) }
 }
 
+pub spec fn Typist.takes_answer(self, text: [u8]) -> Bool {
+  @waiting_question() is some(question) and (text.size <= 1 or not question.is_confirm)
+}
+
 spec fn Typist.has_same_pace(self, before: Typist) -> Bool {
   @pace == before.pace
     and @pace_before_line == before.pace_before_line

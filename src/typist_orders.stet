@@ -60,6 +60,22 @@ pub fn Typist.fix(edit self, line: Size, take text: Line, now: MonotonicTime) fa
   @resume(line, now)
 }
 
+// Answers the question that stopped the paste, and goes on.
+pub fn Typist.give_answer(edit self, take text: Line, now: MonotonicTime) fails Refusal {
+  question = @waiting_question() else fail :no_question
+  if question.is_confirm and text.size > 1 { fail :more_than_a_key }
+  @due_answer = Answer { question, text, line: none }
+  @go_on(now)
+}
+
+// Returns the question that stopped the paste, if the router is still at it.
+pub fn Typist.waiting_question(self) -> Question? {
+  if not @is_resting() or not @may_be_asked() { return none }
+  some(:asks(row) | :answer_too_long(row, _)) = @stop?.reason else return none
+  question = try (@screen.question() else @screen.hidden_question())
+  if question.text == row { question } else { none }
+}
+
 pub fn Typist.abort(edit self) fails Refusal {
   claim if succeeds { @has_left_line(old self) } else { @has_same_pace(old self) }
 
