@@ -1,12 +1,12 @@
 # Notes
 
 ## Open questions about the spec
-- **If a line end and a log message come before a question, is the text above them its beginning?**
+- **If a log message comes between some text and the end of a question, is that text part of it?**
   A question that the message cut in two is the same bytes as a line of output, a message and a
-  whole question. The text is taken for an earlier line if a blank line follows it, or if it doesn't
-  end in a space and what follows the message begins with a capital or `%`. Otherwise it's joined to
-  the question, and an answer's WORDS may be found in it. Only stopping at every such question would
-  rule that out.
+  whole question. An answer's WORDS aren't taken from that text if a blank line follows it, or if
+  what follows the message begins with a capital or `%`. The paste may then stop for `/answer`.
+  Otherwise the two are joined, so a question that begins in lower case could borrow the words of the
+  line above. Only stopping at every question that a message cuts would rule that out.
 
 ## Rules that must always hold
 1. Enter is never sent for a pasted line or an answer until its echo matches exactly.

@@ -479,3 +479,10 @@ test "her answer doesn't go to a question that takes that one's place before it'
   bench.run()
   expect bench.keys() == "x\r" and bench.reason() == :question_gone("Erase? [confirm]".bytes)
 }
+
+test "an answer doesn't take its words from a line whose end a log message swallowed" {
+  var bench = asking(["No reload is due.\r\n{save}"], any_profile())
+  bench.router.interruptions[question_start + each(0..=17)] = each(Framing.all)
+  bench.paste(["x", "/when reload => yes"])
+  expect bench.keys() == "x\r" and bench.reason() is some(:asks(_))
+}

@@ -56,7 +56,8 @@ data Reading {
   left_behind: List<u8> = [],      // the interrupted row that this one was taken to replace
   replaces_entered: Bool = false,  // Only log messages came between such a row and this one.
   ending: Ending = :unended,
-  line_start: Size = 0,  // What is before this column may be an earlier line's.
+  sentence_start: Size = 0,  // A log message came at this column, and then a sentence began.
+  line_start: Size = 0,      // What is before this column is taken for an earlier line's.
 }
 
 // A row with no keys on it still matters if a log message may have swallowed them.
@@ -577,6 +578,7 @@ fn Screen.read(self, output: [u8]) -> Reading {
       replaces_entered: @carried.is_entered or @carried.replaces_entered,
       left_behind: @carried.row.text,
       ending,
+      sentence_start: 0,
       line_start: 0,
     }
   }
@@ -597,8 +599,13 @@ fn Screen.read(self, output: [u8]) -> Reading {
     return Reading { row: continued.row.without_first(at), left_behind: continued.row.text[..at] }
   }
 
-  if @is_typing or not @may_begin_line(afresh) { return continued }
-  Reading { ..continued, line_start: @carried.row.text.size }
+  if @is_typing { return continued }
+  column = @carried.row.text.size
+  Reading {
+    ..continued,
+    sentence_start: if begins_sentence(afresh) { column } else { @carried.sentence_start },
+    line_start: if @may_begin_line(afresh) { column } else { @carried.line_start },
+  }
 }
 
 // With no prompt to mark it, a redraw may be more of the echo, made longer by a doubled key. If

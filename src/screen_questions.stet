@@ -129,9 +129,21 @@ fn Screen.may_begin_line(self, afresh: Row) -> Bool {
   if afresh.text.starts_with(before) or @profile.value.asks(before) { return true }
   match @carried.ending {
     :unended => false
-    :line_end => before.last() != ' ' and afresh.text[0] is 'A'..='Z' | '%'
+    :line_end => before.last() != ' ' and begins_sentence(afresh)
     :blank_line => true
   }
 }
 
-fn Reading.last_line(self) -> [u8] { @row.text.slice(@line_start, @row.text.size) else @row.text }
+fn begins_sentence(row: Row) -> Bool { row.text.first() is some('A'..='Z' | '%') }
+
+// Returns the end of the question that can't be an earlier line's. If a log message's line isn't
+// ended, it swallows the rest of the line that it cuts, which then seems to run on into the next.
+pub fn Screen.last_sentence(self) -> List<u8> {
+  reading = @read(@raw)
+  copy reading.text_from(max(reading.line_start, reading.sentence_start))
+}
+
+fn Reading.last_line(self) -> [u8] { @text_from(@line_start) }
+
+// The row may have been erased since the column was noted.
+fn Reading.text_from(self, column: Size) -> [u8] { @row.text[min(column, @row.text.size)..] }

@@ -51,7 +51,9 @@ fn Typist.pasted_answer_to(self, question: Question) -> (Size, Line)? {
   if @screen.may_have_lost_answer_to(question) { return none }
   for line in @last_entered + 1..@next {
     if @used_answers.has(line) { continue }
-    if answer.text_for(@lines.value[line], question.text) is some(text) { return (line, text) }
+    text = answer.text_for(@lines.value[line], question.text) else continue
+    is_sure = answer.text_for(@lines.value[line], @screen.last_sentence()) is not none
+    return if is_sure { (line, text) } else { none }
   }
 
   none
