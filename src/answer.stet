@@ -14,10 +14,10 @@ pub fn parse(line: Line) -> When? {
   if not is_answer(line) { return none }
 
   // The mark's own space may begin the arrow.
-  (head, tail) = line.cut_bytes(arrow)
-  words = try head.strip_prefix(mark)
+  at = try line.find_bytes(arrow)
+  words = try line[..at].strip_prefix(mark)
   if words.all(byte => byte == ' ') { return none }
-  rest = try tail
+  rest = line[at + arrow.size..]
   When { words, text: try Line.of(rest.strip_prefix(" ") else rest) }
 }
 
@@ -36,8 +36,19 @@ pub fn command_after(lines: [Line], line: Size) -> Size {
 
 pub fn command_count(lines: [Line]) -> Size { lines.count(line => not is_answer(line)) }
 
+// Says that the line is `/when WORDS => TEXT`, with that text, and words that are in the question.
+pub spec fn gives(line: [u8], question: [u8], text: [u8]) -> Bool {
+  line.starts_with("/when ")
+    and line.find_bytes(" =>") is some(at)
+    and at > 6
+    and question.contains(line[6..at])
+    and text == if line[at + 3..].starts_with(" ") { line[at + 4..] } else { line[at + 3..] }
+}
+
 // Returns the text of a line that is an answer, and whose words are in the question.
 pub fn text_for(line: Line, question: [u8]) -> Line? {
+  claim if result is some(text) { gives(line, question, text) }
+
   when = try parse(line)
   if question.contains(when.words) { when.text } else { none }
 }

@@ -99,7 +99,8 @@ pub fn Station.step(edit self, ticket: Ticket, now: MonotonicTime) -> Move? {
   claim if result is some(move) { last Typist.step(now: now) returned move }
   claim if old @typist.is_resting() { result is not some(:press(_)) }
   claim @typist.lines == old @typist.lines
-  claim if old @typist.is_pasting() and result is some(:press('\r' | '\n')) {
+  spec is_enter = old @typist.is_pasting() and result is some(:press('\r' | '\n'))
+  claim if is_enter and not old @typist.has_due_answer() {
     @typist.has_moved_on(old @typist)
   } else {
     @typist.next == old @typist.next

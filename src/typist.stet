@@ -80,6 +80,27 @@ pub type Typist {
       and every at in @last_entered + 1..@next { answer.is_answer(@lines.value[at]) }
   }
 
+  // An answer is due only while its line awaits a prompt, and a confirm's is one key. A pasted one
+  // is that line's own, is unused, and has its words in the question.
+  claim if @due_answer is some(due) {
+    @is_unanswered
+      and (due.text.size <= 1 or not due.question.is_confirm)
+      and if due.line is some(line) {
+        @last_entered < line < @next
+          and not @used_answers.has(line)
+          and answer.gives(@lines.value[line], due.question.text, due.text)
+      }
+  }
+
+  // Only a step or /answer makes one due. Only a step enters a line, or gives an answer.
+  claim every pub method except [step, give_answer] {
+    @due_answer is none or @due_answer == old @due_answer
+  }
+
+  claim every pub method except [step] {
+    @has_same_asker(old self) and not @has_new_answer(old self)
+  }
+
   // What has been typed is the start of the answer that is due, or else of the line.
   claim if @activity is :typing {
     (@due_answer is not none or @next < @lines.value.size)
@@ -114,31 +135,17 @@ pub type Typist {
   claim @pace_before_line.gap <= @pace.gap
 
   // Events are only added, and what each says of the paste is so.
-  claim every pub method except [take_events] {
-    (old @events).is_prefix_of(@events)
-      and every at in old @events.size..@events.size { @bears_out(@events[at], old self) }
-  }
+  claim every pub method except [take_events] { @has_told_truth(old self) }
 
   // A paste never comes to a halt, or has its reason changed, without an event that says so.
-  claim every pub method {
-    if (old @is_pasting() and not @is_pasting()) or (@stop is not none and @stop != old @stop) {
-      any at in old @events.size..@events.size {
-        match @stop {
-          some(stop) => @events[at] == :stopped(stop)
-          none => @events[at] is :finished | :aborted
-        }
-      }
-    }
-  }
+  claim every pub method { @has_told_of_halt(old self) }
 
   // Only a line that the engineer types by hand brings an Enter of its own.
   claim every pub method except [type_by_hand] { old @has_her_enter() or not @has_her_enter() }
 
   // A line waits for its verdict until the console is lost or the engineer cuts in.
   claim every pub method except [lose_console, start, resume, fix, type_by_hand] {
-    if old @is_unanswered and not @is_unanswered {
-      any at in old @events.size..@events.size { @events[at] is :accepted(_) | :rejected(_) }
-    }
+    @has_told_verdict(old self)
   }
 
   // No order counts as a reply, or changes when the router last printed or was sent a key.
@@ -172,7 +179,7 @@ pub fn Typist.is_pasting(self) -> Bool {
 
 // Forgets the screen, since the router may print anything before the console is back.
 pub fn Typist.lose_console(edit self) {
-  claim @is_resting() and @has_same_place(old self)
+  claim @is_resting() and @has_same_place(old self) and not @is_unanswered
   claim if old @is_unanswered { @may_have_lost_enter }
 
   if @is_pasting() { _ = @halt(:console_lost) }
@@ -194,6 +201,8 @@ fn Typist.doubt_last_enter(edit self) {
 
 // No question is the last line's from here on, so its answers lapse.
 fn Typist.end_wait(edit self) {
+  proved require @activity is not :typing
+
   @is_unanswered = false
   @due_answer = none
 }
@@ -208,6 +217,7 @@ pub fn Typist.hear(edit self, output: [u8], now: MonotonicTime) {
     any at in old @events.size..@events.size { @events[at] is :rejected(_) }
   }
 
+  claim if @has_new_error(old self) { not @is_unanswered }
   claim if @has_new_error(old self) and old @is_pasting() { @stop?.reason is some(:error(_)) }
 
   @last_output_at = now
@@ -217,6 +227,16 @@ pub fn Typist.hear(edit self, output: [u8], now: MonotonicTime) {
       @is_resting() and not @is_unanswered and (@stop is none or @stop?.reason is some(:error(_)))
     } else {
       @is_unanswered == old @is_unanswered and @stop == old @stop and @activity == old @activity
+    }
+
+    invariant every at in old @events.size..@events.size {
+      match @events[at] {
+        :heard(_) => true
+        :rejected(line) => old @unanswered_line() == line and @has_new_error(old self)
+        :stopped(stop) =>
+          stop.next == @next and stop.unanswered == old @unanswered_line() and @is_resting()
+        else => false
+      }
     }
 
     @events.push(:heard(heard))
@@ -248,21 +268,58 @@ fn Typist.heed_error(edit self, text: [u8]) {
 }
 
 pub fn Typist.step(edit self, now: MonotonicTime) -> Move {
-  spec is_pasted_enter = old @is_pasting() and result is :press(key) and is_line_end(key)
+  spec is_own_enter = old @is_pasting() and result is :press(key) and is_line_end(key)
+  spec is_pasted_enter = is_own_enter and old @due_answer is none
+  spec is_confirming = old @is_pasting() and result is :press(_) and old @is_confirm_due()
+  spec is_checked_enter = is_own_enter and not is_confirming
 
-  // Enter is pressed only when the whole of the line that is due has been typed, the row is the
-  // prompt and that line beyond doubt, and the router has then been silent for a while.
-  claim if is_pasted_enter {
+  // Enter is pressed only when the whole of the line or answer that is due has been typed, the row
+  // is its prompt or question and that text beyond doubt, and the router has then been silent a
+  // while.
+  spec text = match old @due_answer {
+    some(due) => due.text
+    none => old @lines.value.get(old @next) else []
+  }
+
+  claim if is_checked_enter {
     old @activity is :typing
-      and old @screen.typed() == old @lines.value[old @next]
+      and old @screen.typed() == text
       and old @screen.row().has_cursor_at_end()
       and not old @screen.is_in_doubt()
       and not (@profile.can_redraw and old @screen.may_be_misread())
-      and old @screen.row().text == old @screen.prompt + old @lines.value[old @next]
+      and old @screen.row().text == old @screen.prompt + text
       and now - old @last_output_at >= @profile.settle_time()
   }
 
-  // A try at a line begins on a row that has nothing but its prompt, with no keys left to erase.
+  // A confirm's answer is just its character, or else Enter, once that confirm has settled. No
+  // confirm that is on the row is sent a redraw or an erasure.
+  claim if is_confirming {
+    result == :press(text.first() else enter)
+      and old @screen.question() == old @due_answer?.question
+      and not old @is_in_text
+      and now - old @last_output_at >= @profile.settle_time()
+  }
+
+  claim if old @is_pasting() and old @faces_confirm() and result is :press(key) {
+    key != redraw and key != @profile.erase.byte
+  }
+
+  // An answer is given by its last key, and stays used until a line is next entered.
+  spec completes_answer = old @due_answer is not none and (is_own_enter or is_confirming)
+  claim if completes_answer { @has_given_answer(old self) } else { not @has_new_answer(old self) }
+
+  claim if is_pasted_enter {
+    every line: Size { not @used_answers.has(line) }
+  } else {
+    @has_same_asker(old self)
+  }
+
+  // An answer is chosen only for a question that has settled.
+  claim if @due_answer is not none and @due_answer != old @due_answer {
+    @has_chosen_answer(old self) and now - old @last_output_at >= @profile.settle_time()
+  }
+
+  // A try begins on a row that has nothing but its prompt or question, with no keys left to erase.
   // From there, a key counts as typed only when it's pressed.
   claim if @activity is :typing {
     if old @activity is :typing {
@@ -270,18 +327,15 @@ pub fn Typist.step(edit self, now: MonotonicTime) -> Move {
         and (@screen.typed() == old @screen.typed()
           or (result is :press(key) and @screen.typed() == old @screen.typed() + [key]))
     } else {
-      @screen.typed().is_empty()
-        and old @unerased_keys == 0
-        and (old @screen.row().text == @screen.prompt
-          or (@screen.prompt.is_empty() and old @screen.row().is_blank()))
+      @has_begun_try(old self)
     }
   }
 
-  // The paste moves on by one command at each Enter, and at no other time.
+  // The paste moves on by one command at each line's Enter, and at no other time.
   claim if is_pasted_enter { @has_moved_on(old self) } else { @next == old @next }
   claim @lines == old @lines
 
-  // Each Enter is an event, and the only one of its step.
+  // Each such Enter is an event, and the only one of its step.
   claim if is_pasted_enter { @events == old @events + [Event.entered(old @next)] }
 
   // Any other Enter is the engineer's own.
@@ -305,7 +359,7 @@ pub fn Typist.step(edit self, now: MonotonicTime) -> Move {
   // when the last message began, and still is.
   claim if @has_new_damage(old self)
       or @pace.gap > old @pace.gap
-      or (@pace != old @pace and not is_pasted_enter) {
+      or (@pace != old @pace and not is_checked_enter) {
     old @activity is :typing
       and old @screen.is_plainly_wrong()
       and (now - old @last_output_at >= @profile.echo_timeout()
@@ -314,13 +368,18 @@ pub fn Typist.step(edit self, now: MonotonicTime) -> Move {
 
   // The pace to go back to is the one after the latest Enter. A line that stops the paste as
   // damaged has had its tries, and only its Enter undoes that.
-  claim if is_pasted_enter {
+  claim if is_checked_enter {
     @pace_before_line == @pace and not @has_had_tries
   } else {
     @pace_before_line == old @pace_before_line and (@has_had_tries or not old @has_had_tries)
   }
 
   claim if old @is_pasting() and @stop?.reason is some(:damaged(_)) { @has_had_tries }
+
+  proof {
+    unfold Typist.type_line
+    unfold Typist.erase
+  }
 
   if @is_resting() { return @show_row(now) }
   since_key = now - @last_key_at
@@ -410,6 +469,10 @@ pub spec fn Typist.takes_answer(self, text: [u8]) -> Bool {
   @waiting_question() is some(question) and (text.size <= 1 or not question.is_confirm)
 }
 
+pub spec fn Typist.has_due_answer(self) -> Bool { @due_answer is not none }
+
+spec fn Typist.is_confirm_due(self) -> Bool { @due_answer is some(due) and due.question.is_confirm }
+
 spec fn Typist.has_same_pace(self, before: Typist) -> Bool {
   @pace == before.pace
     and @pace_before_line == before.pace_before_line
@@ -427,6 +490,47 @@ spec fn Typist.has_new_error(self, before: Typist) -> Bool {
   any at in before.events.size..@events.size { @events[at] is :heard(:error(_)) }
 }
 
+// Says that no other line has come to await a prompt, and that used answers are still used.
+spec fn Typist.has_same_asker(self, before: Typist) -> Bool {
+  @last_entered == before.last_entered
+    and (before.is_unanswered or not @is_unanswered)
+    and every line: Size { @used_answers.has(line) or not before.used_answers.has(line) }
+}
+
+spec fn Typist.has_begun_try(self, before: Typist) -> Bool {
+  @screen.typed().is_empty()
+    and before.unerased_keys == 0
+    and if @due_answer is some(due) {
+      before.screen.question() == due.question
+    } else {
+      before.screen.row().text == @screen.prompt
+        or (@screen.prompt.is_empty() and before.screen.row().is_blank())
+    }
+}
+
+// Says that the answer that is due is the first unused one that fits the row, outside a banner.
+spec fn Typist.has_chosen_answer(self, before: Typist) -> Bool {
+  @due_answer is some(due)
+    and before.screen.question() == due.question
+    and not before.is_in_text
+    and due.line is some(line)
+    and every earlier in @last_entered + 1..line {
+      @used_answers.has(earlier)
+        or answer.text_for(@lines.value[earlier], due.question.text) is none
+    }
+}
+
+spec fn Typist.has_given_answer(self, before: Typist) -> Bool {
+  before.due_answer is some(due)
+    and @events == before.events + [Event.answered(due)]
+    and @due_answer is none
+    and (due.line is not some(line) or @used_answers.has(line))
+}
+
+spec fn Typist.has_new_answer(self, before: Typist) -> Bool {
+  any at in before.events.size..@events.size { @events[at] is :answered(_) }
+}
+
 spec fn Typist.has_new_text_opener(self, before: Typist) -> Bool {
   any at in before.events.size..@events.size {
     @events[at] is :heard(:output(text)) and format.fits_any(@profile.text_openers, text)
@@ -437,6 +541,28 @@ spec fn Typist.has_new_damage(self, before: Typist) -> Bool {
   any at in before.events.size..@events.size {
     @events[at] is :retyping(_, :dropped | :garbled, _) | :stopped(Stop { reason: :damaged(_), .. })
   }
+}
+
+spec fn Typist.has_told_truth(self, before: Typist) -> Bool {
+  before.events.is_prefix_of(@events)
+    and every at in before.events.size..@events.size { @bears_out(@events[at], before) }
+}
+
+spec fn Typist.has_told_of_halt(self, before: Typist) -> Bool {
+  is_halt =
+    (before.is_pasting() and not @is_pasting()) or (@stop is not none and @stop != before.stop)
+  not is_halt or any at in before.events.size..@events.size {
+    match @stop {
+      some(stop) => @events[at] == :stopped(stop)
+      none => @events[at] is :finished | :aborted
+    }
+  }
+}
+
+spec fn Typist.has_told_verdict(self, before: Typist) -> Bool {
+  @is_unanswered
+    or not before.is_unanswered
+    or any at in before.events.size..@events.size { @events[at] is :accepted(_) | :rejected(_) }
 }
 
 spec fn Typist.bears_out(self, event: Event, before: Typist) -> Bool {

@@ -14,7 +14,8 @@ fn Typist.faces_confirm(self) -> Bool {
 
 // Once other output has ended an answer's row, the router may be about to read a confirm.
 fn Typist.may_edit_row(self) -> Bool {
-  not @faces_confirm() and (@due_answer is not some(due) or @screen.is_at(due.question))
+  if @faces_confirm() { return false }
+  @due_answer is not some(due) or (not due.question.is_confirm and @screen.is_at(due.question))
 }
 
 fn Typist.has_lost_question(self) -> Bool {
@@ -23,6 +24,8 @@ fn Typist.has_lost_question(self) -> Bool {
 
 // Whatever has been typed is left where it is, since the router may now read any key as an answer.
 fn Typist.give_up_answer(edit self, silence: Duration) -> Move {
+  proved require @is_pasting()
+
   if silence < @profile.settle_time() { return :wait(@profile.settle_time() - silence) }
   move = @halt(:question_gone(@screen.row().text))
   @due_answer = none
@@ -31,7 +34,7 @@ fn Typist.give_up_answer(edit self, silence: Duration) -> Move {
 }
 
 fn Typist.meet_question(edit self, question: Question, silence: Duration) -> Move {
-  proved require @activity is :seeking_prompt
+  proved require @activity is :seeking_prompt and @is_unanswered
 
   if @due_answer is some(due) {
     return if due.question == question { @begin_answer(due) } else { @give_up_answer(silence) }
@@ -48,6 +51,15 @@ fn Typist.meet_question(edit self, question: Question, silence: Duration) -> Mov
 }
 
 fn Typist.pasted_answer_to(self, question: Question) -> (Size, Line)? {
+  claim if result is some((line, text)) {
+    @last_entered < line < @next
+      and not @used_answers.has(line)
+      and answer.gives(@lines.value[line], question.text, text)
+      and every earlier in @last_entered + 1..line {
+        @used_answers.has(earlier) or answer.text_for(@lines.value[earlier], question.text) is none
+      }
+  }
+
   if @screen.may_have_lost_answer_to(question) { return none }
   for line in @last_entered + 1..@next {
     if @used_answers.has(line) { continue }
@@ -60,6 +72,8 @@ fn Typist.pasted_answer_to(self, question: Question) -> (Size, Line)? {
 }
 
 fn Typist.begin_answer(edit self, due: Answer) -> Move {
+  proved require @activity is :seeking_prompt and @due_answer == due
+
   if due.question.is_confirm {
     @screen.answer_confirm(due.question, due.text)
     @complete_answer(due)
@@ -69,10 +83,15 @@ fn Typist.begin_answer(edit self, due: Answer) -> Move {
   if @unerased_keys > 0 { return @begin_erasing() }
   @screen.begin_answer(due.question)
   @has_tried_answer = true
-  @begin_try()
+  @note_empty_input()
+  @nudges = 0
+  @activity = :typing
+  :wait(0s)
 }
 
 fn Typist.complete_answer(edit self, due: Answer) {
+  proved require @activity is :seeking_prompt
+
   @events.push(:answered(due))
   if due.line is some(line) { @used_answers.add(line) }
   @due_answer = none

@@ -11,6 +11,9 @@ fn Typist.due_line(self) -> Size {
 
 fn Typist.type_line(edit self, silence: Duration, since_key: Duration) -> Move {
   proved require @activity is :typing
+  claim if @has_new_answer(old self) { old @due_answer is not none and result == :press(enter) }
+  claim @has_same_asker(old self) or (old @due_answer is none and result == :press(enter))
+  claim @due_answer is none or @due_answer == old @due_answer
   claim if @has_new_damage(old self) or (@pace != old @pace and result != :press(enter)) {
     old @screen.is_plainly_wrong()
   }

@@ -3,6 +3,7 @@ part of typist
 
 pub fn Typist.start(edit self, lines: Frozen<List<Line>>, now: MonotonicTime) fails Refusal {
   require lines.value.is_empty() or not answer.is_answer(lines.value[0])
+  claim if succeeds { not @is_unanswered }
 
   if not @is_resting() { fail :busy }
   if @stop is not none { fail :paste_is_stopped }
@@ -30,6 +31,8 @@ pub fn Typist.resume(edit self, from: Size?, now: MonotonicTime) fails Refusal {
 
   claim if succeeds and not stays { @has_left_line(old self) } else { @has_same_pace(old self) }
 
+  claim if succeeds and from is not none { not @is_unanswered }
+
   @check_stopped()
   if from is some(line) {
     if line > @lines.value.size { fail :no_such_line }
@@ -50,18 +53,29 @@ pub fn Typist.resume(edit self, from: Size?, now: MonotonicTime) fails Refusal {
 // Replaces a line, and goes on from it.
 pub fn Typist.fix(edit self, line: Size, take text: Line, now: MonotonicTime) fails Refusal {
   claim if succeeds { @has_left_line(old self) } else { @has_same_pace(old self) }
+  claim if succeeds { not @is_unanswered }
 
   @check_stopped()
   if line >= @lines.value.size { fail :no_such_line }
   if answer.is_answer(@lines.value[line]) { fail :line_is_answer }
   if answer.is_answer(text) { fail :text_is_answer }
   @leave_line()
+  @stop_awaiting_answer()
   @lines.edit_value(lines => lines[line] = text)
   @resume(line, now)
 }
 
 // Answers the question that stopped the paste, and goes on.
 pub fn Typist.give_answer(edit self, take text: Line, now: MonotonicTime) fails Refusal {
+  claim if succeeds {
+    @due_answer is some(due)
+      and due.text == old text
+      and due.line is none
+      and old @waiting_question() == due.question
+  } else {
+    identical(self, old self)
+  }
+
   question = @waiting_question() else fail :no_question
   if question.is_confirm and text.size > 1 { fail :more_than_a_key }
   @due_answer = Answer { question, text, line: none }
@@ -115,6 +129,7 @@ pub fn Typist.type_by_hand(edit self, keys: ByHand, now: MonotonicTime) fails Re
   // No line is typed by hand while the router may hold keys that haven't been entered or erased.
   claim if keys is :line(_) and old @unerased_keys > 0 { fails }
   claim keys is :line(_) or old @has_her_enter() or not @has_her_enter()
+  claim if succeeds { not @is_unanswered }
 
   if not @is_resting() { fail :busy }
 
@@ -182,6 +197,8 @@ fn Typist.press_by_hand(edit self, keys_left: [u8], empties_input: Bool) -> Move
 
 // The engineer hears of each line when it ends, but a prompt or a question doesn't end its line.
 fn Typist.show_row(edit self, now: MonotonicTime) -> Move {
+  proved require @is_resting()
+
   settled_at = @last_output_at + @profile.settle_time()
   if now < settled_at { return :wait(settled_at - now) }
 

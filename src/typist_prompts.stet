@@ -4,6 +4,29 @@ part of typist
 fn Typist.seek_prompt(edit self, silence: Duration, since_key: Duration) -> Move {
   proved require @activity is :seeking_prompt
 
+  // These say all that `step` needs, which is too long to be proved with this inside it.
+  claim @has_told_truth(old self) and @has_told_of_halt(old self) and @has_told_verdict(old self)
+  claim not @has_new_damage(old self) and not @has_new_error(old self)
+  claim @has_same_asker(old self)
+    and @has_same_pace(old self)
+    and (old @is_in_text or not @is_in_text)
+  claim @activity is not :by_hand(_, _) and @stop?.reason is not some(:damaged(_))
+  claim if @activity is :typing { @has_begun_try(old self) }
+  claim if @due_answer is not none and @due_answer != old @due_answer {
+    @has_chosen_answer(old self) and silence >= @profile.settle_time()
+  }
+
+  // The only keys from here are a confirm's answer, a pager's, and a redraw.
+  claim match result {
+    :press(key) if old @is_confirm_due() => key == (old @due_text().first() else enter)
+      and old @question() == old @due_answer?.question
+      and silence >= @profile.settle_time()
+      and @has_given_answer(old self)
+    :press(key) =>
+      @events == old @events and (key == next_page or (key == redraw and not old @faces_confirm()))
+    else => not @has_new_answer(old self)
+  }
+
   if silence < @profile.settle_time() { return :wait(@profile.settle_time() - silence) }
 
   // If the engineer has cut in, the row may not yet show what the last keys did.
@@ -29,7 +52,7 @@ fn Typist.seek_prompt(edit self, silence: Duration, since_key: Duration) -> Move
     :input(_) | :answer(_) if not @is_unanswered or @due_answer is not none =>
       @erase_again(since_key)
     :input(text) if @has_answer() and text.all(byte => byte == next_page) => @accept_line()
-    :pager if not @is_in_text => @turn_page(since_key)
+    :pager if not @is_in_text and @due_answer is none => @turn_page(since_key)
     :unended_log if @may_redraw() => @redraw_past_log(silence, since_key)
     :blank if not @is_unanswered and @may_redraw() =>
       @redraw_after(@profile.echo_timeout(), since_key)
@@ -51,6 +74,8 @@ fn Typist.use_prompt(edit self, prompt: [u8]) -> Move {
 fn Typist.has_answer(self) -> Bool { @has_reply and not @screen.shows_entered_row() }
 
 fn Typist.accept_line(edit self) -> Move {
+  proved require @activity is not :typing
+
   @events.push(:accepted(@last_entered))
   @is_owed_output = false
   @end_wait()
@@ -59,6 +84,7 @@ fn Typist.accept_line(edit self) -> Move {
 
 fn Typist.begin_line(edit self, prompt: [u8]) -> Move {
   proved require @activity is :seeking_prompt
+    and not @is_unanswered
     and is_place_to_type(@profile.value, prompt, @is_in_text)
 
   if @next == @lines.value.size {
@@ -70,10 +96,6 @@ fn Typist.begin_line(edit self, prompt: [u8]) -> Move {
   // The line may mean something else in another mode, as after a session has timed out.
   if @retypes > 0 and prompt != @screen.prompt { return @halt(:prompt_changed(prompt)) }
   @screen.begin_typing(prompt)
-  @begin_try()
-}
-
-fn Typist.begin_try(edit self) -> Move {
   @note_empty_input()
   @nudges = 0
   @activity = :typing
