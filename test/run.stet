@@ -54,6 +54,8 @@ fn main() {
   read_longest_lines(ports, "r3")
   paste_the_largest(ports, "r0", 100_000, 83)
   paste_the_largest(ports, "r1", 8192, 1024)
+  answer_from_the_most(ports, "r4", 99_999, 70)
+  answer_from_the_most(ports, "r5", 8191, 1000)
   check(exec.stop(relay, :term, 10s) is :exited(0), "the relay stops cleanly")
 }
 
@@ -64,6 +66,7 @@ fn profiles(names: [Text]) -> Text {
     [\{
       "consoles": [{names.map(name => "\"{name}\"").join(", ")}],
       "prompts": ["R1#"], "errors": ["% \{any}"], "pagers": [" --More-- "],
+      "questions": ["\{any}]: "], "confirms": ["\{any}[confirm]"],
       "logs": ["*Mar \{any}", "\{any}%SLOW\{any}"],
       "min_gap_ms": 0, "first_gap_ms": 0, "max_gap_ms": 2, "settle_ms": 5, "prompt_timeout_ms": 60000
     }]
@@ -211,4 +214,25 @@ fn paste_the_largest(ports: Ports, name: Str, count: Size, size: Size) {
   })
 
   check(entered == ["bad", line], "the router ran the first and last lines")
+}
+
+// The question is as long as a row can be, and nearly has each answer's words. Only the last fits.
+fn answer_from_the_most(ports: Ports, name: Str, count: Size, size: Size) {
+  var router = Router {}
+  router.asks["x"] = ["{"a".repeat(32_000)} Save? [no]: "]
+  misfits = "/when {"a".repeat(size)}b => no\n".repeat(count - 1)
+  entered = with_console(ports, name, router, () => {
+    as_engineer(ports, name, engineer => {
+      _ = ask(edit engineer, "/paste\nx\n{misfits}/when Save? => yes\n/end\n", "pasting 1 line")
+      started_at = Clock.monotonic()
+      news = ask(edit engineer, "", "done: 1 ok")
+      took = Clock.monotonic() - started_at
+      check(took < 3s, "the answer is found in time, but it took {took}")
+      check(news.any(line => line.ends_with(`with "yes"`)), "the last answer is given")
+      account = ask(edit engineer, "/report\n", "account total")
+      check(account.count(line => line.contains(" not used: ")) == count - 1, "the rest are unused")
+    })
+  })
+
+  check(entered == ["x"], "the router ran no answer")
 }
