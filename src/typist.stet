@@ -247,7 +247,9 @@ pub fn Typist.hear(edit self, output: [u8], now: MonotonicTime) {
         @page_requests = 0
 
         // A command is still running, unless this is a question whose row a log message has ended.
-        if @is_unanswered and not @profile.value.asks(text) { @last_progress_at = now }
+        if @is_unanswered and now > @last_progress_at and not @profile.value.asks(text) {
+          @last_progress_at = now
+        }
       }
       :log(_) => {}
     }
