@@ -1,6 +1,6 @@
 # Paste Without Losing Letters
 
-A console relay that feeds long pastes to a fragile router at a learned pace, and checks each line's echo before it presses Enter. It picks log messages out of the echo, erases and retypes damaged lines, answers paging prompts, stops at errors, and gives the engineer an account of every line.
+A console relay that feeds long pastes to a fragile router at a learned pace, and checks each line's echo before it presses Enter. It picks log messages out of the echo, erases and retypes damaged lines, answers paging prompts and the questions that the paste has answers for, stops at errors, and gives the engineer an account of every line.
 
 ## Try it
 
@@ -44,18 +44,37 @@ Go on with `/fix 2 ip address dhcp`, and see the account with `/report`.
 | Command | What it does |
 |-|-|
 | `/attach CONSOLE TOKEN` | Signs in. It has to come first. |
-| `/paste`, lines, `/end` | Types the lines, once they have all arrived. `/abort` in place of `/end` discards them. |
+| `/paste`, lines, `/end` | Types the lines, once they have all arrived. `/abort` in place of `/end` discards them. A line may be [an answer](#answering-the-routers-questions). |
 | `/pause` | Stops the paste where it is. |
 | `/resume` | Goes on with the first line that hasn't been entered. It's refused if the last Enter may have been lost. |
 | `/resume N` | Goes on from line N, to repeat or skip lines. |
 | `/fix N TEXT` | Replaces line N, and goes on from there. |
+| `/answer TEXT`, `/answer` | Answers the question that stopped the paste, if it's still waiting, and goes on. |
 | `/abort` | Gives the paste up, and erases any half-typed line. |
-| `/type TEXT` | Types a line and Enter **without checking its echo**, as for a password or a question. |
+| `/type TEXT` | Types a line and Enter **without checking its echo**, as for a password. |
 | `/key K` | Presses one key: a character, `space` or `ctrl-c`. |
 | `/erase` | Erases whatever is typed at the prompt. |
 | `/status`, `/report`, `/quit` | Shows the state and pace, lists the account, or leaves. |
 
-The first word of each reply says what it is. `log`, `out` and `error` are the router's lines, and `screen` is its unfinished row, such as a prompt. In the account, a line is `ok`, `failed`, `not entered`, or `unconfirmed` if Enter was sent and no answer was seen.
+The first word of each reply says what it is. `log`, `out` and `error` are the router's lines, and `screen` is its unfinished row, such as a prompt. In the account, a line is `ok`, `failed`, `not entered`, or `unconfirmed` if Enter was sent and neither a prompt nor an error followed.
+
+### Answering the router's questions
+
+Put each answer below the line that asks, as `/when WORDS => TEXT`. The demo router asks both of these:
+
+    reload in 10
+    /when Save? => no
+    /when Proceed with reload =>
+    vlan 10
+
+WORDS runs to the first ` =>`. TEXT is the rest, less one leading space, and may be empty. A question takes its own line's first unused answer whose WORDS it contains exactly. Answers are numbered as lines, but count in no total, and `/resume N` and `/fix N` can't name one. An answer with no line above, no ` =>` or blank WORDS has the whole paste refused.
+
+- Where a question reads a line, TEXT is paced, checked, retyped and entered as a line is. If the question goes away meanwhile, the paste stops. A password has no echo, so it still needs `/type`.
+- A confirm reads one key, and gets TEXT's one character, or Enter if TEXT is empty. A longer TEXT stops the paste. **A confirm's key acts before it can be checked.** If it's garbled, the router reads the wrong key. If it's lost, it isn't repeated, and the paste stops.
+- If no answer fits, you're told `stopped at line N: the router asks "ROW"`. Go on with `/answer`.
+- Unused answers survive `/pause` and `/resume`. They lapse at the next prompt, an error or a lost console, and when you type by hand, name a line or abort. A line that's entered again has them all afresh.
+
+Each answer that's given is told, and kept in the account, as `answered "ROW" with "TEXT"`. One that never was is listed as `not used`.
 
 ### When a log message stops a banner
 
@@ -78,31 +97,39 @@ The profiles file lists kinds of router. [profiles.json](profiles.json) is a sta
 | `consoles` | | The consoles that use this profile. |
 | `prompts`, `logs`, `errors` | | Formats of prompts, log messages and errors. |
 | `pagers` | none | Formats of paging prompts, which are answered with a space. |
+| `questions`, `confirms` | none | Formats of questions that read a line, and of those that read one key. A row that fits both is a confirm. They count only between a pasted line's Enter and the next prompt, outside a banner. |
 | `text_openers` | none | Formats of lines that announce input with no prompt, as for a banner. |
 | `erase` | `backspace` | The erase key: `backspace`, `delete` or `ctrl_u`. |
 | `can_redraw` | `false` | Whether Ctrl-R shows the line again. It's needed if the router doesn't end a log message's line. |
 | `min_gap_ms`, `first_gap_ms`, `max_gap_ms` | 1, 20, 250 | The time between keys. It at least doubles after damage, and shrinks after whole lines. A line that is given up after its six tries leaves no mark on it. |
-| `settle_ms` | 50 | How long a prompt or an exact echo has to stay as it is. |
-| `echo_timeout_ms` | 1000 | How long a silence shows that a key was lost. |
+| `settle_ms` | 50 | How long a prompt, a question or an exact echo has to stay as it is. |
+| `echo_timeout_ms` | 1000 | How long a silence shows that a key was lost, or stops the paste at a question with no answer. |
 | `prompt_timeout_ms` | 20000 | How long to wait for a prompt, while no line is printed. |
 
-A format is exact text with placeholders: `{any}` for anything or nothing, `{word}` for a run with no space, `{letters}`, `{digits}`, `{spaces}`, and `{month}` for a capital and two more letters. Write `{{` for a brace. It has to fit to the end of the line, or of the prompt.
+A format is exact text with placeholders: `{any}` for anything or nothing, `{word}` for a run with no space, `{letters}`, `{digits}`, `{spaces}`, and `{month}` for a capital and two more letters. Write `{{` for a brace. It has to fit to the end of the line, the prompt or the question.
 
 ## What's proved, and what's tested
 
 These are proved for any output and timing. Each says where its proof stops.
 
 **Enter**
-- Enter is pressed for a pasted line only when all of it has been typed, the relay's picture of the row is the prompt and that line, and the router has been silent for `settle_ms`.
-- That prompt fits one of the profile's formats, and no shorter part of it does. There's none only after the router has printed one of the `text_openers`.
+- Enter is pressed for a pasted line, or for an answer to a question that reads a line, only when all of it has been typed, the relay's picture of the row is the prompt or question and that text, and the router has been silent for `settle_ms`.
+- A line's prompt fits one of the profile's formats, and no shorter part of it does. There's none only after the router has printed one of the `text_openers`.
 - If a log message could have begun at two places among the last keys, the row is marked as in doubt, and Enter isn't pressed on such a row.
 - All that is read from a console reaches that picture, and time counts as silence only up to a look that found nothing more to read.
-- The only other Enter is that of `/type`. `/erase`, `/key` and `/abort` bring none.
+- The only other Enters are that of `/type`, and a confirm's empty answer. `/erase`, `/key` and `/abort` bring none.
 - Drawing the picture from the router's output, keeping that mark until a redraw, and putting the picture back to the prompt after erasing a line that a log message interrupted, are only tested.
+
+**Answers**
+- A pasted answer is chosen only while its own line awaits a prompt, outside a banner, for a question that ends the relay's picture of the row, fits one of the profile's formats and has stayed for `settle_ms`. It's that line's first unused answer whose WORDS are in that question.
+- Its last key uses it up until a line is next entered. No line awaits a prompt after an error, a lost console, a key by hand, a named line or a new paste, so no answer is given then, even by `/answer`.
+- A `/when` line is never typed as a command. No other line of the paste is typed as an answer, and no line is typed while the one before awaits a prompt.
+- A confirm's answer is just its one character, or else Enter, and is pressed only while that confirm is on the row. A running paste sends no redraw or erasure while the relay sees a confirm that a pasted line may have asked.
+- Telling a question from other output, picking log messages out of it, seeing that it has gone away, and that `/abort` erases nothing at a confirm, are only tested. So is that an answer that fits is given at all.
 
 **Errors**
 - Once an error is recognized, no key is chosen until the engineer pastes or gives `/resume`, `/fix`, `/abort`, `/type`, `/key` or `/erase`. Output, time, connections, `/status` and `/pause` don't change that.
-- Only `/resume` and `/fix` set a stopped paste going, and they do so if the console is connected, nothing is being typed and the line exists. A plain `/resume` doesn't once the last Enter is in doubt, which it always is if the console is lost before the answer. Seeing that from the row, when she types by hand, is only tested.
+- Only `/resume`, `/fix` and `/answer` set a stopped paste going. The first two do so if the console is connected, nothing is being typed, the line exists, and neither it nor its new text is an answer. A plain `/resume` doesn't once the last Enter is in doubt, which it always is if the console is lost before the answer. Seeing that from the row, when she types by hand, is only tested.
 - Picking an error out of the output, and reading the text of a command, are only tested.
 
 **Log messages**
@@ -113,11 +140,11 @@ These are proved for any output and timing. Each says where its proof stops.
 
 **Order and pace**
 - The times at which keys are chosen are at least the current gap apart. Sending one can lag that time, by as long as it takes to read the router's latest output.
-- When she leaves a line that stopped the paste as damaged, by `/fix`, `/abort` or `/resume N` at another line, the pace goes back to what it was when the line before was entered or left. No other order changes the pace, and nor does a refused one. That the same goes for a sixth try that couldn't be checked is only tested.
-- A paste begins at its first line. It moves on by one line at each such Enter, and otherwise only to the line that the engineer names. `/fix` changes just that line.
+- When she leaves a line that stopped the paste as damaged, by `/fix`, `/abort` or `/resume N` at another line, the pace goes back to what it was when the line before was entered or left. An answer is left by any `/resume N` too, and by a plain `/resume` once it has lapsed. No other order changes the pace, and nor does a refused one. That the same goes for a sixth try that couldn't be checked is only tested.
+- A paste begins at its first line. It moves on by one line, and past that line's answers, at each line's Enter, and otherwise only to the line that the engineer names. `/fix` changes just that line.
 
 **The account**
-- Each Enter for a pasted line, and each stop, is handed to the account with the right line number, once and in order, and adds one entry.
+- Each Enter for a pasted line, each answer and each stop is handed to the account with the right line number, once and in order, and adds one entry.
 - The relay calls a line `failed` only at an error that comes while it's unanswered, and always then. It stays unanswered until its verdict, unless the console is lost or the engineer types, pastes, resumes or fixes. The relay calls it `ok` only after some output has followed the last key, and with no such error.
 - That the reply was a prompt, and storing, counting and wording the entries, are only tested.
 
@@ -129,14 +156,17 @@ Also only tested: that pastes finish, erasing, paging, banners, learning the pac
 
 - generated routers that drop, garble and double keys, and that stall or print a log message with any of IOS's stamps at any byte, even inside a prompt or an error
 - generated sessions with stops, fixes, skips, lost Enters and lost consoles, where the whole account is compared with what the router ran
+- generated pastes with answers, at routers that ask questions, damage keys, log at any byte and time out
 - generated banners, which are damaged, paused and resumed at any key
-- the built relay pasting into a real shell, and timed on the longest lines of output
+- the built relay pasting into a real shell, and timed on the longest lines of output and the pastes with the most answers
 
 An echo is the only evidence there is, so some faults can't be seen:
 
 - A key that the router takes without echoing it, if a second fault hides the gap. Without `can_redraw`, that includes a doubled key whose other echo runs into the end of a log message, and keys that could be part of a log message, if five erasures in a row are lost just when those are all that's left.
-- Output that stalls for `settle_ms` just where the row looks like a prompt or an exact echo. Raise it for such a link.
-- A line of output that fits a prompt's format whole, such as `<reply>`, with a log message and a pause just after it. A prompt that a message follows is the same bytes.
+- Output that stalls for `settle_ms` just where the row looks like a prompt, a question or an exact echo. Raise it for such a link.
+- A line of output that fits a prompt's format whole, such as `<reply>`, with a log message and a pause just after it. A prompt that a message follows is the same bytes. That goes for a question's format too.
+- A line of output that only a log message separates from a question that doesn't begin with a capital or `%`. It's taken for that question's beginning, so an answer's WORDS may be found in it. Nor can the relay see a part of a question that a message has swallowed.
+- A question that times out while its answer's last key is on its way. That key reaches whatever comes next.
 - Keys that someone else left at the prompt, or a stray character, if they could be the first bytes of a log message that follows directly, as digits could be of a sequence number.
 - Half of a banner's line that looks like a prompt, such as `##`, if it's still there after a redial and its erasure is lost.
 - Without `can_redraw`, a banner's doubled first key that a log message makes look like a redraw, if part of its erasure is lost too.
