@@ -41,6 +41,7 @@ pub spec fn gives(line: [u8], question: [u8], text: [u8]) -> Bool {
   line.starts_with("/when ")
     and line.find_bytes(" =>") is some(at)
     and at > 6
+    and (any byte in line[6..at] { byte != ' ' })
     and question.contains(line[6..at])
     and text == if line[at + 3..].starts_with(" ") { line[at + 4..] } else { line[at + 3..] }
 }
@@ -48,6 +49,7 @@ pub spec fn gives(line: [u8], question: [u8], text: [u8]) -> Bool {
 // Returns the text of a line that is an answer, and whose words are in the question.
 pub fn text_for(line: Line, question: [u8]) -> Line? {
   claim if result is some(text) { gives(line, question, text) }
+  claim every text: Line { result is not none or not gives(line, question, text) }
 
   when = try parse(line)
   if question.contains(when.words) { when.text } else { none }
