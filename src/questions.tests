@@ -486,3 +486,16 @@ test "an answer doesn't take its words from a line whose end a log message swall
   bench.paste(["x", "/when reload => yes"])
   expect bench.keys() == "x\r" and bench.reason() is some(:asks(_))
 }
+
+test "an answer that ends like the prompt isn't taken for it, even if its Enter is lost" {
+  question = each(bits, "Name?")
+  var bench =
+    asking([question, proceed], Profile { ..ios(), questions: formats([`{any}]: `, `Name?`]) })
+  is_lost = each(true, false)
+  bench.router.mishaps["x\rR1#".size] = if is_lost { :dropped } else { :log_before(:own_line) }
+  bench.start(["x", "/when {question.trim()} => R1#", "/when reload => y", "exit"])
+  bench.run(until_keys: "x\rR1#\r".size)
+  if is_lost { bench.print(bench.router.print_log(each(whole_framings))) }
+  bench.run()
+  expect bench.keys() == if is_lost { "x\rR1#\r" } else { "x\rR1#\ryexit\r" }
+}

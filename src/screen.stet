@@ -157,15 +157,16 @@ pub fn Screen.sight(self) -> Sight {
 
   row = @row()
   is_text = @holds_typed_text(row)
-  if not is_text and @is_bare_prompt(row) { return :prompt(row.text) }
+  answer = @answer_on(row)
+  if not is_text and answer is none and @is_bare_prompt(row) { return :prompt(row.text) }
   if not is_text and format.any_fits(@profile.pagers, row.text) { return :pager }
   if not @could_be_echo(row) and @find_log(@raw) is some((_, interrupted)) {
     if @is_typing or @is_bare_prompt(interrupted.row) { return :unended_log }
   }
 
   if is_text { return :input(row.text) }
+  if answer is some(text) { return :answer(text) }
   if @prompt_size(row.text) is some(size) { return :input(row.text[size..]) }
-  if @answer_on(row) is some(text) { return :answer(text) }
   if row.is_blank() and not @has_stranded_keys { :blank } else { :other }
 }
 
@@ -634,6 +635,7 @@ fn Screen.cut_redraw_start(self, row: Row) -> Size? {
 // has been joined to the line. This returns where it begins.
 fn Screen.joined_prompt_start(self, row: Row) -> Size? {
   if @is_typing or @prompt_size(@carried.row.text) is not none { return none }
+  if @answer_on(@carried.row) is not none { return none }
   if @prompt_size(row.text) is some(size) and size < row.text.size { return none }
   if format.starts(@profile.pagers, row.text).first() is some(at) { return at }
   prompt = if @asked is some(asked) { asked.line_prompt[..] } else { @prompt[..] }
