@@ -165,7 +165,8 @@ An echo is the only evidence there is, so some faults can't be seen:
 - A key that the router takes without echoing it, if a second fault hides the gap. Without `can_redraw`, that includes a doubled key whose other echo runs into the end of a log message, and keys that could be part of a log message, if five erasures in a row are lost just when those are all that's left.
 - Output that stalls for `settle_ms` just where the row looks like a prompt, a question or an exact echo. Raise it for such a link.
 - A line of output that fits a prompt's format whole, such as `<reply>`, with a log message and a pause just after it. A prompt that a message follows is the same bytes. That goes for a question's format too.
-- A line of output that only a log message separates from a question that doesn't begin with a capital or `%`. It's taken for that question's beginning, so an answer's WORDS may be found in it. Nor can the relay see a part of a question that a message has swallowed.
+- A line of output that only a log message separates from a question that doesn't begin with a capital or `%`. It's taken for that question's beginning, so an answer's WORDS may be found in it.
+- A part of a question that a log message swallows, if its line isn't ended until another message comes. An answer whose WORDS were there is passed over for the next that fits.
 - A question that times out while its answer's last key is on its way. That key reaches whatever comes next.
 - Keys that someone else left at the prompt, or a stray character, if they could be the first bytes of a log message that follows directly, as digits could be of a sequence number.
 - Half of a banner's line that looks like a prompt, such as `##`, if it's still there after a redial and its erasure is lost.

@@ -95,6 +95,21 @@ fn Bench.send_key(edit self, edit input: List<(Text, Text)>) -> Bool {
   @router.keys.size > keys
 }
 
+// Commands ran in order, and each answer went once, to its own line's question with its words.
+fn check_places(paste: [Command], input: [(Text, Text)]) {
+  var entered = 0, unused = List<(Ask, Reply)>()
+  for (row, text) in input {
+    if row == fake_router.prompt {
+      expect text == "c{entered}"
+      unused = paste[entered].answers()
+      entered += 1
+    } else {
+      at = unused.find_where(when => row.contains(when.0.words) and when.1.text == text)
+      _ = unused.remove(at else panic("{row} read {text}"))
+    }
+  }
+}
+
 test "with log messages anywhere, every question gets the answer that is due, and nothing is blamed" (
   paste: Paste,
   interruptions: Interruptions,
@@ -130,6 +145,10 @@ test "with log messages anywhere, every question gets the answer that is due, an
   expect bench.events.count(event => event is :accepted(_)) == paste.size
 }
 
+fn framing_of(mishap: Mishap) -> Framing? {
+  if mishap is :log_before(framing) | :log_after(framing) { framing } else { none }
+}
+
 // A lost echo is left out, as in rules.tests, and so is a swallowed one that nothing would show.
 test "whatever goes wrong, the router reads only what is due, and no key is lost or repeated unseen" (
   paste: Paste,
@@ -145,8 +164,17 @@ test "whatever goes wrong, the router reads only what is due, and no key is lost
   }
 
   while bench.send_key(edit input) {}
-  expect input == expected_input(paste).first_items(input.size)
-  expect bench.typist.stop is not none or input == expected_input(paste)
+  check_places(paste, input)
+
+  // What is printed between an unended message and the next one passes for more of the first. If
+  // that hides an answer's words, a later answer may be the first that fits.
+  framings = interruptions.map(log => log.1) + mishaps.filter_map(mishap => framing_of(mishap.1))
+  if framings.size < 2 or not framings.has(:unended) {
+    expect input == expected_input(paste).first_items(input.size)
+    expect bench.typist.stop is not none or input == expected_input(paste)
+  } else {
+    expect bench.typist.stop is not none or input.size == expected_input(paste).size
+  }
 
   // All that it read is told, and at most the last answer that is told went unread.
   told = bench.events.filter_map(event => if event is :answered(given) {
@@ -182,15 +210,5 @@ test "whenever a question times out, no answer is run, and no command is read as
     bench.typist.resume(none, bench.now) catch _ { break }
   }
 
-  var entered = 0, unused = List<(Ask, Reply)>()
-  for (row, text) in input {
-    if row == fake_router.prompt {
-      expect text == "c{entered}"
-      unused = paste[entered].answers()
-      entered += 1
-    } else {
-      at = unused.find_where(when => row.contains(when.0.words) and when.1.text == text)
-      _ = unused.remove(at else panic("{row} read {text}"))
-    }
-  }
+  check_places(paste, input)
 }
