@@ -1,12 +1,7 @@
 # Notes
 
 ## Open questions about the spec
-- **If a log message comes between some text and the end of a question, is that text part of it?**
-  A question that the message cut in two is the same bytes as a line of output, a message and a
-  whole question. An answer's WORDS aren't taken from that text if a blank line follows it, or if
-  what follows the message begins with a capital or `%`. The paste may then stop for `/answer`.
-  Otherwise the two are joined, so a question that begins in lower case could borrow the words of the
-  line above. Only stopping at every question that a message cuts would rule that out.
+None.
 
 ## Rules that must always hold
 1. Enter is never sent for a pasted line or an answer until its echo matches exactly.
@@ -20,6 +15,9 @@
 7. A line that I give up after its six tries leaves no mark on the pace.
 8. A pasted answer goes only to a question that has its words and that its own line asked, at most
    once each time that line is entered. It never becomes a command, and no command becomes an answer.
+9. My news and the account give each line and answer as I wrote it, with no Ctrl-V.
+10. A paste with none of the profile's `quoted` characters sends the same keys as before there was
+    such a field.
 
 ## Other rules
 - The engineer's say is a `/resume`, `/fix`, `/abort`, `/type`, `/key`, `/erase` or new paste that
@@ -102,6 +100,10 @@
 
 ### Questions and answers
 - A row that begins with a prompt, fits a pager or holds a log message isn't a question.
+- If a log message comes between some text and the end of a question, an answer's WORDS aren't taken
+  from that text if a blank line follows it, or if what follows the message begins with a capital or
+  `%`. The paste may then stop for `/answer`. Otherwise the two are joined, as one question that the
+  message cut in two.
 - A line that begins `/when ` is an answer even in a banner, so `/fix` refuses such a text. WORDS
   keeps its spaces. Answers aren't counted in `pasting N lines` or by `/status`, and a paste never
   stops or resumes "before" one.
@@ -120,3 +122,15 @@
 - `/abort` erases nothing at a confirm. `/erase`, `/key` and `/type` send their keys even there.
 - If log messages leave no silence of `echo_timeout_ms` at a question that has no answer, the paste
   stops for `/answer` after `prompt_timeout_ms`.
+
+### Quoted characters
+- Ctrl-V is pressed once before each `quoted` character of a line, or of an answer to a question that
+  reads a line, on every try. A banner's own lines, a confirm, a pager, `/type` and `/key` get none.
+- The character follows its Ctrl-V at the pace, whatever the echo shows by then, since a redraw or an
+  erase key would be taken as text. It's held back only if the paste stops, or if other output ends
+  an answer's row.
+- If a paste stops between the two, the router is taken to hold that character. So `/type` is refused,
+  and `/resume`, `/fix` and `/abort` erase first, even if the row looks empty. A `/key` that comes
+  before any erasure is taken as text, even `?` or `ctrl-c`.
+- If a Ctrl-V is lost and the router gives help, the help is passed on as output, and the line is
+  retyped as damaged. If the help fits an error's format, it stops the paste as any error does.
