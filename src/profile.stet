@@ -11,6 +11,7 @@ pub table EraseKey | byte: u8 | clears_line: Bool {
 
 pub type Millis = Int where 0 <= it <= 3_600_000
 pub type Prompts = List<Format> where not it.is_empty(), "can't be empty"
+pub type Printable = Text where it.bytes.all(byte => byte is ' '..='~'), "has to be printable ASCII"
 
 pub data Profile is Json {
   consoles: List<Text>,
@@ -21,6 +22,7 @@ pub data Profile is Json {
   questions: List<Format> = [],     // rows that wait for a line
   confirms: List<Format> = [],      // rows that wait for one key
   text_openers: List<Format> = [],  // lines that announce input with no prompt, as for a banner
+  quoted: Printable = "",           // characters that are taken as text only after Ctrl-V
   erase: EraseKey = :backspace,
   can_redraw: Bool = false,  // whether Ctrl-R shows the prompt and the typed text again
   min_gap_ms: Millis = 1,    // the pace, as the time between two keys

@@ -25,6 +25,12 @@ test "a profile with a mistake in it is refused" {
   expect decode(mistake) fails json.Error { .. }
 }
 
+test "quoted is empty by default, and takes only printable ASCII" {
+  expect decode("").quoted == "" and decode(`, "quoted": " ?~"`).quoted == " ?~"
+  other = each(`\t`, `\u0000`, `\u0016`, `\u001f`, `\u007f`, "é")
+  expect decode(", \"quoted\": \"?{other}\"") fails json.Error { .. }
+}
+
 test "each console needs exactly one profile" {
   expect assign([ios()], ["core"]).keys() == ["core"]
   expect assign([ios()], ["lab"]) fails settings.Invalid { .. }
