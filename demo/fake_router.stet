@@ -6,8 +6,11 @@ pub const error = "% Invalid input detected at '^' marker."
 pub const save = "System configuration has been modified. Save? [yes/no]: "
 pub const proceed = "Proceed with reload? [confirm]"
 pub const bits = "How many bits in the modulus [512]: "
+pub const help = "  LINE  Up to 240 characters"
 pub const log_text = "%LINK-3-UPDOWN: Interface Serial0, changed state to up"
 pub const log = "*Mar  1 00:04:12.345: {log_text}"
+
+const ctrl_v: u8 = 0x16
 
 // Where a log message is printed, and whether the typed text is shown again after it.
 pub type Framing = after_echo | own_line | with_redraw | unended
@@ -19,6 +22,7 @@ pub data Router {
   min_gap: Duration = 0s,  // A key that comes sooner after the last one is dropped.
   message: Text = log,
   ignored_key: u8? = none,
+  has_help: Bool = true,                     // "?" asks for help, except in a banner or a password.
   mishaps: Map<Int, Mishap> = Map(),         // by the number of the key, from 0
   interruptions: Map<Int, Framing> = Map(),  // log messages, by how many bytes are printed first
   printed: Int = 0,
@@ -33,6 +37,7 @@ pub data Router {
   pages_left: Size = 0,
   wants_password: Bool = false,
   is_in_banner: Bool = false,
+  is_quoting: Bool = false,  // The last key was Ctrl-V, so the next one is text, whatever it is.
   busy_until: MonotonicTime = MonotonicTime.distant_past(),
 }
 
@@ -47,12 +52,12 @@ pub fn Router.press(edit self, key: u8, now: MonotonicTime) -> Text {
   if now < @busy_until or key == @ignored_key { return "" }
   @busy_until = now + @min_gap
 
-  is_letter = key is ' '..='~'
+  can_be_damaged = key is ' '..='~' or key == ctrl_v
   match mishap {
     some(:dropped) => ""
-    some(:garbled) if is_letter => @answer(if key == '~' { '^' } else { '~' })
-    some(:doubled) if is_letter => @answer(key) + @answer(key)
-    some(:echo_lost) if is_letter => {
+    some(:garbled) if can_be_damaged => @answer(if key == '~' { '^' } else { '~' })
+    some(:doubled) if can_be_damaged => @answer(key) + @answer(key)
+    some(:echo_lost) if can_be_damaged => {
       _ = @take_key(key)
       ""
     }
@@ -76,8 +81,13 @@ fn Router.framed_log(self, framing: Framing, row: Str) -> Text {
 fn Router.row(self) -> Text {
   if @pages_left > 0 { return pager }
   if @wants_password { return "Password: " }
-  if @question() is some(question) { return "{question}{@buffer}" }
-  if @is_in_banner { @buffer } else { "{@prompt}{@buffer}" }
+  if @question() is some(question) { return "{question}{shown(@buffer)}" }
+  if @is_in_banner { shown(@buffer) } else { "{@prompt}{shown(@buffer)}" }
+}
+
+// A control key that was taken as text has two columns, as in "^U".
+fn shown(text: [u8]) -> Text {
+  text.map(key => if key is ' '..='~' { "{Char(key)}" } else { "^{Char(key ^ 0x40)}" }).join("")
 }
 
 pub fn Router.question(self) -> Text? { (try @questions.first()).lines().last() }
@@ -115,19 +125,23 @@ fn Router.answer(edit self, key: u8) -> Text {
 
 fn Router.take_key(edit self, key: u8) -> Text {
   if @pages_left > 0 { return @turn_page(key) }
+  is_quoted = replace(edit @is_quoting, false)
   if @question() is some(question) {
-    if key == '\r' { return @take_answer(question, copy @buffer) }
+    if key == '\r' and not is_quoted { return @take_answer(question, copy @buffer) }
     if question.ends_with("[confirm]") {
       return "{Char(key)}{@take_answer(question, "{Char(key)}")}"
     }
   }
 
   match key {
-    '\r' => "\r\n{@run(replace(edit @buffer, ""))}{@next_row()}"
-    ' '..='~' => {
-      @buffer.push(key)
-      if @wants_password { "" } else { "{Char(key)}" }
+    _ if is_quoted => @add_text(key)
+    _ if key == ctrl_v => {
+      @is_quoting = true
+      ""
     }
+    '?' if @has_help and not @is_in_banner and not @wants_password => "?\r\n{help}\r\n\r\n{@row()}"
+    '\r' => "\r\n{@run(replace(edit @buffer, ""))}{@next_row()}"
+    ' '..='~' => @add_text(key)
     0x08 | 0x7f => @erase(min(@buffer.size, 1))
     0x12 => "\r\n{@row()}"
     0x15 => @erase(@buffer.size)
@@ -135,10 +149,16 @@ fn Router.take_key(edit self, key: u8) -> Text {
   }
 }
 
+fn Router.add_text(edit self, key: u8) -> Text {
+  @buffer.push_char(Char(key))
+  if @wants_password { "" } else { shown([key]) }
+}
+
 fn Router.erase(edit self, count: Size) -> Text {
   if count == 0 { return "\x07" }
+  columns = shown(@buffer.bytes.last_items(count)).size
   @buffer.truncate(@buffer.size - count)
-  erasure(count)
+  erasure(columns)
 }
 
 fn erasure(count: Size) -> Text {

@@ -365,7 +365,7 @@ fn shown_gap() -> Text {
 // Has Ann paste two lines, of which the first is never echoed whole, and returns the router.
 fn stop_at_a_hopeless_line() -> Router {
   sit_down()
-  var router = Router { ignored_key: '?' }
+  var router = Router { ignored_key: '?', has_help: false }
   news = ann_says("/paste\na?\nb\n/end\n", edit router)
   expect news.contains("stopped before line 1: it was damaged 6 times") and shown_gap() == "250ms"
   router
