@@ -41,6 +41,7 @@
     "questions": ["{any}]? ", "{any}]: "],
     "confirms": ["{any}[confirm]"],
     "text_openers": ["Enter TEXT message.{any}"],
+    "quoted": "?",
     "erase": "ctrl_u",
     "can_redraw": true
   }

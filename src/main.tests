@@ -10,9 +10,10 @@ const console_port = 7001
 
 fn with_relay(scene: fn()) { with_profiles(samples.profiles_json, scene) }
 
-fn with_profiles(profiles: [u8], scene: fn()) {
+fn with_profiles(profiles: [u8], scene: fn(), autostart: Bool = true) {
   scenarios.run(
     main,
+    autostart,
     settings: [
       "--engineers",
       "127.0.0.1:8090",
@@ -570,4 +571,111 @@ test "if a confirm's Enter is lost, the paste stops with its line unconfirmed" {
     expect router.keys == "reload in 10\rno\r\r" and receive("edge") == ""
     expect send("ann", "/report\n").starts_with("account line 1 unconfirmed: reload in 10\n")
   })
+}
+
+const ctrl_v = "\x16"
+
+test "a question mark is pasted after Ctrl-V, and is told as it was written" {
+  with_relay(() => {
+    sit_down()
+    var router = Router {}
+    line = "ip as-path access-list 1 permit ^65000(_[0-9]+)?$"
+    expect ann_says("/paste\n{line}\nvlan 10\n/end\n", edit router)
+      == "pasting 2 lines\nline 1 ok: {line}\nline 2 ok: vlan 10\n{done(2)}screen R1#\n"
+    expect router.keys == "ip as-path access-list 1 permit ^65000(_[0-9]+){ctrl_v}?$\rvlan 10\r"
+    expect send("ann", "/report\n").lines() == [
+      "account line 1 ok: {line}",
+      "account line 2 ok: vlan 10",
+      "account total: 2 ok, 0 failed, 0 unconfirmed, 0 not entered",
+    ]
+  })
+}
+
+test "each question mark has its own Ctrl-V" {
+  with_relay(() => {
+    sit_down()
+    var router = Router {}
+    expect ann_says("/paste\ndescription ??\n?\n/end\n", edit router).contains(done(2))
+    expect router.keys == "description {ctrl_v}?{ctrl_v}?\r{ctrl_v}?\r"
+  })
+}
+
+test "a question mark has its Ctrl-V on every try" {
+  with_profiles(samples.profiles_json.replace("ctrl_u", each("ctrl_u", "backspace")), () => {
+    sit_down()
+    var router = Router { mishaps: Map.of_pairs([("description spare{ctrl_v}? c".size, :dropped)]) }
+    expect not ann_says("/paste\ndescription spare? check\n/end\n", edit router).contains(ctrl_v)
+    expect router.keys.ends_with("description spare{ctrl_v}? check\r")
+    expect router.entered == ["description spare? check"]
+    expect send("ann", "/report\n")
+      .starts_with("account line 1 ok after 1 retype: description spare? check\n")
+  })
+}
+
+test "a banner's own lines get no Ctrl-V" {
+  with_relay(() => {
+    sit_down()
+    var router = Router {}
+    _ = ann_says(
+      "/paste\nbanner motd ^\nLost? Call us\n^\nbanner login ^Lost?^\n/end\n",
+      edit router,
+    )
+    expect router.keys == "banner motd ^\rLost? Call us\r^\rbanner login ^Lost{ctrl_v}?^\r"
+  })
+}
+
+test "an answer's question mark gets a Ctrl-V, whether it's pasted or given by /answer" {
+  with_relay(() => {
+    sit_down()
+    question = "Source filename []? "
+    var router = Router { asks: Map.of_pairs([("copy http: flash:", [question])]) }
+    news = if each(true, false) {
+      ann_says("/paste\ncopy http: flash:\n/when filename []? => get?id=7\n/end\n", edit router)
+    } else {
+      expect ann_says("/paste\ncopy http: flash:\n/end\n", edit router).contains(asks(1, question))
+      ann_says("/answer get?id=7\n", edit router)
+    }
+
+    expect router.keys == "copy http: flash:\rget{ctrl_v}?id=7\r"
+    told = "answered \"{question}\" with \"get?id=7\"\n"
+    expect news.contains(told) and send("ann", "/report\n").contains("account {told}")
+  })
+}
+
+test "/fix gets a Ctrl-V, but /type and /key don't" {
+  with_relay(() => {
+    sit_down()
+    var router = Router {}
+    expect ann_says("/paste\nbad line\n/end\n", edit router).contains("stopped at line 1")
+    for (command, keys) in [
+      ("/fix 1 description why?", "description why{ctrl_v}?\r"),
+      ("/type a?", "a?\r"),
+      ("/key ?", "?"),
+    ] {
+      router.keys.clear()
+      _ = ann_says("{command}\n", edit router)
+      expect router.keys == keys
+    }
+  })
+}
+
+// Returns the shipped profiles, with this in place of their field `quoted`.
+fn profiles_with(field: Str) -> List<u8> { samples.profiles_json.replace(`"quoted": "?",`, field) }
+
+test "just the profile's own quoted characters get a Ctrl-V" {
+  (field, keys) = each(("", "a?$\r"), (`"quoted": "$?",`, "a{ctrl_v}?{ctrl_v}$\r"))
+  with_profiles(profiles_with(field), () => {
+    sit_down()
+    var router = Router { has_help: false }
+    expect ann_says("/paste\na?$\n/end\n", edit router).contains(done(1))
+    expect router.keys == keys
+  })
+}
+
+test "the relay doesn't start if a quoted character isn't printable" {
+  with_profiles(profiles_with(`"quoted": "\t",`), () => {
+    since = checkpoint()
+    scenarios.start([])
+    expect since.exit_codes() == [2] and since.was_logged("quoted")
+  }, autostart: false)
 }

@@ -14,6 +14,7 @@ import ./screen { Echo, Question, Screen, max_unechoed_keys }
 const enter: u8 = '\r'
 const next_page: u8 = ' '
 const redraw: u8 = 0x12  // Ctrl-R
+const quote: u8 = 0x16   // Ctrl-V
 
 // An erasure is overdone by this many keys, since the echo may be missing a key that did arrive.
 const spare_erase_keys = 2
@@ -49,6 +50,7 @@ pub type Typist {
   nudges: Size = 0,  // since the last progress
   page_requests: Size = 0,  // since the last line of output
   unerased_keys: Size = 0,  // how many typed keys the router may be holding
+  quoted_key: u8? = none,  // This try's last key, if only its Ctrl-V has been sent so far.
   hand_keys: Size = 0,  // how many single keys of the engineer's it may be holding too
   hand_line_size: Size = 0,  // of her latest line, in case its Enter was lost
   has_unknown_input: Bool = true,  // Someone may have typed there while the console was away.
@@ -423,6 +425,7 @@ fn Typist.note_empty_input(edit self) {
   proved require @activity is not :typing
 
   @unerased_keys = 0
+  @quoted_key = none
   @hand_keys = 0
   @has_unknown_input = false
 }

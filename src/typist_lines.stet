@@ -18,6 +18,8 @@ fn Typist.type_line(edit self, silence: Duration, since_key: Duration) -> Move {
     old @screen.is_plainly_wrong()
   }
 
+  if @quoted_key is some(key) { return @press_quoted(key) }
+
   echo = @screen.echo()
   line = @due_text()
   typed = @screen.typed().size
@@ -26,10 +28,13 @@ fn Typist.type_line(edit self, silence: Duration, since_key: Duration) -> Move {
       return :wait(@profile.settle_time() - silence)
     }
 
+    // A key counts as typed from its Ctrl-V on, so even a Ctrl-V by itself is erased after a stop.
     @screen.expect_key(key)
     @unerased_keys += 1
     @nudges = 0
-    return :press(key)
+    if @is_in_text or not @profile.quoted.bytes.has(key) { return :press(key) }
+    @quoted_key = key
+    return :press(quote)
   }
 
   // What can't be read isn't held against the router. It may be a log message that hasn't ended.
@@ -70,6 +75,13 @@ fn Typist.type_line(edit self, silence: Duration, since_key: Duration) -> Move {
     :doubtful => @retype(:doubtful)
     :strange => @retype(:garbled)
   }
+}
+
+// The echo isn't judged until this key has gone, since the router would take any other as text.
+fn Typist.press_quoted(edit self, key: u8) -> Move {
+  if not @may_edit_row() { return :wait(forever) }
+  @quoted_key = none
+  :press(key)
 }
 
 // How long the router has to be silent before its echo is judged.
