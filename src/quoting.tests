@@ -1,8 +1,35 @@
 // A typist at a router that takes "?" as a call for help, unless Ctrl-V comes just before it.
-import /demo/fake_router
+import /demo/fake_router { Framing, Mishap, bits, proceed }
 import ./bench { Bench }
-import ./profile { Profile }
-import ./samples { ios }
+import ./paste { Damage, Line }
+import ./profile { EraseKey, Profile }
+import ./samples { ios, stamps }
+
+const ctrl_v = "\x16"
+
+fn any_profile() -> Profile {
+  Profile { ..ios(), erase: each(EraseKey.all), can_redraw: each(true, false) }
+}
+
+// At this router, the command "x" asks these questions in turn.
+fn asking(questions: [Str], profile: Profile = ios()) -> Bench {
+  var bench = Bench.new(profile: profile)
+  bench.router.asks["x"] = questions.map(question => "{question}")
+  bench
+}
+
+// Runs until the router has had a Ctrl-V, and not yet the character that it's for.
+fn Bench.run_to_ctrl_v(edit self) {
+  while not @router.is_quoting {
+    expect @typist.is_pasting()
+    @run(until_keys: @router.keys.size + 1)
+  }
+}
+
+fn Bench.resume(edit self) {
+  @typist.resume(none, @now)
+  @run()
+}
 
 fn Bench.has_had_help(self) -> Bool { @events.has(:heard(:output(fake_router.help.bytes))) }
 
@@ -11,4 +38,130 @@ test "a question mark that isn't quoted gets help on every try, and its line is 
   bench.paste([each("why?", "a?b")])
   expect bench.has_had_help() and bench.typist.stop?.reason is some(:damaged(_))
   expect bench.router.entered.is_empty()
+}
+
+test "Ctrl-V keeps to the pace, and doesn't count toward a line's size" {
+  var bench = Bench.new(profile: Profile { ..ios(), min_gap_ms: 20 })
+  bench.router.min_gap = 20ms
+  line = "a?".repeat(paste.max_line_size / 2)
+  bench.paste([line])
+  expect bench.keys() == "{line.replace("?", "{ctrl_v}?")}\r" and bench.router.entered == [line]
+}
+
+test "a confirm and a pager get just their one key, even if it's a quoted one" {
+  var bench = asking([proceed], Profile { ..ios(), quoted: " ?" })
+  bench.paste(["x", "/when reload => ?", "show run"])
+  expect bench.keys() == "x\r?show{ctrl_v} run\r       " and bench.has_finished()
+}
+
+test "a line is retyped if any one key is damaged, be it a Ctrl-V or the character after one" {
+  line = each("?", "??", "a?", "?a", "a??b")
+  key = each(0..line.size + line.count("?"))
+  mishap = each(Mishap.dropped, :garbled, :doubled)
+  var bench = Bench.new([(key, mishap)], any_profile())
+  bench.latency = each(3ms, 200ms)
+  bench.paste([line, ""])
+  expect bench.router.entered == [line, ""] and bench.has_finished()
+
+  // A question mark's double only gets help, which leaves the line as it should be.
+  expect bench.damage().size == 1 or (mishap is :doubled and bench.has_had_help())
+}
+
+test "so is an answer" {
+  var bench = asking([bits], any_profile())
+  bench.router.mishaps["x\r".size + each(0..5)] = each(Mishap.dropped, :garbled)
+  bench.paste(["x", "/when bits => ?a?", "exit"])
+  expect bench.router.answers == [(bits, "?a?")] and bench.router.entered == ["x", "exit"]
+}
+
+// After "vlan 1", some stamps leave the row in doubt, which would otherwise call for a redraw.
+test "a log message after a Ctrl-V never keeps it from its character, and isn't blamed" {
+  line = each("?", "vlan 1?", "a.?b")
+  var bench = Bench.new(profile: Profile { ..ios(), can_redraw: each(true, false) })
+  bench.router.message = "{each(stamps())}{fake_router.log_text}"
+  bench.start([line])
+  bench.run_to_ctrl_v()
+  bench.print(bench.router.print_log(each(Framing.after_echo, :own_line, :with_redraw)))
+  bench.run()
+  expect bench.keys().count(ctrl_v) == bench.keys().count("{ctrl_v}?")
+  expect bench.router.entered == [line] and not bench.has_had_help()
+  expect bench.damage().all(damage => damage is :doubtful) and bench.typist.pace.gap <= 20ms
+}
+
+test "nor does one that stalls, or whose line doesn't end" {
+  var bench = asking([bits])
+  bench.start(each(["a?b"][..], ["x", "/when bits => a?b"]))
+  bench.run_to_ctrl_v()
+  bench.stalls[bench.printed + 9] = each(0s, 500ms)
+  bench.print(bench.router.print_log(each(Framing.own_line, :unended)))
+  bench.run()
+  expect bench.keys().count(ctrl_v) == 1 and bench.keys().contains("a{ctrl_v}?")
+  expect bench.has_finished() and bench.damage().is_empty()
+}
+
+// Stops the paste just after a Ctrl-V, and checks that not even its character follows.
+fn Bench.stop_after_ctrl_v(edit self) {
+  @run_to_ctrl_v()
+  keys = @keys()
+  match each("pause", "error", "console") {
+    "pause" => @typist.pause()
+    "error" => @print("\r\n{fake_router.error}\r\n{fake_router.prompt}{@router.buffer}")
+    else => {
+      @typist.lose_console()
+      @print("\r\n{fake_router.prompt}{@router.buffer}")
+    }
+  }
+
+  @run()
+  expect @keys() == keys and @typist.stop is not none
+}
+
+test "a Ctrl-V that a stop leaves behind is erased before any other line, though it can't be seen" {
+  line = each("?", "a?")
+  var bench = Bench.new(profile: any_profile())
+  bench.start([line])
+  bench.stop_after_ctrl_v()
+  expect bench.typist.type_by_hand(:line([]), bench.now) fails :has_input
+  next = each(line, "", "exit")
+  match each("go on", "new paste", "by hand") {
+    "go on" if next == line => bench.typist.resume(none, bench.now)
+    "go on" => bench.typist.fix(0, Line(next.bytes), bench.now)
+    "new paste" => {
+      bench.typist.abort()
+      expect bench.typist.has_keys_to_erase()
+      bench.start([next])
+    }
+    else => {
+      bench.typist.type_by_hand(:erase, bench.now)
+      bench.run()
+      expect bench.router.buffer == "" and not bench.router.is_quoting
+      bench.typist.fix(0, Line(next.bytes), bench.now)
+    }
+  }
+
+  bench.run()
+  expect bench.router.entered == [next] and bench.damage().is_empty() and not bench.has_had_help()
+}
+
+test "an answer that is paused after a Ctrl-V is erased and typed again" {
+  text = each("?", "a?")
+  var bench = asking([bits], any_profile())
+  bench.start(["x", "/when bits => {text}"])
+  bench.run_to_ctrl_v()
+  bench.typist.pause()
+  bench.resume()
+  expect bench.router.answers == [(bits, text)] and bench.damage().is_empty()
+}
+
+test "a quoted character is held back if its question goes away after the Ctrl-V" {
+  var bench = asking([bits, "Wait.\r\n{proceed}"][..each(1, 2)], any_profile())
+  bench.start(["x", "/when bits => {each("?", "a?")}", "/when reload => y", ""])
+  bench.run_to_ctrl_v()
+  bench.stalls[bench.printed + "\r\nWait.\r\n".size] = each(0s, 500ms)
+  bench.print(bench.router.time_out())
+  bench.run()
+  expect bench.keys().ends_with(ctrl_v) and bench.typist.stop?.reason is some(:question_gone(_))
+  bench.resume()
+  expect bench.router.answers.all(answer => answer == (proceed, "y"))
+  expect bench.router.entered == ["x", ""]
 }
