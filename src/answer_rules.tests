@@ -22,6 +22,8 @@ table Reply | text: Str {
   confirm   | "[confirm]"
 }
 
+const output_line = "Reload, Save it."
+
 type Asks = List<Ask> where it.size <= 3
 type Whens = List<(Ask, Reply)> where it.size <= 3
 
@@ -69,7 +71,7 @@ fn Setup.start(self, paste: [Command]) -> Bench {
   bench.router.message = "{stamps()[@stamp]}{fake_router.log_text}"
   var lines = List<Text>()
   for number, command in paste {
-    output = if command.has_output { "Reload, Save it.\r\n" } else { "" }
+    output = if command.has_output { "{output_line}\r\n" } else { "" }
     bench.router.asks["c{number}"] = command.asks.map(ask => "{output}{ask.row}")
     lines.push("c{number}")
     for (ask, reply) in command.answers() { lines.push("/when {ask.words} => {reply.text}") }
@@ -95,8 +97,9 @@ fn Bench.send_key(edit self, edit input: List<(Text, Text)>) -> Bool {
   @router.keys.size > keys
 }
 
-// Commands ran in order, and each answer went once, to its own line's question with its words.
-fn check_places(paste: [Command], input: [(Text, Text)]) {
+// Commands ran in order, and each answer went once, to its own line's question with its words. If
+// `may_join`, the line of output above a question may count as its beginning.
+fn check_places(paste: [Command], input: [(Text, Text)], may_join: Bool = false) {
   var entered = 0, unused = List<(Ask, Reply)>()
   for (row, text) in input {
     if row == fake_router.prompt {
@@ -104,7 +107,10 @@ fn check_places(paste: [Command], input: [(Text, Text)]) {
       unused = paste[entered].answers()
       entered += 1
     } else {
-      at = unused.find_where(when => row.contains(when.0.words) and when.1.text == text)
+      question = if may_join and paste[entered - 1].has_output { "{output_line}{row}" } else { row }
+      fits = unused.find_where(when => row.contains(when.0.words) and when.1.text == text)
+      at = fits
+        else unused.find_where(when => question.contains(when.0.words) and when.1.text == text)
       _ = unused.remove(at else panic("{row} read {text}"))
     }
   }
@@ -164,12 +170,14 @@ test "whatever goes wrong, the router reads only what is due, and no key is lost
   }
 
   while bench.send_key(edit input) {}
-  check_places(paste, input)
 
   // What is printed between an unended message and the next one passes for more of the first. If
-  // that hides an answer's words, a later answer may be the first that fits.
+  // that hides an answer's words, a later answer may be the first that fits. If it hides a
+  // question's capital, the rest is joined to the line above, as NOTES.md says.
   framings = interruptions.map(log => log.1) + mishaps.filter_map(mishap => framing_of(mishap.1))
-  if framings.size < 2 or not framings.has(:unended) {
+  may_swallow = framings.size >= 2 and framings.has(:unended)
+  check_places(paste, input, may_join: may_swallow)
+  if not may_swallow {
     expect input == expected_input(paste).first_items(input.size)
     expect bench.typist.stop is not none or input == expected_input(paste)
   } else {

@@ -487,6 +487,22 @@ test "an answer doesn't take its words from a line whose end a log message swall
   expect bench.keys() == "x\r" and bench.reason() is some(:asks(_))
 }
 
+// These are the same bytes as that question, cut in two by log messages.
+test "a question is joined to the line above if a log message swallows its capital" {
+  var bench = asking(["Reload it.\r\nName [a]? "])
+  logs = [
+    ("Reload", Framing.unended),
+    ("Reload it.\r\n", :unended),
+    ("Reload it.\r\nN", :after_echo),
+  ]
+  for (before, framing) in logs {
+    bench.router.interruptions[question_start + before.size] = framing
+  }
+
+  bench.paste(["x"])
+  expect bench.reason() == asks("Reloadame [a]? ")
+}
+
 test "an answer that ends like the prompt isn't taken for it, even if its Enter is lost" {
   question = each(bits, "Name?")
   var bench =
