@@ -99,6 +99,15 @@ test "nor does one that stalls, or whose line doesn't end" {
   expect bench.has_finished() and bench.damage().is_empty()
 }
 
+// This router takes "$" even without Ctrl-V, so the row looks exact.
+test "a doubled Ctrl-V is seen even if a log message swallows its echo" {
+  var bench = Bench.new([(1, :doubled)], Profile { ..ios(), quoted: "$" })
+  bench.router.interruptions =
+    Map.of_pairs([("a".size, Framing.unended), ("a^V".size, each(Framing.after_echo, :own_line))])
+  bench.paste(["a$"])
+  expect bench.router.entered == ["a$"]
+}
+
 // Stops the paste just after a Ctrl-V, and checks that not even its character follows.
 fn Bench.stop_after_ctrl_v(edit self) {
   @run_to_ctrl_v()
