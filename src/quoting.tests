@@ -99,13 +99,21 @@ test "nor does one that stalls, or whose line doesn't end" {
   expect bench.has_finished() and bench.damage().is_empty()
 }
 
-// This router takes "$" even without Ctrl-V, so the row looks exact.
-test "a doubled Ctrl-V is seen even if a log message swallows its echo" {
-  var bench = Bench.new([(1, :doubled)], Profile { ..ios(), quoted: "$" })
+// This router takes "$" even without Ctrl-V, so that row looks exact.
+test "a damaged Ctrl-V is seen even if a log message swallows its echo" {
+  (mishap, echo) = each((Mishap.doubled, "a^V"), (:garbled, "a~"))
+  var bench = Bench.new([(1, mishap)], Profile { ..ios(), quoted: "$?" })
   bench.router.interruptions =
-    Map.of_pairs([("a".size, Framing.unended), ("a^V".size, each(Framing.after_echo, :own_line))])
-  bench.paste(["a$"])
-  expect bench.router.entered == ["a$"]
+    Map.of_pairs([("a".size, Framing.unended), (echo.size, each(Framing.after_echo, :own_line))])
+  line = each("a$", "a?")
+  bench.paste([line])
+  expect bench.router.entered == [line]
+}
+
+test "a log message just before a question mark costs no key" {
+  var bench = Bench.new([(1, :log_after(each(Framing.after_echo, :own_line, :with_redraw)))])
+  bench.paste(["a?"])
+  expect bench.keys() == "a{ctrl_v}?\r"
 }
 
 // Stops the paste just after a Ctrl-V, and checks that not even its character follows.

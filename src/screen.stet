@@ -378,13 +378,15 @@ fn Screen.could_hide_keys(self, interrupted: Row, message: [u8]) -> Bool {
   unechoed = @expected.strip_prefix(interrupted.text) else return false
   @could_hide(message, unechoed)
     or @could_hide(message, interrupted.text.last_items(1) + unechoed)
-    or @could_hide_ctrl_v(message, unechoed)
+    or @could_hide_ctrl_v(unechoed)
 }
 
-// A doubled Ctrl-V is taken as text, and no missing key need give it away.
-fn Screen.could_hide_ctrl_v(self, message: [u8], unechoed: [u8]) -> Bool {
-  is_quoted = unechoed.first() is some(key) and @profile.quoted.bytes.has(key)
-  is_quoted and not @is_typing_text() and ["^V", "\x16"].any(echo => @could_hide(message, echo))
+// A Ctrl-V that is garbled or doubled adds a key to the line, whose echo could be the end of any
+// message. Only a redraw shows that, unless the next key then goes missing, as a call for help
+// does.
+fn Screen.could_hide_ctrl_v(self, unechoed: [u8]) -> Bool {
+  key = unechoed.first() else return false
+  @profile.can_redraw and not @is_typing_text() and @profile.quoted.bytes.has(key) and key != '?'
 }
 
 // Returns whether the message may have begun later, so that its first bytes are really a redraw, a
