@@ -80,9 +80,9 @@ None.
 - If log messages leave no silence of `echo_timeout_ms` while a line's last keys are unechoed, it's
   retyped after three quarters of `prompt_timeout_ms`, and no drop is counted. If they leave none of
   `settle_ms`, the paste stops.
-- A paste that starts or resumes soon after a key by hand, or after an Enter that wasn't answered
-  with a prompt, waits until `echo_timeout_ms` after that key. After a `/key`, it also erases
-  first.
+- A paste that starts or resumes soon after a key by hand, a key of an unfinished line or answer, or
+  an Enter that wasn't answered with a prompt, waits until `echo_timeout_ms` after that key. After a
+  `/key`, it also erases first.
 - `/type` is refused while the router may be holding part of a line. That includes a console that
   has just connected and shows no prompt, until `/erase`.
 - A paste has up to 100,000 lines and 8 MiB, with its answers. Each line has up to 1,024 printable

@@ -1032,3 +1032,23 @@ test "a blank row isn't taken for a prompt unless a text was announced" {
   bench.paste(["banner motd ^", "Keep out"])
   expect bench.keys() == "banner motd ^\r"
 }
+
+// It's resumed before its first key is echoed. Then an erase key and the retyped key are dropped.
+test "the late echo of a paused try doesn't pass for the next try's" {
+  is_answer = each(false, true)
+  start = if is_answer { "crypto key generate rsa\r".size } else { 0 }
+  var bench = Bench.new([(start + 1, :dropped), (start + 4, :dropped)], Profile {
+    ..plain_router(),
+    first_gap_ms: 1,
+  })
+
+  bench.latency = each(103ms, 110ms, 400ms)
+  lines: List<Str> = if is_answer { ["crypto key generate rsa", "/when bits => a"] } else { ["a"] }
+  bench.start(lines)
+  bench.run(until_keys: start + 1)
+  bench.typist.pause()
+  bench.typist.resume(none, bench.now)
+  bench.run()
+  expect bench.router.entered == [lines[0]] and bench.router.answers.all(answer => answer.1 == "a")
+  expect bench.has_finished()
+}

@@ -33,11 +33,20 @@ fn Typist.give_up_answer(edit self, silence: Duration) -> Move {
   move
 }
 
-fn Typist.meet_question(edit self, question: Question, silence: Duration) -> Move {
+fn Typist.meet_question(
+  edit self,
+  question: Question,
+  silence: Duration,
+  since_key: Duration,
+) -> Move {
   proved require @activity is :seeking_prompt and @is_unanswered
 
   if @due_answer is some(due) {
-    return if due.question == question { @begin_answer(due) } else { @give_up_answer(silence) }
+    return if due.question == question {
+      @begin_answer(due, since_key)
+    } else {
+      @give_up_answer(silence)
+    }
   }
 
   (line, text) = @pasted_answer_to(question) else {
@@ -71,7 +80,7 @@ fn Typist.pasted_answer_to(self, question: Question) -> (Size, Line)? {
   none
 }
 
-fn Typist.begin_answer(edit self, due: Answer) -> Move {
+fn Typist.begin_answer(edit self, due: Answer, since_key: Duration) -> Move {
   proved require @activity is :seeking_prompt and @due_answer == due
 
   if due.question.is_confirm {
@@ -80,7 +89,7 @@ fn Typist.begin_answer(edit self, due: Answer) -> Move {
     return :press(due.text.first() else enter)
   }
 
-  if @unerased_keys > 0 { return @begin_erasing() }
+  if @unerased_keys > 0 { return @erase_unseen_keys(since_key) }
   @screen.begin_answer(due.question)
   @has_tried_answer = true
   @note_empty_input()

@@ -164,6 +164,14 @@ fn Typist.erase_again(edit self, since_key: Duration) -> Move {
   @begin_erasing()
 }
 
+// Their echo may still be on its way, and would pass for that of the next try.
+fn Typist.erase_unseen_keys(edit self, since_key: Duration) -> Move {
+  proved require @is_pasting()
+
+  if since_key < @profile.echo_timeout() { return :wait(@profile.echo_timeout() - since_key) }
+  @begin_erasing()
+}
+
 // Without a redraw, a row that log messages may have added to or taken from can't show that it's
 // empty. A key that clears the line is believed if it's seen to erase anything. Any other erasure
 // may have been cut short, so it's repeated as often as one that has failed.

@@ -37,18 +37,18 @@ fn Typist.seek_prompt(edit self, silence: Duration, since_key: Duration) -> Move
 
   if not @profile.can_redraw and @screen.may_be_erased() { return @make_sure_of_erasure(since_key) }
 
-  if @question() is some(question) { return @meet_question(question, silence) }
+  if @question() is some(question) { return @meet_question(question, silence, since_key) }
   if @may_be_asked() and @screen.hidden_question() is not none and @may_redraw() {
     return @redraw_past_log(silence, since_key)
   }
 
   match @screen.sight() {
-    :prompt(prompt) => @use_prompt(prompt)
+    :prompt(prompt) => @use_prompt(prompt, since_key)
 
     // It takes a long silence to show that the text goes on, and that no prompt is coming.
     :blank if @is_in_text and silence < @profile.echo_timeout() =>
       :wait(@profile.echo_timeout() - silence)
-    :blank if @is_in_text => @use_prompt([])
+    :blank if @is_in_text => @use_prompt([], since_key)
     :input(_) | :answer(_) if not @is_unanswered or @due_answer is not none =>
       @erase_again(since_key)
     :input(text) if @has_answer() and text.all(byte => byte == next_page) => @accept_line()
@@ -60,14 +60,14 @@ fn Typist.seek_prompt(edit self, silence: Duration, since_key: Duration) -> Move
   }
 }
 
-fn Typist.use_prompt(edit self, prompt: [u8]) -> Move {
+fn Typist.use_prompt(edit self, prompt: [u8], since_key: Duration) -> Move {
   proved require @activity is :seeking_prompt
     and is_place_to_type(@profile.value, prompt, @is_in_text)
 
   if @is_unanswered and not @has_answer() { return :wait(forever) }
   if not prompt.is_empty() { @is_in_text = false }
   if @is_unanswered { return @accept_line() }
-  if @unerased_keys > 0 { @begin_erasing() } else { @begin_line(prompt) }
+  if @unerased_keys > 0 { @erase_unseen_keys(since_key) } else { @begin_line(prompt) }
 }
 
 // After a blank line, the row looks like a prompt already, so a log message mustn't pass for one.
