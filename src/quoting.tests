@@ -110,6 +110,18 @@ test "a damaged Ctrl-V is seen even if a log message swallows its echo" {
   expect bench.router.entered == [line]
 }
 
+// The "?" is dropped, so the first erase key is taken as text, and a message swallows its echo.
+// Then the rest of the erasure is dropped, and so is the redraw.
+test "an erase key that was taken as text is never left on a row that looks empty" {
+  var bench = Bench.new([1, 3, 4, 5].map(key => (key, Mishap.dropped)))
+  bench.router.interruptions[0] = :unended
+  bench.start(["?"])
+  bench.run(until_keys: 3)
+  bench.print(bench.router.print_log(:own_line))
+  bench.run()
+  expect bench.router.entered == ["?"]
+}
+
 test "a log message just before a question mark costs no key" {
   var bench = Bench.new([(1, :log_after(each(Framing.after_echo, :own_line, :with_redraw)))])
   bench.paste(["a?"])

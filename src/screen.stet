@@ -225,6 +225,17 @@ pub fn Screen.may_be_erased(self) -> Bool {
   left.size <= borrowed_keys and not may_hold_redraw and @shows_erasure()
 }
 
+// A Ctrl-V whose character was lost makes the next key text, even an erase key. This returns
+// whether a log message may have swallowed such a key's echo, and no redraw has come since.
+pub fn Screen.may_hide_quoted_key(self) -> Bool {
+  @is_typing and @typed().any(key => @has_ctrl_v(key)) and @row() != @draw_afresh(@raw)
+}
+
+// A banner's lines have no prompt, and get no Ctrl-V.
+fn Screen.has_ctrl_v(self, key: u8) -> Bool {
+  not @prompt.is_empty() and @profile.quoted.bytes.has(key)
+}
+
 // Takes the line to be gone, whatever log messages have made of the row.
 pub fn Screen.restore_prompt(edit self) {
   @carried = Reading { row: Row.new().after(@prompt) }
@@ -386,7 +397,7 @@ fn Screen.could_hide_keys(self, interrupted: Row, message: [u8]) -> Bool {
 // does.
 fn Screen.could_hide_ctrl_v(self, unechoed: [u8]) -> Bool {
   key = unechoed.first() else return false
-  @profile.can_redraw and not @is_typing_text() and @profile.quoted.bytes.has(key) and key != '?'
+  @profile.can_redraw and @has_ctrl_v(key) and key != '?'
 }
 
 // Returns whether the message may have begun later, so that its first bytes are really a redraw, a

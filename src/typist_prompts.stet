@@ -36,6 +36,9 @@ fn Typist.seek_prompt(edit self, silence: Duration, since_key: Duration) -> Move
   }
 
   if not @profile.can_redraw and @screen.may_be_erased() { return @make_sure_of_erasure(since_key) }
+  if @unerased_keys == 0 and @screen.may_hide_quoted_key() and @may_redraw() {
+    return @redraw_after(@profile.echo_timeout(), since_key)
+  }
 
   if @question() is some(question) { return @meet_question(question, silence, since_key) }
   if @may_be_asked() and @screen.hidden_question() is not none and @may_redraw() {
