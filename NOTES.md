@@ -137,5 +137,6 @@ None.
 - If a log message comes where the echo of a quoted character other than `?` is due, then with
   `can_redraw` the row is shown again before Enter. The message may have swallowed a damaged Ctrl-V,
   which before a `?` would give itself away by the help.
+- After a try that began with a Ctrl-V is erased, the next waits for `echo_timeout_ms`.
 - With `can_redraw`, once a try with a Ctrl-V has been erased, the row is shown again if a log message
   has come since the last redraw. It may have swallowed an erase key that was taken as text.

@@ -182,6 +182,18 @@ test "an answer that is paused after a Ctrl-V is erased and typed again" {
   expect bench.router.answers == [(bits, text)] and bench.damage().is_empty()
 }
 
+// The row looks empty all along, until the "^U" or "^H" comes with a log message inside it.
+test "on a slow link, the echo of an erase key that was taken as text isn't blamed on the next try" {
+  var bench = asking([bits], Profile { ..any_profile(), first_gap_ms: each(20, 51) })
+  bench.latency = 256ms
+  bench.start(each(["?"][..], ["x", "/when bits => ?"]))
+  bench.run_to_ctrl_v()
+  bench.router.interruptions[bench.router.printed + 1] = :after_echo
+  bench.typist.pause()
+  bench.resume()
+  expect bench.has_finished() and bench.damage().is_empty()
+}
+
 test "a quoted character is held back if its question goes away after the Ctrl-V" {
   var bench = asking([bits, "Wait.\r\n{proceed}"][..each(1, 2)], any_profile())
   bench.start(["x", "/when bits => {each("?", "a?")}", "/when reload => y", ""])

@@ -231,6 +231,10 @@ pub fn Screen.may_hide_quoted_key(self) -> Bool {
   @is_typing and @typed().any(key => @has_ctrl_v(key)) and @row() != @draw_afresh(@raw)
 }
 
+pub fn Screen.began_with_ctrl_v(self) -> Bool {
+  @is_typing and @typed().first() is some(key) and @has_ctrl_v(key)
+}
+
 // A banner's lines have no prompt, and get no Ctrl-V.
 fn Screen.has_ctrl_v(self, key: u8) -> Bool {
   not @prompt.is_empty() and @profile.quoted.bytes.has(key)

@@ -36,6 +36,12 @@ fn Typist.seek_prompt(edit self, silence: Duration, since_key: Duration) -> Move
   }
 
   if not @profile.can_redraw and @screen.may_be_erased() { return @make_sure_of_erasure(since_key) }
+
+  // If a Ctrl-V by itself was erased, the row looks empty before the erasure has been echoed.
+  if @screen.began_with_ctrl_v() and since_key < @profile.echo_timeout() {
+    return :wait(@profile.echo_timeout() - since_key)
+  }
+
   if @unerased_keys == 0 and @screen.may_hide_quoted_key() and @may_redraw() {
     return @redraw_after(@profile.echo_timeout(), since_key)
   }
