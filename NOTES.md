@@ -137,6 +137,7 @@ None.
 - If a log message comes where the echo of a quoted character other than `?` is due, then with
   `can_redraw` the row is shown again before Enter. The message may have swallowed a damaged Ctrl-V,
   which before a `?` would give itself away by the help.
-- After a try that began with a Ctrl-V is erased, the next waits for `echo_timeout_ms`.
+- A try with a Ctrl-V gets one more erase key, since the first may be taken as text. If it began with
+  a Ctrl-V, the next try waits for `echo_timeout_ms` after the erasure.
 - With `can_redraw`, once a try with a Ctrl-V has been erased, the row is shown again if a log message
   has come since the last redraw. It may have swallowed an erase key that was taken as text.

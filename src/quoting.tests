@@ -113,7 +113,7 @@ test "a damaged Ctrl-V is seen even if a log message swallows its echo" {
 // The "?" is dropped, so the first erase key is taken as text, and a message swallows its echo.
 // Then the rest of the erasure is dropped, and so is the redraw.
 test "an erase key that was taken as text is never left on a row that looks empty" {
-  var bench = Bench.new([1, 3, 4, 5].map(key => (key, Mishap.dropped)))
+  var bench = Bench.new([1, 3, 4, 5, 6].map(key => (key, Mishap.dropped)))
   bench.router.interruptions[0] = :unended
   bench.start(["?"])
   bench.run(until_keys: 3)
@@ -170,6 +170,20 @@ test "a Ctrl-V that a stop leaves behind is erased before any other line, though
 
   bench.run()
   expect bench.router.entered == [next] and bench.damage().is_empty() and not bench.has_had_help()
+}
+
+test "an erasure after a Ctrl-V has two keys to spare, as any other does" {
+  var bench = Bench.new(profile: any_profile())
+  bench.start(["a?"])
+  bench.run_to_ctrl_v()
+  for key in 0..2 {
+    bench.router.mishaps[bench.router.keys.size + key] = :dropped
+  }
+
+  bench.typist.pause()
+  bench.typist.type_by_hand(:erase, bench.now)
+  bench.run()
+  expect bench.router.buffer == "" and not bench.router.is_quoting
 }
 
 test "an answer that is paused after a Ctrl-V is erased and typed again" {

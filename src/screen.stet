@@ -228,15 +228,17 @@ pub fn Screen.may_be_erased(self) -> Bool {
 // A Ctrl-V whose character was lost makes the next key text, even an erase key. This returns
 // whether a log message may have swallowed such a key's echo, and no redraw has come since.
 pub fn Screen.may_hide_quoted_key(self) -> Bool {
-  @is_typing and @typed().any(key => @has_ctrl_v(key)) and @row() != @draw_afresh(@raw)
+  @has_had_ctrl_v() and @row() != @draw_afresh(@raw)
 }
 
+pub fn Screen.has_had_ctrl_v(self) -> Bool { @is_typing and @typed().any(key => @gets_ctrl_v(key)) }
+
 pub fn Screen.began_with_ctrl_v(self) -> Bool {
-  @is_typing and @typed().first() is some(key) and @has_ctrl_v(key)
+  @is_typing and @typed().first() is some(key) and @gets_ctrl_v(key)
 }
 
 // A banner's lines have no prompt, and get no Ctrl-V.
-fn Screen.has_ctrl_v(self, key: u8) -> Bool {
+fn Screen.gets_ctrl_v(self, key: u8) -> Bool {
   not @prompt.is_empty() and @profile.quoted.bytes.has(key)
 }
 
@@ -401,7 +403,7 @@ fn Screen.could_hide_keys(self, interrupted: Row, message: [u8]) -> Bool {
 // does.
 fn Screen.could_hide_ctrl_v(self, unechoed: [u8]) -> Bool {
   key = unechoed.first() else return false
-  @profile.can_redraw and @has_ctrl_v(key) and key != '?'
+  @profile.can_redraw and @gets_ctrl_v(key) and key != '?'
 }
 
 // Returns whether the message may have begun later, so that its first bytes are really a redraw, a

@@ -206,7 +206,8 @@ fn Typist.shown_keys(self) -> Size {
 fn Typist.erasure_size(self, shown_keys: Size) -> Size {
   held_keys = max(shown_keys, @unerased_keys + @hand_keys)
   needed = if @profile.erase.clears_line { 1 } else { held_keys }
-  needed + spare_erase_keys
+  taken_as_text = if @screen.has_had_ctrl_v() { 1 } else { 0 }  // if a Ctrl-V's own key never came
+  needed + taken_as_text + spare_erase_keys
 }
 
 fn Typist.erase(edit self, keys_left: Size) -> Move {
