@@ -127,10 +127,9 @@ fn Router.take_key(edit self, key: u8) -> Text {
   if @pages_left > 0 { return @turn_page(key) }
   is_quoted = replace(edit @is_quoting, false)
   if @question() is some(question) {
-    if key == '\r' and not is_quoted { return @take_answer(question, copy @buffer) }
-    if question.ends_with("[confirm]") {
-      return "{Char(key)}{@take_answer(question, "{Char(key)}")}"
-    }
+    is_confirm = question.ends_with("[confirm]")  // It reads its key without the line editor.
+    if key == '\r' and (is_confirm or not is_quoted) { return @take_answer(question, copy @buffer) }
+    if is_confirm { return "{Char(key)}{@take_answer(question, "{Char(key)}")}" }
   }
 
   match key {

@@ -20,6 +20,8 @@ table Reply | text: Str {
   prompt    | "R1#"
   question  | "a]: "
   confirm   | "[confirm]"
+  help      | "?"
+  query     | "a?b?"
 }
 
 const output_line = "Reload, Save it."

@@ -15,6 +15,7 @@ table Word | text: Str {
   log      | "%SYS-5-CONFIG_I: x"
   error    | "% Invalid input"
   pager    | " --More-- "
+  help     | "?"
 }
 
 type Words = List<Word> where it.size <= 3
@@ -124,6 +125,23 @@ test "one damaged key never changes a short line, at any pace and on any link" {
     bench.paste([line])
     expect bench.router.entered == [line]
   }
+}
+
+test "a paste with no quoted character is sent the same keys as if the profile had none" (
+  paste: Paste,
+  mishaps: Mishaps,
+  interruptions: Interruptions,
+  setup: Setup,
+) {
+  lines = text_of(paste).map(line => line.replace("?", ""))
+  keys = [ios(), Profile { ..ios(), quoted: "" }].map(profile => {
+    var bench =
+      setup.bench(mishaps.map(((key, mishap)) => (Int(key), mishap)), interruptions, profile)
+    bench.paste(lines.map(line => line[..]))
+    bench.keys()
+  })
+
+  expect keys[0] == keys[1] and not keys[0].contains("\x16")
 }
 
 type Timeout = Int where 200 <= it <= 60_000  // Two of these exceed max_gap_ms, as a profile needs.
@@ -255,6 +273,7 @@ table Key | text: Str {
   a       | "a"
   b       | "b"
   space   | " "
+  help    | "?"
 }
 
 type Keys = List<Key> where it.size <= 8
@@ -277,6 +296,47 @@ test "a log message that begins like the keys around it is never taken for damag
   expect bench.damage().all(damage => damage is :doubtful)
     and bench.typist.pace.gap.ms() <= setup.gap
   expect bench.router.entered == lines.first_items(bench.router.entered.size)
+}
+
+// Any key may be a quoted one here, so a log message's first bytes can be those that Ctrl-V is for.
+test "whichever characters are quoted, the router runs just the pasted lines, however it's paused" (
+  paste: KeysPaste,
+  quoted: Keys,
+  mishaps: Mishaps,
+  interruptions: EarlyInterruptions,
+  pauses: Pauses,
+  setup: Setup,
+) {
+  // As above, a lost echo is left out, and so is a swallowed one that nothing would show.
+  var bench = setup.bench(
+    mishaps
+      .filter(mishap => mishap.1 is not :echo_lost)
+      .filter(
+        mishap => setup.can_redraw or mishap.1 is not :log_before(:unended) | :log_after(:unended)
+      )
+      .map(((key, mishap)) => (Int(key) / 3, mishap)),
+    interruptions
+      .filter(log => setup.can_redraw or log.1 is not :unended)
+      .map(((at, framing)) => (ByteNumber(at), framing)),
+    Profile { ..ios(), quoted: "?{quoted.map(key => key.text).join("")}" },
+  )
+
+  // A blank line's lost Enter can't always be seen, so each line begins with a letter.
+  lines = paste.map(keys => "a{keys.map(key => key.text).join("")}")
+  bench.start(lines.map(line => line[..]))
+  for keys in pauses.sorted().map(key => Int(key) / 3) {
+    bench.run(until_keys: keys)
+    if not bench.typist.is_pasting() { break }
+    bench.typist.pause()
+    bench.typist.resume(none, bench.now)
+  }
+
+  bench.run()
+  expect bench.router.entered == lines.first_items(bench.router.entered.size)
+  if mishaps.is_empty() {
+    expect bench.damage().all(damage => damage is :doubtful)
+    expect bench.router.entered == lines or not interruptions.is_empty()
+  }
 }
 
 // The line has the first and last bytes of each message, so that any of them could be a key.

@@ -15,6 +15,7 @@ table Command | text: Str {
   bad         | "bad"
   listing     | "show run"
   hopeless    | "a?"
+  quoted      | "$x$"
 }
 
 type Paste = List<Command> where 1 <= it.size <= 4
@@ -58,6 +59,8 @@ data Session {
   on_its_way: Deque<(MonotonicTime, Text)> = Deque(),
   loses_enter: Bool = false,
   has_redrawn: Bool = false,
+  can_redraw: Bool,
+  has_unended_log: Bool = false,
 
   // What ought to be so, from her orders and the keys alone.
   lines: List<Text> = [],
@@ -82,10 +85,21 @@ fn Session.new(profile: Profile, mishaps: [(Int, Mishap)], latency: Duration) ->
   now = Clock.monotonic()
   station.hear(console, fake_router.prompt, now)
   router = Router { ignored_key: '?', mishaps: Map.of_pairs(mishaps) }
-  Session { station, console, ann, router, now, latency, gap_before_line: gap_of(station) }
+  Session {
+    station,
+    console,
+    ann,
+    router,
+    now,
+    latency,
+    can_redraw: profile.can_redraw,
+    gap_before_line: gap_of(station),
+  }
 }
 
 fn gap_of(station: Station) -> Text { station.status().words().get(3) else panic("it has a gap") }
+
+fn Router.holds_keys(self) -> Bool { not @buffer.is_empty() or @is_quoting }
 
 fn Session.act(edit self, action: Action) {
   match action {
@@ -99,6 +113,7 @@ fn Session.act(edit self, action: Action) {
     :log(framing) => {
       @on_its_way.push_back((@now + @latency, @router.print_log(framing)))
       if framing is :with_redraw { @has_redrawn = true }
+      if framing is :unended { @has_unended_log = true }
       if framing is :unended { @is_due_verdict = false }  // It may hide the prompt.
     }
     :pause => _ = @order(:pause)
@@ -198,7 +213,14 @@ fn Session.press(edit self, key: u8) {
     @router.mishaps[@router.keys.size] = :dropped
   }
 
+  // Without a redraw, nothing shows a damaged Ctrl-V whose echo a log message has swallowed.
+  is_unseen = key == 0x16 and @has_unended_log and not @can_redraw
+  if is_unseen and @router.mishaps.get(@router.keys.size) is some(:garbled | :doubled) {
+    _ = @router.mishaps.swap_remove(@router.keys.size)
+  }
+
   mishap = @router.mishaps.get(@router.keys.size)
+  if mishap is some(:log_before(:unended) | :log_after(:unended)) { @has_unended_log = true }
   if key == 0x12 or mishap is some(:log_before(:with_redraw) | :log_after(:with_redraw)) {
     @has_redrawn = true
   }
@@ -207,7 +229,7 @@ fn Session.press(edit self, key: u8) {
   if not output.is_empty() { @on_its_way.push_back((@now + @latency, output)) }
   has_run = @router.entered.size > ran_before
   if has_run and not @is_running { expect not @holds_pasted_keys }
-  @holds_pasted_keys = (@holds_pasted_keys or @is_running) and not @router.buffer.is_empty()
+  @holds_pasted_keys = (@holds_pasted_keys or @is_running) and @router.holds_keys()
   if key != '\r' or not @is_running { return }
 
   // A blank line's lost Enter can't always be seen.
@@ -260,7 +282,7 @@ fn Session.read_news(edit self) -> List<Text> {
 fn Session.check_erasure(edit self) {
   since = @erasing_since.take() else return
   if not @router.mishaps.any((key, mishap) => mishap is :doubled or key >= since) {
-    expect @router.buffer == ""
+    expect not @router.holds_keys()
   }
 }
 
@@ -339,7 +361,7 @@ test "the account agrees with what the router ran, whatever the engineer and the
   stamp: Stamp,
 ) {
   var session = Session.new(
-    Profile { ..ios(), erase, can_redraw },
+    Profile { ..ios(), erase, can_redraw, quoted: "?$" },
     mishaps.filter(mishap => mishap.1 is not :echo_lost).map(((key, mishap)) => (Int(key), mishap)),
     Duration.from_ms(latency),
   )
