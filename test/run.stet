@@ -52,8 +52,9 @@ fn main() {
   _ = tasks.map(names, name => paste_through_mishaps(ports, name))
   hold_back_enter_while_busy(ports, "r2")
   read_longest_lines(ports, "r3")
-  paste_the_largest(ports, "r0", 100_000, 83)
-  paste_the_largest(ports, "r1", 8192, 1024)
+  paste_the_largest(ports, "r0", 100_000, "x".repeat(83))
+  paste_the_largest(ports, "r1", 8192, "x".repeat(1024))
+  paste_the_largest(ports, "r6", 8192, "?".repeat(1024))
   answer_from_the_most(ports, "r4", 99_999, 70)
   answer_from_the_most(ports, "r5", 8191, 1000)
   check(exec.stop(relay, :term, 10s) is :exited(0), "the relay stops cleanly")
@@ -66,7 +67,7 @@ fn profiles(names: [Text]) -> Text {
     [\{
       "consoles": [{names.map(name => "\"{name}\"").join(", ")}],
       "prompts": ["R1#"], "errors": ["% \{any}"], "pagers": [" --More-- "],
-      "questions": ["\{any}]: "], "confirms": ["\{any}[confirm]"],
+      "questions": ["\{any}]: "], "confirms": ["\{any}[confirm]"], "quoted": "?",
       "logs": ["*Mar \{any}", "\{any}%SLOW\{any}"],
       "min_gap_ms": 0, "first_gap_ms": 0, "max_gap_ms": 2, "settle_ms": 5, "prompt_timeout_ms": 60000
     }]
@@ -198,8 +199,7 @@ fn read_longest_lines(ports: Ports, name: Str) {
 }
 
 // Typing all of it would take minutes, so its first line fails, and the engineer skips to its last.
-fn paste_the_largest(ports: Ports, name: Str, count: Size, size: Size) {
-  line = "x".repeat(size)
+fn paste_the_largest(ports: Ports, name: Str, count: Size, line: Str) {
   entered = with_console(ports, name, Router {}, () => {
     as_engineer(ports, name, engineer => {
       _ = ask(

@@ -12,6 +12,7 @@ profile = {
     "prompts": ["box# "],
     "logs": ["[{spaces}{digits}.{digits}] {any}"],
     "errors": ["bash: {any}"],
+    "quoted": "?",
     "erase": "delete",
     "first_gap_ms": 1,
     "max_gap_ms": 4,
@@ -51,11 +52,14 @@ def ask(commands, last):
 with open("profiles.json", "w") as file:
     json.dump([profile], file)
 
+with open("inputrc", "w") as file:
+    file.write('"?": possible-completions\n')  # As at a router, it's text only after Ctrl-V.
+
 shell, terminal = pty.fork()
 if shell == 0:
     fcntl.ioctl(0, termios.TIOCSWINSZ, struct.pack("HHHH", 24, 200, 0, 0))
     settings = {"PS1": "box# ", "TERM": "vt100", "HISTFILE": "", "PATH": os.environ["PATH"]}
-    os.execvpe("bash", ["bash", "--norc"], settings)
+    os.execvpe("bash", ["bash", "--norc"], {**settings, "INPUTRC": "inputrc"})
 
 relay = subprocess.Popen(
     [os.environ["PROGRAM"], "--engineers", f"127.0.0.1:{port}",
@@ -79,6 +83,10 @@ try:
 
     ask("/resume\n", "done: 26 ok, 1 failed")
     assert open("ran").read().endswith("late\n")
+
+    lines = [f"echo '?why {number}??' >> asked" for number in range(10)]
+    ask("\n".join(["/paste", *lines, "/end\n"]), "done: 10 ok")
+    assert open("asked").read() == "".join(f"?why {number}??\n" for number in range(10))
 finally:
     relay.terminate()
     relay.wait()
