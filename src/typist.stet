@@ -112,6 +112,10 @@ pub type Typist {
   // Each of those keys is remembered until it's entered or erased.
   claim if @activity is :typing { @unerased_keys == @screen.typed().size }
 
+  // Only a step presses a Ctrl-V, or the key that it's for.
+  claim every pub method except [step] { @quoted_key == old @quoted_key }
+  claim if @quoted_key is some(key) { ' ' <= key <= '~' }
+
   // An answer is typed at its question. A line is typed at one of the profile's prompts, or at none
   // if the router is reading a text.
   claim @screen.profile == @profile
@@ -288,6 +292,7 @@ pub fn Typist.step(edit self, now: MonotonicTime) -> Move {
   claim if is_checked_enter {
     old @activity is :typing
       and old @screen.typed() == text
+      and old @quoted_key is none
       and old @screen.row().has_cursor_at_end()
       and not old @screen.is_in_doubt()
       and not (@profile.can_redraw and old @screen.may_be_misread())
@@ -324,14 +329,30 @@ pub fn Typist.step(edit self, now: MonotonicTime) -> Move {
   }
 
   // A try begins on a row that has nothing but its prompt or question, with no keys left to erase.
-  // From there, a key counts as typed only when it's pressed.
+  // From there, a key counts as typed only when it's pressed, or its Ctrl-V is.
   claim if @activity is :typing {
     if old @activity is :typing {
-      @screen.prompt == old @screen.prompt
-        and (@screen.typed() == old @screen.typed()
-          or (result is :press(key) and @screen.typed() == old @screen.typed() + [key]))
+      @screen.prompt == old @screen.prompt and @has_typed_on(old self, result)
     } else {
       @has_begun_try(old self)
+    }
+  }
+
+  // A paste presses Ctrl-V only for the next character of its text, if that is a quoted one outside
+  // a banner.
+  claim if old @is_pasting() and result == :press(0x16) {
+    old @activity is :typing
+      and old @quoted_key is none
+      and text.get(old @screen.typed().size) is some(key)
+      and old @needs_ctrl_v(key)
+      and @quoted_key == key
+  }
+
+  // In a try, such a character is pressed only straight after its Ctrl-V, and no other key is.
+  claim if old @activity is :typing and result is :press(key) {
+    match old @quoted_key {
+      some(due) => key == due
+      none => not old @needs_ctrl_v(key)
     }
   }
 
@@ -504,6 +525,7 @@ spec fn Typist.has_same_asker(self, before: Typist) -> Bool {
 
 spec fn Typist.has_begun_try(self, before: Typist) -> Bool {
   @screen.typed().is_empty()
+    and @quoted_key is none
     and before.unerased_keys == 0
     and if @due_answer is some(due) {
       before.screen.question() == due.question
@@ -511,6 +533,22 @@ spec fn Typist.has_begun_try(self, before: Typist) -> Bool {
       before.screen.row().text == @screen.prompt
         or (@screen.prompt.is_empty() and before.screen.row().is_blank())
     }
+}
+
+spec fn Typist.needs_ctrl_v(self, key: u8) -> Bool {
+  @profile.quoted.bytes.has(key) and not @is_in_text
+}
+
+// Says what a move that leaves a try under way has added to it.
+spec fn Typist.has_typed_on(self, before: Typist, move: Move) -> Bool {
+  typed = before.screen.typed()
+  match move {
+    :press(key) if before.quoted_key is some(due) =>
+      key == due and @quoted_key is none and @screen.typed() == typed
+    :press(0x16) => @quoted_key is some(key) and @screen.typed() == typed + [key]
+    :press(key) if key != redraw => @quoted_key is none and @screen.typed() == typed + [key]
+    else => @quoted_key == before.quoted_key and @screen.typed() == typed
+  }
 }
 
 // Says that the answer that is due is the first unused one that fits the row, outside a banner.
