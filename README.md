@@ -76,6 +76,12 @@ WORDS runs to the first ` =>`. TEXT is the rest, less one leading space, and may
 
 Each answer that's given is told, and kept in the account, as `answered "ROW" with "TEXT"`. One that never was is listed as `not used`.
 
+### Pasting a question mark
+
+At a prompt, IOS takes `?` as a call for help, unless Ctrl-V comes just before it. So the relay presses Ctrl-V before each of the profile's `quoted` characters, in a pasted line, a line from `/fix`, and an answer to a question that reads a line. Write them plainly. Ctrl-V keeps to the pace, doesn't count toward a line's 1,024 characters, and isn't in the lines and answers of your news or the account.
+
+A banner's own lines, a confirm, `/type` and `/key` get no Ctrl-V, so `/key ?` asks for help. If a paste stops just after a Ctrl-V, the router takes the next key as text. `/resume`, `/fix` and `/abort` clear that, but give `/erase` before a `/key`.
+
 ### When a log message stops a banner
 
 A banner's lines have no prompt, so a log message among them can leave the relay unsure of what the router holds. To go on, end the banner by hand and paste it again. If its delimiter is `^`, and `banner motd ^` is line 7, send these one at a time, waiting for `sent` after the first two:
@@ -99,6 +105,7 @@ The profiles file lists kinds of router. [profiles.json](profiles.json) is a sta
 | `pagers` | none | Formats of paging prompts, which are answered with a space. |
 | `questions`, `confirms` | none | Formats of questions that read a line, and of those that read one key. A row that fits both is a confirm. They count only between a pasted line's Enter and the next prompt, outside a banner. |
 | `text_openers` | none | Formats of lines that announce input with no prompt, as for a banner. |
+| `quoted` | empty | A string of the characters that the router takes as text only after [Ctrl-V](#pasting-a-question-mark). It's `?` in profiles.json. The relay won't start if one isn't printable ASCII. |
 | `erase` | `backspace` | The erase key: `backspace`, `delete` or `ctrl_u`. |
 | `can_redraw` | `false` | Whether Ctrl-R shows the line again. It's needed if the router doesn't end a log message's line. |
 | `min_gap_ms`, `first_gap_ms`, `max_gap_ms` | 1, 20, 250 | The time between keys. It at least doubles after damage, and shrinks after whole lines. A line that is given up after its six tries leaves no mark on it. |
@@ -126,6 +133,11 @@ These are proved for any output and timing. Each says where its proof stops.
 - A `/when` line is never typed as a command. No other line of the paste is typed as an answer, and no line is typed while the one before awaits a prompt.
 - A confirm's answer is just its one character, or else Enter, and is pressed only while that confirm is on the row. A running paste sends no redraw or erasure while the relay sees a confirm that a pasted line may have asked.
 - Telling a question from other output, picking log messages out of it, seeing that it has gone away, and that `/abort` erases nothing at a confirm, are only tested. So is that an answer that fits is given at all.
+
+**Quoted characters**
+- While a line or an answer is being typed, outside a banner, a `quoted` character is pressed only straight after its own Ctrl-V, and no other key of that try follows a Ctrl-V. Enter waits for the character.
+- A running paste presses Ctrl-V only when the next character of its line or answer is a `quoted` one, and never in a banner or for a confirm. So a paste with none gets no Ctrl-V.
+- That such a paste's other keys don't depend on `quoted`, that `/type` and `/key` get no Ctrl-V, that none is in the news or the account, seeing where a banner ends, and clearing a Ctrl-V whose character never came, are only tested.
 
 **Errors**
 - Once an error is recognized, no key is chosen until the engineer pastes or gives `/resume`, `/fix`, `/abort`, `/type`, `/key` or `/erase`. Output, time, connections, `/status` and `/pause` don't change that.
@@ -157,6 +169,7 @@ Also only tested: that pastes finish, erasing, paging, banners, learning the pac
 - generated routers that drop, garble and double keys, and that stall or print a log message with any of IOS's stamps at any byte, even inside a prompt or an error
 - generated sessions with stops, fixes, skips, lost Enters and lost consoles, where the whole account is compared with what the router ran
 - generated pastes with answers, at routers that ask questions, damage keys, log at any byte and time out
+- generated pastes with quoted characters, at routers that give help, and whose Ctrl-V is damaged or followed by a pause
 - generated banners, which are damaged, paused and resumed at any key
 - the built relay pasting into a real shell, and timed on the longest lines of output and the pastes with the most answers
 
@@ -171,5 +184,7 @@ An echo is the only evidence there is, so some faults can't be seen:
 - Keys that someone else left at the prompt, or a stray character, if they could be the first bytes of a log message that follows directly, as digits could be of a sequence number.
 - Half of a banner's line that looks like a prompt, such as `##`, if it's still there after a redial and its erasure is lost.
 - Without `can_redraw`, a banner's doubled first key that a log message makes look like a redraw, if part of its erasure is lost too.
+- A lost Ctrl-V before a line's last character, if the router echoes that `?` and then stalls for `settle_ms` before its help. The line is entered without it.
+- Without `can_redraw`, a damaged Ctrl-V, or an erase key that one made text, if a log message whose line isn't ended swallows its echo.
 - A lost Enter, if output in no declared format comes just then and looks like the answer. `/type` would then add to that line.
 - A blank line's lost Enter, if the prompt happens to be redrawn just then.
