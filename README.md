@@ -117,52 +117,58 @@ A format is exact text with placeholders: `{any}` for anything or nothing, `{wor
 
 ## What's proved, and what's tested
 
-These are proved for any output and timing. Each says where its proof stops.
+The rules below are proved for any output and timing, except for the parts that are called only tested. [REVIEWS.md](REVIEWS.md) has the cases where a review found such a part to be wrong.
+
+Two gaps apply to all of them:
+
+- The proofs are about the relay's *picture* of the row that the router's cursor is on, with log messages taken out. Drawing that picture from the router's output is only tested. So is recognizing what it shows: an error, a question, the prompt that answers a line, or the end of a banner.
+- The proofs are mostly about how keys are chosen. Reading the text of your commands, acting on a lost console, `/pause` or `/abort` at all, and sending each chosen key exactly once, are only tested.
 
 **Enter**
-- Enter is pressed for a pasted line, or for an answer to a question that reads a line, only when all of it has been typed, the relay's picture of the row is the prompt or question and that text, and the router has been silent for `settle_ms`.
-- A line's prompt fits one of the profile's formats, and no shorter part of it does. There's none only after the router has printed one of the `text_openers`.
-- If a log message could have begun at two places among the last keys, the row is marked as in doubt, and Enter isn't pressed on such a row.
-- All that is read from a console reaches that picture, and time counts as silence only up to a look that found nothing more to read.
+- Enter is pressed for a pasted line only when all of it has been typed, the picture is exactly the prompt and that line, and the router has been silent for `settle_ms`. The same goes for an answer to a question that reads a line. It isn't proved that the echo is this try's, and not a late one from the try before.
+- A line is typed at a prompt that fits one of the profile's formats, or with no prompt once the router has printed one of the `text_openers`. It isn't proved that a command after a banner waits for its prompt.
+- If a log message could have begun at two places among the last keys, the picture is marked as *in doubt*, and Enter isn't pressed while it is. That the mark stays until the row is shown again is only tested.
+- Time counts as silence only up to when the relay last looked for output and found none.
 - The only other Enters are that of `/type`, and a confirm's empty answer. `/erase`, `/key` and `/abort` bring none.
-- Drawing the picture from the router's output, keeping that mark until a redraw, and putting the picture back to the prompt after erasing a line that a log message interrupted, are only tested.
 
 **Answers**
-- A pasted answer is chosen only while its own line awaits a prompt, outside a banner, for a question that ends the relay's picture of the row, fits one of the profile's formats and has stayed for `settle_ms`. It's that line's first unused answer whose WORDS are in that question.
-- Its last key uses it up until a line is next entered. No line awaits a prompt after an error, a lost console, a key by hand, a named line or a new paste, so no answer is given then, even by `/answer`.
-- A `/when` line is never typed as a command. No other line of the paste is typed as an answer, and no line is typed while the one before awaits a prompt.
-- A confirm's answer is just its one character, or else Enter, and is pressed only while that confirm is on the row. A running paste sends no redraw or erasure while the relay sees a confirm that a pasted line may have asked.
-- Telling a question from other output, picking log messages out of it, seeing that it has gone away, and that `/abort` erases nothing at a confirm, are only tested. So is that an answer that fits is given at all.
+- A pasted answer is chosen only while its own line awaits a prompt, outside a banner. The question has to end the picture, fit one of the profile's formats, and have stayed for `settle_ms`. The answer is that line's first unused one whose WORDS are in the question. That an answer that fits is given at all is only tested.
+- Once an answer's last key is sent, it isn't given again unless its line is entered again.
+- A line's questions get no answer, even by `/answer`, after an error, a lost console, `/type`, `/key`, `/erase`, `/fix`, `/resume N` or a new paste.
+- A line that begins with `/when `, with no space before it, is never typed as a command. No other line of the paste is typed as an answer, and no line is typed while the one before awaits a prompt.
+- A confirm's answer is just its one character, or else Enter, and is pressed only while that confirm is in the picture.
+- A running paste sends no redraw or erase key while the picture shows a confirm and the line that asked still awaits a prompt. That doesn't cover a console that has dialed in again. That `/abort` erases nothing at a confirm is only tested.
 
 **Quoted characters**
-- While a line or an answer is being typed, outside a banner, a `quoted` character is pressed only straight after its own Ctrl-V, and no other key of that try follows a Ctrl-V. Enter waits for the character.
-- A running paste presses Ctrl-V only when the next character of its line or answer is a `quoted` one, and never in a banner or for a confirm. So a paste with none gets no Ctrl-V.
-- That such a paste's other keys don't depend on `quoted`, that `/type` and `/key` get no Ctrl-V, that none is in the news or the account, seeing where a banner ends, and clearing a Ctrl-V whose character never came, are only tested.
+- In a line or an answer, outside a banner, a `quoted` character is pressed only straight after its own Ctrl-V. No other key of that try follows a Ctrl-V, and Enter waits for the character.
+- A running paste presses Ctrl-V only when the next character is a `quoted` one, and never in a banner or for a confirm. So a paste with none gets no Ctrl-V. That its other keys don't depend on `quoted` is only tested.
+- It's only tested that `/type` and `/key` get no Ctrl-V, that none is in your news or the account, and that one is cleared if its character never came.
 
 **Errors**
-- Once an error is recognized, no key is chosen until the engineer pastes or gives `/resume`, `/fix`, `/abort`, `/type`, `/key` or `/erase`. Output, time, connections, `/status` and `/pause` don't change that.
-- Only `/resume`, `/fix` and `/answer` set a stopped paste going. The first two do so if the console is connected, nothing is being typed, the line exists, and neither it nor its new text is an answer. A plain `/resume` doesn't once the last Enter is in doubt, which it always is if the console is lost before the answer. Seeing that from the row, when she types by hand, is only tested.
-- Picking an error out of the output, and reading the text of a command, are only tested.
+- Once an error is recognized, no key is chosen until you paste or give `/resume`, `/fix`, `/abort`, `/type`, `/key` or `/erase`. Output, time, connections, `/status` and `/pause` don't change that.
+- Only `/resume`, `/fix` and `/answer` set a stopped paste going. The first two do so if the console is connected, nothing is being typed, the line exists, and neither it nor its new text is an answer.
+- The exception is a plain `/resume`, which is refused while the relay thinks that the last Enter may have been lost. Losing the console before the router's reply always makes it think so. That it still does after the redial, and that it notices a lost Enter when you type by hand, are only tested.
 
 **Log messages**
-- If the echo was right up to where a log message began, it's still right when the message's line ends, unless that line holds an error or could be all echo, or is a long one with many places where a message could begin. That last marks the row as in doubt. It takes over 400 bytes and over 30 such places, or a row of over 2 KB. Plain text that goes on with the echo is joined to it exactly.
-- A line is reported as dropped, garbled or damaged, and the pace is slowed, only when the row is wrong, isn't in doubt, and the relay has seen no other way for a log message to explain it. It takes a silence of `echo_timeout_ms` too, unless the row was already wrong before a message.
-- The matcher finds exactly the places where a log or error format fits.
-- Reading a format's text, following redraws, and seeing that a message may have swallowed some of the echo or cut a prompt, are only tested.
+- A line is reported as dropped, garbled or damaged, and the pace is slowed, only when the picture is wrong, isn't in doubt, and the relay has seen no way for a log message to explain it. It takes a silence of `echo_timeout_ms` too, unless the picture was already wrong before a message. That the relay sees every such way, as when a message swallows some of the echo or cuts a prompt, is only tested. So it's only partly proved that a log message is never taken for a dropped key.
+- If the echo had no wrong key where a log message began, it has none when the message's line ends, though it may be short of keys. Plain text that goes on with the echo is joined to it exactly.
+- That leaves out a line of output that holds an error or could be all echo. It also leaves out one that is too long to search, which puts the picture in doubt. That takes over 400 bytes with over 30 places where a message could begin, or a row of over 2 KB.
+- The relay finds exactly the places in a line where a log or error format fits. Reading a format from the profile is only tested.
 
 **Order and pace**
-- The times at which keys are chosen are at least the current gap apart. Sending one can lag that time, by as long as it takes to read the router's latest output.
-- When she leaves a line that stopped the paste as damaged, by `/fix`, `/abort` or `/resume N` at another line, the pace goes back to what it was when the line before was entered or left. An answer is left by any `/resume N` too, and by a plain `/resume` once it has lapsed. No other order changes the pace, and nor does a refused one. That the same goes for a sixth try that couldn't be checked is only tested.
-- A paste begins at its first line. It moves on by one line, and past that line's answers, at each line's Enter, and otherwise only to the line that the engineer names. `/fix` changes just that line.
+- A paste begins at its first line. At each line's Enter it moves on by one line, and past that line's answers. Otherwise it moves only to the line that you name. `/fix` changes just that line.
+- Keys are chosen at least the current gap apart. Sending one can lag, by as long as it takes to read the router's latest output.
+- If a line stops the paste as damaged, and you leave it by `/fix`, `/abort` or `/resume N` at another line, the pace goes back to what it was before that line. A damaged answer is also left by any `/resume N`, and by a plain `/resume` once it has lapsed. That the same goes for a sixth try that couldn't be checked is only tested.
+- No other command changes the pace, and nor does a refused one.
 
 **The account**
-- Each Enter for a pasted line, each answer and each stop is handed to the account with the right line number, once and in order, and adds one entry.
-- The relay calls a line `failed` only at an error that comes while it's unanswered, and always then. It stays unanswered until its verdict, unless the console is lost or the engineer types, pastes, resumes or fixes. The relay calls it `ok` only after some output has followed the last key, and with no such error.
-- That the reply was a prompt, and storing, counting and wording the entries, are only tested.
+- Each Enter for a pasted line, each answer and each stop adds one entry to the account, in order and with the right line number. Storing, counting and wording the entries are only tested.
+- A line is `failed` if, and only if, an error is recognized while the line awaits a prompt. It awaits one from its Enter until it's `ok` or `failed`, unless the console is lost or you type, paste, resume or fix.
+- A line is `ok` only after some output has followed its last key, with no error so far. It isn't proved that the router had finished with the line by then.
 
 **Who can type**
-- An engineer is attached only under the name that her token gave. An order or a paste from a connection that has left or been replaced changes nothing.
-- A console's connection sends nothing but the keys that were chosen for it, and one that has been replaced is given none. That it's sent no goodbye is only tested.
+- An engineer is attached only under the name that her token gave. A command or a paste from a connection that has left or been replaced changes nothing.
+- A console is sent nothing but the keys that were chosen for it, and a connection that has been replaced is given none. That it's sent no goodbye is only tested.
 
 Also only tested: that pastes finish, erasing, paging, banners, learning the pace, and a console's signing in. The tests include:
 
@@ -186,5 +192,5 @@ An echo is the only evidence there is, so some faults can't be seen:
 - Without `can_redraw`, a banner's doubled first key that a log message makes look like a redraw, if part of its erasure is lost too.
 - A lost Ctrl-V before a line's last character, if the router echoes that `?` and then stalls for `settle_ms` before its help. The line is entered without it.
 - Without `can_redraw`, a damaged Ctrl-V, or an erase key that one made text, if a log message whose line isn't ended swallows its echo.
-- A lost Enter, if output in no declared format comes just then and looks like the answer. `/type` would then add to that line.
+- A lost Enter, if output in no declared format comes just then and looks like the answer. `/type` would then add to that line. So would the next pasted line, in a banner or if that output ends in a bare prompt.
 - A blank line's lost Enter, if the prompt happens to be redrawn just then.
