@@ -1,6 +1,8 @@
 // A confirm takes any key for its answer, so it must get none that the engineer didn't give.
-import /demo/fake_router { proceed }
+import /demo/fake_router { Framing, proceed }
 import ./desk { Desk }
+import ./profile { EraseKey, Profile }
+import ./samples { ios }
 
 // This router prints a line end after `reload`, and its confirm 2.5 s later.
 fn slow_to_confirm() -> Desk {
@@ -70,4 +72,110 @@ test "/abort doesn't erase her key for one confirm at the next" {
   expect desk.stops().size == 2 and desk.say("/abort")
   desk.run()
   expect desk.keys() == "erase flash:\ry"
+}
+
+table Command | text: Str {
+  plain       | "vlan 10"
+  once        | "reload"
+  twice       | "erase flash:"
+  after_line  | "copy"
+}
+
+table Delay   | time: Duration {
+  none_at_all | 0s
+  short       | 300ms
+  long        | 2500ms
+}
+
+type Paste = List<(Command, Bool)> where 1 <= it.size <= 3
+type LineIndex = Int where 0 <= it <= 3
+type KeyCount = Int where 1 <= it <= 14
+type Millis = Int where 0 <= it <= 400
+
+type Action =
+  | paste(Paste)
+  | let_keys_go(KeyCount)
+  | let_enter_go
+  | wait(Delay)
+  | let_it_rest
+  | log(Framing)
+  | redial(loses_output: Bool)
+  | pause
+  | resume
+  | resume_from(LineIndex)
+  | abort
+  | type_by_hand(Command)
+  | press_y
+  | erase
+
+type Actions = List<Action> where it.size <= 12
+
+// Runs for that long or that many keys. Whatever a confirm reads has to be the pasted "n".
+fn Desk.watch(edit self, time: Duration, keys: Int = 999, last_key: u8? = none) {
+  (end, until_keys) = (@now + time, @router.keys.size + keys)
+  while @now < end and @router.keys.size < until_keys {
+    is_at_confirm = @router.question() is some(row) and row.ends_with("[confirm]")
+    sent = @router.keys.size
+    if not @step(end) { @now = end }
+    key = @router.keys.get(sent) else continue
+    if is_at_confirm { expect key == 'n' }
+    if key == last_key { return }
+  }
+}
+
+// These keys are her own, whatever reads them.
+fn Desk.by_hand(edit self, command: Str) {
+  sent = @news.count(line => line == "sent")
+  if not @say(command) { return }
+  while @news.count(line => line == "sent") == sent and @step(@now + 1h) {}
+}
+
+fn Desk.act(edit self, action: Action) {
+  match action {
+    :paste(paste) => {
+      lines = paste.flat_map(((command, has_answer)) => {
+        [command.text, "/when ? [confirm] => n"].first_items(if has_answer { 2 } else { 1 })
+      })
+
+      @paste(lines)
+    }
+    :let_keys_go(count) => @watch(5s, count)
+    :let_enter_go => @watch(5s, last_key: '\r')
+    :wait(delay) => @watch(delay.time)
+    :let_it_rest => @watch(60s)
+    :log(framing) => @print(@router.print_log(framing))
+    :redial(loses_output) => {
+      if loses_output { @on_its_way.clear() }
+      @redial()
+    }
+    :pause => _ = @say("/pause")
+    :resume => _ = @say("/resume")
+    :resume_from(line) => _ = @say("/resume {line + 1}")
+    :abort => _ = @say("/abort")
+    :type_by_hand(command) => @by_hand("/type {command.text}")
+    :press_y => @by_hand("/key y")
+    :erase => @by_hand("/erase")
+  }
+}
+
+test "a confirm reads only keys that she gave, whatever she and the console do" (
+  first: Paste?,
+  actions: Actions,
+  delay: Delay,
+  latency: Millis,
+  erase: EraseKey,
+  can_redraw: Bool,
+) {
+  var desk = Desk.new(Profile { ..ios(), erase, can_redraw })
+  desk.router.asks["reload"] = [proceed]
+  desk.router.asks["erase flash:"] = ["Proceed to erase? [confirm]", proceed]
+  desk.router.asks["copy"] = ["Name [a]? ", proceed]
+  desk.stalls["Proceed"] = delay.time
+  desk.latency = Duration.from_ms(latency)
+  if first is some(paste) {
+    desk.act(:paste(paste))
+    desk.act(:let_enter_go)
+  }
+
+  for action in actions + [Action.let_it_rest] { desk.act(action) }
 }
