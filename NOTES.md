@@ -18,6 +18,7 @@ None.
 9. My news and the account give each line and answer as I wrote it, with no Ctrl-V.
 10. A paste with none of the profile's `quoted` characters sends the same keys as before there was
     such a field.
+11. A confirm that my command or paste caused gets only keys that I gave.
 
 ## Other rules
 - The engineer's say is a `/resume`, `/fix`, `/abort`, `/type`, `/key`, `/erase` or new paste that
@@ -98,6 +99,20 @@ None.
   nothing is written to disk.
 - A console that is refused is disconnected without a word.
 
+### After an Enter
+- From any Enter, until the router shows a prompt, a banner or a question that reads a line, the
+  relay sends no redraw or erase key of its own, and begins no line. A redial, `/key`, `/abort`,
+  `/resume` or new paste doesn't end that wait. If nothing comes, the paste stops after
+  `prompt_timeout_ms`. If the prompt was missed, `/erase` or `/key ctrl-c` can bring another.
+- The same wait begins at any confirm, and when output ends a question's row.
+- The prompt has to stay for `settle_ms`, unless the console drops. The one that the line was typed
+  at doesn't count, even if a log message has it shown again. If the Enter was sent during an
+  earlier wait, the new one lasts at least `echo_timeout_ms`.
+- A line that's still on the row after `prompt_timeout_ms` is taken for a lost Enter, which ends
+  the wait.
+- Whenever the row shows a confirm, only an answer, `/key`, `/type` or `/erase` sends anything.
+  `/abort` erases nothing there or during a wait, and its erasure is cut short if a confirm comes.
+
 ### Questions and answers
 - A row that begins with a prompt, fits a pager or holds a log message isn't a question.
 - If a log message comes between some text and the end of a question, an answer's WORDS aren't taken
@@ -119,7 +134,6 @@ None.
 - If a question was answered with one key, and only log messages come before it's shown again, that
   key may have been lost. It takes no second pasted answer, and the paste stops for `/answer`.
 - `/answer` is also taken when a pasted answer was too long for a confirm. That answer stays unused.
-- `/abort` erases nothing at a confirm. `/erase`, `/key` and `/type` send their keys even there.
 - If log messages leave no silence of `echo_timeout_ms` at a question that has no answer, the paste
   stops for `/answer` after `prompt_timeout_ms`.
 

@@ -1,5 +1,5 @@
 // A confirm takes any key for its answer, so it must get none that the engineer didn't give.
-import /demo/fake_router { Framing, proceed }
+import /demo/fake_router { Framing, log, proceed }
 import ./desk { Desk }
 import ./profile { EraseKey, Profile }
 import ./samples { ios }
@@ -72,6 +72,69 @@ test "/abort doesn't erase her key for one confirm at the next" {
   expect desk.stops().size == 2 and desk.say("/abort")
   desk.run()
   expect desk.keys() == "erase flash:\ry"
+}
+
+test "a log message doesn't make a slow confirm look like keys at the prompt" {
+  var desk = slow_to_confirm()
+  desk.router.mishaps[each(0..="reload".size)] = :log_before(each(Framing.all))
+  desk.send("/type reload")
+  desk.paste(["vlan 20"])
+  desk.run_for(3s)
+  desk.print(each("", desk.router.print_log(each(Framing.all))))
+  desk.run()
+  expect desk.say("/resume")
+  desk.run()
+  expect desk.keys() == "reload\r"
+}
+
+test "a confirm that someone else caused gets no key, wherever a paste has got to" {
+  var desk = Desk.new(Profile { ..ios(), erase: :backspace })
+  desk.router.mishaps[2] = :dropped
+  desk.paste(["vlan 10"])
+  desk.run(until_keys: each(1..=19))  // This is every key of the paste.
+  is_aborted = each(false, true)
+  if is_aborted {
+    expect desk.say("/abort")
+    desk.run(until_keys: desk.router.keys.size + 1)
+  }
+
+  keys = desk.keys()
+  desk.print("{each("\r\n", "\r\n{log}\r\n")}{proceed}")
+  desk.run()
+  if each(false, true) { desk.redial() }
+  if is_aborted { desk.paste(["exit"]) } else { expect desk.say(each("/resume 1", "/abort")) }
+  desk.run()
+  expect desk.keys() == keys
+}
+
+test "the wait ends at a prompt, so the row is asked for if it's lost after that" {
+  var desk = Desk.new()
+  desk.send("/type write")
+  desk.run_for(100ms)
+  if each(true, false) { desk.redial() } else { desk.print("\r\nMessage from bo\r\n") }
+  desk.paste(["vlan 10"])
+  desk.run()
+  expect desk.keys() == "write\r\x12vlan 10\r"
+}
+
+test "a line is taken to have lost its Enter once it has stayed on the row for the prompt's timeout" {
+  var desk = Desk.new()
+  desk.router.mishaps["write".size] = :dropped
+  if each(true, false) {
+    desk.send("/type write")
+    desk.run_for(1s)
+    desk.paste(["vlan 10"])
+  } else {
+    desk.paste(["write", "vlan 10"])
+    desk.run(until_keys: "write\r".size)
+    desk.run_for(1s)
+    expect desk.say("/pause") and desk.say("/resume 2")
+  }
+
+  desk.run_for(18s)
+  expect desk.keys() == "write\r"
+  desk.run()
+  expect desk.router.entered == ["vlan 10"] and desk.is_done()
 }
 
 table Command | text: Str {

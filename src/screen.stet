@@ -3,7 +3,7 @@
 //
 // A message may come on a line of its own, or directly after the echo. When it ends, the echo may
 // go on where it left off, or the router may print the prompt and the typed text again.
-part screen_questions
+part screen_questions, screen_replies
 
 import ./cut_error { CutError }
 import ./format
@@ -73,6 +73,7 @@ pub type Screen {
   pub readonly expected: List<u8> = [],  // the prompt, and the keys that were typed at it
   is_typing: Bool = false,
   asked: Asked? = none,  // Those keys are an answer, and that prompt is its question.
+  old_row: OldRow? = none,
 
   // Keys that were typed with no prompt were left on a row that has ended, or were taken for the
   // start of a log message. So a blank row doesn't show that they've been erased.
@@ -314,9 +315,11 @@ fn Screen.end_line(edit self) -> List<Heard> {
   // A pasted line may itself look like a log message.
   is_echo = @could_be_echo(whole.row)
   if not is_echo and @find_log(line) is some((start, interrupted)) {
+    @follow_row(interrupted.row, line, start)
     return @pick_out_log(line, start, interrupted)
   }
 
+  @follow_row(whole.row, line, none)
   completes_error = @completes_cut_error(whole.row, line)
   error = @find_error(whole.row, line) else if completes_error { whole.row.text } else { none }
   @carried = Reading {}
@@ -334,6 +337,10 @@ fn Screen.end_line(edit self) -> List<Heard> {
   }
 
   @as_output(whole.row, line)
+}
+
+fn Screen.follow_row(edit self, row: Row, line: [u8], log_start: Size?) {
+  if @old_row is some(marked) { @old_row = marked.after_line(row, line, log_start) }
 }
 
 // The echo and paging prompts aren't passed on.
@@ -617,6 +624,10 @@ fn Screen.read(self, output: [u8]) -> Reading {
 
   if @is_typing and @asked is not none and @awaits_keys(afresh.text) {
     return Reading { row: afresh }  // The question has gone away.
+  }
+
+  if @ends_in_confirm(afresh) and @prompt_size(@carried.row.text) is not none {
+    if not @could_be_echo(continued.row) { return Reading { row: afresh } }  // It isn't input.
   }
 
   if @is_typing and @prompt_size(afresh.text) is not none {

@@ -60,8 +60,6 @@ pub fn Screen.answer_confirm(edit self, confirm: Question, text: [u8]) {
   @expected.extend(text)
 }
 
-pub fn Screen.has_been_asked(self) -> Bool { @asked is not none }
-
 fn Screen.is_answer_one_key(self) -> Bool {
   @asked is some(asked) and (asked.is_confirm or @typed().is_empty())
 }
@@ -110,7 +108,9 @@ pub fn Screen.shows_late_keys(self) -> Bool {
 
 // Returns whether a key might be read by a confirm, even one that a log message has run into.
 pub fn Screen.may_show_confirm(self) -> Bool {
-  @ends_in_confirm(@row())
+  row = @row()
+  if (@is_typing or @prompt.is_empty()) and @could_be_echo(row) { return false }
+  @ends_in_confirm(row)
     or (@find_log(@raw) is some((_, interrupted)) and @ends_in_confirm(interrupted.row))
 }
 

@@ -232,7 +232,7 @@ fn Station.carry_out(edit self, order: Order, now: MonotonicTime) fails Refusal 
     :pause => @typist.pause()
     :abort => {
       @typist.abort()
-      if @console is not none and @typist.has_keys_to_erase() { @typist.type_by_hand(:erase, now) }
+      if @console is not none { @typist.erase_leftovers(now) }
     }
     :resume(_) | :fix(_, _) | :answer(_) | :by_hand(_) if @console is none => fail :no_console
     :resume(from) => @typist.resume(from, now)

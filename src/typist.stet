@@ -1,6 +1,6 @@
 // Decides every key that a console is sent. It uses no port: it's told what the router printed and
 // what time it is, and it keeps a list of events for the engineer.
-part typist_orders, typist_prompts, typist_lines, typist_answers
+part typist_orders, typist_prompts, typist_lines, typist_answers, typist_waits
 
 import ./answer
 import ./format
@@ -30,7 +30,10 @@ type Activity =
   | seeking_prompt
   | typing
   | erasing(keys_left: Size)
-  | by_hand(keys_left: List<u8>, empties_input: Bool)
+  | by_hand(keys_left: List<u8>, errand: Errand)
+
+// What keys are sent for outside a paste. The erasure of what a paste has left is the relay's own.
+type Errand = her_line | her_key | her_erasure | leftovers
 
 pub type Typist {
   profile: Frozen<Profile>,
@@ -43,6 +46,7 @@ pub type Typist {
   pub readonly next: Size = 0,  // the first command that hasn't been entered
   last_entered: Size = 0,
   is_unanswered: Bool = false,  // No prompt has followed the line `last_entered`.
+  wait: Wait? = none,  // The router may be running a line, whoever entered it.
   due_answer: Answer? = none,  // It has been chosen for a question, and its last key isn't sent.
   used_answers: Set<Size> = Set(),  // since the line `last_entered` was entered
   pub readonly stop: Stop? = none,  // why the paste is waiting for the engineer
@@ -52,7 +56,7 @@ pub type Typist {
   unerased_keys: Size = 0,  // how many typed keys the router may be holding
   quoted_key: u8? = none,  // This try's last key, if only its Ctrl-V has been sent so far.
   hand_keys: Size = 0,  // how many single keys of the engineer's it may be holding too
-  hand_line_size: Size = 0,  // of her latest line, in case its Enter was lost
+  hand_line: List<u8> = [],  // her latest, in case its Enter was lost
   has_unknown_input: Bool = true,  // Someone may have typed there while the console was away.
   is_in_text: Bool = false,  // The router is reading lines with no prompt, as for a banner.
   shown_row: List<u8> = [],  // what the engineer last saw of the row
@@ -191,6 +195,8 @@ pub fn Typist.lose_console(edit self) {
   if @is_pasting() { _ = @halt(:console_lost) }
   @activity = :resting
   if @is_unanswered { @doubt_last_enter() }
+  if @wait is some(wait) and @shows_new_prompt(wait) { @wait = none }
+  if @screen.may_show_confirm() { @await_prompt(@last_output_at) }
   @screen = Screen.new(@profile)
   @has_unknown_input = true
   @is_in_text = false
@@ -200,13 +206,13 @@ pub fn Typist.lose_console(edit self) {
 fn Typist.doubt_last_enter(edit self) {
   proved require @activity is not :typing
 
-  @unerased_keys = if @faces_confirm() { 0 } else { @screen.typed().size }
+  @unerased_keys = if @screen.may_show_confirm() { 0 } else { @screen.typed().size }
   @may_have_lost_enter = true
-  @end_wait()
+  @end_questions()
 }
 
 // No question is the last line's from here on, so its answers lapse.
-fn Typist.end_wait(edit self) {
+fn Typist.end_questions(edit self) {
   proved require @activity is not :typing
 
   @is_unanswered = false
@@ -249,11 +255,17 @@ pub fn Typist.hear(edit self, output: [u8], now: MonotonicTime) {
     match heard {
       :error(text) => @heed_error(text)
       :output(text) => {
-        if @is_unanswered and format.any_fits(@profile.text_openers, text) { @is_in_text = true }
+        if format.any_fits(@profile.text_openers, text) {
+          if @is_unanswered { @is_in_text = true }
+          @wait = none
+        }
+
         @page_requests = 0
 
-        // A command is still running, unless this is a question whose row a log message has ended.
-        if @is_unanswered and now > @last_progress_at and not @profile.value.asks(text) {
+        // A command goes on after its question, but a log message may be what ended that row.
+        if @profile.value.asks(text) {
+          @await_prompt(now)
+        } else if @is_unanswered and now > @last_progress_at {
           @last_progress_at = now
         }
       }
@@ -272,7 +284,7 @@ fn Typist.heed_error(edit self, text: [u8]) {
   }
 
   @activity = :resting
-  @end_wait()
+  @end_questions()
 }
 
 pub fn Typist.step(edit self, now: MonotonicTime) -> Move {
@@ -309,7 +321,7 @@ pub fn Typist.step(edit self, now: MonotonicTime) -> Move {
       and now - old @last_output_at >= @profile.settle_time()
   }
 
-  claim if old @is_pasting() and old @faces_confirm() and result is :press(key) {
+  claim if old @is_pasting() and old @screen.may_show_confirm() and result is :press(key) {
     key != redraw and key != @profile.erase.byte
   }
 
@@ -406,7 +418,13 @@ pub fn Typist.step(edit self, now: MonotonicTime) -> Move {
     unfold Typist.erase
   }
 
-  if @is_resting() { return @show_row(now) }
+  wait_left = @watch_for_prompt(now)
+  if wait_left <= 0s {
+    @wait = none
+    return :wait(0s)
+  }
+
+  if @is_resting() { return @show_row(now, wait_left) }
   since_key = now - @last_key_at
   if since_key < @pace.gap { return :wait(@pace.gap - since_key) }
 
@@ -418,21 +436,29 @@ pub fn Typist.step(edit self, now: MonotonicTime) -> Move {
   if @screen.shows_error() { return @await_end_of_error(silence, now) }
   move = match @activity {
     :resting => Move.rest
-    :by_hand(keys_left, empties_input) => @press_by_hand(keys_left, empties_input)
+    :by_hand(keys_left, errand) => @press_by_hand(keys_left, errand)
     _ if @has_lost_question() => @give_up_answer(silence)
     :seeking_prompt => @seek_prompt(silence, since_key)
     :typing => @type_line(silence, since_key)
     :erasing(keys_left) => @erase(keys_left)
   }
 
-  if move is :press(_) {
+  if move is :press(key) {
+    if key == enter {
+      @await_reply_to(if @is_pasting() { @screen.typed() } else { @hand_line }, now)
+    }
+
     @last_key_at = now
     @last_progress_at = now
     @has_reply = false
     @shown_row = []
   }
 
-  if move is :wait(time) and @is_pasting() { :wait(min(time, time_left)) } else { move }
+  if move is :wait(time) and @is_pasting() {
+    :wait(min(time, min(time_left, wait_left)))
+  } else {
+    move
+  }
 }
 
 fn Typist.time_out(edit self) -> Move {

@@ -7,17 +7,6 @@ fn Typist.question(self) -> Question? {
   if @may_be_asked() { @screen.question() } else { none }
 }
 
-// A confirm would take a redraw or an erase key for its answer.
-fn Typist.faces_confirm(self) -> Bool {
-  (@is_unanswered or @screen.has_been_asked()) and not @is_in_text and @screen.may_show_confirm()
-}
-
-// Once other output has ended an answer's row, the router may be about to read a confirm.
-fn Typist.may_edit_row(self) -> Bool {
-  if @faces_confirm() { return false }
-  @due_answer is not some(due) or (not due.question.is_confirm and @screen.is_at(due.question))
-}
-
 fn Typist.has_lost_question(self) -> Bool {
   @due_answer is some(due) and (@is_in_text or @screen.has_left(due.question))
 }
@@ -91,6 +80,7 @@ fn Typist.begin_answer(edit self, due: Answer, since_key: Duration) -> Move {
 
   if @unerased_keys > 0 { return @erase_unseen_keys(since_key) }
   @screen.begin_answer(due.question)
+  @wait = none
   @has_tried_answer = true
   @note_empty_input()
   @nudges = 0

@@ -123,7 +123,14 @@ fn Typist.go_on(edit self, now: MonotonicTime) {
   @activity = :seeking_prompt
 }
 
-pub fn Typist.has_keys_to_erase(self) -> Bool { @unerased_keys > 0 and not @faces_confirm() }
+pub fn Typist.has_keys_to_erase(self) -> Bool { @unerased_keys > 0 and @may_edit_row() }
+
+// Erases what a paste that was given up has left on the row, if that can be done safely.
+pub fn Typist.erase_leftovers(edit self, now: MonotonicTime) fails Refusal {
+  if not @has_keys_to_erase() { return }
+  @type_by_hand(:erase, now)
+  if edit @activity is :by_hand(_, errand) { errand = :leftovers }
+}
 
 pub fn Typist.type_by_hand(edit self, keys: ByHand, now: MonotonicTime) fails Refusal {
   // No line is typed by hand while the router may hold keys that haven't been entered or erased.
@@ -139,19 +146,20 @@ pub fn Typist.type_by_hand(edit self, keys: ByHand, now: MonotonicTime) fails Re
   @activity = match keys {
     :line(text) => {
       @unerased_keys = text.size
-      @hand_line_size = text.size
-      :by_hand(text + [enter], true)
+      @hand_line = text
+      :by_hand(text + [enter], :her_line)
     }
     :key(key) => {
       @hand_keys += 1
-      :by_hand([key], false)
+      if edit @wait is some(wait) { wait.line.push(key) }
+      :by_hand([key], :her_key)
     }
     :erase => {
-      known_keys = max(@shown_keys(), @hand_line_size + @hand_keys)
+      known_keys = max(@shown_keys(), @hand_line.size + @hand_keys)
       keys_there = if @has_unknown_input { max_line_size } else { known_keys }
       erasure = List.filled(@erasure_size(keys_there), @profile.erase.byte)
       if @is_in_text and not @profile.can_redraw { @screen.strand_keys() }
-      :by_hand(if @profile.can_redraw { erasure + [redraw] } else { erasure }, true)
+      :by_hand(if @profile.can_redraw { erasure + [redraw] } else { erasure }, :her_erasure)
     }
   }
 
@@ -164,7 +172,7 @@ fn Typist.stop_awaiting_answer(edit self) {
   proved require @is_resting()
 
   if @is_unanswered and @due_answer is none and @may_hold_input() { @doubt_last_enter() }
-  @end_wait()
+  @end_questions()
 }
 
 fn Typist.may_hold_input(self) -> Bool {
@@ -180,14 +188,19 @@ fn Typist.may_hold_input(self) -> Bool {
 }
 
 // This ends with the last key and not a step later, since the answer to her Enter may come first.
-fn Typist.press_by_hand(edit self, keys_left: [u8], empties_input: Bool) -> Move {
+fn Typist.press_by_hand(edit self, keys_left: [u8], errand: Errand) -> Move {
   proved require @activity is :by_hand(_, _)
+
+  if errand is :leftovers and not @may_edit_row() {
+    @activity = :resting
+    return :wait(0s)
+  }
 
   @is_owed_output = true
   if keys_left.size > 1 {
-    @activity = :by_hand(keys_left[1..], empties_input)
+    @activity = :by_hand(keys_left[1..], errand)
   } else {
-    if empties_input { @note_empty_input() }
+    if errand is not :her_key { @note_empty_input() }
     @events.push(:typed_by_hand)
     @activity = :resting
   }
@@ -196,7 +209,7 @@ fn Typist.press_by_hand(edit self, keys_left: [u8], empties_input: Bool) -> Move
 }
 
 // The engineer hears of each line when it ends, but a prompt or a question doesn't end its line.
-fn Typist.show_row(edit self, now: MonotonicTime) -> Move {
+fn Typist.show_row(edit self, now: MonotonicTime, wait_left: Duration) -> Move {
   proved require @is_resting()
 
   settled_at = @last_output_at + @profile.settle_time()
@@ -213,7 +226,7 @@ fn Typist.show_row(edit self, now: MonotonicTime) -> Move {
     @events.push(:shown(row.text))
   }
 
-  :rest
+  if wait_left < forever { :wait(wait_left) } else { :rest }
 }
 
 pub fn Typist.show_row_again(edit self) { @shown_row = [] }

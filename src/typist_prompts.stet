@@ -23,7 +23,7 @@ fn Typist.seek_prompt(edit self, silence: Duration, since_key: Duration) -> Move
       and silence >= @profile.settle_time()
       and @has_given_answer(old self)
     :press(key) =>
-      @events == old @events and (key == next_page or (key == redraw and not old @faces_confirm()))
+      @events == old @events and (key == next_page or (key == redraw and old @may_edit_row()))
     else => not @has_new_answer(old self)
   }
 
@@ -58,7 +58,7 @@ fn Typist.seek_prompt(edit self, silence: Duration, since_key: Duration) -> Move
     :blank if @is_in_text and silence < @profile.echo_timeout() =>
       :wait(@profile.echo_timeout() - silence)
     :blank if @is_in_text => @use_prompt([], since_key)
-    :input(_) | :answer(_) if not @is_unanswered or @due_answer is not none =>
+    :input(_) | :answer(_) if (not @is_unanswered or @due_answer is not none) and @wait is none =>
       @erase_again(since_key)
     :input(text) if @has_answer() and text.all(byte => byte == next_page) => @accept_line()
     :pager if not @is_in_text and @due_answer is none => @turn_page(since_key)
@@ -73,7 +73,8 @@ fn Typist.use_prompt(edit self, prompt: [u8], since_key: Duration) -> Move {
   proved require @activity is :seeking_prompt
     and is_place_to_type(@profile.value, prompt, @is_in_text)
 
-  if @is_unanswered and not @has_answer() { return :wait(forever) }
+  is_old_prompt = if @is_unanswered { not @has_answer() } else { @wait is not none }
+  if is_old_prompt { return :wait(forever) }
   if not prompt.is_empty() { @is_in_text = false }
   if @is_unanswered { return @accept_line() }
   if @unerased_keys > 0 { @erase_unseen_keys(since_key) } else { @begin_line(prompt) }
@@ -87,7 +88,8 @@ fn Typist.accept_line(edit self) -> Move {
 
   @events.push(:accepted(@last_entered))
   @is_owed_output = false
-  @end_wait()
+  @wait = none
+  @end_questions()
   :wait(0s)
 }
 
