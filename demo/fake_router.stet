@@ -90,10 +90,12 @@ fn shown(text: [u8]) -> Text {
   text.map(key => if key is ' '..='~' { "{Char(key)}" } else { "^{Char(key ^ 0x40)}" }).join("")
 }
 
-pub fn Router.question(self) -> Text? { (try @questions.first()).lines().last() }
+pub fn Router.question(self) -> Text? {
+  if @pages_left > 0 { none } else { (try @questions.first()).lines().last() }
+}
 
 // Returns the output before the next question, and then that or the prompt.
-fn Router.next_row(self) -> Text { @questions.first() else @row() }
+fn Router.next_row(self) -> Text { if @pages_left > 0 { pager } else { @questions.first() else @row() } }
 
 // Gives up on the question, and returns what the router prints.
 pub fn Router.time_out(edit self) -> Text {
@@ -195,6 +197,10 @@ fn Router.run(edit self, line: Str) -> Text {
     }
     ["write"] => "[OK]\r\n"
     ["show", "version"] => "IOS 12.1\r\n"
+    ["clean"] => {
+      @pages_left = 1
+      "old.bin\r\n"
+    }
     ["show", "run"] => {
       @pages_left = 7
       "hostname R1\r\n"

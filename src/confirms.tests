@@ -137,6 +137,38 @@ test "a line is taken to have lost its Enter once it has stayed on the row for t
   expect desk.router.entered == ["vlan 10"] and desk.is_done()
 }
 
+const delete = "Delete these files? [confirm]"
+const clean: [Str] = ["clean", "/when Delete => n", "vlan 10"]
+
+// At this router, `clean` shows a pager. The next page comes 1.3 s after the space, and a confirm.
+fn slow_to_page() -> Desk {
+  var desk = Desk.new()
+  desk.router.asks["clean"] = [delete]
+  desk.stalls["\x08"] = 1.3s
+  desk
+}
+
+test "a slow pager gets one space, so the confirm after it reads its own answer" {
+  var desk = slow_to_page()
+  desk.paste(clean)
+  desk.run(until_keys: "clean\r ".size)
+  if each(false, true) { expect desk.say("/pause") and desk.say("/resume") }
+  desk.run()
+  expect desk.keys() == "clean\r nvlan 10\r"
+  expect desk.account().has("answered \"{delete}\" with \"n\"")
+}
+
+test "if that space is lost, the paste stops, and /resume sends another" {
+  var desk = slow_to_page()
+  desk.router.mishaps["clean\r".size] = :dropped
+  desk.paste(clean)
+  desk.run()
+  expect desk.keys() == "clean\r " and desk.stops() == [no_prompt("at line 1", fake_router.pager)]
+  expect desk.say("/resume")
+  desk.run()
+  expect desk.keys() == "clean\r  nvlan 10\r" and desk.is_done()
+}
+
 table Command | text: Str {
   plain       | "vlan 10"
   once        | "reload"
