@@ -138,13 +138,14 @@ test "a line is taken to have lost its Enter once it has stayed on the row for t
 }
 
 const delete = "Delete these files? [confirm]"
+const pager_erasure: Text = "\x08".repeat(fake_router.pager.size)
 const clean: [Str] = ["clean", "/when Delete => n", "vlan 10"]
 
 // At this router, `clean` shows a pager. The next page comes 1.3 s after the space, and a confirm.
 fn slow_to_page() -> Desk {
   var desk = Desk.new()
   desk.router.asks["clean"] = [delete]
-  desk.stalls["\x08"] = 1.3s
+  desk.stalls[pager_erasure] = 1.3s
   desk
 }
 
@@ -174,6 +175,7 @@ table Command | text: Str {
   once        | "reload"
   twice       | "erase flash:"
   after_line  | "copy"
+  after_page  | "clean"
 }
 
 table Delay   | time: Duration {
@@ -265,7 +267,8 @@ test "a confirm reads only keys that she gave, whatever she and the console do" 
   desk.router.asks["reload"] = [proceed]
   desk.router.asks["erase flash:"] = ["Proceed to erase? [confirm]", proceed]
   desk.router.asks["copy"] = ["Name [a]? ", proceed]
-  desk.stalls["Proceed"] = delay.time
+  desk.router.asks["clean"] = [proceed]
+  desk.stalls = Map.of_pairs([(pager_erasure, delay.time), ("Proceed", delay.time)])
   desk.latency = Duration.from_ms(latency)
   if first is some(paste) {
     desk.act(:paste(paste))
