@@ -112,6 +112,11 @@ None.
   the wait.
 - Whenever the row shows a confirm, only an answer, `/key`, `/type` or `/erase` sends anything.
   `/abort` erases nothing there or during a wait, and its erasure is cut short if a confirm comes.
+- A pager gets one space each time it's shown, and none if she has sent it a key, or sent one ahead
+  of its command's output. If that's lost, the paste stops after `prompt_timeout_ms`, and only then
+  does `/resume` send another.
+- A pager that comes again after just one or two log messages is the same one. After three or more,
+  as in `show logging`, it's a new one, and gets its space `echo_timeout_ms` after the last.
 
 ### Questions and answers
 - A row that begins with a prompt, fits a pager or holds a log message isn't a question.

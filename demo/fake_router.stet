@@ -95,7 +95,9 @@ pub fn Router.question(self) -> Text? {
 }
 
 // Returns the output before the next question, and then that or the prompt.
-fn Router.next_row(self) -> Text { if @pages_left > 0 { pager } else { @questions.first() else @row() } }
+fn Router.next_row(self) -> Text {
+  if @pages_left > 0 { pager } else { @questions.first() else @row() }
+}
 
 // Gives up on the question, and returns what the router prints.
 pub fn Router.time_out(edit self) -> Text {

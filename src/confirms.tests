@@ -170,6 +170,33 @@ test "if that space is lost, the paste stops, and /resume sends another" {
   expect desk.keys() == "clean\r  nvlan 10\r" and desk.is_done()
 }
 
+test "her own key counts as that pager's space, even if it's sent before the pager is seen" {
+  var desk = slow_to_page()
+  desk.latency = 100ms
+  desk.paste(clean)
+  desk.run(until_keys: "clean\r".size)
+  expect desk.say("/pause")
+  if each(true, false) { desk.run() }
+  desk.send("/key space")
+  expect desk.say("/resume 3")
+  desk.run()
+  expect desk.keys() == "clean\r "
+}
+
+test "a pager that isn't erased gets a space after each page of log messages, but not after a few" {
+  (messages, spaces) = each((1, 1), (2, 1), (23, 9))
+  var desk = Desk.new()
+  desk.router.ignored_key = ' '
+  desk.paste(["clean"])
+  for page in 1..9 {
+    desk.run(until_keys: "clean\r".size + min(page, spaces))
+    desk.print("\r\n{"{log}\r\n".repeat(messages)}{fake_router.pager}")
+  }
+
+  desk.run()
+  expect desk.keys() == "clean\r{" ".repeat(spaces)}"
+}
+
 table Command | text: Str {
   plain       | "vlan 10"
   once        | "reload"

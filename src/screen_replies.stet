@@ -1,8 +1,15 @@
 // Tells a row that answers a key from one that was there before the key was sent.
 part of screen
 
+// Fewer log messages than this between two pagers are taken to have had the first shown again.
+const min_page_size = 3
+
 // The row as it last stood. One that has ended comes back if a log message is what ended it.
-data OldRow { text: List<u8>, has_ended: Bool = false }
+data OldRow {
+  text: List<u8>,
+  has_ended: Bool = false,
+  messages: Size = 0,  // since it was last printed
+}
 
 // Notes that a key is being sent, whose effect the row doesn't show yet.
 pub fn Screen.mark_row(edit self) { @old_row = OldRow { text: @row_behind_log().text } }
@@ -16,17 +23,30 @@ pub fn Screen.shows_old_row(self) -> Bool {
     and @row_behind_log().text.starts_with(marked.text)
 }
 
+pub fn Screen.shows_no_reply(self) -> Bool { @shows_old_row() or @row_behind_log().is_blank() }
+
 // Follows the marked row past a line of output, which held this row and perhaps a log message.
 fn OldRow.after_line(self, row: Row, line: [u8], log_start: Size?) -> OldRow? {
   if log_start is some(start) {
     // What was marked may have been the message's own beginning.
     is_same = row.text.starts_with(@text) or drawn(line).starts_with(@text)
-    return if is_same and (start == 0 or not @has_ended) { OldRow { text: row.text } } else { none }
+    if not is_same or (@has_ended and start > 0) { return none }
+    return OldRow { text: row.text, messages: if start == 0 { @messages + 1 } else { 1 } }
   }
 
   if row.text.is_empty() { return OldRow { ..self, has_ended: true } }
   if @has_ended or not row.text.starts_with(@text) { return none }
-  OldRow { text: row.text, has_ended: true }
+  OldRow { text: row.text, has_ended: true, messages: if line.is_empty() { @messages } else { 0 } }
+}
+
+pub fn Screen.may_show_pager(self) -> Bool {
+  format.any_fits(@profile.pagers, @row_behind_log().text)
+}
+
+// Returns whether the marked row has been printed again after so many log messages that they're
+// more likely a command's output.
+pub fn Screen.follows_page_of_logs(self) -> Bool {
+  @old_row is some(marked) and marked.messages >= min_page_size and drawn(@raw) == marked.text
 }
 
 // Returns the row, or the one that is hidden by a log message whose line hasn't ended.

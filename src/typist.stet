@@ -52,14 +52,14 @@ pub type Typist {
   pub readonly stop: Stop? = none,  // why the paste is waiting for the engineer
   retypes: Size = 0,  // of the line or the answer that is due
   nudges: Size = 0,  // since the last progress
-  page_requests: Size = 0,  // since the last line of output
-  unerased_keys: Size = 0,  // how many typed keys the router may be holding
-  quoted_key: u8? = none,  // This try's last key, if only its Ctrl-V has been sent so far.
-  hand_keys: Size = 0,  // how many single keys of the engineer's it may be holding too
-  hand_line: List<u8> = [],  // her latest, in case its Enter was lost
+  pager_key: PagerKey? = none,
+  unerased_keys: Size = 0,         // how many typed keys the router may be holding
+  quoted_key: u8? = none,          // This try's last key, if only its Ctrl-V has been sent so far.
+  hand_keys: Size = 0,             // how many single keys of the engineer's it may be holding too
+  hand_line: List<u8> = [],        // her latest, in case its Enter was lost
   has_unknown_input: Bool = true,  // Someone may have typed there while the console was away.
-  is_in_text: Bool = false,  // The router is reading lines with no prompt, as for a banner.
-  shown_row: List<u8> = [],  // what the engineer last saw of the row
+  is_in_text: Bool = false,        // The router is reading lines with no prompt, as for a banner.
+  shown_row: List<u8> = [],        // what the engineer last saw of the row
 
   // If the engineer leaves the line `next` once it has had all its tries, the pace goes back to
   // what it was before the very first. Resuming at that line changes neither of these.
@@ -260,7 +260,7 @@ pub fn Typist.hear(edit self, output: [u8], now: MonotonicTime) {
           @wait = none
         }
 
-        @page_requests = 0
+        if @pager_key is some(sent) and not sent.is_ahead { @pager_key = none }
 
         // A command goes on after its question, but a log message may be what ended that row.
         if @profile.value.asks(text) {
@@ -444,10 +444,7 @@ pub fn Typist.step(edit self, now: MonotonicTime) -> Move {
   }
 
   if move is :press(key) {
-    if key == enter {
-      @await_reply_to(if @is_pasting() { @screen.typed() } else { @hand_line }, now)
-    }
-
+    @note_key(key, now)
     @last_key_at = now
     @last_progress_at = now
     @has_reply = false

@@ -425,9 +425,13 @@ test "all of a command's output is passed on once, at whichever of its bytes log
   expect pieces.flat_map(piece => piece) == "IOS 12.1".bytes
 }
 
-test "an answer to a paging prompt is repeated if it's dropped" {
-  var bench = Bench.new([(each(9..16), :dropped)])
+test "an answer to a paging prompt that is dropped is repeated only when the paste is resumed" {
+  key = each(9..16)
+  var bench = Bench.new([(key, :dropped)])
   bench.paste(["show run", "exit"])
+  expect bench.router.keys.size == key + 1
+  bench.typist.resume(none, bench.now)
+  bench.run()
   expect bench.router.entered == ["show run", "exit"]
 }
 
@@ -435,8 +439,11 @@ test "a needless answer to a slow pager doesn't get into the next line" {
   var bench = Bench.new()
   bench.start(["show run", "exit"])
   bench.run(until_keys: 15)
-  bench.latency = 1500ms
-  bench.run(until_keys: 17)
+  bench.latency = 21s
+  bench.run(until_keys: 16)
+  bench.now += 20s
+  bench.typist.pause()
+  bench.typist.resume(none, bench.now)
   bench.latency = 3ms
   bench.run()
   expect bench.keys().starts_with("show run\r{" ".repeat(8)}")
@@ -789,11 +796,14 @@ test "a damaged line is retyped even if log messages never leave a long silence"
   expect bench.router.entered == ["vlan 10"] and bench.damage() == [damage]
 }
 
-test "log messages don't make the relay repeat a slow pager's answer, or keep it from repeating a lost one" {
+test "log messages don't make the relay repeat a pager's answer, or keep /resume from repeating a lost one" {
   var bench = Bench.new([(12, :dropped)])
   bench.latency = 396ms
   bench.chatter = Chatter { framing: each(whole_framings), interval: 130ms, next_at: bench.now }
   bench.paste(["show run", "exit"])
+  expect bench.keys() == "show run\r{" ".repeat(4)}"
+  bench.typist.resume(none, bench.now)
+  bench.run()
   expect bench.keys() == "show run\r{" ".repeat(8)}exit\r"
 }
 

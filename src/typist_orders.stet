@@ -118,7 +118,10 @@ fn Typist.go_on(edit self, now: MonotonicTime) {
   @may_have_lost_enter = false
   @retypes = 0
   @nudges = 0
-  @page_requests = 0
+  if @pager_key is some(key) and now - key.sent_at >= @profile.prompt_timeout() {
+    @pager_key = none
+  }
+
   @last_progress_at = now
   @activity = :seeking_prompt
 }

@@ -113,14 +113,12 @@ fn Typist.begin_line(edit self, prompt: [u8]) -> Move {
   :wait(0s)
 }
 
-// If a request is repeated needlessly, its space ends up at the prompt, and is erased there.
-fn Typist.turn_page(edit self, since_key: Duration) -> Move {
-  if @page_requests > max_nudges { return :wait(forever) }
-  if @page_requests > 0 and since_key < @profile.echo_timeout() {
-    return :wait(@profile.echo_timeout() - since_key)
-  }
-
-  @page_requests += 1
+// If the page is only slow, a second space would be read by whatever comes after it.
+fn Typist.turn_page(self, since_key: Duration) -> Move {
+  if @screen.may_show_confirm() { return :wait(forever) }
+  if @pager_key is none { return :press(next_page) }
+  if not @screen.follows_page_of_logs() { return :wait(forever) }
+  if since_key < @profile.echo_timeout() { return :wait(@profile.echo_timeout() - since_key) }
   :press(next_page)
 }
 

@@ -8,9 +8,26 @@ data Wait {
   is_second: Bool = false,  // An earlier wait hadn't ended, so the next prompt may be that one's.
 }
 
-fn Typist.await_reply_to(edit self, take line: List<u8>, now: MonotonicTime) {
-  @wait = Wait { line, since: now, is_second: @wait is not none }
-  @screen.mark_row()
+// A key that the pager on the row may have read. One that was sent ahead of a running command's
+// output may be read by any pager in it.
+data PagerKey { sent_at: MonotonicTime, is_ahead: Bool }
+
+// Notes what the router has yet to reply to, once this key is sent.
+fn Typist.note_key(edit self, key: u8, now: MonotonicTime) {
+  if key == enter {
+    line = if @is_pasting() { copy @screen.typed() } else { copy @hand_line }
+    @wait = Wait { line, since: now, is_second: @wait is not none }
+    @pager_key = none
+    @screen.mark_row()
+  }
+
+  if @activity is :typing { return }
+  if @screen.may_show_pager() {
+    @pager_key = PagerKey { sent_at: now, is_ahead: @pager_key is not none and not @is_pasting() }
+    @screen.mark_row()
+  } else if key != enter and not @is_pasting() and @wait is not none and @screen.shows_no_reply() {
+    @pager_key = PagerKey { sent_at: now, is_ahead: true }
+  }
 }
 
 // The router is in the middle of a command, though no Enter of the relay's may have begun it.
