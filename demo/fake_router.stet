@@ -24,6 +24,7 @@ pub data Router {
   ignored_key: u8? = none,
   has_help: Bool = true,                     // "?" asks for help, except in a banner or a password.
   mishaps: Map<Int, Mishap> = Map(),         // by the number of the key, from 0
+  misread: Map<Int, u8> = Map(),             // what it takes those keys for
   interruptions: Map<Int, Framing> = Map(),  // log messages, by how many bytes are printed first
   printed: Int = 0,
   printed_row: Text = prompt,  // what has been printed since the last line feed
@@ -46,9 +47,10 @@ fn usual_questions() -> Map<Text, List<Text>> {
 }
 
 // Returns what the router prints.
-pub fn Router.press(edit self, key: u8, now: MonotonicTime) -> Text {
+pub fn Router.press(edit self, sent: u8, now: MonotonicTime) -> Text {
   mishap = @mishaps.get(@keys.size)
-  @keys.push(key)
+  key = @misread.get(@keys.size) else sent
+  @keys.push(sent)
   if now < @busy_until or key == @ignored_key { return "" }
   @busy_until = now + @min_gap
 
