@@ -1,9 +1,9 @@
 // A key that is garbled into Enter has the router run part of a line, and the engineer must be
 // told.
-import /demo/fake_router { log }
+import /demo/fake_router { Framing, Mishap, log }
 import ./desk { Desk }
-import ./profile { Profile }
-import ./samples { ios }
+import ./profile { EraseKey, Profile }
+import ./samples { Stamp, ios, stamps }
 
 const opening_keys = "banner motd ^\r".size
 
@@ -54,4 +54,90 @@ test "a bare line end in a banner's line stops it too" {
   expect desk.say("/resume")
   desk.run()
   expect desk.router.entered == ["banner motd ^", kept, "Keep-out", "^"]
+}
+
+// Some of these do something by themselves, and the keys after a cut may look like those before.
+table Word | text: Str {
+  one      | "1"
+  dash     | "-"
+  vlan     | "no vlan 1"
+  help     | "?"
+  output   | "write"
+  mode     | "configure"
+  listing  | "show run"
+  question | "reload in 10"
+  bad      | "bad"
+}
+
+type Words = List<Word> where 1 <= it.size <= 4
+type KeyNumber = Int where 0 <= it < 30
+type Mishaps = List<(KeyNumber, Mishap)> where it.size <= 4
+type Millis = Int where 0 <= it <= 400
+type CutIn = pause | resume | abort | redial
+
+data Setup { erase: EraseKey, can_redraw: Bool, latency: Millis, stamp: Stamp }
+
+fn Setup.desk(self) -> Desk {
+  var desk = Desk.new(Profile { ..ios(), erase: @erase, can_redraw: @can_redraw })
+  desk.latency = Duration.from_ms(@latency)
+  desk.router.message = "{stamps()[@stamp]}{fake_router.log_text}"
+  desk
+}
+
+fn Desk.warnings(self) -> List<Text> { @account().filter(line => line.contains("may have run")) }
+
+test "whichever key is read as Enter, the account quotes what ran, and no more is entered" (
+  before: Words,
+  after: Words,
+  is_in_banner: Bool,
+  logged: (KeyNumber, Framing)?,
+  cut_in: CutIn?,
+  setup: Setup,
+) {
+  (ran, rest) = (before.map(word => word.text).join(""), after.map(word => word.text).join(""))
+  opening: List<Str> = if is_in_banner { ["banner motd ^"] } else { [] }
+  first_key = if is_in_banner { opening_keys } else { 0 }
+  cut = first_key + ran.size + if is_in_banner { 0 } else { ran.count("?") }
+  var desk = setup.desk()
+  desk.paste(opening + ["{ran}{rest}"[..], "^"])
+
+  // In a banner, a line end just before a message is the same bytes as that message's own.
+  if logged is some((key, framing)) and framing is :own_line | :with_redraw and not is_in_banner {
+    desk.router.mishaps[min(key, cut)] = :log_after(framing)
+  }
+
+  desk.run(until_keys: cut)
+  desk.router.misread[cut] = '\r'
+  desk.run(until_keys: cut + 1)
+  expect desk.router.entered.last() == ran
+  if cut_in is some(order) {
+    desk.run_for(desk.latency + 1ms)
+    match order {
+      :pause => _ = desk.say("/pause")
+      :resume => _ = desk.say("/pause") and desk.say("/resume")
+      :abort => _ = desk.say("/abort")
+      :redial => desk.redial()
+    }
+  }
+
+  desk.run()
+  expect desk.warnings() == [may_have_run(opening.size + 1, ran)]
+  expect desk.keys().count("\r") == opening.size
+}
+
+test "no other damage or log message is taken for that" (
+  words: Words,
+  is_in_banner: Bool,
+  mishaps: Mishaps,
+  setup: Setup,
+) {
+  var desk = setup.desk()
+  for (key, mishap) in mishaps {
+    desk.router.mishaps[key + if is_in_banner { opening_keys } else { 0 }] = mishap
+  }
+
+  line = "x{words.map(word => word.text).join("")}"
+  desk.paste(if is_in_banner { ["banner motd ^", line, "^"][..] } else { [line[..]][..] })
+  desk.run()
+  expect desk.warnings().is_empty()
 }
