@@ -19,6 +19,8 @@ None.
 10. A paste with none of the profile's `quoted` characters sends the same keys as before there was
     such a field.
 11. A confirm that my command or paste caused gets only keys that I gave.
+12. If the router shows that it may have run part of a line, the paste stops, and the account says
+    so.
 
 ## Other rules
 - The engineer's say is a `/resume`, `/fix`, `/abort`, `/type`, `/key`, `/erase` or new paste that
@@ -117,6 +119,19 @@ None.
   does `/resume` send another.
 - A pager that comes again after just one or two log messages is the same one. After three or more,
   as in `show logging`, it's a new one, and gets its space `echo_timeout_ms` after the last.
+
+### Part of a line
+- The paste stops with `the router may have run "KEYS"` if a new prompt comes without the keys that
+  this try had echoed, and the relay hadn't begun to erase them. So it does if a question, a pager or
+  a bare line end comes in that prompt's place, or if a bare line end cuts a banner's line, even
+  before its first key. Help brings a retype instead. `/resume` erases, and types the line afresh.
+- That's judged after a silence of `echo_timeout_ms`, or five times that for a bare line end after a
+  prompt. No redraw is sent meanwhile, unless a log message may have hidden the keys. The pace stays
+  as it is.
+- It's told even if the paste has just stopped, or is being aborted. If part of a line brings an
+  error, she's told both, and the error stays the reason that `/status` gives.
+- Part of an answer is told in that way if its question is asked again. Otherwise the paste stops
+  because the question went away.
 
 ### Questions and answers
 - A row that begins with a prompt, fits a pager or holds a log message isn't a question.

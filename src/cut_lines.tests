@@ -1,6 +1,6 @@
 // A key that is garbled into Enter has the router run part of a line, and the engineer must be
 // told.
-import /demo/fake_router { Framing, Mishap, log }
+import /demo/fake_router { Framing, Mishap, bits, log, proceed }
 import ./desk { Desk }
 import ./profile { EraseKey, Profile }
 import ./samples { Stamp, ios, stamps }
@@ -54,6 +54,69 @@ test "a bare line end in a banner's line stops it too" {
   expect desk.say("/resume")
   desk.run()
   expect desk.router.entered == ["banner motd ^", kept, "Keep-out", "^"]
+}
+
+test "so does one at a prompt, and a slow confirm that follows gets no redraw" {
+  var desk = cutting_at("reload".size)
+  desk.latency = 3ms
+  desk.router.asks["reload"] = [proceed]
+  desk.stalls[proceed] = each(2.5s, 10s)
+  desk.paste(["reload in 10"])
+  desk.run_for(6s)
+  expect desk.stops() == [may_have_run(1, "reload")] and desk.say(each("/resume", "/abort"))
+  desk.run()
+  expect desk.keys() == "reload "
+}
+
+test "half a line is seen though it brings a log message and then another prompt" {
+  var desk = Desk.new(Profile { ..ios(), can_redraw: each(true, false) })
+  desk.router.ignored_key = '-'
+  desk.paste(["interface 1-"])
+  desk.run(until_keys: "interface 1-".size)
+  (desk.router.buffer, desk.router.prompt, desk.router.ignored_key) = ("", "R1(if)#", none)
+  desk.print("\r\n{log}\r\nR1(if)#")
+  desk.run()
+  expect desk.stops() == [may_have_run(1, "interface 1")] and desk.say("/resume")
+  desk.run()
+  expect desk.router.entered == ["interface 1-"]
+}
+
+test "if half a line brings an error, she's told both, and the error stays the reason" {
+  var desk = cutting_at("bad".size)
+  desk.paste(["bad-1"])
+  desk.run()
+  error = "stopped before line 1: the router said \"{fake_router.error}\""
+  expect desk.stops() == [error, may_have_run(1, "bad")] and desk.station.status().ends_with(error)
+}
+
+test "half an answer isn't retyped when its question is asked again" {
+  var desk = cutting_at("x\r20".size)
+  desk.router.asks["x"] = [bits, bits]
+  desk.paste(["x", "/when bits => 2048"])
+  desk.run()
+  expect desk.stops() == ["stopped at line 1: the router may have run \"20\""]
+    and desk.say("/resume")
+  desk.run()
+  expect desk.router.answers == [(bits, "20"), (bits, "2048")]
+}
+
+test "a new prompt without the keys is no surprise once the relay has erased them" {
+  var desk = Desk.new()
+  desk.router.mishaps[3] = :dropped
+  desk.paste(["vlan 10"])
+  desk.run(until_keys: "vlan 1\x15".size)
+  desk.on_its_way.clear()
+  desk.run()
+  expect desk.stops().is_empty() and desk.router.entered == ["vlan 10"]
+}
+
+test "nor is a row that a garbled key has erased" {
+  var desk = Desk.new()
+  desk.router.mishaps[2] = :log_after(each(Framing.own_line, :with_redraw))
+  desk.router.misread[4] = each(0x15, 0x08)
+  desk.paste(["vlan 10"])
+  desk.run()
+  expect desk.stops().is_empty() and desk.router.entered == ["vlan 10"]
 }
 
 // Some of these do something by themselves, and the keys after a cut may look like those before.

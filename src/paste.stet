@@ -25,6 +25,7 @@ pub type Reason =
   | asks(row: List<u8>)
   | answer_too_long(row: List<u8>, line: Size)
   | question_gone(row: List<u8>)
+  | may_have_run(keys: List<u8>)
   | console_lost
   | paused
 

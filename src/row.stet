@@ -2,7 +2,7 @@
 // text, so its echo has to be drawn before it can be compared.
 
 const escape: u8 = 0x1b
-const backspace: u8 = 0x08
+pub const backspace: u8 = 0x08
 
 // The cursor isn't followed further right than this, so that a few bytes can't make a huge row.
 const max_jump_column = 4096

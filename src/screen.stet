@@ -3,7 +3,7 @@
 //
 // A message may come on a line of its own, or directly after the echo. When it ends, the echo may
 // go on where it left off, or the router may print the prompt and the typed text again.
-part screen_questions, screen_replies
+part screen_questions, screen_replies, screen_cuts
 
 import ./cut_error { CutError }
 import ./format
@@ -74,6 +74,8 @@ pub type Screen {
   is_typing: Bool = false,
   asked: Asked? = none,  // Those keys are an answer, and that prompt is its question.
   old_row: OldRow? = none,
+  left_keys: LeftKeys? = none,
+  is_given_up: Bool = false,  // This try is being erased, or is known to have been cut.
 
   // Keys that were typed with no prompt were left on a row that has ended, or were taken for the
   // start of a log message. So a blank row doesn't show that they've been erased.
@@ -107,6 +109,8 @@ pub fn Screen.begin_typing(edit self, prompt: [u8]) {
     expected: prompt,
     is_typing: true,
     asked: none,
+    left_keys: none,
+    is_given_up: false,
     has_stranded_keys: false,
     before_prompt,
     was_wrong_before_log: false,
@@ -315,11 +319,11 @@ fn Screen.end_line(edit self) -> List<Heard> {
   // A pasted line may itself look like a log message.
   is_echo = @could_be_echo(whole.row)
   if not is_echo and @find_log(line) is some((start, interrupted)) {
-    @follow_row(interrupted.row, line, start)
+    @follow_row(interrupted, line, start)
     return @pick_out_log(line, start, interrupted)
   }
 
-  @follow_row(whole.row, line, none)
+  @follow_row(whole, line, none)
   completes_error = @completes_cut_error(whole.row, line)
   error = @find_error(whole.row, line) else if completes_error { whole.row.text } else { none }
   @carried = Reading {}
@@ -339,8 +343,9 @@ fn Screen.end_line(edit self) -> List<Heard> {
   @as_output(whole.row, line)
 }
 
-fn Screen.follow_row(edit self, row: Row, line: [u8], log_start: Size?) {
-  if @old_row is some(marked) { @old_row = marked.after_line(row, line, log_start) }
+fn Screen.follow_row(edit self, ended: Reading, line: [u8], log_start: Size?) {
+  if @old_row is some(marked) { @old_row = marked.after_line(ended.row, line, log_start) }
+  @follow_keys(ended, line, log_start)
 }
 
 // The echo and paging prompts aren't passed on.
@@ -476,8 +481,7 @@ fn Screen.find_error(self, row: Row, output: [u8]) -> List<u8>? {
 // Returns whether what looks like an error at that column is in the part of the echo that is right.
 fn Screen.was_typed(self, row: Row, at: Size) -> Bool {
   if not @is_typing { return false }
-  var right: Size = 0
-  while right < row.text.size and @expected.get(right) == row.text[right] { right += 1 }
+  right = common_start(row.text, @expected)
   at < right and format.any_fits(@profile.errors, row.text[at..right])
 }
 

@@ -192,6 +192,7 @@ pub fn Typist.lose_console(edit self) {
   claim @is_resting() and @has_same_place(old self) and not @is_unanswered
   claim if old @is_unanswered { @may_have_lost_enter }
 
+  @tell_of_cut()
   if @is_pasting() { _ = @halt(:console_lost) }
   @activity = :resting
   if @is_unanswered { @doubt_last_enter() }
@@ -438,6 +439,7 @@ pub fn Typist.step(edit self, now: MonotonicTime) -> Move {
     :resting => Move.rest
     :by_hand(keys_left, errand) => @press_by_hand(keys_left, errand)
     _ if @has_lost_question() => @give_up_answer(silence)
+    _ if @shows_cut() => @stop_at_cut(silence)
     :seeking_prompt => @seek_prompt(silence, since_key)
     :typing => @type_line(silence, since_key)
     :erasing(keys_left) => @erase(keys_left)
@@ -459,6 +461,8 @@ pub fn Typist.step(edit self, now: MonotonicTime) -> Move {
 }
 
 fn Typist.time_out(edit self) -> Move {
+  @tell_of_cut()
+  if @is_resting() { return :wait(0s) }
   row = @screen.row().text
   if @activity is :typing { return @halt(:unreadable(row)) }
   if @due_answer is none and @question() is some(question) { return @halt(:asks(question.text)) }

@@ -104,13 +104,20 @@ test "a hopeless line leaves the pace that earlier lines taught, however often i
 }
 
 test "a line isn't retyped at another prompt" {
-  var bench = Bench.new(profile: plain_router())
+  is_echoed = each(true, false)
+  var bench = Bench.new(if is_echoed { [] } else { [(0, Mishap.dropped)] }, plain_router())
   bench.start(["vlan 10"])
-  bench.run(until_keys: 7)
+  bench.run(until_keys: if is_echoed { 7 } else { 1 })
   bench.router.buffer = ""
   bench.print("\r\nR1>")
   bench.run()
-  expect bench.typist.stop?.reason == :prompt_changed("R1>".bytes)
+  reason: Reason = if is_echoed {
+    :may_have_run("vlan 10".bytes)
+  } else {
+    :prompt_changed("R1>".bytes)
+  }
+
+  expect bench.typist.stop?.reason == reason
 }
 
 test "a long paste gets through a router that drops fast keys, and few lines are retyped" {

@@ -136,6 +136,37 @@ fn Typist.press_enter(edit self) -> Move {
   :press(enter)
 }
 
+// A quoted character goes first, and so does a redraw that may show the keys after all.
+fn Typist.shows_cut(self) -> Bool {
+  if @screen.cut_keys() is none { return false }
+  @activity is not :typing
+    or (@quoted_key is none and not (@screen.may_hide_keys() and @may_redraw()))
+}
+
+fn Typist.stop_at_cut(edit self, silence: Duration) -> Move {
+  // The keys may yet be shown again, or a line end be followed by its log message.
+  is_line_end = not @is_in_text and @screen.row().is_blank()
+  patience = if is_line_end { @patience_with(:strange) } else { @profile.echo_timeout() }
+  if silence < patience { return :wait(patience - silence) }
+  @tell_of_cut()
+  :wait(0s)
+}
+
+// If the router shows that it may have run part of a line, stops the paste, even a stopped one.
+fn Typist.tell_of_cut(edit self) {
+  if not @is_pasting() and @stop is none { return }
+  keys = @screen.cut_keys() else return
+  earlier = copy @stop
+  _ = @halt(:may_have_run(keys))
+
+  // That's still the first thing to know.
+  if earlier?.reason is some(:error(_)) { @stop = earlier }
+  @screen.give_up_try()
+  if @is_in_text { return }
+  @screen.end_typing()
+  if @screen.input() is none { @await_prompt(@last_output_at) }
+}
+
 fn Typist.is_on_last_try(self) -> Bool { @retypes + 1 >= max_tries }
 
 // The whole line is erased, and not just the part that's wrong. A key that is missing from the echo
@@ -196,6 +227,7 @@ fn Typist.begin_erasing(edit self) -> Move {
   proved require @is_pasting()
 
   @activity = :erasing(@erasure_size(@shown_keys()))
+  @screen.give_up_try()
   :wait(0s)
 }
 

@@ -52,6 +52,7 @@ pub fn reason(why: Reason) -> Text {
     :answer_too_long(row, index) =>
       "the router asks \"{shown(row)}\", which takes one key, and line {index + 1} has more"
     :question_gone(row) => "the question went away, and the router shows \"{shown(row)}\""
+    :may_have_run(keys) => "the router may have run \"{shown(keys)}\""
     :paused => "you paused it"
     :console_lost => "the console disconnected"
   }
