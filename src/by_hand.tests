@@ -1,8 +1,8 @@
 // The Enter of /type isn't checked, so it must never enter keys that the router was already
 // holding.
-import /demo/fake_router { log }
+import /demo/fake_router { Framing, log }
 import ./desk { Desk }
-import ./profile { Profile }
+import ./profile { EraseKey, Profile }
 import ./samples { ios }
 
 const refusal = "refused the router may be holding part of a line, so /erase it first"
@@ -43,4 +43,69 @@ test "/type is refused while the echo of a /key is on its way" {
   desk.send("/key q")
   desk.expect_refusal()
   desk.erase_and_type()
+}
+
+table Delay | time: Duration {
+  short     | 60ms
+  middling  | 300ms
+  long      | 1500ms
+}
+
+type KeyCount = Int where 1 <= it <= 12
+type Millis = Int where 0 <= it <= 400
+
+type Action =
+  | paste(keys: KeyCount)
+  | lose_keys(KeyCount)
+  | wait(Delay)
+  | log(Framing)
+  | other_output
+  | redial
+  | abort
+  | press_q
+  | press_ctrl_c
+  | erase
+  | type_line
+
+type Actions = List<Action> where it.size <= 10
+
+test "whatever was typed, lost or hidden before, /type runs just its own line or is refused" (
+  actions: Actions,
+  latency: Millis,
+  erase: EraseKey,
+  can_redraw: Bool,
+) {
+  var desk = Desk.new(Profile { ..ios(), erase, can_redraw }), has_redialed = false
+  desk.latency = Duration.from_ms(latency)
+  for action in actions + [Action.type_line] {
+    match action {
+      :paste(keys) => {
+        desk.paste(["no vlan 7 and more"])
+        desk.run(until_keys: desk.router.keys.size + keys)
+        _ = desk.say("/pause")
+      }
+      :lose_keys(count) => desk.lose_keys(count)
+      :wait(delay) => desk.run_for(delay.time)
+      :log(framing) => desk.print(desk.router.print_log(framing))
+      :other_output => desk.print("\r\nMessage from bo\r\n")
+      :redial => {
+        desk.redial()
+        has_redialed = true
+      }
+      :abort => _ = desk.try_to_send("/abort")
+      :press_q => _ = desk.try_to_send("/key q")
+      :press_ctrl_c => _ = desk.try_to_send("/key ctrl-c")
+      :erase => {
+        // The ticket has this erasure believed, at a console that has just connected.
+        if has_redialed { desk.router.mishaps.clear() }
+        _ = desk.try_to_send("/erase")
+      }
+      :type_line => {
+        desk.router.mishaps.clear()
+        if desk.try_to_send("/type show clock") {
+          expect desk.router.entered.last() == "show clock"
+        }
+      }
+    }
+  }
 }

@@ -247,13 +247,6 @@ fn Desk.watch(edit self, time: Duration, keys: Int = 999, last_key: u8? = none) 
   }
 }
 
-// These keys are her own, whatever reads them.
-fn Desk.by_hand(edit self, command: Str) {
-  sent = @news.count(line => line == "sent")
-  if not @say(command) { return }
-  while @news.count(line => line == "sent") == sent and @step(@now + 1h) {}
-}
-
 fn Desk.act(edit self, action: Action) {
   match action {
     :paste(paste) => {
@@ -276,9 +269,11 @@ fn Desk.act(edit self, action: Action) {
     :resume => _ = @say("/resume")
     :resume_from(line) => _ = @say("/resume {line + 1}")
     :abort => _ = @say("/abort")
-    :type_by_hand(command) => @by_hand("/type {command.text}")
-    :press_y => @by_hand("/key y")
-    :erase => @by_hand("/erase")
+
+    // These keys are her own, whatever reads them.
+    :type_by_hand(command) => _ = @try_to_send("/type {command.text}")
+    :press_y => _ = @try_to_send("/key y")
+    :erase => _ = @try_to_send("/erase")
   }
 }
 

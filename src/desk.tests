@@ -37,12 +37,16 @@ pub fn Desk.say(edit self, text: Str) -> Bool {
   @read_news()
 }
 
-// Gives a command, and runs until she's told `sent`.
-pub fn Desk.send(edit self, text: Str) {
-  sent = @news.count(line => line == "sent")
-  expect @say(text)
-  while @news.count(line => line == "sent") == sent { expect @step(@now + 1h) }
+// Gives a command, and runs until she's told `sent`, or nothing more happens. Returns whether it
+// was accepted.
+pub fn Desk.try_to_send(edit self, text: Str) -> Bool {
+  told = @news.size
+  if not @say(text) { return false }
+  while not @news[told..].has("sent") and @step(@now + 1h) {}
+  true
 }
+
+pub fn Desk.send(edit self, text: Str) { expect @try_to_send(text) and @news.last() == "sent" }
 
 pub fn Desk.paste(edit self, lines: [Str]) {
   @station.paste(@ann, Frozen.of(lines.map(line => Line(line.bytes))), @now)
