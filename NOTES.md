@@ -88,6 +88,10 @@ None.
   `/key`, it also erases first.
 - `/type` is refused while the router may be holding part of a line. That includes a console that
   has just connected and shows no prompt, until `/erase`.
+- Keys of a paste or of `/key` count as held until the router shows that they're gone: by a new,
+  empty prompt, by echoing their erasure or by its bell. An erasure with no reply is believed only at
+  a console that has just connected, or if the prompt stays empty for `echo_timeout_ms` after the
+  keys. A `/key` isn't held at a confirm, a pager, or a row that may ask for a password.
 - A paste has up to 100,000 lines and 8 MiB, with its answers. Each line has up to 1,024 printable
   ASCII characters and no tabs, and can't be `/end` or `/abort`. If one line breaks that, none is
   typed.

@@ -82,8 +82,8 @@ fn Router.framed_log(self, framing: Framing, row: Str) -> Text {
 
 fn Router.row(self) -> Text {
   if @pages_left > 0 { return pager }
-  if @wants_password { return "Password: " }
   if @question() is some(question) { return "{question}{shown(@buffer)}" }
+  if @wants_password { return "Password: " }
   if @is_in_banner { shown(@buffer) } else { "{@prompt}{shown(@buffer)}" }
 }
 

@@ -1,6 +1,6 @@
 // The Enter of /type isn't checked, so it must never enter keys that the router was already
 // holding.
-import /demo/fake_router { Framing, log }
+import /demo/fake_router { Framing, log, proceed }
 import ./desk { Desk }
 import ./profile { EraseKey, Profile }
 import ./samples { ios }
@@ -43,6 +43,59 @@ test "/type is refused while the echo of a /key is on its way" {
   desk.send("/key q")
   desk.expect_refusal()
   desk.erase_and_type()
+}
+
+test "/type is refused if a log message hides her own line, whose Enter was lost" {
+  var desk = Desk.new(Profile { ..ios(), erase: each(EraseKey.all), can_redraw: each(true, false) })
+  desk.router.mishaps["no vlan 7".size] = :dropped
+  desk.send("/type no vlan 7")
+  desk.print("\r\n{log}")
+  desk.run()
+  expect not desk.say("/type show clock")
+  desk.erase_and_type()
+}
+
+test "a password is typed at once, whatever she pressed before it" {
+  var desk = Desk.new(Profile { ..ios(), can_redraw: each(true, false) })
+  if each(false, true) { desk.router.asks["enable"] = [proceed] }
+  desk.send("/type enable")
+  desk.run()
+  if desk.router.question() is not none {
+    desk.send("/key y")
+  } else if each(false, true) {
+    desk.send("/key y")
+    desk.router.ignored_key = 0x12
+    desk.send("/erase")
+    desk.on_its_way.clear()
+  }
+
+  desk.run()
+  desk.send("/type secret")
+  expect desk.router.entered.last() == "secret"
+}
+
+test "/erase is believed at a console that has just connected, even if it prints nothing" {
+  var desk = Desk.new(Profile { ..ios(), can_redraw: false })
+  if each(false, true) {
+    desk.paste(["no vlan 7"])
+    desk.run(until_keys: 4)
+    desk.run_for(10ms)
+  }
+
+  desk.redial()
+  (desk.router.buffer, desk.router.ignored_key) = ("", 0x15)
+  desk.expect_refusal()
+  desk.erase_and_type()
+}
+
+test "a /key that the router is seen to be done with doesn't keep her from typing" {
+  var desk = Desk.new()
+  (before, key) = each(("", "?"), ("", "ctrl-c"), ("show run", "q"), ("reload in 10", "?"))
+  desk.send("/type {before}")
+  desk.run()
+  desk.send("/key {key}")
+  desk.run()
+  expect desk.say("/type show clock")
 }
 
 table Delay | time: Duration {

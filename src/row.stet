@@ -1,6 +1,7 @@
 // One row of a terminal. A router shows an erasure by moving the cursor and writing over the old
 // text, so its echo has to be drawn before it can be compared.
 
+const bell: u8 = 0x07
 const escape: u8 = 0x1b
 pub const backspace: u8 = 0x08
 
@@ -49,6 +50,15 @@ pub fn Row.after(self, output: [u8]) -> Row {
 pub fn Row.is_shortened_by(self, output: [u8]) -> Bool {
   text_size = output.find_where(byte => byte < ' ') else output.size
   @after(output).text.size < @after(output[..text_size]).text.size
+}
+
+// Returns how many of the columns before the cursor the output erases, up to a row of that width.
+// The bell says that nothing is left to erase.
+pub fn erased_columns(output: [u8], width: Size) -> Size {
+  if output.has(bell) { return width }
+  start = output.find_where(byte => byte == backspace or byte == escape) else return 0
+  full = Row { text: List.filled(width, '#'), cursor: width }
+  max(width - full.after(output[start..]).text.size, 0)
 }
 
 // Returns the row as it would be if its first columns hadn't been printed.

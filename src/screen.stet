@@ -74,6 +74,7 @@ pub type Screen {
   is_typing: Bool = false,
   asked: Asked? = none,  // Those keys are an answer, and that prompt is its question.
   old_row: OldRow? = none,
+  erasure: Erasure? = none,
   left_keys: LeftKeys? = none,
   is_given_up: Bool = false,  // This try is being erased, or is known to have been cut.
 
@@ -282,7 +283,10 @@ pub fn Screen.hear(edit self, output: [u8]) -> List<Heard> {
     if byte == '\n' or @raw.size >= max_raw_size { heard.append(@end_line()) }
 
     // Some routers put the carriage return after the line feed.
-    if byte != '\n' and not (byte == '\r' and @raw.is_empty()) { @raw.push(byte) }
+    if byte != '\n' and not (byte == '\r' and @raw.is_empty()) {
+      @raw.push(byte)
+      if edit @erasure is some(erasure) { erasure.last_line.push(byte) }
+    }
   }
 
   if @is_typing_text() and heard.any(line => line is not :log(_)) { @has_stranded_keys = true }
@@ -314,6 +318,7 @@ fn Screen.end_line(edit self) -> List<Heard> {
 
   line = copy without_returns(@raw)
   whole = @read(line)
+  if edit @erasure is some(erasure) { erasure = Erasure { columns: erasure.all_columns() } }
   @raw = []
 
   // A pasted line may itself look like a log message.

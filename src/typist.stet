@@ -1,6 +1,6 @@
 // Decides every key that a console is sent. It uses no port: it's told what the router printed and
 // what time it is, and it keeps a list of events for the engineer.
-part typist_orders, typist_prompts, typist_lines, typist_answers, typist_waits
+part typist_orders, typist_prompts, typist_lines, typist_answers, typist_waits, typist_held
 
 import ./answer
 import ./format
@@ -53,13 +53,14 @@ pub type Typist {
   retypes: Size = 0,  // of the line or the answer that is due
   nudges: Size = 0,  // since the last progress
   pager_key: PagerKey? = none,
-  unerased_keys: Size = 0,         // how many typed keys the router may be holding
-  quoted_key: u8? = none,          // This try's last key, if only its Ctrl-V has been sent so far.
-  hand_keys: Size = 0,             // how many single keys of the engineer's it may be holding too
-  hand_line: List<u8> = [],        // her latest, in case its Enter was lost
+  unerased_keys: Size = 0,  // how many typed keys the router may be holding
+  held: Held? = none,  // those that it hasn't been seen to let go of, even if they were erased
+  quoted_key: u8? = none,  // This try's last key, if only its Ctrl-V has been sent so far.
+  hand_keys: Size = 0,  // how many single keys of the engineer's it may be holding too
+  hand_line: List<u8> = [],  // her latest, in case its Enter was lost
   has_unknown_input: Bool = true,  // Someone may have typed there while the console was away.
-  is_in_text: Bool = false,        // The router is reading lines with no prompt, as for a banner.
-  shown_row: List<u8> = [],        // what the engineer last saw of the row
+  is_in_text: Bool = false,  // The router is reading lines with no prompt, as for a banner.
+  shown_row: List<u8> = [],  // what the engineer last saw of the row
 
   // If the engineer leaves the line `next` once it has had all its tries, the pace goes back to
   // what it was before the very first. Resuming at that line changes neither of these.
@@ -200,6 +201,7 @@ pub fn Typist.lose_console(edit self) {
   if @screen.may_show_confirm() { @await_prompt(@last_output_at) }
   @screen = Screen.new(@profile)
   @has_unknown_input = true
+  if edit @held is some(held) { held.is_unseen = true }
   @is_in_text = false
 }
 
@@ -208,6 +210,7 @@ fn Typist.doubt_last_enter(edit self) {
   proved require @activity is not :typing
 
   @unerased_keys = if @screen.may_show_confirm() { 0 } else { @screen.typed().size }
+  if @unerased_keys > 0 { @hold_keys(@unerased_keys, @last_key_at, is_unseen: true) }
   @may_have_lost_enter = true
   @end_questions()
 }
@@ -437,7 +440,7 @@ pub fn Typist.step(edit self, now: MonotonicTime) -> Move {
   if @screen.shows_error() { return @await_end_of_error(silence, now) }
   move = match @activity {
     :resting => Move.rest
-    :by_hand(keys_left, errand) => @press_by_hand(keys_left, errand)
+    :by_hand(keys_left, errand) => @press_by_hand(keys_left, errand, now)
     _ if @has_lost_question() => @give_up_answer(silence)
     _ if @shows_cut() => @stop_at_cut(silence)
     :seeking_prompt => @seek_prompt(silence, since_key)

@@ -227,7 +227,7 @@ fn Typist.begin_erasing(edit self) -> Move {
   proved require @is_pasting()
 
   @activity = :erasing(@erasure_size(@shown_keys()))
-  @screen.give_up_try()
+  @screen.await_erasure()
   :wait(0s)
 }
 

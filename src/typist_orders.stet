@@ -145,7 +145,7 @@ pub fn Typist.type_by_hand(edit self, keys: ByHand, now: MonotonicTime) fails Re
   if not @is_resting() { fail :busy }
 
   // Her Enter would also enter whatever is left of a pasted line.
-  if keys is :line(_) and @may_hold_input() { fail :has_input }
+  if keys is :line(_) and (@may_hold_input() or @may_hide_input(now)) { fail :has_input }
   @stop_awaiting_answer()
   @activity = match keys {
     :line(text) => {
@@ -163,6 +163,7 @@ pub fn Typist.type_by_hand(edit self, keys: ByHand, now: MonotonicTime) fails Re
       keys_there = if @has_unknown_input { max_line_size } else { known_keys }
       erasure = List.filled(@erasure_size(keys_there), @profile.erase.byte)
       if @is_in_text and not @profile.can_redraw { @screen.strand_keys() }
+      if @held is not none or @screen.input() is not none { @screen.await_erasure() }
       :by_hand(if @profile.can_redraw { erasure + [redraw] } else { erasure }, :her_erasure)
     }
   }
@@ -192,7 +193,7 @@ fn Typist.may_hold_input(self) -> Bool {
 }
 
 // This ends with the last key and not a step later, since the answer to her Enter may come first.
-fn Typist.press_by_hand(edit self, keys_left: [u8], errand: Errand) -> Move {
+fn Typist.press_by_hand(edit self, keys_left: [u8], errand: Errand, now: MonotonicTime) -> Move {
   proved require @activity is :by_hand(_, _)
 
   if errand is :leftovers and not @may_edit_row() {
@@ -201,10 +202,12 @@ fn Typist.press_by_hand(edit self, keys_left: [u8], errand: Errand) -> Move {
   }
 
   @is_owed_output = true
+  if errand is :her_line | :her_key { @note_hand_key(keys_left[0], now) }
   if keys_left.size > 1 {
     @activity = :by_hand(keys_left[1..], errand)
   } else {
     if errand is not :her_key { @note_empty_input() }
+    if errand is :her_erasure and @held?.is_unseen == true { @held = none }
     @events.push(:typed_by_hand)
     @activity = :resting
   }

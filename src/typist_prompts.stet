@@ -107,6 +107,7 @@ fn Typist.begin_line(edit self, prompt: [u8]) -> Move {
   // The line may mean something else in another mode, as after a session has timed out.
   if @retypes > 0 and prompt != @screen.prompt { return @halt(:prompt_changed(prompt)) }
   @screen.begin_typing(prompt)
+  @held = none
   @note_empty_input()
   @nudges = 0
   @activity = :typing

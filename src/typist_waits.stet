@@ -17,11 +17,17 @@ fn Typist.note_key(edit self, key: u8, now: MonotonicTime) {
   if key == enter {
     line = if @is_pasting() { copy @screen.typed() } else { copy @hand_line }
     @wait = Wait { line, since: now, is_second: @wait is not none }
+    @held = none
     @pager_key = none
+    @screen.forget_erasure()
     @screen.mark_row()
   }
 
-  if @activity is :typing { return }
+  if @activity is :typing {
+    if key != redraw { @hold_keys(@screen.typed().size, now) }
+    return
+  }
+
   if @screen.may_show_pager() {
     @pager_key = PagerKey { sent_at: now, is_ahead: @pager_key is not none and not @is_pasting() }
     @screen.mark_row()
