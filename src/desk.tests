@@ -14,6 +14,8 @@ pub data Desk {
   router: Router = Router {},
   now: MonotonicTime,
   latency: Duration = 3ms,
+  key_time: Duration = 0s,  // how long the router takes to read each key
+  busy_until: MonotonicTime = MonotonicTime.distant_past(),  // Keys wait for it, and aren't lost.
   stalls: Map<Text, Duration> = Map(),  // of the output, by the text that comes next
   on_its_way: Deque<(MonotonicTime, Text)> = Deque(),
   news: List<Text> = [],
@@ -62,7 +64,7 @@ pub fn Desk.redial(edit self) {
 // Has the router print something, after whatever it has printed already.
 pub fn Desk.print(edit self, output: Str) {
   if output.is_empty() { return }
-  due = max(@on_its_way.last()?.0 else @now, @now + @latency)
+  due = max(@on_its_way.last()?.0 else @now, max(@now, @busy_until) + @latency)
   for text, stall in @stalls {
     at = output.find_bytes(text) else continue
     @on_its_way.push_back((due, output[..at]))
@@ -91,7 +93,10 @@ pub fn Desk.step(edit self, end: MonotonicTime) -> Bool {
   move = @station.step(@console, @now) else panic("this console is the newest")
   _ = @read_news()
   match move {
-    :press(key) => @print(@router.press(key, @now))
+    :press(key) => {
+      @print(@router.press(key, @now))
+      @busy_until = max(@now, @busy_until) + @key_time
+    }
     :wait(time) => @pass(min(time, end - @now))
     :rest if @on_its_way.is_empty() => return false
     :rest => @pass(end - @now)
