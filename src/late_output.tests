@@ -1,6 +1,7 @@
 // Output that comes late mustn't let a wrong line be entered.
+import /demo/fake_router { Mishap, bits }
 import ./desk { Desk }
-import ./profile { Profile }
+import ./profile { EraseKey, Profile }
 import ./samples { ios }
 
 test "a line isn't entered on the echo of an earlier try" {
@@ -18,4 +19,61 @@ test "a line isn't entered on the echo of an earlier try" {
   desk.run()
   expect desk.keys().starts_with("!{erasure}!")
   expect desk.router.entered == ["!"] and desk.account()[0].starts_with("line 1 ok")
+}
+
+// With two letters, one try's echo often looks like another's.
+type Letters = List<Bool> where 1 <= it.size <= 3
+type Paste = List<Letters> where 1 <= it.size <= 2
+type KeyNumber = Int where 0 <= it < 16
+type Damage = dropped | garbled | doubled
+type Damages = List<(KeyNumber, Damage)> where it.size <= 5
+type Tenths = Int where 0 <= it <= 40
+type KeyTime = Int where 0 <= it <= 300
+type CutIn = resume | paste_again | press_first_key
+
+data Link { latency: Tenths, busy_at_first: Tenths, key_time: KeyTime }
+
+test "however late the output is, the router reads just the lines and answers that were pasted" (
+  paste: Paste,
+  is_answer: Bool,
+  damages: Damages,
+  link: Link,
+  cut_in: (KeyNumber, CutIn)?,
+  erase: EraseKey,
+  can_redraw: Bool,
+) {
+  var desk = Desk.new(Profile { ..ios(), erase, can_redraw })
+  texts = paste.map(letters => letters.map(is_a => if is_a { "a" } else { "b" }).join(""))
+  lines: List<Text> = if is_answer { ["ask", "/when bits => {texts[0]}"] } else { texts }
+  desk.router.asks["ask"] = [bits]
+  desk.paste(lines.map(line => line[..]))
+  if is_answer { desk.run(until_keys: "ask\r".size) }
+
+  first_key = desk.router.keys.size
+  for (key, damage) in damages {
+    desk.router.mishaps[first_key + key] = match damage {
+      :dropped => Mishap.dropped
+      :garbled => :garbled
+      :doubled => :doubled
+    }
+  }
+
+  desk.latency = 100ms * link.latency
+  desk.busy_until = desk.now + 100ms * link.busy_at_first
+  desk.key_time = Duration.from_ms(link.key_time)
+  if cut_in is some((keys, order)) {
+    desk.run(until_keys: first_key + keys)
+    _ = desk.say("/pause")
+    if order is :press_first_key { _ = desk.try_to_send("/key {texts[0][..1]}") }
+    if order is :paste_again {
+      _ = desk.try_to_send("/abort")
+      desk.paste(lines.map(line => line[..]))
+    } else {
+      _ = desk.say("/resume")
+    }
+  }
+
+  desk.run()
+  expect desk.router.entered.all(line => lines.has(line))
+  expect desk.router.answers.all(answer => answer.1 == texts[0])
 }
