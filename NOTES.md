@@ -4,7 +4,7 @@
 None.
 
 ## Rules that must always hold
-1. Enter is never sent for a pasted line or an answer until its echo matches exactly.
+1. Enter is never sent for a pasted line or an answer until that try's own echo matches exactly.
 2. Nothing further is sent after a recognized error without the engineer's say.
 3. A log message that fits a declared log format is never reported as a dropped or garbled key, and
    never slows the pace.
@@ -44,6 +44,10 @@ None.
 - A plain `/resume` is refused if the last Enter may have been lost, and she has to name a line.
   That is so if the console was lost before the answer, or if she typed or erased by hand while the
   line was still on the row.
+- If keys were erased with no reply, a later echo may be theirs. If they could account for it, as
+  with a line of one character, Enter waits for `echo_timeout_ms` after that echo, and also for as
+  long again after the last key as any echo took to come. That is cut to half of
+  `prompt_timeout_ms`.
 - A line gets six tries, and is always erased whole. If it can't be erased, or the prompt changes
   between tries, the paste stops.
 - Once a line's sixth try has stopped the paste, as damaged or as unchecked, leaving it by `/fix`,

@@ -77,3 +77,34 @@ test "however late the output is, the router reads just the lines and answers th
   expect desk.router.entered.all(line => lines.has(line))
   expect desk.router.answers.all(answer => answer.1 == texts[0])
 }
+
+test "a line whose first key was only dropped is entered as soon as its next try's echo settles" {
+  (line, can_redraw) = each(("!", true), ("vlan 10", true), ("vlan 10", false))
+  var desk = Desk.new(Profile { ..ios(), can_redraw })
+  desk.router.mishaps = Map.of_pairs([0, 1, 2, 3].map(key => (key, Mishap.dropped)))
+  desk.paste([line])
+  desk.run_for(1.7s)
+  expect desk.router.entered == [line]
+}
+
+test "a doubled key doesn't pass for the last, at a router that is slower than its first echo showed" {
+  var desk = Desk.new(Profile { ..ios(), erase: :backspace })
+  desk.router.mishaps[5] = :doubled
+  (desk.latency, desk.busy_until, desk.key_time) = (1.1s, desk.now + 100ms, 273ms)
+  desk.paste(["bb"])
+  desk.run()
+  expect desk.router.entered.all(line => line == "bb")
+}
+
+test "a /key isn't taken to be erased by the reply to an erasure that came before it" {
+  var desk = Desk.new(Profile { ..ios(), erase: :backspace })
+  desk.router.mishaps[10] = :garbled
+  (desk.latency, desk.key_time) = (1.1s, 87ms)
+  desk.paste(["b"])
+  desk.run(until_keys: 4)
+  expect desk.say("/pause")
+  desk.send("/key b")
+  expect desk.say("/resume")
+  desk.run()
+  expect desk.router.entered.all(line => line == "b")
+}

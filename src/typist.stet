@@ -54,13 +54,14 @@ pub type Typist {
   nudges: Size = 0,  // since the last progress
   pager_key: PagerKey? = none,
   unerased_keys: Size = 0,  // how many typed keys the router may be holding
-  held: Held? = none,  // those that it hasn't been seen to let go of, even if they were erased
-  quoted_key: u8? = none,  // This try's last key, if only its Ctrl-V has been sent so far.
-  hand_keys: Size = 0,  // how many single keys of the engineer's it may be holding too
-  hand_line: List<u8> = [],  // her latest, in case its Enter was lost
+  held: Held? = none,       // those that it hasn't been seen to let go of, even if they were erased
+  late_keys: LateKeys? = none,
+  quoted_key: u8? = none,          // This try's last key, if only its Ctrl-V has been sent so far.
+  hand_keys: Size = 0,             // how many single keys of the engineer's it may be holding too
+  hand_line: List<u8> = [],        // her latest, in case its Enter was lost
   has_unknown_input: Bool = true,  // Someone may have typed there while the console was away.
-  is_in_text: Bool = false,  // The router is reading lines with no prompt, as for a banner.
-  shown_row: List<u8> = [],  // what the engineer last saw of the row
+  is_in_text: Bool = false,        // The router is reading lines with no prompt, as for a banner.
+  shown_row: List<u8> = [],        // what the engineer last saw of the row
 
   // If the engineer leaves the line `next` once it has had all its tries, the pace goes back to
   // what it was before the very first. Resuming at that line changes neither of these.
@@ -74,8 +75,9 @@ pub type Typist {
   last_key_at: MonotonicTime = MonotonicTime.distant_past(),
   last_output_at: MonotonicTime = MonotonicTime.distant_past(),
   last_progress_at: MonotonicTime = MonotonicTime.distant_past(),
-  has_reply: Bool = false,       // The router has printed something since the last key.
-  is_owed_output: Bool = false,  // An Enter or a key by hand may have an answer on its way.
+  echoed_at: MonotonicTime? = none,  // when the whole text was echoed, since the last key
+  has_reply: Bool = false,           // The router has printed something since the last key.
+  is_owed_output: Bool = false,      // An Enter or a key by hand may have an answer on its way.
 }
   claim @next <= @lines.value.size
 
@@ -444,7 +446,7 @@ pub fn Typist.step(edit self, now: MonotonicTime) -> Move {
     _ if @has_lost_question() => @give_up_answer(silence)
     _ if @shows_cut() => @stop_at_cut(silence)
     :seeking_prompt => @seek_prompt(silence, since_key)
-    :typing => @type_line(silence, since_key)
+    :typing => @type_line(silence, since_key, now)
     :erasing(keys_left) => @erase(keys_left)
   }
 
@@ -453,6 +455,7 @@ pub fn Typist.step(edit self, now: MonotonicTime) -> Move {
     @last_key_at = now
     @last_progress_at = now
     @has_reply = false
+    @echoed_at = none
     @shown_row = []
   }
 

@@ -79,9 +79,10 @@ fn Typist.begin_answer(edit self, due: Answer, since_key: Duration) -> Move {
   }
 
   if @unerased_keys > 0 { return @erase_unseen_keys(since_key) }
+  @note_late_keys()
+  @held = none
   @screen.begin_answer(due.question)
   @wait = none
-  @held = none
   @has_tried_answer = true
   @note_empty_input()
   @nudges = 0

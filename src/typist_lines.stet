@@ -9,7 +9,7 @@ fn Typist.due_line(self) -> Size {
   if @due_answer is some(due) { due.line else @last_entered } else { @next }
 }
 
-fn Typist.type_line(edit self, silence: Duration, since_key: Duration) -> Move {
+fn Typist.type_line(edit self, silence: Duration, since_key: Duration, now: MonotonicTime) -> Move {
   proved require @activity is :typing
   claim if @has_new_answer(old self) { old @due_answer is not none and result == :press(enter) }
   claim @has_same_asker(old self) or (old @due_answer is none and result == :press(enter))
@@ -21,8 +21,10 @@ fn Typist.type_line(edit self, silence: Duration, since_key: Duration) -> Move {
   if @quoted_key is some(key) { return @press_quoted(key) }
 
   echo = @screen.echo()
-  line = @due_text()
   typed = @screen.typed().size
+  if echo is :exact { @note_echo(typed, now) }
+  if echo is :behind(keys) { @note_echo(typed - keys, now) }
+  line = @due_text()
   if line.get(typed) is some(key) and may_type_on(line, typed, echo) {
     if is_final_repeat(line, typed) and silence < @profile.settle_time() {
       return :wait(@profile.settle_time() - silence)
@@ -66,6 +68,7 @@ fn Typist.type_line(edit self, silence: Duration, since_key: Duration) -> Move {
   }
 
   match echo {
+    :exact if now < @enter_time() => :wait(@enter_time() - now)
     :exact => @press_enter()
 
     // With no prompt to run into, an erasure would never show the keys that the row lacks.
@@ -92,10 +95,14 @@ fn Typist.patience_with(self, echo: Echo) -> Duration {
     :behind(_) | :gapped | :doubtful => @profile.echo_timeout()
     :strange if @screen.is_in_doubt() => @profile.echo_timeout()  // It won't be counted as damage.
 
-    // It may be a log message that has stalled, but it has to be judged before the paste times out.
-    :strange =>
-      max(@profile.echo_timeout(), min(@profile.echo_timeout() * 5, @profile.prompt_timeout() / 2))
+    // It may be a message that has stalled.
+    :strange => @long_patience(@profile.echo_timeout() * 5)
   }
+}
+
+// An echo has to be judged before the paste times out.
+fn Typist.long_patience(self, wanted: Duration) -> Duration {
+  max(@profile.echo_timeout(), min(wanted, @profile.prompt_timeout() / 2))
 }
 
 // Until the first key has been echoed, nothing shows that the router is listening.

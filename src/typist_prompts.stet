@@ -106,8 +106,9 @@ fn Typist.begin_line(edit self, prompt: [u8]) -> Move {
 
   // The line may mean something else in another mode, as after a session has timed out.
   if @retypes > 0 and prompt != @screen.prompt { return @halt(:prompt_changed(prompt)) }
-  @screen.begin_typing(prompt)
+  @note_late_keys()
   @held = none
+  @screen.begin_typing(prompt)
   @note_empty_input()
   @nudges = 0
   @activity = :typing

@@ -18,6 +18,7 @@ fn Typist.note_key(edit self, key: u8, now: MonotonicTime) {
     line = if @is_pasting() { copy @screen.typed() } else { copy @hand_line }
     @wait = Wait { line, since: now, is_second: @wait is not none }
     @held = none
+    @late_keys = none
     @pager_key = none
     @screen.forget_erasure()
     @screen.mark_row()
