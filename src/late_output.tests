@@ -108,3 +108,15 @@ test "a /key isn't taken to be erased by the reply to an erasure that came befor
   desk.run()
   expect desk.router.entered.all(line => line == "b")
 }
+
+const help_start = "\r\n{fake_router.help}"
+
+test "a last question mark whose Ctrl-V was lost is retyped, though its help is slow to begin" {
+  var desk = Desk.new()
+  desk.router.mishaps["description why".size] = :dropped
+  desk.stalls[help_start] = each(80ms, 200ms, 800ms)
+  desk.paste(["description why?"])
+  desk.run()
+  expect desk.router.entered == ["description why?"]
+  expect desk.account()[0] == "line 1 ok after 1 retype: description why?"
+}
