@@ -1,5 +1,5 @@
 // Output that comes late mustn't let a wrong line be entered.
-import /demo/fake_router { Mishap, bits }
+import /demo/fake_router { Framing, Mishap, bits }
 import ./desk { Desk }
 import ./profile { EraseKey, Profile }
 import ./samples { ios }
@@ -119,4 +119,41 @@ test "a last question mark whose Ctrl-V was lost is retyped, though its help is 
   desk.run()
   expect desk.router.entered == ["description why?"]
   expect desk.account()[0] == "line 1 ok after 1 retype: description why?"
+}
+
+type HelpDelay = Int where 0 <= it < 1000
+type Millis = Int where 0 <= it <= 400
+type Drops = List<KeyNumber> where it.size <= 2
+
+test "whichever Ctrl-V is lost, help that begins within the echo's timeout costs no question mark" (
+  letters: Letters,
+  is_answer: Bool,
+  drops: Drops,
+  logged: (KeyNumber, Framing)?,
+  delay: HelpDelay,
+  latency: Millis,
+  erase: EraseKey,
+  can_redraw: Bool,
+) {
+  var desk = Desk.new(Profile { ..ios(), erase, can_redraw })
+  text = letters.map(is_a => if is_a { "a" } else { "?" }).join("")
+  desk.router.asks["ask"] = [bits]
+  desk.paste(if is_answer { ["ask", "/when bits => {text}"][..] } else { [text[..]][..] })
+  if is_answer { desk.run(until_keys: "ask\r".size) }
+
+  first_key = desk.router.keys.size
+  if logged is some((key, framing)) {
+    desk.router.mishaps[first_key + key / 3] = :log_before(framing)
+  }
+
+  for key in drops { desk.router.mishaps[first_key + key / 3] = :dropped }
+  desk.stalls[help_start] = Duration.from_ms(delay)
+  desk.latency = Duration.from_ms(latency)
+  desk.run()
+  read = if is_answer { desk.router.answers.map(answer => answer.1) } else { desk.router.entered }
+  expect read.all(line => line == text)
+
+  // A lost Enter isn't repeated, and a log message may stop the paste.
+  has_lost_enter = drops.any(key => desk.router.keys.get(first_key + key / 3) == '\r')
+  if logged is none and not has_lost_enter { expect read == [text] }
 }
