@@ -119,6 +119,26 @@ test "nor is a row that a garbled key has erased" {
   expect desk.stops().is_empty() and desk.router.entered == ["vlan 10"]
 }
 
+test "nor is the row after help, though it looks like the keys that were on their way" {
+  var desk = Desk.new()
+  desk.router.mishaps = Map.of_pairs([(2, Mishap.dropped), (4, :dropped)])
+  desk.stalls["\r\n{fake_router.help}"] = 51ms
+  desk.paste(["???"])
+  desk.run()
+  expect desk.stops().is_empty() and desk.router.entered == ["???"]
+}
+
+test "nor, in a banner, is the line end before a log message whose own doesn't come" {
+  var desk = Desk.new(Profile { ..ios(), can_redraw: false })
+  desk.router.message = "000123: {log}"
+  desk.router.mishaps[opening_keys + 3] = :echo_lost
+  desk.router.mishaps[opening_keys + 5] = :log_before(:unended)
+  desk.latency = 18ms
+  desk.paste(["banner motd ^", "x 10 more", "^"])
+  desk.run()
+  expect desk.stops().size == 1 and desk.warnings().is_empty()
+}
+
 // Some of these do something by themselves, and the keys after a cut may look like those before.
 table Word | text: Str {
   one      | "1"

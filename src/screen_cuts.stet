@@ -63,8 +63,11 @@ fn Screen.has_erased_own_keys(self, output: [u8]) -> Bool {
 // Returns whether a row with these keys lacks those that were left. It may have just the later
 // ones, which were on their way, even if they look the same.
 fn Screen.has_lost(self, left: LeftKeys, keys: [u8]) -> Bool {
-  is_help = left.keys.size == 1 and @may_ask_for_help(left) and left.sequel is :output
-  if not left.has_echo or is_help { return false }
+  if not left.has_echo { return false }
+  if left.sequel is :output and @may_ask_for_help(left) {
+    return left.keys.size > 1 and keys.first() != left.keys.first()
+  }
+
   if keys.first() != left.keys.first() { return true }
   later = @keys_after_cut(left)
   if left.sequel is :just_logs { later.starts_with(keys) } else { is_subsequence(keys, later) }
@@ -107,8 +110,12 @@ fn Screen.shows_cut_line(self, left: LeftKeys, text: [u8]) -> Bool {
 
   if text.strip_prefix(@prompt) is some(keys) { return @has_lost(left, keys) }
   if @prompt_size(text) is some(size) { return @has_lost(left, text[size..]) }
-  is_bare = left.sequel is :nothing and is_subsequence(text, @keys_after_cut(left))
+  is_bare = @follows_bare_line_end(left) and is_subsequence(text, @keys_after_cut(left))
   @shows_question_after(left, text) or (is_bare and left.has_echo and not @may_ask_for_help(left))
+}
+
+fn Screen.follows_bare_line_end(self, left: LeftKeys) -> Bool {
+  left.sequel is :nothing and @is_whole()
 }
 
 // A pager counts too. The later keys may have been echoed at a question that reads a line.
@@ -121,8 +128,8 @@ fn Screen.shows_question_after(self, left: LeftKeys, text: [u8]) -> Bool {
 
 // The banner's last line brings a prompt, and any other just a line end.
 fn Screen.shows_cut_text(self, left: LeftKeys, text: [u8]) -> Bool {
-  if left.keys.is_empty() { return left.sequel is :nothing and @raw.is_empty() }
-  is_bare = left.sequel is :nothing and is_subsequence(text, @typed())
+  if left.keys.is_empty() { return @follows_bare_line_end(left) and text.is_empty() }
+  is_bare = @follows_bare_line_end(left) and is_subsequence(text, @typed())
   (is_bare or @prompt_size(text) is not none) and @has_lost(left, text)
 }
 
