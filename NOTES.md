@@ -176,6 +176,8 @@ None.
   before any erasure is taken as text, even `?` or `ctrl-c`.
 - If a Ctrl-V is lost and the router gives help, the help is passed on as output, and the line is
   retyped as damaged. If the help fits an error's format, it stops the paste as any error does.
+- If a line or an answer ends in a quoted character, Enter waits for `echo_timeout_ms` after its
+  echo, in case help is coming. A banner's own lines don't wait.
 - If a log message comes where the echo of a quoted character other than `?` is due, then with
   `can_redraw` the row is shown again before Enter. The message may have swallowed a damaged Ctrl-V,
   which before a `?` would give itself away by the help.

@@ -157,3 +157,19 @@ test "whichever Ctrl-V is lost, help that begins within the echo's timeout costs
   has_lost_enter = drops.any(key => desk.router.keys.get(first_key + key / 3) == '\r')
   if logged is none and not has_lost_enter { expect read == [text] }
 }
+
+test "only a line that ends in a quoted character waits for help" {
+  (line, is_slow) = each(("why?", true), ("a?b", false), ("why? ", false))
+  var desk = Desk.new()
+  desk.paste([line])
+  desk.run_for(500ms)
+  expect desk.router.entered.is_empty() == is_slow
+}
+
+test "that wait doesn't count toward the prompt's timeout" {
+  var desk = Desk.new(Profile { ..ios(), prompt_timeout_ms: 1001 })
+  desk.latency = 200ms
+  desk.paste(["why?"])
+  desk.run()
+  expect desk.is_done()
+}

@@ -69,7 +69,11 @@ fn Typist.note_late_keys(edit self) {
 
 // Takes note that the row shows this many of the try's keys.
 fn Typist.note_echo(edit self, size: Size, now: MonotonicTime) {
-  if size == @due_text().size and @echoed_at is none { @echoed_at = now }
+  if size == @due_text().size and @echoed_at is none {
+    @echoed_at = now
+    if @late_keys is none { @last_progress_at = now }
+  }
+
   late = @late_keys else return
   if size < @due_text().size { @echoed_at = none }
   if not could_be_late(@screen.typed()[..size], late.count) {
@@ -88,12 +92,13 @@ fn could_be_late(echo: [u8], late_keys: Size) -> Bool {
   echo.is_empty()
 }
 
-// Returns when an echo that stays exact can be entered. By then it has to be this try's own.
-fn Typist.enter_time(self) -> MonotonicTime {
-  echoed_at = @echoed_at else return MonotonicTime.distant_past()
-  lag = @late_keys?.lag else return MonotonicTime.distant_past()
-  max(
-    @last_key_at + @long_patience(lag + @profile.echo_timeout()),
-    echoed_at + @profile.echo_timeout(),
-  )
+// Returns when an echo that stays exact can be entered. By then it has to be this try's own, and
+// any help for its last key has begun, if that key's Ctrl-V was lost.
+fn Typist.enter_time(self, now: MonotonicTime) -> MonotonicTime {
+  after_echo = (@echoed_at else now) + @profile.echo_timeout()
+  if @late_keys?.lag is some(lag) {
+    return max(after_echo, @last_key_at + @long_patience(lag + @profile.echo_timeout()))
+  }
+
+  if @due_text().last() is some(key) and @gets_ctrl_v(key) { after_echo } else { now }
 }

@@ -34,7 +34,7 @@ fn Typist.type_line(edit self, silence: Duration, since_key: Duration, now: Mono
     @screen.expect_key(key)
     @unerased_keys += 1
     @nudges = 0
-    if @is_in_text or not @profile.quoted.bytes.has(key) { return :press(key) }
+    if not @gets_ctrl_v(key) { return :press(key) }
     @quoted_key = key
     return :press(quote)
   }
@@ -68,7 +68,7 @@ fn Typist.type_line(edit self, silence: Duration, since_key: Duration, now: Mono
   }
 
   match echo {
-    :exact if now < @enter_time() => :wait(@enter_time() - now)
+    :exact if now < @enter_time(now) => :wait(@enter_time(now) - now)
     :exact => @press_enter()
 
     // With no prompt to run into, an erasure would never show the keys that the row lacks.
@@ -79,6 +79,8 @@ fn Typist.type_line(edit self, silence: Duration, since_key: Duration, now: Mono
     :strange => @retype(:garbled)
   }
 }
+
+fn Typist.gets_ctrl_v(self, key: u8) -> Bool { not @is_in_text and @profile.quoted.bytes.has(key) }
 
 // The echo isn't judged until this key has gone, since the router would take any other as text.
 fn Typist.press_quoted(edit self, key: u8) -> Move {
