@@ -135,6 +135,7 @@ pub fn Screen.typed(self) -> [u8] { @expected[@prompt.size..] }
 pub fn Screen.expect_key(edit self, key: u8) {
   @commit_to_redraw()
   @expected.push(key)
+  @erasure = none
   @was_wrong_before_log = false
 }
 

@@ -1,6 +1,6 @@
 // Decides every key that a console is sent. It uses no port: it's told what the router printed and
 // what time it is, and it keeps a list of events for the engineer.
-part typist_orders, typist_prompts, typist_lines, typist_answers, typist_waits, typist_held
+part typist_orders, typist_prompts, typist_lines, typist_answers
 
 import ./answer
 import ./format
@@ -10,6 +10,8 @@ import ./paste {
 }
 import ./profile { Profile }
 import ./screen { Echo, Question, Screen, max_unechoed_keys }
+import ./sent_keys { SentKeys }
+import ./waits { Waits }
 
 const enter: u8 = '\r'
 const next_page: u8 = ' '
@@ -38,6 +40,8 @@ type Errand = her_line | her_key | her_erasure | leftovers
 pub type Typist {
   profile: Frozen<Profile>,
   screen: Screen,
+  waits: Waits = Waits.new(),
+  sent_keys: SentKeys = SentKeys.new(),
   pub readonly pace: Pace,
   activity: Activity = :resting,
   events: List<Event> = [],
@@ -46,22 +50,18 @@ pub type Typist {
   pub readonly next: Size = 0,  // the first command that hasn't been entered
   last_entered: Size = 0,
   is_unanswered: Bool = false,  // No prompt has followed the line `last_entered`.
-  wait: Wait? = none,  // The router may be running a line, whoever entered it.
   due_answer: Answer? = none,  // It has been chosen for a question, and its last key isn't sent.
   used_answers: Set<Size> = Set(),  // since the line `last_entered` was entered
   pub readonly stop: Stop? = none,  // why the paste is waiting for the engineer
   retypes: Size = 0,  // of the line or the answer that is due
   nudges: Size = 0,  // since the last progress
-  pager_key: PagerKey? = none,
   unerased_keys: Size = 0,  // how many typed keys the router may be holding
-  held: Held? = none,       // those that it hasn't been seen to let go of, even if they were erased
-  late_keys: LateKeys? = none,
-  quoted_key: u8? = none,          // This try's last key, if only its Ctrl-V has been sent so far.
-  hand_keys: Size = 0,             // how many single keys of the engineer's it may be holding too
-  hand_line: List<u8> = [],        // her latest, in case its Enter was lost
+  quoted_key: u8? = none,  // This try's last key, if only its Ctrl-V has been sent so far.
+  hand_keys: Size = 0,  // how many single keys of the engineer's it may be holding too
+  hand_line: List<u8> = [],  // her latest, in case its Enter was lost
   has_unknown_input: Bool = true,  // Someone may have typed there while the console was away.
-  is_in_text: Bool = false,        // The router is reading lines with no prompt, as for a banner.
-  shown_row: List<u8> = [],        // what the engineer last saw of the row
+  is_in_text: Bool = false,  // The router is reading lines with no prompt, as for a banner.
+  shown_row: List<u8> = [],  // what the engineer last saw of the row
 
   // If the engineer leaves the line `next` once it has had all its tries, the pace goes back to
   // what it was before the very first. Resuming at that line changes neither of these.
@@ -75,9 +75,8 @@ pub type Typist {
   last_key_at: MonotonicTime = MonotonicTime.distant_past(),
   last_output_at: MonotonicTime = MonotonicTime.distant_past(),
   last_progress_at: MonotonicTime = MonotonicTime.distant_past(),
-  echoed_at: MonotonicTime? = none,  // when the whole text was echoed, since the last key
-  has_reply: Bool = false,           // The router has printed something since the last key.
-  is_owed_output: Bool = false,      // An Enter or a key by hand may have an answer on its way.
+  has_reply: Bool = false,       // The router has printed something since the last key.
+  is_owed_output: Bool = false,  // An Enter or a key by hand may have an answer on its way.
 }
   claim @next <= @lines.value.size
 
@@ -157,7 +156,7 @@ pub type Typist {
   claim every pub method except [type_by_hand] { old @has_her_enter() or not @has_her_enter() }
 
   // A line waits for its verdict until the console is lost or the engineer cuts in.
-  claim every pub method except [lose_console, start, resume, fix, type_by_hand] {
+  claim every pub method except [lose_console, start, resume, fix, type_by_hand, erase_leftovers] {
     @has_told_verdict(old self)
   }
 
@@ -199,11 +198,11 @@ pub fn Typist.lose_console(edit self) {
   if @is_pasting() { _ = @halt(:console_lost) }
   @activity = :resting
   if @is_unanswered { @doubt_last_enter() }
-  if @wait is some(wait) and @shows_new_prompt(wait) { @wait = none }
-  if @screen.may_show_confirm() { @await_prompt(@last_output_at) }
+  if @waits.sees_new_prompt(@screen) { @waits.note_prompt() }
+  if @screen.may_show_confirm() { @waits.note_question(@last_output_at) }
+  @sent_keys.lose_console()
   @screen = Screen.new(@profile)
   @has_unknown_input = true
-  if edit @held is some(held) { held.is_unseen = true }
   @is_in_text = false
 }
 
@@ -212,7 +211,10 @@ fn Typist.doubt_last_enter(edit self) {
   proved require @activity is not :typing
 
   @unerased_keys = if @screen.may_show_confirm() { 0 } else { @screen.typed().size }
-  if @unerased_keys > 0 { @hold_keys(@unerased_keys, @last_key_at, is_unseen: true) }
+  if @unerased_keys > 0 {
+    @sent_keys.hold(@unerased_keys, @last_key_at, is_unseen: true)
+  }
+
   @may_have_lost_enter = true
   @end_questions()
 }
@@ -263,14 +265,14 @@ pub fn Typist.hear(edit self, output: [u8], now: MonotonicTime) {
       :output(text) => {
         if format.any_fits(@profile.text_openers, text) {
           if @is_unanswered { @is_in_text = true }
-          @wait = none
+          @waits.note_prompt()
         }
 
-        if @pager_key is some(sent) and not sent.is_ahead { @pager_key = none }
+        @waits.note_output()
 
         // A command goes on after its question, but a log message may be what ended that row.
         if @profile.value.asks(text) {
-          @await_prompt(now)
+          @waits.note_question(now)
         } else if @is_unanswered and now > @last_progress_at {
           @last_progress_at = now
         }
@@ -424,9 +426,9 @@ pub fn Typist.step(edit self, now: MonotonicTime) -> Move {
     unfold Typist.erase
   }
 
-  wait_left = @watch_for_prompt(now)
+  wait_left = @time_until_prompt(now)
   if wait_left <= 0s {
-    @wait = none
+    @waits.note_prompt()
     return :wait(0s)
   }
 
@@ -445,17 +447,17 @@ pub fn Typist.step(edit self, now: MonotonicTime) -> Move {
     :by_hand(keys_left, errand) => @press_by_hand(keys_left, errand, now)
     _ if @has_lost_question() => @give_up_answer(silence)
     _ if @shows_cut() => @stop_at_cut(silence)
-    :seeking_prompt => @seek_prompt(silence, since_key)
+    :seeking_prompt => @seek_prompt(silence, since_key, now)
     :typing => @type_line(silence, since_key, now)
     :erasing(keys_left) => @erase(keys_left)
   }
 
   if move is :press(key) {
-    @note_key(key, now)
+    if key == enter { @note_enter(now) }
+    @sent_keys.forget_echo()
     @last_key_at = now
     @last_progress_at = now
     @has_reply = false
-    @echoed_at = none
     @shown_row = []
   }
 
@@ -464,6 +466,14 @@ pub fn Typist.step(edit self, now: MonotonicTime) -> Move {
   } else {
     move
   }
+}
+
+fn Typist.note_enter(edit self, now: MonotonicTime) {
+  @waits.note_enter(if @is_pasting() { copy @screen.typed() } else { copy @hand_line }, now)
+  if @screen.may_show_pager() { @waits.note_page_request(now) }
+  @sent_keys = SentKeys.new()
+  @screen.forget_erasure()
+  @screen.mark_row()
 }
 
 fn Typist.time_out(edit self) -> Move {

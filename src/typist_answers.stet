@@ -79,10 +79,9 @@ fn Typist.begin_answer(edit self, due: Answer, since_key: Duration) -> Move {
   }
 
   if @unerased_keys > 0 { return @erase_unseen_keys(since_key) }
-  @note_late_keys()
-  @held = none
+  @sent_keys.begin_try(@screen)
   @screen.begin_answer(due.question)
-  @wait = none
+  @waits.note_prompt()
   @has_tried_answer = true
   @note_empty_input()
   @nudges = 0

@@ -22,8 +22,7 @@ fn Typist.type_line(edit self, silence: Duration, since_key: Duration, now: Mono
 
   echo = @screen.echo()
   typed = @screen.typed().size
-  if echo is :exact { @note_echo(typed, now) }
-  if echo is :behind(keys) { @note_echo(typed - keys, now) }
+  @note_echo(echo, now)
   line = @due_text()
   if line.get(typed) is some(key) and may_type_on(line, typed, echo) {
     if is_final_repeat(line, typed) and silence < @profile.settle_time() {
@@ -32,6 +31,7 @@ fn Typist.type_line(edit self, silence: Duration, since_key: Duration, now: Mono
 
     // A key counts as typed from its Ctrl-V on, so even a Ctrl-V by itself is erased after a stop.
     @screen.expect_key(key)
+    @sent_keys.hold(typed + 1, now)
     @unerased_keys += 1
     @nudges = 0
     if not @gets_ctrl_v(key) { return :press(key) }
@@ -78,6 +78,31 @@ fn Typist.type_line(edit self, silence: Duration, since_key: Duration, now: Mono
     :doubtful => @retype(:doubtful)
     :strange => @retype(:garbled)
   }
+}
+
+fn Typist.note_echo(edit self, echo: Echo, now: MonotonicTime) {
+  missing = match echo {
+    :exact => 0
+    :behind(keys) => keys
+    :gapped | :doubtful | :strange => return
+  }
+
+  keys = @screen.typed()[..@screen.typed().size - missing]
+  @sent_keys.note_echo(keys, keys.size == @due_text().size, now)
+
+  // The wait for help doesn't count toward the prompt's timeout.
+  if @sent_keys.echoed_at is some(at) and not @sent_keys.may_be_late() { @last_progress_at = at }
+}
+
+// Returns when an echo that stays exact can be entered. By then it has to be this try's own, and
+// any help for its last key has begun, if that key's Ctrl-V was lost.
+fn Typist.enter_time(self, now: MonotonicTime) -> MonotonicTime {
+  after_echo = (@sent_keys.echoed_at else now) + @profile.echo_timeout()
+  if @sent_keys.lag() is some(lag) {
+    return max(after_echo, @last_key_at + @long_patience(lag + @profile.echo_timeout()))
+  }
+
+  if @due_text().last() is some(key) and @gets_ctrl_v(key) { after_echo } else { now }
 }
 
 fn Typist.gets_ctrl_v(self, key: u8) -> Bool { not @is_in_text and @profile.quoted.bytes.has(key) }
@@ -173,7 +198,7 @@ fn Typist.tell_of_cut(edit self) {
   @screen.give_up_try()
   if @is_in_text { return }
   @screen.end_typing()
-  if @screen.input() is none { @await_prompt(@last_output_at) }
+  if @screen.input() is none { @waits.note_question(@last_output_at) }
 }
 
 fn Typist.is_on_last_try(self) -> Bool { @retypes + 1 >= max_tries }

@@ -119,10 +119,7 @@ fn Typist.go_on(edit self, now: MonotonicTime) {
   @may_have_lost_enter = false
   @retypes = 0
   @nudges = 0
-  if @pager_key is some(key) and now - key.sent_at >= @profile.prompt_timeout() {
-    @pager_key = none
-  }
-
+  @waits.give_up_on_page(now - @profile.prompt_timeout())
   @last_progress_at = now
   @activity = :seeking_prompt
 }
@@ -145,7 +142,11 @@ pub fn Typist.type_by_hand(edit self, keys: ByHand, now: MonotonicTime) fails Re
   if not @is_resting() { fail :busy }
 
   // Her Enter would also enter whatever is left of a pasted line.
-  if keys is :line(_) and (@may_hold_input() or @may_hide_input(now)) { fail :has_input }
+  if keys is :line(_) {
+    is_hidden = @sent_keys.may_be_hidden(@screen, @is_in_text, @last_output_at, now)
+    if is_hidden or @may_hold_input() { fail :has_input }
+  }
+
   @stop_awaiting_answer()
   @activity = match keys {
     :line(text) => {
@@ -155,7 +156,6 @@ pub fn Typist.type_by_hand(edit self, keys: ByHand, now: MonotonicTime) fails Re
     }
     :key(key) => {
       @hand_keys += 1
-      if edit @wait is some(wait) { wait.line.push(key) }
       :by_hand([key], :her_key)
     }
     :erase => {
@@ -163,7 +163,7 @@ pub fn Typist.type_by_hand(edit self, keys: ByHand, now: MonotonicTime) fails Re
       keys_there = if @has_unknown_input { max_line_size } else { known_keys }
       erasure = List.filled(@erasure_size(keys_there), @profile.erase.byte)
       if @is_in_text and not @profile.can_redraw { @screen.strand_keys() }
-      if @held is not none or @screen.input() is not none { @screen.await_erasure() }
+      if @sent_keys.are_held() or @screen.input() is not none { @screen.await_erasure() }
       :by_hand(if @profile.can_redraw { erasure + [redraw] } else { erasure }, :her_erasure)
     }
   }
@@ -202,12 +202,16 @@ fn Typist.press_by_hand(edit self, keys_left: [u8], errand: Errand, now: Monoton
   }
 
   @is_owed_output = true
-  if errand is :her_line | :her_key { @note_hand_key(keys_left[0], now) }
+  @waits.note_hand_key(keys_left[0], @screen, now)
+  if errand is :her_line | :her_key {
+    @sent_keys.note_hand_key(keys_left[0], edit @screen, @is_in_text, @has_unknown_input, now)
+  }
+
   if keys_left.size > 1 {
     @activity = :by_hand(keys_left[1..], errand)
   } else {
     if errand is not :her_key { @note_empty_input() }
-    if errand is :her_erasure and @held?.is_unseen == true { @held = none }
+    if errand is :her_erasure { @sent_keys.note_her_erasure() }
     @events.push(:typed_by_hand)
     @activity = :resting
   }

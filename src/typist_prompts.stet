@@ -1,7 +1,12 @@
 // Between lines: waiting for a prompt, and answering a pager on the way.
 part of typist
 
-fn Typist.seek_prompt(edit self, silence: Duration, since_key: Duration) -> Move {
+fn Typist.seek_prompt(
+  edit self,
+  silence: Duration,
+  since_key: Duration,
+  now: MonotonicTime,
+) -> Move {
   proved require @activity is :seeking_prompt
 
   // These say all that `step` needs, which is too long to be proved with this inside it.
@@ -58,10 +63,11 @@ fn Typist.seek_prompt(edit self, silence: Duration, since_key: Duration) -> Move
     :blank if @is_in_text and silence < @profile.echo_timeout() =>
       :wait(@profile.echo_timeout() - silence)
     :blank if @is_in_text => @use_prompt([], since_key)
-    :input(_) | :answer(_) if (not @is_unanswered or @due_answer is not none) and @wait is none =>
-      @erase_again(since_key)
+    :input(_) | :answer(_)
+      if (not @is_unanswered or @due_answer is not none) and not @waits.for_prompt() =>
+        @erase_again(since_key)
     :input(text) if @has_answer() and text.all(byte => byte == next_page) => @accept_line()
-    :pager if not @is_in_text and @due_answer is none => @turn_page(since_key)
+    :pager if not @is_in_text and @due_answer is none => @turn_page(since_key, now)
     :unended_log if @may_redraw() => @redraw_past_log(silence, since_key)
     :blank if not @is_unanswered and @may_redraw() =>
       @redraw_after(@profile.echo_timeout(), since_key)
@@ -73,7 +79,7 @@ fn Typist.use_prompt(edit self, prompt: [u8], since_key: Duration) -> Move {
   proved require @activity is :seeking_prompt
     and is_place_to_type(@profile.value, prompt, @is_in_text)
 
-  is_old_prompt = if @is_unanswered { not @has_answer() } else { @wait is not none }
+  is_old_prompt = if @is_unanswered { not @has_answer() } else { @waits.for_prompt() }
   if is_old_prompt { return :wait(forever) }
   if not prompt.is_empty() { @is_in_text = false }
   if @is_unanswered { return @accept_line() }
@@ -88,7 +94,7 @@ fn Typist.accept_line(edit self) -> Move {
 
   @events.push(:accepted(@last_entered))
   @is_owed_output = false
-  @wait = none
+  @waits.note_prompt()
   @end_questions()
   :wait(0s)
 }
@@ -106,8 +112,7 @@ fn Typist.begin_line(edit self, prompt: [u8]) -> Move {
 
   // The line may mean something else in another mode, as after a session has timed out.
   if @retypes > 0 and prompt != @screen.prompt { return @halt(:prompt_changed(prompt)) }
-  @note_late_keys()
-  @held = none
+  @sent_keys.begin_try(@screen)
   @screen.begin_typing(prompt)
   @note_empty_input()
   @nudges = 0
@@ -116,12 +121,36 @@ fn Typist.begin_line(edit self, prompt: [u8]) -> Move {
 }
 
 // If the page is only slow, a second space would be read by whatever comes after it.
-fn Typist.turn_page(self, since_key: Duration) -> Move {
+fn Typist.turn_page(edit self, since_key: Duration, now: MonotonicTime) -> Move {
   if @screen.may_show_confirm() { return :wait(forever) }
-  if @pager_key is none { return :press(next_page) }
-  if not @screen.follows_page_of_logs() { return :wait(forever) }
-  if since_key < @profile.echo_timeout() { return :wait(@profile.echo_timeout() - since_key) }
+  if @waits.for_page() {
+    if not @screen.follows_page_of_logs() { return :wait(forever) }
+    if since_key < @profile.echo_timeout() { return :wait(@profile.echo_timeout() - since_key) }
+  }
+
+  @waits.note_page_request(now)
+  @screen.mark_row()
   :press(next_page)
+}
+
+// Returns how long it is until the wait for a prompt may end. A confirm that has settled begins
+// one.
+fn Typist.time_until_prompt(edit self, now: MonotonicTime) -> Duration {
+  unsettled_for = @last_output_at + @profile.settle_time() - now
+  if unsettled_for > 0s {
+    return if @waits.for_prompt() { unsettled_for } else { forever }
+  }
+
+  if not @waits.for_prompt() and @screen.may_show_confirm() { @waits.note_question(now) }
+  time = @waits.prompt_time(@screen, @is_in_text, max(@last_key_at, @last_output_at))
+  if time is some(end) { end - now } else { forever }
+}
+
+// Whether a redraw or an erase key would reach the router's line editor. Once other output has
+// ended an answer's row, the router may be about to read a confirm.
+fn Typist.may_edit_row(self) -> Bool {
+  if @waits.for_prompt() or @screen.may_show_confirm() { return false }
+  @due_answer is not some(due) or (not due.question.is_confirm and @screen.is_at(due.question))
 }
 
 fn Typist.may_redraw(self) -> Bool {

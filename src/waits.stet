@@ -1,0 +1,88 @@
+// What the router has yet to finish. From an Enter until it reads a line again, or from a pager's
+// key until the next page, it may be about to ask for a confirm, which takes any key for its
+// answer.
+import ./screen { Screen }
+
+data Command {
+  line: List<u8>,  // what the router is holding, if the Enter was lost
+  since: MonotonicTime,
+  is_second: Bool = false,  // An earlier one hadn't finished, so the next prompt may be that one's.
+}
+
+// A key that the pager on the row may have read. One that was sent ahead of a running command's
+// output may be read by any pager in it.
+data PagerKey { sent_at: MonotonicTime, is_ahead: Bool }
+
+pub type Waits { command: Command? = none, pager_key: PagerKey? = none }
+
+pub fn Waits.new() -> Waits { Waits {} }
+
+pub fn Waits.for_prompt(self) -> Bool { @command is not none }
+
+pub fn Waits.for_page(self) -> Bool { @pager_key is not none }
+
+pub fn Waits.note_enter(edit self, take line: List<u8>, now: MonotonicTime) {
+  self = Waits { command: Command { line, since: now, is_second: @for_prompt() } }
+}
+
+// The router is in the middle of a command, though no Enter of the relay's may have begun it.
+pub fn Waits.note_question(edit self, now: MonotonicTime) {
+  if @command is none { @command = Command { line: [], since: now } }
+}
+
+// The router is reading a line, or a banner.
+pub fn Waits.note_prompt(edit self) { @command = none }
+
+pub fn Waits.note_output(edit self) {
+  if @pager_key is some(key) and not key.is_ahead { @pager_key = none }
+}
+
+pub fn Waits.note_page_request(edit self, now: MonotonicTime) {
+  @pager_key = PagerKey { sent_at: now, is_ahead: false }
+}
+
+// If the Enter was lost, her key joins its line. If not, a pager may read it.
+pub fn Waits.note_hand_key(edit self, key: u8, screen: Screen, now: MonotonicTime) {
+  if screen.may_show_pager() {
+    @pager_key = PagerKey { sent_at: now, is_ahead: @for_page() }
+  } else if @for_prompt() and screen.shows_no_reply() {
+    @pager_key = PagerKey { sent_at: now, is_ahead: true }
+  }
+
+  if edit @command is some(command) and key is ' '..='~' { command.line.push(key) }
+}
+
+// Takes a pager's key to be lost if it was sent by then.
+pub fn Waits.give_up_on_page(edit self, time: MonotonicTime) {
+  if @pager_key is some(key) and key.sent_at <= time { @pager_key = none }
+}
+
+// A question that reads a line counts as a prompt here.
+pub fn Waits.sees_new_prompt(self, screen: Screen) -> Bool {
+  @command is some(command)
+    and screen.input() is some(keys)
+    and (keys.is_empty() or keys != command.line)
+    and not screen.shows_old_row()
+    and not screen.may_show_confirm()
+}
+
+// Returns when the wait for a prompt ends if the router stays silent, or none if it wouldn't.
+pub fn Waits.prompt_time(
+  self,
+  screen: Screen,
+  is_in_text: Bool,
+  silent_since: MonotonicTime,
+) -> MonotonicTime? {
+  command = try @command
+  profile = screen.profile.value
+  if @sees_new_prompt(screen) {
+    return command.since + if command.is_second { profile.echo_timeout() } else { 0s }
+  }
+
+  if screen.may_show_confirm() { return none }
+  if is_in_text and screen.sight() is :blank { return silent_since + profile.echo_timeout() }
+
+  // A line that stays on the row for this long, with no output after it, has lost its Enter.
+  keys = if is_in_text and screen.sight() is :input(text) { text } else { try screen.input() }
+  if keys.size <= command.line.size { command.since + profile.prompt_timeout() } else { none }
+}
