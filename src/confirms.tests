@@ -137,6 +137,16 @@ test "a line is taken to have lost its Enter once it has stayed on the row for t
   expect desk.router.entered == ["vlan 10"] and desk.is_done()
 }
 
+test "a space that she typed, and whose Enter was lost, isn't taken for a pasted line's answer" {
+  var desk = Desk.new()
+  desk.router.mishaps[1] = :dropped
+  desk.send("/type  ")
+  desk.print("\x07")
+  desk.paste(["vlan 10"])
+  desk.run()
+  expect desk.account().first() == "line 1 ok: vlan 10" and desk.router.entered == ["vlan 10"]
+}
+
 const delete = "Delete these files? [confirm]"
 const pager_erasure: Text = "\x08".repeat(fake_router.pager.size)
 const clean: [Str] = ["clean", "/when Delete => n", "vlan 10"]

@@ -429,6 +429,7 @@ pub fn Typist.step(edit self, now: MonotonicTime) -> Move {
   wait_left = @time_until_prompt(now)
   if wait_left <= 0s {
     @waits.note_prompt()
+    if not @is_unanswered { @last_progress_at = now }
     return :wait(0s)
   }
 

@@ -64,8 +64,11 @@ fn Typist.seek_prompt(
       :wait(@profile.echo_timeout() - silence)
     :blank if @is_in_text => @use_prompt([], since_key)
     :input(_) | :answer(_)
-      if (not @is_unanswered or @due_answer is not none) and not @waits.for_prompt() =>
+      if not @is_unanswered or @due_answer is not none => if @waits.for_prompt() {
+        :wait(forever)
+      } else {
         @erase_again(since_key)
+      }
     :input(text) if @has_answer() and text.all(byte => byte == next_page) => @accept_line()
     :pager if not @is_in_text and @due_answer is none => @turn_page(since_key, now)
     :unended_log if @may_redraw() => @redraw_past_log(silence, since_key)
