@@ -14,6 +14,13 @@ data OldRow {
 // Notes that a key is being sent, whose effect the row doesn't show yet.
 pub fn Screen.mark_row(edit self) { @old_row = OldRow { text: @row_behind_log().text } }
 
+pub fn Screen.note_enter(edit self) {
+  claim @prompt == old @prompt and @expected == old @expected and @profile == old @profile
+
+  @forget_erasure()
+  @mark_row()
+}
+
 // Returns whether the row is still the marked one, though it may have grown, or been shown again
 // after a log message.
 pub fn Screen.shows_old_row(self) -> Bool {

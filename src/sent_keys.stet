@@ -1,6 +1,6 @@
 // Follows the keys that were sent to the router's line editor. Their echo may be late, and their
 // erasure lost, so only the router's output shows what has become of them.
-import ./screen { Screen }
+import ./screen { Echo, Screen }
 
 // Keys that the router hasn't been seen to let go of, even if they were erased.
 data Held {
@@ -27,7 +27,10 @@ pub fn SentKeys.new() -> SentKeys { SentKeys {} }
 
 pub fn SentKeys.are_held(self) -> Bool { @held is not none }
 
-pub fn SentKeys.may_be_late(self) -> Bool { @late is not none }
+// Returns when the whole try was echoed, unless that echo could be an earlier try's.
+pub fn SentKeys.own_echo_at(self) -> MonotonicTime? {
+  if @late is none { @echoed_at } else { none }
+}
 
 // Takes the router to hold this many keys in all.
 pub fn SentKeys.hold(edit self, count: Size, now: MonotonicTime, is_unseen: Bool = false) {
@@ -84,7 +87,9 @@ pub fn SentKeys.may_be_hidden(
 
   is_empty = screen.input()?.size == 0 or (is_in_text and screen.sight() is :blank)
   if not is_empty or not screen.is_whole() { return true }
-  if not screen.shows_no_reply() { return now - last_output_at < profile.settle_time() }
+  if not screen.shows_no_reply() {
+    return not screen.has_had_erasure() and now - last_output_at < profile.settle_time()
+  }
 
   // A row that hasn't changed may not show the keys yet, or they may have been dropped.
   is_echo_due = @held is some(held) and now - held.last_sent_at < profile.echo_timeout()
@@ -107,14 +112,23 @@ fn SentKeys.note_late_keys(edit self, screen: Screen) {
   }
 }
 
-// Notes that the row shows this beginning of the try's text, which may be the whole.
-pub fn SentKeys.note_echo(edit self, echo: [u8], is_whole: Bool, now: MonotonicTime) {
+// Notes how much of a try the row shows, when these are the keys so far of a text of that size.
+pub fn SentKeys.note_echo(edit self, echo: Echo, typed: [u8], size: Size, now: MonotonicTime) {
+  claim @echoed_at is none or @echoed_at == old @echoed_at or @echoed_at == now
+
+  shown = match echo {
+    :exact => typed
+    :behind(keys) => typed[..typed.size - keys]
+    :gapped | :doubtful | :strange => return
+  }
+
+  is_whole = shown.size == size
   if is_whole and @echoed_at is none { @echoed_at = now }
   late = @late else return
   if not is_whole { @echoed_at = none }
-  if not could_be_late(echo, late.count) {
+  if not could_be_late(shown, late.count) {
     @late = none
-  } else if late.lag is none and (is_whole or not echo.is_empty()) {
+  } else if late.lag is none and (is_whole or not shown.is_empty()) {
     @late = Late { ..late, lag: now - late.first_sent_at }
   }
 }

@@ -167,6 +167,11 @@ pub type Typist {
       and @last_key_at == old @last_key_at
   }
 
+  // No order ends the wait for a prompt.
+  claim every pub method except [step, hear, lose_console] {
+    @waits.for_prompt() or not old @waits.for_prompt()
+  }
+
   // A paste that has stopped isn't running.
   claim if @stop is not none { @activity is :resting | :by_hand(_, _) }
 
@@ -194,7 +199,7 @@ pub fn Typist.lose_console(edit self) {
   claim @is_resting() and @has_same_place(old self) and not @is_unanswered
   claim if old @is_unanswered { @may_have_lost_enter }
 
-  @tell_of_cut()
+  if @cut_keys() is some(keys) { _ = @stop_at_cut(keys) }
   if @is_pasting() { _ = @halt(:console_lost) }
   @activity = :resting
   if @is_unanswered { @doubt_last_enter() }
@@ -320,8 +325,12 @@ pub fn Typist.step(edit self, now: MonotonicTime) -> Move {
       and now - old @last_output_at >= @profile.settle_time()
   }
 
-  // A confirm's answer is just its character, or else Enter, once that confirm has settled. No
-  // confirm that is on the row is sent a redraw or an erasure.
+  // If its last key is a quoted one, help has had the echo's timeout in which to begin.
+  claim if is_checked_enter and text.last() is some(key) and old @needs_ctrl_v(key) {
+    old @sent_keys.echoed_at is some(at) and now - at >= @profile.echo_timeout()
+  }
+
+  // A confirm's answer is just its character, or else Enter, once that confirm has settled.
   claim if is_confirming {
     result == :press(text.first() else enter)
       and old @screen.question() == old @due_answer?.question
@@ -329,7 +338,14 @@ pub fn Typist.step(edit self, now: MonotonicTime) -> Move {
       and now - old @last_output_at >= @profile.settle_time()
   }
 
-  claim if old @is_pasting() and old @screen.may_show_confirm() and result is :press(key) {
+  // A confirm that is on the row gets no other key, unless it's the engineer's.
+  claim if old @screen.may_show_confirm() and result is :press(_) and not old @has_her_keys() {
+    is_confirming and result != :press(redraw) and result != :press(@profile.erase.byte)
+  }
+
+  // Every Enter begins a wait for a prompt, in which no redraw or erase key is sent but hers.
+  claim if result == :press(enter) { @waits.for_prompt() }
+  claim if old @waits.for_prompt() and result is :press(key) and not old @has_her_keys() {
     key != redraw and key != @profile.erase.byte
   }
 
@@ -421,10 +437,7 @@ pub fn Typist.step(edit self, now: MonotonicTime) -> Move {
 
   claim if old @is_pasting() and @stop?.reason is some(:damaged(_)) { @has_had_tries }
 
-  proof {
-    unfold Typist.type_line
-    unfold Typist.erase
-  }
+  proof unfold Typist.erase
 
   wait_left = @time_until_prompt(now)
   if wait_left <= 0s {
@@ -437,7 +450,9 @@ pub fn Typist.step(edit self, now: MonotonicTime) -> Move {
   since_key = now - @last_key_at
   if since_key < @pace.gap { return :wait(@pace.gap - since_key) }
 
-  time_left = @last_progress_at + @profile.prompt_timeout() - now
+  // An echo is progress too, or the wait for help could outlast the timeout.
+  progress_at = max(@last_progress_at, @sent_keys.own_echo_at() else @last_progress_at)
+  time_left = progress_at + @profile.prompt_timeout() - now
   if time_left <= 0s and @is_pasting() { return @time_out() }
 
   // Any output restarts this, so the time that a log message takes is never held against the echo.
@@ -447,14 +462,23 @@ pub fn Typist.step(edit self, now: MonotonicTime) -> Move {
     :resting => Move.rest
     :by_hand(keys_left, errand) => @press_by_hand(keys_left, errand, now)
     _ if @has_lost_question() => @give_up_answer(silence)
-    _ if @shows_cut() => @stop_at_cut(silence)
+    _ if @cut_keys() is some(keys) and @may_judge_cut() => {
+      patience = @patience_with_cut()
+      if silence < patience { :wait(patience - silence) } else { @stop_at_cut(keys) }
+    }
     :seeking_prompt => @seek_prompt(silence, since_key, now)
+    :typing if @screen.may_show_confirm() => :wait(forever)
     :typing => @type_line(silence, since_key, now)
     :erasing(keys_left) => @erase(keys_left)
   }
 
   if move is :press(key) {
-    if key == enter { @note_enter(now) }
+    if key == enter {
+      @waits.note_enter(if @is_pasting() { @screen.typed() } else { @hand_line }, @screen, now)
+      @sent_keys = SentKeys.new()
+      @screen.note_enter()
+    }
+
     @sent_keys.forget_echo()
     @last_key_at = now
     @last_progress_at = now
@@ -469,17 +493,8 @@ pub fn Typist.step(edit self, now: MonotonicTime) -> Move {
   }
 }
 
-fn Typist.note_enter(edit self, now: MonotonicTime) {
-  @waits.note_enter(if @is_pasting() { copy @screen.typed() } else { copy @hand_line }, now)
-  if @screen.may_show_pager() { @waits.note_page_request(now) }
-  @sent_keys = SentKeys.new()
-  @screen.forget_erasure()
-  @screen.mark_row()
-}
-
 fn Typist.time_out(edit self) -> Move {
-  @tell_of_cut()
-  if @is_resting() { return :wait(0s) }
+  if @cut_keys() is some(keys) { return @stop_at_cut(keys) }
   row = @screen.row().text
   if @activity is :typing { return @halt(:unreadable(row)) }
   if @due_answer is none and @question() is some(question) { return @halt(:asks(question.text)) }
@@ -520,6 +535,10 @@ spec fn is_place_to_type(profile: Profile, prompt: [u8], is_in_text: Bool) -> Bo
 }
 
 spec fn is_line_end(key: u8) -> Bool { key == '\r' or key == '\n' }
+
+spec fn Typist.has_her_keys(self) -> Bool {
+  @activity is :by_hand(_, :her_line | :her_key | :her_erasure)
+}
 
 pub spec fn Typist.has_her_enter(self) -> Bool {
   @activity is :by_hand(keys, _) and any key in keys { is_line_end(key) }

@@ -11,18 +11,74 @@ fn Typist.due_line(self) -> Size {
 
 fn Typist.type_line(edit self, silence: Duration, since_key: Duration, now: MonotonicTime) -> Move {
   proved require @activity is :typing
-  claim if @has_new_answer(old self) { old @due_answer is not none and result == :press(enter) }
-  claim @has_same_asker(old self) or (old @due_answer is none and result == :press(enter))
+
+  // These say all that `step` needs, which is too long to be proved with this inside it.
+  spec text = old @due_text()
+  spec is_enter = result == :press(enter)
+  claim @has_told_truth(old self) and @has_told_of_halt(old self) and @has_told_verdict(old self)
+  claim not @has_new_error(old self) and @activity is not :by_hand(_, _)
   claim @due_answer is none or @due_answer == old @due_answer
-  claim if @has_new_damage(old self) or (@pace != old @pace and result != :press(enter)) {
+  claim if @stop?.reason is some(:damaged(_)) { @has_had_tries }
+  claim if @activity is :typing {
+    @screen.prompt == old @screen.prompt and @has_typed_on(old self, result)
+  }
+
+  claim if is_enter {
+    old @screen.typed() == text
+      and old @quoted_key is none
+      and old @screen.row().has_cursor_at_end()
+      and not old @screen.is_in_doubt()
+      and not (@profile.can_redraw and old @screen.may_be_misread())
+      and old @screen.row().text == old @screen.prompt + text
+      and silence >= @profile.settle_time()
+      and @pace_before_line == @pace
+      and not @has_had_tries
+  } else {
+    @pace_before_line == old @pace_before_line and (@has_had_tries or not old @has_had_tries)
+  }
+
+  claim if is_enter and text.last() is some(key) and old @needs_ctrl_v(key) {
+    old @sent_keys.echoed_at is some(at) and now - at >= @profile.echo_timeout()
+  }
+
+  claim if is_enter and old @due_answer is none {
+    @has_moved_on(old self)
+      and @events == old @events + [Event.entered(old @next)]
+      and every line: Size { not @used_answers.has(line) }
+  } else {
+    @next == old @next and @has_same_asker(old self)
+  }
+
+  claim if is_enter and old @due_answer is not none {
+    @has_given_answer(old self)
+  } else {
+    not @has_new_answer(old self)
+  }
+
+  claim if result is :press(key) {
+    match old @quoted_key {
+      some(due) => key == due
+      none if key == quote => text.get(old @screen.typed().size) is some(due)
+        and old @needs_ctrl_v(due)
+        and @quoted_key == due
+      none if key == redraw => not old @waits.for_prompt()
+      none => key == enter or (key is ' '..='~' and not old @needs_ctrl_v(key))
+    }
+  }
+
+  claim if @has_new_damage(old self)
+      or @pace.gap > old @pace.gap
+      or (@pace != old @pace and not is_enter) {
     old @screen.is_plainly_wrong()
+      and (silence >= @profile.echo_timeout()
+        or (old @screen.was_wrong_before_log and old @screen.echo() is not :behind(_)))
   }
 
   if @quoted_key is some(key) { return @press_quoted(key) }
 
   echo = @screen.echo()
   typed = @screen.typed().size
-  @note_echo(echo, now)
+  @sent_keys.note_echo(echo, @screen.typed(), @due_text().size, now)
   line = @due_text()
   if line.get(typed) is some(key) and may_type_on(line, typed, echo) {
     if is_final_repeat(line, typed) and silence < @profile.settle_time() {
@@ -68,8 +124,10 @@ fn Typist.type_line(edit self, silence: Duration, since_key: Duration, now: Mono
   }
 
   match echo {
-    :exact if now < @enter_time(now) => :wait(@enter_time(now) - now)
-    :exact => @press_enter()
+    :exact => {
+      time_left = @time_until_sure(since_key, now)
+      if time_left > 0s { :wait(time_left) } else { @press_enter() }
+    }
 
     // With no prompt to run into, an erasure would never show the keys that the row lacks.
     _ if @is_in_text and @screen.may_lack_keys() => @halt(:unreadable(@screen.row().text))
@@ -80,29 +138,16 @@ fn Typist.type_line(edit self, silence: Duration, since_key: Duration, now: Mono
   }
 }
 
-fn Typist.note_echo(edit self, echo: Echo, now: MonotonicTime) {
-  missing = match echo {
-    :exact => 0
-    :behind(keys) => keys
-    :gapped | :doubtful | :strange => return
-  }
-
-  keys = @screen.typed()[..@screen.typed().size - missing]
-  @sent_keys.note_echo(keys, keys.size == @due_text().size, now)
-
-  // The wait for help doesn't count toward the prompt's timeout.
-  if @sent_keys.echoed_at is some(at) and not @sent_keys.may_be_late() { @last_progress_at = at }
-}
-
-// Returns when an echo that stays exact can be entered. By then it has to be this try's own, and
-// any help for its last key has begun, if that key's Ctrl-V was lost.
-fn Typist.enter_time(self, now: MonotonicTime) -> MonotonicTime {
-  after_echo = (@sent_keys.echoed_at else now) + @profile.echo_timeout()
+// Returns how much longer an exact echo has to stay. By then it has to be this try's own, and any
+// help for its last key has begun, if that key's Ctrl-V was lost.
+fn Typist.time_until_sure(self, since_key: Duration, now: MonotonicTime) -> Duration {
+  since_echo = if @sent_keys.echoed_at is some(at) { now - at } else { 0s }
+  time_left = @profile.echo_timeout() - since_echo
   if @sent_keys.lag() is some(lag) {
-    return max(after_echo, @last_key_at + @long_patience(lag + @profile.echo_timeout()))
+    return max(time_left, @long_patience(lag + @profile.echo_timeout()) - since_key)
   }
 
-  if @due_text().last() is some(key) and @gets_ctrl_v(key) { after_echo } else { now }
+  if @due_text().last() is some(key) and @gets_ctrl_v(key) { time_left } else { 0s }
 }
 
 fn Typist.gets_ctrl_v(self, key: u8) -> Bool { not @is_in_text and @profile.quoted.bytes.has(key) }
@@ -170,35 +215,38 @@ fn Typist.press_enter(edit self) -> Move {
   :press(enter)
 }
 
+// Returns the keys that the router may have run as a line, if there's a paste to tell of them.
+fn Typist.cut_keys(self) -> List<u8>? {
+  if @is_pasting() or @stop is not none { @screen.cut_keys() } else { none }
+}
+
 // A quoted character goes first, and so does a redraw that may show the keys after all.
-fn Typist.shows_cut(self) -> Bool {
-  if @screen.cut_keys() is none { return false }
+fn Typist.may_judge_cut(self) -> Bool {
   @activity is not :typing
     or (@quoted_key is none and not (@screen.may_hide_keys() and @may_redraw()))
 }
 
-fn Typist.stop_at_cut(edit self, silence: Duration) -> Move {
-  // The keys may yet be shown again, or a line end be followed by its log message.
+// The keys may yet be shown again, or a line end be followed by its log message.
+fn Typist.patience_with_cut(self) -> Duration {
   is_line_end = not @is_in_text and @screen.row().is_blank()
-  patience = if is_line_end { @patience_with(:strange) } else { @profile.echo_timeout() }
-  if silence < patience { return :wait(patience - silence) }
-  @tell_of_cut()
-  :wait(0s)
+  if is_line_end { @patience_with(:strange) } else { @profile.echo_timeout() }
 }
 
-// If the router shows that it may have run part of a line, stops the paste, even a stopped one.
-fn Typist.tell_of_cut(edit self) {
-  if not @is_pasting() and @stop is none { return }
-  keys = @screen.cut_keys() else return
-  earlier = copy @stop
-  _ = @halt(:may_have_run(keys))
+// This stops even a paste that has stopped, but an error is still the first thing to know.
+fn Typist.stop_at_cut(edit self, take keys: List<u8>) -> Move {
+  proved require @is_pasting() or @stop is not none
 
-  // That's still the first thing to know.
-  if earlier?.reason is some(:error(_)) { @stop = earlier }
+  stop = Stop { next: @next, unanswered: @unanswered_line(), reason: :may_have_run(keys) }
+  @activity = :resting
+  @events.push(:stopped(stop))
+  if @stop?.reason is not some(:error(_)) { @stop = stop }
   @screen.give_up_try()
-  if @is_in_text { return }
-  @screen.end_typing()
-  if @screen.input() is none { @waits.note_question(@last_output_at) }
+  if not @is_in_text {
+    @screen.end_typing()
+    if @screen.input() is none { @waits.note_question(@last_output_at) }
+  }
+
+  :wait(0s)
 }
 
 fn Typist.is_on_last_try(self) -> Bool { @retypes + 1 >= max_tries }

@@ -94,7 +94,7 @@ pub fn Typist.abort(edit self) fails Refusal {
   claim if succeeds { @has_left_line(old self) } else { @has_same_pace(old self) }
 
   if not @is_pasting() and @stop is none { fail :not_pasting }
-  @tell_of_cut()
+  if @cut_keys() is some(keys) { _ = @stop_at_cut(keys) }
   @leave_line()
   @stop = none
   @activity = :resting
@@ -226,7 +226,7 @@ fn Typist.show_row(edit self, now: MonotonicTime, wait_left: Duration) -> Move {
   settled_at = @last_output_at + @profile.settle_time()
   if now < settled_at { return :wait(settled_at - now) }
 
-  @tell_of_cut()
+  if @cut_keys() is some(keys) { return @stop_at_cut(keys) }
 
   // The paste may have stopped, or been given up, before its last Enter was answered.
   if @is_unanswered and @has_answer() {

@@ -27,8 +27,9 @@ fn Typist.seek_prompt(
       and old @question() == old @due_answer?.question
       and silence >= @profile.settle_time()
       and @has_given_answer(old self)
-    :press(key) =>
-      @events == old @events and (key == next_page or (key == redraw and old @may_edit_row()))
+    :press(key) => @events == old @events
+      and not old @screen.may_show_confirm()
+      and (key == next_page or (key == redraw and not old @waits.for_prompt()))
     else => not @has_new_answer(old self)
   }
 
@@ -139,6 +140,8 @@ fn Typist.turn_page(edit self, since_key: Duration, now: MonotonicTime) -> Move 
 // Returns how long it is until the wait for a prompt may end. A confirm that has settled begins
 // one.
 fn Typist.time_until_prompt(edit self, now: MonotonicTime) -> Duration {
+  claim @waits.for_prompt() or not old @waits.for_prompt()
+
   unsettled_for = @last_output_at + @profile.settle_time() - now
   if unsettled_for > 0s {
     return if @waits.for_prompt() { unsettled_for } else { forever }

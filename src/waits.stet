@@ -21,8 +21,15 @@ pub fn Waits.for_prompt(self) -> Bool { @command is not none }
 
 pub fn Waits.for_page(self) -> Bool { @pager_key is not none }
 
-pub fn Waits.note_enter(edit self, take line: List<u8>, now: MonotonicTime) {
-  self = Waits { command: Command { line, since: now, is_second: @for_prompt() } }
+pub fn Waits.note_enter(edit self, line: [u8], screen: Screen, now: MonotonicTime) {
+  claim @for_prompt()
+
+  @command = Command { line, since: now, is_second: @for_prompt() }
+  @pager_key = if screen.may_show_pager() {
+    PagerKey { sent_at: now, is_ahead: false }
+  } else {
+    none
+  }
 }
 
 // The router is in the middle of a command, though no Enter of the relay's may have begun it.
