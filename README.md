@@ -50,13 +50,25 @@ Go on with `/fix 2 ip address dhcp`, and see the account with `/report`.
 | `/resume N` | Goes on from line N, to repeat or skip lines. |
 | `/fix N TEXT` | Replaces line N, and goes on from there. |
 | `/answer TEXT`, `/answer` | Answers the question that stopped the paste, if it's still waiting, and goes on. |
-| `/abort` | Gives the paste up, and erases any half-typed line. |
-| `/type TEXT` | Types a line and Enter **without checking its echo**, as for a password. |
+| `/abort` | Gives the paste up, and erases any half-typed line, unless a confirm might read those keys. |
+| `/type TEXT` | Types a line and Enter **without checking its echo**, as for a password. It's refused while the router may be holding part of a line. |
 | `/key K` | Presses one key: a character, `space` or `ctrl-c`. |
 | `/erase` | Erases whatever is typed at the prompt. |
 | `/status`, `/report`, `/quit` | Shows the state and pace, lists the account, or leaves. |
 
 The first word of each reply says what it is. `log`, `out` and `error` are the router's lines, and `screen` is its unfinished row, such as a prompt. In the account, a line is `ok`, `failed`, `not entered`, or `unconfirmed` if Enter was sent and neither a prompt nor an error followed.
+
+### While a command runs
+
+A confirm takes any key for its answer. So from any Enter, yours included, the relay sends no redraw or erase key of its own until the router shows a prompt, a banner or a question that reads a line. If none comes, the paste stops after `prompt_timeout_ms`. If that's because the prompt was missed, as in a redial, check that no confirm is waiting, and ask for a prompt with `/erase` or `/key ctrl-c`. A pager gets one space. If that's lost, the paste stops in the same way, and `/resume` sends another.
+
+### When part of a line may have run
+
+If a key is garbled into Enter, the router runs what came before it. The relay can't prevent that, but it stops, and both your news and the account say so:
+
+    stopped before line 1: the router may have run "no vlan 1"
+
+Check what that did. `/resume` types the whole line afresh. In a banner, the part stays as a line of its own, so you may want to [paste the banner again](#when-a-log-message-stops-a-banner).
 
 ### Answering the router's questions
 
@@ -78,7 +90,7 @@ Each answer that's given is told, and kept in the account, as `answered "ROW" wi
 
 ### Pasting a question mark
 
-At a prompt, IOS takes `?` as a call for help, unless Ctrl-V comes just before it. So the relay presses Ctrl-V before each of the profile's `quoted` characters, in a pasted line, a line from `/fix`, and an answer to a question that reads a line. Write them plainly. Ctrl-V keeps to the pace, doesn't count toward a line's 1,024 characters, and isn't in the lines and answers of your news or the account.
+At a prompt, IOS takes `?` as a call for help, unless Ctrl-V comes just before it. So the relay presses Ctrl-V before each of the profile's `quoted` characters, in a pasted line, a line from `/fix`, and an answer to a question that reads a line. Write them plainly. Ctrl-V keeps to the pace, doesn't count toward a line's 1,024 characters, and isn't in the lines and answers of your news or the account. If a line or an answer ends in such a character, its Enter waits for `echo_timeout_ms`, in case the Ctrl-V was lost and help is coming.
 
 A banner's own lines, a confirm, `/type` and `/key` get no Ctrl-V, so `/key ?` asks for help. If a paste stops just after a Ctrl-V, the router takes the next key as text. `/resume`, `/fix` and `/abort` clear that, but give `/erase` before a `/key`.
 
@@ -102,15 +114,15 @@ The profiles file lists kinds of router. [profiles.json](profiles.json) is a sta
 |-|-|-|
 | `consoles` | | The consoles that use this profile. |
 | `prompts`, `logs`, `errors` | | Formats of prompts, log messages and errors. |
-| `pagers` | none | Formats of paging prompts, which are answered with a space. |
-| `questions`, `confirms` | none | Formats of questions that read a line, and of those that read one key. A row that fits both is a confirm. They count only between a pasted line's Enter and the next prompt, outside a banner. |
+| `pagers` | none | Formats of paging prompts, which get one space each time they're shown. |
+| `questions`, `confirms` | none | Formats of questions that read a line, and of those that read one key. A row that fits both is a confirm. They're answered only between a pasted line's Enter and the next prompt, outside a banner. |
 | `text_openers` | none | Formats of lines that announce input with no prompt, as for a banner. |
 | `quoted` | empty | A string of the characters that the router takes as text only after [Ctrl-V](#pasting-a-question-mark). It's `?` in profiles.json. The relay won't start if one isn't printable ASCII. |
 | `erase` | `backspace` | The erase key: `backspace`, `delete` or `ctrl_u`. |
 | `can_redraw` | `false` | Whether Ctrl-R shows the line again. It's needed if the router doesn't end a log message's line. |
 | `min_gap_ms`, `first_gap_ms`, `max_gap_ms` | 1, 20, 250 | The time between keys. It at least doubles after damage, and shrinks after whole lines. A line that is given up after its six tries leaves no mark on it. |
 | `settle_ms` | 50 | How long a prompt, a question or an exact echo has to stay as it is. |
-| `echo_timeout_ms` | 1000 | How long a silence shows that a key was lost, or stops the paste at a question with no answer. |
+| `echo_timeout_ms` | 1000 | How long a silence shows that a key was lost, or stops the paste at a question with no answer, and how long help may take to begin. |
 | `prompt_timeout_ms` | 20000 | How long to wait for a prompt, while no line is printed. |
 
 A format is exact text with placeholders: `{any}` for anything or nothing, `{word}` for a run with no space, `{letters}`, `{digits}`, `{spaces}`, and `{month}` for a capital and two more letters. Write `{{` for a brace. It has to fit to the end of the line, the prompt or the question.
@@ -125,7 +137,8 @@ Two gaps apply to all of them:
 - The proofs are mostly about how keys are chosen. Reading the text of your commands, acting on a lost console, `/pause` or `/abort` at all, and sending each chosen key exactly once, are only tested.
 
 **Enter**
-- Enter is pressed for a pasted line only when all of it has been typed, the picture is exactly the prompt and that line, and the router has been silent for `settle_ms`. The same goes for an answer to a question that reads a line. It isn't proved that the echo is this try's, and not a late one from the try before.
+- Enter is pressed for a pasted line only when all of it has been typed, the picture is exactly the prompt and that line, and the router has been silent for `settle_ms`. The same goes for an answer to a question that reads a line. That the echo is this try's, and not a late one from the try before, is only tested.
+- If the line or answer ends in a `quoted` character, outside a banner, Enter comes at least `echo_timeout_ms` after the relay noted its echo. That it notes the right moment is only tested.
 - A line is typed at a prompt that fits one of the profile's formats, or with no prompt once the router has printed one of the `text_openers`. It isn't proved that a command after a banner waits for its prompt.
 - If a log message could have begun at two places among the last keys, the picture is marked as *in doubt*, and Enter isn't pressed while it is. That the mark stays until the row is shown again is only tested.
 - Time counts as silence only up to when the relay last looked for output and found none.
@@ -137,7 +150,8 @@ Two gaps apply to all of them:
 - A line's questions get no answer, even by `/answer`, after an error, a lost console, `/type`, `/key`, `/erase`, `/fix`, `/resume N` or a new paste.
 - A line that begins with `/when `, with no space before it, is never typed as a command. No other line of the paste is typed as an answer, and no line is typed while the one before awaits a prompt.
 - A confirm's answer is just its one character, or else Enter, and is pressed only while that confirm is in the picture.
-- A running paste sends no redraw or erase key while the picture shows a confirm and the line that asked still awaits a prompt. That doesn't cover a console that has dialed in again. That `/abort` erases nothing at a confirm is only tested.
+- While the picture shows a confirm, whoever caused it, no key is chosen but its answer and those of `/key`, `/type` and `/erase`.
+- Every Enter begins a wait in which no redraw or erase key is chosen but those of `/erase`. None of your commands ends that wait. That it lasts until the right output or a lost Enter's timeout, even through a redial, is only tested. So is a pager's getting just one space.
 
 **Quoted characters**
 - In a line or an answer, outside a banner, a `quoted` character is pressed only straight after its own Ctrl-V. No other key of that try follows a Ctrl-V, and Enter waits for the character.
@@ -170,13 +184,14 @@ Two gaps apply to all of them:
 - An engineer is attached only under the name that her token gave. A command or a paste from a connection that has left or been replaced changes nothing.
 - A console is sent nothing but the keys that were chosen for it, and a connection that has been replaced is given none. That it's sent no goodbye is only tested.
 
-Also only tested: that pastes finish, erasing, paging, banners, learning the pace, and a console's signing in. The tests include:
+Also only tested: noticing that part of a line may have run, refusing `/type` for keys that were erased or came from `/key`, that pastes finish, erasing, paging, banners, learning the pace, and a console's signing in. The tests include:
 
 - generated routers that drop, garble and double keys, and that stall or print a log message with any of IOS's stamps at any byte, even inside a prompt or an error
 - generated sessions with stops, fixes, skips, lost Enters and lost consoles, where the whole account is compared with what the router ran
 - generated pastes with answers, at routers that ask questions, damage keys, log at any byte and time out
 - generated pastes with quoted characters, at routers that give help, and whose Ctrl-V is damaged or followed by a pause
 - generated banners, which are damaged, paused and resumed at any key
+- generated sessions at slow confirms and pagers, lines with any key read as Enter, links that are seconds late, slow help, and keys that are lost or hidden before a `/type`
 - the built relay pasting into a real shell, and timed on the longest lines of output and the pastes with the most answers
 
 An echo is the only evidence there is, so some faults can't be seen:
@@ -190,7 +205,19 @@ An echo is the only evidence there is, so some faults can't be seen:
 - Keys that someone else left at the prompt, or a stray character, if they could be the first bytes of a log message that follows directly, as digits could be of a sequence number.
 - Half of a banner's line that looks like a prompt, such as `##`, if it's still there after a redial and its erasure is lost.
 - Without `can_redraw`, a banner's doubled first key that a log message makes look like a redraw, if part of its erasure is lost too.
-- A lost Ctrl-V before a line's last character, if the router echoes that `?` and then stalls for `settle_ms` before its help. The line is entered without it.
+- A lost Ctrl-V before a line's last character, if the router echoes that `?` and then stalls for longer than `echo_timeout_ms` before its help. The line is entered without it.
+- An earlier try's echo, if it's later than half of `prompt_timeout_ms`, or the router then stalls for longer than `echo_timeout_ms` and than it did before. It passes for this try's.
 - Without `can_redraw`, a damaged Ctrl-V, or an erase key that one made text, if a log message whose line isn't ended swallows its echo.
 - A lost Enter, if output in no declared format comes just then and looks like the answer. `/type` would then add to that line. So would the next pasted line, in a banner or if that output ends in a bare prompt.
 - A blank line's lost Enter, if the prompt happens to be redrawn just then.
+- A key read as Enter, if the relay has begun to erase the line or has lost the console before the router shows it. In a banner, a log message just after it hides it too. Outside a banner, a first key read as Enter enters a blank line, or takes a question's default, and no warning is given.
+- What part of a line did, if it brings a question in no declared format. The paste stops, but only says that the echo couldn't be checked. Part of an answer is usually told as a question that went away.
+- Keys that the router holds at `/type`, if they followed output in no declared format whose line hasn't ended, which looks like a request for a password. Nor can an `/erase` that is lost at a console that has just connected, or the lost Enter of a `/type` whose echo is still on its way.
+
+And a confirm can still read a key that you didn't mean for it:
+
+- A key that is already on its way, as when part of a line has run, or the router doubles an Enter.
+- A redraw, if part of a line prints some output and then takes over `echo_timeout_ms` to ask. That looks like a message in no declared format.
+- An erase key, if a command leaves its line on the row for `prompt_timeout_ms` before it asks, with no output but log messages. That's taken for a lost Enter.
+- A second space, if a pager is shown again while the first is on its way, after three or more log messages or after other output. That looks like a page.
+- The next line's first key, if a banner's last line takes over `echo_timeout_ms` to ask. So can one after two `/type`s in a row, if the first one's prompt is that late.
