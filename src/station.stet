@@ -184,6 +184,9 @@ pub fn Station.obey(edit self, ticket: Ticket, order: Order, now: MonotonicTime)
   // Only /type brings an Enter whose line isn't checked.
   claim order is :by_hand(:line(_)) or old @typist.has_her_enter() or not @typist.has_her_enter()
 
+  // Only /type, /key and /erase send keys that a confirm or a running command may get.
+  claim order is :by_hand(_) or old @typist.has_her_keys() or not @typist.has_her_keys()
+
   // Only three of them set a stopped paste going, and only /abort gives it up.
   claim if order is not :resume(_) | :fix(_, _) | :answer(_) {
     @typist.has_same_place(old @typist)

@@ -155,6 +155,9 @@ pub type Typist {
   // Only a line that the engineer types by hand brings an Enter of its own.
   claim every pub method except [type_by_hand] { old @has_her_enter() or not @has_her_enter() }
 
+  // Nor does any other order's key count as hers.
+  claim every pub method except [type_by_hand] { old @has_her_keys() or not @has_her_keys() }
+
   // A line waits for its verdict until the console is lost or the engineer cuts in.
   claim every pub method except [lose_console, start, resume, fix, type_by_hand, erase_leftovers] {
     @has_told_verdict(old self)
@@ -536,7 +539,7 @@ spec fn is_place_to_type(profile: Profile, prompt: [u8], is_in_text: Bool) -> Bo
 
 spec fn is_line_end(key: u8) -> Bool { key == '\r' or key == '\n' }
 
-spec fn Typist.has_her_keys(self) -> Bool {
+pub spec fn Typist.has_her_keys(self) -> Bool {
   @activity is :by_hand(_, :her_line | :her_key | :her_erasure)
 }
 
