@@ -206,7 +206,7 @@ An echo is the only evidence there is, so some faults can't be seen:
 - Half of a banner's line that looks like a prompt, such as `##`, if it's still there after a redial and its erasure is lost.
 - Without `can_redraw`, a banner's doubled first key that a log message makes look like a redraw, if part of its erasure is lost too.
 - A lost Ctrl-V before a line's last character, if the router echoes that `?` and then stalls for longer than `echo_timeout_ms` before its help. The line is entered without it.
-- An earlier try's echo, if it's later than half of `prompt_timeout_ms`, or the router then stalls for longer than `echo_timeout_ms` and than it did before. It passes for this try's.
+- An earlier try's echo, if it's later than half of `prompt_timeout_ms`, or if the router then stalls again, for longer than it did before. It passes for this try's.
 - Without `can_redraw`, a damaged Ctrl-V, or an erase key that one made text, if a log message whose line isn't ended swallows its echo.
 - A lost Enter, if output in no declared format comes just then and looks like the answer. `/type` would then add to that line. So would the next pasted line, in a banner or if that output ends in a bare prompt.
 - A blank line's lost Enter, if the prompt happens to be redrawn just then.
