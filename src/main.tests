@@ -10,7 +10,17 @@ const console_port = 7001
 
 fn with_relay(scene: fn()) { with_profiles(samples.profiles_json, scene) }
 
-fn with_profiles(profiles: [u8], scene: fn(), autostart: Bool = true) {
+const usual_tokens: [Str] = [
+  "CONSOLE_TOKENS=edge:token-of-the-console-edge,core:token-of-the-console-core",
+  "ENGINEER_TOKENS=ann:token-of-the-engineer-ann,bo:token-of-the-engineer-bo",
+]
+
+fn with_profiles(
+  profiles: [u8],
+  scene: fn(),
+  autostart: Bool = true,
+  tokens: [Str] = usual_tokens,
+) {
   scenarios.run(
     main,
     autostart,
@@ -21,8 +31,8 @@ fn with_profiles(profiles: [u8], scene: fn(), autostart: Bool = true) {
       "127.0.0.1:{console_port}",
       "--profiles",
       "profiles.json",
-      "CONSOLE_TOKENS=edge:token-of-the-console-edge,core:token-of-the-console-core",
-      "ENGINEER_TOKENS=ann:token-of-the-engineer-ann,bo:token-of-the-engineer-bo",
+      tokens[0],
+      tokens[1],
     ],
     files: [("profiles.json", profiles)],
     scene,
@@ -173,6 +183,36 @@ test "a paste reaches the router, and the engineer hears of each line and log me
   })
 }
 
+test "output is drawn as a terminal would, and any other byte is escaped" {
+  with_relay(() => {
+    sit_down()
+    _ = send("ann", "/paste\nshow version\n/end\n")
+    var keys = receive("edge")
+    while not keys.ends_with("\r") { keys = send("edge", keys) }
+    expect send("edge", "\r\ncafé\x1b[A\r\n\x1b[1mIOS\x1b[0m\r\nR1#") == ""
+    expect receive("ann").lines()[..3]
+      == [`out caf\xc3\xa9\x1b[A`, "out IOS", "line 1 ok: show version"]
+  })
+}
+
+test "before any paste, the account is empty, and orders about one are refused" {
+  with_relay(() => {
+    sit_down()
+    for (command, reply) in [
+      ("/report", "account total: 0 ok, 0 failed, 0 unconfirmed, 0 not entered"),
+      ("/pause", "refused no paste is running"),
+      ("/abort", "refused no paste is running"),
+      ("/fix 1 a", "refused no paste is stopped"),
+      ("/paste\n/end", "refused the paste is empty"),
+      ("/key ab", "refused that isn't a command"),
+    ] {
+      expect send("ann", "{command}\n") == "{reply}\n"
+    }
+
+    expect receive("edge") == ""
+  })
+}
+
 test "nothing is typed of a paste that is refused, unfinished or not announced" {
   with_relay(() => {
     sit_down()
@@ -216,6 +256,49 @@ test "a paste stops when its console is lost, and stays stopped when it's back" 
   })
 }
 
+test "what an aborted paste left while its console was away is erased by the next paste" {
+  with_relay(() => {
+    sit_down()
+    var router = Router {}, echo = ""
+    _ = send("ann", "/paste\nno vlan 7000\n/end\n")
+    while router.buffer != "no vlan 7" {
+      keys = send("edge", echo).bytes.first_items("no vlan 7".size - router.buffer.size)
+      echo = keys.map(key => router.press(key, Clock.monotonic())).join("")
+    }
+
+    close("edge")
+    _ = receive("ann")
+    expect send("ann", "/abort\n") == "aborted\n"
+    dial_in("edge")
+    expect send("edge", "R1#no vlan 7") == ""
+    _ = receive("ann")
+    expect send("ann", "/report\n").lines() == [
+      "account stopped before line 1: the console disconnected",
+      "account aborted",
+      "account line 1 not entered: no vlan 7000",
+      "account total: 0 ok, 0 failed, 0 unconfirmed, 1 not entered",
+    ]
+
+    router.keys.clear()
+    _ = ann_says("/paste\nvlan 20\n/end\n", edit router)
+    expect router.keys == "\x15\x15\x15\x12vlan 20\r" and router.entered == ["vlan 20"]
+  })
+}
+
+test "the pace and the account outlast the console's connection and the engineer's" {
+  with_relay(() => {
+    sit_down()
+    var router = Router { mishaps: Map.of_pairs([("vla".size, :dropped)]) }
+    expect ann_says("/paste\nvlan 10\n/end\n", edit router).contains(done(1))
+    close("edge")
+    dial_in("edge")
+    expect send("ann", "/quit\n").ends_with("bye\n")
+    expect attach("bo", "edge")
+      .starts_with("status console connected, 40ms between keys, no paste under way\n")
+    expect send("bo", "/report\n").starts_with("account line 1 ok after 1 retype: vlan 10\n")
+  })
+}
+
 test "an error holds the paste until the engineer fixes the line" {
   with_relay(() => {
     sit_down()
@@ -247,6 +330,17 @@ test "an error holds the paste until the engineer fixes the line" {
       "account total: 2 ok, 0 failed, 0 unconfirmed, 0 not entered",
     ]
     expect send("ann", "/resume\n") == "refused no paste is stopped\n"
+  })
+}
+
+test "a line can be fixed to a blank one" {
+  with_relay(() => {
+    sit_down()
+    var router = Router {}
+    _ = ann_says("/paste\nbad\nvlan 10\n/end\n", edit router)
+    news = ann_says("/fix 1 \n", edit router)
+    expect router.keys == "bad\r\rvlan 10\r"
+    expect news.contains("\nline 1 ok: \n") and news.contains(done(2))
   })
 }
 
@@ -335,6 +429,20 @@ test "the engineer types by hand, and sees what the router shows" {
     expect ann_says("/type enable\n", edit router).ends_with("screen Password: \n")
     expect ann_says("/type secret\n", edit router) == "sent\nout Password: \nscreen R1#\n"
     expect router.entered == ["enable", "secret"]
+  })
+}
+
+test "an error of the engineer's own line isn't added to the last paste's account" {
+  with_relay(() => {
+    sit_down()
+    var router = Router {}
+    _ = ann_says("/paste\nvlan 10\n/end\n", edit router)
+    news = ann_says("/type bad\n", edit router)
+    expect news.starts_with("sent\n") and news.contains("\nerror {fake_router.error}\n")
+    expect send("ann", "/report\n").lines() == [
+      "account line 1 ok: vlan 10",
+      "account total: 1 ok, 0 failed, 0 unconfirmed, 0 not entered",
+    ]
   })
 }
 
@@ -678,4 +786,22 @@ test "the relay doesn't start if a quoted character isn't printable" {
     scenarios.start([])
     expect since.exit_codes() == [2] and since.was_logged("quoted")
   }, autostart: false)
+}
+
+test "the relay doesn't start if a token is shared, or a console has no profile" {
+  (consoles, complaint) = each(
+    ("edge:token-of-the-engineer-ann", "has a token that is also a console's"),
+    ("lab:token-of-the-console-lab", "has to name the console lab in exactly one profile"),
+  )
+  with_profiles(
+    samples.profiles_json,
+    () => {
+      since = checkpoint()
+      scenarios.start([])
+      expect since.exit_codes() == [2] and since.was_logged(complaint)
+      expect not since.output().contains("listening")
+    },
+    autostart: false,
+    tokens: ["CONSOLE_TOKENS={consoles}", usual_tokens[1]],
+  )
 }
