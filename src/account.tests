@@ -1,5 +1,6 @@
 import /demo/fake_router
 import ./bench { Bench }
+import ./rig { Rig }
 
 fn report_of(bench: Bench) -> List<Text> {
   var account = Account.new()
@@ -10,7 +11,7 @@ fn report_of(bench: Bench) -> List<Text> {
 test "the account has each line, and the place where an error stopped the paste" {
   var bench = Bench.new([(2, :dropped)])
   bench.paste(["vlan 10", "bad", "vlan 20", "enable", "exit"])
-  bench.typist.resume(3, bench.now)
+  bench.typist.resume(3, bench.now())
   bench.run()
   expect report_of(bench) == [
     "line 1 ok after 1 retype: vlan 10",
@@ -27,7 +28,7 @@ test "the account has each line, and the place where an error stopped the paste"
 test "an error that comes after the paste has finished is in the account" {
   var bench = Bench.new()
   bench.paste(["exit"])
-  bench.print("\r\n{fake_router.error}\r\n")
+  bench.link.print("\r\n{fake_router.error}\r\n")
   bench.run()
   expect report_of(bench)[1] == "after the last line, the router said \"{fake_router.error}\""
 }
@@ -37,7 +38,7 @@ test "retypes from before a stop aren't counted against the line that is entered
   bench.start(["vlan 10", "exit"])
   bench.run(until_keys: 2)
   bench.typist.pause()
-  bench.typist.resume(1, bench.now)
+  bench.typist.resume(1, bench.now())
   bench.run()
   expect bench.damage() == [:dropped] and report_of(bench)[1] == "line 2 ok: exit"
 }

@@ -3,6 +3,7 @@
 import /demo/fake_router { Framing, Mishap }
 import ./bench { Bench }
 import ./profile { EraseKey, Profile }
+import ./rig { Rig }
 import ./samples { Stamp, ios, stamps }
 
 table Ask | row: Str                   | words: Str | is_confirm: Bool {
@@ -69,7 +70,7 @@ fn expected_input(paste: [Command]) -> List<(Text, Text)> {
 
 fn Setup.start(self, paste: [Command]) -> Bench {
   var bench = Bench.new(profile: Profile { ..ios(), erase: @erase, can_redraw: @can_redraw })
-  bench.latency = Duration.from_ms(@latency)
+  bench.link.latency = Duration.from_ms(@latency)
   bench.router.message = "{stamps()[@stamp]}{fake_router.log_text}"
   var lines = List<Text>()
   for number, command in paste {
@@ -135,7 +136,7 @@ test "with log messages anywhere, every question gets the answer that is due, an
     if bench.send_key(edit input) {
       if pauses.any(key => key == bench.router.keys.size) {
         bench.typist.pause()
-        bench.typist.resume(none, bench.now)
+        bench.typist.resume(none, bench.now())
       }
     } else if not bench.has_finished() {
       // If a message comes between a confirm and its twin, she's asked in case the key was lost.
@@ -143,7 +144,7 @@ test "with log messages anywhere, every question gets the answer that is due, an
       may_be_lost = input.last() is some(last) and last.0 == row and not interruptions.is_empty()
       if text != "n" and may_be_lost { return }
       expect text == "n"
-      bench.typist.give_answer("n".bytes, bench.now)
+      bench.typist.give_answer("n".bytes, bench.now())
     }
 
     expect input == expected.first_items(input.size)
@@ -204,7 +205,7 @@ test "whenever a question times out, no answer is run, and no command is read as
   setup: Setup,
 ) {
   var bench = setup.start(paste), input = List<(Text, Text)>()
-  bench.latency = 3ms  // Nothing can hold back a key that is on its way as the question goes.
+  bench.link.latency = 3ms  // Nothing can hold back a key that is on its way as the question goes.
   for (key, mishap) in mishaps {
     if mishap is :dropped | :garbled { bench.router.mishaps[key] = mishap }
   }
@@ -213,11 +214,11 @@ test "whenever a question times out, no answer is run, and no command is read as
     while bench.send_key(edit input) {
       if timeouts.any(key => key == bench.router.keys.size)
           and bench.router.question() is not none {
-        bench.print(bench.router.time_out())
+        bench.link.print(bench.router.time_out())
       }
     }
 
-    bench.typist.resume(none, bench.now) catch _ { break }
+    bench.typist.resume(none, bench.now()) catch _ { break }
   }
 
   check_places(paste, input)

@@ -3,6 +3,7 @@
 import /demo/fake_router { Framing, log, proceed }
 import ./desk { Desk }
 import ./profile { EraseKey, Profile }
+import ./rig { Rig }
 import ./samples { ios }
 
 const refusal = "refused the router may be holding part of a line, so /erase it first"
@@ -28,7 +29,7 @@ test "/type is refused if an erasure was lost behind a log message" {
   desk.paste(["no vlan 7000"])
   desk.run(until_keys: "no vlan 7".size)
   expect desk.say("/pause")
-  desk.print("\r\n{log}")
+  desk.link.print("\r\n{log}")
   desk.run()
   desk.lose_keys(9)
   expect desk.say("/abort")
@@ -39,7 +40,7 @@ test "/type is refused if an erasure was lost behind a log message" {
 
 test "/type is refused while the echo of a /key is on its way" {
   var desk = Desk.new()
-  desk.latency = each(200ms, 1300ms)
+  desk.link.latency = each(200ms, 1300ms)
   desk.send("/key q")
   desk.expect_refusal()
   desk.erase_and_type()
@@ -49,7 +50,7 @@ test "/type is refused if a log message hides her own line, whose Enter was lost
   var desk = Desk.new(Profile { ..ios(), erase: each(EraseKey.all), can_redraw: each(true, false) })
   desk.router.mishaps["no vlan 7".size] = :dropped
   desk.send("/type no vlan 7")
-  desk.print("\r\n{log}")
+  desk.link.print("\r\n{log}")
   desk.run()
   expect not desk.say("/type show clock")
   desk.erase_and_type()
@@ -66,7 +67,7 @@ test "a password is typed at once, whatever she pressed before it" {
     desk.send("/key y")
     desk.router.ignored_key = 0x12
     desk.send("/erase")
-    desk.on_its_way.clear()
+    desk.link.on_its_way.clear()
   }
 
   desk.run()
@@ -129,7 +130,7 @@ test "whatever was typed, lost or hidden before, /type runs just its own line or
   can_redraw: Bool,
 ) {
   var desk = Desk.new(Profile { ..ios(), erase, can_redraw }), has_redialed = false
-  desk.latency = Duration.from_ms(latency)
+  desk.link.latency = Duration.from_ms(latency)
   for action in actions + [Action.type_line] {
     match action {
       :paste(keys) => {
@@ -139,8 +140,8 @@ test "whatever was typed, lost or hidden before, /type runs just its own line or
       }
       :lose_keys(count) => desk.lose_keys(count)
       :wait(delay) => desk.run_for(delay.time)
-      :log(framing) => desk.print(desk.router.print_log(framing))
-      :other_output => desk.print("\r\nMessage from bo\r\n")
+      :log(framing) => desk.link.print(desk.router.print_log(framing))
+      :other_output => desk.link.print("\r\nMessage from bo\r\n")
       :redial => {
         desk.redial()
         has_redialed = true

@@ -2,13 +2,14 @@
 import /demo/fake_router { Framing, log, proceed }
 import ./desk { Desk }
 import ./profile { EraseKey, Profile }
+import ./rig { Rig }
 import ./samples { ios }
 
 // This router prints a line end after `reload`, and its confirm 2.5 s later.
 fn slow_to_confirm() -> Desk {
   var desk = Desk.new()
   desk.router.asks["reload"] = [proceed]
-  desk.stalls[proceed] = 2.5s
+  desk.link.stalls[:text(proceed)] = 2.5s
   desk
 }
 
@@ -18,7 +19,7 @@ fn no_prompt(place: Str, row: Str) -> Text {
 
 test "a paste sends nothing while a line that she typed may yet bring a confirm" {
   var desk = slow_to_confirm()
-  desk.latency = each(3ms, 200ms, 1300ms)
+  desk.link.latency = each(3ms, 200ms, 1300ms)
   desk.send("/type reload")
   desk.paste(["vlan 20"])
   desk.run()
@@ -80,7 +81,7 @@ test "a log message doesn't make a slow confirm look like keys at the prompt" {
   desk.send("/type reload")
   desk.paste(["vlan 20"])
   desk.run_for(3s)
-  desk.print(each("", desk.router.print_log(each(Framing.all))))
+  desk.link.print(each("", desk.router.print_log(each(Framing.all))))
   desk.run()
   expect desk.say("/resume")
   desk.run()
@@ -99,7 +100,7 @@ test "a confirm that someone else caused gets no key, wherever a paste has got t
   }
 
   keys = desk.keys()
-  desk.print("{each("\r\n", "\r\n{log}\r\n")}{proceed}")
+  desk.link.print("{each("\r\n", "\r\n{log}\r\n")}{proceed}")
   desk.run()
   if each(false, true) { desk.redial() }
   if is_aborted { desk.paste(["exit"]) } else { expect desk.say(each("/resume 1", "/abort")) }
@@ -111,7 +112,7 @@ test "the wait ends at a prompt, so the row is asked for if it's lost after that
   var desk = Desk.new()
   desk.send("/type write")
   desk.run_for(100ms)
-  if each(true, false) { desk.redial() } else { desk.print("\r\nMessage from bo\r\n") }
+  if each(true, false) { desk.redial() } else { desk.link.print("\r\nMessage from bo\r\n") }
   desk.paste(["vlan 10"])
   desk.run()
   expect desk.keys() == "write\r\x12vlan 10\r"
@@ -141,7 +142,7 @@ test "a space that she typed, and whose Enter was lost, isn't taken for a pasted
   var desk = Desk.new()
   desk.router.mishaps[1] = :dropped
   desk.send("/type  ")
-  desk.print("\x07")
+  desk.link.print("\x07")
   desk.paste(["vlan 10"])
   desk.run()
   expect desk.account().first() == "line 1 ok: vlan 10" and desk.router.entered == ["vlan 10"]
@@ -155,7 +156,7 @@ const clean: [Str] = ["clean", "/when Delete => n", "vlan 10"]
 fn slow_to_page() -> Desk {
   var desk = Desk.new()
   desk.router.asks["clean"] = [delete]
-  desk.stalls[pager_erasure] = 1.3s
+  desk.link.stalls[:text(pager_erasure)] = 1.3s
   desk
 }
 
@@ -182,7 +183,7 @@ test "if that space is lost, the paste stops, and /resume sends another" {
 
 test "her own key counts as that pager's space, even if it's sent before the pager is seen" {
   var desk = slow_to_page()
-  desk.latency = 100ms
+  desk.link.latency = 100ms
   desk.paste(clean)
   desk.run(until_keys: "clean\r".size)
   expect desk.say("/pause")
@@ -200,7 +201,7 @@ test "a pager that isn't erased gets a space after each page of log messages, bu
   desk.paste(["clean"])
   for page in 1..9 {
     desk.run(until_keys: "clean\r".size + min(page, spaces))
-    desk.print("\r\n{"{log}\r\n".repeat(messages)}{fake_router.pager}")
+    desk.link.print("\r\n{"{log}\r\n".repeat(messages)}{fake_router.pager}")
   }
 
   desk.run()
@@ -246,11 +247,11 @@ type Actions = List<Action> where it.size <= 12
 
 // Runs for that long or that many keys. Whatever a confirm reads has to be the pasted "n".
 fn Desk.watch(edit self, time: Duration, keys: Int = 999, last_key: u8? = none) {
-  (end, until_keys) = (@now + time, @router.keys.size + keys)
-  while @now < end and @router.keys.size < until_keys {
+  (end, until_keys) = (@now() + time, @router.keys.size + keys)
+  while @now() < end and @router.keys.size < until_keys {
     is_at_confirm = @router.question() is some(row) and row.ends_with("[confirm]")
     sent = @router.keys.size
-    if not @step(end) { @now = end }
+    if not @step(end - @now()) { @wait(end - @now()) }
     key = @router.keys.get(sent) else continue
     if is_at_confirm { expect key == 'n' }
     if key == last_key { return }
@@ -270,9 +271,9 @@ fn Desk.act(edit self, action: Action) {
     :let_enter_go => @watch(5s, last_key: '\r')
     :wait(delay) => @watch(delay.time)
     :let_it_rest => @watch(60s)
-    :log(framing) => @print(@router.print_log(framing))
+    :log(framing) => @link.print(@router.print_log(framing))
     :redial(loses_output) => {
-      if loses_output { @on_its_way.clear() }
+      if loses_output { @link.on_its_way.clear() }
       @redial()
     }
     :pause => _ = @say("/pause")
@@ -299,9 +300,9 @@ test "a confirm reads only keys that she gave, whatever she and the console do" 
   desk.router.asks["reload"] = [proceed]
   desk.router.asks["erase flash:"] = ["Proceed to erase? [confirm]", proceed]
   desk.router.asks["copy"] = ["Name [a]? ", proceed]
-  desk.router.asks["clean"] = [proceed]
-  desk.stalls = Map.of_pairs([(pager_erasure, delay.time), ("Proceed", delay.time)])
-  desk.latency = Duration.from_ms(latency)
+  desk.router.asks["clean"] = [delete]
+  for text in [pager_erasure, "Proceed"] { desk.link.stalls[:text(text)] = delay.time }
+  desk.link.latency = Duration.from_ms(latency)
   if first is some(paste) {
     desk.act(:paste(paste))
     desk.act(:let_enter_go)

@@ -3,6 +3,7 @@
 import /demo/fake_router { Framing, Mishap, bits, log, proceed }
 import ./desk { Desk }
 import ./profile { EraseKey, Profile }
+import ./rig { Rig }
 import ./samples { Stamp, ios, stamps }
 
 const opening_keys = "banner motd ^\r".size
@@ -11,7 +12,7 @@ const opening_keys = "banner motd ^\r".size
 fn cutting_at(key: Int) -> Desk {
   var desk = Desk.new(Profile { ..ios(), can_redraw: each(true, false) })
   desk.router.misread[key] = '\r'
-  desk.latency = each(3ms, 200ms)
+  desk.link.latency = each(3ms, 200ms)
   desk
 }
 
@@ -38,8 +39,8 @@ test "a prompt that is shown again with its keys doesn't stop it" {
   var desk = Desk.new()
   desk.paste(["no vlan 1-5", "vlan 20"])
   desk.run(until_keys: "no vlan 1".size)
-  desk.stalls[each(log, "R1#", "no vlan 1")] = each(0s, 900ms)
-  desk.print("\r\n{log}\r\nR1#no vlan 1")
+  desk.link.stalls[:text(each(log, "R1#", "no vlan 1"))] = each(0s, 900ms)
+  desk.link.print("\r\n{log}\r\nR1#no vlan 1")
   desk.run()
   expect desk.router.entered == ["no vlan 1-5", "vlan 20"] and desk.stops().is_empty()
 }
@@ -58,9 +59,9 @@ test "a bare line end in a banner's line stops it too" {
 
 test "so does one at a prompt, and a slow confirm that follows gets no redraw" {
   var desk = cutting_at("reload".size)
-  desk.latency = 3ms
+  desk.link.latency = 3ms
   desk.router.asks["reload"] = [proceed]
-  desk.stalls[proceed] = each(2.5s, 10s)
+  desk.link.stalls[:text(proceed)] = each(2.5s, 10s)
   desk.paste(["reload in 10"])
   desk.run_for(6s)
   expect desk.stops() == [may_have_run(1, "reload")] and desk.say(each("/resume", "/abort"))
@@ -74,7 +75,7 @@ test "half a line is seen though it brings a log message and then another prompt
   desk.paste(["interface 1-"])
   desk.run(until_keys: "interface 1-".size)
   (desk.router.buffer, desk.router.prompt, desk.router.ignored_key) = ("", "R1(if)#", none)
-  desk.print("\r\n{log}\r\nR1(if)#")
+  desk.link.print("\r\n{log}\r\nR1(if)#")
   desk.run()
   expect desk.stops() == [may_have_run(1, "interface 1")] and desk.say("/resume")
   desk.run()
@@ -105,7 +106,7 @@ test "a new prompt without the keys is no surprise once the relay has erased the
   desk.router.mishaps[3] = :dropped
   desk.paste(["vlan 10"])
   desk.run(until_keys: "vlan 1\x15".size)
-  desk.on_its_way.clear()
+  desk.link.on_its_way.clear()
   desk.run()
   expect desk.stops().is_empty() and desk.router.entered == ["vlan 10"]
 }
@@ -122,7 +123,7 @@ test "nor is a row that a garbled key has erased" {
 test "nor is the row after help, though it looks like the keys that were on their way" {
   var desk = Desk.new()
   desk.router.mishaps = Map.of_pairs([(2, Mishap.dropped), (4, :dropped)])
-  desk.stalls["\r\n{fake_router.help}"] = 51ms
+  desk.link.stalls[:text("\r\n{fake_router.help}")] = 51ms
   desk.paste(["???"])
   desk.run()
   expect desk.stops().is_empty() and desk.router.entered == ["???"]
@@ -133,7 +134,7 @@ test "nor, in a banner, is the line end before a log message whose own doesn't c
   desk.router.message = "000123: {log}"
   desk.router.mishaps[opening_keys + 3] = :echo_lost
   desk.router.mishaps[opening_keys + 5] = :log_before(:unended)
-  desk.latency = 18ms
+  desk.link.latency = 18ms
   desk.paste(["banner motd ^", "x 10 more", "^"])
   desk.run()
   expect desk.stops().size == 1 and desk.warnings().is_empty()
@@ -162,7 +163,7 @@ data Setup { erase: EraseKey, can_redraw: Bool, latency: Millis, stamp: Stamp }
 
 fn Setup.desk(self) -> Desk {
   var desk = Desk.new(Profile { ..ios(), erase: @erase, can_redraw: @can_redraw })
-  desk.latency = Duration.from_ms(@latency)
+  desk.link.latency = Duration.from_ms(@latency)
   desk.router.message = "{stamps()[@stamp]}{fake_router.log_text}"
   desk
 }
@@ -194,7 +195,7 @@ test "whichever key is read as Enter, the account quotes what ran, and no more i
   desk.run(until_keys: cut + 1)
   expect desk.router.entered.last() == ran
   if cut_in is some(order) {
-    desk.run_for(desk.latency + 1ms)
+    desk.run_for(desk.link.latency + 1ms)
     match order {
       :pause => _ = desk.say("/pause")
       :resume => _ = desk.say("/pause") and desk.say("/resume")

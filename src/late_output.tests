@@ -2,15 +2,16 @@
 import /demo/fake_router { Framing, Mishap, bits }
 import ./desk { Desk }
 import ./profile { EraseKey, Profile }
+import ./rig { Rig }
 import ./samples { ios }
 
 test "a line isn't entered on the echo of an earlier try" {
   can_redraw = each(true, false)
   var desk = Desk.new(Profile { ..ios(), can_redraw })
   if each(true, false) {
-    desk.latency = 1.3s
+    desk.link.latency = 1.3s
   } else {
-    (desk.busy_until, desk.key_time) = (desk.now + 1.3s, 100ms)
+    (desk.link.busy_until, desk.link.key_time) = (desk.now() + 1.3s, 100ms)
   }
 
   erasure = if can_redraw { "\x15\x15\x15\x12" } else { "\x15\x15\x15" }
@@ -58,9 +59,9 @@ test "however late the output is, the router reads just the lines and answers th
     }
   }
 
-  desk.latency = 100ms * link.latency
-  desk.busy_until = desk.now + 100ms * link.busy_at_first
-  desk.key_time = Duration.from_ms(link.key_time)
+  desk.link.latency = 100ms * link.latency
+  desk.link.busy_until = desk.now() + 100ms * link.busy_at_first
+  desk.link.key_time = Duration.from_ms(link.key_time)
   if cut_in is some((keys, order)) {
     desk.run(until_keys: first_key + keys)
     _ = desk.say("/pause")
@@ -90,7 +91,7 @@ test "a line whose first key was only dropped is entered as soon as its next try
 test "a doubled key doesn't pass for the last, at a router that is slower than its first echo showed" {
   var desk = Desk.new(Profile { ..ios(), erase: :backspace })
   desk.router.mishaps[5] = :doubled
-  (desk.latency, desk.busy_until, desk.key_time) = (1.1s, desk.now + 100ms, 273ms)
+  (desk.link.latency, desk.link.busy_until, desk.link.key_time) = (1.1s, desk.now() + 100ms, 273ms)
   desk.paste(["bb"])
   desk.run()
   expect desk.router.entered.all(line => line == "bb")
@@ -99,7 +100,7 @@ test "a doubled key doesn't pass for the last, at a router that is slower than i
 test "a /key isn't taken to be erased by the reply to an erasure that came before it" {
   var desk = Desk.new(Profile { ..ios(), erase: :backspace })
   desk.router.mishaps[10] = :garbled
-  (desk.latency, desk.key_time) = (1.1s, 87ms)
+  (desk.link.latency, desk.link.key_time) = (1.1s, 87ms)
   desk.paste(["b"])
   desk.run(until_keys: 4)
   expect desk.say("/pause")
@@ -114,7 +115,7 @@ const help_start = "\r\n{fake_router.help}"
 test "a last question mark whose Ctrl-V was lost is retyped, though its help is slow to begin" {
   var desk = Desk.new()
   desk.router.mishaps["description why".size] = :dropped
-  desk.stalls[help_start] = each(80ms, 200ms, 800ms)
+  desk.link.stalls[:text(help_start)] = each(80ms, 200ms, 800ms)
   desk.paste(["description why?"])
   desk.run()
   expect desk.router.entered == ["description why?"]
@@ -147,8 +148,8 @@ test "whichever Ctrl-V is lost, help that begins within the echo's timeout costs
   }
 
   for key in drops { desk.router.mishaps[first_key + key / 3] = :dropped }
-  desk.stalls[help_start] = Duration.from_ms(delay)
-  desk.latency = Duration.from_ms(latency)
+  desk.link.stalls[:text(help_start)] = Duration.from_ms(delay)
+  desk.link.latency = Duration.from_ms(latency)
   desk.run()
   read = if is_answer { desk.router.answers.map(answer => answer.1) } else { desk.router.entered }
   expect read.all(line => line == text)
@@ -168,7 +169,7 @@ test "only a line that ends in a quoted character waits for help" {
 
 test "that wait doesn't count toward the prompt's timeout" {
   var desk = Desk.new(Profile { ..ios(), prompt_timeout_ms: 1001 })
-  desk.latency = 200ms
+  desk.link.latency = 200ms
   desk.paste(["why?"])
   desk.run()
   expect desk.is_done()

@@ -3,6 +3,7 @@ import /demo/fake_router { Framing, Mishap, bits, proceed, save }
 import ./bench { Bench, Chatter }
 import ./paste { Damage, Line, Reason, Stop }
 import ./profile { EraseKey, Profile }
+import ./rig { Rig }
 import ./samples { formats, ios }
 
 const whole_framings: [Framing] = [:after_echo, :own_line, :with_redraw]
@@ -26,10 +27,10 @@ test "a question with no answer stops the paste after the echo's timeout" {
   var bench = asking([question])
   bench.start(["x", "exit"])
   bench.run(until_keys: 2)
-  entered_at = bench.now
+  entered_at = bench.now()
   bench.run()
   expect bench.typist.stop == Stop { next: 1, unanswered: 0, reason: asks(question) }
-  expect bench.keys() == "x\r" and bench.now - entered_at == 1s + bench.latency
+  expect bench.keys() == "x\r" and bench.now() - entered_at == 1s + bench.link.latency
 }
 
 test "a log message is picked out of a question, wherever it falls" {
@@ -40,7 +41,7 @@ test "a log message is picked out of a question, wherever it falls" {
   bench.router.interruptions[at] = framing
   bench.start(["x"])
   bench.run(until_keys: 2)
-  if at == question_start + question.size { bench.print(bench.router.print_log(framing)) }
+  if at == question_start + question.size { bench.link.print(bench.router.print_log(framing)) }
   bench.run()
   expect bench.keys() == "x\r" and bench.reason() == asks(question)
 }
@@ -62,7 +63,7 @@ test "nor is a question that another has replaced" {
   var bench = asking([save])
   bench.start(["x"])
   bench.run(until_keys: 2)
-  bench.print("{bench.router.print_log(each(Framing.after_echo, :own_line))}erase? [confirm]")
+  bench.link.print("{bench.router.print_log(each(Framing.after_echo, :own_line))}erase? [confirm]")
   bench.run()
   expect bench.reason() == asks("erase? [confirm]")
 }
@@ -76,7 +77,7 @@ test "a question that a log message hides is shown again, unless it may be a con
     bench.router.interruptions[question_start + "Erase [a]: ".size] = :unended
   } else {
     bench.run(until_keys: 2)
-    bench.print(bench.router.print_log(:unended))
+    bench.link.print(bench.router.print_log(:unended))
   }
 
   bench.run()
@@ -85,7 +86,7 @@ test "a question that a log message hides is shown again, unless it may be a con
 
 test "a question is still named if log messages leave no long silence" {
   var bench = asking([proceed])
-  bench.chatter = Chatter { framing: each(whole_framings), interval: 300ms, next_at: bench.now }
+  bench.chatter = Chatter { framing: each(whole_framings), interval: 300ms, next_at: bench.now() }
   bench.paste(["x"])
   expect bench.keys() == "x\r" and bench.reason() == asks(proceed)
 }
@@ -95,7 +96,7 @@ test "a line whose Enter was lost isn't a question, though it ends like one" {
   var bench = Bench.new([(line.size, :dropped)])
   bench.start([line])
   bench.run(until_keys: line.size + 1)
-  bench.print(each("\x07", bench.router.print_log(each(whole_framings))))
+  bench.link.print(each("\x07", bench.router.print_log(each(whole_framings))))
   bench.run()
   expect bench.reason() == :no_prompt("R1#{line}".bytes)
 }
@@ -107,10 +108,10 @@ test "nor is a log message, a row in a banner, or one that no pasted line brough
     "banner" => {
       bench.start(["banner motd ^", "^"])
       bench.run(until_keys: "banner motd ^\r".size)
-      bench.print(proceed)
+      bench.link.print(proceed)
     }
     else => {
-      bench.typist.type_by_hand(:line("reload in 10".bytes), bench.now)
+      bench.typist.type_by_hand(:line("reload in 10".bytes), bench.now())
       bench.run()
       bench.start(["exit"])
     }
@@ -123,7 +124,7 @@ test "nor is a log message, a row in a banner, or one that no pasted line brough
 test "an error that follows a question directly fails its line, though a log message cuts it" {
   var bench = asking([each(save, proceed)])
   bench.paste(["x"])
-  bench.print(
+  bench.link.print(
     "% Inv{each("", bench.router.print_log(each(Framing.own_line, :unended)))}alid input\r\n"
   )
   bench.run()
@@ -134,11 +135,11 @@ test "the engineer can still answer by hand" {
   var bench = Bench.new()
   bench.paste(["reload in 10", "exit"])
   for text in ["no", ""] {
-    bench.typist.type_by_hand(:line(text.bytes), bench.now)
+    bench.typist.type_by_hand(:line(text.bytes), bench.now())
     bench.run()
   }
 
-  bench.typist.resume(none, bench.now)
+  bench.typist.resume(none, bench.now())
   bench.run()
   expect bench.keys() == "reload in 10\rno\r\rexit\r" and not bench.events.has(:accepted(0))
 }
@@ -146,7 +147,7 @@ test "the engineer can still answer by hand" {
 fn Bench.answers(self) -> List<Text> { @router.answers.map(answer => answer.1) }
 
 fn Bench.resume(edit self, from: Size? = none) {
-  @typist.resume(from, @now)
+  @typist.resume(from, @now())
   @run()
 }
 
@@ -196,7 +197,7 @@ test "a confirm's key is never repeated, though a log message has the confirm sh
   bench.router.mishaps[2] = :dropped
   bench.start(["x", "/when reload => {text}", "/when reload => {text}", "exit"])
   bench.run(until_keys: 3)
-  for _ in 0..each(0..=2) { bench.print(bench.router.print_log(each(Framing.all))) }
+  for _ in 0..each(0..=2) { bench.link.print(bench.router.print_log(each(Framing.all))) }
   bench.run()
   bench.resume(each(none, Size(0), Size(3)))
   expect bench.keys() == "x\r{key}" and bench.typist.stop is not none
@@ -207,7 +208,8 @@ test "a confirm that has read its key isn't brought back by a log message" {
   var bench = asking([proceed])
   bench.router.interruptions[question_start + proceed.size + 2] =
     each(Framing.after_echo, :own_line)
-  bench.stalls[question_start + proceed.size + 4 + fake_router.log.size + each(0, 2)] = 3s
+  bench.link.stalls[:byte(question_start + proceed.size + 4 + fake_router.log.size + each(0, 2))] =
+    3s
   bench.paste(["x", "/when reload =>", "/when reload =>"])
   expect bench.keys() == "x\r\r" and bench.has_finished()
 }
@@ -217,7 +219,7 @@ test "an error fails the asking line, even straight after a confirm's echo" {
   bench.router.mishaps[2] = :dropped
   bench.start(["x", "/when reload => y", "exit"])
   bench.run(until_keys: 3)
-  bench.print("{each("y", "")}{each("\r\n", "")}{fake_router.error}\r\nR1#")
+  bench.link.print("{each("y", "")}{each("\r\n", "")}{fake_router.error}\r\nR1#")
   bench.run()
   expect bench.keys() == "x\ry" and bench.events.has(:rejected(0))
 }
@@ -226,7 +228,7 @@ test "a confirm that stays for less than the time to settle isn't answered" {
   var bench = asking([proceed])
   bench.start(["x", "/when reload => y", "exit"])
   bench.run(until_keys: 2)
-  bench.print(bench.router.time_out(), delay: 49ms)
+  bench.link.print(bench.router.time_out(), delay: 49ms)
   bench.run()
   expect bench.keys() == "x\rexit\r"
 }
@@ -250,15 +252,15 @@ test "they lapse at a prompt, an error or a lost console, and when the engineer 
   bench.run()
   cause = each("prompt", "error", "console", "key", "line", "abort")
   match cause {
-    "prompt" => bench.print("\r\nR1#")
-    "error" => bench.print("\r\n{fake_router.error}")
+    "prompt" => bench.link.print("\r\nR1#")
+    "error" => bench.link.print("\r\n{fake_router.error}")
     "console" => bench.typist.lose_console()
-    "key" => bench.typist.type_by_hand(:key('k'), bench.now)
+    "key" => bench.typist.type_by_hand(:key('k'), bench.now())
     else => {}
   }
 
   bench.run()
-  bench.print("\r\n{proceed}")
+  bench.link.print("\r\n{proceed}")
   bench.run()
   if cause == "abort" {
     bench.typist.abort()
@@ -273,7 +275,7 @@ test "they lapse at a prompt, an error or a lost console, and when the engineer 
 test "a line that is entered again has all its answers afresh" {
   var bench = asking([proceed])
   bench.paste(["x", "/when reload => y", "bad"])
-  if each(true, false) { bench.typist.fix(0, "x".bytes, bench.now) } else { bench.resume(0) }
+  if each(true, false) { bench.typist.fix(0, "x".bytes, bench.now()) } else { bench.resume(0) }
   bench.run()
   expect bench.keys() == "x\rybad\rx\rybad\r"
 }
@@ -312,7 +314,7 @@ test "an answer's Enter is never repeated, and its row isn't taken for a questio
   bench.router.mishaps[2 + text.size] = :dropped
   bench.start(["x", "/when modulus => {text}", "/when modulus => {text}", "exit"])
   bench.run(until_keys: 3 + text.size)
-  bench.print(each("", bench.router.print_log(each(Framing.all))))
+  bench.link.print(each("", bench.router.print_log(each(Framing.all))))
   bench.run()
   expect bench.keys() == "x\r{text}\r" and not bench.events.has(:accepted(0))
 }
@@ -326,7 +328,7 @@ test "if the question goes away, the paste stops, and the answer gets nowhere el
   bench.run(until_keys: keys)
   output = bench.router.time_out()
   log = bench.router.print_log(each(Framing.after_echo, :own_line))
-  bench.print(each(output, "{log}{output.trim_start()}"))
+  bench.link.print(each(output, "{log}{output.trim_start()}"))
   bench.run()
   expect bench.router.keys.size == keys
   expect bench.reason() == :question_gone((if next == "" { "R1#" } else { next }).bytes)
@@ -343,8 +345,8 @@ test "nor is a redraw or an erasure sent once other output has ended the answer'
   bench.start(["x", "/when modulus => 2048"])
   keys = each(3..=9)
   bench.run(until_keys: keys)
-  bench.print("\r\n{each("", "Timed out", "Timed out\r\n")}")
-  bench.print("\r\n{proceed}", delay: 10s)
+  bench.link.print("\r\n{each("", "Timed out", "Timed out\r\n")}")
+  bench.link.print("\r\n{proceed}", delay: 10s)
   bench.run()
   expect bench.router.keys.size == keys and bench.reason() == :question_gone(proceed.bytes)
 }
@@ -358,10 +360,10 @@ test "a log message whose line never ends is got past by a redraw of the answer"
 
 test "keys of an answer that reach the prompt are erased before the next line" {
   var bench = asking([bits], any_profile())
-  bench.latency = 70ms
+  bench.link.latency = 70ms
   bench.start(["x", "/when modulus => 2048", each("", "exit")])
   bench.run(until_keys: 4)
-  bench.print(bench.router.time_out())
+  bench.link.print(bench.router.time_out())
   bench.run()
   expect bench.reason() == :question_gone("R1#48".bytes) and bench.events.has(:accepted(0))
   bench.resume()
@@ -385,16 +387,16 @@ test "half of an answer isn't entered with her line, or with one that she names"
   bench.run(until_keys: 4)
   bench.typist.pause()
   bench.run()
-  expect bench.typist.type_by_hand(:line([]), bench.now) fails :has_input
+  expect bench.typist.type_by_hand(:line([]), bench.now()) fails :has_input
   if each(true, false) {
     bench.resume(2)
     expect bench.reason() == :no_prompt(bits.bytes)
   } else {
-    bench.typist.type_by_hand(:erase, bench.now)
+    bench.typist.type_by_hand(:erase, bench.now())
     bench.run()
   }
 
-  bench.typist.type_by_hand(:line("512".bytes), bench.now)
+  bench.typist.type_by_hand(:line("512".bytes), bench.now())
   bench.run()
   bench.resume()
   expect bench.answers() == ["512"] and bench.router.entered == ["x", "exit"]
@@ -411,13 +413,13 @@ test "an answer that is given up after its six tries leaves no mark on the pace"
   expect bench.typist.stop == Stop { next: 2, unanswered: 0, reason: :damaged("{bits}2".bytes) }
   expect bench.typist.pace.gap == 250ms
   match each("fix", "name the next", "abort", "lapse") {
-    "fix" => bench.typist.fix(0, "x".bytes, bench.now)
-    "name the next" => bench.typist.resume(2, bench.now)
+    "fix" => bench.typist.fix(0, "x".bytes, bench.now())
+    "name the next" => bench.typist.resume(2, bench.now())
     "abort" => bench.typist.abort()
     else => {
-      bench.print(bench.router.time_out())
+      bench.link.print(bench.router.time_out())
       bench.run()
-      bench.typist.resume(none, bench.now)
+      bench.typist.resume(none, bench.now())
     }
   }
 
@@ -425,14 +427,14 @@ test "an answer that is given up after its six tries leaves no mark on the pace"
 }
 
 fn Bench.answer(edit self, text: Str) {
-  @typist.give_answer(Line(text.bytes), @now)
+  @typist.give_answer(Line(text.bytes), @now())
   @run()
 }
 
 test "the engineer's answer is checked as a pasted one is, and the pasted ones go on after it" {
   var bench = Bench.new([("reload in 10\rn".size, :dropped)])
   bench.paste(["reload in 10", "/when Proceed =>", "exit"])
-  bench.print(each("", bench.router.print_log(each(Framing.all))))
+  bench.link.print(each("", bench.router.print_log(each(Framing.all))))
   bench.run()
   bench.answer("no")
   expect bench.answers() == ["no", ""] and bench.damage() == [:dropped] and bench.has_finished()
@@ -452,17 +454,17 @@ test "her answer is refused unless the question that stopped the paste is still 
   expect bench.answer("") fails :no_question
   bench.run()
   match each("another", "prompt", "error", "console", "by hand", "abort", "resume") {
-    "another" => bench.print(bench.router.time_out())
-    "prompt" => bench.print("\r\nR1#")
-    "error" => bench.print("\r\n{fake_router.error}\r\n{save}")
+    "another" => bench.link.print(bench.router.time_out())
+    "prompt" => bench.link.print("\r\nR1#")
+    "error" => bench.link.print("\r\n{fake_router.error}\r\n{save}")
     "console" => {
       bench.typist.lose_console()
-      bench.print(save)
+      bench.link.print(save)
     }
-    "by hand" => bench.typist.type_by_hand(:erase, bench.now)
+    "by hand" => bench.typist.type_by_hand(:erase, bench.now())
     "abort" => bench.typist.abort()
     else => {
-      bench.typist.resume(none, bench.now)
+      bench.typist.resume(none, bench.now())
       bench.typist.pause()
     }
   }
@@ -474,8 +476,8 @@ test "her answer is refused unless the question that stopped the paste is still 
 test "her answer doesn't go to a question that takes that one's place before it's sent" {
   var bench = asking([proceed, "Erase? [confirm]"])
   bench.paste(["x"])
-  bench.typist.give_answer([], bench.now)
-  bench.typist.hear(bench.router.time_out(), bench.now)
+  bench.typist.give_answer([], bench.now())
+  bench.typist.hear(bench.router.time_out(), bench.now())
   bench.run()
   expect bench.keys() == "x\r" and bench.reason() == :question_gone("Erase? [confirm]".bytes)
 }
@@ -511,7 +513,10 @@ test "an answer that ends like the prompt isn't taken for it, even if its Enter 
   bench.router.mishaps["x\rR1#".size] = if is_lost { :dropped } else { :log_before(:own_line) }
   bench.start(["x", "/when {question.trim()} => R1#", "/when reload => y", "exit"])
   bench.run(until_keys: "x\rR1#\r".size)
-  if is_lost { bench.print(bench.router.print_log(each(whole_framings))) }
+  if is_lost {
+    bench.link.print(bench.router.print_log(each(whole_framings)))
+  }
+
   bench.run()
   expect bench.keys() == if is_lost { "x\rR1#\r" } else { "x\rR1#\ryexit\r" }
 }

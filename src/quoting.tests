@@ -3,6 +3,7 @@ import /demo/fake_router { Framing, Mishap, bits, proceed }
 import ./bench { Bench }
 import ./paste { Damage, Line }
 import ./profile { EraseKey, Profile }
+import ./rig { Rig }
 import ./samples { ios, stamps }
 
 const ctrl_v = "\x16"
@@ -27,7 +28,7 @@ fn Bench.run_to_ctrl_v(edit self) {
 }
 
 fn Bench.resume(edit self) {
-  @typist.resume(none, @now)
+  @typist.resume(none, @now())
   @run()
 }
 
@@ -59,7 +60,7 @@ test "a line is retyped if any one key is damaged, be it a Ctrl-V or the charact
   key = each(0..line.size + line.count("?"))
   mishap = each(Mishap.dropped, :garbled, :doubled)
   var bench = Bench.new([(key, mishap)], any_profile())
-  bench.latency = each(3ms, 200ms)
+  bench.link.latency = each(3ms, 200ms)
   bench.paste([line, ""])
   expect bench.router.entered == [line, ""] and bench.has_finished()
 
@@ -81,7 +82,7 @@ test "a log message after a Ctrl-V never keeps it from its character, and isn't 
   bench.router.message = "{each(stamps())}{fake_router.log_text}"
   bench.start([line])
   bench.run_to_ctrl_v()
-  bench.print(bench.router.print_log(each(Framing.after_echo, :own_line, :with_redraw)))
+  bench.link.print(bench.router.print_log(each(Framing.after_echo, :own_line, :with_redraw)))
   bench.run()
   expect bench.keys().count(ctrl_v) == bench.keys().count("{ctrl_v}?")
   expect bench.router.entered == [line] and not bench.has_had_help()
@@ -92,8 +93,8 @@ test "nor does one that stalls, or whose line doesn't end" {
   var bench = asking([bits])
   bench.start(each(["a?b"][..], ["x", "/when bits => a?b"]))
   bench.run_to_ctrl_v()
-  bench.stalls[bench.printed + 9] = each(0s, 500ms)
-  bench.print(bench.router.print_log(each(Framing.own_line, :unended)))
+  bench.link.stalls[:byte(bench.link.printed + 9)] = each(0s, 500ms)
+  bench.link.print(bench.router.print_log(each(Framing.own_line, :unended)))
   bench.run()
   expect bench.keys().count(ctrl_v) == 1 and bench.keys().contains("a{ctrl_v}?")
   expect bench.has_finished() and bench.damage().is_empty()
@@ -117,7 +118,7 @@ test "an erase key that was taken as text is never left on a row that looks empt
   bench.router.interruptions[0] = :unended
   bench.start(["?"])
   bench.run(until_keys: 3)
-  bench.print(bench.router.print_log(:own_line))
+  bench.link.print(bench.router.print_log(:own_line))
   bench.run()
   expect bench.router.entered == ["?"]
 }
@@ -134,10 +135,10 @@ fn Bench.stop_after_ctrl_v(edit self) {
   keys = @keys()
   match each("pause", "error", "console") {
     "pause" => @typist.pause()
-    "error" => @print("\r\n{fake_router.error}\r\n{fake_router.prompt}{@router.buffer}")
+    "error" => @link.print("\r\n{fake_router.error}\r\n{fake_router.prompt}{@router.buffer}")
     else => {
       @typist.lose_console()
-      @print("\r\n{fake_router.prompt}{@router.buffer}")
+      @link.print("\r\n{fake_router.prompt}{@router.buffer}")
     }
   }
 
@@ -150,21 +151,21 @@ test "a Ctrl-V that a stop leaves behind is erased before any other line, though
   var bench = Bench.new(profile: any_profile())
   bench.start([line])
   bench.stop_after_ctrl_v()
-  expect bench.typist.type_by_hand(:line([]), bench.now) fails :has_input
+  expect bench.typist.type_by_hand(:line([]), bench.now()) fails :has_input
   next = each(line, "", "exit")
   match each("go on", "new paste", "by hand") {
-    "go on" if next == line => bench.typist.resume(none, bench.now)
-    "go on" => bench.typist.fix(0, Line(next.bytes), bench.now)
+    "go on" if next == line => bench.typist.resume(none, bench.now())
+    "go on" => bench.typist.fix(0, Line(next.bytes), bench.now())
     "new paste" => {
       bench.typist.abort()
       expect bench.typist.has_keys_to_erase()
       bench.start([next])
     }
     else => {
-      bench.typist.type_by_hand(:erase, bench.now)
+      bench.typist.type_by_hand(:erase, bench.now())
       bench.run()
       expect bench.router.buffer == "" and not bench.router.is_quoting
-      bench.typist.fix(0, Line(next.bytes), bench.now)
+      bench.typist.fix(0, Line(next.bytes), bench.now())
     }
   }
 
@@ -181,7 +182,7 @@ test "an erasure after a Ctrl-V has two keys to spare, as any other does" {
   }
 
   bench.typist.pause()
-  bench.typist.type_by_hand(:erase, bench.now)
+  bench.typist.type_by_hand(:erase, bench.now())
   bench.run()
   expect bench.router.buffer == "" and not bench.router.is_quoting
 }
@@ -199,7 +200,7 @@ test "an answer that is paused after a Ctrl-V is erased and typed again" {
 // The row looks empty all along, until the "^U" or "^H" comes with a log message inside it.
 test "on a slow link, the echo of an erase key that was taken as text isn't blamed on the next try" {
   var bench = asking([bits], Profile { ..any_profile(), first_gap_ms: each(20, 51) })
-  bench.latency = 256ms
+  bench.link.latency = 256ms
   bench.start(each(["?"][..], ["x", "/when bits => ?"]))
   bench.run_to_ctrl_v()
   bench.router.interruptions[bench.router.printed + 1] = :after_echo
@@ -212,8 +213,8 @@ test "a quoted character is held back if its question goes away after the Ctrl-V
   var bench = asking([bits, "Wait.\r\n{proceed}"][..each(1, 2)], any_profile())
   bench.start(["x", "/when bits => {each("?", "a?")}", "/when reload => y", ""])
   bench.run_to_ctrl_v()
-  bench.stalls[bench.printed + "\r\nWait.\r\n".size] = each(0s, 500ms)
-  bench.print(bench.router.time_out())
+  bench.link.stalls[:byte(bench.link.printed + "\r\nWait.\r\n".size)] = each(0s, 500ms)
+  bench.link.print(bench.router.time_out())
   bench.run()
   expect bench.keys().ends_with(ctrl_v) and bench.typist.stop?.reason is some(:question_gone(_))
   bench.resume()

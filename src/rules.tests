@@ -3,6 +3,7 @@
 import /demo/fake_router { Framing, Mishap }
 import ./bench { Bench, Chatter }
 import ./profile { EraseKey, Profile }
+import ./rig { Rig }
 import ./samples { Stamp, formats, ios, stamps, starred_ios }
 
 // Lines are made of these, which look like the things that the relay watches for.
@@ -63,8 +64,8 @@ fn Setup.bench(
   profile = Profile { ..base, erase: @erase, can_redraw: @can_redraw, first_gap_ms: @gap }
   var bench = Bench.new(mishaps, profile)
   for (at, framing) in interruptions { bench.router.interruptions[at] = framing }
-  for (at, stall) in @stalls { bench.stalls[at] = Duration.from_ms(stall) }
-  bench.latency = Duration.from_ms(@latency)
+  for (at, stall) in @stalls { bench.link.stalls[:byte(at)] = Duration.from_ms(stall) }
+  bench.link.latency = Duration.from_ms(@latency)
   bench.router.message = "{stamps()[@stamp]}{fake_router.log_text}"
   bench
 }
@@ -121,7 +122,7 @@ test "one damaged key never changes a short line, at any pace and on any link" {
   latency = each(3ms, 200ms, 600ms)
   for at in 0..line.size {
     var bench = Bench.new([(at, mishap)], Profile { ..ios(), first_gap_ms: gap })
-    bench.latency = latency
+    bench.link.latency = latency
     bench.paste([line])
     expect bench.router.entered == [line]
   }
@@ -209,7 +210,7 @@ test "a damaged key beside a log message with any stamp never changes a line" {
       bench.router.message = message
       bench.start([line])
       bench.run(until_keys: at)
-      bench.print(bench.router.print_log(:after_echo))
+      bench.link.print(bench.router.print_log(:after_echo))
       bench.run()
       expect bench.router.entered.all(entered => entered == line)
     }
@@ -236,7 +237,7 @@ test "log messages alone never cause a retype or a stop" (
   var bench = setup.bench(mishaps, interruptions.filter(log => framings.has(log.1)), base)
   if not has_any_stamp { bench.router.message = fake_router.log }
   if chatter is some(framing) and framings.has(framing) {
-    bench.chatter = Chatter { framing, interval: 130ms, next_at: bench.now }
+    bench.chatter = Chatter { framing, interval: 130ms, next_at: bench.now() }
   }
 
   bench.paste(lines.map(line => line[..]))
@@ -328,7 +329,7 @@ test "whichever characters are quoted, the router runs just the pasted lines, ho
     bench.run(until_keys: keys)
     if not bench.typist.is_pasting() { break }
     bench.typist.pause()
-    bench.typist.resume(none, bench.now)
+    bench.typist.resume(none, bench.now())
   }
 
   bench.run()
@@ -352,7 +353,7 @@ test "a log message and a damaged key never stop a line that can be erased" {
     for logged in 0..line.size {
       var bench = Bench.new([(damaged, damage), (logged, :log_before(framing))], profile)
       bench.router.message = lookalike?.message else fake_router.log
-      bench.latency = 50ms
+      bench.link.latency = 50ms
       bench.paste([line])
       expect (damaged, logged, bench.router.entered) == (damaged, logged, [line])
     }
@@ -413,7 +414,7 @@ test "nor does a message whose stamp begins like that line, on either side of th
       bench.router.message = "{stamp}{fake_router.log_text}"
       bench.start(lines.map(line => line[..]))
       bench.run(until_keys: opening_keys + typed)
-      bench.print(bench.router.print_log(framing))
+      bench.link.print(bench.router.print_log(framing))
       bench.run()
       expect bench.router.entered == lines.first_items(bench.router.entered.size)
     }
@@ -444,7 +445,7 @@ test "nor do several, whatever their stamp, when the output comes a byte at a ti
   lines: List<Text> = ["banner motd ^", "{keys.map(key => key.text).join("")}x", "^"]
   var bench =
     setup.bench([(opening_keys + damaged, if is_doubled { :doubled } else { :dropped })], [])
-  for at in opening_output..opening_output + 300 { bench.stalls[at] = 1ms }
+  for at in opening_output..opening_output + 300 { bench.link.stalls[:byte(at)] = 1ms }
   for (at, framing) in interruptions {
     // As above, a swallowed echo that nothing would show is left out.
     if framing is :unended and is_doubled and not setup.can_redraw { continue }
@@ -467,8 +468,10 @@ test "with a redraw, no run of log messages hides a banner's damaged key" {
   // The router takes that key late, and up to twice, with messages on each side of the first echo.
   times = each(0..=2)
   for turn, framings in [before, after] {
-    for framing in framings { bench.print(bench.router.print_log(framing)) }
-    if turn < times { bench.print(bench.router.press(lines[1][key], bench.now)) }
+    for framing in framings { bench.link.print(bench.router.print_log(framing)) }
+    if turn < times {
+      bench.link.print(bench.router.press(lines[1][key], bench.now()))
+    }
   }
 
   bench.run()
@@ -487,11 +490,11 @@ test "other output in a banner's line never gets it changed, however much of an 
   for key in keys..keys + each(0..10) { bench.router.mishaps[key] = :dropped }
   bench.start(lines.map(line => line[..]))
   bench.run(until_keys: keys)
-  bench.print(each("", "\r\n") + each("Message from bo", fake_router.error) + each("", "\r\n"))
+  bench.link.print(each("", "\r\n") + each("Message from bo", fake_router.error) + each("", "\r\n"))
   bench.run(until_keys: keys + each(0, 99))
   for _ in 0..2 {
     if bench.typist.is_pasting() { bench.typist.pause() }
-    if bench.typist.stop is not none { bench.typist.resume(none, bench.now) }
+    if bench.typist.stop is not none { bench.typist.resume(none, bench.now()) }
     bench.run()
   }
 
@@ -527,7 +530,7 @@ test "whatever goes wrong in a banner, and however often it's resumed, just its 
   for keys in pauses.sorted().map(key => Int(key)) + [999, 999] {
     bench.run(until_keys: keys)
     if bench.typist.is_pasting() { bench.typist.pause() }
-    if bench.typist.stop is not none { bench.typist.resume(none, bench.now) }
+    if bench.typist.stop is not none { bench.typist.resume(none, bench.now()) }
   }
 
   expect bench.router.entered == lines.first_items(bench.router.entered.size)

@@ -1,6 +1,7 @@
 import /demo/fake_router { Framing, Mishap }
 import ./bench { Bench, Chatter }
 import ./profile { EraseKey }
+import ./rig { Rig }
 import ./samples { formats, ios }
 
 const whole_framings: [Framing] = [:after_echo, :own_line, :with_redraw]
@@ -67,7 +68,7 @@ test "a router that ignores the erase key stops the paste" {
 
 test "text that was left at the prompt is erased first" {
   var bench = Bench.new(profile: plain_router(each(EraseKey.all)))
-  for key in "no#".bytes { bench.print(bench.router.press(key, bench.now)) }
+  for key in "no#".bytes { bench.link.print(bench.router.press(key, bench.now())) }
   bench.run()
   bench.paste(["shutdown"])
   expect bench.router.entered == ["shutdown"]
@@ -87,16 +88,16 @@ test "a hopeless line leaves the pace that earlier lines taught, however often i
   learned = copy bench.typist.pace
   bench.paste(["why?", "exit"])
   for _ in 0..each(0..=2) {
-    bench.typist.resume(each(none, Size(0)), bench.now)
+    bench.typist.resume(each(none, Size(0)), bench.now())
     expect bench.typist.pace.gap == 250ms
     bench.run(until_keys: bench.router.keys.size + each(9, 999))
     if bench.typist.is_pasting() { bench.typist.pause() }
   }
 
   match each("fix", "fix another", "skip", "abort") {
-    "fix" => bench.typist.fix(0, "why?".bytes, bench.now)
-    "fix another" => bench.typist.fix(1, "end".bytes, bench.now)
-    "skip" => bench.typist.resume(1, bench.now)
+    "fix" => bench.typist.fix(0, "why?".bytes, bench.now())
+    "fix another" => bench.typist.fix(1, "end".bytes, bench.now())
+    "skip" => bench.typist.resume(1, bench.now())
     else => bench.typist.abort()
   }
 
@@ -109,7 +110,7 @@ test "a line isn't retyped at another prompt" {
   bench.start(["vlan 10"])
   bench.run(until_keys: if is_echoed { 7 } else { 1 })
   bench.router.buffer = ""
-  bench.print("\r\nR1>")
+  bench.link.print("\r\nR1>")
   bench.run()
   reason: Reason = if is_echoed {
     :may_have_run("vlan 10".bytes)
@@ -134,7 +135,7 @@ test "a stray character just after an exact echo holds back Enter" {
   bench.start(["vlan 10"])
   bench.run(until_keys: 7)
   bench.router.buffer.add("0")
-  bench.print("0", delay: 40ms)
+  bench.link.print("0", delay: 40ms)
   bench.run()
   expect bench.router.entered == ["vlan 10"]
 }
@@ -198,7 +199,7 @@ test "a prompt that was cut in two at one line is read whole at the next" {
   mishaps: [(Int, Mishap)] = [(15, :log_after(:own_line)), (16, :log_after(:with_redraw))]
   var bench = Bench.new(mishaps, plain_router())
   bench.router.interruptions["configure\r\nR".size] = :after_echo
-  bench.chatter = Chatter { framing: :own_line, interval: 130ms, next_at: bench.now }
+  bench.chatter = Chatter { framing: :own_line, interval: 130ms, next_at: bench.now() }
   bench.paste(["configure", "write", "exit"])
   expect bench.keys() == "configure\rwrite\rexit\r"
 }
@@ -226,7 +227,7 @@ test "a prompt that only ends like the one that a line was begun at is another p
   bench.start(["vlan 10"])
   bench.run(until_keys: 7)
   bench.router.prompt = "standby-R1#"
-  bench.print(bench.router.print_log(:with_redraw))
+  bench.link.print(bench.router.print_log(:with_redraw))
   bench.run()
   expect bench.router.entered.is_empty()
 }
@@ -236,7 +237,7 @@ test "log messages may hold the echo up for much longer than its timeout" {
   bench.start(["vlan 10"])
   bench.run(until_keys: 3)
   for piece in "\r\n{fake_router.log}\r\n".repeat(2).bytes.chunks(10) {
-    bench.print(piece.utf8_lossy(), delay: 900ms)
+    bench.link.print(piece.utf8_lossy(), delay: 900ms)
   }
 
   bench.run()
@@ -247,22 +248,25 @@ test "log messages that never pause stop the paste" {
   var bench = Bench.new()
   bench.start(["vlan 10"])
   bench.run(until_keys: 7)
-  for _ in 0..600 { bench.print(bench.router.print_log(:own_line), delay: 40ms) }
+  for _ in 0..600 {
+    bench.link.print(bench.router.print_log(:own_line), delay: 40ms)
+  }
+
   bench.run()
   expect bench.keys() == "vlan 10" and bench.typist.stop?.reason is some(:unreadable(_))
 }
 
 test "only a few keys are sent ahead of their echo" {
   var bench = Bench.new()
-  bench.latency = 500ms
+  bench.link.latency = 500ms
   bench.start(["description a long way away"])
-  started_at = bench.now
+  started_at = bench.now()
   bench.run(until_keys: 2)
-  expect bench.now - started_at > 500ms
+  expect bench.now() - started_at > 500ms
   bench.run(until_keys: 9)
-  expect bench.now - started_at < 1s
+  expect bench.now() - started_at < 1s
   bench.run(until_keys: 10)
-  expect bench.now - started_at > 1s
+  expect bench.now() - started_at > 1s
 }
 
 // If the first one was only slow, a second could confirm a reload.
@@ -279,7 +283,9 @@ test "a log message isn't taken for the answer to a blank line" {
   var bench = Bench.new([(line.size, :dropped)])
   bench.start([line, "exit"])
   bench.run(until_keys: line.size + 1)
-  bench.print(each("\r", bench.router.print_log(:after_echo), bench.router.print_log(:own_line)))
+  bench.link.print(
+    each("\r", bench.router.print_log(:after_echo), bench.router.print_log(:own_line))
+  )
   bench.run()
   expect bench.keys() == "{line}\r" and not bench.events.has(:accepted(0))
 }
@@ -322,7 +328,7 @@ test "no key follows an error that comes late, even while a line is being typed 
   bench.start(["exit", "vlan 10"])
   keys = each(1..=25)  // This is every key of the paste.
   bench.run(until_keys: keys)
-  bench.print("{each("", "\r\n")}{fake_router.error}{each("\r\n", "\r\nR1#", "")}")
+  bench.link.print("{each("", "\r\n")}{fake_router.error}{each("\r\n", "\r\nR1#", "")}")
   bench.run()
   expect bench.router.keys.size == keys
   expect bench.typist.stop?.reason == error_reason()
@@ -332,14 +338,14 @@ test "after an error, the engineer chooses where the paste goes on" {
   var bench = Bench.new()
   bench.paste(["bad", "vlan 10", "exit"])
   expect bench.start(["vlan 20"]) fails :paste_is_stopped
-  expect bench.typist.resume(4, bench.now) fails :no_such_line
+  expect bench.typist.resume(4, bench.now()) fails :no_such_line
   (from, entered): (Size?, List<Text>) = each(
     (none, ["bad", "vlan 10", "exit"]),
     (0, ["bad", "bad"]),
     (2, ["bad", "exit"]),
     (3, ["bad"]),
   )
-  bench.typist.resume(from, bench.now)
+  bench.typist.resume(from, bench.now())
   bench.run()
   expect bench.router.entered == entered
 }
@@ -352,7 +358,7 @@ test "a paste that is paused at any key goes on without losing or repeating a li
   bench.typist.pause()
   bench.run()
   expect bench.router.keys.size == keys
-  bench.typist.resume(none, bench.now)
+  bench.typist.resume(none, bench.now())
   bench.run()
   expect bench.router.entered == ["vlan 10", "exit"] and bench.has_finished()
 }
@@ -379,10 +385,10 @@ test "a line gets its verdict even if the paste was paused or aborted before the
 test "a line whose Enter was lost isn't passed over, and is retyped if the engineer asks" {
   var bench = Bench.new([(7, :dropped)])
   bench.paste(["vlan 10", "exit"])
-  bench.typist.resume(none, bench.now)
+  bench.typist.resume(none, bench.now())
   bench.run()
   expect bench.keys() == "vlan 10\r"
-  bench.typist.resume(0, bench.now)
+  bench.typist.resume(0, bench.now())
   bench.run()
   expect bench.router.entered == ["vlan 10", "exit"]
 }
@@ -395,9 +401,9 @@ test "nor is it passed over after the console has redialed, or the engineer has 
     none => bench.typist.lose_console()
   }
 
-  expect bench.typist.resume(none, bench.now) fails :line_in_doubt
+  expect bench.typist.resume(none, bench.now()) fails :line_in_doubt
   bench.type_by_hand(:erase)
-  bench.typist.resume(0, bench.now)
+  bench.typist.resume(0, bench.now())
   bench.run()
   expect bench.router.entered == ["interface Serial1", "shutdown"]
 }
@@ -405,7 +411,7 @@ test "nor is it passed over after the console has redialed, or the engineer has 
 test "the engineer's Enter can't enter a line whose own was lost, though a log message hides it" {
   var bench = Bench.new([(7, :dropped)], plain_router(each(EraseKey.all)))
   bench.paste(["vlan 10", "exit"])
-  bench.print(bench.router.print_log(:unended))
+  bench.link.print(bench.router.print_log(:unended))
   bench.run()
   expect bench.type_by_hand(:line("0".bytes)) fails :has_input
   bench.type_by_hand(:erase)
@@ -437,7 +443,7 @@ test "an answer to a paging prompt that is dropped is repeated only when the pas
   var bench = Bench.new([(key, :dropped)])
   bench.paste(["show run", "exit"])
   expect bench.router.keys.size == key + 1
-  bench.typist.resume(none, bench.now)
+  bench.typist.resume(none, bench.now())
   bench.run()
   expect bench.router.entered == ["show run", "exit"]
 }
@@ -446,12 +452,12 @@ test "a needless answer to a slow pager doesn't get into the next line" {
   var bench = Bench.new()
   bench.start(["show run", "exit"])
   bench.run(until_keys: 15)
-  bench.latency = 21s
+  bench.link.latency = 21s
   bench.run(until_keys: 16)
-  bench.now += 20s
+  bench.link.now += 20s
   bench.typist.pause()
-  bench.typist.resume(none, bench.now)
-  bench.latency = 3ms
+  bench.typist.resume(none, bench.now())
+  bench.link.latency = 3ms
   bench.run()
   expect bench.keys().starts_with("show run\r{" ".repeat(8)}")
   expect bench.router.entered == ["show run", "exit"]
@@ -461,7 +467,7 @@ test "a paging prompt after an error isn't answered" {
   var bench = Bench.new()
   bench.start(["show run"])
   bench.run(until_keys: 9)
-  bench.print("\r\n{fake_router.error}\r\n{fake_router.pager}")
+  bench.link.print("\r\n{fake_router.error}\r\n{fake_router.pager}")
   bench.run()
   expect bench.keys() == "show run\r"
 }
@@ -482,7 +488,7 @@ test "without a redraw, such a message stops the paste, but isn't taken for dama
 test "a key whose echo ran into the end of a log message isn't called dropped" {
   can_redraw = each(true, false)
   var bench = Bench.new(profile: Profile { ..ios(), can_redraw })
-  bench.latency = 100ms
+  bench.link.latency = 100ms
   at = each(1..6)
   bench.router.interruptions = Map.of_pairs([(at, Framing.unended), (at + 1, each(whole_framings))])
   bench.paste(["vlan 10"])
@@ -494,7 +500,7 @@ test "without a redraw, a line isn't retyped over keys whose echo a log message 
   first = each(8..18)
   dropped = List.filled_by(each(0..=14), key => (first + key, Mishap.dropped))
   var bench = Bench.new(dropped, plain_router(each(EraseKey.all)))
-  bench.latency = 41ms
+  bench.link.latency = 41ms
   bench.router.interruptions = Map.of_pairs([(6, Framing.unended), (7, :own_line)])
   bench.paste(["show run"])
   expect bench.router.entered.all(line => line == "show run")
@@ -525,7 +531,7 @@ test "a line gets six tries though messages end like its keys, and leaves no mar
   for tries in 0..paste.max_tries {
     while not bench.router.buffer.is_empty() { bench.run(until_keys: bench.router.keys.size + 1) }
     while bench.router.buffer != "up" { bench.run(until_keys: bench.router.keys.size + 1) }
-    if tries >= first_logged { bench.print(bench.router.print_log(:after_echo)) }
+    if tries >= first_logged { bench.link.print(bench.router.print_log(:after_echo)) }
   }
 
   bench.run()
@@ -541,8 +547,8 @@ test "without a redraw, a line is retyped though a log message ended like one of
   mishaps: [(Int, Mishap)] = [(" i".size, :log_after(:after_echo)), (" ip address ".size, :dropped)]
   var bench = Bench.new(mishaps, plain_router(each(EraseKey.all)))
   bench.router.message = "*Mar  1 00:07:12.345: {fake_router.log_text}"
-  bench.latency = 50ms
-  bench.stalls = Map.of_pairs(List.filled_by(500, at => (Int(at), 1ms)))  // This is 9600 baud.
+  bench.link.latency = 50ms
+  for at in 0..500 { bench.link.stalls[:byte(at)] = 1ms }  // This is 9600 baud.
   bench.paste(lines)
   expect bench.router.entered.join("\n") == lines.join("\n") and bench.has_finished()
   expect bench.events.count(event => event is :accepted(_)) == 2
@@ -551,7 +557,7 @@ test "without a redraw, a line is retyped though a log message ended like one of
 test "a doubled key can't hide behind a log message that swallows one of its echoes" {
   at = each(0..7)
   var bench = Bench.new([(at, :doubled)])
-  bench.latency = each(3ms, 21ms, 201ms)
+  bench.link.latency = each(3ms, 21ms, 201ms)
   lost = at + each(0, 1)
   bench.router.interruptions =
     Map.of_pairs([(lost, Framing.unended), (lost + 1, each(whole_framings))])
@@ -561,7 +567,7 @@ test "a doubled key can't hide behind a log message that swallows one of its ech
 
 test "a row that may lack a key isn't entered, even if the redraws have been used up" {
   var bench = Bench.new([(2, :doubled), (6, :log_after(:after_echo))])
-  bench.latency = 151ms
+  bench.link.latency = 151ms
   bench.router.interruptions = Map.of_pairs([(1, Framing.unended), (39, :unended)])
   bench.paste(["end"])
   expect bench.router.entered == ["end"]
@@ -570,7 +576,7 @@ test "a row that may lack a key isn't entered, even if the redraws have been use
 // The first redraw ends the message's line, and the second shows the row with no message near it.
 test "on a slow link, each redraw is waited for" {
   var bench = Bench.new()
-  bench.latency = 151ms
+  bench.link.latency = 151ms
   bench.router.interruptions[1] = :unended
   bench.paste(["bad"])
   expect bench.keys() == "bad\x12\x12\r"
@@ -640,7 +646,7 @@ test "a log message can't stand in for a dropped key" {
     Bench.new([(6, :dropped)], Profile { ..ios(), logs: formats([`{digits}: %{any}`]), can_redraw })
   bench.start(["vlan 10"])
   bench.run(until_keys: 7)
-  bench.print("000123: %SYS-5-CONFIG_I\r\n")
+  bench.link.print("000123: %SYS-5-CONFIG_I\r\n")
   bench.run()
   expect bench.router.entered == ["vlan 10"]
   expect bench.damage() == [if can_redraw { :dropped } else { :doubtful }]
@@ -660,7 +666,7 @@ test "nor does it pass for that key's echo, if the key was dropped" {
   var bench = Bench.new([(6, :dropped)], Profile { ..ios(), logs })
   bench.start(["vlan 10"])
   bench.run(until_keys: 7)
-  bench.print("000123: {fake_router.log_text}\r\n")
+  bench.link.print("000123: {fake_router.log_text}\r\n")
   bench.run()
   expect bench.router.entered == ["vlan 10"] and bench.keys().count("\r") == 1
 }
@@ -680,7 +686,7 @@ test "a line that log messages keep in doubt is given up on, but not as damaged"
   for _ in 0..paste.max_tries {
     while not bench.router.buffer.is_empty() { bench.run(until_keys: bench.router.keys.size + 1) }
     while bench.router.buffer != "vlan 10" { bench.run(until_keys: bench.router.keys.size + 1) }
-    bench.print("123: %SYS-5-CONFIG_I\r\n")
+    bench.link.print("123: %SYS-5-CONFIG_I\r\n")
   }
 
   bench.run()
@@ -698,7 +704,7 @@ test "a console that has shown nothing yet is asked for its prompt, but never wi
 }
 
 fn Bench.type_by_hand(edit self, keys: ByHand) {
-  @typist.type_by_hand(keys, @now)
+  @typist.type_by_hand(keys, @now())
   @run()
 }
 
@@ -707,7 +713,7 @@ test "a question stops the paste, and the engineer answers it" {
   bench.paste(["enable", "exit"])
   expect bench.keys() == "enable\r" and bench.events.last() == :shown("Password: ".bytes)
   bench.type_by_hand(:line("secret".bytes))
-  bench.typist.resume(none, bench.now)
+  bench.typist.resume(none, bench.now())
   bench.run()
   expect bench.router.entered == ["enable", "secret", "exit"]
   expect not bench.events.has(:accepted(0))
@@ -737,9 +743,9 @@ test "the engineer's Enter can't enter half of a pasted line" {
 
 test "an error cuts short what is being typed by hand" {
   var bench = Bench.new()
-  bench.typist.type_by_hand(:line("reload".bytes), bench.now)
+  bench.typist.type_by_hand(:line("reload".bytes), bench.now())
   bench.run(until_keys: 3)
-  bench.print("\r\n{fake_router.error}\r\n")
+  bench.link.print("\r\n{fake_router.error}\r\n")
   bench.run()
   expect bench.keys() == "rel"
   expect bench.type_by_hand(:line([])) fails :has_input
@@ -747,8 +753,8 @@ test "an error cuts short what is being typed by hand" {
 
 test "a key by hand whose echo is still on its way isn't entered with the next pasted line" {
   var bench = Bench.new(profile: plain_router(each(EraseKey.all)))
-  bench.latency = 300ms
-  bench.typist.type_by_hand(:key('x'), bench.now)
+  bench.link.latency = 300ms
+  bench.typist.type_by_hand(:key('x'), bench.now())
   bench.run(until_keys: 1)
   bench.paste([""])
   expect bench.router.entered == [""]
@@ -798,32 +804,32 @@ test "a damaged line is retyped even if log messages never leave a long silence"
     (6, :dropped, :doubtful),  // This key may only have been held up, so it isn't called a drop.
   )
   var bench = Bench.new([(key, mishap)], plain_router())
-  bench.chatter = Chatter { framing: each(whole_framings), interval: 300ms, next_at: bench.now }
+  bench.chatter = Chatter { framing: each(whole_framings), interval: 300ms, next_at: bench.now() }
   bench.paste(["vlan 10"])
   expect bench.router.entered == ["vlan 10"] and bench.damage() == [damage]
 }
 
 test "log messages don't make the relay repeat a pager's answer, or keep /resume from repeating a lost one" {
   var bench = Bench.new([(12, :dropped)])
-  bench.latency = 396ms
-  bench.chatter = Chatter { framing: each(whole_framings), interval: 130ms, next_at: bench.now }
+  bench.link.latency = 396ms
+  bench.chatter = Chatter { framing: each(whole_framings), interval: 130ms, next_at: bench.now() }
   bench.paste(["show run", "exit"])
   expect bench.keys() == "show run\r{" ".repeat(4)}"
-  bench.typist.resume(none, bench.now)
+  bench.typist.resume(none, bench.now())
   bench.run()
   expect bench.keys() == "show run\r{" ".repeat(8)}exit\r"
 }
 
 test "a doubled key can't stand in for a last key that is still on its way" {
   var bench = Bench.new([(6, :doubled)], Profile { ..ios(), first_gap_ms: 80 })
-  bench.latency = 200ms
+  bench.link.latency = 200ms
   bench.paste(["vlan 100"])
   expect bench.router.entered == ["vlan 100"]
 }
 
 test "nor can it when the line ends in three of that key" {
   var bench = Bench.new([(6, :doubled)], Profile { ..ios(), first_gap_ms: 80 })
-  bench.latency = 200ms
+  bench.link.latency = 200ms
   bench.paste(["vlan 1000"])
   expect bench.router.entered == ["vlan 1000"]
 }
@@ -852,7 +858,7 @@ test "in a banner, a redraw can't stand in for a dropped key" {
   var bench = Bench.new([(15, :dropped)], Profile { ..ios(), can_redraw })
   bench.start(["banner motd ^", "##"])
   bench.run(until_keys: 16)
-  bench.print(bench.router.print_log(:with_redraw))
+  bench.link.print(bench.router.print_log(:with_redraw))
   bench.run()
   expect bench.router.entered[1..] == if can_redraw { ["##"] } else { [] }
 }
@@ -875,7 +881,7 @@ test "nor can the first byte of a message on its own line pass for a redraw with
   var bench = Bench.new([(14, :doubled)], Profile { ..ios(), can_redraw: each(true, false) })
   bench.start(["banner motd ^", "*", "^"])
   bench.run(until_keys: 15)
-  bench.print(bench.router.print_log(:own_line))
+  bench.link.print(bench.router.print_log(:own_line))
   bench.run()
   expect not bench.router.entered.has("**")
 }
@@ -892,7 +898,7 @@ test "nor can a sequence number swallow that key, with or without a redraw befor
 test "nor can a byte that a stamp lent to the row make that key look like the start of a redraw" {
   var bench = Bench.new([(14, :doubled)], plain_router())
   bench.router.interruptions[66] = :after_echo
-  bench.stalls[66] = 30ms
+  bench.link.stalls[:byte(66)] = 30ms
   bench.paste(["banner motd ^", "p*x", "^"])
   expect not bench.router.entered.has("pp*x")
 }
@@ -911,7 +917,7 @@ test "a paste that is paused in a banner's line goes on" {
   bench.run(until_keys: 16)
   bench.typist.pause()
   bench.run()
-  bench.typist.resume(none, bench.now)
+  bench.typist.resume(none, bench.now())
   bench.run()
   expect bench.router.entered == ["banner motd ^", line, "^"]
 }
@@ -926,7 +932,7 @@ test "what an erasure leaves of a banner's line isn't taken for a prompt" {
   dropped = [16, 19, 20, 21, 22, 23].map(key => (key, Mishap.dropped))
   var bench = Bench.new(dropped, plain_router(:backspace))
   bench.paste(["banner motd ^", "####x", "^"])
-  if bench.typist.stop is not none { bench.typist.resume(none, bench.now) }
+  if bench.typist.stop is not none { bench.typist.resume(none, bench.now()) }
   bench.run()
   expect bench.router.entered == ["banner motd ^", "####x", "^"]
 }
@@ -935,7 +941,7 @@ test "nor is a banner's line whose Enter was lost" {
   var bench = Bench.new([(16, :dropped)])
   bench.start(["banner motd ^", "##", "x", "^"])
   bench.run(until_keys: 17)
-  bench.print(bench.router.print_log(:with_redraw))
+  bench.link.print(bench.router.print_log(:with_redraw))
   bench.run()
   expect bench.router.entered == ["banner motd ^"] and not bench.events.has(:accepted(1))
 }
@@ -944,21 +950,21 @@ test "a banner's line isn't retyped after an erasure that couldn't be seen" {
   var bench = Bench.new([17, 18, 19].map(key => (key, Mishap.dropped)), plain_router())
   bench.start(["banner motd ^", "Keep out", "^"])
   bench.run(until_keys: 17)
-  bench.print("\r\n{each("Message from bo", fake_router.error)}\r\n")
+  bench.link.print("\r\n{each("Message from bo", fake_router.error)}\r\n")
   bench.typist.pause()
   bench.run()
-  bench.typist.resume(none, bench.now)
+  bench.typist.resume(none, bench.now())
   bench.run()
   expect bench.router.entered == ["banner motd ^"]
   bench.type_by_hand(:erase)
-  bench.typist.resume(none, bench.now)
+  bench.typist.resume(none, bench.now())
   bench.run()
   expect bench.router.entered == ["banner motd ^"]
 
   // She ends the banner, and starts it again.
   bench.type_by_hand(:erase)
   bench.type_by_hand(:line("^".bytes))
-  bench.typist.resume(0, bench.now)
+  bench.typist.resume(0, bench.now())
   bench.run()
   expect bench.router.entered == ["banner motd ^", "^", "banner motd ^", "Keep out", "^"]
 }
@@ -972,9 +978,9 @@ test "nor after a log message has been taken to begin with that line's own keys"
     (35, :dropped),
   ]
   var bench = Bench.new(mishaps, Profile { ..plain_router(:backspace), first_gap_ms: 1 })
-  bench.latency = 2ms
+  bench.link.latency = 2ms
   bench.paste(["banner motd ^", line, "^"])
-  if bench.typist.stop is not none { bench.typist.resume(none, bench.now) }
+  if bench.typist.stop is not none { bench.typist.resume(none, bench.now()) }
   bench.run()
   expect bench.router.entered == ["banner motd ^"]
 }
@@ -990,7 +996,7 @@ test "after a log message between a banner's lines, the engineer can always take
     bench.type_by_hand(:line("Really".bytes))
   }
 
-  bench.typist.resume(if can_redraw { 2 } else { 3 }, bench.now)
+  bench.typist.resume(if can_redraw { 2 } else { 3 }, bench.now())
   bench.run()
   expect bench.router.entered == ["banner motd ^", "Keep out", "Really", "^"]
 }
@@ -1007,7 +1013,7 @@ test "wherever a log message stops a banner, the engineer can end it by hand and
   if bench.typist.stop is not none {
     bench.type_by_hand(:erase)
     bench.type_by_hand(:line("^".bytes))
-    bench.typist.resume(0, bench.now)
+    bench.typist.resume(0, bench.now())
     bench.run()
   }
 
@@ -1018,7 +1024,7 @@ test "an error that follows the echo of a banner's line stops the paste" {
   var bench = Bench.new()
   bench.start(["banner motd ^", "Keep out", "^"])
   bench.run(until_keys: 18)
-  bench.print("{fake_router.error}\r\n")
+  bench.link.print("{fake_router.error}\r\n")
   bench.run()
   expect bench.router.keys.size == 18 and bench.typist.stop?.reason == error_reason()
 }
@@ -1029,17 +1035,17 @@ test "an error or a log message isn't the echo of a banner's line that happens t
   var bench = Bench.new(profile: profile)
   bench.start(["banner motd ^", line, "^"])
   bench.run(until_keys: 14 + line.size)
-  bench.print("\r\nlink up\r\n")
+  bench.link.print("\r\nlink up\r\n")
   bench.run(until_keys: 15 + line.size)
   expect bench.damage().is_empty()
-  bench.print("ERROR\r\n")
+  bench.link.print("ERROR\r\n")
   bench.run()
   expect bench.events.has(:rejected(1))
 }
 
 test "a banner's line that looks like a paging prompt isn't answered" {
   var bench = Bench.new()
-  bench.latency = 100ms
+  bench.link.latency = 100ms
   bench.paste(["banner motd ^", fake_router.pager, "^"])
   expect bench.keys() == "banner motd ^\r{fake_router.pager}\r^\r"
 }
@@ -1059,12 +1065,12 @@ test "the late echo of a paused try doesn't pass for the next try's" {
     first_gap_ms: 1,
   })
 
-  bench.latency = each(103ms, 110ms, 400ms)
+  bench.link.latency = each(103ms, 110ms, 400ms)
   lines: List<Str> = if is_answer { ["crypto key generate rsa", "/when bits => a"] } else { ["a"] }
   bench.start(lines)
   bench.run(until_keys: start + 1)
   bench.typist.pause()
-  bench.typist.resume(none, bench.now)
+  bench.typist.resume(none, bench.now())
   bench.run()
   expect bench.router.entered == [lines[0]] and bench.router.answers.all(answer => answer.1 == "a")
   expect bench.has_finished()
