@@ -1,7 +1,7 @@
 // Joins a station to a fake router. A test gives the engineer's commands and reads her news, both
 // as text.
 import /demo/fake_router { Router }
-import ./command
+import ./command { Order }
 import ./paste { Line }
 import ./profile { Profile }
 import ./rig { Link, Rig }
@@ -52,6 +52,10 @@ pub fn Desk.new(profile: Profile = ios()) -> Desk {
 // Gives a command, and returns whether it was accepted.
 pub fn Desk.say(edit self, text: Str) -> Bool {
   some(:order(order)) = command.parse(text) else panic("{text} isn't an order")
+  @obey(order)
+}
+
+pub fn Desk.obey(edit self, order: Order) -> Bool {
   @station.obey(@ann, order, @now())
   @read_news()
 }

@@ -3,10 +3,13 @@
 // what the router ran.
 import /demo/fake_router { Framing, Mishap, Router }
 import ./command { Order }
+import ./desk { Desk }
 import ./paste { Line }
 import ./profile { EraseKey, Profile }
+import ./rig { Link, Rig }
 import ./samples { Stamp, ios, stamps }
-import ./station { Station, Ticket }
+import ./station { Station }
+import ./typist { Move }
 
 table Command | text: Str {
   vlan        | "vlan 100"
@@ -50,13 +53,9 @@ data Enter { line: Int, text: Text, has_run: Bool, retypes: Int, verdict: Text =
 type Entry = enter(Enter) | note(Text)
 
 data Session {
-  station: Station,
-  console: Ticket,
-  ann: Ticket,
-  router: Router,
-  now: MonotonicTime,
-  latency: Duration,
-  on_its_way: Deque<(MonotonicTime, Text)> = Deque(),
+  desk: Desk,
+  checked_news: Size = 0,
+  is_last_key: Bool = false,  // She was told `sent` as the key that is due was chosen.
   loses_enter: Bool = false,
   has_redrawn: Bool = false,
   can_redraw: Bool,
@@ -79,21 +78,33 @@ data Session {
 }
 
 fn Session.new(profile: Profile, mishaps: [(Int, Mishap)], latency: Duration) -> Session {
-  var station = Station.new(profile)
-  console = station.connect_console()
-  ann = station.attach("ann") catch _ { panic("nobody else is attached") }
-  now = Clock.monotonic()
-  station.hear(console, fake_router.prompt, now)
-  router = Router { ignored_key: '?', mishaps: Map.of_pairs(mishaps) }
-  Session {
-    station,
-    console,
-    ann,
-    router,
-    now,
-    latency,
-    can_redraw: profile.can_redraw,
-    gap_before_line: gap_of(station),
+  var desk = Desk.new(profile)
+  desk.router = Router { ignored_key: '?', mishaps: Map.of_pairs(mishaps) }
+  desk.link.latency = latency
+  Session { can_redraw: profile.can_redraw, gap_before_line: gap_of(desk.station), desk }
+}
+
+// The records are brought up to date, and checked, at each turn of the desk's.
+Session is Rig {
+  fn link(self) -> read Link { @desk.link }
+
+  fn router(self) -> read Router { @desk.router }
+
+  fn choose(edit self) -> Move {
+    move = @desk.choose()
+    @is_last_key = @read_news().has("sent")
+    if move is :rest and @desk.link.on_its_way.is_empty() { expect not @is_due_verdict }
+    move
+  }
+
+  fn press(edit self, key: u8) {
+    @press_and_record(key)
+    if @is_last_key { @check_erasure() }
+  }
+
+  fn wait(edit self, time: Duration) {
+    @desk.wait(time)
+    _ = @read_news()
   }
 }
 
@@ -103,15 +114,15 @@ fn Router.holds_keys(self) -> Bool { not @buffer.is_empty() or @is_quoting }
 
 fn Session.act(edit self, action: Action) {
   match action {
-    :let_keys_go(count) => @run(@router.keys.size + count)
-    :let_it_rest => @run(Int.max_value())
+    :let_keys_go(count) => @run(@desk.router.keys.size + count)
+    :let_it_rest => @run()
     :lose_an_enter => {
       @loses_enter = true
-      @run(Int.max_value())
+      @run()
       @loses_enter = false
     }
     :log(framing) => {
-      @on_its_way.push_back((@now + @latency, @router.print_log(framing)))
+      @desk.link.print(@desk.router.print_log(framing))
       if framing is :with_redraw { @has_redrawn = true }
       if framing is :unended { @has_unended_log = true }
       if framing is :unended { @is_due_verdict = false }  // It may hide the prompt.
@@ -124,10 +135,10 @@ fn Session.act(edit self, action: Action) {
     :abort => if @order(:abort) { @may_send_keys = true }
     :erase => if @order(:by_hand(:erase)) {
       @may_send_keys = true
-      @erasing_since = @router.keys.size
+      @erasing_since = @desk.router.keys.size
     }
     :press_x(count) => for pressed in 0..count {
-      if pressed > 0 { @run(@router.keys.size + 1) }
+      if pressed > 0 { @run(@desk.router.keys.size + 1) }
       if not @order(:by_hand(:key('x'))) { return }
       @may_send_keys = true
     }
@@ -136,12 +147,12 @@ fn Session.act(edit self, action: Action) {
     }
     :redial => {
       @is_due_verdict = false
-      @on_its_way.clear()
-      @console = @station.connect_console()
+      @desk.link.on_its_way.clear()
+      @desk.redial()
       _ = @read_news()
     }
     :paste(paste) => {
-      @station.paste(@ann, Frozen.of(paste.map(command => Line(command.text.bytes))), @now)
+      @desk.paste(paste.map(command => command.text))
       if is_refusal(@read_news()) { return }
       expect not @is_running and not @is_stopped
       @lines = paste.map(command => "{command.text}")
@@ -153,14 +164,15 @@ fn Session.act(edit self, action: Action) {
 
 // Returns whether the order was accepted.
 fn Session.order(edit self, order: Order) -> Bool {
-  gap = gap_of(@station)
-  @station.obey(@ann, order, @now)
+  gap = gap_of(@desk.station)
+  _ = @desk.obey(order)
   is_refused = is_refusal(@read_news())
 
   // An order changes the pace only by leaving a line that has had its tries.
   leaves_line = not is_refused
     and (order is :fix(_, _) | :abort or (order is :resume(some(line)) and line != @next))
-  expect gap_of(@station) == if leaves_line and @has_had_tries { @gap_before_line } else { gap }
+  expect gap_of(@desk.station)
+    == if leaves_line and @has_had_tries { @gap_before_line } else { gap }
   if leaves_line { @begin_next_line() }
 
   if is_refused { return false }
@@ -170,7 +182,7 @@ fn Session.order(edit self, order: Order) -> Bool {
 }
 
 fn Session.begin_next_line(edit self) {
-  (@gap_before_line, @has_had_tries) = (gap_of(@station), false)
+  (@gap_before_line, @has_had_tries) = (gap_of(@desk.station), false)
 }
 
 fn is_refusal(news: [Text]) -> Bool { news.any(line => line.starts_with("refused")) }
@@ -187,76 +199,46 @@ fn Session.start_at(edit self, line: Int) {
   (@is_running, @is_stopped, @may_send_keys) = (true, false, true)
 }
 
-// Runs until the station rests and the router is silent, or until that many keys have been sent.
-fn Session.run(edit self, until_keys: Int) {
-  while @router.keys.size < until_keys {
-    move = @station.step(@console, @now) else panic("this console is the newest")
-    is_last_key = @read_news().has("sent")
-    match move {
-      :press(key) => @press(key)
-      :wait(time) => @pass(time)
-      :rest if @on_its_way.is_empty() => {
-        expect not @is_due_verdict
-        return
-      }
-      :rest => @pass(forever)
-    }
-
-    if is_last_key { @check_erasure() }
-  }
-}
-
-fn Session.press(edit self, key: u8) {
+fn Session.press_and_record(edit self, key: u8) {
   expect @may_send_keys
-  ran_before = @router.entered.size
+  ran_before = @desk.router.entered.size
   if key == '\r' and @is_running and replace(edit @loses_enter, false) {
-    @router.mishaps[@router.keys.size] = :dropped
+    @desk.router.mishaps[@desk.router.keys.size] = :dropped
   }
 
   // Without a redraw, nothing shows a damaged Ctrl-V whose echo a log message has swallowed.
   is_unseen = key == 0x16 and @has_unended_log and not @can_redraw
-  if is_unseen and @router.mishaps.get(@router.keys.size) is some(:garbled | :doubled) {
-    _ = @router.mishaps.swap_remove(@router.keys.size)
+  if is_unseen and @desk.router.mishaps.get(@desk.router.keys.size) is some(:garbled | :doubled) {
+    _ = @desk.router.mishaps.swap_remove(@desk.router.keys.size)
   }
 
-  mishap = @router.mishaps.get(@router.keys.size)
+  mishap = @desk.router.mishaps.get(@desk.router.keys.size)
   if mishap is some(:log_before(:unended) | :log_after(:unended)) { @has_unended_log = true }
   if key == 0x12 or mishap is some(:log_before(:with_redraw) | :log_after(:with_redraw)) {
     @has_redrawn = true
   }
 
-  output = @router.press(key, @now)
-  if not output.is_empty() { @on_its_way.push_back((@now + @latency, output)) }
-  has_run = @router.entered.size > ran_before
+  output = @desk.link.press(edit @desk.router, key)
+  has_run = @desk.router.entered.size > ran_before
   if has_run and not @is_running { expect not @holds_pasted_keys }
-  @holds_pasted_keys = (@holds_pasted_keys or @is_running) and @router.holds_keys()
+  @holds_pasted_keys = (@holds_pasted_keys or @is_running) and @desk.router.holds_keys()
   if key != '\r' or not @is_running { return }
 
   // A blank line's lost Enter can't always be seen.
   expect not @has_lost_line
   @has_lost_line = not has_run and @lines[@next] != ""
-  expect not has_run or @router.entered.last() == @lines[@next]
+  expect not has_run or @desk.router.entered.last() == @lines[@next]
   @log.push(:enter(Enter { line: @next, text: @lines[@next], has_run, retypes: @retypes }))
   (@next, @retypes) = (@next + 1, 0)
   @begin_next_line()
   @is_due_verdict = has_run and output.ends_with(fake_router.prompt)
 }
 
-fn Session.pass(edit self, time: Duration) {
-  if @on_its_way.first() is some((at, output)) and at - @now <= time {
-    @now = at
-    @station.hear(@console, output, at)
-    _ = @on_its_way.pop_front()
-    _ = @read_news()
-  } else {
-    @now += time
-  }
-}
-
 // Checks each piece of news against the log, and returns them.
 fn Session.read_news(edit self) -> List<Text> {
-  news = @station.take_news(@ann) else panic("she is attached")
-  for line in news.lines() {
+  news = copy @desk.news[@checked_news..]
+  @checked_news += news.size
+  for line in news {
     match line.words().list() {
       ["line", ..] => @check_verdict(line)
       ["stopped", ..] => @check_stop(line)
@@ -275,14 +257,14 @@ fn Session.read_news(edit self) -> List<Text> {
     }
   }
 
-  news.lines().map(line => "{line}")
+  news
 }
 
 // An /erase leaves nothing behind, unless its own keys met a mishap or the router doubled a key.
 fn Session.check_erasure(edit self) {
   since = @erasing_since.take() else return
-  if not @router.mishaps.any((key, mishap) => mishap is :doubled or key >= since) {
-    expect not @router.holds_keys()
+  if not @desk.router.mishaps.any((key, mishap) => mishap is :doubled or key >= since) {
+    expect not @desk.router.holds_keys()
   }
 }
 
@@ -340,7 +322,7 @@ fn Session.check_account(self) {
   }
 
   expected.push("total: {@total()}")
-  expect @station.report() == expected.map(line => "account {line}\n").join("")
+  expect @desk.station.report() == expected.map(line => "account {line}\n").join("")
 
   // A line is left unconfirmed only where the paste stopped, or is still waiting for its answer.
   for at, entry in @log {
@@ -366,7 +348,7 @@ test "the account agrees with what the router ran, whatever the engineer and the
     Duration.from_ms(latency),
   )
 
-  session.router.message = "{stamps()[stamp]}{fake_router.log_text}"
+  session.desk.router.message = "{stamps()[stamp]}{fake_router.log_text}"
   for action in [Action.paste(paste)] + actions + [Action.let_it_rest] {
     session.act(action)
     session.check_account()
