@@ -11,8 +11,7 @@ fn report_of(bench: Bench) -> List<Text> {
 test "the account has each line, and the place where an error stopped the paste" {
   var bench = Bench.new([(2, :dropped)])
   bench.paste(["vlan 10", "bad", "vlan 20", "enable", "exit"])
-  bench.typist.resume(3, bench.now())
-  bench.run()
+  bench.resume(3)
   expect report_of(bench) == [
     "line 1 ok after 1 retype: vlan 10",
     "line 2 failed: bad",
@@ -38,8 +37,7 @@ test "retypes from before a stop aren't counted against the line that is entered
   bench.start(["vlan 10", "exit"])
   bench.run(until_keys: 2)
   bench.typist.pause()
-  bench.typist.resume(1, bench.now())
-  bench.run()
+  bench.resume(1)
   expect bench.damage() == [:dropped] and report_of(bench)[1] == "line 2 ok: exit"
 }
 

@@ -2,9 +2,8 @@
 // read at each question and ran at each prompt.
 import /demo/fake_router { Framing, Mishap }
 import ./bench { Bench }
-import ./profile { EraseKey, Profile }
 import ./rig { Rig }
-import ./samples { Stamp, ios, stamps }
+import ./setup { Setup }
 
 table Ask | row: Str                   | words: Str | is_confirm: Bool {
   save    | "Save it? [yes/no]: "      | "Save it"  | false
@@ -39,9 +38,6 @@ type KeyNumber = Int where 0 <= it < 40
 type Mishaps = List<(KeyNumber, Mishap)> where it.size <= 6
 type ByteNumber = Int where 0 <= it < 200
 type Interruptions = List<(ByteNumber, Framing)> where it.size <= 8
-type Millis = Int where 0 <= it <= 400
-
-data Setup { erase: EraseKey, can_redraw: Bool, latency: Millis, stamp: Stamp }
 
 fn Command.answers(self) -> List<(Ask, Reply)> {
   if @is_provided { @whens + @asks.map(ask => (ask, Reply.yes)) } else { @whens }
@@ -68,10 +64,8 @@ fn expected_input(paste: [Command]) -> List<(Text, Text)> {
   input
 }
 
-fn Setup.start(self, paste: [Command]) -> Bench {
-  var bench = Bench.new(profile: Profile { ..ios(), erase: @erase, can_redraw: @can_redraw })
-  bench.link.latency = Duration.from_ms(@latency)
-  bench.router.message = "{stamps()[@stamp]}{fake_router.log_text}"
+fn start(paste: [Command], setup: Setup) -> Bench {
+  var bench = setup.bench()
   var lines = List<Text>()
   for number, command in paste {
     output = if command.has_output { "{output_line}\r\n" } else { "" }
@@ -125,7 +119,7 @@ test "with log messages anywhere, every question gets the answer that is due, an
   pauses: List<KeyNumber>,
   setup: Setup,
 ) {
-  var bench = setup.start(paste), input = List<(Text, Text)>()
+  var bench = start(paste, setup), input = List<(Text, Text)>()
   bench.router.message = fake_router.log
   for (at, framing) in interruptions {
     if framing is not :unended { bench.router.interruptions[at] = framing }
@@ -165,7 +159,7 @@ test "whatever goes wrong, the router reads only what is due, and no key is lost
   interruptions: Interruptions,
   setup: Setup,
 ) {
-  var bench = setup.start(paste), input = List<(Text, Text)>()
+  var bench = start(paste, setup), input = List<(Text, Text)>()
   for (at, framing) in interruptions { bench.router.interruptions[at] = framing }
   for (key, mishap) in mishaps {
     if mishap is :echo_lost or (mishap is :doubled and not setup.can_redraw) { continue }
@@ -204,7 +198,7 @@ test "whenever a question times out, no answer is run, and no command is read as
   timeouts: List<KeyNumber>,
   setup: Setup,
 ) {
-  var bench = setup.start(paste), input = List<(Text, Text)>()
+  var bench = start(paste, setup), input = List<(Text, Text)>()
   bench.link.latency = 3ms  // Nothing can hold back a key that is on its way as the question goes.
   for (key, mishap) in mishaps {
     if mishap is :dropped | :garbled { bench.router.mishaps[key] = mishap }

@@ -1,6 +1,6 @@
 // Joins a typist to a fake router. A test gives it orders, and reads its events.
 import /demo/fake_router { Framing, Mishap, Router }
-import ./paste { Damage, Event, Line }
+import ./paste { ByHand, Damage, Event, Line }
 import ./profile { Profile }
 import ./rig { Link, Rig }
 import ./samples { ios }
@@ -43,12 +43,29 @@ pub fn Bench.new(mishaps: [(Int, Mishap)] = [], profile: Profile = ios()) -> Ben
   bench
 }
 
+// At this router, the command "x" asks these questions in turn.
+pub fn asking(questions: [Str], profile: Profile = ios()) -> Bench {
+  var bench = Bench.new(profile: profile)
+  bench.router.asks["x"] = questions.map(question => "{question}")
+  bench
+}
+
 pub fn Bench.start(edit self, lines: [Str]) {
   @typist.start(Frozen.of(lines.map(line => Line(line.bytes))), @now())
 }
 
 pub fn Bench.paste(edit self, lines: [Str]) {
   @start(lines)
+  @run()
+}
+
+pub fn Bench.resume(edit self, from: Size? = none) {
+  @typist.resume(from, @now())
+  @run()
+}
+
+pub fn Bench.type_by_hand(edit self, keys: ByHand) {
+  @typist.type_by_hand(keys, @now())
   @run()
 }
 

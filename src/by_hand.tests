@@ -5,6 +5,7 @@ import ./desk { Desk }
 import ./profile { EraseKey, Profile }
 import ./rig { Rig }
 import ./samples { ios }
+import ./setup { Millis }
 
 const refusal = "refused the router may be holding part of a line, so /erase it first"
 
@@ -106,7 +107,6 @@ table Delay | time: Duration {
 }
 
 type KeyCount = Int where 1 <= it <= 12
-type Millis = Int where 0 <= it <= 400
 
 type Action =
   | paste(keys: KeyCount)

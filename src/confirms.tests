@@ -4,6 +4,7 @@ import ./desk { Desk }
 import ./profile { EraseKey, Profile }
 import ./rig { Rig }
 import ./samples { ios }
+import ./setup { Millis }
 
 // This router prints a line end after `reload`, and its confirm 2.5 s later.
 fn slow_to_confirm() -> Desk {
@@ -225,7 +226,6 @@ table Delay   | time: Duration {
 type Paste = List<(Command, Bool)> where 1 <= it.size <= 3
 type LineIndex = Int where 0 <= it <= 3
 type KeyCount = Int where 1 <= it <= 14
-type Millis = Int where 0 <= it <= 400
 
 type Action =
   | paste(Paste)

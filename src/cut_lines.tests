@@ -2,11 +2,10 @@
 // told.
 import /demo/fake_router { Framing, Mishap, bits, log, proceed }
 import ./desk { Desk }
-import ./profile { EraseKey, Profile }
+import ./profile { Profile }
 import ./rig { Rig }
-import ./samples { Stamp, ios, stamps }
-
-const opening_keys = "banner motd ^\r".size
+import ./samples { ios, opening_keys }
+import ./setup { Setup }
 
 // This router reads that key as Enter.
 fn cutting_at(key: Int) -> Desk {
@@ -156,17 +155,7 @@ table Word | text: Str {
 type Words = List<Word> where 1 <= it.size <= 4
 type KeyNumber = Int where 0 <= it < 30
 type Mishaps = List<(KeyNumber, Mishap)> where it.size <= 4
-type Millis = Int where 0 <= it <= 400
 type CutIn = pause | resume | abort | redial
-
-data Setup { erase: EraseKey, can_redraw: Bool, latency: Millis, stamp: Stamp }
-
-fn Setup.desk(self) -> Desk {
-  var desk = Desk.new(Profile { ..ios(), erase: @erase, can_redraw: @can_redraw })
-  desk.link.latency = Duration.from_ms(@latency)
-  desk.router.message = "{stamps()[@stamp]}{fake_router.log_text}"
-  desk
-}
 
 fn Desk.warnings(self) -> List<Text> { @account().filter(line => line.contains("may have run")) }
 

@@ -4,6 +4,7 @@ import ./desk { Desk }
 import ./profile { EraseKey, Profile }
 import ./rig { Rig }
 import ./samples { ios }
+import ./setup { Millis }
 
 test "a line isn't entered on the echo of an earlier try" {
   can_redraw = each(true, false)
@@ -123,7 +124,6 @@ test "a last question mark whose Ctrl-V was lost is retyped, though its help is 
 }
 
 type HelpDelay = Int where 0 <= it < 1000
-type Millis = Int where 0 <= it <= 400
 type Drops = List<KeyNumber> where it.size <= 2
 
 test "whichever Ctrl-V is lost, help that begins within the echo's timeout costs no question mark" (

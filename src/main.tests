@@ -2,7 +2,7 @@
 import tasks
 import server/scenarios { checkpoint, close, connect_to, send_sigterm, wait, write_bytes }
 import /demo/fake_router { Router, bits, proceed, save }
-import ./samples
+import ./samples { ctrl_v }
 
 with scenarios
 
@@ -680,8 +680,6 @@ test "if a confirm's Enter is lost, the paste stops with its line unconfirmed" {
     expect send("ann", "/report\n").starts_with("account line 1 unconfirmed: reload in 10\n")
   })
 }
-
-const ctrl_v = "\x16"
 
 test "a question mark is pasted after Ctrl-V, and is told as it was written" {
   with_relay(() => {

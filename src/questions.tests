@@ -1,21 +1,12 @@
 // A typist at a router that asks questions.
 import /demo/fake_router { Framing, Mishap, bits, proceed, save }
-import ./bench { Bench, Chatter }
+import ./bench { Bench, Chatter, asking }
 import ./paste { Damage, Line, Reason, Stop }
-import ./profile { EraseKey, Profile }
+import ./profile { Profile }
 import ./rig { Rig }
-import ./samples { formats, ios }
+import ./samples { any_profile, formats, ios, whole_framings }
 
-const whole_framings: [Framing] = [:after_echo, :own_line, :with_redraw]
-
-// At this router, the command "x" asks these questions in turn.
-fn asking(questions: [Str], profile: Profile = ios()) -> Bench {
-  var bench = Bench.new(profile: profile)
-  bench.router.asks["x"] = questions.map(question => "{question}")
-  bench
-}
-
-// This is how much is printed before the first of them.
+// This is how much is printed before the first question of `asking`.
 const question_start = "x\r\n".size
 
 fn Bench.reason(self) -> Reason? { @typist.stop?.reason }
@@ -111,8 +102,7 @@ test "nor is a log message, a row in a banner, or one that no pasted line brough
       bench.link.print(proceed)
     }
     else => {
-      bench.typist.type_by_hand(:line("reload in 10".bytes), bench.now())
-      bench.run()
+      bench.type_by_hand(:line("reload in 10".bytes))
       bench.start(["exit"])
     }
   }
@@ -134,22 +124,13 @@ test "an error that follows a question directly fails its line, though a log mes
 test "the engineer can still answer by hand" {
   var bench = Bench.new()
   bench.paste(["reload in 10", "exit"])
-  for text in ["no", ""] {
-    bench.typist.type_by_hand(:line(text.bytes), bench.now())
-    bench.run()
-  }
+  for text in ["no", ""] { bench.type_by_hand(:line(text.bytes)) }
 
-  bench.typist.resume(none, bench.now())
-  bench.run()
+  bench.resume()
   expect bench.keys() == "reload in 10\rno\r\rexit\r" and not bench.events.has(:accepted(0))
 }
 
 fn Bench.answers(self) -> List<Text> { @router.answers.map(answer => answer.1) }
-
-fn Bench.resume(edit self, from: Size? = none) {
-  @typist.resume(from, @now())
-  @run()
-}
 
 test "a confirm gets its answer's one character, or else Enter" {
   (text, key) = each(("", "\r"), (" y", "y"), ("  ", " "))
@@ -280,10 +261,6 @@ test "a line that is entered again has all its answers afresh" {
   expect bench.keys() == "x\rybad\rx\rybad\r"
 }
 
-fn any_profile() -> Profile {
-  Profile { ..ios(), erase: each(EraseKey.all), can_redraw: each(true, false) }
-}
-
 test "an answer is typed and entered as a line is, whatever it looks like" {
   text = each("2048", "", " ", "R1#", "a]: ", "a [confirm]", "% Invalid input")
   var bench = asking([bits, bits])
@@ -392,12 +369,10 @@ test "half of an answer isn't entered with her line, or with one that she names"
     bench.resume(2)
     expect bench.reason() == :no_prompt(bits.bytes)
   } else {
-    bench.typist.type_by_hand(:erase, bench.now())
-    bench.run()
+    bench.type_by_hand(:erase)
   }
 
-  bench.typist.type_by_hand(:line("512".bytes), bench.now())
-  bench.run()
+  bench.type_by_hand(:line("512".bytes))
   bench.resume()
   expect bench.answers() == ["512"] and bench.router.entered == ["x", "exit"]
 }

@@ -1,23 +1,10 @@
 // A typist at a router that takes "?" as a call for help, unless Ctrl-V comes just before it.
 import /demo/fake_router { Framing, Mishap, bits, proceed }
-import ./bench { Bench }
-import ./paste { Damage, Line }
-import ./profile { EraseKey, Profile }
+import ./bench { Bench, asking }
+import ./paste { Line }
+import ./profile { Profile }
 import ./rig { Rig }
-import ./samples { ios, stamps }
-
-const ctrl_v = "\x16"
-
-fn any_profile() -> Profile {
-  Profile { ..ios(), erase: each(EraseKey.all), can_redraw: each(true, false) }
-}
-
-// At this router, the command "x" asks these questions in turn.
-fn asking(questions: [Str], profile: Profile = ios()) -> Bench {
-  var bench = Bench.new(profile: profile)
-  bench.router.asks["x"] = questions.map(question => "{question}")
-  bench
-}
+import ./samples { any_profile, ctrl_v, ios, stamps }
 
 // Runs until the router has had a Ctrl-V, and not yet the character that it's for.
 fn Bench.run_to_ctrl_v(edit self) {
@@ -25,11 +12,6 @@ fn Bench.run_to_ctrl_v(edit self) {
     expect @typist.is_pasting()
     @run(until_keys: @router.keys.size + 1)
   }
-}
-
-fn Bench.resume(edit self) {
-  @typist.resume(none, @now())
-  @run()
 }
 
 fn Bench.has_had_help(self) -> Bool { @events.has(:heard(:output(fake_router.help.bytes))) }
@@ -162,8 +144,7 @@ test "a Ctrl-V that a stop leaves behind is erased before any other line, though
       bench.start([next])
     }
     else => {
-      bench.typist.type_by_hand(:erase, bench.now())
-      bench.run()
+      bench.type_by_hand(:erase)
       expect bench.router.buffer == "" and not bench.router.is_quoting
       bench.typist.fix(0, Line(next.bytes), bench.now())
     }
@@ -182,8 +163,7 @@ test "an erasure after a Ctrl-V has two keys to spare, as any other does" {
   }
 
   bench.typist.pause()
-  bench.typist.type_by_hand(:erase, bench.now())
-  bench.run()
+  bench.type_by_hand(:erase)
   expect bench.router.buffer == "" and not bench.router.is_quoting
 }
 

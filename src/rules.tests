@@ -4,7 +4,8 @@ import /demo/fake_router { Framing, Mishap }
 import ./bench { Bench, Chatter }
 import ./profile { EraseKey, Profile }
 import ./rig { Rig }
-import ./samples { Stamp, formats, ios, stamps, starred_ios }
+import ./samples { formats, ios, opening_keys, opening_output, stamps, starred_ios }
+import ./setup { Setup }
 
 // Lines are made of these, which look like the things that the relay watches for.
 table Word | text: Str {
@@ -26,7 +27,6 @@ type KeyNumber = Int where 0 <= it < 60
 type Mishaps = List<(KeyNumber, Mishap)> where it.size <= 12
 type ByteNumber = Int where 0 <= it < 150
 type Interruptions = List<(ByteNumber, Framing)> where it.size <= 20
-type Millis = Int where 0 <= it <= 400
 type Banner = List<Words> where it.size <= 3
 type Drops = List<KeyNumber> where it.size <= 3
 
@@ -36,14 +36,7 @@ type Stalls = List<(ByteNumber, Stall)> where it.size <= 4
 
 type Gap = Int where 1 <= it <= 250
 
-data Setup {
-  erase: EraseKey,
-  can_redraw: Bool,
-  latency: Millis,
-  gap: Gap,
-  stalls: Stalls,
-  stamp: Stamp,
-}
+data Timing { first_gap: Gap, stalls: Stalls }
 
 fn text_of(paste: [Command]) -> List<Text> {
   paste.map(command => match command {
@@ -55,18 +48,16 @@ fn text_of(paste: [Command]) -> List<Text> {
   })
 }
 
-fn Setup.bench(
-  self,
+fn bench_for(
+  setup: Setup,
+  timing: Timing,
   mishaps: [(Int, Mishap)],
   interruptions: [(ByteNumber, Framing)],
   base: Profile = ios(),
 ) -> Bench {
-  profile = Profile { ..base, erase: @erase, can_redraw: @can_redraw, first_gap_ms: @gap }
-  var bench = Bench.new(mishaps, profile)
+  var bench = setup.bench(mishaps, Profile { ..base, first_gap_ms: timing.first_gap })
   for (at, framing) in interruptions { bench.router.interruptions[at] = framing }
-  for (at, stall) in @stalls { bench.link.stalls[:byte(at)] = Duration.from_ms(stall) }
-  bench.link.latency = Duration.from_ms(@latency)
-  bench.router.message = "{stamps()[@stamp]}{fake_router.log_text}"
+  for (at, stall) in timing.stalls { bench.link.stalls[:byte(at)] = Duration.from_ms(stall) }
   bench
 }
 
@@ -76,12 +67,15 @@ test "whatever goes wrong, the router runs just the pasted lines, in order, up t
   mishaps: Mishaps,
   interruptions: Interruptions,
   setup: Setup,
+  timing: Timing,
 ) {
   // A log message whose line doesn't end can swallow an echo too, which only a redraw then shows.
   has_unended = interruptions.any(log => log.1 is :unended)
     or mishaps.any(mishap => mishap.1 is :log_before(:unended) | :log_after(:unended))
   is_blind = has_unended and not setup.can_redraw and mishaps.any(mishap => mishap.1 is :doubled)
-  var bench = setup.bench(
+  var bench = bench_for(
+    setup,
+    timing,
     mishaps.filter_map(((key, mishap)) => if mishap is :echo_lost {
       none
     } else {
@@ -133,11 +127,17 @@ test "a paste with no quoted character is sent the same keys as if the profile h
   mishaps: Mishaps,
   interruptions: Interruptions,
   setup: Setup,
+  timing: Timing,
 ) {
   lines = text_of(paste).map(line => line.replace("?", ""))
   keys = [ios(), Profile { ..ios(), quoted: "" }].map(profile => {
-    var bench =
-      setup.bench(mishaps.map(((key, mishap)) => (Int(key), mishap)), interruptions, profile)
+    var bench = bench_for(
+      setup,
+      timing,
+      mishaps.map(((key, mishap)) => (Int(key), mishap)),
+      interruptions,
+      profile,
+    )
     bench.paste(lines.map(line => line[..]))
     bench.keys()
   })
@@ -223,6 +223,7 @@ test "log messages alone never cause a retype or a stop" (
   interruptions: Interruptions,
   chatter: Framing?,
   setup: Setup,
+  timing: Timing,
   has_any_stamp: Bool,
 ) {
   // Only a redraw gets past a message whose line doesn't end. A stamp straight after the echo could
@@ -234,7 +235,8 @@ test "log messages alone never cause a retype or a stop" (
     (Int(key), if is_before { Mishap.log_before(framing) } else { :log_after(framing) })
   })
 
-  var bench = setup.bench(mishaps, interruptions.filter(log => framings.has(log.1)), base)
+  var bench =
+    bench_for(setup, timing, mishaps, interruptions.filter(log => framings.has(log.1)), base)
   if not has_any_stamp { bench.router.message = fake_router.log }
   if chatter is some(framing) and framings.has(framing) {
     bench.chatter = Chatter { framing, interval: 130ms, next_at: bench.now() }
@@ -242,7 +244,7 @@ test "log messages alone never cause a retype or a stop" (
 
   bench.paste(lines.map(line => line[..]))
   expect bench.router.entered == lines and bench.has_finished()
-  expect bench.damage().is_empty() and bench.typist.pace.gap.ms() <= setup.gap
+  expect bench.damage().is_empty() and bench.typist.pace.gap.ms() <= timing.first_gap
 }
 
 // A paste may stop at such a message, if it hides a prompt or the router can't redraw.
@@ -250,12 +252,13 @@ test "log messages whose lines don't end are never taken for damage" (
   paste: Paste,
   interruptions: Interruptions,
   setup: Setup,
+  timing: Timing,
 ) {
-  var bench = setup.bench([], interruptions)
+  var bench = bench_for(setup, timing, [], interruptions)
   lines = text_of(paste.filter(command => command is not :bad))
   bench.paste(lines.map(line => line[..]))
   expect bench.damage().all(damage => damage is :doubtful)
-    and bench.typist.pace.gap.ms() <= setup.gap
+    and bench.typist.pace.gap.ms() <= timing.first_gap
   expect bench.router.entered == lines.first_items(bench.router.entered.size)
   expect bench.has_finished() or bench.typist.stop is not none
 }
@@ -287,15 +290,21 @@ test "a log message that begins like the keys around it is never taken for damag
   lookalike: Lookalike,
   interruptions: EarlyInterruptions,
   setup: Setup,
+  timing: Timing,
 ) {
   profile = Profile { ..ios(), logs: formats([lookalike.format]) }
-  var bench =
-    setup.bench([], interruptions.map(((at, framing)) => (ByteNumber(at), framing)), profile)
+  var bench = bench_for(
+    setup,
+    timing,
+    [],
+    interruptions.map(((at, framing)) => (ByteNumber(at), framing)),
+    profile,
+  )
   bench.router.message = lookalike.message
   lines = paste.map(keys => keys.map(key => key.text).join(""))
   bench.paste(lines.map(line => line[..]))
   expect bench.damage().all(damage => damage is :doubtful)
-    and bench.typist.pace.gap.ms() <= setup.gap
+    and bench.typist.pace.gap.ms() <= timing.first_gap
   expect bench.router.entered == lines.first_items(bench.router.entered.size)
 }
 
@@ -307,9 +316,12 @@ test "whichever characters are quoted, the router runs just the pasted lines, ho
   interruptions: EarlyInterruptions,
   pauses: Pauses,
   setup: Setup,
+  timing: Timing,
 ) {
   // As above, a lost echo is left out, and so is a swallowed one that nothing would show.
-  var bench = setup.bench(
+  var bench = bench_for(
+    setup,
+    timing,
     mishaps
       .filter(mishap => mishap.1 is not :echo_lost)
       .filter(
@@ -360,18 +372,15 @@ test "a log message and a damaged key never stop a line that can be erased" {
   }
 }
 
-// This is how much is typed and printed before a banner's first line.
-const opening_keys = "banner motd ^\r".size
-const opening_output = "banner motd ^\r\nEnter TEXT message.  End with the character '^'.\r\n".size
-
 // A log message between a banner's lines may stop the paste.
 test "a banner's lines are entered exactly, and log messages in them are never taken for damage" (
   text: Banner,
   dropped: Drops,
   interruptions: Interruptions,
   setup: Setup,
+  timing: Timing,
 ) {
-  var bench = setup.bench(dropped.map(key => (Int(key), Mishap.dropped)), [])
+  var bench = bench_for(setup, timing, dropped.map(key => (Int(key), Mishap.dropped)), [])
   for (at, framing) in interruptions { bench.router.interruptions[opening_output + at] = framing }
   var lines: List<Text> = ["banner motd ^"]
   lines.append(text_of(text.map(words => Command.plain(words))))
@@ -441,10 +450,15 @@ test "nor do several, whatever their stamp, when the output comes a byte at a ti
   is_doubled: Bool,
   interruptions: FirstInterruptions,
   setup: Setup,
+  timing: Timing,
 ) {
   lines: List<Text> = ["banner motd ^", "{keys.map(key => key.text).join("")}x", "^"]
-  var bench =
-    setup.bench([(opening_keys + damaged, if is_doubled { :doubled } else { :dropped })], [])
+  var bench = bench_for(
+    setup,
+    timing,
+    [(opening_keys + damaged, if is_doubled { :doubled } else { :dropped })],
+    [],
+  )
   for at in opening_output..opening_output + 300 { bench.link.stalls[:byte(at)] = 1ms }
   for (at, framing) in interruptions {
     // As above, a swallowed echo that nothing would show is left out.
@@ -510,9 +524,12 @@ test "whatever goes wrong in a banner, and however often it's resumed, just its 
   mishaps: BannerMishaps,
   pauses: Pauses,
   setup: Setup,
+  timing: Timing,
 ) {
   // As above, a lost echo is left out, and so is a swallowed one that nothing would show.
-  var bench = setup.bench(
+  var bench = bench_for(
+    setup,
+    timing,
     mishaps
       .filter(mishap => mishap.1 is not :echo_lost)
       .filter(

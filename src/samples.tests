@@ -1,17 +1,40 @@
 // Values that several files' tests use.
 import json
+import /demo/fake_router { Framing }
 import ./format { Format }
-import ./profile { Profile }
+import ./paste { Reason }
+import ./profile { EraseKey, Profile }
 
 pub const profiles_json: [u8] = embed "../profiles.json"
 
 pub const link_log = "*Mar  1 00:04:12.345: %LINK-3-UPDOWN: Interface Serial0, changed state to up"
 pub const invalid_input = "% Invalid input detected at '^' marker."
 
+pub const ctrl_v = "\x16"
+
+// These end the message's line.
+pub const whole_framings: [Framing] = [:after_echo, :own_line, :with_redraw]
+
+// This is how much is typed and printed before a banner's first line.
+pub const opening_keys = "banner motd ^\r".size
+
+pub const opening_output =
+  "banner motd ^\r\nEnter TEXT message.  End with the character '^'.\r\n".size
+
 // The profile that comes with the relay.
 pub fn ios() -> Profile {
   profiles = json.decode_strict<List<Profile>>(profiles_json) catch e { panic("{e}") }
   profiles[0]
+}
+
+// This router can't redraw.
+pub fn plain_router(erase: EraseKey = :ctrl_u) -> Profile {
+  Profile { ..ios(), erase, can_redraw: false }
+}
+
+// A test is run with each of these.
+pub fn any_profile() -> Profile {
+  Profile { ..ios(), erase: each(EraseKey.all), can_redraw: each(true, false) }
 }
 
 pub fn formats(sources: [Str]) -> List<Format> {
@@ -42,3 +65,5 @@ expect stamps().size == 56
 pub fn starred_ios() -> Profile {
   Profile { ..ios(), logs: [ios().logs[0]] + formats([`%{word}-{digits}-{word}: {any}`]) }
 }
+
+pub fn error_reason() -> Reason { :error(fake_router.error.bytes) }

@@ -5,9 +5,10 @@ import /demo/fake_router { Framing, Mishap, Router }
 import ./command { Order }
 import ./desk { Desk }
 import ./paste { Line }
-import ./profile { EraseKey, Profile }
+import ./profile { Profile }
 import ./rig { Link, Rig }
-import ./samples { Stamp, ios, stamps }
+import ./samples { ios }
+import ./setup { Setup }
 import ./station { Station }
 import ./typist { Move }
 
@@ -25,7 +26,6 @@ type Paste = List<Command> where 1 <= it.size <= 4
 type LineIndex = Int where 0 <= it <= 4
 type KeyCount = Int where 1 <= it <= 12
 type KeyNumber = Int where 0 <= it < 40
-type Millis = Int where 0 <= it <= 400
 
 type Action =
   | let_keys_go(KeyCount)
@@ -77,11 +77,10 @@ data Session {
   log: List<Entry> = [],
 }
 
-fn Session.new(profile: Profile, mishaps: [(Int, Mishap)], latency: Duration) -> Session {
-  var desk = Desk.new(profile)
-  desk.router = Router { ignored_key: '?', mishaps: Map.of_pairs(mishaps) }
-  desk.link.latency = latency
-  Session { can_redraw: profile.can_redraw, gap_before_line: gap_of(desk.station), desk }
+fn Session.new(setup: Setup, mishaps: [(Int, Mishap)]) -> Session {
+  var desk = setup.desk(Profile { ..ios(), quoted: "?$" })
+  (desk.router.ignored_key, desk.router.mishaps) = ('?', Map.of_pairs(mishaps))
+  Session { can_redraw: setup.can_redraw, gap_before_line: gap_of(desk.station), desk }
 }
 
 // The records are brought up to date, and checked, at each turn of the desk's.
@@ -337,18 +336,13 @@ test "the account agrees with what the router ran, whatever the engineer and the
   paste: Paste,
   actions: Actions,
   mishaps: Mishaps,
-  erase: EraseKey,
-  can_redraw: Bool,
-  latency: Millis,
-  stamp: Stamp,
+  setup: Setup,
 ) {
   var session = Session.new(
-    Profile { ..ios(), erase, can_redraw, quoted: "?$" },
+    setup,
     mishaps.filter(mishap => mishap.1 is not :echo_lost).map(((key, mishap)) => (Int(key), mishap)),
-    Duration.from_ms(latency),
   )
 
-  session.desk.router.message = "{stamps()[stamp]}{fake_router.log_text}"
   for action in [Action.paste(paste)] + actions + [Action.let_it_rest] {
     session.act(action)
     session.check_account()

@@ -2,9 +2,7 @@ import /demo/fake_router { Framing, Mishap }
 import ./bench { Bench, Chatter }
 import ./profile { EraseKey }
 import ./rig { Rig }
-import ./samples { formats, ios }
-
-const whole_framings: [Framing] = [:after_echo, :own_line, :with_redraw]
+import ./samples { error_reason, formats, ios, plain_router, whole_framings }
 
 test "a paste is typed a line at a time" {
   var bench = Bench.new()
@@ -21,10 +19,6 @@ test "a paste is typed a line at a time" {
     :finished,
     :shown("R1#".bytes),
   ]
-}
-
-fn plain_router(erase: EraseKey = :ctrl_u) -> Profile {
-  Profile { ..ios(), erase, can_redraw: false }
 }
 
 test "a damaged line is erased and retyped more slowly" {
@@ -290,8 +284,6 @@ test "a log message isn't taken for the answer to a blank line" {
   expect bench.keys() == "{line}\r" and not bench.events.has(:accepted(0))
 }
 
-fn error_reason() -> Reason { :error(fake_router.error.bytes) }
-
 test "an error stops the paste at its line" {
   framing = each(whole_framings)
   mishap: Mishap = each(:log_before(framing), :log_after(framing))
@@ -345,8 +337,7 @@ test "after an error, the engineer chooses where the paste goes on" {
     (2, ["bad", "exit"]),
     (3, ["bad"]),
   )
-  bench.typist.resume(from, bench.now())
-  bench.run()
+  bench.resume(from)
   expect bench.router.entered == entered
 }
 
@@ -358,8 +349,7 @@ test "a paste that is paused at any key goes on without losing or repeating a li
   bench.typist.pause()
   bench.run()
   expect bench.router.keys.size == keys
-  bench.typist.resume(none, bench.now())
-  bench.run()
+  bench.resume()
   expect bench.router.entered == ["vlan 10", "exit"] and bench.has_finished()
 }
 
@@ -385,11 +375,9 @@ test "a line gets its verdict even if the paste was paused or aborted before the
 test "a line whose Enter was lost isn't passed over, and is retyped if the engineer asks" {
   var bench = Bench.new([(7, :dropped)])
   bench.paste(["vlan 10", "exit"])
-  bench.typist.resume(none, bench.now())
-  bench.run()
+  bench.resume()
   expect bench.keys() == "vlan 10\r"
-  bench.typist.resume(0, bench.now())
-  bench.run()
+  bench.resume(0)
   expect bench.router.entered == ["vlan 10", "exit"]
 }
 
@@ -403,8 +391,7 @@ test "nor is it passed over after the console has redialed, or the engineer has 
 
   expect bench.typist.resume(none, bench.now()) fails :line_in_doubt
   bench.type_by_hand(:erase)
-  bench.typist.resume(0, bench.now())
-  bench.run()
+  bench.resume(0)
   expect bench.router.entered == ["interface Serial1", "shutdown"]
 }
 
@@ -443,8 +430,7 @@ test "an answer to a paging prompt that is dropped is repeated only when the pas
   var bench = Bench.new([(key, :dropped)])
   bench.paste(["show run", "exit"])
   expect bench.router.keys.size == key + 1
-  bench.typist.resume(none, bench.now())
-  bench.run()
+  bench.resume()
   expect bench.router.entered == ["show run", "exit"]
 }
 
@@ -703,18 +689,12 @@ test "a console that has shown nothing yet is asked for its prompt, but never wi
   expect bench.router.entered == if can_redraw { ["exit"] } else { [] }
 }
 
-fn Bench.type_by_hand(edit self, keys: ByHand) {
-  @typist.type_by_hand(keys, @now())
-  @run()
-}
-
 test "a question stops the paste, and the engineer answers it" {
   var bench = Bench.new()
   bench.paste(["enable", "exit"])
   expect bench.keys() == "enable\r" and bench.events.last() == :shown("Password: ".bytes)
   bench.type_by_hand(:line("secret".bytes))
-  bench.typist.resume(none, bench.now())
-  bench.run()
+  bench.resume()
   expect bench.router.entered == ["enable", "secret", "exit"]
   expect not bench.events.has(:accepted(0))
 }
@@ -815,8 +795,7 @@ test "log messages don't make the relay repeat a pager's answer, or keep /resume
   bench.chatter = Chatter { framing: each(whole_framings), interval: 130ms, next_at: bench.now() }
   bench.paste(["show run", "exit"])
   expect bench.keys() == "show run\r{" ".repeat(4)}"
-  bench.typist.resume(none, bench.now())
-  bench.run()
+  bench.resume()
   expect bench.keys() == "show run\r{" ".repeat(8)}exit\r"
 }
 
@@ -917,8 +896,7 @@ test "a paste that is paused in a banner's line goes on" {
   bench.run(until_keys: 16)
   bench.typist.pause()
   bench.run()
-  bench.typist.resume(none, bench.now())
-  bench.run()
+  bench.resume()
   expect bench.router.entered == ["banner motd ^", line, "^"]
 }
 
@@ -953,19 +931,16 @@ test "a banner's line isn't retyped after an erasure that couldn't be seen" {
   bench.link.print("\r\n{each("Message from bo", fake_router.error)}\r\n")
   bench.typist.pause()
   bench.run()
-  bench.typist.resume(none, bench.now())
-  bench.run()
+  bench.resume()
   expect bench.router.entered == ["banner motd ^"]
   bench.type_by_hand(:erase)
-  bench.typist.resume(none, bench.now())
-  bench.run()
+  bench.resume()
   expect bench.router.entered == ["banner motd ^"]
 
   // She ends the banner, and starts it again.
   bench.type_by_hand(:erase)
   bench.type_by_hand(:line("^".bytes))
-  bench.typist.resume(0, bench.now())
-  bench.run()
+  bench.resume(0)
   expect bench.router.entered == ["banner motd ^", "^", "banner motd ^", "Keep out", "^"]
 }
 
@@ -1013,8 +988,7 @@ test "wherever a log message stops a banner, the engineer can end it by hand and
   if bench.typist.stop is not none {
     bench.type_by_hand(:erase)
     bench.type_by_hand(:line("^".bytes))
-    bench.typist.resume(0, bench.now())
-    bench.run()
+    bench.resume(0)
   }
 
   expect bench.router.entered.last_items(5).join("\n") == lines.join("\n") and bench.has_finished()
@@ -1070,8 +1044,7 @@ test "the late echo of a paused try doesn't pass for the next try's" {
   bench.start(lines)
   bench.run(until_keys: start + 1)
   bench.typist.pause()
-  bench.typist.resume(none, bench.now())
-  bench.run()
+  bench.resume()
   expect bench.router.entered == [lines[0]] and bench.router.answers.all(answer => answer.1 == "a")
   expect bench.has_finished()
 }
