@@ -43,7 +43,7 @@ fn Command.answers(self) -> List<(Ask, Reply)> {
   if @is_provided { @whens + @asks.map(ask => (ask, Reply.yes)) } else { @whens }
 }
 
-// What the ticket has the router read, in order, if the engineer answers "n" wherever it stops.
+// What the router ought to read, in order, if the engineer answers "n" wherever it stops.
 fn expected_input(paste: [Command]) -> List<(Text, Text)> {
   var input = List<(Text, Text)>()
   for number, command in paste {

@@ -150,7 +150,7 @@ test "whatever was typed, lost or hidden before, /type runs just its own line or
       :press_q => _ = desk.try_to_send("/key q")
       :press_ctrl_c => _ = desk.try_to_send("/key ctrl-c")
       :erase => {
-        // The ticket has this erasure believed, at a console that has just connected.
+        // At a console that has just connected, an erasure is believed, so its loss can't be seen.
         if has_redialed { desk.router.mishaps.clear() }
         _ = desk.try_to_send("/erase")
       }

@@ -32,7 +32,7 @@ test "a paste sends nothing while a line that she typed may yet bring a confirm"
   expect desk.router.answers == [(proceed, "n")] and desk.router.entered == ["reload", "vlan 20"]
 }
 
-test "nor does one that is resumed past a line that is still running" {
+test "a paste sends nothing if it's resumed past a line that may yet bring a confirm" {
   var desk = slow_to_confirm()
   desk.paste(["reload", "vlan 10"])
   desk.run(until_keys: "reload\r".size)
@@ -109,7 +109,7 @@ test "a confirm that someone else caused gets no key, wherever a paste has got t
   expect desk.keys() == keys
 }
 
-test "the wait ends at a prompt, so the row is asked for if it's lost after that" {
+test "the wait after an Enter ends at a prompt, so the row is asked for if it's lost after that" {
   var desk = Desk.new()
   desk.send("/type write")
   desk.run_for(100ms)
@@ -139,7 +139,7 @@ test "a line is taken to have lost its Enter once it has stayed on the row for t
   expect desk.router.entered == ["vlan 10"] and desk.is_done()
 }
 
-test "a space that she typed, and whose Enter was lost, isn't taken for a pasted line's answer" {
+test "a space that she typed, and whose Enter was lost, isn't taken for a pasted line's reply" {
   var desk = Desk.new()
   desk.router.mishaps[1] = :dropped
   desk.send("/type  ")
@@ -171,7 +171,7 @@ test "a slow pager gets one space, so the confirm after it reads its own answer"
   expect desk.account().has("answered \"{delete}\" with \"n\"")
 }
 
-test "if that space is lost, the paste stops, and /resume sends another" {
+test "if a pager's space is lost, the paste stops, and /resume sends another" {
   var desk = slow_to_page()
   desk.router.mishaps["clean\r".size] = :dropped
   desk.paste(clean)
@@ -182,7 +182,7 @@ test "if that space is lost, the paste stops, and /resume sends another" {
   expect desk.keys() == "clean\r  nvlan 10\r" and desk.is_done()
 }
 
-test "her own key counts as that pager's space, even if it's sent before the pager is seen" {
+test "the engineer's own key counts as a pager's space, even if it's sent before the pager is seen" {
   var desk = slow_to_page()
   desk.link.latency = 100ms
   desk.paste(clean)

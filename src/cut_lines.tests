@@ -34,7 +34,7 @@ test "if the router runs half a line, the paste stops, and /resume types that li
   expect desk.account()[..3] == [stop, "line 1 ok: no vlan 1-5", "line 2 ok: vlan 20"]
 }
 
-test "a prompt that is shown again with its keys doesn't stop it" {
+test "a prompt that is shown again with its keys isn't taken for half a line" {
   var desk = Desk.new()
   desk.paste(["no vlan 1-5", "vlan 20"])
   desk.run(until_keys: "no vlan 1".size)
@@ -44,7 +44,7 @@ test "a prompt that is shown again with its keys doesn't stop it" {
   expect desk.router.entered == ["no vlan 1-5", "vlan 20"] and desk.stops().is_empty()
 }
 
-test "a bare line end in a banner's line stops it too" {
+test "a bare line end in a banner's line stops the paste" {
   kept = each("Keep", "")
   var desk = cutting_at(opening_keys + kept.size)
   desk.paste(["banner motd ^", "Keep-out", "^"])
@@ -56,7 +56,7 @@ test "a bare line end in a banner's line stops it too" {
   expect desk.router.entered == ["banner motd ^", kept, "Keep-out", "^"]
 }
 
-test "so does one at a prompt, and a slow confirm that follows gets no redraw" {
+test "a bare line end at a prompt stops the paste, and a slow confirm that follows gets no redraw" {
   var desk = cutting_at("reload".size)
   desk.link.latency = 3ms
   desk.router.asks["reload"] = [proceed]
@@ -100,7 +100,7 @@ test "half an answer isn't retyped when its question is asked again" {
   expect desk.router.answers == [(bits, "20"), (bits, "2048")]
 }
 
-test "a new prompt without the keys is no surprise once the relay has erased them" {
+test "a new prompt isn't taken for half a line once the relay has erased the keys" {
   var desk = Desk.new()
   desk.router.mishaps[3] = :dropped
   desk.paste(["vlan 10"])
@@ -110,7 +110,7 @@ test "a new prompt without the keys is no surprise once the relay has erased the
   expect desk.stops().is_empty() and desk.router.entered == ["vlan 10"]
 }
 
-test "nor is a row that a garbled key has erased" {
+test "a row that a garbled key has erased isn't taken for half a line" {
   var desk = Desk.new()
   desk.router.mishaps[2] = :log_after(each(Framing.own_line, :with_redraw))
   desk.router.misread[4] = each(0x15, 0x08)
@@ -119,7 +119,7 @@ test "nor is a row that a garbled key has erased" {
   expect desk.stops().is_empty() and desk.router.entered == ["vlan 10"]
 }
 
-test "nor is the row after help, though it looks like the keys that were on their way" {
+test "the row after help isn't taken for half a line, though it looks like the keys on their way" {
   var desk = Desk.new()
   desk.router.mishaps = Map.of_pairs([(2, Mishap.dropped), (4, :dropped)])
   desk.link.stalls[:text("\r\n{fake_router.help}")] = 51ms
@@ -128,7 +128,7 @@ test "nor is the row after help, though it looks like the keys that were on thei
   expect desk.stops().is_empty() and desk.router.entered == ["???"]
 }
 
-test "nor, in a banner, is the line end before a log message whose own doesn't come" {
+test "in a banner, the line end before an unended log message isn't taken for half a line" {
   var desk = Desk.new(Profile { ..ios(), can_redraw: false })
   desk.router.message = "000123: {log}"
   desk.router.mishaps[opening_keys + 3] = :echo_lost
@@ -198,7 +198,7 @@ test "whichever key is read as Enter, the account quotes what ran, and no more i
   expect desk.keys().count("\r") == opening.size
 }
 
-test "no other damage or log message is taken for that" (
+test "no log message or damage but a stray Enter is taken for half a line" (
   words: Words,
   is_in_banner: Bool,
   mishaps: Mishaps,

@@ -167,7 +167,7 @@ test "only a line that ends in a quoted character waits for help" {
   expect desk.router.entered.is_empty() == is_slow
 }
 
-test "that wait doesn't count toward the prompt's timeout" {
+test "the wait for help doesn't count toward the prompt's timeout" {
   var desk = Desk.new(Profile { ..ios(), prompt_timeout_ms: 1001 })
   desk.link.latency = 200ms
   desk.paste(["why?"])

@@ -459,7 +459,7 @@ test "aborting a paste erases its unfinished line" {
   })
 }
 
-// A scene takes 100 ms to answer a key, so the echo is given longer than that.
+// A scene takes 100 ms to echo a key, so the echo is given longer than that.
 const quick_profiles = """
   [\{
     "consoles": ["edge", "core"], "prompts": ["R1#"], "logs": [], "errors": [],

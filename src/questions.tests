@@ -50,7 +50,7 @@ test "a line of output isn't joined to a question by a log message between them"
   expect bench.reason() == asks(question)
 }
 
-test "nor is a question that another has replaced" {
+test "a question isn't joined by a log message to another that has replaced it" {
   var bench = asking([save])
   bench.start(["x"])
   bench.run(until_keys: 2)
@@ -92,7 +92,7 @@ test "a line whose Enter was lost isn't a question, though it ends like one" {
   expect bench.reason() == :no_prompt("R1#{line}".bytes)
 }
 
-test "nor is a log message, a row in a banner, or one that no pasted line brought" {
+test "a log message, a row in a banner, or one that no pasted line brought isn't a question" {
   var bench = asking(["{fake_router.log} [confirm]"])
   match each("log", "banner", "by hand") {
     "log" => bench.start(["x"])
@@ -121,7 +121,7 @@ test "an error that follows a question directly fails its line, though a log mes
   expect bench.events.has(:rejected(0)) and bench.reason() is some(:error(_))
 }
 
-test "the engineer can still answer by hand" {
+test "the engineer can reply to questions by /type" {
   var bench = Bench.new()
   bench.paste(["reload in 10", "exit"])
   for text in ["no", ""] { bench.type_by_hand(:line(text.bytes)) }
@@ -142,7 +142,7 @@ test "a confirm gets its answer's one character, or else Enter" {
   expect not bench.events.any(event => event is :heard(_))
 }
 
-test "a longer answer stops the paste" {
+test "an answer of more than one key stops the paste at a confirm" {
   var bench = asking([proceed])
   bench.paste(["x", "/when reload => yes", "/when reload => y"])
   expect bench.keys() == "x\r" and bench.reason() == :answer_too_long(proceed.bytes, 1)
@@ -224,7 +224,7 @@ test "unused answers survive a pause, and a used one stays used" {
   expect bench.keys() == "x\rabexit\r" and bench.events.has(:accepted(0))
 }
 
-test "they lapse at a prompt, an error or a lost console, and when the engineer cuts in" {
+test "unused answers lapse at a prompt, an error or a lost console, and when the engineer cuts in" {
   var bench = asking([proceed])
   bench.router.ignored_key = 'k'
   bench.start(["x", "/when reload => y", "exit"])
@@ -316,7 +316,7 @@ test "if the question goes away, the paste stops, and the answer gets nowhere el
   expect bench.router.entered == if next == "" { ["x", "exit"] } else { ["x"] }
 }
 
-test "nor is a redraw or an erasure sent once other output has ended the answer's row" {
+test "no redraw or erasure is sent once other output has ended the answer's row" {
   var bench = asking([bits], any_profile())
   bench.router.mishaps[3] = :dropped
   bench.start(["x", "/when modulus => 2048"])
@@ -415,7 +415,7 @@ test "the engineer's answer is checked as a pasted one is, and the pasted ones g
   expect bench.answers() == ["no", ""] and bench.damage() == [:dropped] and bench.has_finished()
 }
 
-test "she can answer a confirm whose pasted answer was too long" {
+test "the engineer can answer a confirm whose pasted answer was too long" {
   var bench = asking([proceed])
   bench.paste(["x", "/when reload => yes", "exit"])
   expect bench.answer("yes") fails :more_than_a_key
@@ -423,7 +423,7 @@ test "she can answer a confirm whose pasted answer was too long" {
   expect bench.keys() == "x\ryexit\r"
 }
 
-test "her answer is refused unless the question that stopped the paste is still waiting" {
+test "/answer is refused unless the question that stopped the paste is still waiting" {
   var bench = asking([save, proceed])
   bench.start(["x", "exit"])
   expect bench.answer("") fails :no_question
@@ -448,7 +448,7 @@ test "her answer is refused unless the question that stopped the paste is still 
   expect bench.answer("") fails :no_question
 }
 
-test "her answer doesn't go to a question that takes that one's place before it's sent" {
+test "/answer doesn't go to a question that replaces its own before it's sent" {
   var bench = asking([proceed, "Erase? [confirm]"])
   bench.paste(["x"])
   bench.typist.give_answer([], bench.now())

@@ -50,7 +50,7 @@ test "a line is retyped if any one key is damaged, be it a Ctrl-V or the charact
   expect bench.damage().size == 1 or (mishap is :doubled and bench.has_had_help())
 }
 
-test "so is an answer" {
+test "an answer is retyped if any one key is damaged, be it a Ctrl-V or the character after one" {
   var bench = asking([bits], any_profile())
   bench.router.mishaps["x\r".size + each(0..5)] = each(Mishap.dropped, :garbled)
   bench.paste(["x", "/when bits => ?a?", "exit"])
@@ -71,7 +71,7 @@ test "a log message after a Ctrl-V never keeps it from its character, and isn't 
   expect bench.damage().all(damage => damage is :doubtful) and bench.typist.pace.gap <= 20ms
 }
 
-test "nor does one that stalls, or whose line doesn't end" {
+test "a log message that stalls, or whose line doesn't end, never keeps a Ctrl-V from its character" {
   var bench = asking([bits])
   bench.start(each(["a?b"][..], ["x", "/when bits => a?b"]))
   bench.run_to_ctrl_v()

@@ -406,7 +406,7 @@ test "one damaged key and one log message never change a short line of a banner"
   }
 }
 
-test "nor does a message whose stamp begins like that line, on either side of the damaged key" {
+test "a damaged key never changes a banner's line, beside a message whose stamp begins like it" {
   (stamp, keys) = each(
     ("*Mar  1 00:04:12: ", "*"),
     (".Mar  1 00:04:12: ", "."),
@@ -444,7 +444,7 @@ type StampKeys = List<StampKey> where it.size <= 5
 type FirstByte = Int where 0 <= it < 8
 type FirstInterruptions = List<(FirstByte, Framing)> where it.size <= 3
 
-test "nor do several, whatever their stamp, when the output comes a byte at a time" (
+test "a damaged key and several log messages never change a banner's line, a byte at a time" (
   keys: StampKeys,
   damaged: FirstByte,
   is_doubled: Bool,

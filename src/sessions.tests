@@ -68,7 +68,7 @@ data Session {
   is_stopped: Bool = false,
   may_send_keys: Bool = false,   // She has had her say since the last error.
   erasing_since: Int? = none,    // the first key of an /erase that is under way
-  is_due_verdict: Bool = false,  // The answer to an Enter is on its way, and nothing has cut in.
+  is_due_verdict: Bool = false,  // The reply to an Enter is on its way, and nothing has cut in.
   has_lost_line: Bool = false,   // A line's Enter was lost, and she hasn't said where to go on.
   holds_pasted_keys: Bool = false,
   retypes: Int = 0,
@@ -270,7 +270,7 @@ fn Session.check_erasure(edit self) {
 fn Session.check_verdict(edit self, news: Str) {
   at = @log.find_last_where(entry => entry is :enter(_)) else panic("no Enter was sent")
   if edit @log[at] is :enter(enter) {
-    // A redraw is byte for byte the answer to a blank line.
+    // A redraw is byte for byte the reply to a blank line.
     expect enter.has_run or (enter.text == "" and @has_redrawn)
     expect enter.verdict == "unconfirmed"
     @is_due_verdict = false
@@ -323,7 +323,7 @@ fn Session.check_account(self) {
   expected.push("total: {@total()}")
   expect @desk.station.report() == expected.map(line => "account {line}\n").join("")
 
-  // A line is left unconfirmed only where the paste stopped, or is still waiting for its answer.
+  // A line is left unconfirmed only where the paste stopped, or is still waiting for its verdict.
   for at, entry in @log {
     if entry is :enter(enter) and enter.verdict == "unconfirmed" {
       expect @log.get(at + 1) is some(:note(_)) or (at + 1 == @log.size and @is_running)

@@ -199,8 +199,8 @@ test "a prompt that was cut in two at one line is read whole at the next" {
 }
 
 test "a prompt or a pager that is cut in two is known, though a message came just before it" {
-  (line, answer, size) = each(("show version", "IOS 12.1", 3), ("show run", "hostname R1", 10))
-  start = "{line}\r\n{answer}\r\n".size
+  (line, output, size) = each(("show version", "IOS 12.1", 3), ("show run", "hostname R1", 10))
+  start = "{line}\r\n{output}\r\n".size
   var bench = Bench.new(profile: plain_router())
   bench.router.interruptions[start] = each(whole_framings)
   bench.router.interruptions[start + each(1..size)] = each(whole_framings)
@@ -272,7 +272,7 @@ test "Enter is never repeated" {
   expect bench.typist.stop == Stop { next: 1, unanswered: 0, reason: :no_prompt("R1#{line}".bytes) }
 }
 
-test "a log message isn't taken for the answer to a blank line" {
+test "a log message isn't taken for the reply to a blank line" {
   line = each("", " ")
   var bench = Bench.new([(line.size, :dropped)])
   bench.start([line, "exit"])
@@ -295,7 +295,7 @@ test "an error stops the paste at its line" {
   expect not bench.events.has(:accepted(1))
 }
 
-// The answer to "bad" has its error from this byte on.
+// The reply to "bad" has its error from this byte on.
 const error_start = "bad\r\n   ^\r\n".size
 
 test "an error stops the paste, at whichever of its bytes a log message falls" {
@@ -362,7 +362,7 @@ test "an error that comes during a pause becomes the reason for the stop" {
   expect bench.typist.stop == Stop { next: 1, unanswered: 0, reason: error_reason() }
 }
 
-test "a line gets its verdict even if the paste was paused or aborted before the answer came" {
+test "a line gets its verdict even if the paste was paused or aborted before the reply came" {
   (line, verdict) = each(("bad", Event.rejected(0)), ("end", :accepted(0)))
   var bench = Bench.new()
   bench.start([line, "exit"])
@@ -381,7 +381,7 @@ test "a line whose Enter was lost isn't passed over, and is retyped if the engin
   expect bench.router.entered == ["vlan 10", "exit"]
 }
 
-test "nor is it passed over after the console has redialed, or the engineer has typed or erased" {
+test "a line whose Enter was lost isn't passed over after a redial, a /key or an /erase" {
   var bench = Bench.new([("interface Serial1".size, :dropped)])
   bench.paste(["interface Serial1", "shutdown"])
   match each(none, ByHand.erase, ByHand.key('y')) {
@@ -406,7 +406,7 @@ test "the engineer's Enter can't enter a line whose own was lost, though a log m
   expect bench.router.entered == [""]
 }
 
-test "each paging prompt is answered once, and the pages are passed on" {
+test "each pager gets one space, and the pages are passed on" {
   var bench = Bench.new([(each(8..16), :log_after(each(whole_framings)))])
   bench.paste(["show run", "exit"])
   expect bench.keys() == "show run\r{" ".repeat(7)}exit\r" and bench.has_finished()
@@ -425,7 +425,7 @@ test "all of a command's output is passed on once, at whichever of its bytes log
   expect pieces.flat_map(piece => piece) == "IOS 12.1".bytes
 }
 
-test "an answer to a paging prompt that is dropped is repeated only when the paste is resumed" {
+test "a pager's space that is dropped is repeated only when the paste is resumed" {
   key = each(9..16)
   var bench = Bench.new([(key, :dropped)])
   bench.paste(["show run", "exit"])
@@ -434,7 +434,7 @@ test "an answer to a paging prompt that is dropped is repeated only when the pas
   expect bench.router.entered == ["show run", "exit"]
 }
 
-test "a needless answer to a slow pager doesn't get into the next line" {
+test "a needless space for a slow pager doesn't get into the next line" {
   var bench = Bench.new()
   bench.start(["show run", "exit"])
   bench.run(until_keys: 15)
@@ -449,7 +449,7 @@ test "a needless answer to a slow pager doesn't get into the next line" {
   expect bench.router.entered == ["show run", "exit"]
 }
 
-test "a paging prompt after an error isn't answered" {
+test "a pager after an error gets no space" {
   var bench = Bench.new()
   bench.start(["show run"])
   bench.run(until_keys: 9)
@@ -465,7 +465,7 @@ test "a log message whose line never ends is got past by a redraw" {
   expect bench.events.any(event => event is :heard(:log(_)))
 }
 
-test "without a redraw, such a message stops the paste, but isn't taken for damage" {
+test "without a redraw, a log message whose line never ends stops the paste, but isn't damage" {
   var bench = Bench.new([(each(0..7), :log_after(:unended))], plain_router())
   bench.paste(["vlan 10"])
   expect bench.typist.stop?.reason is some(:unreadable(_)) and bench.damage().is_empty()
@@ -647,7 +647,7 @@ test "a log message that begins like the next key isn't blamed on the router" {
   expect bench.damage().is_empty() and bench.typist.pace.gap <= 20ms
 }
 
-test "nor does it pass for that key's echo, if the key was dropped" {
+test "a log message that begins like a dropped key doesn't pass for its echo" {
   logs = formats([`{digits}: %{word}-{digits}-{word}: {any}`])
   var bench = Bench.new([(6, :dropped)], Profile { ..ios(), logs })
   bench.start(["vlan 10"])
@@ -657,7 +657,7 @@ test "nor does it pass for that key's echo, if the key was dropped" {
   expect bench.router.entered == ["vlan 10"] and bench.keys().count("\r") == 1
 }
 
-test "nor is a redraw garbled if a log message could begin with its prompt" {
+test "a redraw isn't called garbled if a log message could begin with its prompt" {
   var bench = Bench.new(profile: Profile { ..ios(), logs: formats([`{any}%UP`]) })
   bench.router.message = "0 a%UP"
   bench.router.interruptions =
@@ -689,7 +689,7 @@ test "a console that has shown nothing yet is asked for its prompt, but never wi
   expect bench.router.entered == if can_redraw { ["exit"] } else { [] }
 }
 
-test "a question stops the paste, and the engineer answers it" {
+test "a request for a password stops the paste, and the engineer types it" {
   var bench = Bench.new()
   bench.paste(["enable", "exit"])
   expect bench.keys() == "enable\r" and bench.events.last() == :shown("Password: ".bytes)
@@ -747,7 +747,7 @@ test "a key by hand whose echo was lost isn't entered with the next pasted line"
   expect bench.router.entered == ["exit"]
 }
 
-test "keys by hand that weren't echoed are erased too" {
+test "/erase covers keys by hand that weren't echoed" {
   var bench = Bench.new(profile: plain_router(each(EraseKey.all)))
   bench.type_by_hand(:line("enable".bytes))
   for key in "oops".bytes { bench.type_by_hand(:key(key)) }
@@ -755,7 +755,7 @@ test "keys by hand that weren't echoed are erased too" {
   expect bench.router.buffer == ""
 }
 
-test "so is a line by hand that wasn't echoed, and whose Enter was lost" {
+test "/erase covers a line by hand that wasn't echoed, and whose Enter was lost" {
   var bench = Bench.new([("enable\rsecret".size, :dropped)], plain_router(each(EraseKey.all)))
   bench.type_by_hand(:line("enable".bytes))
   bench.type_by_hand(:line("secret".bytes))
@@ -789,7 +789,7 @@ test "a damaged line is retyped even if log messages never leave a long silence"
   expect bench.router.entered == ["vlan 10"] and bench.damage() == [damage]
 }
 
-test "log messages don't make the relay repeat a pager's answer, or keep /resume from repeating a lost one" {
+test "log messages don't make the relay repeat a pager's space, or keep /resume from repeating a lost one" {
   var bench = Bench.new([(12, :dropped)])
   bench.link.latency = 396ms
   bench.chatter = Chatter { framing: each(whole_framings), interval: 130ms, next_at: bench.now() }
@@ -806,7 +806,7 @@ test "a doubled key can't stand in for a last key that is still on its way" {
   expect bench.router.entered == ["vlan 100"]
 }
 
-test "nor can it when the line ends in three of that key" {
+test "a doubled key can't stand in for a last key, when the line ends in three of that key" {
   var bench = Bench.new([(6, :doubled)], Profile { ..ios(), first_gap_ms: 80 })
   bench.link.latency = 200ms
   bench.paste(["vlan 1000"])
@@ -849,14 +849,14 @@ test "in a banner, a doubled key after a log message doesn't pass for a redraw" 
   expect bench.router.entered == ["banner motd ^", "** Keep out", "^"]
 }
 
-test "nor can a doubled first key hide in a log message that another one follows" {
+test "in a banner, a doubled first key can't hide in a log message that another one follows" {
   var bench = Bench.new([(14, :doubled)])
   bench.router.interruptions = Map.of_pairs([(65, Framing.unended), (66, :own_line)])
   bench.paste(["banner motd ^", "x", "^"])
   expect bench.router.entered == ["banner motd ^", "x", "^"]
 }
 
-test "nor can the first byte of a message on its own line pass for a redraw without that key" {
+test "in a banner, a log message's first byte can't pass for a redraw without a doubled key" {
   var bench = Bench.new([(14, :doubled)], Profile { ..ios(), can_redraw: each(true, false) })
   bench.start(["banner motd ^", "*", "^"])
   bench.run(until_keys: 15)
@@ -865,7 +865,7 @@ test "nor can the first byte of a message on its own line pass for a redraw with
   expect not bench.router.entered.has("**")
 }
 
-test "nor can a sequence number swallow that key, with or without a redraw before it" {
+test "in a banner, a sequence number can't swallow a doubled key, with or without a redraw before it" {
   var bench = Bench.new([(14, :doubled)], plain_router())
   bench.router.message = "000123: {fake_router.log_text}"
   bench.router.interruptions = Map.of_pairs([(66, each(whole_framings)), (67, :after_echo)])
@@ -874,7 +874,7 @@ test "nor can a sequence number swallow that key, with or without a redraw befor
   expect not bench.router.entered.has("{key}{key}x")
 }
 
-test "nor can a byte that a stamp lent to the row make that key look like the start of a redraw" {
+test "in a banner, a byte that a stamp lent to the row can't make a doubled key look like a redraw" {
   var bench = Bench.new([(14, :doubled)], plain_router())
   bench.router.interruptions[66] = :after_echo
   bench.link.stalls[:byte(66)] = 30ms
@@ -915,7 +915,7 @@ test "what an erasure leaves of a banner's line isn't taken for a prompt" {
   expect bench.router.entered == ["banner motd ^", "####x", "^"]
 }
 
-test "nor is a banner's line whose Enter was lost" {
+test "a banner's line whose Enter was lost isn't taken for a prompt" {
   var bench = Bench.new([(16, :dropped)])
   bench.start(["banner motd ^", "##", "x", "^"])
   bench.run(until_keys: 17)
@@ -944,7 +944,7 @@ test "a banner's line isn't retyped after an erasure that couldn't be seen" {
   expect bench.router.entered == ["banner motd ^", "^", "banner motd ^", "Keep out", "^"]
 }
 
-test "nor after a log message has been taken to begin with that line's own keys" {
+test "a banner's line isn't retyped after a log message has been taken to begin with its keys" {
   line = "%SYS-5-CONFIG_I: xyz"
   mishaps: [(Int, Mishap)] = [
     (32, :doubled),
@@ -960,7 +960,7 @@ test "nor after a log message has been taken to begin with that line's own keys"
   expect bench.router.entered == ["banner motd ^"]
 }
 
-// The message's line break could be the answer to Enter, or come before the message in its place.
+// The message's line break could be the reply to Enter, or come before the message in its place.
 test "after a log message between a banner's lines, the engineer can always take the paste on" {
   can_redraw = each(true, false)
   var bench = Bench.new([(22, :log_after(:after_echo))], Profile { ..ios(), can_redraw })
@@ -1017,7 +1017,7 @@ test "an error or a log message isn't the echo of a banner's line that happens t
   expect bench.events.has(:rejected(1))
 }
 
-test "a banner's line that looks like a paging prompt isn't answered" {
+test "a banner's line that looks like a pager gets no space" {
   var bench = Bench.new()
   bench.link.latency = 100ms
   bench.paste(["banner motd ^", fake_router.pager, "^"])
