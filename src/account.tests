@@ -9,7 +9,7 @@ fn report_of(bench: Bench) -> List<Text> {
 }
 
 test "the account has each line, and the place where an error stopped the paste" {
-  var bench = Bench.new([(2, :dropped)])
+  var bench = Bench.new([("vl".size, :dropped)])
   bench.paste(["vlan 10", "bad", "vlan 20", "enable", "exit"])
   bench.resume(3)
   expect report_of(bench) == [

@@ -32,7 +32,7 @@ test "/type is refused if an erasure was lost behind a log message" {
   expect desk.say("/pause")
   desk.link.print("\r\n{log}")
   desk.run()
-  desk.lose_keys(9)
+  desk.lose_keys(9)  // This is more than an erasure and its redraw.
   expect desk.say("/abort")
   desk.run_for(1500ms)
   desk.expect_refusal()
@@ -80,7 +80,7 @@ test "/erase is believed at a console that has just connected, even if it prints
   var desk = Desk.new(Profile { ..ios(), can_redraw: false })
   if each(false, true) {
     desk.paste(["no vlan 7"])
-    desk.run(until_keys: 4)
+    desk.run(until_keys: "no v".size)
     desk.run_for(10ms)
   }
 

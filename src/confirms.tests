@@ -91,7 +91,7 @@ test "a log message doesn't make a slow confirm look like keys at the prompt" {
 
 test "a confirm that someone else caused gets no key, wherever a paste has got to" {
   var desk = Desk.new(Profile { ..ios(), erase: :backspace })
-  desk.router.mishaps[2] = :dropped
+  desk.router.mishaps["vl".size] = :dropped
   desk.paste(["vlan 10"])
   desk.run(until_keys: each(1..=19))  // This is every key of the paste.
   is_aborted = each(false, true)

@@ -102,7 +102,7 @@ test "half an answer isn't retyped when its question is asked again" {
 
 test "a new prompt isn't taken for half a line once the relay has erased the keys" {
   var desk = Desk.new()
-  desk.router.mishaps[3] = :dropped
+  desk.router.mishaps["vla".size] = :dropped
   desk.paste(["vlan 10"])
   desk.run(until_keys: "vlan 1\x15".size)
   desk.link.on_its_way.clear()
@@ -112,13 +112,14 @@ test "a new prompt isn't taken for half a line once the relay has erased the key
 
 test "a row that a garbled key has erased isn't taken for half a line" {
   var desk = Desk.new()
-  desk.router.mishaps[2] = :log_after(each(Framing.own_line, :with_redraw))
-  desk.router.misread[4] = each(0x15, 0x08)
+  desk.router.mishaps["vl".size] = :log_after(each(Framing.own_line, :with_redraw))
+  desk.router.misread["vlan".size] = each(0x15, 0x08)
   desk.paste(["vlan 10"])
   desk.run()
   expect desk.stops().is_empty() and desk.router.entered == ["vlan 10"]
 }
 
+// The second and third Ctrl-V are dropped.
 test "the row after help isn't taken for half a line, though it looks like the keys on their way" {
   var desk = Desk.new()
   desk.router.mishaps = Map.of_pairs([(2, Mishap.dropped), (4, :dropped)])

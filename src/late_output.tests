@@ -3,7 +3,7 @@ import /demo/fake_router { Framing, Mishap, bits }
 import ./desk { Desk }
 import ./profile { EraseKey, Profile }
 import ./rig { Rig }
-import ./samples { ios }
+import ./samples { drops, ios }
 import ./setup { Millis }
 
 test "a line isn't entered on the echo of an earlier try" {
@@ -83,27 +83,31 @@ test "however late the output is, the router reads just the lines and answers th
 test "a line whose first key was only dropped is entered as soon as its next try's echo settles" {
   (line, can_redraw) = each(("!", true), ("vlan 10", true), ("vlan 10", false))
   var desk = Desk.new(Profile { ..ios(), can_redraw })
-  desk.router.mishaps = Map.of_pairs([0, 1, 2, 3].map(key => (key, Mishap.dropped)))
+  desk.router.mishaps = Map.of_pairs(drops(0, 1 + "\x15\x15\x15".size))
   desk.paste([line])
   desk.run_for(1.7s)
   expect desk.router.entered == [line]
 }
 
+// The first echo is so late that its key is erased. The next try's first key is doubled. A
+// generated test found these times.
 test "a doubled key doesn't pass for the last, at a router that is slower than its first echo showed" {
   var desk = Desk.new(Profile { ..ios(), erase: :backspace })
-  desk.router.mishaps[5] = :doubled
+  desk.router.mishaps["b\x08\x08\x08\x12".size] = :doubled
   (desk.link.latency, desk.link.busy_until, desk.link.key_time) = (1.1s, desk.now() + 100ms, 273ms)
   desk.paste(["bb"])
   desk.run()
   expect desk.router.entered.all(line => line == "bb")
 }
 
+// It's paused during the erasure of a try whose echo is late, and the next try's key is garbled. A
+// generated test found these times.
 test "a /key isn't taken to be erased by the reply to an erasure that came before it" {
   var desk = Desk.new(Profile { ..ios(), erase: :backspace })
-  desk.router.mishaps[10] = :garbled
+  desk.router.mishaps["b\x08\x08\x08b\x08\x08\x08\x08\x12".size] = :garbled
   (desk.link.latency, desk.link.key_time) = (1.1s, 87ms)
   desk.paste(["b"])
-  desk.run(until_keys: 4)
+  desk.run(until_keys: "b\x08\x08\x08".size)
   expect desk.say("/pause")
   desk.send("/key b")
   expect desk.say("/resume")
@@ -129,7 +133,7 @@ type Drops = List<KeyNumber> where it.size <= 2
 test "whichever Ctrl-V is lost, help that begins within the echo's timeout costs no question mark" (
   letters: Letters,
   is_answer: Bool,
-  drops: Drops,
+  dropped: Drops,
   logged: (KeyNumber, Framing)?,
   delay: HelpDelay,
   latency: Millis,
@@ -147,7 +151,7 @@ test "whichever Ctrl-V is lost, help that begins within the echo's timeout costs
     desk.router.mishaps[first_key + key / 3] = :log_before(framing)
   }
 
-  for key in drops { desk.router.mishaps[first_key + key / 3] = :dropped }
+  for key in dropped { desk.router.mishaps[first_key + key / 3] = :dropped }
   desk.link.stalls[:text(help_start)] = Duration.from_ms(delay)
   desk.link.latency = Duration.from_ms(latency)
   desk.run()
@@ -155,7 +159,7 @@ test "whichever Ctrl-V is lost, help that begins within the echo's timeout costs
   expect read.all(line => line == text)
 
   // A lost Enter isn't repeated, and a log message may stop the paste.
-  has_lost_enter = drops.any(key => desk.router.keys.get(first_key + key / 3) == '\r')
+  has_lost_enter = dropped.any(key => desk.router.keys.get(first_key + key / 3) == '\r')
   if logged is none and not has_lost_enter { expect read == [text] }
 }
 

@@ -169,7 +169,7 @@ test "a shutdown says how far a paste got, and sends nothing to the console" {
 test "a paste reaches the router, and the engineer hears of each line and log message" {
   with_relay(() => {
     sit_down()
-    var router = Router { mishaps: Map.of_pairs([(3, :log_before(:own_line))]) }
+    var router = Router { mishaps: Map.of_pairs([("sho".size, :log_before(:own_line))]) }
     expect ann_says("/paste\r\nshow version\r\n/status\r\n/end\r\n", edit router).lines() == [
       "pasting 2 lines",
       "log {fake_router.log}",

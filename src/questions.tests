@@ -6,7 +6,8 @@ import ./profile { Profile }
 import ./rig { Rig }
 import ./samples { any_profile, formats, ios, whole_framings }
 
-// This is how much is printed before the first question of `asking`.
+// This is how much is typed and printed before the first question of `asking`.
+const asking_keys = "x\r".size
 const question_start = "x\r\n".size
 
 fn Bench.reason(self) -> Reason? { @typist.stop?.reason }
@@ -17,7 +18,7 @@ test "a question with no answer stops the paste after the echo's timeout" {
   question = each(save, proceed, bits, "Destination filename [startup-config]? ")
   var bench = asking([question])
   bench.start(["x", "exit"])
-  bench.run(until_keys: 2)
+  bench.run(until_keys: asking_keys)
   entered_at = bench.now()
   bench.run()
   expect bench.typist.stop == Stop { next: 1, unanswered: 0, reason: asks(question) }
@@ -31,7 +32,7 @@ test "a log message is picked out of a question, wherever it falls" {
   at = each(0..=question_start + question.size)
   bench.router.interruptions[at] = framing
   bench.start(["x"])
-  bench.run(until_keys: 2)
+  bench.run(until_keys: asking_keys)
   if at == question_start + question.size { bench.link.print(bench.router.print_log(framing)) }
   bench.run()
   expect bench.keys() == "x\r" and bench.reason() == asks(question)
@@ -53,7 +54,7 @@ test "a line of output isn't joined to a question by a log message between them"
 test "a question isn't joined by a log message to another that has replaced it" {
   var bench = asking([save])
   bench.start(["x"])
-  bench.run(until_keys: 2)
+  bench.run(until_keys: asking_keys)
   bench.link.print("{bench.router.print_log(each(Framing.after_echo, :own_line))}erase? [confirm]")
   bench.run()
   expect bench.reason() == asks("erase? [confirm]")
@@ -67,7 +68,7 @@ test "a question that a log message hides is shown again, unless it may be a con
   if question.starts_with("Erase") {
     bench.router.interruptions[question_start + "Erase [a]: ".size] = :unended
   } else {
-    bench.run(until_keys: 2)
+    bench.run(until_keys: asking_keys)
     bench.link.print(bench.router.print_log(:unended))
   }
 
@@ -167,7 +168,7 @@ test "a question takes its own line's first unused answer that has its exact wor
 test "a log message at any byte changes no key that confirms get" {
   (text, key) = each(("", "\r"), ("y", "y"))
   var bench = asking([proceed, "erase? [confirm]\r\nErase? [confirm]"])
-  bench.router.interruptions[each(0..80)] = each(whole_framings)
+  bench.router.interruptions[each(0..80)] = each(whole_framings)  // past both confirms
   bench.paste(["x", "/when Proceed with reload => {text}", "/when Erase? => {text}", "exit"])
   expect bench.keys() == "x\r{key}{key}exit\r" and bench.has_finished()
 }
@@ -175,9 +176,9 @@ test "a log message at any byte changes no key that confirms get" {
 test "a confirm's key is never repeated, though a log message has the confirm shown again" {
   (text, key) = each(("", "\r"), ("y", "y"))
   var bench = asking([proceed])
-  bench.router.mishaps[2] = :dropped
+  bench.router.mishaps[asking_keys] = :dropped
   bench.start(["x", "/when reload => {text}", "/when reload => {text}", "exit"])
-  bench.run(until_keys: 3)
+  bench.run(until_keys: asking_keys + 1)
   for _ in 0..each(0..=2) { bench.link.print(bench.router.print_log(each(Framing.all))) }
   bench.run()
   bench.resume(each(none, Size(0), Size(3)))
@@ -187,19 +188,20 @@ test "a confirm's key is never repeated, though a log message has the confirm sh
 
 test "a confirm that has read its key isn't brought back by a log message" {
   var bench = asking([proceed])
-  bench.router.interruptions[question_start + proceed.size + 2] =
+  bench.router.interruptions[question_start + "{proceed}\r\n".size] =
     each(Framing.after_echo, :own_line)
-  bench.link.stalls[:byte(question_start + proceed.size + 4 + fake_router.log.size + each(0, 2))] =
-    3s
+  bench.link.stalls[
+    :byte(question_start + "{proceed}\r\n{fake_router.log}\r\n".size + each(0, 2))
+  ] = 3s
   bench.paste(["x", "/when reload =>", "/when reload =>"])
   expect bench.keys() == "x\r\r" and bench.has_finished()
 }
 
 test "an error fails the asking line, even straight after a confirm's echo" {
   var bench = asking([proceed])
-  bench.router.mishaps[2] = :dropped
+  bench.router.mishaps[asking_keys] = :dropped
   bench.start(["x", "/when reload => y", "exit"])
-  bench.run(until_keys: 3)
+  bench.run(until_keys: asking_keys + 1)
   bench.link.print("{each("y", "")}{each("\r\n", "")}{fake_router.error}\r\nR1#")
   bench.run()
   expect bench.keys() == "x\ry" and bench.events.has(:rejected(0))
@@ -208,7 +210,7 @@ test "an error fails the asking line, even straight after a confirm's echo" {
 test "a confirm that stays for less than the time to settle isn't answered" {
   var bench = asking([proceed])
   bench.start(["x", "/when reload => y", "exit"])
-  bench.run(until_keys: 2)
+  bench.run(until_keys: asking_keys)
   bench.link.print(bench.router.time_out(), delay: 49ms)
   bench.run()
   expect bench.keys() == "x\rexit\r"
@@ -217,7 +219,7 @@ test "a confirm that stays for less than the time to settle isn't answered" {
 test "unused answers survive a pause, and a used one stays used" {
   var bench = asking([proceed, proceed])
   bench.start(["x", "/when reload => a", "/when reload => b", "exit"])
-  bench.run(until_keys: each(2, 3))
+  bench.run(until_keys: asking_keys + each(0, 1))
   bench.typist.pause()
   bench.run()
   bench.resume()
@@ -228,7 +230,7 @@ test "unused answers lapse at a prompt, an error or a lost console, and when the
   var bench = asking([proceed])
   bench.router.ignored_key = 'k'
   bench.start(["x", "/when reload => y", "exit"])
-  bench.run(until_keys: 2)
+  bench.run(until_keys: asking_keys)
   bench.typist.pause()
   bench.run()
   cause = each("prompt", "error", "console", "key", "line", "abort")
@@ -272,7 +274,7 @@ test "a damaged answer is erased and retyped more slowly" {
   (mishap, damage) =
     each((Mishap.dropped, Damage.dropped), (:garbled, :garbled), (:doubled, :garbled))
   var bench = asking([bits], any_profile())
-  bench.router.mishaps[2 + each(0..4)] = mishap
+  bench.router.mishaps[asking_keys + each(0.."2048".size)] = mishap
   bench.paste(["x", "/when modulus => 2048"])
   expect bench.answers() == ["2048"] and bench.has_finished()
   expect bench.damage() == [damage] and bench.typist.pace.gap == 34998us
@@ -280,7 +282,7 @@ test "a damaged answer is erased and retyped more slowly" {
 
 test "a log message at any byte of a question or its answer changes no key" {
   var bench = asking([save, bits], Profile { ..ios(), can_redraw: each(true, false) })
-  bench.router.interruptions[each(0..110)] = each(whole_framings)
+  bench.router.interruptions[each(0..110)] = each(whole_framings)  // past both answers
   bench.paste(["x", "/when Save? => no", "/when bits in the modulus => 2048", "exit"])
   expect bench.keys() == "x\rno\r2048\rexit\r" and bench.has_finished()
 }
@@ -288,9 +290,9 @@ test "a log message at any byte of a question or its answer changes no key" {
 test "an answer's Enter is never repeated, and its row isn't taken for a question or a prompt" {
   text = each("2048", "", " ", "a]: ")
   var bench = asking([bits])
-  bench.router.mishaps[2 + text.size] = :dropped
+  bench.router.mishaps[asking_keys + text.size] = :dropped
   bench.start(["x", "/when modulus => {text}", "/when modulus => {text}", "exit"])
-  bench.run(until_keys: 3 + text.size)
+  bench.run(until_keys: asking_keys + text.size + 1)
   bench.link.print(each("", bench.router.print_log(each(Framing.all))))
   bench.run()
   expect bench.keys() == "x\r{text}\r" and not bench.events.has(:accepted(0))
@@ -299,9 +301,9 @@ test "an answer's Enter is never repeated, and its row isn't taken for a questio
 test "if the question goes away, the paste stops, and the answer gets nowhere else" {
   next = each("", proceed, save)
   var bench = asking(if next == "" { [bits] } else { [bits, next] }, any_profile())
-  bench.router.mishaps[3] = :dropped
+  bench.router.mishaps[asking_keys + 1] = :dropped
   bench.start(["x", "/when modulus => 2048", "exit"])
-  keys = each(3..=9)  // It's being typed or erased.
+  keys = asking_keys + each(1..="2048\x15\x15\x15".size)  // It's being typed or erased.
   bench.run(until_keys: keys)
   output = bench.router.time_out()
   log = bench.router.print_log(each(Framing.after_echo, :own_line))
@@ -318,9 +320,9 @@ test "if the question goes away, the paste stops, and the answer gets nowhere el
 
 test "no redraw or erasure is sent once other output has ended the answer's row" {
   var bench = asking([bits], any_profile())
-  bench.router.mishaps[3] = :dropped
+  bench.router.mishaps[asking_keys + 1] = :dropped
   bench.start(["x", "/when modulus => 2048"])
-  keys = each(3..=9)
+  keys = asking_keys + each(1..="2048\x15\x15\x15".size)
   bench.run(until_keys: keys)
   bench.link.print("\r\n{each("", "Timed out", "Timed out\r\n")}")
   bench.link.print("\r\n{proceed}", delay: 10s)
@@ -330,7 +332,7 @@ test "no redraw or erasure is sent once other output has ended the answer's row"
 
 test "a log message whose line never ends is got past by a redraw of the answer" {
   var bench = asking([bits])
-  bench.router.mishaps[2 + each(0..4)] = :log_after(:unended)
+  bench.router.mishaps[asking_keys + each(0.."2048".size)] = :log_after(:unended)
   bench.paste(["x", "/when modulus => 2048"])
   expect bench.keys().replace("\x12", "") == "x\r2048\r" and bench.has_finished()
 }
@@ -339,7 +341,7 @@ test "keys of an answer that reach the prompt are erased before the next line" {
   var bench = asking([bits], any_profile())
   bench.link.latency = 70ms
   bench.start(["x", "/when modulus => 2048", each("", "exit")])
-  bench.run(until_keys: 4)
+  bench.run(until_keys: asking_keys + "20".size)
   bench.link.print(bench.router.time_out())
   bench.run()
   expect bench.reason() == :question_gone("R1#48".bytes) and bench.events.has(:accepted(0))
@@ -349,9 +351,9 @@ test "keys of an answer that reach the prompt are erased before the next line" {
 
 test "an answer that is paused at any key is given once" {
   var bench = asking([bits], any_profile())
-  bench.router.mishaps[3] = :dropped
+  bench.router.mishaps[asking_keys + 1] = :dropped
   bench.start(["x", "/when modulus => 2048", "/when modulus => 1024", "exit"])
-  bench.run(until_keys: each(2..15))
+  bench.run(until_keys: asking_keys + each(0..13))  // This spans both tries.
   bench.typist.pause()
   if each(true, false) { bench.run() }
   bench.resume()
@@ -361,7 +363,7 @@ test "an answer that is paused at any key is given once" {
 test "half of an answer isn't entered with her line, or with one that she names" {
   var bench = asking([bits], any_profile())
   bench.start(["x", "/when modulus => 2048", "exit"])
-  bench.run(until_keys: 4)
+  bench.run(until_keys: asking_keys + "20".size)
   bench.typist.pause()
   bench.run()
   expect bench.typist.type_by_hand(:line([]), bench.now()) fails :has_input
@@ -381,7 +383,7 @@ test "an answer that is given up after its six tries leaves no mark on the pace"
   var bench = asking([bits])
   bench.router.ignored_key = '?'
   bench.start(["x", "/when modulus => 2?", "exit"])
-  bench.run(until_keys: 2)
+  bench.run(until_keys: asking_keys)
   learned = copy bench.typist.pace
   bench.run()
   if each(true, false) { bench.resume() }
@@ -459,7 +461,8 @@ test "/answer doesn't go to a question that replaces its own before it's sent" {
 
 test "an answer doesn't take its words from a line whose end a log message swallowed" {
   var bench = asking(["No reload is due.\r\n{save}"], any_profile())
-  bench.router.interruptions[question_start + each(0..=17)] = each(Framing.all)
+  bench.router.interruptions[question_start + each(0..="No reload is due.".size)] =
+    each(Framing.all)
   bench.paste(["x", "/when reload => yes"])
   expect bench.keys() == "x\r" and bench.reason() is some(:asks(_))
 }

@@ -52,7 +52,8 @@ test "a line is retyped if any one key is damaged, be it a Ctrl-V or the charact
 
 test "an answer is retyped if any one key is damaged, be it a Ctrl-V or the character after one" {
   var bench = asking([bits], any_profile())
-  bench.router.mishaps["x\r".size + each(0..5)] = each(Mishap.dropped, :garbled)
+  bench.router.mishaps["x\r".size + each(0.."{ctrl_v}?a{ctrl_v}?".size)] =
+    each(Mishap.dropped, :garbled)
   bench.paste(["x", "/when bits => ?a?", "exit"])
   expect bench.router.answers == [(bits, "?a?")] and bench.router.entered == ["x", "exit"]
 }

@@ -1,6 +1,6 @@
 // Values that several files' tests use.
 import json
-import /demo/fake_router { Framing }
+import /demo/fake_router { Framing, Mishap }
 import ./format { Format }
 import ./paste { Reason }
 import ./profile { EraseKey, Profile }
@@ -67,3 +67,8 @@ pub fn starred_ios() -> Profile {
 }
 
 pub fn error_reason() -> Reason { :error(fake_router.error.bytes) }
+
+// Returns mishaps that drop that many keys in a row.
+pub fn drops(first_key: Int, count: Size) -> List<(Int, Mishap)> {
+  List.filled_by(count, key => (first_key + key, Mishap.dropped))
+}

@@ -2,7 +2,9 @@ import /demo/fake_router { Framing, Mishap }
 import ./bench { Bench, Chatter }
 import ./profile { EraseKey }
 import ./rig { Rig }
-import ./samples { error_reason, formats, ios, plain_router, whole_framings }
+import ./samples {
+  drops, error_reason, formats, ios, opening_keys, opening_output, plain_router, whole_framings,
+}
 
 test "a paste is typed a line at a time" {
   var bench = Bench.new()
@@ -24,20 +26,20 @@ test "a paste is typed a line at a time" {
 test "a damaged line is erased and retyped more slowly" {
   (mishap, damage) =
     each((Mishap.dropped, Damage.dropped), (:garbled, :garbled), (:doubled, :garbled))
-  var bench = Bench.new([(each(0..7), mishap)], plain_router(each(EraseKey.all)))
+  var bench = Bench.new([(each(0.."vlan 10".size), mishap)], plain_router(each(EraseKey.all)))
   bench.paste(["vlan 10"])
   expect bench.router.entered == ["vlan 10"] and bench.has_finished()
   expect bench.damage() == [damage] and bench.typist.pace.gap == 40ms
 }
 
 test "a garbled line is retyped when the echo's timeout is long" {
-  var bench = Bench.new([(3, :garbled)], Profile { ..ios(), echo_timeout_ms: 4000 })
+  var bench = Bench.new([("vla".size, :garbled)], Profile { ..ios(), echo_timeout_ms: 4000 })
   bench.paste(["vlan 10"])
   expect bench.router.entered == ["vlan 10"]
 }
 
 test "a key whose echo was lost isn't left in the line" {
-  at = each(0..7)
+  at = each(0.."vlan 10".size)
   var bench = Bench.new([(at, :echo_lost)], plain_router(each(EraseKey.all)))
   bench.paste(["vlan 10"])
 
@@ -46,15 +48,16 @@ test "a key whose echo was lost isn't left in the line" {
   expect bench.router.entered.is_empty() and bench.router.buffer == ""
 }
 
+// The line's last key is dropped, and so are the four after it.
 test "an erasure that is dropped is repeated" {
-  dropped = [6, 7, 8, 9, 10].map(key => (key, Mishap.dropped))
+  dropped = drops("vlan 1".size, 5)
   var bench = Bench.new(dropped, plain_router(each(EraseKey.all)))
   bench.paste(["vlan 10"])
   expect bench.router.entered == ["vlan 10"]
 }
 
 test "a router that ignores the erase key stops the paste" {
-  var bench = Bench.new(List.filled_by(99, key => (key + 6, Mishap.dropped)), plain_router())
+  var bench = Bench.new(drops("vlan 1".size, 99), plain_router())
   bench.paste(["vlan 10"])
   expect bench.typist.stop?.reason == :not_erased("R1#vlan 1".bytes)
   expect not bench.router.keys.has('\r')
@@ -69,14 +72,14 @@ test "text that was left at the prompt is erased first" {
 }
 
 test "a line that is never echoed is given up on" {
-  var bench = Bench.new(List.filled_by(99, key => (key, Mishap.dropped)), plain_router())
+  var bench = Bench.new(drops(0, 99), plain_router())
   bench.paste(["secret"])
   expect bench.keys().replace("\x15", "") == "ssssss"
   expect bench.typist.stop == Stop { next: 0, unanswered: none, reason: :damaged("R1#".bytes) }
 }
 
 test "a hopeless line leaves the pace that earlier lines taught, however often it was resumed" {
-  var bench = Bench.new([(3, :dropped)])
+  var bench = Bench.new([("vla".size, :dropped)])
   bench.router.ignored_key = '?'
   bench.paste(["vlan 10"])
   learned = copy bench.typist.pace
@@ -84,7 +87,7 @@ test "a hopeless line leaves the pace that earlier lines taught, however often i
   for _ in 0..each(0..=2) {
     bench.typist.resume(each(none, Size(0)), bench.now())
     expect bench.typist.pace.gap == 250ms
-    bench.run(until_keys: bench.router.keys.size + each(9, 999))
+    bench.run(until_keys: bench.router.keys.size + each(9, 999))  // some tries, or all
     if bench.typist.is_pasting() { bench.typist.pause() }
   }
 
@@ -102,7 +105,7 @@ test "a line isn't retyped at another prompt" {
   is_echoed = each(true, false)
   var bench = Bench.new(if is_echoed { [] } else { [(0, Mishap.dropped)] }, plain_router())
   bench.start(["vlan 10"])
-  bench.run(until_keys: if is_echoed { 7 } else { 1 })
+  bench.run(until_keys: if is_echoed { "vlan 10".size } else { 1 })
   bench.router.buffer = ""
   bench.link.print("\r\nR1>")
   bench.run()
@@ -127,7 +130,7 @@ test "a long paste gets through a router that drops fast keys, and few lines are
 test "a stray character just after an exact echo holds back Enter" {
   var bench = Bench.new()
   bench.start(["vlan 10"])
-  bench.run(until_keys: 7)
+  bench.run(until_keys: "vlan 10".size)
   bench.router.buffer.add("0")
   bench.link.print("0", delay: 40ms)
   bench.run()
@@ -137,7 +140,7 @@ test "a stray character just after an exact echo holds back Enter" {
 test "a log message at any key changes nothing that is sent" {
   framing = each(whole_framings)
   mishap: Mishap = each(:log_before(framing), :log_after(framing))
-  var bench = Bench.new([(each(0..13), mishap)])
+  var bench = Bench.new([(each(0.."vlan 10\rexit\r".size), mishap)])
   bench.paste(["vlan 10", "exit"])
   expect bench.keys() == "vlan 10\rexit\r" and bench.has_finished()
   expect bench.events.filter(event => event is :heard(_)).has(:heard(:log(fake_router.log.bytes)))
@@ -154,17 +157,22 @@ test "a log message with no mark before its date takes no letters from the echo"
 
 test "a prompt that a log message cut in two is still known when the row is shown again" {
   is_dropping = each(false, true)
-  var bench = Bench.new(if is_dropping { [(14, Mishap.dropped)] } else { [] })
+  var bench = Bench.new(if is_dropping { [("configure\rvlan".size, Mishap.dropped)] } else { [] })
   prompt_start = "configure\r\n".size
-  bench.router.interruptions[prompt_start + each(0..=11)] = each(whole_framings)
-  bench.router.interruptions[prompt_start + each(12..=17)] = :with_redraw
+  bench.router.interruptions[prompt_start + each(0..="R1(config)#".size)] = each(whole_framings)
+  bench.router.interruptions[prompt_start + "R1(config)#".size + each(1.."vlan 10".size)] =
+    :with_redraw
   bench.paste(["configure", "vlan 10", "exit"])
   expect bench.router.entered == ["configure", "vlan 10", "exit"] and bench.has_finished()
   expect bench.damage() == if is_dropping { [Damage.dropped] } else { [] }
 }
 
 test "a prompt that was cut in two is known again, though another message follows it" {
-  mishaps: [(Int, Mishap)] = [(9, :log_after(:after_echo)), (10, :log_after(:with_redraw))]
+  enter = "configure".size
+  mishaps: [(Int, Mishap)] = [
+    (enter, :log_after(:after_echo)),
+    (enter + 1, :log_after(:with_redraw)),
+  ]
   var bench = Bench.new(mishaps, plain_router())
   bench.router.interruptions["configure\r\nR".size] = each(whole_framings)
   if each(false, true) {
@@ -176,7 +184,7 @@ test "a prompt that was cut in two is known again, though another message follow
 }
 
 test "a line at a prompt that was cut in two isn't an error when it's shown again after Enter" {
-  var bench = Bench.new([(25, :log_before(:with_redraw))])
+  var bench = Bench.new([("configure\r% Invalid input".size, :log_before(:with_redraw))])
   bench.router.interruptions["configure\r\nR".size] = :own_line
   bench.paste(["configure", "% Invalid input"])
   expect bench.has_finished()
@@ -184,13 +192,17 @@ test "a line at a prompt that was cut in two isn't an error when it's shown agai
 
 test "blank lines get through, though each of their prompts is cut in two" {
   var bench = Bench.new([(1, :log_before(:with_redraw))], plain_router())
-  for at in [3, 7, 9] { bench.router.interruptions[at] = :after_echo }
+  for at in ["\r\nR".size, "\r\nR1#\r\n".size, "\r\nR1#\r\nR1".size] {
+    bench.router.interruptions[at] = :after_echo
+  }
+
   bench.paste(["", ""])
   expect bench.has_finished()
 }
 
 test "a prompt that was cut in two at one line is read whole at the next" {
-  mishaps: [(Int, Mishap)] = [(15, :log_after(:own_line)), (16, :log_after(:with_redraw))]
+  enter = "configure\rwrite".size
+  mishaps: [(Int, Mishap)] = [(enter, :log_after(:own_line)), (enter + 1, :log_after(:with_redraw))]
   var bench = Bench.new(mishaps, plain_router())
   bench.router.interruptions["configure\r\nR".size] = :after_echo
   bench.chatter = Chatter { framing: :own_line, interval: 130ms, next_at: bench.now() }
@@ -199,27 +211,29 @@ test "a prompt that was cut in two at one line is read whole at the next" {
 }
 
 test "a prompt or a pager that is cut in two is known, though a message came just before it" {
-  (line, output, size) = each(("show version", "IOS 12.1", 3), ("show run", "hostname R1", 10))
+  (line, output, row) =
+    each(("show version", "IOS 12.1", "R1#"), ("show run", "hostname R1", fake_router.pager))
   start = "{line}\r\n{output}\r\n".size
   var bench = Bench.new(profile: plain_router())
   bench.router.interruptions[start] = each(whole_framings)
-  bench.router.interruptions[start + each(1..size)] = each(whole_framings)
+  bench.router.interruptions[start + each(1..row.size)] = each(whole_framings)
   bench.paste([line, "exit"])
   expect bench.router.entered == [line, "exit"] and bench.has_finished()
 }
 
 test "a prompt that lost a byte to a log message doesn't make the echo garbled" {
   var bench = Bench.new(profile: plain_router())
+  at = "\r\nR".size
   bench.router.interruptions =
-    Map.of_pairs([(3, Framing.unended), (4, :after_echo), (5, :with_redraw)])
+    Map.of_pairs([(at, Framing.unended), (at + 1, :after_echo), (at + 2, :with_redraw)])
   bench.paste(["", "exit"])
   expect bench.damage() == [:doubtful] and bench.router.entered == [""]
 }
 
 test "a prompt that only ends like the one that a line was begun at is another prompt" {
-  var bench = Bench.new([(each(0..6), :log_after(:own_line))], plain_router())
+  var bench = Bench.new([(each(0.."vlan 1".size), :log_after(:own_line))], plain_router())
   bench.start(["vlan 10"])
-  bench.run(until_keys: 7)
+  bench.run(until_keys: "vlan 10".size)
   bench.router.prompt = "standby-R1#"
   bench.link.print(bench.router.print_log(:with_redraw))
   bench.run()
@@ -229,7 +243,7 @@ test "a prompt that only ends like the one that a line was begun at is another p
 test "log messages may hold the echo up for much longer than its timeout" {
   var bench = Bench.new(profile: plain_router())
   bench.start(["vlan 10"])
-  bench.run(until_keys: 3)
+  bench.run(until_keys: "vla".size)
   for piece in "\r\n{fake_router.log}\r\n".repeat(2).bytes.chunks(10) {
     bench.link.print(piece.utf8_lossy(), delay: 900ms)
   }
@@ -238,10 +252,11 @@ test "log messages may hold the echo up for much longer than its timeout" {
   expect bench.keys() == "vlan 10\r" and bench.has_finished()
 }
 
+// They go on for 24 s, which is past the prompt's timeout.
 test "log messages that never pause stop the paste" {
   var bench = Bench.new()
   bench.start(["vlan 10"])
-  bench.run(until_keys: 7)
+  bench.run(until_keys: "vlan 10".size)
   for _ in 0..600 {
     bench.link.print(bench.router.print_log(:own_line), delay: 40ms)
   }
@@ -250,6 +265,7 @@ test "log messages that never pause stop the paste" {
   expect bench.keys() == "vlan 10" and bench.typist.stop?.reason is some(:unreadable(_))
 }
 
+// The first key's echo is waited for by itself.
 test "only a few keys are sent ahead of their echo" {
   var bench = Bench.new()
   bench.link.latency = 500ms
@@ -257,9 +273,9 @@ test "only a few keys are sent ahead of their echo" {
   started_at = bench.now()
   bench.run(until_keys: 2)
   expect bench.now() - started_at > 500ms
-  bench.run(until_keys: 9)
+  bench.run(until_keys: 1 + screen.max_unechoed_keys)
   expect bench.now() - started_at < 1s
-  bench.run(until_keys: 10)
+  bench.run(until_keys: 2 + screen.max_unechoed_keys)
   expect bench.now() - started_at > 1s
 }
 
@@ -287,7 +303,7 @@ test "a log message isn't taken for the reply to a blank line" {
 test "an error stops the paste at its line" {
   framing = each(whole_framings)
   mishap: Mishap = each(:log_before(framing), :log_after(framing))
-  var bench = Bench.new([(each(0..9), mishap)])
+  var bench = Bench.new([(each(0.."exit\rbad\r".size), mishap)])
   bench.paste(["exit", "bad", "reload"])
   expect bench.keys() == "exit\rbad\r"
   expect bench.typist.stop == Stop { next: 2, unanswered: 1, reason: error_reason() }
@@ -300,7 +316,7 @@ const error_start = "bad\r\n   ^\r\n".size
 
 test "an error stops the paste, at whichever of its bytes a log message falls" {
   var bench = Bench.new(profile: Profile { ..ios(), can_redraw: each(true, false) })
-  at = each(3..error_start + fake_router.error.size + 4)
+  at = each("bad".size..error_start + "{fake_router.error}\r\n\r\n".size)
   bench.router.interruptions[at] = each(Framing.all)
   bench.paste(["bad", "reload"])
   expect bench.keys() == "bad\r" and bench.events.has(:rejected(0))
@@ -308,15 +324,16 @@ test "an error stops the paste, at whichever of its bytes a log message falls" {
 
 test "an error is recognized if two log messages cut up the words that mark it" {
   var bench = Bench.new()
-  first = each(0..10)
+  mark = "% Invalid ".size
+  first = each(0..mark)
   bench.router.interruptions[error_start + first] = each(Framing.all)
-  bench.router.interruptions[error_start + each(first + 1..=10)] = each(Framing.all)
+  bench.router.interruptions[error_start + each(first + 1..=mark)] = each(Framing.all)
   bench.paste(["bad", "reload"])
   expect bench.keys() == "bad\r" and bench.events.has(:rejected(0))
 }
 
 test "no key follows an error that comes late, even while a line is being typed or erased" {
-  var bench = Bench.new([(8, :dropped)], plain_router(:backspace))
+  var bench = Bench.new([("exit\rvla".size, :dropped)], plain_router(:backspace))
   bench.start(["exit", "vlan 10"])
   keys = each(1..=25)  // This is every key of the paste.
   bench.run(until_keys: keys)
@@ -342,9 +359,9 @@ test "after an error, the engineer chooses where the paste goes on" {
 }
 
 test "a paste that is paused at any key goes on without losing or repeating a line" {
-  var bench = Bench.new([(2, :dropped)], plain_router(each(EraseKey.all)))
+  var bench = Bench.new([("vl".size, :dropped)], plain_router(each(EraseKey.all)))
   bench.start(["vlan 10", "exit"])
-  keys = each(0..20)
+  keys = each(0.."vlan\x15\x15\x15vlan 10\rexit\r".size)
   bench.run(until_keys: keys)
   bench.typist.pause()
   bench.run()
@@ -356,7 +373,7 @@ test "a paste that is paused at any key goes on without losing or repeating a li
 test "an error that comes during a pause becomes the reason for the stop" {
   var bench = Bench.new()
   bench.start(["bad", "exit"])
-  bench.run(until_keys: 4)
+  bench.run(until_keys: "bad\r".size)
   bench.typist.pause()
   bench.run()
   expect bench.typist.stop == Stop { next: 1, unanswered: 0, reason: error_reason() }
@@ -366,14 +383,14 @@ test "a line gets its verdict even if the paste was paused or aborted before the
   (line, verdict) = each(("bad", Event.rejected(0)), ("end", :accepted(0)))
   var bench = Bench.new()
   bench.start([line, "exit"])
-  bench.run(until_keys: 4)
+  bench.run(until_keys: "{line}\r".size)
   if each(true, false) { bench.typist.abort() } else { bench.typist.pause() }
   bench.run()
   expect bench.events.has(verdict) and bench.keys() == "{line}\r"
 }
 
 test "a line whose Enter was lost isn't passed over, and is retyped if the engineer asks" {
-  var bench = Bench.new([(7, :dropped)])
+  var bench = Bench.new([("vlan 10".size, :dropped)])
   bench.paste(["vlan 10", "exit"])
   bench.resume()
   expect bench.keys() == "vlan 10\r"
@@ -396,7 +413,7 @@ test "a line whose Enter was lost isn't passed over after a redial, a /key or an
 }
 
 test "the engineer's Enter can't enter a line whose own was lost, though a log message hides it" {
-  var bench = Bench.new([(7, :dropped)], plain_router(each(EraseKey.all)))
+  var bench = Bench.new([("vlan 10".size, :dropped)], plain_router(each(EraseKey.all)))
   bench.paste(["vlan 10", "exit"])
   bench.link.print(bench.router.print_log(:unended))
   bench.run()
@@ -406,19 +423,23 @@ test "the engineer's Enter can't enter a line whose own was lost, though a log m
   expect bench.router.entered == [""]
 }
 
+// This many follow the first page of `show run`.
+const pages = 7
+
 test "each pager gets one space, and the pages are passed on" {
-  var bench = Bench.new([(each(8..16), :log_after(each(whole_framings)))])
+  var bench = Bench.new([("show run".size + each(0..=pages), :log_after(each(whole_framings)))])
   bench.paste(["show run", "exit"])
-  expect bench.keys() == "show run\r{" ".repeat(7)}exit\r" and bench.has_finished()
+  expect bench.keys() == "show run\r{" ".repeat(pages)}exit\r" and bench.has_finished()
   expect bench.events.has(:heard(:output("interface Serial3".bytes)))
 }
 
 test "all of a command's output is passed on once, at whichever of its bytes log messages fall" {
   var bench = Bench.new()
   start = "show version\r\n".size
-  first = each(0..=8)
+  size = "IOS 12.1".size
+  first = each(0..=size)
   bench.router.interruptions[start + first] = each(Framing.after_echo, :own_line)
-  bench.router.interruptions[start + each(first..=8)] = each(Framing.after_echo, :own_line)
+  bench.router.interruptions[start + each(first..=size)] = each(Framing.after_echo, :own_line)
   bench.paste(["show version"])
   pieces =
     bench.events.filter_map(event => if event is :heard(:output(text)) { text } else { none })
@@ -426,7 +447,7 @@ test "all of a command's output is passed on once, at whichever of its bytes log
 }
 
 test "a pager's space that is dropped is repeated only when the paste is resumed" {
-  key = each(9..16)
+  key = "show run\r".size + each(0..pages)
   var bench = Bench.new([(key, :dropped)])
   bench.paste(["show run", "exit"])
   expect bench.router.keys.size == key + 1
@@ -437,36 +458,36 @@ test "a pager's space that is dropped is repeated only when the paste is resumed
 test "a needless space for a slow pager doesn't get into the next line" {
   var bench = Bench.new()
   bench.start(["show run", "exit"])
-  bench.run(until_keys: 15)
+  bench.run(until_keys: "show run\r".size + pages - 1)
   bench.link.latency = 21s
-  bench.run(until_keys: 16)
+  bench.run(until_keys: "show run\r".size + pages)
   bench.link.now += 20s
   bench.typist.pause()
   bench.typist.resume(none, bench.now())
   bench.link.latency = 3ms
   bench.run()
-  expect bench.keys().starts_with("show run\r{" ".repeat(8)}")
+  expect bench.keys().starts_with("show run\r{" ".repeat(pages + 1)}")
   expect bench.router.entered == ["show run", "exit"]
 }
 
 test "a pager after an error gets no space" {
   var bench = Bench.new()
   bench.start(["show run"])
-  bench.run(until_keys: 9)
+  bench.run(until_keys: "show run\r".size)
   bench.link.print("\r\n{fake_router.error}\r\n{fake_router.pager}")
   bench.run()
   expect bench.keys() == "show run\r"
 }
 
 test "a log message whose line never ends is got past by a redraw" {
-  var bench = Bench.new([(each(0..13), :log_after(:unended))])
+  var bench = Bench.new([(each(0.."vlan 10\rexit\r".size), :log_after(:unended))])
   bench.paste(["vlan 10", "exit"])
   expect bench.keys().replace("\x12", "") == "vlan 10\rexit\r" and bench.has_finished()
   expect bench.events.any(event => event is :heard(:log(_)))
 }
 
 test "without a redraw, a log message whose line never ends stops the paste, but isn't damage" {
-  var bench = Bench.new([(each(0..7), :log_after(:unended))], plain_router())
+  var bench = Bench.new([(each(0.."vlan 10".size), :log_after(:unended))], plain_router())
   bench.paste(["vlan 10"])
   expect bench.typist.stop?.reason is some(:unreadable(_)) and bench.damage().is_empty()
 }
@@ -475,24 +496,28 @@ test "a key whose echo ran into the end of a log message isn't called dropped" {
   can_redraw = each(true, false)
   var bench = Bench.new(profile: Profile { ..ios(), can_redraw })
   bench.link.latency = 100ms
-  at = each(1..6)
+  at = each(1.."vlan 1".size)
   bench.router.interruptions = Map.of_pairs([(at, Framing.unended), (at + 1, each(whole_framings))])
   bench.paste(["vlan 10"])
   expect bench.damage().all(damage => damage is :doubtful) and bench.typist.pace.gap <= 20ms
   expect not can_redraw or bench.router.entered == ["vlan 10"]
 }
 
+// Any run of the erase keys may be dropped too.
 test "without a redraw, a line isn't retyped over keys whose echo a log message swallowed" {
-  first = each(8..18)
-  dropped = List.filled_by(each(0..=14), key => (first + key, Mishap.dropped))
+  first = each(0..10)
+  dropped = drops("show run".size + first, each(0..=14))
   var bench = Bench.new(dropped, plain_router(each(EraseKey.all)))
   bench.link.latency = 41ms
-  bench.router.interruptions = Map.of_pairs([(6, Framing.unended), (7, :own_line)])
+  bench.router.interruptions =
+    Map.of_pairs([("show r".size, Framing.unended), ("show ru".size, :own_line)])
   bench.paste(["show run"])
   expect bench.router.entered.all(line => line == "show run")
-  if dropped.is_empty() or (first == 8 and dropped.size <= 3) { expect bench.has_finished() }
+  if dropped.is_empty() or (first == 0 and dropped.size <= 3) { expect bench.has_finished() }
 }
 
+// The message comes after "up", which it ends like, and the space is dropped. The first erasure is
+// of the 4 keys and the others of the 8 that a message can hide, each with 2 to spare.
 test "an erasure that can't be seen to be complete is done five times" {
   var bench = Bench.new([(1, :log_after(:after_echo)), (2, :dropped)], plain_router(:backspace))
   bench.paste(["up 1"])
@@ -541,7 +566,7 @@ test "without a redraw, a line is retyped though a log message ended like one of
 }
 
 test "a doubled key can't hide behind a log message that swallows one of its echoes" {
-  at = each(0..7)
+  at = each(0.."vlan 10".size)
   var bench = Bench.new([(at, :doubled)])
   bench.link.latency = each(3ms, 21ms, 201ms)
   lost = at + each(0, 1)
@@ -551,6 +576,8 @@ test "a doubled key can't hide behind a log message that swallows one of its ech
   expect bench.router.entered == ["vlan 10"]
 }
 
+// The "d" is doubled, and the first message follows the echo of "e". A generated test found the key
+// and the byte of the other two, which fall in the erasure and after it.
 test "a row that may lack a key isn't entered, even if the redraws have been used up" {
   var bench = Bench.new([(2, :doubled), (6, :log_after(:after_echo))])
   bench.link.latency = 151ms
@@ -575,6 +602,7 @@ test "a line isn't entered if a log message may have swallowed a key of every re
   expect bench.router.entered.is_empty() and bench.damage().all(damage => damage is :doubtful)
 }
 
+// The message at byte 0 calls for the redraw, which the other two cut.
 test "a log message may fall at any byte of a redraw" {
   var bench = Bench.new()
   first = each(1..8)
@@ -603,6 +631,7 @@ test "an error's words in a redraw that is cut aren't an error" {
   expect bench.router.entered == [line] and bench.has_finished()
 }
 
+// The message at byte 4 calls for a redraw, and the other two enclose its prompt.
 test "a redraw whose prompt is swallowed isn't taken for a shorter echo" {
   var bench = Bench.new()
   line = each("R1#show", "R1#R1#")
@@ -612,6 +641,7 @@ test "a redraw whose prompt is swallowed isn't taken for a shorter echo" {
   expect bench.router.entered == [line] and bench.damage().is_empty()
 }
 
+// The message at byte 2 calls for a redraw, and the other two enclose its start.
 test "the end of a redraw whose start is swallowed can't stand in for a dropped key" {
   var bench = Bench.new([(1, :dropped)])
   bench.router.interruptions = Map.of_pairs([(2, Framing.unended), (5, :unended), (9, :own_line)])
@@ -621,17 +651,21 @@ test "the end of a redraw whose start is swallowed can't stand in for a dropped 
 
 test "a redraw gets past a lost echo, or a message in no declared format" {
   mishap: Mishap = each(:echo_lost, :log_after(:own_line))
-  var bench = Bench.new([(each(0..7), mishap)], Profile { ..ios(), logs: [] })
+  var bench = Bench.new([(each(0.."vlan 10".size), mishap)], Profile { ..ios(), logs: [] })
   bench.paste(["vlan 10"])
   expect bench.router.entered == ["vlan 10"]
 }
 
 test "a log message can't stand in for a dropped key" {
   can_redraw = each(true, false)
-  var bench =
-    Bench.new([(6, :dropped)], Profile { ..ios(), logs: formats([`{digits}: %{any}`]), can_redraw })
+  var bench = Bench.new([("vlan 1".size, :dropped)], Profile {
+    ..ios(),
+    logs: formats([`{digits}: %{any}`]),
+    can_redraw,
+  })
+
   bench.start(["vlan 10"])
-  bench.run(until_keys: 7)
+  bench.run(until_keys: "vlan 10".size)
   bench.link.print("000123: %SYS-5-CONFIG_I\r\n")
   bench.run()
   expect bench.router.entered == ["vlan 10"]
@@ -640,7 +674,7 @@ test "a log message can't stand in for a dropped key" {
 
 test "a log message that begins like the next key isn't blamed on the router" {
   logs = formats([`{digits}: %{word}-{digits}-{word}: {any}`])
-  var bench = Bench.new([(6, :log_before(:after_echo))], Profile { ..ios(), logs })
+  var bench = Bench.new([("vlan 1".size, :log_before(:after_echo))], Profile { ..ios(), logs })
   bench.router.message = "000123: {fake_router.log_text}"
   bench.paste(["vlan 10"])
   expect bench.router.entered == ["vlan 10"]
@@ -649,14 +683,15 @@ test "a log message that begins like the next key isn't blamed on the router" {
 
 test "a log message that begins like a dropped key doesn't pass for its echo" {
   logs = formats([`{digits}: %{word}-{digits}-{word}: {any}`])
-  var bench = Bench.new([(6, :dropped)], Profile { ..ios(), logs })
+  var bench = Bench.new([("vlan 1".size, :dropped)], Profile { ..ios(), logs })
   bench.start(["vlan 10"])
-  bench.run(until_keys: 7)
+  bench.run(until_keys: "vlan 10".size)
   bench.link.print("000123: {fake_router.log_text}\r\n")
   bench.run()
   expect bench.router.entered == ["vlan 10"] and bench.keys().count("\r") == 1
 }
 
+// The message at byte 0 calls for a redraw, and the last one follows that redraw's prompt.
 test "a redraw isn't called garbled if a log message could begin with its prompt" {
   var bench = Bench.new(profile: Profile { ..ios(), logs: formats([`{any}%UP`]) })
   bench.router.message = "0 a%UP"
@@ -706,7 +741,7 @@ test "the engineer's Enter can't enter half of a pasted line" {
   })
 
   bench.start(["no router bgp 100"])
-  bench.run(until_keys: each(1..=17))
+  bench.run(until_keys: each(1..="no router bgp 100".size))
   bench.typist.pause()
   bench.run()
   match each("paused", "redialed", "restarted") {
@@ -724,7 +759,7 @@ test "the engineer's Enter can't enter half of a pasted line" {
 test "an error cuts short what is being typed by hand" {
   var bench = Bench.new()
   bench.typist.type_by_hand(:line("reload".bytes), bench.now())
-  bench.run(until_keys: 3)
+  bench.run(until_keys: "rel".size)
   bench.link.print("\r\n{fake_router.error}\r\n")
   bench.run()
   expect bench.keys() == "rel"
@@ -778,10 +813,10 @@ test "a line typed by hand counts as sent, however soon its error comes" {
 }
 
 test "a damaged line is retyped even if log messages never leave a long silence" {
-  (key, mishap, damage) = each(
-    (2, Mishap.dropped, Damage.dropped),
-    (2, :garbled, :garbled),
-    (6, :dropped, :doubtful),  // This key may only have been held up, so it isn't called a drop.
+  (key, mishap, damage) = each<(Int, Mishap, Damage)>(
+    ("vl".size, Mishap.dropped, Damage.dropped),
+    ("vl".size, :garbled, :garbled),
+    ("vlan 1".size, :dropped, :doubtful),  // The last key may only have been held up.
   )
   var bench = Bench.new([(key, mishap)], plain_router())
   bench.chatter = Chatter { framing: each(whole_framings), interval: 300ms, next_at: bench.now() }
@@ -790,24 +825,24 @@ test "a damaged line is retyped even if log messages never leave a long silence"
 }
 
 test "log messages don't make the relay repeat a pager's space, or keep /resume from repeating a lost one" {
-  var bench = Bench.new([(12, :dropped)])
+  var bench = Bench.new([("show run\r   ".size, :dropped)])
   bench.link.latency = 396ms
   bench.chatter = Chatter { framing: each(whole_framings), interval: 130ms, next_at: bench.now() }
   bench.paste(["show run", "exit"])
   expect bench.keys() == "show run\r{" ".repeat(4)}"
   bench.resume()
-  expect bench.keys() == "show run\r{" ".repeat(8)}exit\r"
+  expect bench.keys() == "show run\r{" ".repeat(pages + 1)}exit\r"
 }
 
 test "a doubled key can't stand in for a last key that is still on its way" {
-  var bench = Bench.new([(6, :doubled)], Profile { ..ios(), first_gap_ms: 80 })
+  var bench = Bench.new([("vlan 1".size, :doubled)], Profile { ..ios(), first_gap_ms: 80 })
   bench.link.latency = 200ms
   bench.paste(["vlan 100"])
   expect bench.router.entered == ["vlan 100"]
 }
 
 test "a doubled key can't stand in for a last key, when the line ends in three of that key" {
-  var bench = Bench.new([(6, :doubled)], Profile { ..ios(), first_gap_ms: 80 })
+  var bench = Bench.new([("vlan 1".size, :doubled)], Profile { ..ios(), first_gap_ms: 80 })
   bench.link.latency = 200ms
   bench.paste(["vlan 1000"])
   expect bench.router.entered == ["vlan 1000"]
@@ -816,15 +851,19 @@ test "a doubled key can't stand in for a last key, when the line ends in three o
 test "a banner's lines have no prompt, and are checked like any others" {
   lines: [Str] = ["banner motd ^", "Keep out", "", "####", "% Invalid input", "^", "exit"]
   mishap: Mishap = each(:dropped, :log_before(:own_line), :log_before(:after_echo))
-  var bench =
-    Bench.new([(each(14..22), mishap)], Profile { ..ios(), can_redraw: each(true, false) })
+  var bench = Bench.new([(opening_keys + each(0.."Keep out".size), mishap)], Profile {
+    ..ios(),
+    can_redraw: each(true, false),
+  })
+
   bench.paste(lines)
   expect bench.router.entered.join("\n") == lines.join("\n") and bench.has_finished()
 }
 
 test "in a banner, a redraw after a log message isn't garbling" {
   // After just one key, the redraw is the same as that key doubled, so the line is retyped.
-  (key, keys) = each((15, "R1\x15\x15\x15R1#x"), (16, "R1#x"))
+  (typed, keys) = each((1, "R1\x15\x15\x15R1#x"), (2, "R1#x"))
+  key = opening_keys + typed
   mishaps: [(Int, Mishap)] = [(key, :log_before(:with_redraw)), (key + 1, :log_before(:own_line))]
   var bench = Bench.new(mishaps, plain_router())
   bench.paste(["banner motd ^", "R1#x", "^"])
@@ -834,9 +873,9 @@ test "in a banner, a redraw after a log message isn't garbling" {
 
 test "in a banner, a redraw can't stand in for a dropped key" {
   can_redraw = each(true, false)
-  var bench = Bench.new([(15, :dropped)], Profile { ..ios(), can_redraw })
+  var bench = Bench.new([(opening_keys + 1, :dropped)], Profile { ..ios(), can_redraw })
   bench.start(["banner motd ^", "##"])
-  bench.run(until_keys: 16)
+  bench.run(until_keys: opening_keys + "##".size)
   bench.link.print(bench.router.print_log(:with_redraw))
   bench.run()
   expect bench.router.entered[1..] == if can_redraw { ["##"] } else { [] }
@@ -844,47 +883,54 @@ test "in a banner, a redraw can't stand in for a dropped key" {
 
 test "in a banner, a doubled key after a log message doesn't pass for a redraw" {
   profile = Profile { ..ios(), can_redraw: each(true, false) }
-  var bench = Bench.new([(14, :log_after(:own_line)), (15, :doubled)], profile)
+  var bench =
+    Bench.new([(opening_keys, :log_after(:own_line)), (opening_keys + 1, :doubled)], profile)
   bench.paste(["banner motd ^", "** Keep out", "^"])
   expect bench.router.entered == ["banner motd ^", "** Keep out", "^"]
 }
 
 test "in a banner, a doubled first key can't hide in a log message that another one follows" {
-  var bench = Bench.new([(14, :doubled)])
-  bench.router.interruptions = Map.of_pairs([(65, Framing.unended), (66, :own_line)])
+  var bench = Bench.new([(opening_keys, :doubled)])
+  bench.router.interruptions =
+    Map.of_pairs([(opening_output, Framing.unended), (opening_output + 1, :own_line)])
   bench.paste(["banner motd ^", "x", "^"])
   expect bench.router.entered == ["banner motd ^", "x", "^"]
 }
 
 test "in a banner, a log message's first byte can't pass for a redraw without a doubled key" {
-  var bench = Bench.new([(14, :doubled)], Profile { ..ios(), can_redraw: each(true, false) })
+  var bench =
+    Bench.new([(opening_keys, :doubled)], Profile { ..ios(), can_redraw: each(true, false) })
   bench.start(["banner motd ^", "*", "^"])
-  bench.run(until_keys: 15)
+  bench.run(until_keys: opening_keys + 1)
   bench.link.print(bench.router.print_log(:own_line))
   bench.run()
   expect not bench.router.entered.has("**")
 }
 
 test "in a banner, a sequence number can't swallow a doubled key, with or without a redraw before it" {
-  var bench = Bench.new([(14, :doubled)], plain_router())
+  var bench = Bench.new([(opening_keys, :doubled)], plain_router())
   bench.router.message = "000123: {fake_router.log_text}"
-  bench.router.interruptions = Map.of_pairs([(66, each(whole_framings)), (67, :after_echo)])
+  bench.router.interruptions =
+    Map.of_pairs([(opening_output + 1, each(whole_framings)), (opening_output + 2, :after_echo)])
   key = each("0", "1")
   bench.paste(["banner motd ^", "{key}x", "^"])
   expect not bench.router.entered.has("{key}{key}x")
 }
 
 test "in a banner, a byte that a stamp lent to the row can't make a doubled key look like a redraw" {
-  var bench = Bench.new([(14, :doubled)], plain_router())
-  bench.router.interruptions[66] = :after_echo
-  bench.link.stalls[:byte(66)] = 30ms
+  var bench = Bench.new([(opening_keys, :doubled)], plain_router())
+  bench.router.interruptions[opening_output + 1] = :after_echo
+  bench.link.stalls[:byte(opening_output + 1)] = 30ms
   bench.paste(["banner motd ^", "p*x", "^"])
   expect not bench.router.entered.has("pp*x")
 }
 
+// The first message follows the echo of two keys, and calls for a redraw. The second cuts that
+// after its "0".
 test "in a banner, a stamp that cuts a redraw can't stand in for a dropped key" {
-  var bench = Bench.new([(15, :dropped)], Profile { ..ios(), first_gap_ms: 1 })
-  bench.router.interruptions = Map.of_pairs([(67, Framing.unended), (71, :after_echo)])
+  var bench = Bench.new([(opening_keys + 1, :dropped)], Profile { ..ios(), first_gap_ms: 1 })
+  bench.router.interruptions =
+    Map.of_pairs([(opening_output + 2, Framing.unended), (opening_output + 6, :after_echo)])
   bench.paste(["banner motd ^", "0**x", "^"])
   expect not bench.router.entered.has("0*x")
 }
@@ -893,7 +939,7 @@ test "a paste that is paused in a banner's line goes on" {
   line = each("Keep out", "#####")
   var bench = Bench.new()
   bench.start(["banner motd ^", line, "^"])
-  bench.run(until_keys: 16)
+  bench.run(until_keys: opening_keys + 2)
   bench.typist.pause()
   bench.run()
   bench.resume()
@@ -901,13 +947,14 @@ test "a paste that is paused in a banner's line goes on" {
 }
 
 test "a banner's line that is garbled is retyped" {
-  var bench = Bench.new([(16, :garbled)])
+  var bench = Bench.new([(opening_keys + "Ke".size, :garbled)])
   bench.paste(["banner motd ^", "Keep out", "^"])
   expect bench.router.entered == ["banner motd ^", "Keep out", "^"] and bench.damage() == [:garbled]
 }
 
+// One key of the line is dropped, and then the first five of its erasure.
 test "what an erasure leaves of a banner's line isn't taken for a prompt" {
-  dropped = [16, 19, 20, 21, 22, 23].map(key => (key, Mishap.dropped))
+  dropped = drops(opening_keys + "##".size, 1) + drops(opening_keys + "####x".size, 5)
   var bench = Bench.new(dropped, plain_router(:backspace))
   bench.paste(["banner motd ^", "####x", "^"])
   if bench.typist.stop is not none { bench.typist.resume(none, bench.now()) }
@@ -916,18 +963,19 @@ test "what an erasure leaves of a banner's line isn't taken for a prompt" {
 }
 
 test "a banner's line whose Enter was lost isn't taken for a prompt" {
-  var bench = Bench.new([(16, :dropped)])
+  var bench = Bench.new([(opening_keys + "##".size, :dropped)])
   bench.start(["banner motd ^", "##", "x", "^"])
-  bench.run(until_keys: 17)
+  bench.run(until_keys: opening_keys + "##\r".size)
   bench.link.print(bench.router.print_log(:with_redraw))
   bench.run()
   expect bench.router.entered == ["banner motd ^"] and not bench.events.has(:accepted(1))
 }
 
 test "a banner's line isn't retyped after an erasure that couldn't be seen" {
-  var bench = Bench.new([17, 18, 19].map(key => (key, Mishap.dropped)), plain_router())
+  typed = opening_keys + "Kee".size
+  var bench = Bench.new(drops(typed, "\x15\x15\x15".size), plain_router())
   bench.start(["banner motd ^", "Keep out", "^"])
-  bench.run(until_keys: 17)
+  bench.run(until_keys: typed)
   bench.link.print("\r\n{each("Message from bo", fake_router.error)}\r\n")
   bench.typist.pause()
   bench.run()
@@ -946,11 +994,12 @@ test "a banner's line isn't retyped after an erasure that couldn't be seen" {
 
 test "a banner's line isn't retyped after a log message has been taken to begin with its keys" {
   line = "%SYS-5-CONFIG_I: xyz"
+  key = opening_keys + "%SYS-5-CONFIG_I: x".size
   mishaps: [(Int, Mishap)] = [
-    (32, :doubled),
-    (33, :log_before(:after_echo)),
-    (34, :dropped),
-    (35, :dropped),
+    (key, :doubled),
+    (key + 1, :log_before(:after_echo)),
+    (key + 2, :dropped),
+    (key + 3, :dropped),
   ]
   var bench = Bench.new(mishaps, Profile { ..plain_router(:backspace), first_gap_ms: 1 })
   bench.link.latency = 2ms
@@ -963,7 +1012,11 @@ test "a banner's line isn't retyped after a log message has been taken to begin 
 // The message's line break could be the reply to Enter, or come before the message in its place.
 test "after a log message between a banner's lines, the engineer can always take the paste on" {
   can_redraw = each(true, false)
-  var bench = Bench.new([(22, :log_after(:after_echo))], Profile { ..ios(), can_redraw })
+  var bench = Bench.new([(opening_keys + "Keep out".size, :log_after(:after_echo))], Profile {
+    ..ios(),
+    can_redraw,
+  })
+
   bench.paste(["banner motd ^", "Keep out", "Really", "^"])
   expect bench.type_by_hand(:line("Really".bytes)) fails :has_input
   if not can_redraw {
@@ -977,6 +1030,7 @@ test "after a log message between a banner's lines, the engineer can always take
 }
 
 // This is the way that README.md gives.
+// The 76 bytes are the announcement and the echo of the banner's lines.
 test "wherever a log message stops a banner, the engineer can end it by hand and paste it again" {
   lines: [Str] = ["banner motd ^", "** Keep up", "Really", "^", "exit"]
   profile = Profile { ..ios(), erase: each(EraseKey.all), can_redraw: each(true, false) }
@@ -997,10 +1051,11 @@ test "wherever a log message stops a banner, the engineer can end it by hand and
 test "an error that follows the echo of a banner's line stops the paste" {
   var bench = Bench.new()
   bench.start(["banner motd ^", "Keep out", "^"])
-  bench.run(until_keys: 18)
+  typed = opening_keys + "Keep".size
+  bench.run(until_keys: typed)
   bench.link.print("{fake_router.error}\r\n")
   bench.run()
-  expect bench.router.keys.size == 18 and bench.typist.stop?.reason == error_reason()
+  expect bench.router.keys.size == typed and bench.typist.stop?.reason == error_reason()
 }
 
 test "an error or a log message isn't the echo of a banner's line that happens to have its letters" {
@@ -1008,9 +1063,9 @@ test "an error or a log message isn't the echo of a banner's line that happens t
   line = "EVERY USER OR OPERATOR: all lines need keys, as you type"
   var bench = Bench.new(profile: profile)
   bench.start(["banner motd ^", line, "^"])
-  bench.run(until_keys: 14 + line.size)
+  bench.run(until_keys: opening_keys + line.size)
   bench.link.print("\r\nlink up\r\n")
-  bench.run(until_keys: 15 + line.size)
+  bench.run(until_keys: opening_keys + line.size + 1)
   expect bench.damage().is_empty()
   bench.link.print("ERROR\r\n")
   bench.run()
