@@ -3,7 +3,7 @@ import /demo/fake_router { Framing, log, proceed }
 import ./desk { Desk }
 import ./profile { EraseKey, Profile }
 import ./rig { Rig }
-import ./samples { ios }
+import ./samples { delete, ios, no_prompt, pager_erasure }
 import ./setup { Millis }
 
 // This router prints a line end after `reload`, and its confirm 2.5 s later.
@@ -12,10 +12,6 @@ fn slow_to_confirm() -> Desk {
   desk.router.asks["reload"] = [proceed]
   desk.link.stalls[:text(proceed)] = 2.5s
   desk
-}
-
-fn no_prompt(place: Str, row: Str) -> Text {
-  "stopped {place}: there's no prompt, and the router shows \"{row}\""
 }
 
 test "a paste sends nothing while a line that she typed may yet bring a confirm" {
@@ -147,66 +143,6 @@ test "a space that she typed, and whose Enter was lost, isn't taken for a pasted
   desk.paste(["vlan 10"])
   desk.run()
   expect desk.account().first() == "line 1 ok: vlan 10" and desk.router.entered == ["vlan 10"]
-}
-
-const delete = "Delete these files? [confirm]"
-const pager_erasure: Text = "\x08".repeat(fake_router.pager.size)
-const clean: [Str] = ["clean", "/when Delete => n", "vlan 10"]
-
-// At this router, `clean` shows a pager. The next page comes 1.3 s after the space, and a confirm.
-fn slow_to_page() -> Desk {
-  var desk = Desk.new()
-  desk.router.asks["clean"] = [delete]
-  desk.link.stalls[:text(pager_erasure)] = 1.3s
-  desk
-}
-
-test "a slow pager gets one space, so the confirm after it reads its own answer" {
-  var desk = slow_to_page()
-  desk.paste(clean)
-  desk.run(until_keys: "clean\r ".size)
-  if each(false, true) { expect desk.say("/pause") and desk.say("/resume") }
-  desk.run()
-  expect desk.keys() == "clean\r nvlan 10\r"
-  expect desk.account().has("answered \"{delete}\" with \"n\"")
-}
-
-test "if a pager's space is lost, the paste stops, and /resume sends another" {
-  var desk = slow_to_page()
-  desk.router.mishaps["clean\r".size] = :dropped
-  desk.paste(clean)
-  desk.run()
-  expect desk.keys() == "clean\r " and desk.stops() == [no_prompt("at line 1", fake_router.pager)]
-  expect desk.say("/resume")
-  desk.run()
-  expect desk.keys() == "clean\r  nvlan 10\r" and desk.is_done()
-}
-
-test "the engineer's own key counts as a pager's space, even if it's sent before the pager is seen" {
-  var desk = slow_to_page()
-  desk.link.latency = 100ms
-  desk.paste(clean)
-  desk.run(until_keys: "clean\r".size)
-  expect desk.say("/pause")
-  if each(true, false) { desk.run() }
-  desk.send("/key space")
-  expect desk.say("/resume 3")
-  desk.run()
-  expect desk.keys() == "clean\r "
-}
-
-test "a pager that isn't erased gets a space after each page of log messages, but not after a few" {
-  (messages, spaces) = each((1, 1), (2, 1), (23, 9))
-  var desk = Desk.new()
-  desk.router.ignored_key = ' '
-  desk.paste(["clean"])
-  for page in 1..9 {
-    desk.run(until_keys: "clean\r".size + min(page, spaces))
-    desk.link.print("\r\n{"{log}\r\n".repeat(messages)}{fake_router.pager}")
-  }
-
-  desk.run()
-  expect desk.keys() == "clean\r{" ".repeat(spaces)}"
 }
 
 table Command | text: Str {

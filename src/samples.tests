@@ -72,3 +72,12 @@ pub fn error_reason() -> Reason { :error(fake_router.error.bytes) }
 pub fn drops(first_key: Int, count: Size) -> List<(Int, Mishap)> {
   List.filled_by(count, key => (first_key + key, Mishap.dropped))
 }
+
+// A confirm that follows a pager, and how the router erases that pager.
+pub const delete = "Delete these files? [confirm]"
+
+pub fn no_prompt(place: Str, row: Str) -> Text {
+  "stopped {place}: there's no prompt, and the router shows \"{row}\""
+}
+
+pub const pager_erasure: Text = "\x08".repeat(fake_router.pager.size)

@@ -422,16 +422,6 @@ test "the engineer's Enter can't enter a line whose own was lost, though a log m
   expect bench.router.entered == [""]
 }
 
-// This many follow the first page of `show run`.
-const pages = 7
-
-test "each pager gets one space, and the pages are passed on" {
-  var bench = Bench.new([("show run".size + each(0..=pages), :log_after(each(whole_framings)))])
-  bench.paste(["show run", "exit"])
-  expect bench.keys() == "show run\r{" ".repeat(pages)}exit\r" and bench.has_finished()
-  expect bench.events.has(:heard(:output("interface Serial3".bytes)))
-}
-
 test "all of a command's output is passed on once, at whichever of its bytes log messages fall" {
   var bench = Bench.new()
   start = "show version\r\n".size
@@ -443,39 +433,6 @@ test "all of a command's output is passed on once, at whichever of its bytes log
   pieces =
     bench.events.filter_map(event => if event is :heard(:output(text)) { text } else { none })
   expect pieces.flat_map(piece => piece) == "IOS 12.1".bytes
-}
-
-test "a pager's space that is dropped is repeated only when the paste is resumed" {
-  key = "show run\r".size + each(0..pages)
-  var bench = Bench.new([(key, :dropped)])
-  bench.paste(["show run", "exit"])
-  expect bench.router.keys.size == key + 1
-  bench.resume()
-  expect bench.router.entered == ["show run", "exit"]
-}
-
-test "a needless space for a slow pager doesn't get into the next line" {
-  var bench = Bench.new()
-  bench.start(["show run", "exit"])
-  bench.run(until_keys: "show run\r".size + pages - 1)
-  bench.link.latency = 21s
-  bench.run(until_keys: "show run\r".size + pages)
-  bench.link.now += 20s
-  bench.typist.pause()
-  bench.typist.resume(none, bench.now())
-  bench.link.latency = 3ms
-  bench.run()
-  expect bench.keys().starts_with("show run\r{" ".repeat(pages + 1)}")
-  expect bench.router.entered == ["show run", "exit"]
-}
-
-test "a pager after an error gets no space" {
-  var bench = Bench.new()
-  bench.start(["show run"])
-  bench.run(until_keys: "show run\r".size)
-  bench.link.print("\r\n{fake_router.error}\r\n{fake_router.pager}")
-  bench.run()
-  expect bench.keys() == "show run\r"
 }
 
 test "a log message whose line never ends is got past by a redraw" {
@@ -821,16 +778,6 @@ test "a damaged line is retyped even if log messages never leave a long silence"
   bench.chatter = Chatter { framing: each(whole_framings), interval: 300ms, next_at: bench.now() }
   bench.paste(["vlan 10"])
   expect bench.router.entered == ["vlan 10"] and bench.damage() == [damage]
-}
-
-test "log messages don't make the relay repeat a pager's space, or keep /resume from repeating a lost one" {
-  var bench = Bench.new([("show run\r   ".size, :dropped)])
-  bench.link.latency = 396ms
-  bench.chatter = Chatter { framing: each(whole_framings), interval: 130ms, next_at: bench.now() }
-  bench.paste(["show run", "exit"])
-  expect bench.keys() == "show run\r{" ".repeat(4)}"
-  bench.resume()
-  expect bench.keys() == "show run\r{" ".repeat(pages + 1)}exit\r"
 }
 
 test "a doubled key can't stand in for a last key that is still on its way" {
