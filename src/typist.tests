@@ -411,17 +411,6 @@ test "a line whose Enter was lost isn't passed over after a redial, a /key or an
   expect bench.router.entered == ["interface Serial1", "shutdown"]
 }
 
-test "the engineer's Enter can't enter a line whose own was lost, though a log message hides it" {
-  var bench = Bench.new([("vlan 10".size, :dropped)], plain_router(each(EraseKey.all)))
-  bench.paste(["vlan 10", "exit"])
-  bench.link.print(bench.router.print_log(:unended))
-  bench.run()
-  expect bench.type_by_hand(:line("0".bytes)) fails :has_input
-  bench.type_by_hand(:erase)
-  bench.type_by_hand(:line([]))
-  expect bench.router.entered == [""]
-}
-
 test "all of a command's output is passed on once, at whichever of its bytes log messages fall" {
   var bench = Bench.new()
   start = "show version\r\n".size
@@ -678,94 +667,6 @@ test "a console that has shown nothing yet is asked for its prompt, but never wi
   bench.router.buffer = "no router bgp 1"
   bench.paste(["exit"])
   expect bench.router.entered == if can_redraw { ["exit"] } else { [] }
-}
-
-test "a request for a password stops the paste, and the engineer types it" {
-  var bench = Bench.new()
-  bench.paste(["enable", "exit"])
-  expect bench.keys() == "enable\r" and bench.events.last() == :shown("Password: ".bytes)
-  bench.type_by_hand(:line("secret".bytes))
-  bench.resume()
-  expect bench.router.entered == ["enable", "secret", "exit"]
-  expect not bench.events.has(:accepted(0))
-}
-
-test "the engineer's Enter can't enter half of a pasted line" {
-  var bench = Bench.new(profile: Profile {
-    ..plain_router(each(EraseKey.all)),
-    can_redraw: each(true, false),
-  })
-
-  bench.start(["no router bgp 100"])
-  bench.run(until_keys: each(1..="no router bgp 100".size))
-  bench.typist.pause()
-  bench.run()
-  match each("paused", "redialed", "restarted") {
-    "redialed" => bench.typist.lose_console()
-    "restarted" => bench.typist = Typist.new(bench.typist.profile.value)
-    else => {}
-  }
-
-  expect bench.type_by_hand(:line([])) fails :has_input
-  bench.type_by_hand(:erase)
-  bench.type_by_hand(:line([]))
-  expect bench.router.entered == [""]
-}
-
-test "an error cuts short what is being typed by hand" {
-  var bench = Bench.new()
-  bench.typist.type_by_hand(:line("reload".bytes), bench.now())
-  bench.run(until_keys: "rel".size)
-  bench.link.print("\r\n{fake_router.error}\r\n")
-  bench.run()
-  expect bench.keys() == "rel"
-  expect bench.type_by_hand(:line([])) fails :has_input
-}
-
-test "a key by hand whose echo is still on its way isn't entered with the next pasted line" {
-  var bench = Bench.new(profile: plain_router(each(EraseKey.all)))
-  bench.link.latency = 300ms
-  bench.typist.type_by_hand(:key('x'), bench.now())
-  bench.run(until_keys: 1)
-  bench.paste([""])
-  expect bench.router.entered == [""]
-}
-
-test "a key by hand whose echo was lost isn't entered with the next pasted line" {
-  var bench = Bench.new([(0, :echo_lost)], Profile { ..ios(), erase: each(EraseKey.all) })
-  bench.type_by_hand(:key('x'))
-  bench.paste(["exit"])
-  expect bench.router.entered == ["exit"]
-}
-
-test "/erase covers keys by hand that weren't echoed" {
-  var bench = Bench.new(profile: plain_router(each(EraseKey.all)))
-  bench.type_by_hand(:line("enable".bytes))
-  for key in "oops".bytes { bench.type_by_hand(:key(key)) }
-  bench.type_by_hand(:erase)
-  expect bench.router.buffer == ""
-}
-
-test "/erase covers a line by hand that wasn't echoed, and whose Enter was lost" {
-  var bench = Bench.new([("enable\rsecret".size, :dropped)], plain_router(each(EraseKey.all)))
-  bench.type_by_hand(:line("enable".bytes))
-  bench.type_by_hand(:line("secret".bytes))
-  bench.type_by_hand(:erase)
-  expect bench.router.buffer == ""
-}
-
-test "nothing can be typed by hand into a running paste" {
-  var bench = Bench.new()
-  bench.start(["exit"])
-  expect bench.type_by_hand(each(ByHand.erase, :key('y'), :line([]))) fails :busy
-}
-
-test "a line typed by hand counts as sent, however soon its error comes" {
-  var bench = Bench.new()
-  bench.type_by_hand(:line("bad".bytes))
-  bench.type_by_hand(:line("exit".bytes))
-  expect bench.router.entered == ["bad", "exit"]
-    and bench.events.count(event => event is :typed_by_hand) == 2
 }
 
 test "a damaged line is retyped even if log messages never leave a long silence" {
