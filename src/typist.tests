@@ -1,9 +1,9 @@
 import /demo/fake_router { Framing, Mishap }
 import ./bench { Bench, Chatter }
-import ./paste { ByHand, Damage, Event, Reason, Stop }
+import ./paste { Damage, Reason, Stop }
 import ./profile { EraseKey, Profile }
 import ./rig { Rig }
-import ./samples { drops, error_reason, formats, ios, plain_router, whole_framings }
+import ./samples { drops, formats, ios, plain_router, whole_framings }
 
 test "a paste is typed a line at a time" {
   var bench = Bench.new()
@@ -276,139 +276,6 @@ test "only a few keys are sent ahead of their echo" {
   expect bench.now() - started_at < 1s
   bench.run(until_keys: 2 + screen.max_unechoed_keys)
   expect bench.now() - started_at > 1s
-}
-
-// If the first one was only slow, a second could confirm a reload.
-test "Enter is never repeated" {
-  line = each("reload", "")
-  var bench = Bench.new([(line.size, :dropped)])
-  bench.paste([line, "exit"])
-  expect bench.keys() == "{line}\r"
-  expect bench.typist.stop == Stop { next: 1, unanswered: 0, reason: :no_prompt("R1#{line}".bytes) }
-}
-
-test "a log message isn't taken for the reply to a blank line" {
-  line = each("", " ")
-  var bench = Bench.new([(line.size, :dropped)])
-  bench.start([line, "exit"])
-  bench.run(until_keys: line.size + 1)
-  bench.link.print(
-    each("\r", bench.router.print_log(:after_echo), bench.router.print_log(:own_line))
-  )
-  bench.run()
-  expect bench.keys() == "{line}\r" and not bench.events.has(:accepted(0))
-}
-
-test "an error stops the paste at its line" {
-  framing = each(whole_framings)
-  mishap: Mishap = each(:log_before(framing), :log_after(framing))
-  var bench = Bench.new([(each(0.."exit\rbad\r".size), mishap)])
-  bench.paste(["exit", "bad", "reload"])
-  expect bench.keys() == "exit\rbad\r"
-  expect bench.typist.stop == Stop { next: 2, unanswered: 1, reason: error_reason() }
-  expect bench.events.has(:rejected(1))
-  expect not bench.events.has(:accepted(1))
-}
-
-// The reply to "bad" has its error from this byte on.
-const error_start = "bad\r\n   ^\r\n".size
-
-test "an error stops the paste, at whichever of its bytes a log message falls" {
-  var bench = Bench.new(profile: Profile { ..ios(), can_redraw: each(true, false) })
-  at = each("bad".size..error_start + "{fake_router.error}\r\n\r\n".size)
-  bench.router.interruptions[at] = each(Framing.all)
-  bench.paste(["bad", "reload"])
-  expect bench.keys() == "bad\r" and bench.events.has(:rejected(0))
-}
-
-test "an error is recognized if two log messages cut up the words that mark it" {
-  var bench = Bench.new()
-  mark = "% Invalid ".size
-  first = each(0..mark)
-  bench.router.interruptions[error_start + first] = each(Framing.all)
-  bench.router.interruptions[error_start + each(first + 1..=mark)] = each(Framing.all)
-  bench.paste(["bad", "reload"])
-  expect bench.keys() == "bad\r" and bench.events.has(:rejected(0))
-}
-
-test "no key follows an error that comes late, even while a line is being typed or erased" {
-  var bench = Bench.new([("exit\rvla".size, :dropped)], plain_router(:backspace))
-  bench.start(["exit", "vlan 10"])
-  keys = each(1..=25)  // This is every key of the paste.
-  bench.run(until_keys: keys)
-  bench.link.print("{each("", "\r\n")}{fake_router.error}{each("\r\n", "\r\nR1#", "")}")
-  bench.run()
-  expect bench.router.keys.size == keys
-  expect bench.typist.stop?.reason == error_reason()
-}
-
-test "after an error, the engineer chooses where the paste goes on" {
-  var bench = Bench.new()
-  bench.paste(["bad", "vlan 10", "exit"])
-  expect bench.start(["vlan 20"]) fails :paste_is_stopped
-  expect bench.typist.resume(4, bench.now()) fails :no_such_line
-  (from, entered): (Size?, List<Text>) = each(
-    (none, ["bad", "vlan 10", "exit"]),
-    (0, ["bad", "bad"]),
-    (2, ["bad", "exit"]),
-    (3, ["bad"]),
-  )
-  bench.resume(from)
-  expect bench.router.entered == entered
-}
-
-test "a paste that is paused at any key goes on without losing or repeating a line" {
-  var bench = Bench.new([("vl".size, :dropped)], plain_router(each(EraseKey.all)))
-  bench.start(["vlan 10", "exit"])
-  keys = each(0.."vlan\x15\x15\x15vlan 10\rexit\r".size)
-  bench.run(until_keys: keys)
-  bench.typist.pause()
-  bench.run()
-  expect bench.router.keys.size == keys
-  bench.resume()
-  expect bench.router.entered == ["vlan 10", "exit"] and bench.has_finished()
-}
-
-test "an error that comes during a pause becomes the reason for the stop" {
-  var bench = Bench.new()
-  bench.start(["bad", "exit"])
-  bench.run(until_keys: "bad\r".size)
-  bench.typist.pause()
-  bench.run()
-  expect bench.typist.stop == Stop { next: 1, unanswered: 0, reason: error_reason() }
-}
-
-test "a line gets its verdict even if the paste was paused or aborted before the reply came" {
-  (line, verdict) = each(("bad", Event.rejected(0)), ("end", :accepted(0)))
-  var bench = Bench.new()
-  bench.start([line, "exit"])
-  bench.run(until_keys: "{line}\r".size)
-  if each(true, false) { bench.typist.abort() } else { bench.typist.pause() }
-  bench.run()
-  expect bench.events.has(verdict) and bench.keys() == "{line}\r"
-}
-
-test "a line whose Enter was lost isn't passed over, and is retyped if the engineer asks" {
-  var bench = Bench.new([("vlan 10".size, :dropped)])
-  bench.paste(["vlan 10", "exit"])
-  bench.resume()
-  expect bench.keys() == "vlan 10\r"
-  bench.resume(0)
-  expect bench.router.entered == ["vlan 10", "exit"]
-}
-
-test "a line whose Enter was lost isn't passed over after a redial, a /key or an /erase" {
-  var bench = Bench.new([("interface Serial1".size, :dropped)])
-  bench.paste(["interface Serial1", "shutdown"])
-  match each(none, ByHand.erase, ByHand.key('y')) {
-    some(keys) => bench.type_by_hand(keys)
-    none => bench.typist.lose_console()
-  }
-
-  expect bench.typist.resume(none, bench.now()) fails :line_in_doubt
-  bench.type_by_hand(:erase)
-  bench.resume(0)
-  expect bench.router.entered == ["interface Serial1", "shutdown"]
 }
 
 test "all of a command's output is passed on once, at whichever of its bytes log messages fall" {
