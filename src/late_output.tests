@@ -1,10 +1,10 @@
 // Output that comes late mustn't let a wrong line be entered.
-import /demo/fake_router { Framing, Mishap, bits }
+import /demo/fake_router { Mishap, bits }
+import ./bench { Bench }
 import ./desk { Desk }
 import ./profile { EraseKey, Profile }
 import ./rig { Rig }
-import ./samples { drops, ios }
-import ./setup { Millis }
+import ./samples { drops, ios, plain_router }
 
 test "a line isn't entered on the echo of an earlier try" {
   can_redraw = each(true, false)
@@ -21,6 +21,25 @@ test "a line isn't entered on the echo of an earlier try" {
   desk.run()
   expect desk.keys().starts_with("!{erasure}!")
   expect desk.router.entered == ["!"] and desk.account()[0].starts_with("line 1 ok")
+}
+
+// It's resumed before its first key is echoed. Then an erase key and the retyped key are dropped.
+test "the late echo of a paused try doesn't pass for the next try's" {
+  is_answer = each(false, true)
+  start = if is_answer { "crypto key generate rsa\r".size } else { 0 }
+  var bench = Bench.new([(start + 1, :dropped), (start + 4, :dropped)], Profile {
+    ..plain_router(),
+    first_gap_ms: 1,
+  })
+
+  bench.link.latency = each(103ms, 110ms, 400ms)
+  lines: List<Str> = if is_answer { ["crypto key generate rsa", "/when bits => a"] } else { ["a"] }
+  bench.start(lines)
+  bench.run(until_keys: start + 1)
+  bench.typist.pause()
+  bench.resume()
+  expect bench.router.entered == [lines[0]] and bench.router.answers.all(answer => answer.1 == "a")
+  expect bench.has_finished()
 }
 
 // With two letters, one try's echo often looks like another's.
@@ -113,68 +132,4 @@ test "a /key isn't taken to be erased by the reply to an erasure that came befor
   expect desk.say("/resume")
   desk.run()
   expect desk.router.entered.all(line => line == "b")
-}
-
-const help_start = "\r\n{fake_router.help}"
-
-test "a last question mark whose Ctrl-V was lost is retyped, though its help is slow to begin" {
-  var desk = Desk.new()
-  desk.router.mishaps["description why".size] = :dropped
-  desk.link.stalls[:text(help_start)] = each(80ms, 200ms, 800ms)
-  desk.paste(["description why?"])
-  desk.run()
-  expect desk.router.entered == ["description why?"]
-  expect desk.account()[0] == "line 1 ok after 1 retype: description why?"
-}
-
-type HelpDelay = Int where 0 <= it < 1000
-type Drops = List<KeyNumber> where it.size <= 2
-
-test "whichever Ctrl-V is lost, help that begins within the echo's timeout costs no question mark" (
-  letters: Letters,
-  is_answer: Bool,
-  dropped: Drops,
-  logged: (KeyNumber, Framing)?,
-  delay: HelpDelay,
-  latency: Millis,
-  erase: EraseKey,
-  can_redraw: Bool,
-) {
-  var desk = Desk.new(Profile { ..ios(), erase, can_redraw })
-  text = letters.map(is_a => if is_a { "a" } else { "?" }).join("")
-  desk.router.asks["ask"] = [bits]
-  desk.paste(if is_answer { ["ask", "/when bits => {text}"][..] } else { [text[..]][..] })
-  if is_answer { desk.run(until_keys: "ask\r".size) }
-
-  first_key = desk.router.keys.size
-  if logged is some((key, framing)) {
-    desk.router.mishaps[first_key + key / 3] = :log_before(framing)
-  }
-
-  for key in dropped { desk.router.mishaps[first_key + key / 3] = :dropped }
-  desk.link.stalls[:text(help_start)] = Duration.from_ms(delay)
-  desk.link.latency = Duration.from_ms(latency)
-  desk.run()
-  read = if is_answer { desk.router.answers.map(answer => answer.1) } else { desk.router.entered }
-  expect read.all(line => line == text)
-
-  // A lost Enter isn't repeated, and a log message may stop the paste.
-  has_lost_enter = dropped.any(key => desk.router.keys.get(first_key + key / 3) == '\r')
-  if logged is none and not has_lost_enter { expect read == [text] }
-}
-
-test "only a line that ends in a quoted character waits for help" {
-  (line, is_slow) = each(("why?", true), ("a?b", false), ("why? ", false))
-  var desk = Desk.new()
-  desk.paste([line])
-  desk.run_for(500ms)
-  expect desk.router.entered.is_empty() == is_slow
-}
-
-test "the wait for help doesn't count toward the prompt's timeout" {
-  var desk = Desk.new(Profile { ..ios(), prompt_timeout_ms: 1001 })
-  desk.link.latency = 200ms
-  desk.paste(["why?"])
-  desk.run()
-  expect desk.is_done()
 }

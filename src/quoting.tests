@@ -1,10 +1,12 @@
-// A typist at a router that takes "?" as a call for help, unless Ctrl-V comes just before it.
+// Pastes at a router that takes "?" as a call for help, unless Ctrl-V comes just before it.
 import /demo/fake_router { Framing, Mishap, bits, proceed }
 import ./bench { Bench, asking }
+import ./desk { Desk }
 import ./paste { Line }
-import ./profile { Profile }
+import ./profile { EraseKey, Profile }
 import ./rig { Rig }
 import ./samples { any_profile, ctrl_v, ios, stamps }
+import ./setup { Millis }
 
 // Runs until the router has had a Ctrl-V, and not yet the character that it's for.
 fn Bench.run_to_ctrl_v(edit self) {
@@ -201,4 +203,70 @@ test "a quoted character is held back if its question goes away after the Ctrl-V
   bench.resume()
   expect bench.router.answers.all(answer => answer == (proceed, "y"))
   expect bench.router.entered == ["x", ""]
+}
+
+const help_start = "\r\n{fake_router.help}"
+
+test "a last question mark whose Ctrl-V was lost is retyped, though its help is slow to begin" {
+  var desk = Desk.new()
+  desk.router.mishaps["description why".size] = :dropped
+  desk.link.stalls[:text(help_start)] = each(80ms, 200ms, 800ms)
+  desk.paste(["description why?"])
+  desk.run()
+  expect desk.router.entered == ["description why?"]
+  expect desk.account()[0] == "line 1 ok after 1 retype: description why?"
+}
+
+type Letters = List<Bool> where 1 <= it.size <= 3  // Each is "a" or "?".
+type KeyNumber = Int where 0 <= it < 16
+type HelpDelay = Int where 0 <= it < 1000
+type Drops = List<KeyNumber> where it.size <= 2
+
+test "whichever Ctrl-V is lost, help that begins within the echo's timeout costs no question mark" (
+  letters: Letters,
+  is_answer: Bool,
+  dropped: Drops,
+  logged: (KeyNumber, Framing)?,
+  delay: HelpDelay,
+  latency: Millis,
+  erase: EraseKey,
+  can_redraw: Bool,
+) {
+  var desk = Desk.new(Profile { ..ios(), erase, can_redraw })
+  text = letters.map(is_a => if is_a { "a" } else { "?" }).join("")
+  desk.router.asks["ask"] = [bits]
+  desk.paste(if is_answer { ["ask", "/when bits => {text}"][..] } else { [text[..]][..] })
+  if is_answer { desk.run(until_keys: "ask\r".size) }
+
+  first_key = desk.router.keys.size
+  if logged is some((key, framing)) {
+    desk.router.mishaps[first_key + key / 3] = :log_before(framing)
+  }
+
+  for key in dropped { desk.router.mishaps[first_key + key / 3] = :dropped }
+  desk.link.stalls[:text(help_start)] = Duration.from_ms(delay)
+  desk.link.latency = Duration.from_ms(latency)
+  desk.run()
+  read = if is_answer { desk.router.answers.map(answer => answer.1) } else { desk.router.entered }
+  expect read.all(line => line == text)
+
+  // A lost Enter isn't repeated, and a log message may stop the paste.
+  has_lost_enter = dropped.any(key => desk.router.keys.get(first_key + key / 3) == '\r')
+  if logged is none and not has_lost_enter { expect read == [text] }
+}
+
+test "only a line that ends in a quoted character waits for help" {
+  (line, is_slow) = each(("why?", true), ("a?b", false), ("why? ", false))
+  var desk = Desk.new()
+  desk.paste([line])
+  desk.run_for(500ms)
+  expect desk.router.entered.is_empty() == is_slow
+}
+
+test "the wait for help doesn't count toward the prompt's timeout" {
+  var desk = Desk.new(Profile { ..ios(), prompt_timeout_ms: 1001 })
+  desk.link.latency = 200ms
+  desk.paste(["why?"])
+  desk.run()
+  expect desk.is_done()
 }

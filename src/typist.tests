@@ -163,22 +163,3 @@ test "a doubled key can't stand in for a last key, when the line ends in three o
   bench.paste(["vlan 1000"])
   expect bench.router.entered == ["vlan 1000"]
 }
-
-// It's resumed before its first key is echoed. Then an erase key and the retyped key are dropped.
-test "the late echo of a paused try doesn't pass for the next try's" {
-  is_answer = each(false, true)
-  start = if is_answer { "crypto key generate rsa\r".size } else { 0 }
-  var bench = Bench.new([(start + 1, :dropped), (start + 4, :dropped)], Profile {
-    ..plain_router(),
-    first_gap_ms: 1,
-  })
-
-  bench.link.latency = each(103ms, 110ms, 400ms)
-  lines: List<Str> = if is_answer { ["crypto key generate rsa", "/when bits => a"] } else { ["a"] }
-  bench.start(lines)
-  bench.run(until_keys: start + 1)
-  bench.typist.pause()
-  bench.resume()
-  expect bench.router.entered == [lines[0]] and bench.router.answers.all(answer => answer.1 == "a")
-  expect bench.has_finished()
-}
