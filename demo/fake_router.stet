@@ -57,15 +57,15 @@ pub fn Router.press(edit self, sent: u8, now: MonotonicTime) -> Text {
   can_be_damaged = key is ' '..='~' or key == ctrl_v
   match mishap {
     some(:dropped) => ""
-    some(:garbled) if can_be_damaged => @answer(if key == '~' { '^' } else { '~' })
-    some(:doubled) if can_be_damaged => @answer(key) + @answer(key)
+    some(:garbled) if can_be_damaged => @reply_to(if key == '~' { '^' } else { '~' })
+    some(:doubled) if can_be_damaged => @reply_to(key) + @reply_to(key)
     some(:echo_lost) if can_be_damaged => {
       _ = @take_key(key)
       ""
     }
-    some(:log_before(framing)) => @print_log(framing) + @answer(key)
-    some(:log_after(framing)) => @answer(key) + @print_log(framing)
-    else => @answer(key)
+    some(:log_before(framing)) => @print_log(framing) + @reply_to(key)
+    some(:log_after(framing)) => @reply_to(key) + @print_log(framing)
+    else => @reply_to(key)
   }
 }
 
@@ -113,8 +113,8 @@ fn Router.take_answer(edit self, question: Str, text: Str) -> Text {
   @time_out()
 }
 
-// A log message may fall at any byte of the answer. It's printed whole, before the next one begins.
-fn Router.answer(edit self, key: u8) -> Text {
+// A log message may fall at any byte of the reply. It's printed whole, before the next one begins.
+fn Router.reply_to(edit self, key: u8) -> Text {
   var output = ""
   for char in @take_key(key).chars {
     if @interruptions.get(@printed) is some(framing) {

@@ -4,7 +4,7 @@ import ./answer
 import ./paste { Answer, Event, Line, Stop }
 import ./wording
 
-// A line is unconfirmed if Enter was sent, and neither a prompt nor an error was seen to answer it.
+// A line is unconfirmed if Enter was sent, and neither a prompt nor an error was seen in reply.
 type Outcome = ok | failed | unconfirmed
 
 data Entered { line: Size, text: Line, retypes: Size, outcome: Outcome = :unconfirmed }
@@ -40,7 +40,7 @@ pub fn Account.record(edit self, event: Event, lines: [Line]) {
     }
   }
 
-  // It becomes ok or failed at the router's answer, and at no other time.
+  // It becomes ok or failed at the router's reply, and at no other time.
   claim (event is :accepted(_)) == Account.settle(outcome: :ok) called
   claim (event is :rejected(_)) == Account.settle(outcome: :failed) called
 
@@ -75,7 +75,8 @@ pub fn Account.record(edit self, event: Event, lines: [Line]) {
 fn Account.add(edit self, take entry: Entry) { @entries.push_back(entry) }
 
 fn Account.settle(edit self, outcome: Outcome) {
-  edit entry = @entries.get_to_edit(@last_entered) else panic("a line is entered before its answer")
+  edit entry =
+    @entries.get_to_edit(@last_entered) else panic("a line is entered before its verdict")
   if edit entry is :entered(entered) { entered.outcome = outcome }
 }
 

@@ -12,7 +12,7 @@ test "an error stops the paste at its line" {
   var bench = Bench.new([(each(0.."exit\rbad\r".size), mishap)])
   bench.paste(["exit", "bad", "reload"])
   expect bench.keys() == "exit\rbad\r"
-  expect bench.typist.stop == Stop { next: 2, unanswered: 1, reason: error_reason() }
+  expect bench.typist.stop == Stop { next: 2, pending: 1, reason: error_reason() }
   expect bench.events.has(:rejected(1))
   expect not bench.events.has(:accepted(1))
 }
@@ -70,5 +70,5 @@ test "an error that comes during a pause becomes the reason for the stop" {
   bench.run(until_keys: "bad\r".size)
   bench.typist.pause()
   bench.run()
-  expect bench.typist.stop == Stop { next: 1, unanswered: 0, reason: error_reason() }
+  expect bench.typist.stop == Stop { next: 1, pending: 0, reason: error_reason() }
 }

@@ -30,8 +30,8 @@ pub type Reason =
   | paused
 
 // Lines are counted from 0 here. `next` is the first command that hasn't been entered, and if the
-// one before it is still unanswered, that's where the paste stopped.
-pub data Stop { next: Size, unanswered: Size?, reason: Reason }
+// one before it is still pending, that's where the paste stopped.
+pub data Stop { next: Size, pending: Size?, reason: Reason }
 
 // `line` is where the paste has it, unless it came by /answer.
 pub data Answer { question: Question, text: Line, line: Size? }

@@ -21,7 +21,7 @@ test "a question with no answer stops the paste after the echo's timeout" {
   bench.run(until_keys: asking_keys)
   entered_at = bench.now()
   bench.run()
-  expect bench.typist.stop == Stop { next: 1, unanswered: 0, reason: asks(question) }
+  expect bench.typist.stop == Stop { next: 1, pending: 0, reason: asks(question) }
   expect bench.keys() == "x\r" and bench.now() - entered_at == 1s + bench.link.latency
 }
 
@@ -387,7 +387,7 @@ test "an answer that is given up after its six tries leaves no mark on the pace"
   learned = copy bench.typist.pace
   bench.run()
   if each(true, false) { bench.resume() }
-  expect bench.typist.stop == Stop { next: 2, unanswered: 0, reason: :damaged("{bits}2".bytes) }
+  expect bench.typist.stop == Stop { next: 2, pending: 0, reason: :damaged("{bits}2".bytes) }
   expect bench.typist.pace.gap == 250ms
   match each("fix", "name the next", "abort", "lapse") {
     "fix" => bench.typist.fix(0, "x".bytes, bench.now())

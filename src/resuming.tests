@@ -33,7 +33,7 @@ test "Enter is never repeated" {
   var bench = Bench.new([(line.size, :dropped)])
   bench.paste([line, "exit"])
   expect bench.keys() == "{line}\r"
-  expect bench.typist.stop == Stop { next: 1, unanswered: 0, reason: :no_prompt("R1#{line}".bytes) }
+  expect bench.typist.stop == Stop { next: 1, pending: 0, reason: :no_prompt("R1#{line}".bytes) }
 }
 
 test "a log message isn't taken for the reply to a blank line" {

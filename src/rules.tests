@@ -21,7 +21,7 @@ table Word | text: Str {
 }
 
 type Words = List<Word> where it.size <= 3
-type Command = plain(Words) | listing | bad | new_prompt | one_word_answer
+type Command = plain(Words) | listing | bad | new_prompt | one_word_reply
 type Paste = List<Command> where it.size <= 5
 type KeyNumber = Int where 0 <= it < 60
 type Mishaps = List<(KeyNumber, Mishap)> where it.size <= 12
@@ -44,7 +44,7 @@ fn text_of(paste: [Command]) -> List<Text> {
     :listing => "show run"
     :bad => "bad"
     :new_prompt => "configure"
-    :one_word_answer => "write"
+    :one_word_reply => "write"
   })
 }
 
@@ -100,8 +100,7 @@ test "whatever goes wrong, the router runs just the pasted lines, in order, up t
     event => event is not :accepted(line) or (line < entered.size and entered[line] != "bad")
   )
   if bench.typist.stop is some(stop) {
-    expect stop.next == entered.size
-      or (stop.unanswered is not none and stop.next == entered.size + 1)
+    expect stop.next == entered.size or (stop.pending is not none and stop.next == entered.size + 1)
   } else {
     expect entered == lines and bench.has_finished()
   }

@@ -1,4 +1,4 @@
-// Tells a row that answers a key from one that was there before the key was sent.
+// Tells a row that replies to a key from one that was there before the key was sent.
 part of screen
 
 // Fewer log messages than this between two pagers are taken to have had the first shown again.

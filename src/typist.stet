@@ -1,5 +1,9 @@
 // Decides every key that a console is sent. It uses no port: it's told what the router printed and
 // what time it is, and it keeps a list of events for the engineer.
+//
+// An "answer" is always what the engineer has a question given, by /when or /answer. What the
+// router prints after a key is its "reply". A line is "pending" from its Enter until that reply
+// makes it ok or failed, which is its "verdict".
 part typist_orders, typist_prompts, typist_lines, typist_answers
 
 import ./answer
@@ -49,7 +53,7 @@ pub type Typist {
   pub readonly lines: Frozen<List<Line>> = Frozen.of([]),
   pub readonly next: Size = 0,  // the first command that hasn't been entered
   last_entered: Size = 0,
-  is_unanswered: Bool = false,  // No prompt has followed the line `last_entered`.
+  is_line_pending: Bool = false,  // The line `last_entered` has yet to be ok or failed.
   due_answer: Answer? = none,  // It has been chosen for a question, and its last key isn't sent.
   used_answers: Set<Size> = Set(),  // since the line `last_entered` was entered
   pub readonly stop: Stop? = none,  // why the paste is waiting for the engineer
@@ -69,29 +73,29 @@ pub type Typist {
   has_had_tries: Bool = false,
   has_tried_answer: Bool = false,  // Those two are about an answer, and not the line `next`.
 
-  // The line `last_entered` may not have run, and no answer is awaited that would show it.
+  // The line `last_entered` may not have run, and no reply is awaited that would show it.
   pub readonly may_have_lost_enter: Bool = false,
 
   last_key_at: MonotonicTime = MonotonicTime.distant_past(),
   last_output_at: MonotonicTime = MonotonicTime.distant_past(),
   last_progress_at: MonotonicTime = MonotonicTime.distant_past(),
   has_reply: Bool = false,       // The router has printed something since the last key.
-  is_owed_output: Bool = false,  // An Enter or a key by hand may have an answer on its way.
+  is_owed_output: Bool = false,  // An Enter or a key by hand may have a reply on its way.
 }
   claim @next <= @lines.value.size
 
   // An answer is never the line that is due. Those between the last line and the next are its own.
   claim @next == @lines.value.size or not answer.is_answer(@lines.value[@next])
-  claim if @is_unanswered {
+  claim if @is_line_pending {
     @last_entered < @next
       and not answer.is_answer(@lines.value[@last_entered])
       and every at in @last_entered + 1..@next { answer.is_answer(@lines.value[at]) }
   }
 
-  // An answer is due only while its line awaits a prompt, and a confirm's is one key. A pasted one
+  // An answer is due only while its line is pending, and a confirm's is one key. A pasted one
   // is that line's own, is unused, and has its words in the question.
   claim if @due_answer is some(due) {
-    @is_unanswered
+    @is_line_pending
       and (due.text.size <= 1 or not due.question.is_confirm)
       and if due.line is some(line) {
         @last_entered < line < @next
@@ -128,7 +132,7 @@ pub type Typist {
   claim if @activity is :typing {
     match @due_answer {
       some(due) => @screen.prompt == due.question.text and not due.question.is_confirm
-      none => is_place_to_type(@profile.value, @screen.prompt, @is_in_text) and not @is_unanswered
+      none => is_place_to_type(@profile.value, @screen.prompt, @is_in_text) and not @is_line_pending
     }
   }
 
@@ -199,13 +203,13 @@ pub fn Typist.is_pasting(self) -> Bool {
 
 // Forgets the screen, since the router may print anything before the console is back.
 pub fn Typist.lose_console(edit self) {
-  claim @is_resting() and @has_same_place(old self) and not @is_unanswered
-  claim if old @is_unanswered { @may_have_lost_enter }
+  claim @is_resting() and @has_same_place(old self) and not @is_line_pending
+  claim if old @is_line_pending { @may_have_lost_enter }
 
   if @cut_keys() is some(keys) { _ = @stop_at_cut(keys) }
   if @is_pasting() { _ = @halt(:console_lost) }
   @activity = :resting
-  if @is_unanswered { @doubt_last_enter() }
+  if @is_line_pending { @doubt_last_enter() }
   if @waits.sees_new_prompt(@screen) { @waits.note_prompt() }
   if @screen.may_show_confirm() { @waits.note_question(@last_output_at) }
   @sent_keys.lose_console()
@@ -224,14 +228,14 @@ fn Typist.doubt_last_enter(edit self) {
   }
 
   @may_have_lost_enter = true
-  @end_questions()
+  @end_pending_line()
 }
 
-// No question is the last line's from here on, so its answers lapse.
-fn Typist.end_questions(edit self) {
+// No reply or question is the last line's from here on, so its answers lapse.
+fn Typist.end_pending_line(edit self) {
   proved require @activity is not :typing
 
-  @is_unanswered = false
+  @is_line_pending = false
   @due_answer = none
 }
 
@@ -240,29 +244,29 @@ pub fn Typist.hear(edit self, output: [u8], now: MonotonicTime) {
   claim if @has_new_error(old self) or old @is_resting() { @is_resting() }
   claim @has_same_place(old self) and @pace == old @pace and @last_output_at == now
 
-  // It fails the line that was waiting for its answer, and is the reason that a paste stops for.
-  claim if @has_new_error(old self) and old @is_unanswered {
+  // It fails the line that was pending, and is the reason that a paste stops for.
+  claim if @has_new_error(old self) and old @is_line_pending {
     any at in old @events.size..@events.size { @events[at] is :rejected(_) }
   }
 
-  claim if @has_new_error(old self) { not @is_unanswered }
+  claim if @has_new_error(old self) { not @is_line_pending }
   claim if @has_new_error(old self) and old @is_pasting() { @stop?.reason is some(:error(_)) }
 
   @last_output_at = now
   @has_reply = true
   for heard in @screen.hear(output) {
     invariant if @has_new_error(old self) {
-      @is_resting() and not @is_unanswered and (@stop is none or @stop?.reason is some(:error(_)))
+      @is_resting() and not @is_line_pending and (@stop is none or @stop?.reason is some(:error(_)))
     } else {
-      @is_unanswered == old @is_unanswered and @stop == old @stop and @activity == old @activity
+      @is_line_pending == old @is_line_pending and @stop == old @stop and @activity == old @activity
     }
 
     invariant every at in old @events.size..@events.size {
       match @events[at] {
         :heard(_) => true
-        :rejected(line) => old @unanswered_line() == line and @has_new_error(old self)
+        :rejected(line) => old @pending_line() == line and @has_new_error(old self)
         :stopped(stop) =>
-          stop.next == @next and stop.unanswered == old @unanswered_line() and @is_resting()
+          stop.next == @next and stop.pending == old @pending_line() and @is_resting()
         else => false
       }
     }
@@ -272,7 +276,7 @@ pub fn Typist.hear(edit self, output: [u8], now: MonotonicTime) {
       :error(text) => @heed_error(text)
       :output(text) => {
         if format.any_fits(@profile.text_openers, text) {
-          if @is_unanswered { @is_in_text = true }
+          if @is_line_pending { @is_in_text = true }
           @waits.note_prompt()
         }
 
@@ -281,7 +285,7 @@ pub fn Typist.hear(edit self, output: [u8], now: MonotonicTime) {
         // A command goes on after its question, but a log message may be what ended that row.
         if @profile.value.asks(text) {
           @waits.note_question(now)
-        } else if @is_unanswered and now > @last_progress_at {
+        } else if @is_line_pending and now > @last_progress_at {
           @last_progress_at = now
         }
       }
@@ -292,7 +296,7 @@ pub fn Typist.hear(edit self, output: [u8], now: MonotonicTime) {
 
 // Whatever has been typed is left where it is, since even an erase key needs the engineer's say.
 fn Typist.heed_error(edit self, text: [u8]) {
-  if @is_unanswered { @events.push(:rejected(@last_entered)) }
+  if @is_line_pending { @events.push(:rejected(@last_entered)) }
 
   // An error is the first thing to know about a paste that had stopped for something else.
   if @is_pasting() or (@stop is some(stop) and stop.reason is not :error(_)) {
@@ -300,7 +304,7 @@ fn Typist.heed_error(edit self, text: [u8]) {
   }
 
   @activity = :resting
-  @end_questions()
+  @end_pending_line()
 }
 
 pub fn Typist.step(edit self, now: MonotonicTime) -> Move {
@@ -445,7 +449,7 @@ pub fn Typist.step(edit self, now: MonotonicTime) -> Move {
   wait_left = @time_until_prompt(now)
   if wait_left <= 0s {
     @waits.note_prompt()
-    if not @is_unanswered { @last_progress_at = now }
+    if not @is_line_pending { @last_progress_at = now }
     return :wait(0s)
   }
 
@@ -522,15 +526,15 @@ fn Typist.await_end_of_error(edit self, silence: Duration, now: MonotonicTime) -
 
 fn Typist.halt(edit self, take reason: Reason) -> Move {
   if @is_on_last_try() and reason is :damaged(_) | :unreadable(_) { @has_had_tries = true }
-  stop = Stop { next: @next, unanswered: @unanswered_line(), reason }
+  stop = Stop { next: @next, pending: @pending_line(), reason }
   @events.push(:stopped(stop))
   @stop = stop
   @activity = :resting
   :wait(0s)
 }
 
-fn Typist.unanswered_line(self) -> Size? {
-  if @is_unanswered { @last_entered } else { none }
+fn Typist.pending_line(self) -> Size? {
+  if @is_line_pending { @last_entered } else { none }
 }
 
 spec fn is_place_to_type(profile: Profile, prompt: [u8], is_in_text: Bool) -> Bool {
@@ -582,10 +586,10 @@ spec fn Typist.has_new_error(self, before: Typist) -> Bool {
   any at in before.events.size..@events.size { @events[at] is :heard(:error(_)) }
 }
 
-// Says that no other line has come to await a prompt, and that used answers are still used.
+// Says that no other line has become pending, and that used answers are still used.
 spec fn Typist.has_same_asker(self, before: Typist) -> Bool {
   @last_entered == before.last_entered
-    and (before.is_unanswered or not @is_unanswered)
+    and (before.is_line_pending or not @is_line_pending)
     and every line: Size { @used_answers.has(line) or not before.used_answers.has(line) }
 }
 
@@ -669,20 +673,19 @@ spec fn Typist.has_told_of_halt(self, before: Typist) -> Bool {
 }
 
 spec fn Typist.has_told_verdict(self, before: Typist) -> Bool {
-  @is_unanswered
-    or not before.is_unanswered
+  @is_line_pending
+    or not before.is_line_pending
     or any at in before.events.size..@events.size { @events[at] is :accepted(_) | :rejected(_) }
 }
 
 spec fn Typist.bears_out(self, event: Event, before: Typist) -> Bool {
-  settled = if @is_unanswered { none } else { before.unanswered_line() }
+  settled = if @is_line_pending { none } else { before.pending_line() }
   match event {
-    :entered(line) => line == before.next and @has_moved_on(before) and @unanswered_line() == line
+    :entered(line) => line == before.next and @has_moved_on(before) and @pending_line() == line
     :accepted(line) => settled == line and before.has_reply and not @has_new_error(before)
     :rejected(line) => settled == line and @has_new_error(before)
-    :stopped(stop) =>
-      stop.next == @next and stop.unanswered == before.unanswered_line() and @is_resting()
-    :finished => @next == @lines.value.size and not before.is_unanswered
+    :stopped(stop) => stop.next == @next and stop.pending == before.pending_line() and @is_resting()
+    :finished => @next == @lines.value.size and not before.is_line_pending
     :resumed(line) => line == @next
     :retyping(line, _, _) => line == @due_line()
     :answered(given) => before.due_answer == given and @due_answer is none

@@ -74,7 +74,7 @@ test "a line that is never echoed is given up on" {
   var bench = Bench.new(drops(0, 99), plain_router())
   bench.paste(["secret"])
   expect bench.keys().replace("\x15", "") == "ssssss"
-  expect bench.typist.stop == Stop { next: 0, unanswered: none, reason: :damaged("R1#".bytes) }
+  expect bench.typist.stop == Stop { next: 0, pending: none, reason: :damaged("R1#".bytes) }
 }
 
 test "a hopeless line leaves the pace that earlier lines taught, however often it was resumed" {

@@ -1,7 +1,7 @@
 // The questions that a line asks, and their answers.
 part of typist
 
-fn Typist.may_be_asked(self) -> Bool { @is_unanswered and not @is_in_text }
+fn Typist.may_be_asked(self) -> Bool { @is_line_pending and not @is_in_text }
 
 fn Typist.question(self) -> Question? {
   if @may_be_asked() { @screen.question() } else { none }
@@ -28,7 +28,7 @@ fn Typist.meet_question(
   silence: Duration,
   since_key: Duration,
 ) -> Move {
-  proved require @activity is :seeking_prompt and @is_unanswered
+  proved require @activity is :seeking_prompt and @is_line_pending
 
   if @due_answer is some(due) {
     return if due.question == question {

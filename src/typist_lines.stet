@@ -199,7 +199,7 @@ fn Typist.press_enter(edit self) -> Move {
     @events.push(:entered(@next))
     @last_entered = @next
     @next = answer.command_after(@lines.value, @next)
-    @is_unanswered = true
+    @is_line_pending = true
     @used_answers = Set()
   }
 
@@ -236,7 +236,7 @@ fn Typist.patience_with_cut(self) -> Duration {
 fn Typist.stop_at_cut(edit self, take keys: List<u8>) -> Move {
   proved require @is_pasting() or @stop is not none
 
-  stop = Stop { next: @next, unanswered: @unanswered_line(), reason: :may_have_run(keys) }
+  stop = Stop { next: @next, pending: @pending_line(), reason: :may_have_run(keys) }
   @activity = :resting
   @events.push(:stopped(stop))
   if @stop?.reason is not some(:error(_)) { @stop = stop }

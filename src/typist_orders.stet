@@ -3,11 +3,11 @@ part of typist
 
 pub fn Typist.start(edit self, lines: Frozen<List<Line>>, now: MonotonicTime) fails Refusal {
   require lines.value.is_empty() or not answer.is_answer(lines.value[0])
-  claim if succeeds { not @is_unanswered }
+  claim if succeeds { not @is_line_pending }
 
   if not @is_resting() { fail :busy }
   if @stop is not none { fail :paste_is_stopped }
-  @stop_awaiting_answer()
+  @give_up_verdict()
   @lines = lines
   @next = 0
   @is_in_text = false
@@ -31,14 +31,14 @@ pub fn Typist.resume(edit self, from: Size?, now: MonotonicTime) fails Refusal {
 
   claim if succeeds and not stays { @has_left_line(old self) } else { @has_same_pace(old self) }
 
-  claim if succeeds and from is not none { not @is_unanswered }
+  claim if succeeds and from is not none { not @is_line_pending }
 
   @check_stopped()
   if from is some(line) {
     if line > @lines.value.size { fail :no_such_line }
     if line < @lines.value.size and answer.is_answer(@lines.value[line]) { fail :line_is_answer }
     if line != @next or @has_tried_answer { @leave_line() }
-    @stop_awaiting_answer()
+    @give_up_verdict()
     @next = line
   } else if @may_have_lost_enter {
     fail :line_in_doubt
@@ -53,14 +53,14 @@ pub fn Typist.resume(edit self, from: Size?, now: MonotonicTime) fails Refusal {
 // Replaces a line, and goes on from it.
 pub fn Typist.fix(edit self, line: Size, take text: Line, now: MonotonicTime) fails Refusal {
   claim if succeeds { @has_left_line(old self) } else { @has_same_pace(old self) }
-  claim if succeeds { not @is_unanswered }
+  claim if succeeds { not @is_line_pending }
 
   @check_stopped()
   if line >= @lines.value.size { fail :no_such_line }
   if answer.is_answer(@lines.value[line]) { fail :line_is_answer }
   if answer.is_answer(text) { fail :text_is_answer }
   @leave_line()
-  @stop_awaiting_answer()
+  @give_up_verdict()
   @lines.edit_value(lines => lines[line] = text)
   @resume(line, now)
 }
@@ -137,7 +137,7 @@ pub fn Typist.type_by_hand(edit self, keys: ByHand, now: MonotonicTime) fails Re
   // No line is typed by hand while the router may hold keys that haven't been entered or erased.
   claim if keys is :line(_) and old @unerased_keys > 0 { fails }
   claim keys is :line(_) or old @has_her_enter() or not @has_her_enter()
-  claim if succeeds { not @is_unanswered }
+  claim if succeeds { not @is_line_pending }
 
   if not @is_resting() { fail :busy }
 
@@ -147,7 +147,7 @@ pub fn Typist.type_by_hand(edit self, keys: ByHand, now: MonotonicTime) fails Re
     if is_hidden or @may_hold_input() { fail :has_input }
   }
 
-  @stop_awaiting_answer()
+  @give_up_verdict()
   @activity = match keys {
     :line(text) => {
       @unerased_keys = text.size
@@ -173,15 +173,15 @@ pub fn Typist.type_by_hand(edit self, keys: ByHand, now: MonotonicTime) fails Re
 }
 
 // Once the engineer has cut in, the next prompt may be her doing.
-fn Typist.stop_awaiting_answer(edit self) {
+fn Typist.give_up_verdict(edit self) {
   proved require @is_resting()
 
-  if @is_unanswered and @due_answer is none and @may_hold_input() { @doubt_last_enter() }
-  @end_questions()
+  if @is_line_pending and @due_answer is none and @may_hold_input() { @doubt_last_enter() }
+  @end_pending_line()
 }
 
 fn Typist.may_hold_input(self) -> Bool {
-  if @is_unanswered and @screen.holds_last_line() { return true }
+  if @is_line_pending and @screen.holds_last_line() { return true }
   match @screen.sight() {
     // A log message can make a banner's entered line seem to be there still, even after an erasure.
     :input(_) if @is_in_text and @screen.shows_entered_row() and @screen.holds_last_line() =>
@@ -192,7 +192,7 @@ fn Typist.may_hold_input(self) -> Bool {
   }
 }
 
-// This ends with the last key and not a step later, since the answer to her Enter may come first.
+// This ends with the last key and not a step later, since the reply to her Enter may come first.
 fn Typist.press_by_hand(edit self, keys_left: [u8], errand: Errand, now: MonotonicTime) -> Move {
   proved require @activity is :by_hand(_, _)
 
@@ -228,8 +228,8 @@ fn Typist.show_row(edit self, now: MonotonicTime, wait_left: Duration) -> Move {
 
   if @cut_keys() is some(keys) { return @stop_at_cut(keys) }
 
-  // The paste may have stopped, or been given up, before its last Enter was answered.
-  if @is_unanswered and @has_answer() {
+  // The paste may have stopped, or been given up, before its last Enter had a reply.
+  if @is_line_pending and @has_reply_to_enter() {
     if @screen.sight() is :prompt(_) or @screen.shows_late_keys() { return @accept_line() }
   }
 

@@ -1,4 +1,4 @@
-// Between lines: waiting for a prompt, and answering a pager on the way.
+// Between lines: waiting for a prompt, and turning pages on the way.
 part of typist
 
 fn Typist.seek_prompt(
@@ -21,7 +21,7 @@ fn Typist.seek_prompt(
     @has_chosen_answer(old self) and silence >= @profile.settle_time()
   }
 
-  // The only keys from here are a confirm's answer, a pager's, and a redraw.
+  // The only keys from here are a confirm's answer, a pager's space, and a redraw.
   claim match result {
     :press(key) if old @is_confirm_due() => key == (old @due_text().first() else enter)
       and old @question() == old @due_answer?.question
@@ -36,7 +36,7 @@ fn Typist.seek_prompt(
   if silence < @profile.settle_time() { return :wait(@profile.settle_time() - silence) }
 
   // If the engineer has cut in, the row may not yet show what the last keys did.
-  if @is_owed_output and not @is_unanswered {
+  if @is_owed_output and not @is_line_pending {
     if since_key < @profile.echo_timeout() { return :wait(@profile.echo_timeout() - since_key) }
     @is_owed_output = false
   }
@@ -65,15 +65,15 @@ fn Typist.seek_prompt(
       :wait(@profile.echo_timeout() - silence)
     :blank if @is_in_text => @use_prompt([], since_key)
     :input(_) | :answer(_)
-      if not @is_unanswered or @due_answer is not none => if @waits.for_prompt() {
+      if not @is_line_pending or @due_answer is not none => if @waits.for_prompt() {
         :wait(forever)
       } else {
         @erase_again(since_key)
       }
-    :input(text) if @has_answer() and text.all(byte => byte == next_page) => @accept_line()
+    :input(text) if @has_reply_to_enter() and text.all(byte => byte == next_page) => @accept_line()
     :pager if not @is_in_text and @due_answer is none => @turn_page(since_key, now)
     :unended_log if @may_redraw() => @redraw_past_log(silence, since_key)
-    :blank if not @is_unanswered and @may_redraw() =>
+    :blank if not @is_line_pending and @may_redraw() =>
       @redraw_after(@profile.echo_timeout(), since_key)
     :input(_) | :answer(_) | :pager | :unended_log | :blank | :other => :wait(forever)
   }
@@ -83,15 +83,15 @@ fn Typist.use_prompt(edit self, prompt: [u8], since_key: Duration) -> Move {
   proved require @activity is :seeking_prompt
     and is_place_to_type(@profile.value, prompt, @is_in_text)
 
-  is_old_prompt = if @is_unanswered { not @has_answer() } else { @waits.for_prompt() }
+  is_old_prompt = if @is_line_pending { not @has_reply_to_enter() } else { @waits.for_prompt() }
   if is_old_prompt { return :wait(forever) }
   if not prompt.is_empty() { @is_in_text = false }
-  if @is_unanswered { return @accept_line() }
+  if @is_line_pending { return @accept_line() }
   if @unerased_keys > 0 { @erase_unseen_keys(since_key) } else { @begin_line(prompt) }
 }
 
 // After a blank line, the row looks like a prompt already, so a log message mustn't pass for one.
-fn Typist.has_answer(self) -> Bool { @has_reply and not @screen.shows_entered_row() }
+fn Typist.has_reply_to_enter(self) -> Bool { @has_reply and not @screen.shows_entered_row() }
 
 fn Typist.accept_line(edit self) -> Move {
   proved require @activity is not :typing
@@ -99,13 +99,13 @@ fn Typist.accept_line(edit self) -> Move {
   @events.push(:accepted(@last_entered))
   @is_owed_output = false
   @waits.note_prompt()
-  @end_questions()
+  @end_pending_line()
   :wait(0s)
 }
 
 fn Typist.begin_line(edit self, prompt: [u8]) -> Move {
   proved require @activity is :seeking_prompt
-    and not @is_unanswered
+    and not @is_line_pending
     and is_place_to_type(@profile.value, prompt, @is_in_text)
 
   if @next == @lines.value.size {

@@ -30,7 +30,7 @@ pub fn answered(given: Answer) -> Text {
 }
 
 pub fn stop(stopped: Stop) -> Text {
-  place = if stopped.unanswered is some(index) {
+  place = if stopped.pending is some(index) {
     "at line {index + 1}"
   } else {
     "before line {stopped.next + 1}"
