@@ -25,8 +25,8 @@ const quote: u8 = 0x16   // Ctrl-V
 // An erasure is overdone by this many keys, since the echo may be missing a key that did arrive.
 const spare_erase_keys = 2
 
-// How often the relay repeats itself, when the router doesn't seem to have noticed.
-const max_nudges = 4
+// How often the relay asks for a redraw or erases again, in all, while the row doesn't come right.
+const max_repairs = 4
 
 // What the console's connection does next. It asks again sooner if anything happens.
 pub type Move = press(u8) | wait(Duration) | rest
@@ -58,7 +58,7 @@ pub type Typist {
   used_answers: Set<Size> = Set(),  // since the line `last_entered` was entered
   pub readonly stop: Stop? = none,  // why the paste is waiting for the engineer
   retypes: Size = 0,  // of the line or the answer that is due
-  nudges: Size = 0,  // since the last progress
+  repairs: Size = 0,  // redraws and repeated erasures since the last progress, which share a limit
   unerased_keys: Size = 0,  // how many typed keys the router may be holding
   quoted_key: u8? = none,  // This try's last key, if only its Ctrl-V has been sent so far.
   hand_keys: Size = 0,  // how many single keys of the engineer's it may be holding too
@@ -174,9 +174,9 @@ pub type Typist {
       and @last_key_at == old @last_key_at
   }
 
-  // No order ends the wait for a prompt.
+  // No order ends the wait for a command to finish.
   claim every pub method except [step, hear, lose_console] {
-    @waits.for_prompt() or not old @waits.for_prompt()
+    @waits.for_command() or not old @waits.for_command()
   }
 
   // A paste that has stopped isn't running.
@@ -210,8 +210,8 @@ pub fn Typist.lose_console(edit self) {
   if @is_pasting() { _ = @halt(:console_lost) }
   @activity = :resting
   if @is_line_pending { @doubt_last_enter() }
-  if @waits.sees_new_prompt(@screen) { @waits.note_prompt() }
-  if @screen.may_show_confirm() { @waits.note_question(@last_output_at) }
+  if @waits.sees_new_prompt(@screen) { @waits.end_command() }
+  if @screen.may_show_confirm() { @waits.note_running_command(@last_output_at) }
   @sent_keys.lose_console()
   @screen = Screen.new(@profile)
   @has_unknown_input = true
@@ -277,14 +277,14 @@ pub fn Typist.hear(edit self, output: [u8], now: MonotonicTime) {
       :output(text) => {
         if format.any_fits(@profile.text_openers, text) {
           if @is_line_pending { @is_in_text = true }
-          @waits.note_prompt()
+          @waits.end_command()
         }
 
         @waits.note_output()
 
         // A command goes on after its question, but a log message may be what ended that row.
         if @profile.value.asks(text) {
-          @waits.note_question(now)
+          @waits.note_running_command(now)
         } else if @is_line_pending and now > @last_progress_at {
           @last_progress_at = now
         }
@@ -350,9 +350,9 @@ pub fn Typist.step(edit self, now: MonotonicTime) -> Move {
     is_confirming and result != :press(redraw) and result != :press(@profile.erase.byte)
   }
 
-  // Every Enter begins a wait for a prompt, in which no redraw or erase key is sent but hers.
-  claim if result == :press(enter) { @waits.for_prompt() }
-  claim if old @waits.for_prompt() and result is :press(key) and not old @has_her_keys() {
+  // Every Enter begins a wait for its command, in which no redraw or erase key is sent but hers.
+  claim if result == :press(enter) { @waits.for_command() }
+  claim if old @waits.for_command() and result is :press(key) and not old @has_her_keys() {
     key != redraw and key != @profile.erase.byte
   }
 
@@ -446,9 +446,9 @@ pub fn Typist.step(edit self, now: MonotonicTime) -> Move {
 
   proof unfold Typist.erase
 
-  wait_left = @time_until_prompt(now)
+  wait_left = @time_until_command_ends(now)
   if wait_left <= 0s {
-    @waits.note_prompt()
+    @waits.end_command()
     if not @is_line_pending { @last_progress_at = now }
     return :wait(0s)
   }

@@ -81,10 +81,10 @@ fn Typist.begin_answer(edit self, due: Answer, since_key: Duration) -> Move {
   if @unerased_keys > 0 { return @erase_unseen_keys(since_key) }
   @sent_keys.begin_try(@screen)
   @screen.begin_answer(due.question)
-  @waits.note_prompt()
+  @waits.end_command()
   @has_tried_answer = true
   @note_empty_input()
-  @nudges = 0
+  @repairs = 0
   @activity = :typing
   :wait(0s)
 }
@@ -95,5 +95,5 @@ fn Typist.complete_answer(edit self, due: Answer) {
   @events.push(:answered(due))
   if due.line is some(line) { @used_answers.add(line) }
   @due_answer = none
-  @nudges = 0
+  @repairs = 0
 }

@@ -61,7 +61,7 @@ fn Typist.type_line(edit self, silence: Duration, since_key: Duration, now: Mono
       none if key == quote => text.get(old @screen.typed().size) is some(due)
         and old @needs_ctrl_v(due)
         and @quoted_key == due
-      none if key == redraw => not old @waits.for_prompt()
+      none if key == redraw => not old @waits.for_command()
       none => key == enter or (key is ' '..='~' and not old @needs_ctrl_v(key))
     }
   }
@@ -89,7 +89,7 @@ fn Typist.type_line(edit self, silence: Duration, since_key: Duration, now: Mono
     @screen.expect_key(key)
     @sent_keys.hold(typed + 1, now)
     @unerased_keys += 1
-    @nudges = 0
+    @repairs = 0
     if not @gets_ctrl_v(key) { return :press(key) }
     @quoted_key = key
     return :press(quote)
@@ -210,7 +210,7 @@ fn Typist.press_enter(edit self) -> Move {
   @has_had_tries = false
   @has_tried_answer = false
   @retypes = 0
-  @nudges = 0
+  @repairs = 0
   @unerased_keys = 0
   :press(enter)
 }
@@ -243,7 +243,7 @@ fn Typist.stop_at_cut(edit self, take keys: List<u8>) -> Move {
   @screen.give_up_try()
   if not @is_in_text {
     @screen.end_typing()
-    if @screen.input() is none { @waits.note_question(@last_output_at) }
+    if @screen.input() is none { @waits.note_running_command(@last_output_at) }
   }
 
   :wait(0s)
@@ -263,7 +263,7 @@ fn Typist.retype(edit self, damage: Damage) -> Move {
   }
 
   @retypes += 1
-  @nudges = 0
+  @repairs = 0
   @events.push(:retyping(@due_line(), damage, row))
   @begin_erasing()
 }
@@ -272,8 +272,8 @@ fn Typist.erase_again(edit self, since_key: Duration) -> Move {
   proved require @is_pasting()
 
   if since_key < @profile.echo_timeout() { return :wait(@profile.echo_timeout() - since_key) }
-  if @nudges >= max_nudges { return @halt(:not_erased(@screen.row().text)) }
-  @nudges += 1
+  if @repairs >= max_repairs { return @halt(:not_erased(@screen.row().text)) }
+  @repairs += 1
   @begin_erasing()
 }
 
@@ -296,7 +296,7 @@ fn Typist.make_sure_of_erasure(edit self, since_key: Duration) -> Move {
     return :wait(@profile.echo_timeout() - since_key)
   }
 
-  if is_cleared or @nudges >= max_nudges {
+  if is_cleared or @repairs >= max_repairs {
     @screen.restore_prompt()
     return :wait(0s)
   }

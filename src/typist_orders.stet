@@ -118,7 +118,7 @@ fn Typist.go_on(edit self, now: MonotonicTime) {
   @stop = none
   @may_have_lost_enter = false
   @retypes = 0
-  @nudges = 0
+  @repairs = 0
   @waits.give_up_on_page(now - @profile.prompt_timeout())
   @last_progress_at = now
   @activity = :seeking_prompt

@@ -29,7 +29,7 @@ fn Typist.seek_prompt(
       and @has_given_answer(old self)
     :press(key) => @events == old @events
       and not old @screen.may_show_confirm()
-      and (key == next_page or (key == redraw and not old @waits.for_prompt()))
+      and (key == next_page or (key == redraw and not old @waits.for_command()))
     else => not @has_new_answer(old self)
   }
 
@@ -65,7 +65,7 @@ fn Typist.seek_prompt(
       :wait(@profile.echo_timeout() - silence)
     :blank if @is_in_text => @use_prompt([], since_key)
     :input(_) | :answer(_)
-      if not @is_line_pending or @due_answer is not none => if @waits.for_prompt() {
+      if not @is_line_pending or @due_answer is not none => if @waits.for_command() {
         :wait(forever)
       } else {
         @erase_again(since_key)
@@ -83,7 +83,7 @@ fn Typist.use_prompt(edit self, prompt: [u8], since_key: Duration) -> Move {
   proved require @activity is :seeking_prompt
     and is_place_to_type(@profile.value, prompt, @is_in_text)
 
-  is_old_prompt = if @is_line_pending { not @has_reply_to_enter() } else { @waits.for_prompt() }
+  is_old_prompt = if @is_line_pending { not @has_reply_to_enter() } else { @waits.for_command() }
   if is_old_prompt { return :wait(forever) }
   if not prompt.is_empty() { @is_in_text = false }
   if @is_line_pending { return @accept_line() }
@@ -98,7 +98,7 @@ fn Typist.accept_line(edit self) -> Move {
 
   @events.push(:accepted(@last_entered))
   @is_owed_output = false
-  @waits.note_prompt()
+  @waits.end_command()
   @end_pending_line()
   :wait(0s)
 }
@@ -119,7 +119,7 @@ fn Typist.begin_line(edit self, prompt: [u8]) -> Move {
   @sent_keys.begin_try(@screen)
   @screen.begin_typing(prompt)
   @note_empty_input()
-  @nudges = 0
+  @repairs = 0
   @activity = :typing
   :wait(0s)
 }
@@ -137,35 +137,35 @@ fn Typist.turn_page(edit self, since_key: Duration, now: MonotonicTime) -> Move 
   :press(next_page)
 }
 
-// Returns how long it is until the wait for a prompt may end. A confirm that has settled begins
+// Returns how long it is until the wait for a command may end. A confirm that has settled begins
 // one.
-fn Typist.time_until_prompt(edit self, now: MonotonicTime) -> Duration {
-  claim @waits.for_prompt() or not old @waits.for_prompt()
+fn Typist.time_until_command_ends(edit self, now: MonotonicTime) -> Duration {
+  claim @waits.for_command() or not old @waits.for_command()
 
   unsettled_for = @last_output_at + @profile.settle_time() - now
   if unsettled_for > 0s {
-    return if @waits.for_prompt() { unsettled_for } else { forever }
+    return if @waits.for_command() { unsettled_for } else { forever }
   }
 
-  if not @waits.for_prompt() and @screen.may_show_confirm() { @waits.note_question(now) }
-  time = @waits.prompt_time(@screen, @is_in_text, max(@last_key_at, @last_output_at))
+  if not @waits.for_command() and @screen.may_show_confirm() { @waits.note_running_command(now) }
+  time = @waits.command_end(@screen, @is_in_text, max(@last_key_at, @last_output_at))
   if time is some(end) { end - now } else { forever }
 }
 
 // Whether a redraw or an erase key would reach the router's line editor. Once other output has
 // ended an answer's row, the router may be about to read a confirm.
 fn Typist.may_edit_row(self) -> Bool {
-  if @waits.for_prompt() or @screen.may_show_confirm() { return false }
+  if @waits.for_command() or @screen.may_show_confirm() { return false }
   @due_answer is not some(due) or (not due.question.is_confirm and @screen.is_at(due.question))
 }
 
 fn Typist.may_redraw(self) -> Bool {
-  @profile.can_redraw and @nudges < max_nudges and @may_edit_row()
+  @profile.can_redraw and @repairs < max_repairs and @may_edit_row()
 }
 
 // A redraw is given time to arrive. Spare ones would still be arriving after Enter.
 fn Typist.redraw_past_log(edit self, silence: Duration, since_key: Duration) -> Move {
-  if @nudges > 0 and since_key < @profile.echo_timeout() {
+  if @repairs > 0 and since_key < @profile.echo_timeout() {
     return :wait(@profile.echo_timeout() - since_key)
   }
 
@@ -174,6 +174,6 @@ fn Typist.redraw_past_log(edit self, silence: Duration, since_key: Duration) -> 
 
 fn Typist.redraw_after(edit self, patience: Duration, waited: Duration) -> Move {
   if waited < patience { return :wait(patience - waited) }
-  @nudges += 1
+  @repairs += 1
   :press(redraw)
 }

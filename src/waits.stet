@@ -17,14 +17,14 @@ pub type Waits { command: Command? = none, pager_key: PagerKey? = none }
 
 pub fn Waits.new() -> Waits { Waits {} }
 
-pub fn Waits.for_prompt(self) -> Bool { @command is not none }
+pub fn Waits.for_command(self) -> Bool { @command is not none }
 
 pub fn Waits.for_page(self) -> Bool { @pager_key is not none }
 
 pub fn Waits.note_enter(edit self, line: [u8], screen: Screen, now: MonotonicTime) {
-  claim @for_prompt()
+  claim @for_command()
 
-  @command = Command { line, since: now, is_second: @for_prompt() }
+  @command = Command { line, since: now, is_second: @for_command() }
   @pager_key = if screen.may_show_pager() {
     PagerKey { sent_at: now, is_ahead: false }
   } else {
@@ -32,13 +32,13 @@ pub fn Waits.note_enter(edit self, line: [u8], screen: Screen, now: MonotonicTim
   }
 }
 
-// The router is in the middle of a command, though no Enter of the relay's may have begun it.
-pub fn Waits.note_question(edit self, now: MonotonicTime) {
+// A question, or part of a line, shows a command that no Enter of the relay's may have begun.
+pub fn Waits.note_running_command(edit self, now: MonotonicTime) {
   if @command is none { @command = Command { line: [], since: now } }
 }
 
-// The router is reading a line, or a banner.
-pub fn Waits.note_prompt(edit self) { @command = none }
+// The router is reading a line again: at a prompt, at a question or in a banner.
+pub fn Waits.end_command(edit self) { @command = none }
 
 pub fn Waits.note_output(edit self) {
   if @pager_key is some(key) and not key.is_ahead { @pager_key = none }
@@ -52,7 +52,7 @@ pub fn Waits.note_page_request(edit self, now: MonotonicTime) {
 pub fn Waits.note_hand_key(edit self, key: u8, screen: Screen, now: MonotonicTime) {
   if screen.may_show_pager() {
     @pager_key = PagerKey { sent_at: now, is_ahead: @for_page() }
-  } else if @for_prompt() and screen.shows_no_reply() {
+  } else if @for_command() and screen.shows_no_reply() {
     @pager_key = PagerKey { sent_at: now, is_ahead: true }
   }
 
@@ -73,8 +73,8 @@ pub fn Waits.sees_new_prompt(self, screen: Screen) -> Bool {
     and not screen.may_show_confirm()
 }
 
-// Returns when the wait for a prompt ends if the router stays silent, or none if it wouldn't.
-pub fn Waits.prompt_time(
+// Returns when the wait for the command ends if the router stays silent, or none if it wouldn't.
+pub fn Waits.command_end(
   self,
   screen: Screen,
   is_in_text: Bool,
