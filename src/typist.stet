@@ -4,7 +4,7 @@
 // An "answer" is always what the engineer has a question given, by /when or /answer. What the
 // router prints after a key is its "reply". A line is "pending" from its Enter until that reply
 // makes it ok or failed, which is its "verdict".
-part typist_orders, typist_prompts, typist_lines, typist_answers, typist_specs
+part typist_orders, typist_output, typist_prompts, typist_lines, typist_answers, typist_specs
 
 import ./answer
 import ./format
@@ -237,74 +237,6 @@ fn Typist.end_pending_line(edit self) {
   @due_answer = none
 }
 
-pub fn Typist.hear(edit self, output: [u8], now: MonotonicTime) {
-  // An error puts the typist to rest, and nothing that the router prints sets it to work again.
-  claim if @has_new_error(old self) or old @is_resting() { @is_resting() }
-  claim @has_same_place(old self) and @pace == old @pace and @last_output_at == now
-
-  // It fails the line that was pending, and is the reason that a paste stops for.
-  claim if @has_new_error(old self) and old @is_line_pending {
-    any at in old @events.size..@events.size { @events[at] is :rejected(_) }
-  }
-
-  claim if @has_new_error(old self) { not @is_line_pending }
-  claim if @has_new_error(old self) and old @is_pasting() { @stop?.reason is some(:error(_)) }
-
-  @last_output_at = now
-  @has_reply = true
-  for heard in @screen.hear(output) {
-    invariant if @has_new_error(old self) {
-      @is_resting() and not @is_line_pending and (@stop is none or @stop?.reason is some(:error(_)))
-    } else {
-      @is_line_pending == old @is_line_pending and @stop == old @stop and @activity == old @activity
-    }
-
-    invariant every at in old @events.size..@events.size {
-      match @events[at] {
-        :heard(_) => true
-        :rejected(line) => old @pending_line() == line and @has_new_error(old self)
-        :stopped(stop) =>
-          stop.next == @next and stop.pending == old @pending_line() and @is_resting()
-        else => false
-      }
-    }
-
-    @events.push(:heard(heard))
-    match heard {
-      :error(text) => @heed_error(text)
-      :output(text) => {
-        if format.any_fits(@profile.text_openers, text) {
-          if @is_line_pending { @is_in_text = true }
-          @waits.end_command()
-        }
-
-        @waits.note_output()
-
-        // A command goes on after its question, but a log message may be what ended that row.
-        if @profile.value.asks(text) {
-          @waits.note_running_command(now)
-        } else if @is_line_pending and now > @last_progress_at {
-          @last_progress_at = now
-        }
-      }
-      :log(_) => {}
-    }
-  }
-}
-
-// Whatever has been typed is left where it is, since even an erase key needs the engineer's say.
-fn Typist.heed_error(edit self, text: [u8]) {
-  if @is_line_pending { @events.push(:rejected(@last_entered)) }
-
-  // An error is the first thing to know about a paste that had stopped for something else.
-  if @is_pasting() or (@stop is some(stop) and stop.reason is not :error(_)) {
-    _ = @halt(:error(text))
-  }
-
-  @activity = :resting
-  @end_pending_line()
-}
-
 pub fn Typist.step(edit self, now: MonotonicTime) -> Move {
   spec is_own_enter = old @is_pasting() and result is :press(key) and is_line_end(key)
   spec is_pasted_enter = is_own_enter and old @due_answer is none
@@ -513,13 +445,6 @@ fn Typist.note_empty_input(edit self) {
   @quoted_key = none
   @hand_keys = 0
   @has_unknown_input = false
-}
-
-// If the router doesn't end the error's line, it's ended here.
-fn Typist.await_end_of_error(edit self, silence: Duration, now: MonotonicTime) -> Move {
-  if silence < @profile.echo_timeout() { return :wait(@profile.echo_timeout() - silence) }
-  @hear("\n", now)
-  :wait(0s)
 }
 
 fn Typist.halt(edit self, take reason: Reason) -> Move {

@@ -218,28 +218,3 @@ fn Typist.press_by_hand(edit self, keys_left: [u8], errand: Errand, now: Monoton
 
   :press(keys_left[0])
 }
-
-// The engineer hears of each line when it ends, but a prompt or a question doesn't end its line.
-fn Typist.show_row(edit self, now: MonotonicTime, wait_left: Duration) -> Move {
-  proved require @is_resting()
-
-  settled_at = @last_output_at + @profile.settle_time()
-  if now < settled_at { return :wait(settled_at - now) }
-
-  if @cut_keys() is some(keys) { return @stop_at_cut(keys) }
-
-  // The paste may have stopped, or been given up, before its last Enter had a reply.
-  if @is_line_pending and @has_reply_to_enter() {
-    if @screen.sight() is :prompt(_) or @screen.shows_late_keys() { return @accept_line() }
-  }
-
-  row = @screen.row()
-  if @has_reply and not row.is_blank() and row.text != @shown_row {
-    @shown_row = row.text
-    @events.push(:shown(row.text))
-  }
-
-  if wait_left < forever { :wait(wait_left) } else { :rest }
-}
-
-pub fn Typist.show_row_again(edit self) { @shown_row = [] }
