@@ -4,7 +4,13 @@
 // An "answer" is always what the engineer has a question given, by /when or /answer. What the
 // router prints after a key is its "reply". A line is "pending" from its Enter until that reply
 // makes it ok or failed, which is its "verdict".
-part typist_orders, typist_output, typist_prompts, typist_lines, typist_answers, typist_specs
+part typist_orders
+part typist_errands
+part typist_output
+part typist_prompts
+part typist_lines
+part typist_answers
+part typist_specs
 
 import ./answer
 import ./format
@@ -36,7 +42,7 @@ type Activity =
   | seeking_prompt
   | typing
   | erasing(keys_left: Size)
-  | by_hand(keys_left: List<u8>, errand: Errand)
+  | errand(keys_left: List<u8>, errand: Errand)
 
 // What keys are sent for outside a paste. The erasure of what a paste has left is the relay's own.
 type Errand = her_line | her_key | her_erasure | leftovers
@@ -180,7 +186,7 @@ pub type Typist {
   }
 
   // A paste that has stopped isn't running.
-  claim if @stop is not none { @activity is :resting | :by_hand(_, _) }
+  claim if @stop is not none { @activity is :resting | :errand(_, _) }
 
 pub fn Typist.new(profile: Profile) -> Typist {
   frozen = Frozen.of(profile)
@@ -195,7 +201,7 @@ pub fn Typist.is_resting(self) -> Bool { @activity is :resting }
 pub fn Typist.is_pasting(self) -> Bool {
   match @activity {
     :seeking_prompt | :typing | :erasing(_) => true
-    :resting | :by_hand(_, _) => false
+    :resting | :errand(_, _) => false
   }
 }
 
@@ -397,7 +403,7 @@ pub fn Typist.step(edit self, now: MonotonicTime) -> Move {
   if @screen.shows_error() { return @await_end_of_error(silence, now) }
   move = match @activity {
     :resting => Move.rest
-    :by_hand(keys_left, errand) => @press_by_hand(keys_left, errand, now)
+    :errand(keys_left, errand) => @run_errand(keys_left, errand, now)
     _ if @has_lost_question() => @give_up_answer(silence)
     _ if @cut_keys() is some(keys) and @may_judge_cut() => {
       patience = @patience_with_cut()

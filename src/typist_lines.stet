@@ -16,7 +16,7 @@ fn Typist.type_line(edit self, silence: Duration, since_key: Duration, now: Mono
   spec text = old @due_text()
   spec is_enter = result == :press(enter)
   claim @has_told_truth(old self) and @has_told_of_halt(old self) and @has_told_verdict(old self)
-  claim not @has_new_error(old self) and @activity is not :by_hand(_, _)
+  claim not @has_new_error(old self) and @activity is not :errand(_, _)
   claim @due_answer is none or @due_answer == old @due_answer
   claim if @stop?.reason is some(:damaged(_)) { @has_had_tries }
   claim if @activity is :typing {

@@ -127,10 +127,12 @@ fn Typist.go_on(edit self, now: MonotonicTime) {
 pub fn Typist.has_keys_to_erase(self) -> Bool { @unerased_keys > 0 and @may_edit_row() }
 
 // Erases what a paste that was given up has left on the row, if that can be done safely.
-pub fn Typist.erase_leftovers(edit self, now: MonotonicTime) fails Refusal {
+pub fn Typist.erase_leftovers(edit self, now: MonotonicTime) {
+  require @is_resting()
+
   if not @has_keys_to_erase() { return }
-  @type_by_hand(:erase, now)
-  if edit @activity is :by_hand(_, errand) { errand = :leftovers }
+  @give_up_verdict()
+  @begin_full_erasure(:leftovers, now)
 }
 
 pub fn Typist.type_by_hand(edit self, keys: ByHand, now: MonotonicTime) fails Refusal {
@@ -148,28 +150,18 @@ pub fn Typist.type_by_hand(edit self, keys: ByHand, now: MonotonicTime) fails Re
   }
 
   @give_up_verdict()
-  @activity = match keys {
+  match keys {
     :line(text) => {
       @unerased_keys = text.size
       @hand_line = text
-      :by_hand(text + [enter], :her_line)
+      @begin_errand(text + [enter], :her_line, now)
     }
     :key(key) => {
       @hand_keys += 1
-      :by_hand([key], :her_key)
+      @begin_errand([key], :her_key, now)
     }
-    :erase => {
-      known_keys = max(@shown_keys(), @hand_line.size + @hand_keys)
-      keys_there = if @has_unknown_input { max_line_size } else { known_keys }
-      erasure = List.filled(@erasure_size(keys_there), @profile.erase.byte)
-      if @is_in_text and not @profile.can_redraw { @screen.strand_keys() }
-      if @sent_keys.are_held() or @screen.input() is not none { @screen.await_erasure() }
-      :by_hand(if @profile.can_redraw { erasure + [redraw] } else { erasure }, :her_erasure)
-    }
+    :erase => @begin_full_erasure(:her_erasure, now)
   }
-
-  @screen.end_typing()
-  @last_progress_at = now
 }
 
 // Once the engineer has cut in, the next prompt may be her doing.
@@ -190,31 +182,4 @@ fn Typist.may_hold_input(self) -> Bool {
     :prompt(_) => @unerased_keys > 0
     :pager | :unended_log | :blank | :other => @unerased_keys > 0 or @has_unknown_input
   }
-}
-
-// This ends with the last key and not a step later, since the reply to her Enter may come first.
-fn Typist.press_by_hand(edit self, keys_left: [u8], errand: Errand, now: MonotonicTime) -> Move {
-  proved require @activity is :by_hand(_, _)
-
-  if errand is :leftovers and not @may_edit_row() {
-    @activity = :resting
-    return :wait(0s)
-  }
-
-  @is_owed_output = true
-  @waits.note_hand_key(keys_left[0], @screen, now)
-  if errand is :her_line | :her_key {
-    @sent_keys.note_hand_key(keys_left[0], edit @screen, @is_in_text, @has_unknown_input, now)
-  }
-
-  if keys_left.size > 1 {
-    @activity = :by_hand(keys_left[1..], errand)
-  } else {
-    if errand is not :her_key { @note_empty_input() }
-    if errand is :her_erasure { @sent_keys.note_her_erasure() }
-    @events.push(:typed_by_hand)
-    @activity = :resting
-  }
-
-  :press(keys_left[0])
 }

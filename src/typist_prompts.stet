@@ -15,7 +15,7 @@ fn Typist.seek_prompt(
   claim @has_same_asker(old self)
     and @has_same_pace(old self)
     and (old @is_in_text or not @is_in_text)
-  claim @activity is not :by_hand(_, _) and @stop?.reason is not some(:damaged(_))
+  claim @activity is not :errand(_, _) and @stop?.reason is not some(:damaged(_))
   claim if @activity is :typing { @has_begun_try(old self) }
   claim if @due_answer is not none and @due_answer != old @due_answer {
     @has_chosen_answer(old self) and silence >= @profile.settle_time()

@@ -10,11 +10,11 @@ spec fn is_place_to_type(profile: Profile, prompt: [u8], is_in_text: Bool) -> Bo
 spec fn is_line_end(key: u8) -> Bool { key == '\r' or key == '\n' }
 
 pub spec fn Typist.has_her_keys(self) -> Bool {
-  @activity is :by_hand(_, :her_line | :her_key | :her_erasure)
+  @activity is :errand(_, :her_line | :her_key | :her_erasure)
 }
 
 pub spec fn Typist.has_her_enter(self) -> Bool {
-  @activity is :by_hand(keys, _) and any key in keys { is_line_end(key) }
+  @activity is :errand(keys, _) and any key in keys { is_line_end(key) }
 }
 
 pub spec fn Typist.has_same_place(self, before: Typist) -> Bool {
