@@ -13,14 +13,13 @@ part typist_answers
 part typist_specs
 
 import ./answer
+import ./echo_lag { EchoLag }
 import ./format
+import ./held_keys { HeldKeys }
 import ./pace { Pace }
-import ./paste {
-  Answer, ByHand, Damage, Event, Line, Reason, Refusal, Stop, max_line_size, max_tries,
-}
+import ./paste { Answer, ByHand, Damage, Event, Line, Reason, Refusal, Stop, max_tries }
 import ./profile { Profile }
 import ./screen { Echo, Question, Screen, max_unechoed_keys }
-import ./sent_keys { SentKeys }
 import ./waits { Waits }
 
 const enter: u8 = '\r'
@@ -51,7 +50,8 @@ pub type Typist {
   profile: Frozen<Profile>,
   screen: Screen,
   waits: Waits = Waits.new(),
-  sent_keys: SentKeys = SentKeys.new(),
+  held: HeldKeys = HeldKeys.new(),
+  echo_lag: EchoLag = EchoLag.new(),
   pub readonly pace: Pace,
   activity: Activity = :resting,
   events: List<Event> = [],
@@ -65,11 +65,7 @@ pub type Typist {
   pub readonly stop: Stop? = none,  // why the paste is waiting for the engineer
   retypes: Size = 0,  // of the line or the answer that is due
   repairs: Size = 0,  // redraws and repeated erasures since the last progress, which share a limit
-  unerased_keys: Size = 0,  // how many typed keys the router may be holding
   quoted_key: u8? = none,  // This try's last key, if only its Ctrl-V has been sent so far.
-  hand_keys: Size = 0,  // how many single keys of the engineer's it may be holding too
-  hand_line: List<u8> = [],  // her latest, in case its Enter was lost
-  has_unknown_input: Bool = true,  // Someone may have typed there while the console was away.
   is_in_text: Bool = false,  // The router is reading lines with no prompt, as for a banner.
   shown_row: List<u8> = [],  // what the engineer last saw of the row
 
@@ -126,7 +122,7 @@ pub type Typist {
   }
 
   // Each of those keys is remembered until it's entered or erased.
-  claim if @activity is :typing { @unerased_keys == @screen.typed().size }
+  claim if @activity is :typing { @held.unerased == @screen.typed().size }
 
   // Only a step presses a Ctrl-V, or the key that it's for.
   claim every pub method except [step] { @quoted_key == old @quoted_key }
@@ -216,9 +212,8 @@ pub fn Typist.lose_console(edit self) {
   if @is_line_pending { @doubt_last_enter() }
   if @waits.sees_new_prompt(@screen) { @waits.end_command() }
   if @screen.may_show_confirm() { @waits.note_running_command(@last_output_at) }
-  @sent_keys.lose_console()
+  @held.lose_console()
   @screen = Screen.new(@profile)
-  @has_unknown_input = true
   @is_in_text = false
 }
 
@@ -226,11 +221,7 @@ pub fn Typist.lose_console(edit self) {
 fn Typist.doubt_last_enter(edit self) {
   proved require @activity is not :typing
 
-  @unerased_keys = if @screen.may_show_confirm() { 0 } else { @screen.typed().size }
-  if @unerased_keys > 0 {
-    @sent_keys.hold(@unerased_keys, @last_key_at, is_unseen: true)
-  }
-
+  @held.doubt_enter(if @screen.may_show_confirm() { 0 } else { @screen.typed().size }, @last_key_at)
   @may_have_lost_enter = true
   @end_pending_line()
 }
@@ -270,7 +261,7 @@ pub fn Typist.step(edit self, now: MonotonicTime) -> Move {
 
   // If its last key is a quoted one, help has had the echo's timeout in which to begin.
   claim if is_checked_enter and text.last() is some(key) and old @needs_ctrl_v(key) {
-    old @sent_keys.echoed_at is some(at) and now - at >= @profile.echo_timeout()
+    old @echo_lag.echoed_at is some(at) and now - at >= @profile.echo_timeout()
   }
 
   // A confirm's answer is just its character, or else Enter, once that confirm has settled.
@@ -394,7 +385,7 @@ pub fn Typist.step(edit self, now: MonotonicTime) -> Move {
   if since_key < @pace.gap { return :wait(@pace.gap - since_key) }
 
   // An echo is progress too, or the wait for help could outlast the timeout.
-  progress_at = max(@last_progress_at, @sent_keys.own_echo_at() else @last_progress_at)
+  progress_at = max(@last_progress_at, @echo_lag.own_echo_at() else @last_progress_at)
   time_left = progress_at + @profile.prompt_timeout() - now
   if time_left <= 0s and @is_pasting() { return @time_out() }
 
@@ -417,12 +408,13 @@ pub fn Typist.step(edit self, now: MonotonicTime) -> Move {
 
   if move is :press(key) {
     if key == enter {
-      @waits.note_enter(if @is_pasting() { @screen.typed() } else { @hand_line }, @screen, now)
-      @sent_keys = SentKeys.new()
+      @waits.note_enter(if @is_pasting() { @screen.typed() } else { @held.hand_line }, @screen, now)
+      @held.note_enter()
+      @echo_lag = EchoLag.new()
       @screen.note_enter()
     }
 
-    @sent_keys.forget_echo()
+    @echo_lag.forget_echo()
     @last_key_at = now
     @last_progress_at = now
     @has_reply = false
@@ -442,15 +434,6 @@ fn Typist.time_out(edit self) -> Move {
   if @activity is :typing { return @halt(:unreadable(row)) }
   if @due_answer is none and @question() is some(question) { return @halt(:asks(question.text)) }
   @halt(:no_prompt(row))
-}
-
-fn Typist.note_empty_input(edit self) {
-  proved require @activity is not :typing
-
-  @unerased_keys = 0
-  @quoted_key = none
-  @hand_keys = 0
-  @has_unknown_input = false
 }
 
 fn Typist.halt(edit self, take reason: Reason) -> Move {

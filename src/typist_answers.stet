@@ -78,12 +78,14 @@ fn Typist.begin_answer(edit self, due: Answer, since_key: Duration) -> Move {
     return :press(due.text.first() else enter)
   }
 
-  if @unerased_keys > 0 { return @erase_unseen_keys(since_key) }
-  @sent_keys.begin_try(@screen)
+  if @held.unerased > 0 { return @erase_unseen_keys(since_key) }
+  @echo_lag.note_erased_keys(@held, @screen)
+  @echo_lag.forget_echo()
+  @held.begin_try()
   @screen.begin_answer(due.question)
   @waits.end_command()
   @has_tried_answer = true
-  @note_empty_input()
+  @quoted_key = none
   @repairs = 0
   @activity = :typing
   :wait(0s)

@@ -38,7 +38,7 @@ fn Typist.type_line(edit self, silence: Duration, since_key: Duration, now: Mono
   }
 
   claim if is_enter and text.last() is some(key) and old @needs_ctrl_v(key) {
-    old @sent_keys.echoed_at is some(at) and now - at >= @profile.echo_timeout()
+    old @echo_lag.echoed_at is some(at) and now - at >= @profile.echo_timeout()
   }
 
   claim if is_enter and old @due_answer is none {
@@ -78,7 +78,7 @@ fn Typist.type_line(edit self, silence: Duration, since_key: Duration, now: Mono
 
   echo = @screen.echo()
   typed = @screen.typed().size
-  @sent_keys.note_echo(echo, @screen.typed(), @due_text().size, now)
+  @echo_lag.note_echo(echo, @screen.typed(), @due_text().size, now)
   line = @due_text()
   if line.get(typed) is some(key) and may_type_on(line, typed, echo) {
     if is_final_repeat(line, typed) and silence < @profile.settle_time() {
@@ -87,8 +87,7 @@ fn Typist.type_line(edit self, silence: Duration, since_key: Duration, now: Mono
 
     // A key counts as typed from its Ctrl-V on, so even a Ctrl-V by itself is erased after a stop.
     @screen.expect_key(key)
-    @sent_keys.hold(typed + 1, now)
-    @unerased_keys += 1
+    @held.note_typed_key(now)
     @repairs = 0
     if not @gets_ctrl_v(key) { return :press(key) }
     @quoted_key = key
@@ -141,9 +140,9 @@ fn Typist.type_line(edit self, silence: Duration, since_key: Duration, now: Mono
 // Returns how much longer an exact echo has to stay. By then it has to be this try's own, and any
 // help for its last key has begun, if that key's Ctrl-V was lost.
 fn Typist.time_until_sure(self, since_key: Duration, now: MonotonicTime) -> Duration {
-  since_echo = if @sent_keys.echoed_at is some(at) { now - at } else { 0s }
+  since_echo = if @echo_lag.echoed_at is some(at) { now - at } else { 0s }
   time_left = @profile.echo_timeout() - since_echo
-  if @sent_keys.lag() is some(lag) {
+  if @echo_lag.lag() is some(lag) {
     return max(time_left, @long_patience(lag + @profile.echo_timeout()) - since_key)
   }
 
@@ -211,7 +210,7 @@ fn Typist.press_enter(edit self) -> Move {
   @has_tried_answer = false
   @retypes = 0
   @repairs = 0
-  @unerased_keys = 0
+  @held.end_try()
   :press(enter)
 }
 
@@ -301,24 +300,19 @@ fn Typist.make_sure_of_erasure(edit self, since_key: Duration) -> Move {
     return :wait(0s)
   }
 
-  @unerased_keys = max(@unerased_keys, max_unechoed_keys)  // A message can hide that many.
+  @held.allow_for_hidden_keys()
   @erase_again(since_key)
 }
 
 fn Typist.begin_erasing(edit self) -> Move {
   proved require @is_pasting()
 
-  @activity = :erasing(@erasure_size(@shown_keys()))
+  @activity = :erasing(@erasure_size(@held.count(@screen)))
   @screen.await_erasure()
   :wait(0s)
 }
 
-fn Typist.shown_keys(self) -> Size {
-  if @screen.sight() is :input(text) | :answer(text) { text.size } else { 0 }
-}
-
-fn Typist.erasure_size(self, shown_keys: Size) -> Size {
-  held_keys = max(shown_keys, @unerased_keys + @hand_keys)
+fn Typist.erasure_size(self, held_keys: Size) -> Size {
   needed = if @profile.erase.clears_line { 1 } else { held_keys }
   taken_as_text = if @screen.has_had_ctrl_v() { 1 } else { 0 }  // if a Ctrl-V's own key never came
   needed + taken_as_text + spare_erase_keys
@@ -333,7 +327,7 @@ fn Typist.erase(edit self, keys_left: Size) -> Move {
     return :press(@profile.erase.byte)
   }
 
-  @unerased_keys = 0
+  @held.end_try()
   @activity = :seeking_prompt
 
   // This shows what the router really holds, even if some of the echo was lost.

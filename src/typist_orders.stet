@@ -114,7 +114,7 @@ fn Typist.check_stopped(self) fails Refusal {
 }
 
 fn Typist.go_on(edit self, now: MonotonicTime) {
-  @unerased_keys += replace(edit @hand_keys, 0)  // They're erased even if no echo showed them.
+  @held.begin_paste()
   @stop = none
   @may_have_lost_enter = false
   @retypes = 0
@@ -124,7 +124,7 @@ fn Typist.go_on(edit self, now: MonotonicTime) {
   @activity = :seeking_prompt
 }
 
-pub fn Typist.has_keys_to_erase(self) -> Bool { @unerased_keys > 0 and @may_edit_row() }
+pub fn Typist.has_keys_to_erase(self) -> Bool { @held.unerased > 0 and @may_edit_row() }
 
 // Erases what a paste that was given up has left on the row, if that can be done safely.
 pub fn Typist.erase_leftovers(edit self, now: MonotonicTime) {
@@ -137,27 +137,26 @@ pub fn Typist.erase_leftovers(edit self, now: MonotonicTime) {
 
 pub fn Typist.type_by_hand(edit self, keys: ByHand, now: MonotonicTime) fails Refusal {
   // No line is typed by hand while the router may hold keys that haven't been entered or erased.
-  claim if keys is :line(_) and old @unerased_keys > 0 { fails }
+  claim if keys is :line(_) and old @held.unerased > 0 { fails }
   claim keys is :line(_) or old @has_her_enter() or not @has_her_enter()
   claim if succeeds { not @is_line_pending }
 
   if not @is_resting() { fail :busy }
 
   // Her Enter would also enter whatever is left of a pasted line.
-  if keys is :line(_) {
-    is_hidden = @sent_keys.may_be_hidden(@screen, @is_in_text, @last_output_at, now)
-    if is_hidden or @may_hold_input() { fail :has_input }
+  if keys is :line(_)
+      and @held.may_be_any(@screen, @is_in_text, @is_line_pending, @last_output_at, now) {
+    fail :has_input
   }
 
   @give_up_verdict()
   match keys {
     :line(text) => {
-      @unerased_keys = text.size
-      @hand_line = text
+      @held.begin_hand_line(text)
       @begin_errand(text + [enter], :her_line, now)
     }
     :key(key) => {
-      @hand_keys += 1
+      @held.begin_single_key()
       @begin_errand([key], :her_key, now)
     }
     :erase => @begin_full_erasure(:her_erasure, now)
@@ -168,18 +167,9 @@ pub fn Typist.type_by_hand(edit self, keys: ByHand, now: MonotonicTime) fails Re
 fn Typist.give_up_verdict(edit self) {
   proved require @is_resting()
 
-  if @is_line_pending and @due_answer is none and @may_hold_input() { @doubt_last_enter() }
-  @end_pending_line()
-}
-
-fn Typist.may_hold_input(self) -> Bool {
-  if @is_line_pending and @screen.holds_last_line() { return true }
-  match @screen.sight() {
-    // A log message can make a banner's entered line seem to be there still, even after an erasure.
-    :input(_) if @is_in_text and @screen.shows_entered_row() and @screen.holds_last_line() =>
-      @unerased_keys > 0
-    :input(_) | :answer(_) => true
-    :prompt(_) => @unerased_keys > 0
-    :pager | :unended_log | :blank | :other => @unerased_keys > 0 or @has_unknown_input
+  if @is_line_pending and @due_answer is none and @held.may_be_pending_line(@screen, @is_in_text) {
+    @doubt_last_enter()
   }
+
+  @end_pending_line()
 }

@@ -48,7 +48,7 @@ fn Typist.seek_prompt(
     return :wait(@profile.echo_timeout() - since_key)
   }
 
-  if @unerased_keys == 0 and @screen.may_hide_quoted_key() and @may_redraw() {
+  if @held.unerased == 0 and @screen.may_hide_quoted_key() and @may_redraw() {
     return @redraw_after(@profile.echo_timeout(), since_key)
   }
 
@@ -87,7 +87,7 @@ fn Typist.use_prompt(edit self, prompt: [u8], since_key: Duration) -> Move {
   if is_old_prompt { return :wait(forever) }
   if not prompt.is_empty() { @is_in_text = false }
   if @is_line_pending { return @accept_line() }
-  if @unerased_keys > 0 { @erase_unseen_keys(since_key) } else { @begin_line(prompt) }
+  if @held.unerased > 0 { @erase_unseen_keys(since_key) } else { @begin_line(prompt) }
 }
 
 // After a blank line, the row looks like a prompt already, so a log message mustn't pass for one.
@@ -116,9 +116,11 @@ fn Typist.begin_line(edit self, prompt: [u8]) -> Move {
 
   // The line may mean something else in another mode, as after a session has timed out.
   if @retypes > 0 and prompt != @screen.prompt { return @halt(:prompt_changed(prompt)) }
-  @sent_keys.begin_try(@screen)
+  @echo_lag.note_erased_keys(@held, @screen)
+  @echo_lag.forget_echo()
+  @held.begin_try()
   @screen.begin_typing(prompt)
-  @note_empty_input()
+  @quoted_key = none
   @repairs = 0
   @activity = :typing
   :wait(0s)

@@ -62,7 +62,7 @@ spec fn Typist.has_same_asker(self, before: Typist) -> Bool {
 spec fn Typist.has_begun_try(self, before: Typist) -> Bool {
   @screen.typed().is_empty()
     and @quoted_key is none
-    and before.unerased_keys == 0
+    and before.held.unerased == 0
     and if @due_answer is some(due) {
       before.screen.question() == due.question
     } else {
