@@ -14,12 +14,15 @@ pub data Unconfirmed {
 pub type HeldKeys {
   // These go by what has been sent, and say how long the next erasure has to be.
   pub readonly unerased: Size = 0,  // keys of a line, with no Enter or erasure after them
-  single_keys: Size = 0,  // those of /key, which the router may have acted on instead
-  pub readonly hand_line: List<u8> = [],  // her latest /type, in case its Enter was lost
-  is_unknown: Bool = true,  // Someone may have typed there while the console was away.
+  single_keys: Size = 0,            // those of /key, which the router may have acted on instead
+  hand_line: List<u8> = [],         // her latest /type, in case its Enter was lost
+  is_unknown: Bool = true,          // Someone may have typed there while the console was away.
 
   // An erasure may be lost, so this goes by what the router has shown, and outlasts one.
   pub readonly unconfirmed: Unconfirmed? = none,
+
+  // While a command is waited for, this is what the router holds if its Enter was lost.
+  pub readonly entered_line: List<u8> = [],
 }
 
 pub fn HeldKeys.new() -> HeldKeys { HeldKeys {} }
@@ -41,7 +44,18 @@ pub fn HeldKeys.end_try(edit self) { @unerased = 0 }
 // A log message may have swallowed the echo of some keys, so the next erasure covers them too.
 pub fn HeldKeys.allow_for_hidden_keys(edit self) { @unerased = max(@unerased, max_unechoed_keys) }
 
-pub fn HeldKeys.note_enter(edit self) { @unconfirmed = none }
+// Enter has been pressed on those keys of a paste, or else on her own line.
+pub fn HeldKeys.note_enter(edit self, pasted: [u8]?) {
+  @entered_line = pasted else @hand_line
+  @unconfirmed = none
+}
+
+// If the Enter was lost, her key joins its line.
+pub fn HeldKeys.extend_entered_line(edit self, key: u8) {
+  if key is ' '..='~' { @entered_line.push(key) }
+}
+
+pub fn HeldKeys.forget_entered_line(edit self) { @entered_line = [] }
 
 // If the last Enter was lost, the router is still holding that many keys.
 pub fn HeldKeys.doubt_enter(edit self, count: Size, sent_at: MonotonicTime) {

@@ -210,7 +210,7 @@ pub fn Typist.lose_console(edit self) {
   if @is_pasting() { _ = @halt(:console_lost) }
   @activity = :resting
   if @is_line_pending { @doubt_last_enter() }
-  if @waits.sees_new_prompt(@screen) { @waits.end_command() }
+  if @waits.sees_new_prompt(@screen, @held) { @end_command() }
   if @screen.may_show_confirm() { @waits.note_running_command(@last_output_at) }
   @held.lose_console()
   @screen = Screen.new(@profile)
@@ -375,7 +375,7 @@ pub fn Typist.step(edit self, now: MonotonicTime) -> Move {
 
   wait_left = @time_until_command_ends(now)
   if wait_left <= 0s {
-    @waits.end_command()
+    @end_command()
     if not @is_line_pending { @last_progress_at = now }
     return :wait(0s)
   }
@@ -408,8 +408,8 @@ pub fn Typist.step(edit self, now: MonotonicTime) -> Move {
 
   if move is :press(key) {
     if key == enter {
-      @waits.note_enter(if @is_pasting() { @screen.typed() } else { @held.hand_line }, @screen, now)
-      @held.note_enter()
+      @waits.note_enter(@screen, now)
+      @held.note_enter(if @is_pasting() { @screen.typed() } else { none })
       @echo_lag = EchoLag.new()
       @screen.note_enter()
     }

@@ -83,7 +83,7 @@ fn Typist.begin_answer(edit self, due: Answer, since_key: Duration) -> Move {
   @echo_lag.forget_echo()
   @held.begin_try()
   @screen.begin_answer(due.question)
-  @waits.end_command()
+  @end_command()
   @has_tried_answer = true
   @quoted_key = none
   @repairs = 0

@@ -29,7 +29,8 @@ fn Typist.run_errand(edit self, keys_left: [u8], errand: Errand, now: MonotonicT
   }
 
   @is_owed_output = true
-  @waits.note_hand_key(keys_left[0], @screen, now)
+  @waits.note_errand_key(@screen, now)
+  if @waits.for_command() { @held.extend_entered_line(keys_left[0]) }
   if errand is :her_line | :her_key { @follow_hand_key(keys_left[0], now) }
 
   if keys_left.size > 1 {

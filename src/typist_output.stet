@@ -39,7 +39,7 @@ pub fn Typist.hear(edit self, output: [u8], now: MonotonicTime) {
       :output(text) => {
         if format.any_fits(@profile.text_openers, text) {
           if @is_line_pending { @is_in_text = true }
-          @waits.end_command()
+          @end_command()
         }
 
         @waits.note_output()

@@ -98,7 +98,7 @@ fn Typist.accept_line(edit self) -> Move {
 
   @events.push(:accepted(@last_entered))
   @is_owed_output = false
-  @waits.end_command()
+  @end_command()
   @end_pending_line()
   :wait(0s)
 }
@@ -150,8 +150,13 @@ fn Typist.time_until_command_ends(edit self, now: MonotonicTime) -> Duration {
   }
 
   if not @waits.for_command() and @screen.may_show_confirm() { @waits.note_running_command(now) }
-  time = @waits.command_end(@screen, @is_in_text, max(@last_key_at, @last_output_at))
+  time = @waits.command_end(@screen, @held, @is_in_text, max(@last_key_at, @last_output_at))
   if time is some(end) { end - now } else { forever }
+}
+
+fn Typist.end_command(edit self) {
+  @waits.end_command()
+  @held.forget_entered_line()
 }
 
 // Whether a redraw or an erase key would reach the router's line editor. Once other output has

@@ -1,10 +1,10 @@
 // What the router has yet to finish. From an Enter until it reads a line again, or from a pager's
 // key until the next page, it may be about to ask for a confirm, which takes any key for its
 // answer.
+import ./held_keys { HeldKeys }
 import ./screen { Screen }
 
 data Command {
-  line: List<u8>,  // what the router is holding, if the Enter was lost
   since: MonotonicTime,
   is_second: Bool = false,  // An earlier one hadn't finished, so the next prompt may be that one's.
 }
@@ -21,10 +21,10 @@ pub fn Waits.for_command(self) -> Bool { @command is not none }
 
 pub fn Waits.for_page(self) -> Bool { @pager_key is not none }
 
-pub fn Waits.note_enter(edit self, line: [u8], screen: Screen, now: MonotonicTime) {
+pub fn Waits.note_enter(edit self, screen: Screen, now: MonotonicTime) {
   claim @for_command()
 
-  @command = Command { line, since: now, is_second: @for_command() }
+  @command = Command { since: now, is_second: @for_command() }
   @pager_key = if screen.may_show_pager() {
     PagerKey { sent_at: now, is_ahead: false }
   } else {
@@ -34,7 +34,7 @@ pub fn Waits.note_enter(edit self, line: [u8], screen: Screen, now: MonotonicTim
 
 // A question, or part of a line, shows a command that no Enter of the relay's may have begun.
 pub fn Waits.note_running_command(edit self, now: MonotonicTime) {
-  if @command is none { @command = Command { line: [], since: now } }
+  if @command is none { @command = Command { since: now } }
 }
 
 // The router is reading a line again: at a prompt, at a question or in a banner.
@@ -48,15 +48,13 @@ pub fn Waits.note_page_request(edit self, now: MonotonicTime) {
   @pager_key = PagerKey { sent_at: now, is_ahead: false }
 }
 
-// If the Enter was lost, her key joins its line. If not, a pager may read it.
-pub fn Waits.note_hand_key(edit self, key: u8, screen: Screen, now: MonotonicTime) {
+// A pager may read an errand's key.
+pub fn Waits.note_errand_key(edit self, screen: Screen, now: MonotonicTime) {
   if screen.may_show_pager() {
     @pager_key = PagerKey { sent_at: now, is_ahead: @for_page() }
   } else if @for_command() and screen.shows_no_reply() {
     @pager_key = PagerKey { sent_at: now, is_ahead: true }
   }
-
-  if edit @command is some(command) and key is ' '..='~' { command.line.push(key) }
 }
 
 // Takes a pager's key to be lost if it was sent by then.
@@ -65,10 +63,10 @@ pub fn Waits.give_up_on_page(edit self, time: MonotonicTime) {
 }
 
 // A question that reads a line counts as a prompt here.
-pub fn Waits.sees_new_prompt(self, screen: Screen) -> Bool {
-  @command is some(command)
+pub fn Waits.sees_new_prompt(self, screen: Screen, held: HeldKeys) -> Bool {
+  @for_command()
     and screen.input() is some(keys)
-    and (keys.is_empty() or keys != command.line)
+    and (keys.is_empty() or keys != held.entered_line)
     and not screen.shows_old_row()
     and not screen.may_show_confirm()
 }
@@ -77,12 +75,13 @@ pub fn Waits.sees_new_prompt(self, screen: Screen) -> Bool {
 pub fn Waits.command_end(
   self,
   screen: Screen,
+  held: HeldKeys,
   is_in_text: Bool,
   silent_since: MonotonicTime,
 ) -> MonotonicTime? {
   command = try @command
   profile = screen.profile.value
-  if @sees_new_prompt(screen) {
+  if @sees_new_prompt(screen, held) {
     return command.since + if command.is_second { profile.echo_timeout() } else { 0s }
   }
 
@@ -91,5 +90,5 @@ pub fn Waits.command_end(
 
   // A line that stays on the row for this long, with no output after it, has lost its Enter.
   keys = if is_in_text and screen.sight() is :input(text) { text } else { try screen.input() }
-  if keys.size <= command.line.size { command.since + profile.prompt_timeout() } else { none }
+  if keys.size <= held.entered_line.size { command.since + profile.prompt_timeout() } else { none }
 }
