@@ -3,7 +3,7 @@
 //
 // A message may come on a line of its own, or directly after the echo. When it ends, the echo may
 // go on where it left off, or the router may print the prompt and the typed text again.
-part screen_logs, screen_errors, screen_questions, screen_replies, screen_cuts
+part screen_reading, screen_logs, screen_errors, screen_questions, screen_replies, screen_cuts
 
 import ./cut_error { CutError }
 import ./format
@@ -39,26 +39,6 @@ pub type Sight =
   | unended_log  // A log message has interrupted a prompt or an echo, and its line hasn't ended.
   | blank
   | other
-
-// What came between a row and the log message after it.
-type Ending = unended | line_end | blank_line
-
-data Reading {
-  row: Row = Row.new(),
-  is_doubtful: Bool = false,       // A log message could have begun at another place.
-  may_lack_keys: Bool = false,     // A log message may have swallowed their echo.
-  may_hold_redraw: Bool = false,   // A redraw may have been taken for more of the echo.
-  borrowed_keys: Size = 0,         // At most this many may be the first bytes of log messages.
-  is_entered: Bool = false,        // Enter was pressed on this row, so its prompt is an old one.
-  left_behind: List<u8> = [],      // the interrupted row that this one was taken to replace
-  replaces_entered: Bool = false,  // Only log messages came between such a row and this one.
-  ending: Ending = :unended,
-  sentence_start: Size = 0,  // A log message came at this column, and then a sentence began.
-  line_start: Size = 0,      // What is before this column is taken for an earlier line's.
-}
-
-// A row with no keys on it still matters if a log message may have swallowed them.
-fn Reading.is_empty(self) -> Bool { @row.text.is_empty() and not @may_lack_keys }
 
 pub type Screen {
   pub readonly profile: Frozen<Profile>,
@@ -352,146 +332,6 @@ fn Screen.follow_row(edit self, ended: Reading, line: [u8], log_start: Size?) {
 fn Screen.as_output(self, row: Row, output: [u8]) -> List<Heard> {
   is_pager = format.any_fits(@profile.pagers, row.text)
   if @could_be_echo(row) or is_pager or output.is_empty() { [] } else { [:output(drawn(output))] }
-}
-
-// Works out the row from the output since the last line feed.
-fn Screen.read(self, output: [u8]) -> Reading {
-  // If the echo goes on where a log message interrupted it, the two parts are joined exactly.
-  spec joined = @carried.row.text + output
-  claim if @is_typing
-      and not @carried.row.text.is_empty()
-      and @carried.row.has_cursor_at_end()
-      and row.is_plain(output)
-      and @prompt.is_prefix_of(joined)
-      and joined.is_prefix_of(@expected) {
-    result.row.text == joined and result.row.has_cursor_at_end()
-  }
-
-  if @carried.row.text.is_empty() { return Reading { ..@carried, row: @draw_afresh(output) } }
-  ending: Ending = if output.is_empty() { @carried.ending } else { :unended }
-  continued = Reading { ..@carried, row: @carried.row.after(output), ending }
-  if @is_typing and @is_right_so_far(continued.row) {
-    // With no prompt to mark it, a redraw of "#" is the same as the echo of a second one.
-    is_ambiguous = @prompt.is_empty() and @starts_over(@draw_afresh(output))
-    return Reading { ..continued, is_doubtful: continued.is_doubtful or is_ambiguous }
-  }
-
-  afresh = @draw_afresh(output)
-  if @starts_over(afresh) {
-    return Reading {
-      ..@carried,
-      row: afresh,
-      is_doubtful: @could_be_doubled_echo(afresh),
-      is_entered: false,
-      replaces_entered: @carried.is_entered or @carried.replaces_entered,
-      left_behind: @carried.row.text,
-      ending,
-      sentence_start: 0,
-      line_start: 0,
-    }
-  }
-
-  if @cut_redraw_start(continued.row) is some(at) {
-    return Reading { ..continued, row: continued.row.without_first(at) }
-  }
-
-  if @is_typing and @asked is not none and @awaits_keys(afresh.text) {
-    return Reading { row: afresh }  // The question has gone away.
-  }
-
-  if @ends_in_confirm(afresh) and @prompt_size(@carried.row.text) is not none {
-    if not @could_be_echo(continued.row) { return Reading { row: afresh } }  // It isn't input.
-  }
-
-  if @is_typing and @prompt_size(afresh.text) is not none {
-    return Reading { ..continued, may_hold_redraw: true }  // Its prompt isn't the same.
-  }
-
-  if @joined_prompt_start(continued.row) is some(at) {
-    return Reading { row: continued.row.without_first(at), left_behind: continued.row.text[..at] }
-  }
-
-  if @is_typing { return continued }
-  column = @carried.row.text.size
-  Reading {
-    ..continued,
-    sentence_start: if begins_sentence(afresh) { column } else { @carried.sentence_start },
-    line_start: if @may_begin_line(afresh) { column } else { @carried.line_start },
-  }
-}
-
-// With no prompt to mark it, a redraw may be more of the echo, made longer by a doubled key. If
-// the row is in doubt, there's no telling which key that would be.
-fn Screen.could_be_doubled_echo(self, redrawn: Row) -> Bool {
-  first = redrawn.text.first()
-  @is_typing_text()
-    and (@carried.is_doubtful
-      or first == @carried.row.text.last()
-      or first == @expected.get(@carried.row.text.size))
-}
-
-// If a log message fell in the prompt of a redraw, the first part of that prompt was carried as if
-// it were more of the echo. This returns where the redraw begins.
-fn Screen.cut_redraw_start(self, row: Row) -> Size? {
-  if not @is_typing { return none }
-  carried_size = min(@carried.row.text.size, row.text.size)
-  for at in max(carried_size - @prompt.size + 1, 1)..carried_size {
-    if @is_right_so_far(row.without_first(at)) { return Size(at) }
-  }
-
-  none
-}
-
-// If one log message follows a line of output and another cuts the next prompt in two, that prompt
-// has been joined to the line. This returns where it begins.
-fn Screen.joined_prompt_start(self, row: Row) -> Size? {
-  if @is_typing or @prompt_size(@carried.row.text) is not none { return none }
-  if @answer_on(@carried.row) is not none { return none }
-  if @prompt_size(row.text) is some(size) and size < row.text.size { return none }
-  if format.starts(@profile.pagers, row.text).first() is some(at) { return at }
-  prompt = if @asked is some(asked) { asked.line_prompt[..] } else { @prompt[..] }
-  if prompt.is_empty() { none } else { row.text.strip_suffix(prompt)?.size }
-}
-
-// If a log message cut off the prompt's beginning, that is left out of a redrawn row too.
-fn Screen.draw_afresh(self, output: [u8]) -> Row {
-  row = Row.new().after(output)
-  if @before_prompt.is_empty() { return row }
-  whole_prompt = row.text[..@prompt_size(row.text) else return row]
-  beginning = whole_prompt.strip_suffix(@prompt) else return row
-  is_same_line = @is_typing or (not @typed().is_empty() and row.text[beginning.size..] == @expected)
-  if is_same_line and @before_prompt.ends_with(beginning) {
-    row.without_first(beginning.size)
-  } else {
-    row
-  }
-}
-
-// Once keys are typed on the strength of a redrawn row, they mustn't change how it's read.
-fn Screen.commit_to_redraw(edit self) {
-  Reading { row, may_lack_keys, may_hold_redraw, .. } = @read(@raw)
-  if row == @draw_afresh(@raw) { @carried = Reading { may_lack_keys, may_hold_redraw } }
-}
-
-// Returns whether what follows a log message is a new row, and not the rest of the interrupted one.
-fn Screen.starts_over(self, row: Row) -> Bool {
-  if @is_typing {
-    return row.text.starts_with(if @prompt.is_empty() { @carried.row.text } else { @prompt })
-  }
-
-  if @carried.row.text == @expected { return not row.is_blank() }  // That line has been entered.
-
-  // So has a confirm's answer, whose echo may or may not come.
-  if @asked is not none and @carried.is_entered and not row.text.starts_with(@typed()) {
-    return not row.is_blank()
-  }
-
-  row.text.starts_with(@carried.row.text)
-    or (@is_bare_prompt(@carried.row)
-      and not row.is_blank()
-      and @carried.row.text.starts_with(row.text))
-    or @prompt_size(row.text) is not none
-    or format.any_fits(@profile.pagers, row.text)
 }
 
 fn Screen.is_right_so_far(self, row: Row) -> Bool {

@@ -142,8 +142,3 @@ pub fn Screen.last_sentence(self) -> List<u8> {
   reading = @read(@raw)
   copy reading.text_from(max(reading.line_start, reading.sentence_start))
 }
-
-fn Reading.last_line(self) -> [u8] { @text_from(@line_start) }
-
-// The row may have been erased since the column was noted.
-fn Reading.text_from(self, column: Size) -> [u8] { @row.text[min(column, @row.text.size)..] }
