@@ -42,48 +42,52 @@ fn Screen.read(self, output: [u8]) -> Reading {
   if @carried.row.text.is_empty() { return Reading { ..@carried, row: @draw_afresh(output) } }
   ending: Ending = if output.is_empty() { @carried.ending } else { :unended }
   continued = Reading { ..@carried, row: @carried.row.after(output), ending }
-  if @is_typing and @is_right_so_far(continued.row) {
-    // With no prompt to mark it, a redraw of "#" is the same as the echo of a second one.
-    is_ambiguous = @prompt.is_empty() and @starts_over(@draw_afresh(output))
+  if @is_typing { @read_in_try(continued, output) } else { @read_between_tries(continued, output) }
+}
+
+// What follows a log message is either more of the interrupted row, as in `continued`, or a new
+// row. The same bytes often fit several of these cases, so they go from the surest to the least
+// sure.
+fn Screen.read_in_try(self, take continued: Reading, output: [u8]) -> Reading {
+  // A right echo comes first, since a line may itself hold a prompt or a question. With no prompt
+  // to mark it, though, a redraw of "#" is the same as the echo of a second one.
+  if @is_right_so_far(continued.row) {
+    is_ambiguous = @prompt.is_empty() and @begins_like_redraw(@draw_afresh(output))
     return Reading { ..continued, is_doubtful: continued.is_doubtful or is_ambiguous }
   }
 
+  // A redraw, whole or cut, has this try's own prompt, which the cases below would take for
+  // another.
   afresh = @draw_afresh(output)
-  if @starts_over(afresh) {
-    return Reading {
-      ..@carried,
-      row: afresh,
-      is_doubtful: @could_be_doubled_echo(afresh),
-      is_entered: false,
-      replaces_entered: @carried.is_entered or @carried.replaces_entered,
-      left_behind: @carried.row.text,
-      ending,
-      sentence_start: 0,
-      line_start: 0,
-    }
-  }
-
+  if @begins_like_redraw(afresh) { return @read_as_new_row(afresh, continued.ending) }
   if @cut_redraw_start(continued.row) is some(at) {
     return Reading { ..continued, row: continued.row.without_first(at) }
   }
 
-  if @is_typing and @asked is not none and @awaits_keys(afresh.text) {
-    return Reading { row: afresh }  // The question has gone away.
+  // If the router is waiting for keys somewhere else, nothing of the try is left on the row.
+  has_question_gone = @asked is not none and @awaits_keys(afresh.text)
+  if has_question_gone or @is_confirm_after_prompt(afresh, continued.row) {
+    return Reading { row: afresh }
   }
 
-  if @ends_in_confirm(afresh) and @prompt_size(@carried.row.text) is not none {
-    if not @could_be_echo(continued.row) { return Reading { row: afresh } }  // It isn't input.
+  // All that is left is a wrong echo. If it has another prompt, a redraw may be what made it wrong.
+  if @prompt_size(afresh.text) is none {
+    continued
+  } else {
+    Reading { ..continued, may_hold_redraw: true }
   }
+}
 
-  if @is_typing and @prompt_size(afresh.text) is not none {
-    return Reading { ..continued, may_hold_redraw: true }  // Its prompt isn't the same.
-  }
-
+// With no echo to compare, a row that stands by itself is believed before one that has to be cut
+// out of the two parts. Only if neither is found are they taken for one row.
+fn Screen.read_between_tries(self, take continued: Reading, output: [u8]) -> Reading {
+  afresh = @draw_afresh(output)
+  if @replaces_carried_row(afresh) { return @read_as_new_row(afresh, continued.ending) }
+  if @is_confirm_after_prompt(afresh, continued.row) { return Reading { row: afresh } }
   if @joined_prompt_start(continued.row) is some(at) {
     return Reading { row: continued.row.without_first(at), left_behind: continued.row.text[..at] }
   }
 
-  if @is_typing { return continued }
   column = @carried.row.text.size
   Reading {
     ..continued,
@@ -92,12 +96,33 @@ fn Screen.read(self, output: [u8]) -> Reading {
   }
 }
 
-// Returns whether what follows a log message is a new row, and not the rest of the interrupted one.
-fn Screen.starts_over(self, row: Row) -> Bool {
-  if @is_typing {
-    return row.text.starts_with(if @prompt.is_empty() { @carried.row.text } else { @prompt })
+fn Screen.read_as_new_row(self, take afresh: Row, ending: Ending) -> Reading {
+  Reading {
+    ..@carried,
+    is_doubtful: @could_be_doubled_echo(afresh),
+    row: afresh,
+    is_entered: false,
+    replaces_entered: @carried.is_entered or @carried.replaces_entered,
+    left_behind: @carried.row.text,
+    ending,
+    sentence_start: 0,
+    line_start: 0,
   }
+}
 
+fn Screen.begins_like_redraw(self, afresh: Row) -> Bool {
+  afresh.text.starts_with(if @prompt.is_empty() { @carried.row.text } else { @prompt })
+}
+
+// Joined to the prompt, such a confirm would pass for input.
+fn Screen.is_confirm_after_prompt(self, afresh: Row, continued: Row) -> Bool {
+  @ends_in_confirm(afresh)
+    and @prompt_size(@carried.row.text) is not none
+    and not @could_be_echo(continued)
+}
+
+// Returns whether what follows a log message is a new row, and not the rest of the interrupted one.
+fn Screen.replaces_carried_row(self, row: Row) -> Bool {
   if @carried.row.text == @expected { return not row.is_blank() }  // That line has been entered.
 
   // So has a confirm's answer, whose echo may or may not come.
@@ -126,7 +151,6 @@ fn Screen.could_be_doubled_echo(self, redrawn: Row) -> Bool {
 // If a log message fell in the prompt of a redraw, the first part of that prompt was carried as if
 // it were more of the echo. This returns where the redraw begins.
 fn Screen.cut_redraw_start(self, row: Row) -> Size? {
-  if not @is_typing { return none }
   carried_size = min(@carried.row.text.size, row.text.size)
   for at in max(carried_size - @prompt.size + 1, 1)..carried_size {
     if @is_right_so_far(row.without_first(at)) { return Size(at) }
@@ -138,7 +162,7 @@ fn Screen.cut_redraw_start(self, row: Row) -> Size? {
 // If one log message follows a line of output and another cuts the next prompt in two, that prompt
 // has been joined to the line. This returns where it begins.
 fn Screen.joined_prompt_start(self, row: Row) -> Size? {
-  if @is_typing or @prompt_size(@carried.row.text) is not none { return none }
+  if @prompt_size(@carried.row.text) is not none { return none }
   if @answer_on(@carried.row) is not none { return none }
   if @prompt_size(row.text) is some(size) and size < row.text.size { return none }
   if format.starts(@profile.pagers, row.text).first() is some(at) { return at }
