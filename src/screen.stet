@@ -144,8 +144,8 @@ pub fn Screen.sight(self) -> Sight {
   answer = @answer_on(row)
   if not is_text and answer is none and @is_bare_prompt(row) { return :prompt(row.text) }
   if not is_text and format.any_fits(@profile.pagers, row.text) { return :pager }
-  if not @could_be_echo(row) and @find_log(@raw) is some((_, interrupted)) {
-    if @is_typing or @is_bare_prompt(interrupted.row) { return :unended_log }
+  if @hidden_by(row) is some(hidden) and (@is_typing or @is_bare_prompt(hidden)) {
+    return :unended_log
   }
 
   if is_text { return :input(row.text) }
@@ -244,9 +244,7 @@ pub fn Screen.shows_entered_row(self) -> Bool { @read(@raw).is_entered }
 
 // Returns whether the row is still the line that was typed last, though a log message may hide it.
 pub fn Screen.holds_last_line(self) -> Bool {
-  if @is_answer_one_key() { return false }
-  @row().text == @expected
-    or (@find_log(@raw) is some((_, interrupted)) and interrupted.row.text == @expected)
+  not @is_answer_one_key() and @is_either_row(@row(), row => row.text == @expected)
 }
 
 // Takes in the router's output, and returns what was in the lines that it finished.

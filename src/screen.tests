@@ -59,6 +59,15 @@ test "a pasted line may look like a log message" {
   expect echo_of(keys, "{keys}{each("", "\r\n")}{link_log}\r\n") == :exact
 }
 
+test "a line may be on the row still, behind an unended log message that looks like its echo" {
+  line = "%SYS-5-CONFIG_I: xyz"
+  var screen = after_typing(line, ios(), "")
+  _ = screen.hear(line)
+  screen.end_typing()
+  _ = screen.hear("\r\n%SYS-5-CONFIG_I: x")
+  expect screen.row_behind_log().text != line and screen.holds_last_line()
+}
+
 test "a log message that could be lending the echo a key leaves it in doubt until it's shown again" {
   profile = Profile { ..ios(), logs: formats([`{digits}: %{any}`]) }
   var screen = after_typing("vlan 10", profile)

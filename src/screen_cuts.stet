@@ -103,7 +103,7 @@ pub fn Screen.cut_keys(self) -> List<u8>? {
 fn Screen.shows_cut_line(self, left: LeftKeys, text: [u8]) -> Bool {
   // What follows a log message may have been taken for more of the row.
   last_part = @draw_afresh(@raw)
-  if last_part.text.size < text.size and not @could_be_echo(@row()) and @find_log(@raw) is none {
+  if last_part.text.size < text.size and not @could_be_echo(@row()) and @behind_log() is none {
     if @is_bare_prompt(last_part) { return @has_lost(left, []) }
     if @shows_question_after(left, last_part.text) { return true }
   }

@@ -4,6 +4,26 @@ part of screen
 // The most bytes that are drawn to find where one log message begins. Other consoles have to wait.
 const max_search_size = 1 << 20
 
+// Returns the row before a log message whose line hasn't ended, if the output may end in one. Every
+// look behind such a message goes through this.
+fn Screen.behind_log(self) -> Reading? { (try @find_log(@raw)).1 }
+
+// A pasted line may itself look like a log message, so a row that could be its echo hides nothing.
+fn Screen.hidden_by(self, row: Row) -> Row? {
+  if @could_be_echo(row) { none } else { @behind_log()?.row }
+}
+
+// Returns the likelier of the row and the one that a log message hides.
+fn Screen.row_behind_log(self) -> Row {
+  row = @row()
+  @hidden_by(row) else row
+}
+
+// Where a miss would do harm, the likelier row isn't enough, and this tries both.
+fn Screen.is_either_row(self, row: Row, fits: fn(Row) -> Bool) -> Bool {
+  fits(row) or (@behind_log() is some(hidden) and fits(hidden.row))
+}
+
 // Returns where a log message begins in the line, and the row that it interrupted.
 fn Screen.find_log(self, line: [u8]) -> (Size, Reading)? {
   // An echo that was right is found again, or else the row is one that can't be trusted or blamed.

@@ -15,7 +15,7 @@ pub fn Screen.question(self) -> Question? {
 
   reading = @read(@raw)
   question = try @question_in(reading)
-  if @could_be_echo(reading.row) or @find_log(@raw) is none { question } else { none }
+  if @hidden_by(reading.row) is none { question } else { none }
 }
 
 pub spec fn is_question(profile: Profile, question: Question) -> Bool {
@@ -25,7 +25,7 @@ pub spec fn is_question(profile: Profile, question: Question) -> Bool {
 }
 
 // Returns the question before a log message whose line hasn't ended.
-pub fn Screen.hidden_question(self) -> Question? { @question_in((try @find_log(@raw)).1) }
+pub fn Screen.hidden_question(self) -> Question? { @question_in(try @behind_log()) }
 
 fn Screen.question_in(self, reading: Reading) -> Question? {
   row = reading.row
@@ -79,7 +79,7 @@ fn Screen.answer_on(self, row: Row) -> List<u8>? {
 // Returns whether the router is waiting for keys somewhere other than at this question.
 pub fn Screen.has_left(self, question: Question) -> Bool {
   reading = @read(@raw)
-  if (@is_typing and @could_be_echo(reading.row)) or @find_log(@raw) is not none { return false }
+  if (@is_typing and @could_be_echo(reading.row)) or @behind_log() is not none { return false }
   if reading.last_line() == question.text { return false }
   @ends_in_confirm(reading.row)
     or (not reading.last_line().starts_with(question.text) and @awaits_keys(reading.last_line()))
@@ -88,7 +88,7 @@ pub fn Screen.has_left(self, question: Question) -> Bool {
 // Returns whether the row is still this question's, though a log message may hide it, or an erasure
 // may have run into it.
 pub fn Screen.is_at(self, question: Question) -> Bool {
-  reading = if @find_log(@raw) is some((_, interrupted)) { interrupted } else { @read(@raw) }
+  reading = @behind_log() else @read(@raw)
   text = reading.last_line()
   text.starts_with(question.text) or (not text.is_empty() and question.text.starts_with(text))
 }
@@ -110,8 +110,7 @@ pub fn Screen.shows_late_keys(self) -> Bool {
 pub fn Screen.may_show_confirm(self) -> Bool {
   row = @row()
   if (@is_typing or @prompt.is_empty()) and @could_be_echo(row) { return false }
-  @ends_in_confirm(row)
-    or (@find_log(@raw) is some((_, interrupted)) and @ends_in_confirm(interrupted.row))
+  @is_either_row(row, either => @ends_in_confirm(either))
 }
 
 fn Screen.ends_in_confirm(self, row: Row) -> Bool {

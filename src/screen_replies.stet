@@ -85,12 +85,6 @@ pub fn Screen.follows_page_of_logs(self) -> Bool {
   @old_row is some(marked) and marked.messages >= min_page_size and drawn(@raw) == marked.text
 }
 
-// Returns the row, or the one that is hidden by a log message whose line hasn't ended.
-fn Screen.row_behind_log(self) -> Row {
-  row = @row()
-  if not @could_be_echo(row) and @find_log(@raw) is some((_, hidden)) { hidden.row } else { row }
-}
-
 // Returns the keys after a prompt or a question that reads a line, or none if the row is neither.
 pub fn Screen.input(self) -> List<u8>? {
   row = @row_behind_log()
