@@ -1,8 +1,8 @@
 // One row of a terminal. A router shows an erasure by moving the cursor and writing over the old
 // text, so its echo has to be drawn before it can be compared.
 
-const bell: u8 = 0x07
-const escape: u8 = 0x1b
+pub const bell: u8 = 0x07
+pub const escape: u8 = 0x1b
 pub const backspace: u8 = 0x08
 
 // The cursor isn't followed further right than this, so that a few bytes can't make a huge row.
@@ -14,6 +14,8 @@ const parameter_bytes = ascii_set("0123456789;?")
 pub type Row { pub readonly text: List<u8> = [], cursor: Size = 0 } where cursor <= text.size
 
 pub fn Row.new() -> Row { Row {} }
+
+pub fn Row.filled(width: Size) -> Row { Row { text: List.filled(width, '#'), cursor: width } }
 
 pub fn Row.is_blank(self) -> Bool { @text.all(byte => byte == ' ') }
 
@@ -46,19 +48,10 @@ pub fn Row.after(self, output: [u8]) -> Row {
   row
 }
 
-// Returns whether the output erases some of the row, or of the plain text that it begins by adding.
-pub fn Row.is_shortened_by(self, output: [u8]) -> Bool {
+// Returns how many columns the output erases, of the row and of any plain text that it first adds.
+pub fn Row.columns_erased_by(self, output: [u8]) -> Size {
   text_size = output.find_where(byte => byte < ' ') else output.size
-  @after(output).text.size < @after(output[..text_size]).text.size
-}
-
-// Returns how many of the columns before the cursor the output erases, up to a row of that width.
-// The bell says that nothing is left to erase.
-pub fn erased_columns(output: [u8], width: Size) -> Size {
-  if output.has(bell) { return width }
-  start = output.find_where(byte => byte == backspace or byte == escape) else return 0
-  full = Row { text: List.filled(width, '#'), cursor: width }
-  max(width - full.after(output[start..]).text.size, 0)
+  max(@after(output[..text_size]).text.size - @after(output).text.size, 0)
 }
 
 // Returns the row as it would be if its first columns hadn't been printed.

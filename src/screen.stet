@@ -3,7 +3,13 @@
 //
 // A message may come on a line of its own, or directly after the echo. When it ends, the echo may
 // go on where it left off, or the router may print the prompt and the typed text again.
-part screen_reading, screen_logs, screen_errors, screen_questions, screen_replies, screen_cuts
+part screen_reading
+part screen_logs
+part screen_errors
+part screen_erasures
+part screen_questions
+part screen_replies
+part screen_cuts
 
 import ./cut_error { CutError }
 import ./format
@@ -194,21 +200,6 @@ pub fn Screen.may_be_misread(self) -> Bool {
 
 pub fn Screen.may_lack_keys(self) -> Bool { @read(@raw).may_lack_keys }
 
-// Returns whether the router has been seen to erase anything since a log message interrupted the
-// row.
-pub fn Screen.shows_erasure(self) -> Bool { @carried.row.is_shortened_by(@raw) }
-
-// A log message may have taken keys from the row, so that a whole erasure runs into the prompt, or
-// lent it some, which none removes. This returns whether the row is such a one, and the line could
-// be gone.
-pub fn Screen.may_be_erased(self) -> Bool {
-  if not @is_typing or @prompt.is_empty() or @carried.row.text.is_empty() { return false }
-  Reading { row, may_lack_keys, may_hold_redraw, borrowed_keys, .. } = @read(@raw)
-  left = row.text.strip_prefix(@prompt) else return @prompt.starts_with(row.text)
-  if left.is_empty() { return may_lack_keys }
-  left.size <= borrowed_keys and not may_hold_redraw and @shows_erasure()
-}
-
 // A Ctrl-V whose character was lost makes the next key text, even an erase key. This returns
 // whether a log message may have swallowed such a key's echo, and no redraw has come since.
 pub fn Screen.may_hide_quoted_key(self) -> Bool {
@@ -224,20 +215,6 @@ pub fn Screen.began_with_ctrl_v(self) -> Bool {
 // A banner's lines have no prompt, and get no Ctrl-V.
 fn Screen.gets_ctrl_v(self, key: u8) -> Bool {
   not @prompt.is_empty() and @profile.quoted.bytes.has(key)
-}
-
-// Takes the line to be gone, whatever log messages have made of the row.
-pub fn Screen.restore_prompt(edit self) {
-  @carried = Reading { row: Row.new().after(@prompt) }
-  @raw = []
-}
-
-// Forgets a banner's unfinished line that a log message interrupted, since the router may not hold
-// all of those keys. A blank row then says nothing about them.
-pub fn Screen.strand_keys(edit self) {
-  if not @prompt.is_empty() or @carried.row.text.is_empty() or @carried.is_entered { return }
-  @carried = Reading {}
-  @has_stranded_keys = true
 }
 
 pub fn Screen.shows_entered_row(self) -> Bool { @read(@raw).is_entered }

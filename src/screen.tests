@@ -240,3 +240,12 @@ test "any output can be heard, and in whatever pieces it comes" (pieces: List<Pi
     expect whole.sight() == bytewise.sight() and whole.echo() == bytewise.echo()
   }
 }
+
+test "the bell shows that no key is held, but only erased columns clear an interrupted row" {
+  (reply, is_cleared) = each(("\x07", false), ("\x1b[4D\x1b[K", true))
+  var screen = after_typing("vlan")
+  _ = screen.hear("vlan\r\n{link_log}\r\n")
+  screen.await_erasure()
+  _ = screen.hear(reply)
+  expect screen.erased_columns() >= 4 and screen.shows_cleared_line() == is_cleared
+}

@@ -46,30 +46,6 @@ fn OldRow.after_line(self, row: Row, line: [u8], log_start: Size?) -> OldRow? {
   OldRow { text: row.text, has_ended: true, messages: if line.is_empty() { @messages } else { 0 } }
 }
 
-// The router's reply since erase keys were first sent: what its finished lines erased, and the
-// rest.
-data Erasure { columns: Size = 0, last_line: List<u8> = [] }
-
-fn Erasure.all_columns(self) -> Size {
-  min(@columns + row.erased_columns(@last_line, max_carried_size), max_carried_size)
-}
-
-// Notes that erase keys are about to be sent.
-pub fn Screen.await_erasure(edit self) {
-  @give_up_try()
-  @mark_row()
-  if @erasure is none { @erasure = Erasure {} }
-}
-
-pub fn Screen.forget_erasure(edit self) { @erasure = none }
-
-pub fn Screen.has_had_erasure(self) -> Bool { @erasure is not none }
-
-// This counts them wherever they are, since an erasure may run over a log message or a blank row.
-pub fn Screen.erased_columns(self) -> Size {
-  if @erasure is some(erasure) { erasure.all_columns() } else { 0 }
-}
-
 // Returns whether the row was printed in one piece, with no log message to swallow some of it.
 pub fn Screen.is_whole(self) -> Bool {
   @row() == @draw_afresh(@raw) and @row() == @row_behind_log()

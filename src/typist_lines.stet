@@ -290,7 +290,7 @@ fn Typist.erase_unseen_keys(edit self, since_key: Duration) -> Move {
 fn Typist.make_sure_of_erasure(edit self, since_key: Duration) -> Move {
   proved require @activity is :seeking_prompt
 
-  is_cleared = @profile.erase.clears_line and @screen.shows_erasure()
+  is_cleared = @screen.shows_cleared_line()
   if not is_cleared and since_key < @profile.echo_timeout() {
     return :wait(@profile.echo_timeout() - since_key)
   }
