@@ -212,8 +212,8 @@ pub fn Screen.began_with_ctrl_v(self) -> Bool {
   @is_typing and @typed().first() is some(key) and @gets_ctrl_v(key)
 }
 
-// A banner's lines have no prompt, and get no Ctrl-V.
-fn Screen.gets_ctrl_v(self, key: u8) -> Bool {
+// Only a banner's lines have no prompt, and they get no Ctrl-V.
+pub fn Screen.gets_ctrl_v(self, key: u8) -> Bool {
   not @prompt.is_empty() and @profile.quoted.bytes.has(key)
 }
 

@@ -89,7 +89,7 @@ fn Typist.type_line(edit self, silence: Duration, since_key: Duration, now: Mono
     @screen.expect_key(key)
     @held.note_typed_key(now)
     @repairs = 0
-    if not @gets_ctrl_v(key) { return :press(key) }
+    if not @screen.gets_ctrl_v(key) { return :press(key) }
     @quoted_key = key
     return :press(quote)
   }
@@ -146,10 +146,8 @@ fn Typist.time_until_sure(self, since_key: Duration, now: MonotonicTime) -> Dura
     return max(time_left, @long_patience(lag + @profile.echo_timeout()) - since_key)
   }
 
-  if @due_text().last() is some(key) and @gets_ctrl_v(key) { time_left } else { 0s }
+  if @due_text().last() is some(key) and @screen.gets_ctrl_v(key) { time_left } else { 0s }
 }
-
-fn Typist.gets_ctrl_v(self, key: u8) -> Bool { not @is_in_text and @profile.quoted.bytes.has(key) }
 
 // The echo isn't judged until this key has gone, since the router would take any other as text.
 fn Typist.press_quoted(edit self, key: u8) -> Move {
