@@ -10,6 +10,7 @@ part typist_output
 part typist_prompts
 part typist_lines
 part typist_answers
+part typist_timing
 part typist_specs
 
 import ./answer
@@ -381,28 +382,23 @@ pub fn Typist.step(edit self, now: MonotonicTime) -> Move {
   }
 
   if @is_resting() { return @show_row(now, wait_left) }
-  since_key = now - @last_key_at
-  if since_key < @pace.gap { return :wait(@pace.gap - since_key) }
+  if wait_out(@pace.gap, now - @last_key_at) is some(wait) { return wait }
 
   // An echo is progress too, or the wait for help could outlast the timeout.
   progress_at = max(@last_progress_at, @echo_lag.own_echo_at() else @last_progress_at)
   time_left = progress_at + @profile.prompt_timeout() - now
   if time_left <= 0s and @is_pasting() { return @time_out() }
 
-  // Any output restarts this, so the time that a log message takes is never held against the echo.
-  silence = now - max(@last_key_at, @last_output_at)
-  if @screen.shows_error() { return @await_end_of_error(silence, now) }
+  if @screen.shows_error() { return @await_end_of_error(now) }
   move = match @activity {
     :resting => Move.rest
     :errand(keys_left, errand) => @run_errand(keys_left, errand, now)
-    _ if @has_lost_question() => @give_up_answer(silence)
-    _ if @cut_keys() is some(keys) and @may_judge_cut() => {
-      patience = @patience_with_cut()
-      if silence < patience { :wait(patience - silence) } else { @stop_at_cut(keys) }
-    }
-    :seeking_prompt => @seek_prompt(silence, since_key, now)
+    _ if @has_lost_question() => @give_up_answer(now)
+    _ if @cut_keys() is some(keys) and @may_judge_cut() =>
+      @await_silence(@patience_with_cut(), now) else @stop_at_cut(keys)
+    :seeking_prompt => @seek_prompt(now)
     :typing if @screen.may_show_confirm() => :wait(forever)
-    :typing => @type_line(silence, since_key, now)
+    :typing => @type_line(now)
     :erasing(keys_left) => @erase(keys_left)
   }
 

@@ -12,34 +12,25 @@ fn Typist.has_lost_question(self) -> Bool {
 }
 
 // Whatever has been typed is left where it is, since the router may now read any key as an answer.
-fn Typist.give_up_answer(edit self, silence: Duration) -> Move {
+fn Typist.give_up_answer(edit self, now: MonotonicTime) -> Move {
   proved require @is_pasting()
 
-  if silence < @profile.settle_time() { return :wait(@profile.settle_time() - silence) }
+  if @await_settling(now) is some(wait) { return wait }
   move = @halt(:question_gone(@screen.row().text))
   @due_answer = none
   @screen.end_typing()
   move
 }
 
-fn Typist.meet_question(
-  edit self,
-  question: Question,
-  silence: Duration,
-  since_key: Duration,
-) -> Move {
+fn Typist.meet_question(edit self, question: Question, now: MonotonicTime) -> Move {
   proved require @activity is :seeking_prompt and @is_line_pending
 
   if @due_answer is some(due) {
-    return if due.question == question {
-      @begin_answer(due, since_key)
-    } else {
-      @give_up_answer(silence)
-    }
+    return if due.question == question { @begin_answer(due, now) } else { @give_up_answer(now) }
   }
 
   (line, text) = @pasted_answer_to(question) else {
-    if silence < @profile.echo_timeout() { return :wait(@profile.echo_timeout() - silence) }
+    if @await_silence(@profile.echo_timeout(), now) is some(wait) { return wait }
     return @halt(:asks(question.text))
   }
 
@@ -69,7 +60,7 @@ fn Typist.pasted_answer_to(self, question: Question) -> (Size, Line)? {
   none
 }
 
-fn Typist.begin_answer(edit self, due: Answer, since_key: Duration) -> Move {
+fn Typist.begin_answer(edit self, due: Answer, now: MonotonicTime) -> Move {
   proved require @activity is :seeking_prompt and @due_answer == due
 
   if due.question.is_confirm {
@@ -78,7 +69,7 @@ fn Typist.begin_answer(edit self, due: Answer, since_key: Duration) -> Move {
     return :press(due.text.first() else enter)
   }
 
-  if @held.unerased > 0 { return @erase_unseen_keys(since_key) }
+  if @held.unerased > 0 { return @erase_unseen_keys(now) }
   @echo_lag.note_erased_keys(@held, @screen)
   @echo_lag.forget_echo()
   @held.begin_try()

@@ -9,7 +9,7 @@ fn Typist.due_line(self) -> Size {
   if @due_answer is some(due) { due.line else @last_entered } else { @next }
 }
 
-fn Typist.type_line(edit self, silence: Duration, since_key: Duration, now: MonotonicTime) -> Move {
+fn Typist.type_line(edit self, now: MonotonicTime) -> Move {
   proved require @activity is :typing
 
   // These say all that `step` needs, which is too long to be proved with this inside it.
@@ -30,7 +30,7 @@ fn Typist.type_line(edit self, silence: Duration, since_key: Duration, now: Mono
       and not old @screen.is_in_doubt()
       and not (@profile.can_redraw and old @screen.may_be_misread())
       and old @screen.row().text == old @screen.prompt + text
-      and silence >= @profile.settle_time()
+      and old @silence(now) >= @profile.settle_time()
       and @pace_before_line == @pace
       and not @has_had_tries
   } else {
@@ -70,7 +70,7 @@ fn Typist.type_line(edit self, silence: Duration, since_key: Duration, now: Mono
       or @pace.gap > old @pace.gap
       or (@pace != old @pace and not is_enter) {
     old @screen.is_plainly_wrong()
-      and (silence >= @profile.echo_timeout()
+      and (old @silence(now) >= @profile.echo_timeout()
         or (old @screen.was_wrong_before_log and old @screen.echo() is not :behind(_)))
   }
 
@@ -81,9 +81,7 @@ fn Typist.type_line(edit self, silence: Duration, since_key: Duration, now: Mono
   @echo_lag.note_echo(echo, @screen.typed(), @due_text().size, now)
   line = @due_text()
   if line.get(typed) is some(key) and may_type_on(line, typed, echo) {
-    if is_final_repeat(line, typed) and silence < @profile.settle_time() {
-      return :wait(@profile.settle_time() - silence)
-    }
+    if is_final_repeat(line, typed) and @await_settling(now) is some(wait) { return wait }
 
     // A key counts as typed from its Ctrl-V on, so even a Ctrl-V by itself is erased after a stop.
     @screen.expect_key(key)
@@ -95,38 +93,29 @@ fn Typist.type_line(edit self, silence: Duration, since_key: Duration, now: Mono
   }
 
   // What can't be read isn't held against the router. It may be a log message that hasn't ended.
-  if echo is :doubtful and @may_redraw() {
-    return @redraw_after(@profile.echo_timeout(), since_key)
-  }
+  if echo is :doubtful and @may_redraw() { return @await_echo(now) else @press_redraw() }
 
   if echo is :strange {
     match @screen.sight() {
       :prompt(_) | :input(_) | :answer(_) => {}
       _ if not @may_redraw() => return :wait(forever)
-      :unended_log => return @redraw_past_log(silence, since_key)
-      :pager | :blank | :other => return @redraw_after(@profile.echo_timeout(), silence)
+      :unended_log => return @redraw_past_log(now)
+      :pager | :blank | :other =>
+        return @await_silence(@profile.echo_timeout(), now) else @press_redraw()
     }
   }
 
   // Log messages may never leave a silence that shows whether the last keys were lost or held up.
-  is_overdue = since_key - silence >= @profile.prompt_timeout() * 3 / 4
+  is_overdue = @last_output_at - @last_key_at >= @profile.prompt_timeout() * 3 / 4
   if is_overdue and echo is :behind(_) | :doubtful { return @retype(:doubtful) }
 
-  patience = @patience_with(echo)
-  if silence < patience { return :wait(patience - silence) }
+  if @await_silence(@patience_with(echo), now) is some(wait) { return wait }
   if @screen.may_be_misread() and @profile.can_redraw {
-    return if @may_redraw() {
-      @redraw_after(@profile.echo_timeout(), since_key)
-    } else {
-      @retype(:doubtful)
-    }
+    return if @may_redraw() { @await_echo(now) else @press_redraw() } else { @retype(:doubtful) }
   }
 
   match echo {
-    :exact => {
-      time_left = @time_until_sure(since_key, now)
-      if time_left > 0s { :wait(time_left) } else { @press_enter() }
-    }
+    :exact => wait_out(@time_until_sure(now), 0s) else @press_enter()
 
     // With no prompt to run into, an erasure would never show the keys that the row lacks.
     _ if @is_in_text and @screen.may_lack_keys() => @halt(:unreadable(@screen.row().text))
@@ -139,11 +128,11 @@ fn Typist.type_line(edit self, silence: Duration, since_key: Duration, now: Mono
 
 // Returns how much longer an exact echo has to stay. By then it has to be this try's own, and any
 // help for its last key has begun, if that key's Ctrl-V was lost.
-fn Typist.time_until_sure(self, since_key: Duration, now: MonotonicTime) -> Duration {
+fn Typist.time_until_sure(self, now: MonotonicTime) -> Duration {
   since_echo = if @echo_lag.echoed_at is some(at) { now - at } else { 0s }
   time_left = @profile.echo_timeout() - since_echo
   if @echo_lag.lag() is some(lag) {
-    return max(time_left, @long_patience(lag + @profile.echo_timeout()) - since_key)
+    return max(time_left, @long_patience(lag + @profile.echo_timeout()) - (now - @last_key_at))
   }
 
   if @due_text().last() is some(key) and @screen.gets_ctrl_v(key) { time_left } else { 0s }
@@ -265,33 +254,30 @@ fn Typist.retype(edit self, damage: Damage) -> Move {
   @begin_erasing()
 }
 
-fn Typist.erase_again(edit self, since_key: Duration) -> Move {
+fn Typist.erase_again(edit self, now: MonotonicTime) -> Move {
   proved require @is_pasting()
 
-  if since_key < @profile.echo_timeout() { return :wait(@profile.echo_timeout() - since_key) }
+  if @await_echo(now) is some(wait) { return wait }
   if @repairs >= max_repairs { return @halt(:not_erased(@screen.row().text)) }
   @repairs += 1
   @begin_erasing()
 }
 
 // Their echo may still be on its way, and would pass for that of the next try.
-fn Typist.erase_unseen_keys(edit self, since_key: Duration) -> Move {
+fn Typist.erase_unseen_keys(edit self, now: MonotonicTime) -> Move {
   proved require @is_pasting()
 
-  if since_key < @profile.echo_timeout() { return :wait(@profile.echo_timeout() - since_key) }
-  @begin_erasing()
+  @await_echo(now) else @begin_erasing()
 }
 
 // Without a redraw, a row that log messages may have added to or taken from can't show that it's
 // empty. A key that clears the line is believed if it's seen to erase anything. Any other erasure
 // may have been cut short, so it's repeated as often as one that has failed.
-fn Typist.make_sure_of_erasure(edit self, since_key: Duration) -> Move {
+fn Typist.make_sure_of_erasure(edit self, now: MonotonicTime) -> Move {
   proved require @activity is :seeking_prompt
 
   is_cleared = @screen.shows_cleared_line()
-  if not is_cleared and since_key < @profile.echo_timeout() {
-    return :wait(@profile.echo_timeout() - since_key)
-  }
+  if not is_cleared and @await_echo(now) is some(wait) { return wait }
 
   if is_cleared or @repairs >= max_repairs {
     @screen.restore_prompt()
@@ -299,7 +285,7 @@ fn Typist.make_sure_of_erasure(edit self, since_key: Duration) -> Move {
   }
 
   @held.allow_for_hidden_keys()
-  @erase_again(since_key)
+  @erase_again(now)
 }
 
 fn Typist.begin_erasing(edit self) -> Move {

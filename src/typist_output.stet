@@ -70,8 +70,8 @@ fn Typist.heed_error(edit self, text: [u8]) {
 }
 
 // If the router doesn't end the error's line, it's ended here.
-fn Typist.await_end_of_error(edit self, silence: Duration, now: MonotonicTime) -> Move {
-  if silence < @profile.echo_timeout() { return :wait(@profile.echo_timeout() - silence) }
+fn Typist.await_end_of_error(edit self, now: MonotonicTime) -> Move {
+  if @await_silence(@profile.echo_timeout(), now) is some(wait) { return wait }
   @hear("\n", now)
   :wait(0s)
 }
@@ -80,9 +80,7 @@ fn Typist.await_end_of_error(edit self, silence: Duration, now: MonotonicTime) -
 fn Typist.show_row(edit self, now: MonotonicTime, wait_left: Duration) -> Move {
   proved require @is_resting()
 
-  settled_at = @last_output_at + @profile.settle_time()
-  if now < settled_at { return :wait(settled_at - now) }
-
+  if wait_out(@profile.settle_time(), now - @last_output_at) is some(wait) { return wait }
   if @cut_keys() is some(keys) { return @stop_at_cut(keys) }
 
   // The paste may have stopped, or been given up, before its last Enter had a reply.

@@ -1,12 +1,7 @@
 // Between lines: waiting for a prompt, and turning pages on the way.
 part of typist
 
-fn Typist.seek_prompt(
-  edit self,
-  silence: Duration,
-  since_key: Duration,
-  now: MonotonicTime,
-) -> Move {
+fn Typist.seek_prompt(edit self, now: MonotonicTime) -> Move {
   proved require @activity is :seeking_prompt
 
   // These say all that `step` needs, which is too long to be proved with this inside it.
@@ -18,14 +13,14 @@ fn Typist.seek_prompt(
   claim @activity is not :errand(_, _) and @stop?.reason is not some(:damaged(_))
   claim if @activity is :typing { @has_begun_try(old self) }
   claim if @due_answer is not none and @due_answer != old @due_answer {
-    @has_chosen_answer(old self) and silence >= @profile.settle_time()
+    @has_chosen_answer(old self) and old @silence(now) >= @profile.settle_time()
   }
 
   // The only keys from here are a confirm's answer, a pager's space, and a redraw.
   claim match result {
     :press(key) if old @is_confirm_due() => key == (old @due_text().first() else enter)
       and old @question() == old @due_answer?.question
-      and silence >= @profile.settle_time()
+      and old @silence(now) >= @profile.settle_time()
       and @has_given_answer(old self)
     :press(key) => @events == old @events
       and not old @screen.may_show_confirm()
@@ -33,53 +28,48 @@ fn Typist.seek_prompt(
     else => not @has_new_answer(old self)
   }
 
-  if silence < @profile.settle_time() { return :wait(@profile.settle_time() - silence) }
+  if @await_settling(now) is some(wait) { return wait }
 
   // If the engineer has cut in, the row may not yet show what the last keys did.
   if @is_owed_output and not @is_line_pending {
-    if since_key < @profile.echo_timeout() { return :wait(@profile.echo_timeout() - since_key) }
+    if @await_echo(now) is some(wait) { return wait }
     @is_owed_output = false
   }
 
-  if not @profile.can_redraw and @screen.may_be_erased() { return @make_sure_of_erasure(since_key) }
+  if not @profile.can_redraw and @screen.may_be_erased() { return @make_sure_of_erasure(now) }
 
   // If a Ctrl-V by itself was erased, the row looks empty before the erasure has been echoed.
-  if @screen.began_with_ctrl_v() and since_key < @profile.echo_timeout() {
-    return :wait(@profile.echo_timeout() - since_key)
-  }
+  if @screen.began_with_ctrl_v() and @await_echo(now) is some(wait) { return wait }
 
   if @held.unerased == 0 and @screen.may_hide_quoted_key() and @may_redraw() {
-    return @redraw_after(@profile.echo_timeout(), since_key)
+    return @await_echo(now) else @press_redraw()
   }
 
-  if @question() is some(question) { return @meet_question(question, silence, since_key) }
+  if @question() is some(question) { return @meet_question(question, now) }
   if @may_be_asked() and @screen.hidden_question() is not none and @may_redraw() {
-    return @redraw_past_log(silence, since_key)
+    return @redraw_past_log(now)
   }
 
   match @screen.sight() {
-    :prompt(prompt) => @use_prompt(prompt, since_key)
+    :prompt(prompt) => @use_prompt(prompt, now)
 
     // It takes a long silence to show that the text goes on, and that no prompt is coming.
-    :blank if @is_in_text and silence < @profile.echo_timeout() =>
-      :wait(@profile.echo_timeout() - silence)
-    :blank if @is_in_text => @use_prompt([], since_key)
+    :blank if @is_in_text => @await_silence(@profile.echo_timeout(), now) else @use_prompt([], now)
     :input(_) | :answer(_)
       if not @is_line_pending or @due_answer is not none => if @waits.for_command() {
         :wait(forever)
       } else {
-        @erase_again(since_key)
+        @erase_again(now)
       }
     :input(text) if @has_reply_to_enter() and text.all(byte => byte == next_page) => @accept_line()
-    :pager if not @is_in_text and @due_answer is none => @turn_page(since_key, now)
-    :unended_log if @may_redraw() => @redraw_past_log(silence, since_key)
-    :blank if not @is_line_pending and @may_redraw() =>
-      @redraw_after(@profile.echo_timeout(), since_key)
+    :pager if not @is_in_text and @due_answer is none => @turn_page(now)
+    :unended_log if @may_redraw() => @redraw_past_log(now)
+    :blank if not @is_line_pending and @may_redraw() => @await_echo(now) else @press_redraw()
     :input(_) | :answer(_) | :pager | :unended_log | :blank | :other => :wait(forever)
   }
 }
 
-fn Typist.use_prompt(edit self, prompt: [u8], since_key: Duration) -> Move {
+fn Typist.use_prompt(edit self, prompt: [u8], now: MonotonicTime) -> Move {
   proved require @activity is :seeking_prompt
     and is_place_to_type(@profile.value, prompt, @is_in_text)
 
@@ -87,7 +77,7 @@ fn Typist.use_prompt(edit self, prompt: [u8], since_key: Duration) -> Move {
   if is_old_prompt { return :wait(forever) }
   if not prompt.is_empty() { @is_in_text = false }
   if @is_line_pending { return @accept_line() }
-  if @held.unerased > 0 { @erase_unseen_keys(since_key) } else { @begin_line(prompt) }
+  if @held.unerased > 0 { @erase_unseen_keys(now) } else { @begin_line(prompt) }
 }
 
 // After a blank line, the row looks like a prompt already, so a log message mustn't pass for one.
@@ -127,11 +117,11 @@ fn Typist.begin_line(edit self, prompt: [u8]) -> Move {
 }
 
 // If the page is only slow, a second space would be read by whatever comes after it.
-fn Typist.turn_page(edit self, since_key: Duration, now: MonotonicTime) -> Move {
+fn Typist.turn_page(edit self, now: MonotonicTime) -> Move {
   if @screen.may_show_confirm() { return :wait(forever) }
   if @waits.for_page() {
     if not @screen.follows_page_of_logs() { return :wait(forever) }
-    if since_key < @profile.echo_timeout() { return :wait(@profile.echo_timeout() - since_key) }
+    if @await_echo(now) is some(wait) { return wait }
   }
 
   @waits.note_page_request(now)
@@ -171,16 +161,12 @@ fn Typist.may_redraw(self) -> Bool {
 }
 
 // A redraw is given time to arrive. Spare ones would still be arriving after Enter.
-fn Typist.redraw_past_log(edit self, silence: Duration, since_key: Duration) -> Move {
-  if @repairs > 0 and since_key < @profile.echo_timeout() {
-    return :wait(@profile.echo_timeout() - since_key)
-  }
-
-  @redraw_after(@profile.settle_time(), silence)
+fn Typist.redraw_past_log(edit self, now: MonotonicTime) -> Move {
+  if @repairs > 0 and @await_echo(now) is some(wait) { return wait }
+  @await_settling(now) else @press_redraw()
 }
 
-fn Typist.redraw_after(edit self, patience: Duration, waited: Duration) -> Move {
-  if waited < patience { return :wait(patience - waited) }
+fn Typist.press_redraw(edit self) -> Move {
   @repairs += 1
   :press(redraw)
 }
