@@ -10,6 +10,8 @@ part typist_output
 part typist_prompts
 part typist_lines
 part typist_answers
+part typist_repairs
+part typist_cuts
 part typist_timing
 part typist_specs
 

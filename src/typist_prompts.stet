@@ -148,25 +148,3 @@ fn Typist.end_command(edit self) {
   @waits.end_command()
   @held.forget_entered_line()
 }
-
-// Whether a redraw or an erase key would reach the router's line editor. Once other output has
-// ended an answer's row, the router may be about to read a confirm.
-fn Typist.may_edit_row(self) -> Bool {
-  if @waits.for_command() or @screen.may_show_confirm() { return false }
-  @due_answer is not some(due) or (not due.question.is_confirm and @screen.is_at(due.question))
-}
-
-fn Typist.may_redraw(self) -> Bool {
-  @profile.can_redraw and @repairs < max_repairs and @may_edit_row()
-}
-
-// A redraw is given time to arrive. Spare ones would still be arriving after Enter.
-fn Typist.redraw_past_log(edit self, now: MonotonicTime) -> Move {
-  if @repairs > 0 and @await_echo(now) is some(wait) { return wait }
-  @await_settling(now) else @press_redraw()
-}
-
-fn Typist.press_redraw(edit self) -> Move {
-  @repairs += 1
-  :press(redraw)
-}
