@@ -1,4 +1,4 @@
-// One line or answer: typing it, judging its echo, and then entering or erasing it.
+// One try at a line or an answer: typing it, judging its echo, and then entering or retyping it.
 part of typist
 
 fn Typist.due_text(self) -> [u8] {
@@ -75,55 +75,95 @@ fn Typist.type_line(edit self, now: MonotonicTime) -> Move {
   }
 
   if @quoted_key is some(key) { return @press_quoted(key) }
-
   echo = @screen.echo()
-  typed = @screen.typed().size
   @echo_lag.note_echo(echo, @screen.typed(), @due_text().size, now)
-  line = @due_text()
-  if line.get(typed) is some(key) and may_type_on(line, typed, echo) {
-    if is_final_repeat(line, typed) and @await_settling(now) is some(wait) { return wait }
-
-    // A key counts as typed from its Ctrl-V on, so even a Ctrl-V by itself is erased after a stop.
-    @screen.expect_key(key)
-    @held.note_typed_key(now)
-    @repairs = 0
-    if not @screen.gets_ctrl_v(key) { return :press(key) }
-    @quoted_key = key
-    return :press(quote)
+  if @next_key(echo) is some(key) {
+    @type_key(key, now)
+  } else if echo is :exact {
+    @enter_when_sure(now)
+  } else {
+    @mend_line(echo, now)
   }
+}
 
-  // What can't be read isn't held against the router. It may be a log message that hasn't ended.
-  if echo is :doubtful and @may_redraw() { return @await_echo(now) else @press_redraw() }
+// Returns none if all the keys are typed, or the echo doesn't let the next one go.
+fn Typist.next_key(self, echo: Echo) -> u8? {
+  typed = @screen.typed().size
+  key = try @due_text().get(typed)
+  if may_type_on(@due_text(), typed, echo) { key } else { none }
+}
 
-  if echo is :strange {
-    match @screen.sight() {
-      :prompt(_) | :input(_) | :answer(_) => {}
-      _ if not @may_redraw() => return :wait(forever)
-      :unended_log => return @redraw_past_log(now)
-      :pager | :blank | :other =>
-        return @await_silence(@profile.echo_timeout(), now) else @press_redraw()
-    }
+fn Typist.type_key(edit self, key: u8, now: MonotonicTime) -> Move {
+  proved require @activity is :typing and @due_text().get(@screen.typed().size) == key
+
+  is_repeat = is_final_repeat(@due_text(), @screen.typed().size)
+  if is_repeat and @await_settling(now) is some(wait) { return wait }
+
+  // A key counts as typed from its Ctrl-V on, so even a Ctrl-V by itself is erased after a stop.
+  @screen.expect_key(key)
+  @held.note_typed_key(now)
+  @repairs = 0
+  if not @screen.gets_ctrl_v(key) { return :press(key) }
+  @quoted_key = key
+  :press(quote)
+}
+
+// An exact echo has to stay, since a stray character may be on its way.
+fn Typist.enter_when_sure(edit self, now: MonotonicTime) -> Move {
+  proved require @activity is :typing
+
+  @await_settling(now)
+    else @redraw_if_misread(now)
+    else wait_out(@time_until_sure(now))
+    else @press_enter()
+}
+
+// The router is blamed for a wrong echo only once nothing else is left to explain it.
+fn Typist.mend_line(edit self, echo: Echo, now: MonotonicTime) -> Move {
+  proved require @activity is :typing
+
+  @redraw_if_unreadable(echo, now)
+    else @retype_if_overdue(echo)
+    else @await_silence(@patience_with(echo), now)
+    else @redraw_if_misread(now)
+    else @retype_wrong_echo(echo)
+}
+
+// What can't be read isn't held against the router. It may be a log message that hasn't ended.
+fn Typist.redraw_if_unreadable(edit self, echo: Echo, now: MonotonicTime) -> Move? {
+  if echo is :doubtful and @may_redraw() { return @redraw_after_echo(now) }
+  if echo is not :strange { return none }
+  match @screen.sight() {
+    :prompt(_) | :input(_) | :answer(_) => none
+    _ if not @may_redraw() => :wait(forever)
+    :unended_log => @redraw_past_log(now)
+    :pager | :blank | :other => @await_silence(@profile.echo_timeout(), now) else @press_redraw()
   }
+}
 
-  // Log messages may never leave a silence that shows whether the last keys were lost or held up.
+// Log messages may never leave a silence that shows whether the last keys were lost or held up.
+fn Typist.retype_if_overdue(edit self, echo: Echo) -> Move? {
+  proved require @activity is :typing
+
   is_overdue = @last_output_at - @last_key_at >= @profile.prompt_timeout() * 3 / 4
-  if is_overdue and echo is :behind(_) | :doubtful { return @retype(:doubtful) }
+  if is_overdue and echo is :behind(_) | :doubtful { @retype(:doubtful) } else { none }
+}
 
-  if @await_silence(@patience_with(echo), now) is some(wait) { return wait }
-  if @screen.may_be_misread() and @profile.can_redraw {
-    return if @may_redraw() { @await_echo(now) else @press_redraw() } else { @retype(:doubtful) }
-  }
+// If the redraws have been used up, the line is retyped instead.
+fn Typist.redraw_if_misread(edit self, now: MonotonicTime) -> Move? {
+  proved require @activity is :typing
 
-  match echo {
-    :exact => wait_out(@time_until_sure(now), 0s) else @press_enter()
+  if not @profile.can_redraw or not @screen.may_be_misread() { return none }
+  if @may_redraw() { @redraw_after_echo(now) } else { @retype(:doubtful) }
+}
 
-    // With no prompt to run into, an erasure would never show the keys that the row lacks.
-    _ if @is_in_text and @screen.may_lack_keys() => @halt(:unreadable(@screen.row().text))
-    _ if @screen.may_be_misread() => @retype(:doubtful)
-    :behind(_) | :gapped => @retype(:dropped)
-    :doubtful => @retype(:doubtful)
-    :strange => @retype(:garbled)
-  }
+fn Typist.retype_wrong_echo(edit self, echo: Echo) -> Move {
+  proved require @activity is :typing
+
+  // With no prompt to run into, an erasure would never show the keys that the row lacks.
+  if @is_in_text and @screen.may_lack_keys() { return @halt(:unreadable(@screen.row().text)) }
+  if @screen.may_be_misread() { return @retype(:doubtful) }
+  @retype(if echo is :strange { :garbled } else { :dropped })
 }
 
 // Returns how much longer an exact echo has to stay. By then it has to be this try's own, and any
@@ -145,17 +185,13 @@ fn Typist.press_quoted(edit self, key: u8) -> Move {
   :press(key)
 }
 
-// How long the router has to be silent before its echo is judged.
+// How long the router has to be silent before a wrong echo is judged.
 fn Typist.patience_with(self, echo: Echo) -> Duration {
-  match echo {
-    :exact => @profile.settle_time()  // A stray character may be on its way.
-    :gapped | :strange if @screen.was_wrong_before_log => @profile.settle_time()
-    :behind(_) | :gapped | :doubtful => @profile.echo_timeout()
-    :strange if @screen.is_in_doubt() => @profile.echo_timeout()  // It won't be counted as damage.
+  if echo is :gapped | :strange and @screen.was_wrong_before_log { return @profile.settle_time() }
 
-    // It may be a message that has stalled.
-    :strange => @long_patience(@profile.echo_timeout() * 5)
-  }
+  // Strange bytes may be a message that has stalled. A row in doubt won't be counted as damage.
+  may_be_stalled = echo is :strange and not @screen.is_in_doubt()
+  if may_be_stalled { @long_patience(@profile.echo_timeout() * 5) } else { @profile.echo_timeout() }
 }
 
 // An echo has to be judged before the paste times out.

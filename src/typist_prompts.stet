@@ -42,7 +42,7 @@ fn Typist.seek_prompt(edit self, now: MonotonicTime) -> Move {
   if @screen.began_with_ctrl_v() and @await_echo(now) is some(wait) { return wait }
 
   if @held.unerased == 0 and @screen.may_hide_quoted_key() and @may_redraw() {
-    return @await_echo(now) else @press_redraw()
+    return @redraw_after_echo(now)
   }
 
   if @question() is some(question) { return @meet_question(question, now) }
@@ -64,7 +64,7 @@ fn Typist.seek_prompt(edit self, now: MonotonicTime) -> Move {
     :input(text) if @has_reply_to_enter() and text.all(byte => byte == next_page) => @accept_line()
     :pager if not @is_in_text and @due_answer is none => @turn_page(now)
     :unended_log if @may_redraw() => @redraw_past_log(now)
-    :blank if not @is_line_pending and @may_redraw() => @await_echo(now) else @press_redraw()
+    :blank if not @is_line_pending and @may_redraw() => @redraw_after_echo(now)
     :input(_) | :answer(_) | :pager | :unended_log | :blank | :other => :wait(forever)
   }
 }

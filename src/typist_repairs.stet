@@ -12,6 +12,10 @@ fn Typist.may_redraw(self) -> Bool {
   @profile.can_redraw and @repairs < max_repairs and @may_edit_row()
 }
 
+fn Typist.redraw_after_echo(edit self, now: MonotonicTime) -> Move {
+  @await_echo(now) else @press_redraw()
+}
+
 // A redraw is given time to arrive. Spare ones would still be arriving after Enter.
 fn Typist.redraw_past_log(edit self, now: MonotonicTime) -> Move {
   if @repairs > 0 and @await_echo(now) is some(wait) { return wait }

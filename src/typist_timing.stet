@@ -2,7 +2,7 @@
 // so `@await_echo(now) else @erase()` erases only after the wait.
 part of typist
 
-fn wait_out(time: Duration, passed: Duration) -> Move? {
+fn wait_out(time: Duration, passed: Duration = 0s) -> Move? {
   if passed < time { :wait(time - passed) } else { none }
 }
 
