@@ -22,6 +22,15 @@ fn Typist.give_up_answer(edit self, now: MonotonicTime) -> Move {
   move
 }
 
+// Returns none unless the row has a question, or a redraw may show one.
+fn Typist.look_for_question(edit self, now: MonotonicTime) -> Move? {
+  proved require @activity is :seeking_prompt
+
+  if @question() is some(question) { return @meet_question(question, now) }
+  is_hidden = @may_be_asked() and @screen.hidden_question() is not none
+  if is_hidden and @may_redraw() { @redraw_past_log(now) } else { none }
+}
+
 fn Typist.meet_question(edit self, question: Question, now: MonotonicTime) -> Move {
   proved require @activity is :seeking_prompt and @is_line_pending
 

@@ -28,41 +28,37 @@ fn Typist.seek_prompt(edit self, now: MonotonicTime) -> Move {
     else => not @has_new_answer(old self)
   }
 
-  if @await_settling(now) is some(wait) { return wait }
+  // The row is acted on only once it shows what the last keys did.
+  @await_settling(now)
+    else @await_owed_output(now)
+    else @check_erasure(now)
+    else @look_for_question(now)
+    else @meet_row(now)
+}
 
-  // If the engineer has cut in, the row may not yet show what the last keys did.
-  if @is_owed_output and not @is_line_pending {
-    if @await_echo(now) is some(wait) { return wait }
-    @is_owed_output = false
-  }
+// If the engineer has cut in, a reply to her key or to the last Enter may still be on its way.
+fn Typist.await_owed_output(edit self, now: MonotonicTime) -> Move? {
+  if not @is_owed_output or @is_line_pending { return none }
+  wait = @await_echo(now)
+  if wait is none { @is_owed_output = false }
+  wait
+}
 
-  if not @profile.can_redraw and @screen.may_be_erased() { return @make_sure_of_erasure(now) }
-
-  // If a Ctrl-V by itself was erased, the row looks empty before the erasure has been echoed.
-  if @screen.began_with_ctrl_v() and @await_echo(now) is some(wait) { return wait }
-
-  if @held.unerased == 0 and @screen.may_hide_quoted_key() and @may_redraw() {
-    return @redraw_after_echo(now)
-  }
-
-  if @question() is some(question) { return @meet_question(question, now) }
-  if @may_be_asked() and @screen.hidden_question() is not none and @may_redraw() {
-    return @redraw_past_log(now)
-  }
+fn Typist.meet_row(edit self, now: MonotonicTime) -> Move {
+  proved require @activity is :seeking_prompt
 
   match @screen.sight() {
     :prompt(prompt) => @use_prompt(prompt, now)
 
     // It takes a long silence to show that the text goes on, and that no prompt is coming.
     :blank if @is_in_text => @await_silence(@profile.echo_timeout(), now) else @use_prompt([], now)
-    :input(_) | :answer(_)
-      if not @is_line_pending or @due_answer is not none => if @waits.for_command() {
-        :wait(forever)
-      } else {
-        @erase_again(now)
-      }
-    :input(text) if @has_reply_to_enter() and text.all(byte => byte == next_page) => @accept_line()
     :pager if not @is_in_text and @due_answer is none => @turn_page(now)
+
+    // Keys are erased, unless they may be the pending line's own. Spaces after a new prompt are a
+    // pager's spare ones, so that line is done.
+    :input(_) | :answer(_) if not @is_line_pending or @due_answer is not none => @erase_input(now)
+    :input(text) if @has_reply_to_enter() and text.all(byte => byte == next_page) => @accept_line()
+
     :unended_log if @may_redraw() => @redraw_past_log(now)
     :blank if not @is_line_pending and @may_redraw() => @redraw_after_echo(now)
     :input(_) | :answer(_) | :pager | :unended_log | :blank | :other => :wait(forever)

@@ -46,6 +46,13 @@ fn Typist.retype(edit self, damage: Damage) -> Move {
   @begin_erasing()
 }
 
+// A command that is still running may be about to read a confirm.
+fn Typist.erase_input(edit self, now: MonotonicTime) -> Move {
+  proved require @is_pasting()
+
+  if @waits.for_command() { :wait(forever) } else { @erase_again(now) }
+}
+
 fn Typist.erase_again(edit self, now: MonotonicTime) -> Move {
   proved require @is_pasting()
 
@@ -60,6 +67,18 @@ fn Typist.erase_unseen_keys(edit self, now: MonotonicTime) -> Move {
   proved require @is_pasting()
 
   @await_echo(now) else @begin_erasing()
+}
+
+// Returns none unless the row may hide what the last erasure did.
+fn Typist.check_erasure(edit self, now: MonotonicTime) -> Move? {
+  proved require @activity is :seeking_prompt
+
+  if not @profile.can_redraw and @screen.may_be_erased() { return @make_sure_of_erasure(now) }
+
+  // If a Ctrl-V by itself was erased, the row looks empty before the erasure has been echoed.
+  if @screen.began_with_ctrl_v() and @await_echo(now) is some(wait) { return wait }
+  may_hide_key = @held.unerased == 0 and @screen.may_hide_quoted_key()
+  if may_hide_key and @may_redraw() { @redraw_after_echo(now) } else { none }
 }
 
 // Without a redraw, a row that log messages may have added to or taken from can't show that it's
