@@ -79,16 +79,9 @@ fn Typist.begin_answer(edit self, due: Answer, now: MonotonicTime) -> Move {
   }
 
   if @held.unerased > 0 { return @erase_unseen_keys(now) }
-  @echo_lag.note_erased_keys(@held, @screen)
-  @echo_lag.forget_echo()
-  @held.begin_try()
-  @screen.begin_answer(due.question)
   @end_command()
   @has_tried_answer = true
-  @quoted_key = none
-  @repairs = 0
-  @activity = :typing
-  :wait(0s)
+  @begin_try(due.question.text)
 }
 
 fn Typist.complete_answer(edit self, due: Answer) {

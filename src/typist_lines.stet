@@ -9,6 +9,31 @@ fn Typist.due_line(self) -> Size {
   if @due_answer is some(due) { due.line else @last_entered } else { @next }
 }
 
+// For an answer, the prompt is its question.
+fn Typist.begin_try(edit self, prompt: [u8]) -> Move {
+  proved require @activity is :seeking_prompt
+  proved require match @due_answer {
+    some(due) => prompt == due.question.text and not due.question.is_confirm
+    none => @next < @lines.value.size
+      and not @is_line_pending
+      and is_place_to_type(@profile.value, prompt, @is_in_text)
+  }
+
+  @echo_lag.note_erased_keys(@held, @screen)
+  @echo_lag.forget_echo()
+  @held.begin_try()
+  if @due_answer is some(due) {
+    @screen.begin_answer(due.question)
+  } else {
+    @screen.begin_typing(prompt)
+  }
+
+  @quoted_key = none
+  @repairs = 0
+  @activity = :typing
+  :wait(0s)
+}
+
 fn Typist.type_line(edit self, now: MonotonicTime) -> Move {
   proved require @activity is :typing
 

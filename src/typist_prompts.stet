@@ -102,14 +102,7 @@ fn Typist.begin_line(edit self, prompt: [u8]) -> Move {
 
   // The line may mean something else in another mode, as after a session has timed out.
   if @retypes > 0 and prompt != @screen.prompt { return @halt(:prompt_changed(prompt)) }
-  @echo_lag.note_erased_keys(@held, @screen)
-  @echo_lag.forget_echo()
-  @held.begin_try()
-  @screen.begin_typing(prompt)
-  @quoted_key = none
-  @repairs = 0
-  @activity = :typing
-  :wait(0s)
+  @begin_try(prompt)
 }
 
 // If the page is only slow, a second space would be read by whatever comes after it.
