@@ -36,7 +36,9 @@ pub data Profile is Json {
     "first_gap_ms has to be from min_gap_ms to max_gap_ms",
     max_gap_ms < prompt_timeout_ms, "max_gap_ms has to be less than prompt_timeout_ms",
     settle_ms < echo_timeout_ms < prompt_timeout_ms,
-    "settle_ms, echo_timeout_ms and prompt_timeout_ms have to rise in that order"
+    "settle_ms, echo_timeout_ms and prompt_timeout_ms have to rise in that order",
+    // `format.parse` sees to this. So only a banner's lines are typed with nothing before them.
+    not format.any_fits(prompts, []) and not format.any_fits(questions, [])
 
 pub fn Profile.settle_time(self) -> Duration { Duration.from_ms(@settle_ms) }
 

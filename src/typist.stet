@@ -141,6 +141,11 @@ pub type Typist {
     }
   }
 
+  // So the screen can tell a text's lines by their having no prompt.
+  claim if @activity is :typing {
+    @screen.prompt.is_empty() == (@due_answer is none and @is_in_text)
+  }
+
   // The router is taken to be reading a text only after it has announced one.
   claim every pub method {
     old @is_in_text or not @is_in_text or @has_new_text_opener(old self)

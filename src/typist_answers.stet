@@ -32,7 +32,7 @@ fn Typist.look_for_question(edit self, now: MonotonicTime) -> Move? {
 }
 
 fn Typist.meet_question(edit self, question: Question, now: MonotonicTime) -> Move {
-  proved require @activity is :seeking_prompt and @is_line_pending
+  proved require @activity is :seeking_prompt and @question() == question
 
   if @due_answer is some(due) {
     return if due.question == question { @begin_answer(due, now) } else { @give_up_answer(now) }
@@ -70,7 +70,7 @@ fn Typist.pasted_answer_to(self, question: Question) -> (Size, Line)? {
 }
 
 fn Typist.begin_answer(edit self, due: Answer, now: MonotonicTime) -> Move {
-  proved require @activity is :seeking_prompt and @due_answer == due
+  proved require @activity is :seeking_prompt and @due_answer == due and @question() == due.question
 
   if due.question.is_confirm {
     @screen.answer_confirm(due.question, due.text)

@@ -12,6 +12,7 @@ fn Typist.due_line(self) -> Size {
 // For an answer, the prompt is its question.
 fn Typist.begin_try(edit self, prompt: [u8]) -> Move {
   proved require @activity is :seeking_prompt
+  proved require prompt.is_empty() == (@due_answer is none and @is_in_text)
   proved require match @due_answer {
     some(due) => prompt == due.question.text and not due.question.is_confirm
     none => @next < @lines.value.size
@@ -35,7 +36,7 @@ fn Typist.begin_try(edit self, prompt: [u8]) -> Move {
 }
 
 fn Typist.type_line(edit self, now: MonotonicTime) -> Move {
-  proved require @activity is :typing
+  proved require @activity is :typing and (@due_answer is none or not @is_in_text)
 
   // These say all that `step` needs, which is too long to be proved with this inside it.
   spec text = old @due_text()
@@ -98,6 +99,10 @@ fn Typist.type_line(edit self, now: MonotonicTime) -> Move {
       and (old @silence(now) >= @profile.echo_timeout()
         or (old @screen.was_wrong_before_log and old @screen.echo() is not :behind(_)))
   }
+
+  proof unfold Typist.mend_line
+  proof unfold Typist.enter_when_sure
+  proof unfold Typist.retype_wrong_echo
 
   if @quoted_key is some(key) { return @press_quoted(key) }
   echo = @screen.echo()

@@ -28,6 +28,10 @@ fn Typist.seek_prompt(edit self, now: MonotonicTime) -> Move {
     else => not @has_new_answer(old self)
   }
 
+  proof unfold Typist.meet_row
+  proof unfold Typist.look_for_question
+  proof unfold Typist.check_erasure
+
   // The row is acted on only once it shows what the last keys did.
   @await_settling(now)
     else @await_owed_output(now)
@@ -92,6 +96,7 @@ fn Typist.accept_line(edit self) -> Move {
 fn Typist.begin_line(edit self, prompt: [u8]) -> Move {
   proved require @activity is :seeking_prompt
     and not @is_line_pending
+    and prompt.is_empty() == @is_in_text
     and is_place_to_type(@profile.value, prompt, @is_in_text)
 
   if @next == @lines.value.size {
