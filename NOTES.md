@@ -166,9 +166,8 @@ These are the rules that neither SPEC.md nor README.md gives.
 - A quoted character has its Ctrl-V on every try, and follows it at the pace, whatever the echo shows
   by then, since a redraw or an erase key would be taken as text. It's held back only if the paste
   stops, or if other output ends an answer's row. A pager's space gets no Ctrl-V.
-- If a paste stops between the two, the router is taken to hold that character. So `/type` is
-  refused, and `/resume`, `/fix` and `/abort` erase first, even if the row looks empty. After a redial
-  that shows nothing, `/resume` and `/fix` don't, and she has to give `/erase`.
+- If a paste stops between the two, the router is taken to hold that character, even if the row looks
+  empty, so `/type` is refused.
 - If a Ctrl-V is lost and the router gives help, the help is passed on as output, and the line is
   retyped as damaged.
 - A try with a Ctrl-V gets one more erase key, since the first may be taken as text. If it began with

@@ -1,33 +1,36 @@
 # Paste Without Losing Letters
 
-A console relay that feeds long pastes to a fragile router at a learned pace, and checks each line's echo before it presses Enter. It picks log messages out of the echo, erases and retypes damaged lines, answers paging prompts and the questions that the paste has answers for, stops at errors, and gives the engineer an account of every line.
+An old router's console drops characters when you paste into it, and `no vlan 100` can arrive as `no vlan 10`. This relay sits between you and the console, and types your paste for you. The console and you both dial in to it over TCP.
 
-## Try it
+- It presses Enter only when the router has echoed the whole line exactly. It erases and retypes a damaged line, and learns how fast the router can take keys.
+- It stops at the router's first error, and sends nothing more until you say so.
+- It picks log messages out of the echo, turns pages, and answers the questions that your paste has answers for.
+- It gives you an account of every line.
+
+Its rules for choosing keys are [proved](#what-is-proved), and its reading of the router's output is [only tested](#what-is-only-tested). It hasn't been tried on real hardware. An echo can't show every fault, so read the [limits](#limits) before you rely on it.
+
+## Run a paste
+
+Run these commands in bash, from the top of this repository. First build the relay and a demo router, and start them both. The demo router drops fast keys, prints log messages at random, and rejects any line whose first word is `bad`.
 
     stet build
     stet build demo/router.stet --dev -o tmp/router
-
-Start the relay, and a demo router that drops fast keys and logs in the middle of its echo:
-
     CONSOLE_TOKENS=edge:demo-token-for-edge ENGINEER_TOKENS=ann:demo-token-for-ann \
       tmp/main --engineers 127.0.0.1:7000 --consoles 127.0.0.1:7001 --profiles profiles.json &
+    relay=$!
     sleep 1
     CONSOLE_TOKEN=demo-token-for-edge tmp/router --relay 127.0.0.1:7001 &
+    sleep 1
 
-Connect to port 7000 with a client such as `nc`, or with just bash:
+Next, connect as an engineer and paste three lines. You would normally type these commands into a client such as `nc 127.0.0.1 7000`. Here bash sends them, and `show_until` prints what you're told, up to the line that begins with its argument.
 
-    exec 3<>/dev/tcp/127.0.0.1/7000; cat <&3 & cat >&3
+    exec 3<>/dev/tcp/127.0.0.1/7000
+    show_until() { while read -r news <&3; do echo "$news"; [[ $news == "$1"* ]] && break; done; }
+    printf '%s\n' '/attach edge demo-token-for-ann' \
+      /paste 'interface Serial0' 'bad address' 'no shutdown' /end >&3
+    show_until stopped
 
-Then send this. The demo router rejects any line whose first word is `bad`.
-
-    /attach edge demo-token-for-ann
-    /paste
-    interface Serial0
-    bad address
-    no shutdown
-    /end
-
-Among the log messages, you're told something like this:
+The paste stops at its second line. The log messages and retypes vary, but you're told something like this:
 
     pasting 3 lines
     retyping line 1: a character was dropped, in "R1#it"
@@ -37,7 +40,22 @@ Among the log messages, you're told something like this:
     line 2 failed: bad address
     stopped at line 2: the router said "% Invalid input detected at '^' marker."
 
-Go on with `/fix 2 ip address dhcp`, and see the account with `/report`.
+Replace that line, let the paste finish, and ask for the account. Then stop the relay, which ends the demo router too.
+
+    echo '/fix 2 ip address dhcp' >&3
+    show_until done
+    echo /report >&3
+    show_until 'account total'
+    kill $relay
+
+The account lists what happened, in order:
+
+    account line 1 ok after 1 retype: interface Serial0
+    account line 2 failed: bad address
+    account stopped at line 2: the router said "% Invalid input detected at '^' marker."
+    account line 2 ok: ip address dhcp
+    account line 3 ok: no shutdown
+    account total: 3 ok, 0 failed, 0 unconfirmed, 0 not entered
 
 ## The engineer's commands
 
@@ -56,11 +74,11 @@ Go on with `/fix 2 ip address dhcp`, and see the account with `/report`.
 | `/erase` | Erases whatever is typed at the prompt. |
 | `/status`, `/report`, `/quit` | Shows the state and pace, lists the account, or leaves. |
 
-The first word of each reply says what it is. `log`, `out` and `error` are the router's lines, and `screen` is its unfinished row, such as a prompt. In the account, a line is `ok`, `failed`, `not entered`, or `unconfirmed` if Enter was sent and neither a prompt nor an error followed.
+The first word of each line that you're sent says what it is. `log`, `out` and `error` are the router's lines, and `screen` is its unfinished row, such as a prompt. In the account, a line is `ok`, `failed`, `not entered`, or `unconfirmed` if Enter was sent and neither a prompt nor an error followed.
 
 ### While a command runs
 
-A confirm takes any key for its answer. So from any Enter, yours included, the relay sends no redraw or erase key of its own until the router shows a prompt, a banner or a question that reads a line. If none comes, the paste stops after `prompt_timeout_ms`. If that's because the prompt was missed, as in a redial, check that no confirm is waiting, and ask for a prompt with `/erase` or `/key ctrl-c`. A pager gets one space. If that's lost, the paste stops in the same way, and `/resume` sends another.
+A *confirm*, such as `Proceed with reload? [confirm]`, takes any key for its answer. So from any Enter, yours included, the relay sends no redraw or erase key of its own until the router shows a prompt, a banner or a question that reads a line. If none comes, the paste stops after `prompt_timeout_ms`. If that's because the prompt was missed, as in a redial, check that no confirm is waiting, and ask for a prompt with `/erase` or `/key ctrl-c`. A pager gets one space. If that's lost, the paste stops in the same way, and `/resume` sends another.
 
 ### When part of a line may have run
 
@@ -92,7 +110,7 @@ Each answer that's given is told, and kept in the account, as `answered "ROW" wi
 
 At a prompt, IOS takes `?` as a call for help, unless Ctrl-V comes just before it. So the relay presses Ctrl-V before each of the profile's `quoted` characters, in a pasted line, a line from `/fix`, and an answer to a question that reads a line. Write them plainly. Ctrl-V keeps to the pace, doesn't count toward a line's 1,024 characters, and isn't in the lines and answers of your news or the account. If a line or an answer ends in such a character, its Enter waits for `echo_timeout_ms`, in case the Ctrl-V was lost and help is coming.
 
-A banner's own lines, a confirm, `/type` and `/key` get no Ctrl-V, so `/key ?` asks for help. If a paste stops just after a Ctrl-V, the router takes the next key as text. `/resume`, `/fix` and `/abort` clear that, but give `/erase` before a `/key`.
+A banner's own lines, a confirm, `/type` and `/key` get no Ctrl-V, so `/key ?` asks for help. If a paste stops just after a Ctrl-V, the router takes the next key as text. `/resume`, `/fix` and `/abort` clear that, except that `/resume` and `/fix` don't after a redial that shows nothing. Give `/erase` first in that case, and before any `/key`.
 
 ### When a log message stops a banner
 
@@ -127,97 +145,113 @@ The profiles file lists kinds of router. [profiles.json](profiles.json) is a sta
 
 A format is exact text with placeholders: `{any}` for anything or nothing, `{word}` for a run with no space, `{letters}`, `{digits}`, `{spaces}`, and `{month}` for a capital and two more letters. Write `{{` for a brace. It has to fit to the end of the line, the prompt or the question.
 
-## What's proved, and what's tested
+## What is proved
 
-The rules below are proved for any output and timing, except for the parts that are called only tested. [REVIEWS.md](REVIEWS.md) has the cases where a review found such a part to be wrong.
+The relay keeps a *picture* of the row that the router's cursor is on, with log messages taken out. The proofs are about the keys that it chooses from that picture, and they hold for any output and timing. They don't show that the picture is right, which is [only tested](#what-is-only-tested). These are the main results:
 
-Two gaps apply to all of them:
+- **Enter is pressed for a pasted line only when the picture is exactly the prompt and that whole line,** and the router has then been silent for `settle_ms`. The same goes for an answer to a question that reads a line.
+- **Once an error is recognized, no key is chosen until you say so,** by a paste, `/resume`, `/fix`, `/abort`, `/type`, `/key` or `/erase`.
+- **Damage is reported, and the pace is slowed, only when the picture is wrong** and the relay has seen no way for a log message to explain it.
+- **Lines go in order.** A paste begins at its first line, and each line's Enter moves it on to the next command. Otherwise it moves only to a line that you name, and `/fix` changes just that line.
+- **A confirm that is in the picture gets no key** but its answer and those of `/key`, `/type` and `/erase`.
 
-- The proofs are about the relay's *picture* of the row that the router's cursor is on, with log messages taken out. Drawing that picture from the router's output is only tested. So is recognizing what it shows: an error, a question, the prompt that answers a line, or the end of a banner.
-- The proofs are mostly about how keys are chosen. Reading the text of your commands, acting on a lost console, `/pause` or `/abort` at all, and sending each chosen key exactly once, are only tested.
+The rest add detail:
 
-**Enter**
-- Enter is pressed for a pasted line only when all of it has been typed, the picture is exactly the prompt and that line, and the router has been silent for `settle_ms`. The same goes for an answer to a question that reads a line. That the echo is this try's, and not a late one from the try before, is only tested.
-- If the line or answer ends in a `quoted` character, outside a banner, Enter comes at least `echo_timeout_ms` after the relay noted its echo. That it notes the right moment is only tested.
-- A line is typed at a prompt that fits one of the profile's formats, or with no prompt once the router has printed one of the `text_openers`. It isn't proved that a command after a banner waits for its prompt.
-- If a log message could have begun at two places among the last keys, the picture is marked as *in doubt*, and Enter isn't pressed while it is. That the mark stays until the row is shown again is only tested.
-- Time counts as silence only up to when the relay last looked for output and found none.
-- The only other Enters are that of `/type`, and a confirm's empty answer. `/erase`, `/key` and `/abort` bring none.
+- **Enter.** It isn't pressed while the picture is *in doubt*, as it is when a log message could have begun at two places among the last keys. After a last `quoted` character outside a banner, it comes at least `echo_timeout_ms` after the relay noted the echo. The only other Enters are that of `/type` and a confirm's empty answer. Every Enter begins a wait that none of your commands ends, and in which only `/erase` brings a redraw or an erase key.
+- **Where lines go.** A line is typed at a prompt that fits the profile, or with none once the router has printed one of the `text_openers`. No line is typed while the one before awaits its verdict. A line that begins with `/when ` is never typed as a command, and no other is typed as an answer.
+- **Answers.** One is chosen only while its own line awaits its verdict, outside a banner, for a question that fits the profile and has ended the picture for `settle_ms`. It's that line's first unused answer whose WORDS are in the question, and it's given at most once each time the line is entered. A confirm's answer is just its character or Enter, and is pressed only while that confirm is in the picture. A line's questions get no answer after an error, a lost console, `/type`, `/key`, `/erase`, `/fix`, `/resume N` or a new paste.
+- **Ctrl-V.** Outside a banner, a `quoted` character of a line or an answer is pressed only straight after its own Ctrl-V, and no other key of that try follows a Ctrl-V. A running paste presses Ctrl-V at no other time, and never for a confirm.
+- **Going on.** Only `/resume`, `/fix` and `/answer` set a stopped paste going. The first two do so if the console is connected, nothing is being typed, the line exists, and neither it nor its new text is an answer. But a plain `/resume` is refused while the relay thinks that the last Enter may have been lost, as it does when the console is lost before the router's reply.
+- **Log messages.** Blaming the router takes a silence of `echo_timeout_ms`, unless the picture was already wrong before a message. An echo that had no wrong key where a message began has none when its line ends, and plain text that goes on with the echo is joined to it exactly. That leaves out a line that holds an error or could be all echo. It also leaves out one that is too long to search, which puts the picture in doubt, and takes over 400 bytes with over 30 places where a message could begin, or a row of over 2 KB. The relay finds exactly the places in a line where a log or error format fits.
+- **Timing.** Keys are chosen at least the current gap apart. Time counts as silence only up to when the relay last looked for output and found none.
+- **The pace.** If a line stops the paste as damaged, leaving it by `/fix`, `/abort` or `/resume N` at another line puts the pace back to what it was before that line. A damaged answer is also left by any `/resume N`, and by a plain `/resume` once it has lapsed. No other command changes the pace, and nor does a refused one.
+- **The account.** Each pasted line's Enter, each answer and each stop adds one entry, in order and with the right line number. A line awaits its verdict from its Enter until it's `ok` or `failed`, unless the console is lost or you type, paste, resume, fix or abort. It's `failed` if, and only if, an error is recognized meanwhile. It's `ok` only after some output has followed its last key, with no error so far.
+- **Who can type.** An engineer is attached only under the name that her token gave. A connection that has left or been replaced changes nothing, and is given no keys. A console is sent nothing but the keys that were chosen for it.
 
-**Answers**
-- A pasted answer is chosen only while its own line awaits a prompt, outside a banner. The question has to end the picture, fit one of the profile's formats, and have stayed for `settle_ms`. The answer is that line's first unused one whose WORDS are in the question. That an answer that fits is given at all is only tested.
-- Once an answer's last key is sent, it isn't given again unless its line is entered again.
-- A line's questions get no answer, even by `/answer`, after an error, a lost console, `/type`, `/key`, `/erase`, `/fix`, `/resume N` or a new paste.
-- A line that begins with `/when `, with no space before it, is never typed as a command. No other line of the paste is typed as an answer, and no line is typed while the one before awaits a prompt.
-- A confirm's answer is just its one character, or else Enter, and is pressed only while that confirm is in the picture.
-- While the picture shows a confirm, whoever caused it, no key is chosen but its answer and those of `/key`, `/type` and `/erase`.
-- Every Enter begins a wait in which no redraw or erase key is chosen but those of `/erase`. None of your commands ends that wait. That it lasts until the right output or a lost Enter's timeout, even through a redial, is only tested. So is a pager's getting just one space.
+## What is only tested
 
-**Quoted characters**
-- In a line or an answer, outside a banner, a `quoted` character is pressed only straight after its own Ctrl-V. No other key of that try follows a Ctrl-V, and Enter waits for the character.
-- A running paste presses Ctrl-V only when the next character is a `quoted` one, and never in a banner or for a confirm. So a paste with none gets no Ctrl-V. That its other keys don't depend on `quoted` is only tested.
-- It's only tested that `/type` and `/key` get no Ctrl-V, that none is in your news or the account, and that one is cleared if its character never came.
+The largest gap is the reading of the router's output. Tests alone check that the relay draws its picture rightly, and recognizes an error, a question, the prompt that follows a line, or the end of a banner. So it's only partly proved that a log message is never taken for a dropped key, since the relay has to see every way that one could spoil the echo. These are only tested too:
 
-**Errors**
-- Once an error is recognized, no key is chosen until you paste or give `/resume`, `/fix`, `/abort`, `/type`, `/key` or `/erase`. Output, time, connections, `/status` and `/pause` don't change that.
-- Only `/resume`, `/fix` and `/answer` set a stopped paste going. The first two do so if the console is connected, nothing is being typed, the line exists, and neither it nor its new text is an answer.
-- The exception is a plain `/resume`, which is refused while the relay thinks that the last Enter may have been lost. Losing the console before the router's reply always makes it think so. That it still does after the redial, and that it notices a lost Enter when you type by hand, are only tested.
+- **Getting the job done.** Pastes finish, lines are erased, banners get through, an answer that fits is given, a pager gets just one space, and the pace is learned.
+- **Judging an echo.** The echo is this try's and not a late one, the relay notes the right moment for it, and a picture stays in doubt until the row is shown again.
+- **Waiting.** The wait after an Enter lasts until the right output or a lost Enter's timeout, even through a redial. A command after a banner waits for its prompt, and the router has finished with a line by the time it's `ok`. The limits below name exceptions to both.
+- **Noticing trouble.** The relay sees that part of a line may have run, or that an Enter was lost when you type by hand, and remembers a lost Enter after a redial. It refuses `/type` for keys that were erased or came from `/key`, and puts the pace back after a sixth try that couldn't be checked.
+- **Ctrl-V.** `/type` and `/key` get none, your news and the account show none, and one whose character never came is cleared. A paste with no `quoted` character is sent the same keys whatever that field holds.
+- **The code around the rules.** It reads your commands and the profile's formats, signs a console in, and acts on a lost console, `/pause` and `/abort`. It sends each chosen key once, though that can lag while it reads output, and sends a console no goodbye. It stores, counts and words the account.
 
-**Log messages**
-- A line is reported as dropped, garbled or damaged, and the pace is slowed, only when the picture is wrong, isn't in doubt, and the relay has seen no way for a log message to explain it. It takes a silence of `echo_timeout_ms` too, unless the picture was already wrong before a message. That the relay sees every such way, as when a message swallows some of the echo or cuts a prompt, is only tested. So it's only partly proved that a log message is never taken for a dropped key.
-- If the echo had no wrong key where a log message began, it has none when the message's line ends, though it may be short of keys. Plain text that goes on with the echo is joined to it exactly.
-- That leaves out a line of output that holds an error or could be all echo. It also leaves out one that is too long to search, which puts the picture in doubt. That takes over 400 bytes with over 30 places where a message could begin, or a row of over 2 KB.
-- The relay finds exactly the places in a line where a log or error format fits. Reading a format from the profile is only tested.
+The tests generate routers that drop, garble and double keys, read one as Enter, stall, ask questions, give help, and print log messages at any byte. They also generate sessions with stops, fixes, skips and lost consoles, and compare the account with what the router ran. Two scripts have the built relay paste into a real shell, and time it on the largest inputs. Run `stet prove` for the proofs, and `stet test --scripts` for the tests.
 
-**Order and pace**
-- A paste begins at its first line. At each line's Enter it moves on by one line, and past that line's answers. Otherwise it moves only to the line that you name. `/fix` changes just that line.
-- Keys are chosen at least the current gap apart. Sending one can lag, by as long as it takes to read the router's latest output.
-- If a line stops the paste as damaged, and you leave it by `/fix`, `/abort` or `/resume N` at another line, the pace goes back to what it was before that line. A damaged answer is also left by any `/resume N`, and by a plain `/resume` once it has lapsed. That the same goes for a sixth try that couldn't be checked is only tested.
-- No other command changes the pace, and nor does a refused one.
+## Limits
 
-**The account**
-- Each Enter for a pasted line, each answer and each stop adds one entry to the account, in order and with the right line number. Storing, counting and wording the entries are only tested.
-- A line is `failed` if, and only if, an error is recognized while the line awaits a prompt. It awaits one from its Enter until it's `ok` or `failed`, unless the console is lost or you type, paste, resume or fix.
-- A line is `ok` only after some output has followed its last key, with no error so far. It isn't proved that the router had finished with the line by then.
+The costliest come first. An echo is the only evidence there is, so most of the first two groups can't be seen at all.
 
-**Who can type**
-- An engineer is attached only under the name that her token gave. A command or a paste from a connection that has left or been replaced changes nothing.
-- A console is sent nothing but the keys that were chosen for it, and a connection that has been replaced is given none. That it's sent no goodbye is only tested.
+### A wrong line or answer may be entered, with no warning
 
-Also only tested: noticing that part of a line may have run, refusing `/type` for keys that were erased or came from `/key`, that pastes finish, erasing, paging, banners, learning the pace, and a console's signing in. The tests include:
+Damage can hide:
 
-- generated routers that drop, garble and double keys, and that stall or print a log message with any of IOS's stamps at any byte, even inside a prompt or an error
-- generated sessions with stops, fixes, skips, lost Enters and lost consoles, where the whole account is compared with what the router ran
-- generated pastes with answers, at routers that ask questions, damage keys, log at any byte and time out
-- generated pastes with quoted characters, at routers that give help, and whose Ctrl-V is damaged or followed by a pause
-- generated banners, which are damaged, paused and resumed at any key
-- generated sessions at slow confirms and pagers, lines with any key read as Enter, links that are seconds late, slow help, and keys that are lost or hidden before a `/type`
-- the built relay pasting into a real shell, and timed on the longest lines of output and the pastes with the most answers
+- The router may take a key without echoing it, while a second fault hides the gap. An example is a doubled last key whose second echo is lost.
+- Output may stall for `settle_ms` just where the row looks like a prompt, a question or an exact echo. Raise that setting for such a link.
+- An earlier try's echo passes for this try's if it's later than half of `prompt_timeout_ms`, or if the router stalls again, for longer than it did before.
+- If the Ctrl-V before a line's last `?` is lost, and the router echoes the `?` and then stalls for longer than `echo_timeout_ms` before its help, the line is entered without it.
+- A key that is read as Enter goes unnoticed if the relay has begun to erase the line, or has lost the console, before the router shows it. In a banner, a log message just after it hides it too. Outside a banner, a first key that is read as Enter enters a blank line, or takes a question's default.
 
-An echo is the only evidence there is, so some faults can't be seen:
+Keys that were already there can be entered with your line:
 
-- A key that the router takes without echoing it, if a second fault hides the gap. Without `can_redraw`, that includes a doubled key whose other echo runs into the end of a log message, and keys that could be part of a log message, if five erasures in a row are lost just when those are all that's left.
-- Output that stalls for `settle_ms` just where the row looks like a prompt, a question or an exact echo. Raise it for such a link.
-- A line of output that fits a prompt's format whole, such as `<reply>`, with a log message and a pause just after it. A prompt that a message follows is the same bytes. That goes for a question's format too.
-- A line of output that only a log message separates from a question that doesn't begin with a capital or `%`. It's taken for that question's beginning, so an answer's WORDS may be found in it.
-- A part of a question that a log message swallows, if its line isn't ended until another message comes. An answer whose WORDS were there is passed over for the next that fits.
-- A question that times out while its answer's last key is on its way. That key reaches whatever comes next.
-- Keys that someone else left at the prompt, or a stray character, if they could be the first bytes of a log message that follows directly, as digits could be of a sequence number.
-- Half of a banner's line that looks like a prompt, such as `##`, if it's still there after a redial and its erasure is lost.
-- Without `can_redraw`, a banner's doubled first key that a log message makes look like a redraw, if part of its erasure is lost too.
-- A lost Ctrl-V before a line's last character, if the router echoes that `?` and then stalls for longer than `echo_timeout_ms` before its help. The line is entered without it.
-- An earlier try's echo, if it's later than half of `prompt_timeout_ms`, or if the router then stalls again, for longer than it did before. It passes for this try's.
-- Without `can_redraw`, a damaged Ctrl-V, or an erase key that one made text, if a log message whose line isn't ended swallows its echo.
-- A lost Enter, if output in no declared format comes just then and looks like the answer. `/type` would then add to that line. So would the next pasted line, in a banner or if that output ends in a bare prompt.
-- A blank line's lost Enter, if the prompt happens to be redrawn just then.
-- A key read as Enter, if the relay has begun to erase the line or has lost the console before the router shows it. In a banner, a log message just after it hides it too. Outside a banner, a first key read as Enter enters a blank line, or takes a question's default, and no warning is given.
-- What part of a line did, if it brings a question in no declared format. The paste stops, but only says that the echo couldn't be checked. Part of an answer is usually told as a question that went away.
-- Keys that the router holds at `/type`, if they followed output in no declared format whose line hasn't ended, which looks like a request for a password. Nor can an `/erase` that is lost at a console that has just connected, or the lost Enter of a `/type` whose echo is still on its way.
+- Someone else's keys, or a stray character, are missed if they could be the first bytes of a log message that follows directly, as digits could be of a sequence number.
+- A lost Enter is missed if output in no declared format comes just then and looks like the reply. `/type` would then add to that line. So would the next pasted line, in a banner or if that output ends in a bare prompt.
+- `/type` isn't refused for keys that followed unended output in no declared format, which looks like a request for a password. Nor is it after an `/erase` that was lost at a console that has just connected, or after the lost Enter of a `/type` whose echo is still on its way.
+- Half of a banner's line that looks like a prompt, such as `##`, is missed if it's still there after a redial and its erasure is lost.
+- After a lost Enter, `/abort` erases nothing. The line stays at the prompt for whoever next presses Enter at the router, so give `/erase`.
 
-And a confirm can still read a key that you didn't mean for it:
+Without `can_redraw`, a log message can also hide these:
 
-- A key that is already on its way, as when part of a line has run, or the router doubles an Enter.
-- A redraw, if part of a line prints some output and then takes over `echo_timeout_ms` to ask. That looks like a message in no declared format.
-- An erase key, if a command leaves its line on the row for `prompt_timeout_ms` before it asks, with no output but log messages. That's taken for a lost Enter.
-- A second space, if a pager is shown again while the first is on its way, after three or more log messages or after other output. That looks like a page.
-- The next line's first key, if a banner's last line takes over `echo_timeout_ms` to ask. So can one after two `/type`s in a row, if the first one's prompt is that late.
+- It can hide a doubled key, whose other echo runs into the message's end.
+- It can hide keys that could be part of it, if five erasures in a row are lost just when those are all that's left.
+- It can make a banner's doubled first key look like a redraw, if part of that key's erasure is lost too.
+- If its line isn't ended, it can swallow the echo of a damaged Ctrl-V, or of an erase key that one made text.
+
+An answer can go to the wrong place:
+
+- If a question times out while its answer's last key is on its way, that key reaches whatever comes next.
+- If only a log message separates a line of output from a question that doesn't begin with a capital or `%`, the two are taken for one question. An answer's WORDS may then be found in that line.
+- A log message whose line isn't ended until another comes can swallow part of a question. An answer whose WORDS were there is passed over for the next that fits.
+
+Indenting has two traps:
+
+- An indented ` /when` line isn't an answer, so it's entered as a command.
+- An indented ` /end` does end the paste, even in a banner. The lines before it are typed, and those after it are read as your commands.
+
+### A confirm may read a key that you didn't mean
+
+- Its own key may be garbled, as from `n` to `y`. The account still says `n`.
+- It may read a key that is already on its way, as when part of a line or an answer has run, or the router doubles an Enter.
+- It may read a redraw, if part of a line prints some output and then takes over `echo_timeout_ms` to ask. That looks like a message in no declared format.
+- It may read an erase key, if a command leaves its line on the row for `prompt_timeout_ms` before it asks, with no output but log messages. That's taken for a lost Enter.
+- It may read a second space, if a pager is shown again while the first is on its way, after three or more log messages or after other output. That looks like a page.
+- It may read the next line's first key, if a banner's last line takes over `echo_timeout_ms` to ask. The same can happen after two `/type`s in a row, if the first one's prompt is that late.
+
+### The account or your news may be wrong
+
+- A command is `ok` too soon if its output looks like a prompt and then pauses, as the `*>` of `show ip bgp` or a copy's slow row of `#` can. So can a whole line such as `<reply>` with a log message and a pause just after it, and the same goes for output that looks like a question. The next line may then be typed, and the command's error is put down to it.
+- A banner's last line is `ok` if its error takes over `echo_timeout_ms` to come. A blank line after it is entered by then, and is the one called `failed`.
+- A blank line whose Enter was lost is `ok` if the prompt happens to be redrawn just then.
+- A line that ran is `failed`, and the paste stops, if log messages seem to hold an error. An old message in `show logging` may have an error's words, or one that ends in `%` may be joined to the next.
+- If part of a line brings a question in no declared format, the paste stops, but only says that the echo couldn't be checked. Part of an answer is usually told as a question that went away.
+- `/status` counts the lines that you skipped with `/resume N` as entered. The account has them right.
+
+### The paste stops, and `/resume` alone won't restart it
+
+- If the prompt after a banner takes over `echo_timeout_ms`, the next line is begun too soon, and the paste stops with "couldn't be erased". Give `/erase`, and then `/resume`.
+- If the console is lost just after a Ctrl-V and shows nothing when it's back, `/resume` and `/fix` don't clear that Ctrl-V, and stop with "there's no prompt". Give `/erase` first.
+- If a redial that shows nothing leaves half a line with an error's words in it, such as `description Bad mask on the`, each `/resume` takes them for an error. Give `/erase` first.
+- Without `can_redraw`, a log message in a line's echo and another during its erasure can stop the paste with "couldn't be erased", though the router holds nothing. `/erase` doesn't help, and `/type` is refused. Give `/key ctrl-c` for a new prompt.
+- Lost erase keys don't slow the pace. If the router drops them for coming too fast, the paste stops with "couldn't be erased", and `/resume` sends them just as fast. A larger `min_gap_ms` avoids that.
+- A prompt can't be used if another of the profile's formats fits its beginning, as `{word}#` does that of `{word}# `. The paste stops with "couldn't be erased". Give such routers separate profiles.
+
+### You may be held up needlessly
+
+- The paste stops with "the router may have run", though nothing ran, if a Ctrl-V is garbled and the help that follows is paged.
+- It stops in the same way if a blank line follows a log message in a line's echo, or just after its last key's echo.
+- `show logging` with no pager stops the paste with "there's no prompt" if it lasts for `prompt_timeout_ms`, since log messages don't count as a command's output.
+- If a router prints a line in no declared format straight after a prompt, and keeps printing more, the paste neither goes on nor stops.
+- The echo of a `/type` is taken for an error if it has an error's words, as in `show logging | include %Error`. The line is cut short, isn't entered, and stays at the prompt, and the last paste's account may gain that error. Give `/erase`, and paste the line instead.
