@@ -26,7 +26,7 @@ pub fn EchoLag.forget_echo(edit self) { @echoed_at = none }
 // Notes the keys that were erased, as more are about to follow them. Once some may be late, so may
 // any reply, which then says nothing about the latest ones.
 pub fn EchoLag.note_erased_keys(edit self, held: HeldKeys, screen: Screen) {
-  keys = held.unconfirmed else return
+  keys = held.outstanding else return
   if edit @late is some(late) {
     late.count += keys.count
   } else if not keys.is_unseen and screen.erased_columns() == 0 and screen.shows_no_reply() {

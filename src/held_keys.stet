@@ -4,7 +4,7 @@ import ./paste { max_line_size }
 import ./screen { Screen, max_unechoed_keys }
 
 // Keys that the router hasn't been seen to let go of.
-pub data Unconfirmed {
+pub data Outstanding {
   count: Size,
   first_sent_at: MonotonicTime,
   last_sent_at: MonotonicTime,
@@ -19,7 +19,7 @@ pub type HeldKeys {
   is_unknown: Bool = true,          // Someone may have typed there while the console was away.
 
   // An erasure may be lost, so this goes by what the router has shown, and outlasts one.
-  pub readonly unconfirmed: Unconfirmed? = none,
+  pub readonly outstanding: Outstanding? = none,
 
   // While a command is waited for, this is what the router holds if its Enter was lost.
   pub readonly entered_line: List<u8> = [],
@@ -30,7 +30,7 @@ pub fn HeldKeys.new() -> HeldKeys { HeldKeys {} }
 // Takes the row to be empty, as a try begins on it.
 pub fn HeldKeys.begin_try(edit self) {
   @assume_empty()
-  @unconfirmed = none
+  @outstanding = none
 }
 
 pub fn HeldKeys.note_typed_key(edit self, now: MonotonicTime) {
@@ -47,7 +47,7 @@ pub fn HeldKeys.allow_for_hidden_keys(edit self) { @unerased = max(@unerased, ma
 // Enter has been pressed on those keys of a paste, or else on her own line.
 pub fn HeldKeys.note_enter(edit self, pasted: [u8]?) {
   @entered_line = pasted else @hand_line
-  @unconfirmed = none
+  @outstanding = none
 }
 
 // If the Enter was lost, her key joins its line.
@@ -65,7 +65,7 @@ pub fn HeldKeys.doubt_enter(edit self, count: Size, sent_at: MonotonicTime) {
 
 pub fn HeldKeys.lose_console(edit self) {
   @is_unknown = true
-  if edit @unconfirmed is some(keys) { keys.is_unseen = true }
+  if edit @outstanding is some(keys) { keys.is_unseen = true }
 }
 
 pub fn HeldKeys.begin_hand_line(edit self, line: [u8]) {
@@ -77,8 +77,8 @@ pub fn HeldKeys.begin_single_key(edit self) { @single_keys += 1 }
 
 // A key of /type or /key has gone to the line editor.
 pub fn HeldKeys.note_hand_key(edit self, has_prompt: Bool, now: MonotonicTime) {
-  is_unseen = @is_unknown and not has_prompt and (@unconfirmed?.is_unseen else true)
-  @hold((@unconfirmed?.count else 0) + 1, now, is_unseen)
+  is_unseen = @is_unknown and not has_prompt and (@outstanding?.is_unseen else true)
+  @hold((@outstanding?.count else 0) + 1, now, is_unseen)
 }
 
 // A paste erases her single keys first, even if no echo showed them.
@@ -92,12 +92,12 @@ pub fn HeldKeys.assume_empty(edit self) {
 }
 
 pub fn HeldKeys.note_her_erasure(edit self) {
-  if @unconfirmed?.is_unseen == true { @unconfirmed = none }
+  if @outstanding?.is_unseen == true { @outstanding = none }
 }
 
 fn HeldKeys.hold(edit self, count: Size, now: MonotonicTime, is_unseen: Bool = false) {
-  first_sent_at = @unconfirmed?.first_sent_at else now
-  @unconfirmed = Unconfirmed { count, first_sent_at, last_sent_at: now, is_unseen }
+  first_sent_at = @outstanding?.first_sent_at else now
+  @outstanding = Outstanding { count, first_sent_at, last_sent_at: now, is_unseen }
 }
 
 // Returns how many keys a paste has to erase.
@@ -152,7 +152,7 @@ fn HeldKeys.may_be_hidden(
   now: MonotonicTime,
 ) -> Bool {
   profile = screen.profile.value
-  count = max(@unconfirmed?.count else 0, screen.input()?.size else 0)
+  count = max(@outstanding?.count else 0, screen.input()?.size else 0)
   needed_columns = if profile.erase.clears_line { 1 } else { count }
   if count == 0 or screen.erased_columns() >= needed_columns { return false }
 
@@ -163,6 +163,6 @@ fn HeldKeys.may_be_hidden(
   }
 
   // A row that hasn't changed may not show the keys yet, or they may have been dropped.
-  is_echo_due = @unconfirmed is some(keys) and now - keys.last_sent_at < profile.echo_timeout()
+  is_echo_due = @outstanding is some(keys) and now - keys.last_sent_at < profile.echo_timeout()
   is_echo_due or not screen.has_had_erasure()
 }

@@ -15,7 +15,7 @@ fn Typist.begin_full_erasure(edit self, errand: Errand, now: MonotonicTime) {
 
   erasure = List.filled(@erasure_size(@held.worst_count(@screen)), @profile.erase.byte)
   if @is_in_text and not @profile.can_redraw { @screen.strand_keys() }
-  if @held.unconfirmed is not none or @screen.input() is not none { @screen.await_erasure() }
+  if @held.outstanding is not none or @screen.input() is not none { @screen.await_erasure() }
   @begin_errand(if @profile.can_redraw { erasure + [redraw] } else { erasure }, errand, now)
 }
 
@@ -56,7 +56,7 @@ fn Typist.follow_hand_key(edit self, key: u8, now: MonotonicTime) {
 
   // A confirm or a pager uses its key up. Any other row with no prompt may ask for a password,
   // whose keys are never shown.
-  if @held.unconfirmed is none and not @screen.shows_no_reply() {
+  if @held.outstanding is none and not @screen.shows_no_reply() {
     if @screen.may_show_confirm() or @screen.may_show_pager() { return @screen.mark_row() }
     if not has_prompt and not @is_in_text and @screen.is_whole() { return }
   }
