@@ -5,6 +5,7 @@ import ./desk { Desk }
 import ./profile { EraseKey, Profile }
 import ./rig { Rig }
 import ./samples { drops, ios, plain_router }
+import ./setup { Letters }
 
 test "a line isn't entered on the echo of an earlier try" {
   can_redraw = each(true, false)
@@ -43,7 +44,6 @@ test "the late echo of a paused try doesn't pass for the next try's" {
 }
 
 // With two letters, one try's echo often looks like another's.
-type Letters = List<Bool> where 1 <= it.size <= 3
 type Paste = List<Letters> where 1 <= it.size <= 2
 type KeyNumber = Int where 0 <= it < 16
 type Damage = dropped | garbled | doubled

@@ -6,7 +6,7 @@ import ./paste { Line }
 import ./profile { EraseKey, Profile }
 import ./rig { Rig }
 import ./samples { any_profile, ctrl_v, ios, stamps }
-import ./setup { Millis }
+import ./setup { Letters, Millis }
 
 // Runs until the router has had a Ctrl-V, and not yet the character that it's for.
 fn Bench.run_to_ctrl_v(edit self) {
@@ -217,7 +217,6 @@ test "a last question mark whose Ctrl-V was lost is retyped, though its help is 
   expect desk.account()[0] == "line 1 ok after 1 retype: description why?"
 }
 
-type Letters = List<Bool> where 1 <= it.size <= 3  // Each is "a" or "?".
 type KeyNumber = Int where 0 <= it < 16
 type HelpDelay = Int where 0 <= it < 1000
 type Drops = List<KeyNumber> where it.size <= 2

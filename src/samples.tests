@@ -21,6 +21,10 @@ pub const opening_keys = "banner motd ^\r".size
 pub const opening_output =
   "banner motd ^\r\nEnter TEXT message.  End with the character '^'.\r\n".size
 
+// A confirm that follows a pager, and how the router erases that pager.
+pub const delete = "Delete these files? [confirm]"
+pub const pager_erasure: Text = "\x08".repeat(fake_router.pager.size)
+
 // The profile that comes with the relay.
 pub fn ios() -> Profile {
   profiles = json.decode_strict<List<Profile>>(profiles_json) catch e { panic("{e}") }
@@ -73,11 +77,6 @@ pub fn drops(first_key: Int, count: Size) -> List<(Int, Mishap)> {
   List.filled_by(count, key => (first_key + key, Mishap.dropped))
 }
 
-// A confirm that follows a pager, and how the router erases that pager.
-pub const delete = "Delete these files? [confirm]"
-
 pub fn no_prompt(place: Str, row: Str) -> Text {
   "stopped {place}: there's no prompt, and the router shows \"{row}\""
 }
-
-pub const pager_erasure: Text = "\x08".repeat(fake_router.pager.size)

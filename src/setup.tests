@@ -7,6 +7,9 @@ import ./samples { Stamp, ios, stamps }
 
 pub type Millis = Int where 0 <= it <= 400
 
+// A short text that is made of just two letters.
+pub type Letters = List<Bool> where 1 <= it.size <= 3
+
 pub data Setup { erase: EraseKey, can_redraw: Bool, latency: Millis, stamp: Stamp }
 
 pub fn Setup.bench(self, mishaps: [(Int, Mishap)] = [], base: Profile = ios()) -> Bench {
